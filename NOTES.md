@@ -1,0 +1,16 @@
+# Notes
+
+## Open questions about the spec
+- Does a required list count toward the threshold? Here it does, like any other list that has the
+  item. Give it a weight of 0 to make it only a filter.
+- May weights be negative or fractional? Here they're whole numbers from 0 up, so that a sum never
+  depends on rounding, and being in one more list never hurts an item.
+
+## Rules that must always hold
+1. I get exactly the items that counting every item would give, in ascending order, each once.
+2. An item's supporting lists are all the lists that have it, and its weight is theirs added up.
+3. An item that's repeated within one list counts once.
+4. I never get an item that's in a forbidden list, or one that's missing from a required list.
+5. The highest threshold gives me enough items, and the next one up doesn't.
+6. A stretch that can't qualify is leapt over, and not read item by item.
+7. A list that isn't sorted is refused, and never gives me a wrong answer.
