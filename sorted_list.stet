@@ -1,0 +1,33 @@
+// Lists that are known to be in order.
+
+// Distinct items in ascending order. A search leaps over most items, so it couldn't notice that one
+// was out of place. The order is checked once, here, and the list can then serve many searches.
+pub type SortedList<T: Ordered + Copy + Owned> { pub readonly items: List<T> }
+  claim every i in 1..@items.size { @items[i - 1] < @items[i] }
+
+// The item at this position, counting from 0, is the first that's out of order.
+pub data Unsorted { position: Int }
+
+Unsorted is Shown {
+  fn text(self) -> LogLine { "the item at position {@position} is out of order" }
+}
+
+// Checks that the items are in ascending order, and keeps one of each.
+pub fn SortedList.of(take items: List<T>) -> SortedList<T> fails Unsorted {
+  claim succeeds == (old items).is_sorted()
+  claim if succeeds {
+    every item in old items { result.items.has(item) }
+  }
+
+  claim if succeeds {
+    every item in result.items { (old items).has(item) }
+  }
+
+  for position, item in items {
+    // The first item is compared with itself, which refuses a NaN even in a list of one.
+    if not (items[max(position - 1, 0)] <= item) { fail Unsorted { position } }
+  }
+
+  items.dedup()
+  SortedList { items }
+}
