@@ -1,0 +1,35 @@
+// What a caller asks about: each list, and how much it counts.
+
+import ./sorted_list { SortedList }
+
+// The search gives up on an item once the lists that are left can't lift it to the threshold, which
+// would be wrong if a list could also pull it down.
+pub type Weight = Int where it >= 0
+
+// A clue borrows its list, so it costs nothing to make one for each search.
+pub type Clue<T: Ordered + Copy + Owned> { pub readonly items: [T], pub readonly weight: Weight }
+
+// The weights add up to more than an Int can hold.
+pub data WeightOverflow {}
+
+WeightOverflow is Shown {
+  fn text(self) -> LogLine { "the weights add up to more than an Int can hold" }
+}
+
+// A list that adds its weight to each item that it has.
+pub fn Clue.optional(list: SortedList<T>, weight: Weight = 1) -> Clue<T> {
+  Clue { items: list.items, weight }
+}
+
+// No item's weight can be more than this, so once it's known to fit, every other sum does too.
+pub fn total_weight<T: Ordered + Copy + Owned>(clues: [Clue<T>]) -> Weight fails WeightOverflow {
+  claim fails == (clues.sum(clue => clue.weight) > Int.max_value())
+  claim if succeeds { result == clues.sum(clue => clue.weight) }
+
+  var total: Weight = 0
+  for clue in clues {
+    total = total.checked_add(clue.weight) else fail WeightOverflow {}
+  }
+
+  total
+}

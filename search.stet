@@ -1,0 +1,140 @@
+// Walks through all the lists together, and leaps over the items that can't qualify.
+//
+// Between candidates, each list that has items left is in one of two places. A list that's *ahead*
+// has been moved past the last candidate, and its next item is known. A list that's *behind* hasn't
+// been read lately, and might have any item. The search leaves as many of the long lists behind as
+// it can, while keeping one rule:
+//
+//     The lists that are behind are never enough, by themselves, to make an item qualify.
+//
+// So an item that qualifies is in some list that's ahead, and the least of their next items is the
+// next candidate. A list that's behind is only read, by galloping, while the candidate still has a
+// chance. If it overshoots, it joins those that are ahead, which lets a shorter list fall behind
+// and leap in its turn.
+
+import ./clues { Clue, Weight, WeightOverflow, total_weight }
+import ./gallop { count_below }
+
+// An item that qualifies. Its supporters are the positions, in ascending order, of all the clues
+// that have it, and its weight is the sum of theirs.
+pub data Match<T: Owned> { item: T, weight: Weight, supporters: List<Int> }
+
+// The unread part of a clue's list, and the clue's position among the caller's.
+type Cursor<T: Owned> { rest: [T], weight: Weight, position: Int }
+
+// The cursors are sorted from the cheapest to read to the dearest, and a rank is an index in them.
+type Rank = Size
+
+// The next item of a list that's ahead.
+type Head<T: Owned> { item: read T, rank: Rank }
+
+pub type Search<T: Ordered + Copy + Owned> {
+  threshold: Int,
+  cursors: List<Cursor<T>>,
+  ahead: Heap<Head<T>> = Heap(),
+  behind: Heap<Rank> = Heap(),
+  behind_weight: Weight = 0,
+  // The lists that were found to have the last candidate.
+  holders: List<Rank> = [],
+}
+
+pub fn Search.new(clues: [Clue<T>], threshold: Int) -> Search<T> fails WeightOverflow {
+  _ = total_weight(clues)
+
+  var cursors = List<Cursor<T>>()
+  for position, clue in clues {
+    if clue.items.is_empty() { continue }
+    cursors.push(Cursor { rest: clue.items, weight: clue.weight, position })
+  }
+
+  // It pays most to leave behind a list that has many items for its weight.
+  cursors.sort_by(cursor => F64(cursor.rest.size) / F64(cursor.weight))
+
+  var search = Search { threshold, cursors }
+  for rank in 0..search.cursors.size { search.put_ahead(rank) }
+  search
+}
+
+pub Search<T: Ordered + Copy + Owned> is Iterator {
+  fn next(edit self) -> Match<T>? {
+    loop {
+      item = try @next_candidate()
+      if @judge(item) is some(weight) {
+        var supporters = @holders.map(rank => @cursors[rank].position)
+        supporters.sort()
+        return Match { item, weight, supporters }
+      }
+    }
+  }
+}
+
+// Returns the least item of the lists that are ahead, and makes those that have it the holders.
+fn Search.next_candidate(edit self) -> read T? {
+  first = try @ahead.pop(comes_first)
+  @holders.clear()
+  @holders.push(first.rank)
+  while @ahead.peek() is some(head) and head.item == first.item {
+    @holders.push(head.rank)
+    @ahead.pop(comes_first)
+  }
+
+  first.item
+}
+
+// Returns the candidate's weight if it qualifies, and moves on from it in either case.
+fn Search.judge(edit self, item: T) -> Weight? {
+  // This is the most that the item could have. It's exact once no list is behind.
+  var possible = @behind_weight + @holders.sum(rank => @cursors[rank].weight)
+
+  while possible >= @threshold and @take_cheapest_behind() is some(rank) {
+    if @cursors[rank].leap_to(item) {
+      @holders.push(rank)
+    } else {
+      possible -= @cursors[rank].weight
+      @put_ahead(rank)
+    }
+  }
+
+  @move_past(item)
+  if possible >= @threshold { possible } else { none }
+}
+
+// Leaves the item's holders behind, and then moves the cheapest lists ahead until the rest aren't
+// enough by themselves.
+fn Search.move_past(edit self, item: T) {
+  for rank in @holders {
+    @behind.push(rank, is_cheaper)
+    @behind_weight += @cursors[rank].weight
+  }
+
+  while @behind_weight >= @threshold and @take_cheapest_behind() is some(rank) {
+    @cursors[rank].leap_past(item)
+    @put_ahead(rank)
+  }
+}
+
+fn Search.take_cheapest_behind(edit self) -> Rank? {
+  rank = try @behind.pop(is_cheaper)
+  @behind_weight -= @cursors[rank].weight
+  rank
+}
+
+// A list that has run out is dropped instead.
+fn Search.put_ahead(edit self, rank: Rank) {
+  rest = @cursors[rank].rest
+  if not rest.is_empty() { @ahead.push(Head { item: rest[0], rank }, comes_first) }
+}
+
+// Skips the items that are less than this one, and returns whether the list has it.
+fn Cursor.leap_to<T: Ordered + Owned>(edit self, item: T) -> Bool {
+  @rest = @rest[count_below(@rest, item)..]
+  not @rest.is_empty() and @rest[0] == item
+}
+
+fn Cursor.leap_past<T: Ordered + Owned>(edit self, item: T) {
+  if @leap_to(item) { @rest = @rest[1..] }
+}
+
+fn comes_first<T: Ordered + Owned>(a: Head<T>, b: Head<T>) -> Bool { a.item < b.item }
+
+fn is_cheaper(a: Rank, b: Rank) -> Bool { a < b }

@@ -1,0 +1,60 @@
+import enough { Clue, Match, SortedList, WeightOverflow, find }
+
+fn items_of(matches: [Match<Int>]) -> List<Int> { matches.map(found => found.item) }
+
+test "an item needs enough lists, and comes with all that have it" {
+  a = SortedList.of([1, 2, 3, 9])
+  b = SortedList.of([2, 3, 4])
+  c = SortedList.of([3, 4, 5])
+  expect find([Clue.optional(a), Clue.optional(b), Clue.optional(c)], 2) == [
+    Match { item: 2, weight: 2, supporters: [0, 1] },
+    Match { item: 3, weight: 3, supporters: [0, 1, 2] },
+    Match { item: 4, weight: 2, supporters: [1, 2] },
+  ]
+}
+
+test "repeats within one list count once" {
+  a = SortedList.of([7, 7, 7, 8])
+  b = SortedList.of([8, 8])
+  expect find([Clue.optional(a), Clue.optional(b)], 2)
+    == [Match { item: 8, weight: 2, supporters: [0, 1] }]
+}
+
+test "one heavy list can outweigh two light ones" {
+  heavy = SortedList.of([1])
+  light = SortedList.of([2])
+  clues = [Clue.optional(heavy, 3), Clue.optional(light), Clue.optional(light)]
+  expect items_of(find(clues, 3)) == [1]
+  expect items_of(find(clues, 2)) == [1, 2]
+}
+
+test "a threshold of 0 or less gives every item, even one that has no weight" {
+  a = SortedList.of([1, 3])
+  b = SortedList.of([2])
+  clues = [Clue.optional(a), Clue.optional(b, 0)]
+  expect items_of(find(clues, each(0, -1, Int.min_value()))) == [1, 2, 3]
+}
+
+test "nothing is found without lists, or above their total weight" {
+  a = SortedList.of([1])
+  expect find(List<Clue<Int>>(), each(0, 1)).is_empty()
+  expect find([Clue.optional(a)], each(2, Int.max_value())).is_empty()
+}
+
+test "the least and the greatest Int are items like any other" {
+  ends = SortedList.of([Int.min_value(), Int.max_value()])
+  expect items_of(find([Clue.optional(ends), Clue.optional(ends)], 2)) == ends.items
+}
+
+test "items can be text" {
+  a = SortedList<Text>.of(["ant", "bee", "cat"])
+  b = SortedList<Text>.of(["bee", "cow"])
+  expect find([Clue.optional(a), Clue.optional(b)], 2).map(found => found.item) == ["bee"]
+}
+
+test "weights may add up to the greatest Int, and no more" {
+  a = SortedList.of([1])
+  most = Int.max_value()
+  expect find([Clue.optional(a, most - 1), Clue.optional(a)], most)[0].weight == most
+  expect find([Clue.optional(a, most), Clue.optional(a)], 1) fails WeightOverflow {}
+}
