@@ -1,0 +1,67 @@
+// Compares the package with counting every item, which shares no code with it.
+
+import enough { Clue, Match, SortedList, find }
+import random
+
+data PlainClue { items: List<Int>, weight: Int }
+
+fn count_every_item(plain: [PlainClue], threshold: Int) -> List<Match<Int>> {
+  var matches = List<Match<Int>>()
+  for item in Set.of(plain.flat_map(clue => clue.items)).keys().sorted() {
+    var weight = 0, supporters = List<Int>()
+    for position, clue in plain {
+      if clue.items.has(item) {
+        weight += clue.weight
+        supporters.push(position)
+      }
+    }
+
+    if weight >= threshold { matches.push(Match { item, weight, supporters }) }
+  }
+
+  matches
+}
+
+// Tries every threshold that could make a difference.
+fn expect_agreement(plain: [PlainClue]) {
+  lists = plain.map(clue => SortedList.of(clue.items))
+  var clues = List<Clue<Int>>()
+  for position, clue in plain { clues.push(Clue.optional(lists[position], clue.weight)) }
+
+  for threshold in 0..=plain.sum(clue => clue.weight) + 1 {
+    expect find(clues, threshold) == count_every_item(plain, threshold)
+  }
+}
+
+fn subset(bits: Int) -> List<Int> { [0, 1, 2].filter(item => (bits >> item) & 1 == 1) }
+
+test "every three lists of up to three items agree with counting" {
+  weights = each([1, 1, 1], [0, 1, 2], [3, 1, 2])
+  for bits in 0..1 << 9 {
+    expect_agreement(List.filled_by(3, i => PlainClue {
+      items: subset(bits >> (3 * i)),
+      weight: weights[i],
+    }))
+  }
+}
+
+// Makes a list with repeats, dense runs and wide gaps, of a length that differs a lot from the
+// next.
+fn uneven_list(edit rng: random.Rng) -> List<Int> {
+  var items = List<Int>(), item = rng.below(20) - 10
+  for _ in 0..rng.below(1 << rng.below(8)) {
+    item += if rng.below(16) == 0 { rng.below(60) } else { rng.below(3) }
+    items.push(item)
+  }
+
+  items
+}
+
+test "uneven lists agree with counting" (seed: u64) {
+  var rng = random.new(seed), plain = List<PlainClue>()
+  for _ in 0..rng.below(12) {
+    plain.push(PlainClue { items: uneven_list(edit rng), weight: rng.below(5) })
+  }
+
+  expect_agreement(plain)
+}
