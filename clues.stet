@@ -1,4 +1,4 @@
-// What a caller asks about: each list, and how much it counts.
+// What a caller asks about: each list, its role, and how much it counts.
 
 import ./sorted_list { SortedList }
 
@@ -6,8 +6,14 @@ import ./sorted_list { SortedList }
 // would be wrong if a list could also pull it down.
 pub type Weight = Int where it >= 0
 
+internal type Role = optional | required
+
 // A clue borrows its list, so it costs nothing to make one for each search.
-pub type Clue<T: Ordered + Copy + Owned> { pub readonly items: [T], pub readonly weight: Weight }
+pub type Clue<T: Ordered + Copy + Owned> {
+  internal items: [T],
+  internal role: Role,
+  internal weight: Weight,
+}
 
 // The weights add up to more than an Int can hold.
 pub data WeightOverflow {}
@@ -18,7 +24,12 @@ WeightOverflow is Shown {
 
 // A list that adds its weight to each item that it has.
 pub fn Clue.optional(list: SortedList<T>, weight: Weight = 1) -> Clue<T> {
-  Clue { items: list.items, weight }
+  Clue { items: list.items, role: :optional, weight }
+}
+
+// A list that an item has to be in. Its weight counts too, so make that 0 for a plain filter.
+pub fn Clue.required(list: SortedList<T>, weight: Weight = 1) -> Clue<T> {
+  Clue { items: list.items, role: :required, weight }
 }
 
 // No item's weight can be more than this, so once it's known to fit, every other sum does too.

@@ -14,13 +14,14 @@
 
 import ./clues { Clue, Weight, WeightOverflow, total_weight }
 import ./gallop { count_below }
+import ./support { Goal, Support }
 
 // An item that qualifies. Its supporters are the positions, in ascending order, of all the clues
 // that have it, and its weight is the sum of theirs.
 pub data Match<T: Owned> { item: T, weight: Weight, supporters: List<Int> }
 
 // The unread part of a clue's list, and the clue's position among the caller's.
-type Cursor<T: Owned> { rest: [T], weight: Weight, position: Int }
+type Cursor<T: Owned> { rest: [T], support: Support, position: Int }
 
 // The cursors are sorted from the cheapest to read to the dearest, and a rank is an index in them.
 type Rank = Size
@@ -29,28 +30,28 @@ type Rank = Size
 type Head<T: Owned> { item: read T, rank: Rank }
 
 pub type Search<T: Ordered + Copy + Owned> {
-  threshold: Int,
+  goal: Goal,
   cursors: List<Cursor<T>>,
   ahead: Heap<Head<T>> = Heap(),
   behind: Heap<Rank> = Heap(),
-  behind_weight: Weight = 0,
+  behind_support: Support = Support {},
   // The lists that were found to have the last candidate.
   holders: List<Rank> = [],
 }
 
 pub fn Search.new(clues: [Clue<T>], threshold: Int) -> Search<T> fails WeightOverflow {
-  _ = total_weight(clues)
+  total = total_weight(clues)
 
   var cursors = List<Cursor<T>>()
   for position, clue in clues {
-    if clue.items.is_empty() { continue }
-    cursors.push(Cursor { rest: clue.items, weight: clue.weight, position })
+    support = Support { weight: clue.weight, required_lists: Int(clue.role == :required) }
+    cursors.push(Cursor { rest: clue.items, support, position })
   }
 
-  // It pays most to leave behind a list that has many items for its weight.
-  cursors.sort_by(cursor => F64(cursor.rest.size) / F64(cursor.weight))
+  cursors.sort_by(cursor => cursor.cost(total))
 
-  var search = Search { threshold, cursors }
+  goal = Goal { threshold, required_lists: clues.count(clue => clue.role == :required) }
+  var search = Search { goal, cursors }
   for rank in 0..search.cursors.size { search.put_ahead(rank) }
   search
 }
@@ -84,19 +85,20 @@ fn Search.next_candidate(edit self) -> read T? {
 // Returns the candidate's weight if it qualifies, and moves on from it in either case.
 fn Search.judge(edit self, item: T) -> Weight? {
   // This is the most that the item could have. It's exact once no list is behind.
-  var possible = @behind_weight + @holders.sum(rank => @cursors[rank].weight)
+  var possible = copy @behind_support
+  for rank in @holders { possible.add(@cursors[rank].support) }
 
-  while possible >= @threshold and @take_cheapest_behind() is some(rank) {
+  while possible.meets(@goal) and @take_cheapest_behind() is some(rank) {
     if @cursors[rank].leap_to(item) {
       @holders.push(rank)
     } else {
-      possible -= @cursors[rank].weight
+      possible.remove(@cursors[rank].support)
       @put_ahead(rank)
     }
   }
 
   @move_past(item)
-  if possible >= @threshold { possible } else { none }
+  if possible.meets(@goal) { possible.weight } else { none }
 }
 
 // Leaves the item's holders behind, and then moves the cheapest lists ahead until the rest aren't
@@ -104,10 +106,10 @@ fn Search.judge(edit self, item: T) -> Weight? {
 fn Search.move_past(edit self, item: T) {
   for rank in @holders {
     @behind.push(rank, is_cheaper)
-    @behind_weight += @cursors[rank].weight
+    @behind_support.add(@cursors[rank].support)
   }
 
-  while @behind_weight >= @threshold and @take_cheapest_behind() is some(rank) {
+  while @behind_support.meets(@goal) and @take_cheapest_behind() is some(rank) {
     @cursors[rank].leap_past(item)
     @put_ahead(rank)
   }
@@ -115,7 +117,7 @@ fn Search.move_past(edit self, item: T) {
 
 fn Search.take_cheapest_behind(edit self) -> Rank? {
   rank = try @behind.pop(is_cheaper)
-  @behind_weight -= @cursors[rank].weight
+  @behind_support.remove(@cursors[rank].support)
   rank
 }
 
@@ -123,6 +125,13 @@ fn Search.take_cheapest_behind(edit self) -> Rank? {
 fn Search.put_ahead(edit self, rank: Rank) {
   rest = @cursors[rank].rest
   if not rest.is_empty() { @ahead.push(Head { item: rest[0], rank }, comes_first) }
+}
+
+// How many items it takes to keep this list ahead, for each unit of weight that this denies to the
+// lists behind. A required list denies them everything. It only affects speed, never the answer.
+fn Cursor.cost(self, total: Weight) -> F64 {
+  denied = if @support.required_lists > 0 { total } else { @support.weight }
+  if denied == 0 { F64.infinity() } else { F64(@rest.size) / F64(denied) }
 }
 
 // Skips the items that are less than this one, and returns whether the list has it.

@@ -3,11 +3,14 @@
 import enough { Clue, Match, SortedList, find }
 import random
 
-data PlainClue { items: List<Int>, weight: Int }
+type Role = optional | required
+data PlainClue { items: List<Int>, role: Role, weight: Int }
 
 fn count_every_item(plain: [PlainClue], threshold: Int) -> List<Match<Int>> {
   var matches = List<Match<Int>>()
   for item in Set.of(plain.flat_map(clue => clue.items)).keys().sorted() {
+    if plain.any(clue => clue.role == :required and not clue.items.has(item)) { continue }
+
     var weight = 0, supporters = List<Int>()
     for position, clue in plain {
       if clue.items.has(item) {
@@ -26,7 +29,12 @@ fn count_every_item(plain: [PlainClue], threshold: Int) -> List<Match<Int>> {
 fn expect_agreement(plain: [PlainClue]) {
   lists = plain.map(clue => SortedList.of(clue.items))
   var clues = List<Clue<Int>>()
-  for position, clue in plain { clues.push(Clue.optional(lists[position], clue.weight)) }
+  for position, clue in plain {
+    clues.push(match clue.role {
+      :optional => Clue.optional(lists[position], clue.weight)
+      :required => Clue.required(lists[position], clue.weight)
+    })
+  }
 
   for threshold in 0..=plain.sum(clue => clue.weight) + 1 {
     expect find(clues, threshold) == count_every_item(plain, threshold)
@@ -35,13 +43,15 @@ fn expect_agreement(plain: [PlainClue]) {
 
 fn subset(bits: Int) -> List<Int> { [0, 1, 2].filter(item => (bits >> item) & 1 == 1) }
 
-test "every three lists of up to three items agree with counting" {
-  weights = each([1, 1, 1], [0, 1, 2], [3, 1, 2])
+test "every three lists of up to three items, in any roles, agree with counting" {
+  roles = [each(Role.all), each(Role.all), each(Role.all)]
+  weights = each([1, 1, 1], [0, 1, 2], [3, 1, 2], [0, 0, 0])
   for bits in 0..1 << 9 {
-    expect_agreement(List.filled_by(3, i => PlainClue {
-      items: subset(bits >> (3 * i)),
-      weight: weights[i],
-    }))
+    plain = List.filled_by(3, i => {
+      PlainClue { items: subset(bits >> (3 * i)), role: roles[i], weight: weights[i] }
+    })
+
+    expect_agreement(plain)
   }
 }
 
@@ -60,7 +70,8 @@ fn uneven_list(edit rng: random.Rng) -> List<Int> {
 test "uneven lists agree with counting" (seed: u64) {
   var rng = random.new(seed), plain = List<PlainClue>()
   for _ in 0..rng.below(12) {
-    plain.push(PlainClue { items: uneven_list(edit rng), weight: rng.below(5) })
+    role: Role = if rng.below(8) == 0 { :required } else { :optional }
+    plain.push(PlainClue { items: uneven_list(edit rng), role, weight: rng.below(5) })
   }
 
   expect_agreement(plain)

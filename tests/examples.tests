@@ -28,6 +28,21 @@ test "one heavy list can outweigh two light ones" {
   expect items_of(find(clues, 2)) == [1, 2]
 }
 
+test "an item has to be in every required list, whose weight counts too" {
+  a = SortedList.of([1, 2, 3])
+  b = SortedList.of([2, 3, 4])
+  c = SortedList.of([1, 3, 4])
+  expect items_of(find([Clue.required(a), Clue.required(b), Clue.optional(c, 9)], 2)) == [2, 3]
+  expect find([Clue.required(a, 0), Clue.optional(b), Clue.optional(c)], 2)
+    == [Match { item: 3, weight: 2, supporters: [0, 1, 2] }]
+}
+
+test "an empty required list rules everything out" {
+  a = SortedList.of([1])
+  empty = SortedList<Int>.of([])
+  expect find([Clue.optional(a), Clue.required(empty)], 0).is_empty()
+}
+
 test "a threshold of 0 or less gives every item, even one that has no weight" {
   a = SortedList.of([1, 3])
   b = SortedList.of([2])
