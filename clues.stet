@@ -6,7 +6,7 @@ import ./sorted_list { SortedList }
 // would be wrong if a list could also pull it down.
 pub type Weight = Int where it >= 0
 
-internal type Role = optional | required
+internal type Role = optional | required | forbidden
 
 // A clue borrows its list, so it costs nothing to make one for each search.
 pub type Clue<T: Ordered + Copy + Owned> {
@@ -30,6 +30,11 @@ pub fn Clue.optional(list: SortedList<T>, weight: Weight = 1) -> Clue<T> {
 // A list that an item has to be in. Its weight counts too, so make that 0 for a plain filter.
 pub fn Clue.required(list: SortedList<T>, weight: Weight = 1) -> Clue<T> {
   Clue { items: list.items, role: :required, weight }
+}
+
+// A list that an item mustn't be in, however much support it has elsewhere.
+pub fn Clue.forbidden(list: SortedList<T>) -> Clue<T> {
+  Clue { items: list.items, role: :forbidden, weight: 0 }
 }
 
 // No item's weight can be more than this, so once it's known to fit, every other sum does too.

@@ -14,8 +14,8 @@ pub type WeightOverflow = clues.WeightOverflow
 pub type Match<T: Owned> = search.Match<T>
 pub type Search<T: Ordered + Copy + Owned> = search.Search<T>
 
-// Returns, in ascending order, the items that are in every required list and whose weight is at
-// least the threshold.
+// Returns, in ascending order, the items that are in every required list and no forbidden one, and
+// whose weight is at least the threshold.
 pub fn find<T: Ordered + Copy + Owned>(clues: [Clue<T>], threshold: Int) -> List<Match<T>>
     fails WeightOverflow {
   Search.new(clues, threshold).list()

@@ -13,6 +13,7 @@
 // and leap in its turn.
 
 import ./clues { Clue, Weight, WeightOverflow, total_weight }
+import ./exclusions { Exclusions }
 import ./gallop { count_below }
 import ./support { Goal, Support }
 
@@ -32,6 +33,7 @@ type Head<T: Owned> { item: read T, rank: Rank }
 pub type Search<T: Ordered + Copy + Owned> {
   goal: Goal,
   cursors: List<Cursor<T>>,
+  exclusions: Exclusions<T>,
   ahead: Heap<Head<T>> = Heap(),
   behind: Heap<Rank> = Heap(),
   behind_support: Support = Support {},
@@ -42,8 +44,13 @@ pub type Search<T: Ordered + Copy + Owned> {
 pub fn Search.new(clues: [Clue<T>], threshold: Int) -> Search<T> fails WeightOverflow {
   total = total_weight(clues)
 
-  var cursors = List<Cursor<T>>()
+  var cursors = List<Cursor<T>>(), exclusions = Exclusions<T>()
   for position, clue in clues {
+    if clue.role == :forbidden {
+      exclusions.add(clue.items)
+      continue
+    }
+
     support = Support { weight: clue.weight, required_lists: Int(clue.role == :required) }
     cursors.push(Cursor { rest: clue.items, support, position })
   }
@@ -51,7 +58,7 @@ pub fn Search.new(clues: [Clue<T>], threshold: Int) -> Search<T> fails WeightOve
   cursors.sort_by(cursor => cursor.cost(total))
 
   goal = Goal { threshold, required_lists: clues.count(clue => clue.role == :required) }
-  var search = Search { goal, cursors }
+  var search = Search { goal, cursors, exclusions }
   for rank in 0..search.cursors.size { search.put_ahead(rank) }
   search
 }
@@ -98,7 +105,7 @@ fn Search.judge(edit self, item: T) -> Weight? {
   }
 
   @move_past(item)
-  if possible.meets(@goal) { possible.weight } else { none }
+  if possible.meets(@goal) and not @exclusions.leap_to(item) { possible.weight } else { none }
 }
 
 // Leaves the item's holders behind, and then moves the cheapest lists ahead until the rest aren't

@@ -3,12 +3,13 @@
 import enough { Clue, Match, SortedList, find }
 import random
 
-type Role = optional | required
+type Role = optional | required | forbidden
 data PlainClue { items: List<Int>, role: Role, weight: Int }
 
 fn count_every_item(plain: [PlainClue], threshold: Int) -> List<Match<Int>> {
   var matches = List<Match<Int>>()
   for item in Set.of(plain.flat_map(clue => clue.items)).keys().sorted() {
+    if plain.any(clue => clue.role == :forbidden and clue.items.has(item)) { continue }
     if plain.any(clue => clue.role == :required and not clue.items.has(item)) { continue }
 
     var weight = 0, supporters = List<Int>()
@@ -33,6 +34,7 @@ fn expect_agreement(plain: [PlainClue]) {
     clues.push(match clue.role {
       :optional => Clue.optional(lists[position], clue.weight)
       :required => Clue.required(lists[position], clue.weight)
+      :forbidden => Clue.forbidden(lists[position])
     })
   }
 
@@ -70,7 +72,12 @@ fn uneven_list(edit rng: random.Rng) -> List<Int> {
 test "uneven lists agree with counting" (seed: u64) {
   var rng = random.new(seed), plain = List<PlainClue>()
   for _ in 0..rng.below(12) {
-    role: Role = if rng.below(8) == 0 { :required } else { :optional }
+    role: Role = match rng.below(8) {
+      0 => :required
+      1 | 2 => :forbidden
+      else => :optional
+    }
+
     plain.push(PlainClue { items: uneven_list(edit rng), role, weight: rng.below(5) })
   }
 

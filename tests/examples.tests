@@ -37,6 +37,22 @@ test "an item has to be in every required list, whose weight counts too" {
     == [Match { item: 3, weight: 2, supporters: [0, 1, 2] }]
 }
 
+test "an item in a forbidden list never qualifies, however much support it has" {
+  a = SortedList.of([1, 2, 3, 4])
+  b = SortedList.of([0, 2])
+  c = SortedList.of([2, 4, 5])
+  clues = [Clue.forbidden(b), Clue.required(a, 1_000_000), Clue.forbidden(c), Clue.optional(a)]
+  expect find(clues, each(0, 1, 1_000_001)) == [
+    Match { item: 1, weight: 1_000_001, supporters: [1, 3] },
+    Match { item: 3, weight: 1_000_001, supporters: [1, 3] },
+  ]
+}
+
+test "a list that's both required and forbidden leaves nothing" {
+  a = SortedList.of([1, 2])
+  expect find([Clue.required(a), Clue.forbidden(a)], 0).is_empty()
+}
+
 test "an empty required list rules everything out" {
   a = SortedList.of([1])
   empty = SortedList<Int>.of([])
