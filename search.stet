@@ -76,6 +76,21 @@ pub Search<T: Ordered + Copy + Owned> is Iterator {
   }
 }
 
+// Like `next`, but doesn't build the match.
+internal fn Search.next_weight(edit self) -> Weight? {
+  loop {
+    item = try @next_candidate()
+    if @judge(item) is some(weight) { return weight }
+  }
+}
+
+// It can't be lowered, since the lists that are behind might then be enough by themselves.
+internal fn Search.raise_threshold(edit self, threshold: Int) {
+  require threshold >= @goal.threshold
+
+  @goal.threshold = threshold
+}
+
 // Returns the least item of the lists that are ahead, and makes those that have it the holders.
 fn Search.next_candidate(edit self) -> read T? {
   first = try @ahead.pop(comes_first)

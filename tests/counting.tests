@@ -1,6 +1,6 @@
 // Compares the package with counting every item, which shares no code with it.
 
-import enough { Clue, Match, SortedList, find }
+import enough { Clue, Match, SortedList, find, highest_threshold }
 import random
 
 type Role = optional | required | forbidden
@@ -26,7 +26,7 @@ fn count_every_item(plain: [PlainClue], threshold: Int) -> List<Match<Int>> {
   matches
 }
 
-// Tries every threshold that could make a difference.
+// Tries every threshold, and every number of wanted items, that could make a difference.
 fn expect_agreement(plain: [PlainClue]) {
   lists = plain.map(clue => SortedList.of(clue.items))
   var clues = List<Clue<Int>>()
@@ -38,8 +38,15 @@ fn expect_agreement(plain: [PlainClue]) {
     })
   }
 
+  var yields = List<Int>()  // How many items each threshold gives.
   for threshold in 0..=plain.sum(clue => clue.weight) + 1 {
-    expect find(clues, threshold) == count_every_item(plain, threshold)
+    counted = count_every_item(plain, threshold)
+    expect find(clues, threshold) == counted
+    yields.push(counted.size)
+  }
+
+  for wanted in 1..=yields[0] + 1 {
+    expect highest_threshold(clues, wanted) == yields.find_last_where(count => count >= wanted)
   }
 }
 

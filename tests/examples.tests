@@ -1,4 +1,4 @@
-import enough { Clue, Match, SortedList, WeightOverflow, find }
+import enough { Clue, Match, SortedList, WeightOverflow, find, highest_threshold }
 
 fn items_of(matches: [Match<Int>]) -> List<Int> { matches.map(found => found.item) }
 
@@ -88,4 +88,28 @@ test "weights may add up to the greatest Int, and no more" {
   most = Int.max_value()
   expect find([Clue.optional(a, most - 1), Clue.optional(a)], most)[0].weight == most
   expect find([Clue.optional(a, most), Clue.optional(a)], 1) fails WeightOverflow {}
+}
+
+test "the highest threshold falls as more items are wanted, until there aren't enough" {
+  a = SortedList.of([1, 2, 3, 4, 5])
+  b = SortedList.of([2, 3, 4, 5])
+  c = SortedList.of([4, 5])
+  recalled = SortedList.of([5])
+  clues = [Clue.optional(a), Clue.optional(b), Clue.optional(c, 5), Clue.forbidden(recalled)]
+  expect highest_threshold(clues, 1) == 7
+  expect highest_threshold(clues, each(2, 3)) == 2
+  expect highest_threshold(clues, 4) == 1
+  expect highest_threshold(clues, each(5, Int.max_value())) is none
+}
+
+test "the highest threshold can be anything from 0 to the greatest Int" {
+  a = SortedList.of([1, 2])
+  weight = each(0, Int.max_value())
+  expect highest_threshold([Clue.optional(a, weight)], 1) == weight
+}
+
+test "the highest threshold refuses weights that overflow" {
+  a = SortedList.of([1])
+  clues = [Clue.optional(a, Int.max_value()), Clue.optional(a)]
+  expect highest_threshold(clues, 1) fails WeightOverflow {}
 }
