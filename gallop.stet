@@ -11,6 +11,11 @@ pub fn count_below<T: Ordered>(items: [T], target: T) -> Size {
     every i, item in items { (i < result) == (item < target) }
   }
 
+  // Among lists of similar lengths most leaps are short, and counting has no branch to mispredict.
+  if items.size >= 4 and not (items[3] < target) {
+    return Int(items[0] < target) + Int(items[1] < target) + Int(items[2] < target)
+  }
+
   var low = 0, stride = 1
   while stride <= items.size - low and items[low + stride - 1] < target {
     low += stride
