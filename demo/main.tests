@@ -1,0 +1,19 @@
+import system { FakeLog, FakeStdout }
+
+test "the demo finds birds by a threshold, and then by how many are wanted" {
+  var stdout = FakeStdout.new()
+  code = with Console = edit stdout, Log = FakeLog.new() { main() }
+  expect code == 0
+  expect stdout.out.utf8_lossy() == """
+    At least five of the eight clues:
+      blue tit (6): small, yellow, white cheeks, wing bar, at a feeder, upside down
+      goldfinch (6): small, yellow, black cap, white cheeks, wing bar, at a feeder
+      great tit (7): small, yellow, black cap, white cheeks, wing bar, at a feeder, on the ground
+      siskin (6): small, yellow, black cap, wing bar, at a feeder, upside down
+    The best three that live here and have no red face fit at least 3:
+      blue tit (6): small, yellow, white cheeks, wing bar, at a feeder, upside down
+      chaffinch (3): small, wing bar, on the ground
+      great tit (7): small, yellow, black cap, white cheeks, wing bar, at a feeder, on the ground
+
+    """
+}
