@@ -90,3 +90,19 @@ test "uneven lists agree with counting" (seed: u64) {
 
   expect_agreement(plain)
 }
+
+test "hundreds of lists agree with counting" {
+  var rng = random.new(each(1, 2, 3)), plain = List<PlainClue>()
+  for position in 0..300 {
+    // The forbidden lists are short, or they would leave nothing to find.
+    plain.push(
+      if position % 10 == 0 {
+        PlainClue { items: [rng.below(100), 100 + rng.below(100)], role: :forbidden, weight: 0 }
+      } else {
+        PlainClue { items: uneven_list(edit rng), role: :optional, weight: Int(position % 4 == 0) }
+      }
+    )
+  }
+
+  expect_agreement(plain)
+}

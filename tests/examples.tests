@@ -1,4 +1,4 @@
-import enough { Clue, Match, SortedList, WeightOverflow, find, highest_threshold }
+import enough { Clue, Match, Search, SortedList, WeightOverflow, find, highest_threshold }
 
 fn items_of(matches: [Match<Int>]) -> List<Int> { matches.map(found => found.item) }
 
@@ -81,6 +81,15 @@ test "items can be text" {
   a = SortedList<Text>.of(["ant", "bee", "cat"])
   b = SortedList<Text>.of(["bee", "cow"])
   expect find([Clue.optional(a), Clue.optional(b)], 2).map(found => found.item) == ["bee"]
+}
+
+test "a search gives its matches one at a time" {
+  a = SortedList.of([1, 2, 3])
+  b = SortedList.of([2, 3])
+  var search = Search.new([Clue.optional(a), Clue.optional(b)], 2)
+  expect search.next() == Match { item: 2, weight: 2, supporters: [0, 1] }
+  expect search.next()?.item == 3
+  expect search.next() is none and search.next() is none
 }
 
 test "weights may add up to the greatest Int, and no more" {
