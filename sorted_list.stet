@@ -14,7 +14,7 @@ Unsorted is Shown {
 
 // Checks that the items are in ascending order, and keeps one of each.
 pub fn SortedList.of(take items: List<T>) -> SortedList<T> fails Unsorted {
-  claim succeeds == (old items).is_sorted()
+  claim succeeds == ((old items).is_sorted() and every item in old items { item == item })
   claim if succeeds {
     every item in old items { result.items.has(item) }
   }
@@ -24,8 +24,9 @@ pub fn SortedList.of(take items: List<T>) -> SortedList<T> fails Unsorted {
   }
 
   for position, item in items {
-    // The first item is compared with itself, which refuses a NaN even in a list of one.
-    if not (items[max(position - 1, 0)] <= item) { fail Unsorted { position } }
+    // An item that is or holds a NaN doesn't equal itself, so a search could never step past it.
+    if item != item { fail Unsorted { position } }
+    if position > 0 and not (items[position - 1] <= item) { fail Unsorted { position } }
   }
 
   items.dedup()

@@ -16,3 +16,8 @@ test "a NaN has no place in any order" {
   expect SortedList.of([nan]) fails Unsorted { position: 0 }
   expect SortedList.of([1.0, nan, 2.0]) fails Unsorted { position: 1 }
 }
+
+// The pairs' first parts put them in order, but a search could never step past the second.
+test "a NaN is refused inside an item too" {
+  expect SortedList.of([(1, 1.0), (2, 0.0 / 0.0)]) fails Unsorted { position: 1 }
+}
