@@ -121,4 +121,10 @@ test "the highest threshold refuses weights that overflow" {
   a = SortedList.of([1])
   clues = [Clue.optional(a, Int.max_value()), Clue.optional(a)]
   expect highest_threshold(clues, 1) fails WeightOverflow {}
+  expect "{WeightOverflow {}}" == "the weights add up to more than an Int can hold"
+}
+
+test "numbers from outside can be checked before they're used" {
+  expect enough.Weight.of(-1) is none and enough.Weight.of(0) == 0
+  expect enough.Wanted.of(0) is none and enough.Wanted.of(1) == 1
 }
