@@ -14,3 +14,12 @@
 5. The highest threshold gives me enough items, and the next one up doesn't.
 6. A stretch that can't qualify is leapt over, and not read item by item.
 7. A list that isn't sorted is refused, and never gives me a wrong answer.
+
+## Other rules
+- With a threshold of 0 or less, every item of an optional or a required list has enough weight. An
+  item that's in no list is never found.
+- A list whose weight is 0 is still named among an item's supporters.
+- A list that's given in two clues counts twice.
+- An item that is or holds a NaN is refused as `Unsorted`.
+- Wanting fewer than one item is a caller's mistake, as is a negative weight, and each panics.
+  `Wanted.of` and `Weight.of` check a number that comes from outside.

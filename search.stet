@@ -41,6 +41,7 @@ pub type Search<T: Ordered + Copy + Owned> {
   holders: List<Rank> = [],
 }
 
+// Starts a search that gives the same matches as `find`, one at a time. It borrows the lists.
 pub fn Search.new(clues: [Clue<T>], threshold: Int) -> Search<T> fails WeightOverflow {
   total = total_weight(clues)
 
