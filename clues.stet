@@ -1,6 +1,7 @@
 // What a caller asks about: each list, its role, and how much it counts.
 
 import ./sorted_list { SortedList }
+import ./terms { Term, Terms }
 
 // The search gives up on an item once the lists that are left can't lift it to the threshold, which
 // would be wrong if a list could also pull it down.
@@ -35,6 +36,17 @@ pub fn Clue.required(list: SortedList<T>, weight: Weight = 1) -> Clue<T> {
 // A list that an item mustn't be in, however much support it has elsewhere.
 pub fn Clue.forbidden(list: SortedList<T>) -> Clue<T> {
   Clue { items: list.items, role: :forbidden, weight: 0 }
+}
+
+pub fn terms_of<T: Ordered + Copy + Owned>(clues: [Clue<T>]) -> Terms<[T]> fails WeightOverflow {
+  _ = total_weight(clues)
+
+  var terms = Terms<[T]> {}
+  for position, clue in clues {
+    terms.add(clue.role, Term { list: clue.items, weight: clue.weight, position })
+  }
+
+  terms
 }
 
 // No item's weight can be more than this, so once it's known to fit, every other sum does too.

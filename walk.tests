@@ -1,5 +1,6 @@
 // The answers are tested in tests/. These check that the search leaps, by counting its candidates.
 
+import ./clues { Clue, terms_of }
 import ./sorted_list { SortedList }
 
 const long = 100_000
@@ -9,12 +10,8 @@ fn spaced(first: Int, step: Int, size: Size) -> SortedList<Int> {
 }
 
 fn count_candidates(clues: [Clue<Int>], threshold: Int) -> Int {
-  var search = Search.new(clues, threshold), count = 0
-  while search.next_candidate() is some(item) {
-    _ = search.judge(item)
-    count += 1
-  }
-
+  var walk = Walk.new(terms_of(clues)), count = 0
+  while walk.next_window(threshold) is some(window) { count += window.items_read() }
   count
 }
 

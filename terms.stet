@@ -1,0 +1,60 @@
+// A caller's clues, grouped by their roles, and the choice of which lists a search walks through.
+
+import ./clues { Role, Weight }
+
+// A list, or a part of one, and its clue's position among the caller's.
+pub data Term<L> { list: L, weight: Weight, position: Int }
+
+pub data Terms<L> {
+  optional: List<Term<L>> = [],
+  required: List<Term<L>> = [],
+  forbidden: List<Term<L>> = [],
+}
+
+internal fn Terms.add(edit self, role: Role, take term: Term<L>) {
+  match role {
+    :optional => @optional.push(term)
+    :required => @required.push(term)
+    :forbidden => @forbidden.push(term)
+  }
+}
+
+// Every match has this much weight, before any optional list is counted.
+pub fn Terms.required_weight(self) -> Weight { weight_of(@required) }
+
+// How much weight the optional lists have to supply.
+pub fn Terms.need(self, threshold: Int) -> Weight {
+  given = @required_weight()
+  if threshold > given { threshold - given } else { 0 }
+}
+
+pub fn weight_of<L>(terms: [Term<L>]) -> Weight { terms.sum(term => Int(term.weight)) }
+
+// The lists that candidates come from. Every match is in at least one of them.
+pub type Lead = required(Size) | first_optional(Size)
+
+// Chooses the lead with the fewest items, or returns none if nothing can qualify. Any order of the
+// optional lists gives a correct lead, and the cheapest first gives a short one.
+pub fn Terms.lead(self, need: Weight, size_of: fn(L) -> Int) -> Lead? {
+  var rest = weight_of(@optional), count = 0, items = 0
+  if rest < need { return none }
+  while rest >= need and count < @optional.size {
+    rest -= @optional[count].weight
+    items += size_of(@optional[count].list)
+    count += 1
+  }
+
+  // With no need, a match may be in none of the optional lists.
+  if @required.find_min_by(term => size_of(term.list)) is some(shortest)
+      and (need == 0 or size_of(@required[shortest].list) <= items) {
+    return :required(shortest)
+  }
+
+  :first_optional(count)
+}
+
+// How many items it takes to walk through a list, for each unit of weight that this accounts for.
+// It only affects speed, never the answer.
+pub fn cost(size: Int, weight: Weight) -> F64 {
+  if weight == 0 { F64.infinity() } else { F64(size) / F64(weight) }
+}

@@ -1,0 +1,101 @@
+// Compares the package with counting every item, on lists that are long enough to need many steps.
+
+import enough { Clue, Match, Search, SortedList }
+import random
+
+type Role = optional | required | forbidden
+data PlainClue { items: List<Int>, role: Role, weight: Int }
+
+// Returns every item that qualifies at a threshold of 0. The lists mustn't have repeats.
+fn count_every_item(plain: [PlainClue]) -> List<Match<Int>> {
+  var holders = Map<Int, List<Int>>(), matches = List<Match<Int>>()
+  for position, clue in plain {
+    for item in clue.items { holders.get_or_insert(item, []).push(position) }
+  }
+
+  required = plain.count(clue => clue.role == :required)
+  for item, supporters in take holders {
+    if supporters.any(position => plain[position].role == :forbidden) { continue }
+    if supporters.count(position => plain[position].role == :required) < required { continue }
+    weight = supporters.sum(position => plain[position].weight)
+    matches.push(Match { item, weight, supporters })
+  }
+
+  matches.sort_by_int(found => found.item)
+  matches
+}
+
+// Tries several numbers of wanted items, and the thresholds that are just enough for them.
+fn expect_agreement(plain: [PlainClue]) {
+  lists = plain.map(clue => SortedList.of(clue.items))
+  var clues = List<Clue<Int>>()
+  for position, clue in plain {
+    clues.push(match clue.role {
+      :optional => Clue.optional(lists[position], clue.weight)
+      :required => Clue.required(lists[position], clue.weight)
+      :forbidden => Clue.forbidden(lists[position])
+    })
+  }
+
+  counted = count_every_item(plain)
+  var weights = counted.map(found => Int(found.weight))
+  weights.sort_by_int(weight => -weight)
+  for wanted in [1, 100, weights.size / 8 + 1, weights.size + 1] {
+    highest: Int? = weights.get(wanted - 1)
+    threshold = highest else 0
+    expected = counted.filter(found => found.weight >= threshold)
+    expect enough.highest_threshold(clues, wanted) == highest
+    expect enough.find(clues, threshold) == expected
+    expect Search.new(clues, threshold).list() == expected
+  }
+}
+
+// Makes a list of about this size, from -span up to span, that's either even or in stretches.
+fn random_list(edit rng: random.Rng, span: Int, size: Int) -> List<Int> {
+  stretch = if rng.below(2) == 0 { size } else { 1 + rng.below(size) }
+  gap = max(1, if stretch == size { 4 * span / size } else { span / size / 2 })
+  var items = List<Int>(), item = rng.below(2 * span / size) - span
+  while item < span {
+    items.push(item)
+    item += 1 + rng.below(gap)
+    if items.size % stretch == 0 { item += rng.below(4 * span * stretch / size) }
+  }
+
+  items
+}
+
+fn random_clues(edit rng: random.Rng, count: Int, span: Int, longest: Int) -> List<PlainClue> {
+  heaviest = [1, 10, 1000, Int.max_value() / count - 1][rng.below(4)]
+  unevenness = 1 + rng.below(8)
+  List.filled_by(count, _ => {
+    role: Role = match rng.below(max(count, 4) * 2) {
+      0 => :required
+      1 | 2 => :forbidden
+      else => :optional
+    }
+
+    items = random_list(edit rng, span, 1 + (longest >> rng.below(unevenness)))
+    PlainClue { items, role, weight: if heaviest == 1 { 1 } else { rng.below(heaviest + 1) } }
+  })
+}
+
+test "a few long lists agree with counting" (seed: u64) {
+  set_time_limit(120s)
+  var rng = random.new(seed)
+  count = 1 + rng.below(12)
+  expect_agreement(random_clues(edit rng, count, span: 100_000, longest: 12_000))
+}
+
+test "many lists agree with counting" (seed: u64) {
+  set_time_limit(120s)
+  var rng = random.new(seed)
+  count = 30 + rng.below(270)
+  expect_agreement(random_clues(edit rng, count, span: 1000, longest: 500))
+}
+
+test "widely scattered items agree with counting" (seed: u64) {
+  set_time_limit(120s)
+  var rng = random.new(seed)
+  (count, span) = (1 + rng.below(12), 1 << (20 + rng.below(20)))
+  expect_agreement(random_clues(edit rng, count, span, longest: 1000))
+}
