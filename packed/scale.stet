@@ -13,6 +13,7 @@ pub type Scale {
   pub readonly marks: List<u8>,
   // The most that an item with each tally can weigh. One that stopped at 255 meets the need.
   pub readonly worth: [Int; 256],
+  pub readonly sieve: Sieve,
 }
 
 pub const most_exact_lists = 8
@@ -35,18 +36,18 @@ pub fn Scale.new(weights: [Weight], need: Weight, has_required: Bool) -> Scale {
 
   // An item that's in no list mustn't qualify, even when no weight is needed.
   if not has_required { worth[0] = -1 }
-  Scale { need, is_exact, marks, worth }
+  Scale { need, is_exact, marks, worth, sieve: Sieve.new(worth, need) }
 }
 
 // Tests a tally by two tables of 16, which a vector can look up for 64 tallies at once. `ranks`
 // orders a tally's low halves by their worth, and `least_ranks` says what each high half needs.
 pub data Sieve { ranks: [u8; 16], least_ranks: [u8; 16] }
 
-pub fn Scale.sieve(self) -> Sieve {
+fn Sieve.new(worths: [Int; 256], need: Weight) -> Sieve {
   var sieve = Sieve { ranks: [0; 16], least_ranks: [0; 16] }
   for half in 0..16 {
-    sieve.ranks[half] = u8(@worth[..16].count(worth => worth < @worth[half]))
-    sieve.least_ranks[half] = u8(@worth.chunk(half, 16).count(worth => worth < @need))
+    sieve.ranks[half] = u8(worths[..16].count(worth => worth < worths[half]))
+    sieve.least_ranks[half] = u8(worths.chunk(half, 16).count(worth => worth < need))
   }
 
   sieve

@@ -7,7 +7,7 @@ test "a tally never rules out an item that has enough weight" (seed: u64, has_re
   weights = List<Weight>.filled_by(count, _ => rng.below(heaviest + 1))
   need = rng.below(weights.sum(weight => Int(weight)) + 1)
   scale = Scale.new(weights, need, has_required)
-  sieve = scale.sieve()
+  sieve = scale.sieve
 
   for percent in 0..=100 {
     var tally: u8 = 0, weight = 0, is_listed = has_required
@@ -26,6 +26,6 @@ test "a tally never rules out an item that has enough weight" (seed: u64, has_re
 
 test "an item that's in no list is ruled out, and one whose lists weigh nothing isn't" {
   scale = Scale.new(List<Weight>.filled(each(1, 8, 9), 0), 0, has_required: false)
-  expect not scale.sieve().passes(0)
-  expect scale.marks.all(mark => scale.sieve().passes(mark))
+  expect not scale.sieve.passes(0)
+  expect scale.marks.all(mark => scale.sieve.passes(mark))
 }

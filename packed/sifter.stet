@@ -1,0 +1,262 @@
+// Finds the items of one block that are in every required list and no forbidden one, and whose
+// tallies meet the need.
+//
+// Usually the short lists propose candidates, and the longer ones verify those that still have a
+// chance. If even a list that has to propose is a bitmap, the block is swept 64 offsets at a time.
+
+import masks
+import ../terms { Lead, Term, Terms, weight_of }
+import ./list { Piece, block_size, block_words, has_bit }
+import ./scale { Scale, Sieve }
+
+// An offset in the high half, and its tally in the low one, so that hits sort by their offsets.
+pub type Hit = u32
+
+pub inline fn hit_of(offset: u16, tally: u16) -> Hit { (u32(offset) << 16) | u32(tally) }
+pub inline fn offset_of(hit: Hit) -> u16 { u16(hit >> 16) }
+inline fn tally_of(hit: Hit) -> u8 { u8(hit & 255) }
+
+// The mark of a required or a forbidden list is 0.
+pub data Marked { piece: Piece, mark: u8 }
+
+// Space that's reused from block to block.
+pub type Sifter {
+  // A tally for each offset, once a block has needed them. A sweep needs them all to be 0, and
+  // leaves them so. Other steps only clear the ones that they'll read.
+  tallies: List<u8> = [],
+  is_clean: Bool = true,
+  // The first `count` of these are the candidates.
+  hits: List<Hit> = [],
+  count: Size = 0,
+  // How many items were proposed, or offsets swept, and not leapt over.
+  pub readonly items_read: Int = 0,
+}
+
+pub fn Sifter.new() -> Sifter { Sifter {} }
+
+// The last block's hits, in ascending order.
+pub fn Sifter.found(self) -> [Hit] { @hits[..@count] }
+
+// It's quickest if the cheapest optional lists come first.
+pub simd fn Sifter.sift(edit self, terms: Terms<Marked>, scale: Scale) {
+  @count = 0
+  lead = terms.lead(scale.need, marked => marked.piece.size) else return
+  leaders = match lead {
+    :required(index) => terms.required[index..index + 1]
+    :first_optional(count) => terms.optional[..count]
+  }
+
+  if leaders.any(term => term.list.piece.form is :bitmap(_)) {
+    @sweep(terms, scale)
+    @filter(terms, term => term.list.piece.form is :offsets(_))
+    return
+  }
+
+  followers = terms.optional[if lead is :first_optional(count) { count } else { 0 }..]
+  var least = scale.need - weight_of(followers)
+  @propose(leaders, scale, least)
+  for term in followers {
+    if @count == 0 { return }
+    least += term.weight
+    @verify(term.list.piece, (edit tally, is_there) => {
+      tally = tally.saturating_add(term.list.mark * u8(is_there))
+      scale.worth[tally] >= least
+    })
+  }
+
+  @filter(terms, term => term.position != leaders[0].position)
+  if leaders.size > 1 { @hits[..@count].sort() }
+}
+
+// Makes a candidate of each of the leaders' items whose tally is worth at least `least`.
+inline fn Sifter.propose(edit self, leaders: [Term<Marked>], scale: Scale, least: Int) {
+  size = leaders.sum(term => Int(term.list.piece.size))
+  @items_read += size
+  @hits.grow_to(size, 0)
+  edit hits = @hits[..size]
+  if leaders is [only] {
+    mark = only.list.mark
+    for i, offset in offsets_of(only) { hits[i] = hit_of(offset, mark) }
+    @count = size
+    return
+  }
+
+  @tallies.grow_to(block_size, 0)
+  @is_clean = false
+  edit tallies = @tallies[..block_size]
+  for term in leaders {
+    for offset in offsets_of(term) { tallies[offset] = 0 }
+  }
+
+  for term in leaders { add_marks(edit tallies, term) }
+
+  // Clearing a tally as it's read keeps a later leader from proposing the item again.
+  var count = 0
+  for term in leaders {
+    for offset in offsets_of(term) {
+      tally = replace(edit tallies[offset], 0)
+      hits[count] = hit_of(offset, tally)
+      count += Int((tally != 0) & (scale.worth[tally] >= least))
+    }
+  }
+
+  @count = count
+}
+
+// Applies the required and forbidden lists that haven't been applied yet.
+inline fn Sifter.filter(edit self, terms: Terms<Marked>, is_left: fn(Term<Marked>) -> Bool) {
+  for term in terms.required {
+    if @count > 0 and is_left(term) {
+      @verify(term.list.piece, (edit _tally, is_there) => is_there)
+    }
+  }
+
+  for term in terms.forbidden {
+    if @count > 0 and is_left(term) {
+      @verify(term.list.piece, (edit _tally, is_there) => not is_there)
+    }
+  }
+}
+
+// Bisecting a piece for one candidate costs about as much as reading this many of its items.
+const bisection_cost = 24
+
+// Tells `judge` whether the piece has each candidate, and keeps those that it accepts.
+inline fn Sifter.verify(edit self, piece: Piece, judge: fn(edit u8, Bool) -> Bool) {
+  edit hits = @hits[..@count]
+  @count = match piece.form {
+    :bitmap(all_words) => {
+      words = all_words[..block_words]
+      keep_where(edit hits, offset => has_bit(words, offset), judge)
+    }
+    :offsets(offsets) if offsets.size > hits.size * bisection_cost => {
+      keep_where(edit hits, offset => has_offset(offsets, offset), judge)
+    }
+    :offsets(offsets) => {
+      @tallies.grow_to(block_size, 0)
+      @is_clean = false
+      edit tallies = @tallies[..block_size]
+      for hit in hits { tallies[offset_of(hit)] = 0 }
+      for offset in offsets { tallies[offset] = 1 }
+      keep_where(edit hits, offset => tallies[offset] != 0, judge)
+    }
+  }
+}
+
+// Moves the hits that are accepted to the front, and returns how many there are.
+inline fn keep_where(
+  edit hits: [Hit],
+  has: fn(u16) -> Bool,
+  judge: fn(edit u8, Bool) -> Bool,
+) -> Size {
+  var kept = 0
+  for i in 0..hits.size {
+    offset = offset_of(hits[i])
+    var tally = tally_of(hits[i])
+    is_kept = judge(edit tally, has(offset))
+    hits[kept] = hit_of(offset, tally)
+    kept += Int(is_kept)
+  }
+
+  kept
+}
+
+pub inline fn has_offset(offsets: [u16], offset: u16) -> Bool {
+  offsets.get(offsets.partition_point(other => other < offset)) == offset
+}
+
+inline fn offsets_of(term: Term<Marked>) -> [u16] {
+  if term.list.piece.form is :offsets(offsets) { offsets } else { [] }
+}
+
+inline fn add_marks(edit tallies: [u8], term: Term<Marked>) {
+  require tallies.size == block_size
+
+  mark = term.list.mark
+  for offset in offsets_of(term) { tallies[offset] = tallies[offset].saturating_add(mark) }
+}
+
+type Bitmap { words: [u64], mark: u8 }
+
+fn bitmaps_of(terms: [Term<Marked>]) -> List<Bitmap> {
+  var bitmaps = List<Bitmap>()
+  for term in terms {
+    if term.list.piece.form is :bitmap(words) {
+      bitmaps.push(Bitmap { words, mark: term.list.mark })
+    }
+  }
+
+  bitmaps
+}
+
+// A sweep takes a cache line from each bitmap at a time.
+const line_words = 8
+const line_size = 64 * line_words
+
+// Tallies every offset. Of the required and forbidden lists, it only applies the bitmaps.
+simd fn Sifter.sweep(edit self, terms: Terms<Marked>, scale: Scale) {
+  @items_read += block_size
+  @tallies.grow_to(block_size, 0)
+  edit tallies = @tallies[..block_size]
+  has_offsets = terms.optional.any(term => term.list.piece.form is :offsets(_))
+  if has_offsets {
+    if not @is_clean { tallies.fill(0) }
+    @is_clean = true
+    for term in terms.optional { add_marks(edit tallies, term) }
+  }
+
+  optional = bitmaps_of(terms.optional)
+  required = bitmaps_of(terms.required)
+  forbidden = bitmaps_of(terms.forbidden)
+  sieve = scale.sieve
+  var line_tallies = [u8(0); line_size], count = 0
+  for line in 0..block_size / line_size {
+    start = line * line_size
+    var rows = [[u8(0); 64]; line_words]
+    if has_offsets {
+      for r in 0..line_words {
+        for k in 0..64 { rows[r][k] = tallies[start + 64 * r + k] }
+        for k in 0..64 { tallies[start + 64 * r + k] = 0 }
+      }
+    }
+
+    for bitmap in optional {
+      words = bitmap.words.chunk(line, line_words)
+      for r in 0..line_words {
+        word = words[r]
+        for k in 0..64 {
+          marked = rows[r][k].saturating_add(bitmap.mark)
+          rows[r][k] = if (word >> k) & 1 != 0 { marked } else { rows[r][k] }
+        }
+      }
+    }
+
+    var passed = [u64(0); line_words], any_passed: u64 = 0
+    for r in 0..line_words {
+      passed[r] = masks.bitmask_x64(k => sieve.passes(rows[r][k]))
+      any_passed |= passed[r]
+    }
+
+    if any_passed == 0 { continue }
+    for r in 0..line_words {
+      for k in 0..64 { line_tallies[64 * r + k] = rows[r][k] }
+    }
+
+    @hits.grow_to(count + line_size, 0)
+    edit hits = @hits[..]
+    for r in 0..line_words {
+      var word = passed[r]
+      if word == 0 { continue }
+      for bitmap in required { word &= bitmap.words[line * line_words + r] }
+      for bitmap in forbidden { word &= ~bitmap.words[line * line_words + r] }
+      while word != 0 {
+        at = 64 * r + word.trailing_zeros()
+        hits[count] = hit_of(u16(start + at), line_tallies[at])
+        count += 1
+        word &= word - 1
+      }
+    }
+  }
+
+  @count = count
+}
