@@ -39,7 +39,7 @@ pub fn Clue.forbidden(list: SortedList<T>) -> Clue<T> {
 }
 
 pub fn terms_of<T: Ordered + Copy + Owned>(clues: [Clue<T>]) -> Terms<[T]> fails WeightOverflow {
-  _ = total_weight(clues)
+  _ = total_weight(clues.map(clue => clue.weight))
 
   var terms = Terms<[T]> {}
   for position, clue in clues {
@@ -50,13 +50,13 @@ pub fn terms_of<T: Ordered + Copy + Owned>(clues: [Clue<T>]) -> Terms<[T]> fails
 }
 
 // No item's weight can be more than this, so once it's known to fit, every other sum does too.
-pub fn total_weight<T: Ordered + Copy + Owned>(clues: [Clue<T>]) -> Weight fails WeightOverflow {
-  claim fails == (clues.sum(clue => clue.weight) > Int.max_value())
-  claim if succeeds { result == clues.sum(clue => clue.weight) }
+pub fn total_weight(weights: [Weight]) -> Weight fails WeightOverflow {
+  claim fails == (weights.sum(weight => weight) > Int.max_value())
+  claim if succeeds { result == weights.sum(weight => weight) }
 
   var total: Weight = 0
-  for clue in clues {
-    total = total.checked_add(clue.weight) else fail WeightOverflow {}
+  for weight in weights {
+    total = total.checked_add(weight) else fail WeightOverflow {}
   }
 
   total

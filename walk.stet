@@ -2,6 +2,7 @@
 
 import ./clues { Weight }
 import ./gallop { count_below }
+import ./quantiles { quantiles }
 import ./terms { Term, Terms, cost }
 import ./window { Window }
 
@@ -40,15 +41,21 @@ pub fn Walk.next_window(edit self, threshold: Int) -> Window<T>? {
   Window.search(terms, need, depth)
 }
 
+// A part with fewer items to read isn't worth handing to another core.
+const least_part = 1024
+const most_parts = 32
+
 // Divides what's left into walks that follow one another, and that have about as much to read each.
 pub fn Walk.divide(take self, threshold: Int) -> Parts<T> {
   @unread.optional.sort_by(term => cost(term.list.size, term.weight))
-  bounds = match @unread.lead(@unread.need(threshold), list => list.size) {
-    some(:required(index)) => quantiles(@unread.required[index..index + 1])
-    some(:first_optional(count)) => quantiles(@unread.optional[..count])
+  leaders = match @unread.lead(@unread.need(threshold), list => list.size) {
+    some(:required(index)) => @unread.required[index..index + 1]
+    some(:first_optional(count)) => @unread.optional[..count]
     none => []
   }
 
+  parts = min(leaders.sum(term => term.list.size) / least_part, most_parts)
+  bounds = quantiles(leaders.map(term => term.list), parts)
   Parts { terms: @unread, bounds }
 }
 
@@ -78,32 +85,6 @@ fn Parts.narrow(self, edit terms: [Term<[T]>], index: Int) {
       term.list = term.list[term.list.partition_point(item => item < start)..]
     }
   }
-}
-
-// A part with fewer items to read isn't worth handing to another core.
-const least_part = 1024
-const most_parts = 32
-
-// Returns items that cut these lists, taken together, into parts of about equal size.
-fn quantiles<T: Ordered + Copy + Owned>(terms: [Term<[T]>]) -> List<T> {
-  size = terms.sum(term => term.list.size)
-  parts = min(size / least_part, most_parts)
-  if parts < 2 { return [] }
-
-  samples_per_part = 4
-  stride = size / (parts * samples_per_part)
-  var samples = List<T>(), at = stride / 2
-  for term in terms {
-    while at < term.list.size {
-      samples.push(term.list[at])
-      at += stride
-    }
-
-    at -= term.list.size
-  }
-
-  samples.sort()
-  List.filled_by(parts - 1, part => samples[(part + 1) * samples_per_part])
 }
 
 // Returns the least item that could qualify if every list lost this many of its first items. So

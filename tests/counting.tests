@@ -1,10 +1,8 @@
 // Compares the package with counting every item, which shares no code with it.
 
-import enough { Clue, Match, SortedList, find, highest_threshold }
+import enough { Match }
 import random
-
-type Role = optional | required | forbidden
-data PlainClue { items: List<Int>, role: Role, weight: Int }
+import ./both { Lists, PlainClue, Role }
 
 fn count_every_item(plain: [PlainClue], threshold: Int) -> List<Match<Int>> {
   var matches = List<Match<Int>>()
@@ -28,25 +26,18 @@ fn count_every_item(plain: [PlainClue], threshold: Int) -> List<Match<Int>> {
 
 // Tries every threshold, and every number of wanted items, that could make a difference.
 fn expect_agreement(plain: [PlainClue]) {
-  lists = plain.map(clue => SortedList.of(clue.items))
-  var clues = List<Clue<Int>>()
-  for position, clue in plain {
-    clues.push(match clue.role {
-      :optional => Clue.optional(lists[position], clue.weight)
-      :required => Clue.required(lists[position], clue.weight)
-      :forbidden => Clue.forbidden(lists[position])
-    })
-  }
+  lists = Lists.of(plain)
+  clues = lists.clues(plain)
 
   var yields = List<Int>()  // How many items each threshold gives.
   for threshold in 0..=plain.sum(clue => clue.weight) + 1 {
     counted = count_every_item(plain, threshold)
-    expect find(clues, threshold) == counted
+    clues.expect_matches(threshold, counted)
     yields.push(counted.size)
   }
 
   for wanted in 1..=yields[0] + 1 {
-    expect highest_threshold(clues, wanted) == yields.find_last_where(count => count >= wanted)
+    clues.expect_highest(wanted, yields.find_last_where(count => count >= wanted))
   }
 }
 

@@ -1,10 +1,8 @@
 // Compares the package with counting every item, on lists that are long enough to need many steps.
 
-import enough { Clue, Match, Search, SortedList }
+import enough { Match }
 import random
-
-type Role = optional | required | forbidden
-data PlainClue { items: List<Int>, role: Role, weight: Int }
+import ./both { Lists, PlainClue, Role }
 
 // Returns every item that qualifies at a threshold of 0. The lists mustn't have repeats.
 fn count_every_item(plain: [PlainClue]) -> List<Match<Int>> {
@@ -27,15 +25,8 @@ fn count_every_item(plain: [PlainClue]) -> List<Match<Int>> {
 
 // Tries several numbers of wanted items, and the thresholds that are just enough for them.
 fn expect_agreement(plain: [PlainClue]) {
-  lists = plain.map(clue => SortedList.of(clue.items))
-  var clues = List<Clue<Int>>()
-  for position, clue in plain {
-    clues.push(match clue.role {
-      :optional => Clue.optional(lists[position], clue.weight)
-      :required => Clue.required(lists[position], clue.weight)
-      :forbidden => Clue.forbidden(lists[position])
-    })
-  }
+  lists = Lists.of(plain)
+  clues = lists.clues(plain)
 
   counted = count_every_item(plain)
   var weights = counted.map(found => Int(found.weight))
@@ -43,10 +34,8 @@ fn expect_agreement(plain: [PlainClue]) {
   for wanted in [1, 100, weights.size / 8 + 1, weights.size + 1] {
     highest: Int? = weights.get(wanted - 1)
     threshold = highest else 0
-    expected = counted.filter(found => found.weight >= threshold)
-    expect enough.highest_threshold(clues, wanted) == highest
-    expect enough.find(clues, threshold) == expected
-    expect Search.new(clues, threshold).list() == expected
+    clues.expect_highest(wanted, highest)
+    clues.expect_matches(threshold, counted.filter(found => found.weight >= threshold))
   }
 }
 

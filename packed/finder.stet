@@ -1,0 +1,151 @@
+// Finds the matches in packed lists, a block at a time.
+
+import parallel
+import ../clues { Weight }
+import ../quantiles { quantiles }
+import ../terms { Term, Terms }
+import ./blocks { Blocks, Lists, after_keys, before_keys }
+import ./list { has_bit }
+import ./matches { Batch, Groups, Matches, matches_of }
+import ./scale { Scale, most_exact_lists }
+import ./sifter { Hit, Marked, Sifter, has_offset, hit_of, offset_of }
+
+pub fn find(lists: Lists, threshold: Int) -> Matches {
+  bounds = divide(lists)
+  parts = parallel.filled_by(bounds.size - 1, part => {
+    var finder = Finder.new(lists, threshold, bounds[part], bounds[part + 1]), found = List<Batch>()
+    while finder.next_batch() is some(batch) { found.push(batch) }
+    found
+  })
+
+  var batches = List<Batch>()
+  for part in take parts { batches.append(part) }
+  shared = if batches.is_empty() { Groups.new() } else { shared_groups(lists) }
+  matches_of(batches, shared)
+}
+
+// A part in which the lists have fewer blocks than this isn't worth handing to another core.
+const least_part = 32
+const most_parts = 16
+
+// Returns the keys between parts that have about as many blocks each, and those at the two ends.
+fn divide(lists: Lists) -> List<Int> {
+  keys = (lists.optional + lists.required).map(term => term.list.keys[..])
+  parts = min(keys.sum(list => list.size) / least_part, most_parts)
+  var bounds = quantiles(keys, parts)
+  bounds.dedup()
+  [before_keys] + bounds + [after_keys]
+}
+
+// Where tallies are exact, each is the number of a group that every batch can use.
+pub fn shared_groups(lists: Lists) -> Groups {
+  var groups = Groups.new()
+  if lists.optional.size > most_exact_lists { return groups }
+
+  var marks = lists.required.map(term => (term.position, term.weight, 0))
+  for index, term in lists.optional { marks.push((term.position, term.weight, 1 << index)) }
+  marks.sort()
+
+  var supporters = List.filled(marks.size, 0)
+  for tally in 0..1 << lists.optional.size {
+    var count = 0, sum = 0
+    for (position, weight, mark) in marks {
+      supports = Int(tally & mark == mark)
+      supporters[count] = position
+      count += supports
+      sum += supports * weight
+    }
+
+    groups.add(sum, supporters[..count])
+  }
+
+  groups
+}
+
+pub type Finder { blocks: Blocks, scale: Scale, sifter: Sifter = Sifter.new() }
+
+// Searches the blocks whose keys are from `start` up to `end`.
+pub fn Finder.new(
+  take lists: Lists,
+  threshold: Int,
+  start: Int = before_keys,
+  end: Int = after_keys,
+) -> Finder {
+  Finder { scale: scale_for(lists, threshold), blocks: Blocks.new(lists, start, end) }
+}
+
+fn scale_for(lists: Lists, threshold: Int) -> Scale {
+  weights = lists.optional.map(term => term.weight)
+  Scale.new(weights, lists.need(threshold), has_required: not lists.required.is_empty())
+}
+
+// Returns the matches of the next block that has any.
+pub fn Finder.next_batch(edit self) -> Batch? {
+  while @blocks.advance(@scale) {
+    batch = @search_block()
+    if not batch.hits.is_empty() { return batch }
+  }
+
+  none
+}
+
+fn Finder.search_block(edit self) -> Batch {
+  @sifter.sift(@blocks.pieces, @scale)
+  hits = @sifter.found()
+  if @scale.is_exact or hits.is_empty() { return Batch { key: @blocks.key, hits } }
+  identify(@blocks.key, hits, @blocks.pieces, @scale.need)
+}
+
+// A list has the hit with this index.
+type Holding { index: Int, position: Int, weight: Weight }
+
+// Works out which lists have each hit, and keeps the hits that really have enough weight.
+fn identify(key: Int, hits: [Hit], pieces: Terms<Marked>, need: Weight) -> Batch {
+  var holdings = List<Holding>()
+  for term in (pieces.optional + pieces.required).sorted_by(term => term.position) {
+    each_held(hits, term, index => {
+      holdings.push(Holding { index, position: term.position, weight: term.weight })
+    })
+  }
+
+  holdings.sort_by_int(holding => holding.index)
+
+  threshold = need + pieces.required_weight()
+  var batch = Batch { key, hits: [] }, supporters = List<Int>(), weight = 0
+  for i, holding in holdings {
+    supporters.push(holding.position)
+    weight += holding.weight
+    if holdings.get(i + 1)?.index == holding.index { continue }
+    if weight >= threshold {
+      batch.hits.push(hit_of(offset_of(hits[holding.index]), u16(batch.hits.size)))
+      batch.own.add(weight, supporters)
+    }
+
+    supporters.clear()
+    weight = 0
+  }
+
+  batch
+}
+
+// Visits the index of each hit that the piece has. It goes through whichever of the two is shorter.
+fn each_held(hits: [Hit], term: Term<Marked>, visit: fn(Int)) {
+  match term.list.piece.form {
+    :bitmap(words) => {
+      for index, hit in hits {
+        if has_bit(words, offset_of(hit)) { visit(index) }
+      }
+    }
+    :offsets(offsets) if offsets.size > hits.size => {
+      for index, hit in hits {
+        if has_offset(offsets, offset_of(hit)) { visit(index) }
+      }
+    }
+    :offsets(offsets) => {
+      for offset in offsets {
+        index = hits.partition_point(hit => offset_of(hit) < offset)
+        if index < hits.size and offset_of(hits[index]) == offset { visit(index) }
+      }
+    }
+  }
+}

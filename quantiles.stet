@@ -1,0 +1,24 @@
+// Chooses where to cut a search into parts, for several cores. It never affects the answer.
+
+const samples_per_part = 4
+
+// Returns items, in order, that cut these lists together into parts of about equal size.
+pub fn quantiles<T: Ordered + Copy + Owned>(lists: [[T]], parts: Int) -> List<T> {
+  if parts < 2 { return [] }
+
+  stride = lists.sum(list => list.size) / (parts * samples_per_part)
+  if stride == 0 { return [] }
+
+  var samples = List<T>(), at = stride / 2
+  for list in lists {
+    while at < list.size {
+      samples.push(list[at])
+      at += stride
+    }
+
+    at -= list.size
+  }
+
+  samples.sort()
+  List.filled_by(parts - 1, part => samples[(part + 1) * samples.size / parts])
+}

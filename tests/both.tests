@@ -1,0 +1,52 @@
+// Asks both modules the same questions, given clues as plain data.
+
+import enough { Match }
+import enough/ids
+
+pub type Role = optional | required | forbidden
+pub data PlainClue { items: List<Int>, role: Role, weight: Int }
+
+pub data Lists { any_type: List<enough.SortedList<Int>>, packed: List<ids.SortedList> }
+
+pub fn Lists.of(plain: [PlainClue]) -> Lists {
+  Lists {
+    any_type: plain.map(clue => enough.SortedList.of(clue.items)),
+    packed: plain.map(clue => ids.SortedList.of(clue.items)),
+  }
+}
+
+pub data Clues { any_type: List<enough.Clue<Int>> = [], packed: List<ids.Clue> = [] }
+
+pub fn Lists.clues(self, plain: [PlainClue]) -> Clues {
+  var clues = Clues {}
+  for position, clue in plain {
+    clues.any_type.push(match clue.role {
+      :optional => enough.Clue.optional(@any_type[position], clue.weight)
+      :required => enough.Clue.required(@any_type[position], clue.weight)
+      :forbidden => enough.Clue.forbidden(@any_type[position])
+    })
+
+    clues.packed.push(match clue.role {
+      :optional => ids.Clue.optional(@packed[position], clue.weight)
+      :required => ids.Clue.required(@packed[position], clue.weight)
+      :forbidden => ids.Clue.forbidden(@packed[position])
+    })
+  }
+
+  clues
+}
+
+pub fn Clues.expect_matches(self, threshold: Int, expected: [Match<Int>]) {
+  expect enough.find(@any_type, threshold) == expected
+  expect enough.Search.new(@any_type, threshold).list() == expected
+
+  matches = ids.find(@packed, threshold)
+  expect matches.size == expected.size
+  expect matches.in_order().map(found => {
+    Match { item: found.item, weight: found.weight, supporters: found.supporters }
+  }) == expected
+}
+
+pub fn Clues.expect_highest(self, wanted: Int, expected: Int?) {
+  expect enough.highest_threshold(@any_type, wanted) == expected
+}
