@@ -4,17 +4,19 @@
 pub module
 
 import ./clues { Role, total_weight }
-import ./enough { Weight, WeightOverflow }
+import ./enough { Wanted, Weight, WeightOverflow }
 import ./packed/blocks { Lists }
-import ./packed/finder
+import ./packed/finder { Finder, shared_groups }
 import ./packed/list as packed_list
-import ./packed/matches
+import ./packed/matches { Batch, Groups }
 import ./terms { Term }
+import ./window
 
 pub type SortedList = packed_list.SortedList
 pub type Matches = matches.Matches
 pub type InOrder = matches.InOrder
 pub type Found = matches.Found
+pub type Match<T: Owned> = window.Match<T>
 
 // A clue borrows its list, so it costs nothing to make one for each search.
 pub type Clue { list: read SortedList, role: Role, weight: Weight }
@@ -36,6 +38,34 @@ pub fn Clue.forbidden(list: SortedList) -> Clue { Clue { list, role: :forbidden,
 // least the threshold.
 pub fn find(clues: [Clue], threshold: Int) -> Matches fails WeightOverflow {
   finder.find(lists_of(clues), threshold)
+}
+
+// Returns the highest threshold at which `find` gives at least the wanted number of items, or none
+// if no threshold does. Items can tie, so `find` may give more than that number.
+pub fn highest_threshold(clues: [Clue], wanted: Wanted) -> Weight? fails WeightOverflow {
+  finder.highest_threshold(lists_of(clues), wanted)
+}
+
+pub type Search {
+  finder: Finder,
+  shared: Groups,
+  batch: Batch = Batch { key: 0, hits: [] },
+  given: Size = 0,
+}
+
+// Starts a search that gives the same matches as `find`, one at a time. It borrows the lists.
+pub fn Search.new(clues: [Clue], threshold: Int) -> Search fails WeightOverflow {
+  lists = lists_of(clues)
+  Search { shared: shared_groups(lists), finder: Finder.new(lists, threshold) }
+}
+
+pub Search is Iterator {
+  fn next(edit self) -> Match<Int>? {
+    if @given == @batch.hits.size { (@batch, @given) = (try @finder.next_batch(), 0) }
+    found = @batch.get(@given, @shared)
+    @given += 1
+    Match { item: found.item, weight: found.weight, supporters: found.supporters }
+  }
 }
 
 fn lists_of(clues: [Clue]) -> Lists fails WeightOverflow {

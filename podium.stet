@@ -4,7 +4,7 @@ import parallel
 import ./clues { Weight }
 
 // A podium for one part of a search starts from the threshold that earlier parts reached.
-pub type Podium { wanted: Int, greatest: Heap<Weight> = Heap(), floor: Weight = 0 }
+pub type Podium { pub readonly wanted: Int, greatest: Heap<Weight> = Heap(), floor: Weight = 0 }
 
 pub fn Podium.new(wanted: Int) -> Podium { Podium { wanted } }
 

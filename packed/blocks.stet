@@ -15,7 +15,7 @@ pub type Blocks {
   // The block that the walk is at, and what the lists have in it, with the cheapest first.
   pub readonly key: Int,
   pub readonly pieces: Terms<Marked> = Terms {},
-  lists: Lists,
+  pub readonly lists: Lists,
   end: Int,
   // The optional lists that had the last block that was tried, and those that resume after it.
   present: List<Cursor>,

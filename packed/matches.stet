@@ -23,6 +23,8 @@ pub fn Groups.add(edit self, weight: Weight, supporters: [Int]) {
   @groups.push(Group { weight, start, end: @positions.size })
 }
 
+pub fn Groups.weights(self) -> List<Weight> { @groups.map(group => group.weight) }
+
 // One block's matches. The low half of each hit is the number of a group, which is one of the
 // batch's own if it has any, and otherwise one of those that the whole search shares.
 pub data Batch { key: Int, hits: List<Hit>, own: Groups = Groups.new() }

@@ -14,7 +14,7 @@ pub type Hit = u32
 
 pub inline fn hit_of(offset: u16, tally: u16) -> Hit { (u32(offset) << 16) | u32(tally) }
 pub inline fn offset_of(hit: Hit) -> u16 { u16(hit >> 16) }
-inline fn tally_of(hit: Hit) -> u8 { u8(hit & 255) }
+pub inline fn tally_of(hit: Hit) -> u8 { u8(hit & 255) }
 
 // The mark of a required or a forbidden list is 0.
 pub data Marked { piece: Piece, mark: u8 }

@@ -39,6 +39,7 @@ pub fn Lists.clues(self, plain: [PlainClue]) -> Clues {
 pub fn Clues.expect_matches(self, threshold: Int, expected: [Match<Int>]) {
   expect enough.find(@any_type, threshold) == expected
   expect enough.Search.new(@any_type, threshold).list() == expected
+  expect ids.Search.new(@packed, threshold).list() == expected
 
   matches = ids.find(@packed, threshold)
   expect matches.size == expected.size
@@ -49,4 +50,5 @@ pub fn Clues.expect_matches(self, threshold: Int, expected: [Match<Int>]) {
 
 pub fn Clues.expect_highest(self, wanted: Int, expected: Int?) {
   expect enough.highest_threshold(@any_type, wanted) == expected
+  expect ids.highest_threshold(@packed, wanted) == expected
 }

@@ -1,0 +1,41 @@
+// Times the search feature's load through the module for whole numbers.
+
+import enough/ids { Clue, Search, SortedList, find, highest_threshold }
+import ./load { Digest, Query }
+
+fn answer(lists: [SortedList], query: Query) -> Digest {
+  var clues = query.optional.map(((rank, weight)) => Clue.optional(lists[rank], weight))
+  for rank in query.required { clues.push(Clue.required(lists[rank], weight: 0)) }
+  for rank in query.forbidden { clues.push(Clue.forbidden(lists[rank])) }
+
+  var digest = Digest {}, threshold = query.threshold
+  if query.ask == :first_20 {
+    for found in Search.new(clues, threshold) {
+      digest.add(found.item, found.weight, found.supporters)
+      if digest.matches == 20 { break }
+    }
+
+    return digest
+  }
+
+  if query.ask == :best_100 { threshold = highest_threshold(clues, 100) else return digest }
+  for found in find(clues, threshold).in_order() {
+    digest.add(found.item, found.weight, found.supporters)
+  }
+
+  digest
+}
+
+fn main() {
+  var lists = List<SortedList>(), spent = 0s, size = 0
+  for rank in 0..load.list_count {
+    items = load.items_of(rank)
+    size += items.size
+    start = Clock.monotonic()
+    lists.push(SortedList.of(items))
+    spent += Clock.monotonic() - start
+  }
+
+  Console.print("making lists of {size.with_commas()} items: {spent.ms()} ms")
+  load.time_queries(query => answer(lists, query))
+}
