@@ -62,7 +62,7 @@ pub fn Search.new(clues: [Clue], threshold: Int) -> Search fails WeightOverflow 
 pub Search is Iterator {
   fn next(edit self) -> Match<Int>? {
     if @given == @batch.hits.size { (@batch, @given) = (try @finder.next_batch(), 0) }
-    found = @batch.get(@given, @shared)
+    found = @batch.reader(@shared).get(@given)
     @given += 1
     Match { item: found.item, weight: found.weight, supporters: found.supporters }
   }

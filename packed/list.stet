@@ -1,17 +1,19 @@
-// Sorted lists of whole numbers, packed into blocks of 65,536 numbers each.
+// Sorted lists of whole numbers, packed into blocks of 32,768 numbers each.
 //
-// An item's high bits are its block's *key*, and its low 16 bits are its *offset* in that block. A
+// An item's high bits are its block's *key*, and its low 15 bits are its *offset* in that block. A
 // block with few items lists their offsets, and one with many has a bit for every offset.
 
 import ../gallop { count_below }
 import ../sorted_list { Unsorted }
 
-pub const offset_bits = 16
+pub const offset_bits = 15
 pub const block_size = 1 << offset_bits
 pub const block_words = block_size / 64
 
+pub type Offset = u16 where it < block_size
+
 // A block with this many items is a bitmap.
-const crowded = 2048
+const crowded = 512
 
 // Distinct whole numbers in ascending order.
 pub type SortedList {
@@ -19,7 +21,7 @@ pub type SortedList {
   // The blocks that have any items, in ascending order, and where each one is kept.
   internal keys: List<Int> = [],
   places: List<Place> = [],
-  offsets: List<u16> = [],
+  offsets: List<Offset> = [],
   words: List<u64> = [],
 }
 
@@ -28,7 +30,7 @@ type Place = Int
 
 // What one list has in one block.
 pub data Piece { size: Size, form: Form }
-pub type Form = offsets([u16]) | bitmap([u64])
+pub type Form = offsets([Offset]) | bitmap([u64])
 
 // Checks that the items are in ascending order, and keeps one of each.
 pub fn SortedList.of(items: [Int]) -> SortedList fails Unsorted {
@@ -82,12 +84,12 @@ internal inline fn SortedList.piece(self, index: Int) -> Piece {
   Piece { size, form: :bitmap(@words[start..start + block_words]) }
 }
 
-pub inline fn has_bit(words: [u64], offset: u16) -> Bool {
+pub inline fn has_bit(words: [u64], offset: Offset) -> Bool {
   (words[Int(offset) >> 6] >> (Int(offset) & 63)) & 1 == 1
 }
 
 fn SortedList.add_block(edit self, key: Int, items: [Int]) {
-  var offsets = items.map(item => u16.wrap(item))
+  var offsets: List<Offset> = items.map(item => u16(item & (block_size - 1)))
   offsets.dedup()
 
   start = if offsets.size < crowded { @offsets.size } else { @words.size }

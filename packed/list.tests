@@ -11,7 +11,7 @@ test "any sorted items come back, once each" (items: List<Int>) {
 
 test "items come back from the ends of blocks, and of Int's range" {
   expect_round_trip([])
-  expect_round_trip([Int.min_value(), -65_537, -65_536, -1, 0, 65_535, 65_536, Int.max_value()])
+  expect_round_trip([Int.min_value(), -32_769, -32_768, -1, 0, 32_767, 32_768, Int.max_value()])
 }
 
 test "a block comes back in either form, and repeats don't make it crowded" {

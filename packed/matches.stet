@@ -29,14 +29,31 @@ pub fn Groups.weights(self) -> List<Weight> { @groups.map(group => group.weight)
 // batch's own if it has any, and otherwise one of those that the whole search shares.
 pub data Batch { key: Int, hits: List<Hit>, own: Groups = Groups.new() }
 
-pub inline fn Batch.get(self, index: Int, shared: Groups) -> Found {
-  groups = if @own.groups.is_empty() { shared } else { @own }
+// All that it takes to unpack a batch's matches, in a form that can stay in registers.
+pub type Reader {
+  first_item: Int = 0,
+  hits: [Hit] = [],
+  groups: [Group] = [],
+  positions: [Int] = [],
+}
+
+pub inline fn Batch.reader(self, shared: Groups) -> Reader {
+  chosen = if @own.groups.is_empty() { shared } else { @own }
+  Reader {
+    first_item: @key * block_size,
+    hits: @hits,
+    groups: chosen.groups,
+    positions: chosen.positions,
+  }
+}
+
+pub inline fn Reader.get(self, index: Int) -> Found {
   hit = @hits[index]
-  group = groups.groups[hit & 0xffff]
+  group = @groups[hit & 0xffff]
   Found {
-    item: @key * block_size + offset_of(hit),
+    item: @first_item + offset_of(hit),
     weight: group.weight,
-    supporters: groups.positions[group.start..group.end],
+    supporters: @positions[group.start..group.end],
   }
 }
 
@@ -49,12 +66,22 @@ pub fn matches_of(take batches: List<Batch>, take shared: Groups) -> Matches {
 // Goes through the matches in ascending order.
 pub fn Matches.in_order(self) -> InOrder { InOrder { batches: @batches, shared: @shared } }
 
-pub type InOrder { batches: [Batch], shared: read Groups, index: Size = 0 }
+pub type InOrder {
+  // The batches that haven't been started.
+  batches: [Batch],
+  shared: read Groups,
+  current: Reader = Reader {},
+  index: Size = 0,
+}
 
 pub InOrder is Iterator {
   inline fn next(edit self) -> Found? {
-    while @index == (try @batches.first()).hits.size { (@batches, @index) = (@batches[1..], 0) }
+    while @index >= @current.hits.size {
+      @current = (try @batches.first()).reader(@shared)
+      (@batches, @index) = (@batches[1..], 0)
+    }
+
     @index += 1
-    @batches[0].get(@index - 1, @shared)
+    @current.get(@index - 1)
   }
 }

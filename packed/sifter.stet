@@ -6,14 +6,19 @@
 
 import masks
 import ../terms { Lead, Term, Terms, weight_of }
-import ./list { Piece, block_size, block_words, has_bit }
+import ./list { Offset, Piece, block_size, block_words, has_bit, offset_bits }
 import ./scale { Scale, Sieve }
 
-// An offset in the high half, and its tally in the low one, so that hits sort by their offsets.
+// An offset in the highest bits, and its tally in the lowest, so that hits sort by their offsets.
 pub type Hit = u32
 
-pub inline fn hit_of(offset: u16, tally: u16) -> Hit { (u32(offset) << 16) | u32(tally) }
-pub inline fn offset_of(hit: Hit) -> u16 { u16(hit >> 16) }
+const offset_shift = 32 - offset_bits
+
+pub inline fn hit_of(offset: Offset, tally: u16) -> Hit {
+  (u32(offset) << offset_shift) | u32(tally)
+}
+
+pub inline fn offset_of(hit: Hit) -> Offset { u16(hit >> offset_shift) }
 pub inline fn tally_of(hit: Hit) -> u8 { u8(hit & 255) }
 
 // The mark of a required or a forbidden list is 0.
@@ -21,10 +26,8 @@ pub data Marked { piece: Piece, mark: u8 }
 
 // Space that's reused from block to block.
 pub type Sifter {
-  // A tally for each offset, once a block has needed them. A sweep needs them all to be 0, and
-  // leaves them so. Other steps only clear the ones that they'll read.
+  // A tally for each offset, once a block has needed them. They're all 0 between steps.
   tallies: List<u8> = [],
-  is_clean: Bool = true,
   // The first `count` of these are the candidates.
   hits: List<Hit> = [],
   count: Size = 0,
@@ -54,8 +57,9 @@ pub simd fn Sifter.sift(edit self, terms: Terms<Marked>, scale: Scale) {
 
   followers = terms.optional[if lead is :first_optional(count) { count } else { 0 }..]
   var least = scale.need - weight_of(followers)
-  @propose(leaders, scale, least)
-  for term in followers {
+  applied = @propose(leaders, followers, scale, least)
+  least += weight_of(followers[..applied])
+  for term in followers[applied..] {
     if @count == 0 { return }
     least += term.weight
     @verify(term.list.piece, (edit tally, is_there) => {
@@ -68,39 +72,90 @@ pub simd fn Sifter.sift(edit self, terms: Terms<Marked>, scale: Scale) {
   if leaders.size > 1 { @hits[..@count].sort() }
 }
 
-// Makes a candidate of each of the leaders' items whose tally is worth at least `least`.
-inline fn Sifter.propose(edit self, leaders: [Term<Marked>], scale: Scale, least: Int) {
+// Makes candidates of the leaders' items, whose tallies have to be worth at least `least`. Most
+// items fall at the first follower, so that's asked on the way. Returns how many of the followers
+// have been added to the candidates' tallies.
+inline fn Sifter.propose(
+  edit self,
+  leaders: [Term<Marked>],
+  followers: [Term<Marked>],
+  scale: Scale,
+  least: Int,
+) -> Size {
   size = leaders.sum(term => Int(term.list.piece.size))
   @items_read += size
-  @hits.grow_to(size, 0)
-  edit hits = @hits[..size]
+  @hits.grow_to(2 * size, 0)
+  edit hits = @hits[..]
+  for term in leaders { prefetch(term.list.piece) }
+  if size > 32 and followers is [first, ..] { prefetch(first.list.piece) }
   if leaders is [only] {
     mark = only.list.mark
     for i, offset in offsets_of(only) { hits[i] = hit_of(offset, mark) }
     @count = size
-    return
+    return 0
   }
 
   @tallies.grow_to(block_size, 0)
-  @is_clean = false
   edit tallies = @tallies[..block_size]
+  var count = 0, applied = 0
+  if followers is [first, ..] and first.list.piece.form is :bitmap(all_words) {
+    (words, weight) = (all_words[..block_words], first.weight)
+    count = tally_leaders(edit tallies, edit hits, leaders, (offset, tally) => {
+      scale.worth[tally] - (weight & -Int(not has_bit(words, offset))) >= least
+    })
+  } else if followers is [first, ..] and first.list.piece.size <= size * bisection_cost {
+    without = least + first.weight
+    count =
+      tally_leaders(edit tallies, edit hits, leaders, (_, tally) => scale.worth[tally] >= without)
+    for offset in offsets_of(first) {
+      if tallies[offset] == 0 { continue }
+      tallies[offset] = tallies[offset].saturating_add(first.list.mark)
+      hits[count] = offset
+      count += Int(scale.worth[tallies[offset]] >= without)
+    }
+
+    applied = 1
+  } else {
+    count =
+      tally_leaders(edit tallies, edit hits, leaders, (_, tally) => scale.worth[tally] >= least)
+  }
+
+  // An offset may have been noted several times. Clearing its tally leaves only the first.
+  var kept = 0
+  for i in 0..count {
+    offset = u16(hits[i])
+    tally = replace(edit tallies[offset], 0)
+    hits[kept] = hit_of(offset, tally)
+    kept += Int(tally != 0)
+  }
+
   for term in leaders {
     for offset in offsets_of(term) { tallies[offset] = 0 }
   }
 
-  for term in leaders { add_marks(edit tallies, term) }
+  @count = kept
+  applied
+}
 
-  // Clearing a tally as it's read keeps a later leader from proposing the item again.
+// Adds the leaders' marks, and notes an offset whenever its tally has a chance. Returns how many.
+inline fn tally_leaders(
+  edit tallies: [u8],
+  edit noted: [u32],
+  leaders: [Term<Marked>],
+  has_chance: fn(Offset, u8) -> Bool,
+) -> Size {
   var count = 0
   for term in leaders {
+    mark = term.list.mark
     for offset in offsets_of(term) {
-      tally = replace(edit tallies[offset], 0)
-      hits[count] = hit_of(offset, tally)
-      count += Int((tally != 0) & (scale.worth[tally] >= least))
+      tally = tallies[offset].saturating_add(mark)
+      tallies[offset] = tally
+      noted[count] = offset
+      count += Int(has_chance(offset, tally))
     }
   }
 
-  @count = count
+  count
 }
 
 // Applies the required and forbidden lists that haven't been applied yet.
@@ -134,11 +189,11 @@ inline fn Sifter.verify(edit self, piece: Piece, judge: fn(edit u8, Bool) -> Boo
     }
     :offsets(offsets) => {
       @tallies.grow_to(block_size, 0)
-      @is_clean = false
       edit tallies = @tallies[..block_size]
-      for hit in hits { tallies[offset_of(hit)] = 0 }
       for offset in offsets { tallies[offset] = 1 }
-      keep_where(edit hits, offset => tallies[offset] != 0, judge)
+      kept = keep_where(edit hits, offset => tallies[offset] != 0, judge)
+      for offset in offsets { tallies[offset] = 0 }
+      kept
     }
   }
 }
@@ -146,7 +201,7 @@ inline fn Sifter.verify(edit self, piece: Piece, judge: fn(edit u8, Bool) -> Boo
 // Moves the hits that are accepted to the front, and returns how many there are.
 inline fn keep_where(
   edit hits: [Hit],
-  has: fn(u16) -> Bool,
+  has: fn(Offset) -> Bool,
   judge: fn(edit u8, Bool) -> Bool,
 ) -> Size {
   var kept = 0
@@ -161,11 +216,11 @@ inline fn keep_where(
   kept
 }
 
-pub inline fn has_offset(offsets: [u16], offset: u16) -> Bool {
+pub inline fn has_offset(offsets: [Offset], offset: Offset) -> Bool {
   offsets.get(offsets.partition_point(other => other < offset)) == offset
 }
 
-inline fn offsets_of(term: Term<Marked>) -> [u16] {
+inline fn offsets_of(term: Term<Marked>) -> [Offset] {
   if term.list.piece.form is :offsets(offsets) { offsets } else { [] }
 }
 
@@ -200,9 +255,13 @@ simd fn Sifter.sweep(edit self, terms: Terms<Marked>, scale: Scale) {
   edit tallies = @tallies[..block_size]
   has_offsets = terms.optional.any(term => term.list.piece.form is :offsets(_))
   if has_offsets {
-    if not @is_clean { tallies.fill(0) }
-    @is_clean = true
-    for term in terms.optional { add_marks(edit tallies, term) }
+    for i, term in terms.optional {
+      if terms.optional.get(i + 3) is some(next) and next.list.piece.form is :offsets(_) {
+        prefetch(next.list.piece)
+      }
+
+      add_marks(edit tallies, term)
+    }
   }
 
   optional = bitmaps_of(terms.optional)
@@ -221,6 +280,7 @@ simd fn Sifter.sweep(edit self, terms: Terms<Marked>, scale: Scale) {
     }
 
     for bitmap in optional {
+      bitmap.words.prefetch((line + 12) * line_words)
       words = bitmap.words.chunk(line, line_words)
       for r in 0..line_words {
         word = words[r]
@@ -259,4 +319,15 @@ simd fn Sifter.sweep(edit self, terms: Terms<Marked>, scale: Scale) {
   }
 
   @count = count
+}
+
+inline fn prefetch(piece: Piece) {
+  match piece.form {
+    :offsets(offsets) => {
+      for at in 0..offsets.size + 31 by 32 { offsets.prefetch(at) }
+    }
+    :bitmap(words) => {
+      for at in 0..words.size by 8 { words.prefetch(at) }
+    }
+  }
 }

@@ -31,7 +31,7 @@ fn expect_multiples(edit sifter: Sifter, steps: [(Role, Int)], need: Weight) {
 
 // One sifter does every need in turn, so each way of sifting meets what the others left behind.
 test "short lists and bitmaps are sifted alike, in every role" {
-  var steps = [1001, 210, 70, 35, 6, 5].map(step => (Role.optional, step)), sifter = Sifter.new()
+  var steps = [1001, 210, 105, 70, 6, 5].map(step => (Role.optional, step)), sifter = Sifter.new()
   if each(false, true) { steps.push((:required, each(2, 77, 2310))) }
   if each(false, true) { steps.push((:forbidden, each(4, 110))) }
   for need in [6, 2, 4, 1, 0, 3, 7] { expect_multiples(edit sifter, steps, need) }
