@@ -19,6 +19,8 @@ internal fn Terms.add(edit self, role: Role, take term: Term<L>) {
   }
 }
 
+pub fn Terms.count(self) -> Int { @optional.size + @required.size + @forbidden.size }
+
 // Every match has this much weight, before any optional list is counted.
 pub fn Terms.required_weight(self) -> Weight { weight_of(@required) }
 

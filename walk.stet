@@ -11,26 +11,31 @@ pub type Walk<T: Ordered + Copy + Owned> {
   unread: Terms<[T]>,
   // About how many items of a short list the next window takes. It starts small, for a caller who
   // only wants the first few matches.
-  depth: Size = least_depth,
+  depth: Size,
 }
 
-const least_depth = 16
-const most_depth = 512
+const usual_depth = 512
 
-// About how many items a window can merge without outgrowing the processor's cache.
-const window_items = 524_288
+// Cutting a list at a window's or a part's end costs about as much as reading this many items.
+const cut_cost = 8
 
-pub fn Walk.new(take terms: Terms<[T]>) -> Walk<T> { Walk { unread: terms } }
+// A window that would merge more items than this is made shallower.
+const most_merged = 1 << 17
+
+pub fn Walk.new(take terms: Terms<[T]>) -> Walk<T> {
+  Walk { depth: (256 / (terms.count() + 1)).clamp(1, 16), unread: terms }
+}
 
 // Searches the next window, or returns none if nothing that's left can qualify. The threshold
 // mustn't fall from one call to the next, since what was leapt over is gone.
 pub fn Walk.next_window(edit self, threshold: Int) -> Window<T>? {
   need = @unread.need(threshold)
   start = try @earliest(0, need)
-  depth = @depth
-  end = @earliest(depth, need)
-  deepest = (window_items / (@unread.optional.size + 1)).clamp(least_depth, most_depth)
-  @depth = min(2 * depth, deepest)
+  var depth = @depth, end = @earliest(depth, need)
+  while depth > 1 and @is_too_deep(depth, end) {
+    depth /= 2
+    end = @earliest(depth, need)
+  }
 
   terms = Terms {
     optional: cut(edit @unread.optional, start, end),
@@ -38,7 +43,19 @@ pub fn Walk.next_window(edit self, threshold: Int) -> Window<T>? {
     forbidden: cut(edit @unread.forbidden, start, end),
   }
 
-  Window.search(terms, need, depth)
+  // Among many lists, a window has to go deeper than usual to pay for cutting them all.
+  window = Window.search(terms, need, depth)
+  cuts = cut_cost * @unread.count()
+  is_shallow = max(depth, window.items_read()) < cuts
+    or (depth < usual_depth and window.items_read() < most_merged / 4)
+  @depth = if is_shallow { 2 * depth } else { depth }
+  window
+}
+
+fn Walk.is_too_deep(self, depth: Size, end: T?) -> Bool {
+  if @unread.optional.size <= most_merged / depth { return false }
+  merged = @unread.optional.sum(term => count_before(term.list.first_items(depth), end))
+  merged > max(most_merged, 4 * cut_cost * @unread.count())
 }
 
 // A part with fewer items to read isn't worth handing to another core.
@@ -54,7 +71,8 @@ pub fn Walk.divide(take self, threshold: Int) -> Parts<T> {
     none => []
   }
 
-  parts = min(leaders.sum(term => term.list.size) / least_part, most_parts)
+  part_size = max(least_part, cut_cost * @unread.count())
+  parts = min(leaders.sum(term => term.list.size) / part_size, most_parts)
   bounds = quantiles(leaders.map(term => term.list), parts)
   Parts { terms: @unread, bounds }
 }
@@ -72,7 +90,7 @@ pub fn Parts.walk(self, index: Int) -> Walk<T> {
     @narrow(edit terms.forbidden, index)
   }
 
-  Walk { unread: terms, depth: most_depth / 4 }
+  Walk { unread: terms, depth: usual_depth / 4 }
 }
 
 fn Parts.narrow(self, edit terms: [Term<[T]>], index: Int) {
@@ -121,10 +139,14 @@ fn cut<T: Ordered>(edit unread: [Term<[T]>], start: T, end: T?) -> List<Term<[T]
   parts.reserve(unread.size)
   for edit term in unread {
     rest = term.list[count_below(term.list, start)..]
-    size = if end is some(item) { count_below(rest, item) } else { rest.size }
+    size = count_before(rest, end)
     parts.push(Term { ..term, list: rest[..size] })
     term.list = rest[size..]
   }
 
   parts
+}
+
+fn count_before<T: Ordered>(items: [T], end: T?) -> Int {
+  if end is some(item) { count_below(items, item) } else { items.size }
 }

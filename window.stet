@@ -52,12 +52,22 @@ pub fn Window.each_weight(self, visit: fn(Weight)) {
   for candidate in @candidates { visit(given + candidate.weight) }
 }
 
+// One in a chain of the lists that have a candidate.
+type Link { position: Int, previous: Int }
+
+const no_link = -1
+
 pub fn Window.add_matches(self, edit matches: List<Match<T>>) {
   if @candidates.is_empty() { return }
 
   // Few candidates usually get this far, so asking again costs less than keeping every answer.
-  followers = @terms.optional[@leaders..]
-  answers = followers.map(term => @look_up(term.list))
+  var links = List<Link>(), last_links = List.filled(@candidates.size, no_link)
+  for term in @terms.optional[@leaders..] {
+    for i in @held_by(term.list) {
+      links.push(Link { position: term.position, previous: last_links[i] })
+      last_links[i] = links.size - 1
+    }
+  }
 
   given = @terms.required_weight()
   var positions = List.filled(@terms.optional.size + @terms.required.size, 0)
@@ -70,9 +80,11 @@ pub fn Window.add_matches(self, edit matches: List<Match<T>>) {
       count += 1
     }
 
-    for k, term in followers {
-      positions[count] = term.position
-      count += Int(answers[k][i])
+    var link = last_links[i]
+    while link != no_link {
+      positions[count] = links[link].position
+      count += 1
+      link = links[link].previous
     }
 
     for term in @terms.required {
@@ -124,59 +136,72 @@ fn Window.verify(edit self, need: Weight) {
   var least = need - weight_of(followers)
   for term in followers {
     if @candidates.is_empty() { return }
+    for i in @held_by(term.list) { @candidates[i].weight += term.weight }
     least += term.weight
-    is_there = @look_up(term.list)
-    keep_where(edit @candidates, (i, edit weight) => {
-      weight += Int(is_there[i]) * term.weight
-      weight >= least
-    })
+    if not @dwarfs(term.list) { drop_lighter(edit @candidates, least) }
   }
 
-  for term in @terms.required[Int(@leaders == 0 and not @terms.required.is_empty())..] {
-    is_there = @look_up(term.list)
-    keep_where(edit @candidates, (i, edit _weight) => is_there[i])
+  // If a required list leads, it's the first.
+  for i, term in @terms.required {
+    if i > 0 or @leaders > 0 {
+      @candidates = @held_by(term.list).map(held => @candidates[held])
+    }
   }
 
+  // No need is less than 0.
   for term in @terms.forbidden {
-    is_there = @look_up(term.list)
-    keep_where(edit @candidates, (i, edit _weight) => not is_there[i])
+    for i in @held_by(term.list) { @candidates[i].weight = -1 }
   }
+
+  drop_lighter(edit @candidates, need)
 }
 
-// Gives `judge` each candidate's index and weight, and keeps those that it accepts. Unlike
-// `retain`, it has no branch.
-fn keep_where(edit candidates: List<Candidate>, judge: fn(Int, edit Int) -> Bool) {
+// Unlike `retain`, this has no branch.
+fn drop_lighter(edit candidates: List<Candidate>, least: Int) {
   var kept = 0
   for i in 0..candidates.size {
-    var candidate = candidates[i]
-    is_kept = judge(i, edit candidate.weight)
+    candidate = candidates[i]
     candidates[kept] = candidate
-    kept += Int(is_kept)
+    kept += Int(candidate.weight >= least)
   }
 
   candidates.truncate(kept)
 }
+
+// Whether the list is too short to be worth a pass over all the candidates.
+fn Window.dwarfs(self, list: [T]) -> Bool { list.size <= @candidates.size / 8 }
 
 const group_size = 64
 
 // A candidate's item, and the last place in a list that's known not to be past it.
 type Probe<T: Owned> { item: read T, place: Int }
 
-// Returns whether the list has each candidate. It gallops to the last of a group of them, and
-// bisects the stretch that it leapt for the others. They go in step, so their cache misses overlap.
-fn Window.look_up(self, list: [T]) -> List<Bool> {
-  var is_there = List<Bool>(), probes = List<Probe<T>>(), rest = list
-  is_there.reserve(@candidates.size)
+// Returns the indexes of the candidates that the list has, in order.
+fn Window.held_by(self, list: [T]) -> List<Int> {
+  if @dwarfs(list) { @look_up_items(list) } else { @gallop_through(list) }
+}
+
+fn Window.look_up_items(self, list: [T]) -> List<Int> {
+  list.filter_map(item => {
+    index = @candidates.partition_point(candidate => @entries[candidate.entry].item < item)
+    if @entries[(try @candidates.get(index)).entry].item == item { index } else { none }
+  })
+}
+
+// Gallops to the last of each group of candidates, and bisects the stretch that it leapt for the
+// others. They go in step, so that their cache misses overlap.
+fn Window.gallop_through(self, list: [T]) -> List<Int> {
+  var held = List.filled(@candidates.size, 0), count = 0, probes = List<Probe<T>>(), rest = list
   probes.reserve(min(group_size, @candidates.size))
-  for group in @candidates.chunks(group_size) {
+  for start in 0..@candidates.size by group_size {
     if rest.is_empty() { break }
     probes.clear()
-    for candidate in group {
+    for candidate in @candidates[start..].first_items(group_size) {
       probes.push(Probe { item: @entries[candidate.entry].item, place: 0 })
     }
 
     // The gallop to the window's end has already bounded the last group.
-    is_last = is_there.size + group.size == @candidates.size
+    is_last = start + probes.size == @candidates.size
     leap = if is_last { rest.size } else { count_below(rest, probes[probes.size - 1].item) }
     stretch = rest.first_items(leap + 1)
     rest = rest[leap..]
@@ -191,9 +216,12 @@ fn Window.look_up(self, list: [T]) -> List<Bool> {
       size -= half
     }
 
-    for probe in probes { is_there.push(stretch[probe.place] == probe.item) }
+    for i, probe in probes {
+      held[count] = start + i
+      count += Int(stretch[probe.place] == probe.item)
+    }
   }
 
-  is_there.grow_to(@candidates.size, false)
-  is_there
+  held.truncate(count)
+  held
 }

@@ -88,3 +88,28 @@ test "widely scattered items agree with counting" (seed: u64) {
   (count, span) = (1 + rng.below(12), 1 << (20 + rng.below(20)))
   expect_agreement(random_clues(edit rng, count, span, longest: 1000))
 }
+
+test "a long list among a crowd of tiny ones agrees with counting" {
+  set_time_limit(120s)
+  var rng = random.new(1)
+  var plain = List.filled_by(300, i => PlainClue {
+    items: random_list(edit rng, span: 20_000, size: 8),
+    role: if i % 3 == 0 { :forbidden } else { :optional },
+    weight: i % 2,
+  })
+
+  items = random_list(edit rng, span: 20_000, size: each(600, 6000))
+  plain.insert(150, PlainClue { items, role: each(:optional, :required), weight: 1000 })
+  expect_agreement(plain)
+}
+
+// The windows grow deep while one list is alone, and have to shrink when the others begin.
+test "a list that's joined by hundreds of others agrees with counting" {
+  set_time_limit(120s)
+  var plain = List.filled_by(400, i => {
+    PlainClue { items: List.filled_by(400, k => i % 7 + 3 * k), role: :optional, weight: 1 }
+  })
+
+  plain[0].items = List.filled_by(10_000, k => k - 9000)
+  expect_agreement(plain)
+}
