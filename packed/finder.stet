@@ -4,12 +4,12 @@ import parallel
 import ../clues { Weight }
 import ../podium { Podium }
 import ../quantiles { quantiles }
-import ../terms { Term, Terms, weight_of }
+import ../terms { weight_of }
 import ./blocks { Blocks, Lists, after_keys, before_keys }
-import ./list { has_bit }
+import ./identify { identify }
 import ./matches { Batch, Groups, Matches, matches_of }
 import ./scale { Scale, most_exact_lists }
-import ./sifter { Hit, Marked, Sifter, has_offset, hit_of, offset_of, tally_of }
+import ./sifter { Sifter, tally_of }
 
 pub fn find(lists: Lists, threshold: Int) -> Matches {
   bounds = divide(lists, before_keys)
@@ -42,14 +42,14 @@ pub fn highest_threshold(lists: Lists, wanted: Int) -> Weight? {
   podium.answer()
 }
 
-// A part in which the lists have fewer blocks than this isn't worth handing to another core.
+// A part isn't worth handing to another core unless it has this many blocks, and two for each list.
 const least_part = 32
 const most_parts = 16
 
 // Returns the keys between parts that have about as many blocks each, and those at the two ends.
 fn divide(lists: Lists, start: Int) -> List<Int> {
   keys = (lists.optional + lists.required).map(term => term.list.keys[..])
-  parts = min(keys.sum(list => list.size) / least_part, most_parts)
+  parts = min(keys.sum(list => list.size) / max(least_part, 2 * lists.count()), most_parts)
   var bounds = quantiles(keys, parts).filter(key => key > start)
   bounds.dedup()
   [start] + bounds + [after_keys]
@@ -151,58 +151,4 @@ fn search_block(edit sifter: Sifter, blocks: Blocks, scale: Scale) -> Batch {
   hits = sifter.found()
   if scale.is_exact or hits.is_empty() { return Batch { key: blocks.key, hits } }
   identify(blocks.key, hits, blocks.pieces, scale.need)
-}
-
-// A list has the hit with this index.
-type Holding { index: Int, position: Int, weight: Weight }
-
-// Works out which lists have each hit, and keeps the hits that really have enough weight.
-fn identify(key: Int, hits: [Hit], pieces: Terms<Marked>, need: Weight) -> Batch {
-  var holdings = List<Holding>()
-  for term in (pieces.optional + pieces.required).sorted_by(term => term.position) {
-    each_held(hits, term, index => {
-      holdings.push(Holding { index, position: term.position, weight: term.weight })
-    })
-  }
-
-  holdings.sort_by_int(holding => holding.index)
-
-  threshold = need + pieces.required_weight()
-  var batch = Batch { key, hits: [] }, supporters = List<Int>(), weight = 0
-  for i, holding in holdings {
-    supporters.push(holding.position)
-    weight += holding.weight
-    if holdings.get(i + 1)?.index == holding.index { continue }
-    if weight >= threshold {
-      batch.hits.push(hit_of(offset_of(hits[holding.index]), u16(batch.hits.size)))
-      batch.own.add(weight, supporters)
-    }
-
-    supporters.clear()
-    weight = 0
-  }
-
-  batch
-}
-
-// Visits the index of each hit that the piece has. It goes through whichever of the two is shorter.
-fn each_held(hits: [Hit], term: Term<Marked>, visit: fn(Int)) {
-  match term.list.piece.form {
-    :bitmap(words) => {
-      for index, hit in hits {
-        if has_bit(words, offset_of(hit)) { visit(index) }
-      }
-    }
-    :offsets(offsets) if offsets.size > hits.size => {
-      for index, hit in hits {
-        if has_offset(offsets, offset_of(hit)) { visit(index) }
-      }
-    }
-    :offsets(offsets) => {
-      for offset in offsets {
-        index = hits.partition_point(hit => offset_of(hit) < offset)
-        if index < hits.size and offset_of(hits[index]) == offset { visit(index) }
-      }
-    }
-  }
 }

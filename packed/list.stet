@@ -32,6 +32,8 @@ type Place = Int
 pub data Piece { size: Size, form: Form }
 pub type Form = offsets([Offset]) | bitmap([u64])
 
+pub fn Piece.is_bitmap(self) -> Bool { @form is :bitmap(_) }
+
 // Checks that the items are in ascending order, and keeps one of each.
 pub fn SortedList.of(items: [Int]) -> SortedList fails Unsorted {
   for position in 1..items.size {

@@ -5,9 +5,9 @@
 // chance. If even a list that has to propose is a bitmap, the block is swept 64 offsets at a time.
 
 import masks
-import ../terms { Lead, Term, Terms, weight_of }
+import ../terms { Term, Terms, weight_of }
 import ./list { Offset, Piece, block_size, block_words, has_bit, offset_bits }
-import ./scale { Scale, Sieve }
+import ./scale { Scale }
 
 // An offset in the highest bits, and its tally in the lowest, so that hits sort by their offsets.
 pub type Hit = u32
@@ -49,13 +49,13 @@ pub simd fn Sifter.sift(edit self, terms: Terms<Marked>, scale: Scale) {
     :first_optional(count) => terms.optional[..count]
   }
 
-  if leaders.any(term => term.list.piece.form is :bitmap(_)) {
+  followers = terms.optional[if lead is :first_optional(count) { count } else { 0 }..]
+  if is_sweep_quicker(leaders, followers) {
     @sweep(terms, scale)
-    @filter(terms, term => term.list.piece.form is :offsets(_))
+    @filter(terms, term => not term.list.piece.is_bitmap())
     return
   }
 
-  followers = terms.optional[if lead is :first_optional(count) { count } else { 0 }..]
   var least = scale.need - weight_of(followers)
   applied = @propose(leaders, followers, scale, least)
   least += weight_of(followers[..applied])
@@ -72,6 +72,15 @@ pub simd fn Sifter.sift(edit self, terms: Terms<Marked>, scale: Scale) {
   if leaders.size > 1 { @hits[..@count].sort() }
 }
 
+// Each follower costs a pass over the candidates, and one that's shorter than a usual leader only
+// follows because it weighs little, so it won't rule many out.
+fn is_sweep_quicker(leaders: [Term<Marked>], followers: [Term<Marked>]) -> Bool {
+  if leaders.any(term => term.list.piece.is_bitmap()) { return true }
+  size = leaders.sum(term => Int(term.list.piece.size))
+  size * followers.size > block_size
+    and size * followers.count(term => term.list.piece.size * leaders.size < size) > block_size
+}
+
 // Makes candidates of the leaders' items, whose tallies have to be worth at least `least`. Most
 // items fall at the first follower, so that's asked on the way. Returns how many of the followers
 // have been added to the candidates' tallies.
@@ -84,7 +93,7 @@ inline fn Sifter.propose(
 ) -> Size {
   size = leaders.sum(term => Int(term.list.piece.size))
   @items_read += size
-  @hits.grow_to(2 * size, 0)
+  @hits.grow_to(2 * size, 0)  // The first follower may note each offset once more.
   edit hits = @hits[..]
   for term in leaders { prefetch(term.list.piece) }
   if size > 32 and followers is [first, ..] { prefetch(first.list.piece) }
@@ -104,14 +113,18 @@ inline fn Sifter.propose(
       scale.worth[tally] - (weight & -Int(not has_bit(words, offset))) >= least
     })
   } else if followers is [first, ..] and first.list.piece.size <= size * bisection_cost {
-    without = least + first.weight
-    count =
-      tally_leaders(edit tallies, edit hits, leaders, (_, tally) => scale.worth[tally] >= without)
+    least_after = least + first.weight
+    count = tally_leaders(
+      edit tallies,
+      edit hits,
+      leaders,
+      (_, tally) => scale.worth[tally] >= least_after,
+    )
     for offset in offsets_of(first) {
       if tallies[offset] == 0 { continue }
       tallies[offset] = tallies[offset].saturating_add(first.list.mark)
       hits[count] = offset
-      count += Int(scale.worth[tallies[offset]] >= without)
+      count += Int(scale.worth[tallies[offset]] >= least_after)
     }
 
     applied = 1
@@ -166,10 +179,36 @@ inline fn Sifter.filter(edit self, terms: Terms<Marked>, is_left: fn(Term<Marked
     }
   }
 
+  // However many short lists are forbidden, one pass over the candidates serves them all.
+  short = @count
+  if terms.forbidden.any(term => is_short(term, short)) {
+    @tallies.grow_to(block_size, 0)
+    edit tallies = @tallies[..block_size]
+    set_short(edit tallies, terms.forbidden, short, 1)
+    @count = keep_where(
+      edit @hits[..@count],
+      offset => tallies[offset] != 0,
+      (edit _tally, is_there) => not is_there,
+    )
+
+    set_short(edit tallies, terms.forbidden, short, 0)
+  }
+
   for term in terms.forbidden {
-    if @count > 0 and is_left(term) {
+    if @count > 0 and is_left(term) and not is_short(term, short) {
       @verify(term.list.piece, (edit _tally, is_there) => not is_there)
     }
+  }
+}
+
+inline fn is_short(term: Term<Marked>, most: Size) -> Bool {
+  term.list.piece.size <= most and not term.list.piece.is_bitmap()
+}
+
+fn set_short(edit tallies: [u8], terms: [Term<Marked>], most: Size, tally: u8) {
+  for term in terms {
+    if not is_short(term, most) { continue }
+    for offset in offsets_of(term) { tallies[offset] = tally }
   }
 }
 
@@ -253,10 +292,10 @@ simd fn Sifter.sweep(edit self, terms: Terms<Marked>, scale: Scale) {
   @items_read += block_size
   @tallies.grow_to(block_size, 0)
   edit tallies = @tallies[..block_size]
-  has_offsets = terms.optional.any(term => term.list.piece.form is :offsets(_))
+  has_offsets = terms.optional.any(term => not term.list.piece.is_bitmap())
   if has_offsets {
     for i, term in terms.optional {
-      if terms.optional.get(i + 3) is some(next) and next.list.piece.form is :offsets(_) {
+      if terms.optional.get(i + 3) is some(next) and not next.list.piece.is_bitmap() {
         prefetch(next.list.piece)
       }
 

@@ -27,6 +27,7 @@ fn expect_multiples(edit sifter: Sifter, steps: [(Role, Int)], need: Weight) {
   scale = Scale.new(terms.optional.map(term => term.weight), need, not terms.required.is_empty())
   sifter.sift(terms, scale)
   expect sifter.found() == expected
+  expect sifter.tallies.all(tally => tally == 0)
 }
 
 // One sifter does every need in turn, so each way of sifting meets what the others left behind.
