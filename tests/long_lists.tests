@@ -113,3 +113,31 @@ test "a list that's joined by hundreds of others agrees with counting" {
   plain[0].items = List.filled_by(10_000, k => k - 9000)
   expect_agreement(plain)
 }
+
+test "full blocks at both ends of Int's range agree with counting" {
+  set_time_limit(120s)
+  var plain = List.filled_by(each(3, 9), i => {
+    offsets = List.filled_by(33_000 / (1 + i * i * i), k => k * (1 + i * i * i))
+    lowest = offsets.map(offset => Int.min_value() + offset)
+    highest = offsets.reversed().map(offset => Int.max_value() - offset)
+    PlainClue { items: lowest + highest, role: :optional, weight: 1 }
+  })
+
+  plain[1].weight = Int.max_value() - (plain.size - 1)
+  expect_agreement(plain)
+}
+
+test "long lists of Texts give the matches that their numbers do" {
+  var rng = random.new(1)
+  plain = List.filled_by(5, i => {
+    items = random_list(edit rng, span: 5000, size: 1000 + 1000 * i).map(item => item + 5000)
+    PlainClue { items, role: :optional, weight: 1 }
+  })
+
+  lists = plain.map(clue => enough.SortedList.of(clue.items.map(item => item.zero_pad(5))))
+  expected = count_every_item(plain).filter(found => found.weight >= 3).map(found => {
+    Match { item: found.item.zero_pad(5), weight: found.weight, supporters: found.supporters }
+  })
+
+  expect enough.find(lists.map(list => enough.Clue.optional(list)), 3) == expected
+}

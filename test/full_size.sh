@@ -1,0 +1,15 @@
+#!/bin/sh
+# Runs the search feature's whole load through both modules. Unlike the other tests, it uses several
+# cores and real vector instructions. The answer is the one that the search gave before it was tuned.
+set -eu
+
+expected='28,438,402 matches, checksum -654710475520176870'
+folder=$(mktemp -d)
+trap 'rm -r "$folder"' EXIT
+
+for name in whole_numbers any_type; do
+  stet build "bench/feature/$name.stet" -o "$folder/$name"
+  "$folder/$name" > "$folder/output"
+  cat "$folder/output"
+  test "$(tail -n 1 "$folder/output")" = "$expected"
+done
