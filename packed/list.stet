@@ -35,7 +35,7 @@ pub type Form = offsets([Offset]) | bitmap([u64])
 pub fn Piece.is_bitmap(self) -> Bool { @form is :bitmap(_) }
 
 // Checks that the items are in ascending order, and keeps one of each.
-pub fn SortedList.of(items: [Int]) -> SortedList fails Unsorted {
+pub simd fn SortedList.of(items: [Int]) -> SortedList fails Unsorted {
   for position in 1..items.size {
     if items[position - 1] > items[position] { fail Unsorted { position } }
   }
@@ -90,9 +90,13 @@ pub inline fn has_bit(words: [u64], offset: Offset) -> Bool {
   (words[Int(offset) >> 6] >> (Int(offset) & 63)) & 1 == 1
 }
 
-fn SortedList.add_block(edit self, key: Int, items: [Int]) {
+simd fn SortedList.add_block(edit self, key: Int, items: [Int]) {
   var offsets: List<Offset> = items.map(item => u16(item & (block_size - 1)))
-  offsets.dedup()
+
+  // Vectors can look for repeats, but can't drop them.
+  var repeats: u32 = 0
+  for i in 1..offsets.size { repeats |= u32(offsets[i - 1] == offsets[i]) }
+  if repeats != 0 { offsets.dedup() }
 
   start = if offsets.size < crowded { @offsets.size } else { @words.size }
   @size += offsets.size
