@@ -5,6 +5,9 @@
   item. Give it a weight of 0 to make it only a filter.
 - May weights be negative or fractional? Here they're whole numbers from 0 up, so that a sum never
   depends on rounding, and being in one more list never hurts an item.
+- May the main module's interface change? Here it hasn't, so the fastest search of whole numbers is a
+  second module, `ids`, which a caller has to choose. Giving every caller that speed would take a new
+  trait on the item type, no `SortedList.items` field, and matches that don't each own a List.
 
 ## Rules that must always hold
 1. I get exactly the items that counting every item would give, in ascending order, each once.
@@ -14,6 +17,7 @@
 5. The highest threshold gives me enough items, and the next one up doesn't.
 6. A stretch that can't qualify is leapt over, and not read item by item.
 7. A list that isn't sorted is refused, and never gives me a wrong answer.
+8. I get the same answers from either module, and on any number of cores.
 
 ## Other rules
 - With a threshold of 0 or less, every item of an optional or a required list has enough weight. An
@@ -23,3 +27,4 @@
 - An item that is or holds a NaN is refused as `Unsorted`.
 - Wanting fewer than one item is a caller's mistake, as is a negative weight, and each panics.
   `Wanted.of` and `Weight.of` check a number that comes from outside.
+- A `Search` works a little ahead of the matches that it has given, and only on one core.

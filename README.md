@@ -3,6 +3,8 @@ A Stet package that finds the items that occur in at least a given number or wei
 such as the records that match five of eight clues. It advances through the shorter lists, gallops
 through the longer ones, and leaps over stretches that can't qualify.
 
+For whole-number identifiers there's a much faster module, [`ids`](#whole-number-identifiers).
+
 Add this folder to your project with `stet add DIR search/enough`, and then:
 
 ```stet
@@ -49,29 +51,71 @@ demo/main.stet is a longer example.
 
 The last three fail with `WeightOverflow` if the weights add up to more than an Int can hold.
 
+## Whole-number identifiers
+If your items are record numbers, import the module `ids` instead. It gives the same answers, about
+ten times as fast and in a seventh of the memory, because it can pack its lists into blocks of bits.
+
+```stet
+import search/enough/ids { Clue, SortedList }
+
+fn main() {
+  red = SortedList.of([1, 2, 3, 5, 8])
+  round = SortedList.of([2, 3, 3, 8, 9])
+  matches = ids.find([Clue.optional(red), Clue.optional(round)], threshold: 2)
+  for found in matches.in_order() { Console.print("{found.item} is in lists {found.supporters}") }
+}
+```
+
+It has all the calls above, for lists of Int. Its lists and clues don't mix with the main module's,
+and two things differ:
+- `find` returns `Matches` and not a List. That has a `size`, and `in_order()` goes through the
+  matches. Each one's `supporters` is borrowed from the `Matches`.
+- A list has a `size`, and `items()` unpacks a copy of its items.
+
+Identifiers that are scattered far apart, as hashes are, have nothing to pack. They work, but
+the main module is faster for them.
+
 ## Speed
-bench/main.stet times it on Ints, beside counting in an array that has a slot for every identifier.
+A long `find` or `highest_threshold` uses several cores. These times are from four, with AVX-512.
 
-| Search | Items in the lists | `find` | Counting |
-|-|-:|-:|-:|
-| 5 of 8 lists, each 4 times as long as the last | 13 million | 3 ms | 40 ms |
-| 5 of 8 lists, four of them short | 32 million | 25 ms | 100 ms |
-| 5 of 8 long lists | 16 million | 300 ms | 60 ms |
-| 10 of 2,000 short lists | 10 million | 600 ms | 100 ms |
+bench/feature/ has a search feature's load: 1,000 searches of 2,000 lists, which hold 59 million
+items from 20 million records. The caller reads all 28 million matches.
 
-So it pays when lists differ in length or are clustered. Lists of one length that are evenly mixed
-leave little to leap over, and if their items are small numbers, an array is faster.
+| Module | Making the lists | 1,000 searches | On one core | Peak memory |
+|-|-:|-:|-:|-:|
+| `enough/ids` | 0.17 s | 0.55 s | 1.1 s | 112 MB |
+| `enough` | 0.1 s | 6.3 s | 15 s | 854 MB |
+
+With only AVX2, the searches through `ids` take 0.8 s.
+
+bench/main.stet times single searches, beside counting in an array that has a slot for every
+identifier.
+
+| Search | Items in the lists | `ids.find` | `enough.find` | Counting |
+|-|-:|-:|-:|-:|
+| 5 of 8 lists, each 4 times as long as the last | 13 million | 0.3 ms | 1 ms | 50 ms |
+| 5 of 8 lists, four of them short | 32 million | 1 ms | 2 ms | 70 ms |
+| 5 of 8 long lists | 16 million | 1 ms | 60 ms | 60 ms |
+| 2 of 8 long lists | 16 million | 5 ms | 250 ms | 130 ms |
+| 10 of 2,000 short lists | 10 million | 40 ms | 130 ms | 110 ms |
+
+bench/unusual.stet times tiny lists, Texts and thousands of lists. A search of a few tiny lists takes
+about a microsecond, or up to 5 through `ids`.
 
 ## What's proved and what's tested
 Proved, for lists of Int, Text and F64:
-- `SortedList.of` accepts exactly the lists that are in order and have no NaN. It keeps one of each
-  item, in ascending order, and adds none.
+- The main module's `SortedList.of` accepts exactly the lists that are in order and have no NaN. It
+  keeps one of each item, in ascending order, and adds none.
 - A gallop through a sorted list stops at the first item that isn't below its target, always ends
   and never panics.
 
-Proved for lists of Int: the check on the weights fails exactly when their sum doesn't fit.
+It's also proved that the check on the weights fails exactly when their sum doesn't fit. That each
+search makes this check is only tested.
 
-The search itself is only tested: which items qualify, their order and supporters, required and
-forbidden lists, and the highest threshold. It's compared with counting every item, on every three
-lists of up to three items in every role, and on generated lists. Other tests count its candidates
-to show that it leaps. Its indexes and sums are checked at run time.
+The lists of `ids` are only tested: their check of the order, and their packing.
+
+Both searches are only tested too: which items qualify, their order and supporters, required and
+forbidden lists, and the highest threshold. Each is compared with counting every item, on every three
+lists of up to three items in every role, and on generated lists, both short and long. Other tests
+count the items that they read, to show that they leap. test/full_size.sh runs the search feature's
+whole load through both, on several cores. Their indexes and sums are checked at run time.

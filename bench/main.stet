@@ -2,6 +2,7 @@
 
 import enough { Clue, SortedList, find, highest_threshold }
 import random
+import enough/ids
 
 const universe = 20_000_000
 
@@ -36,7 +37,11 @@ fn measure(workload: Str, sizes: [Int], threshold: Int) {
   var rng = random.new(1)
   lists = sizes.map(size => random_list(edit rng, size))
   clues = lists.map(list => Clue.optional(list))
+  packed = lists.map(list => ids.SortedList.of(list.items))
+  packed_clues = packed.map(list => ids.Clue.optional(list))
 
+  packed_start = Clock.monotonic()
+  packed_matches = ids.find(packed_clues, threshold)
   start = Clock.monotonic()
   matches = find(clues, threshold)
   found_at = Clock.monotonic()
@@ -46,6 +51,7 @@ fn measure(workload: Str, sizes: [Int], threshold: Int) {
   counted_at = Clock.monotonic()
 
   if matches.map(found => found.item) != counted
+      or packed_matches.in_order().map(found => found.item) != counted
       or count_every_item(lists, highest).size < 100
       or count_every_item(lists, highest + 1).size >= 100 {
     fail Disagreement { workload }
@@ -53,6 +59,7 @@ fn measure(workload: Str, sizes: [Int], threshold: Int) {
 
   Console.print("{workload}: {sizes.sum().with_commas()} items, {matches.size} matches")
   Console.print("  find {found_at - start}, counting {counted_at - highest_at}")
+  Console.print("  ids.find {start - packed_start}")
   Console.print("  highest threshold for 100 items is {highest}, in {highest_at - found_at}")
 }
 
