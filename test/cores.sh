@@ -1,0 +1,13 @@
+#!/bin/sh
+# Checks that both modules give counting's answers on any number of cores, with negative items and
+# huge weights too.
+set -eu
+
+folder=$(mktemp -d)
+trap 'rm -r "$folder"' EXIT
+
+stet build test/cores/main.stet -o "$folder/compare"
+for cores in 1 2 3 8; do
+  printf 'STET_CORES=%s: ' "$cores"
+  STET_CORES=$cores "$folder/compare"
+done
