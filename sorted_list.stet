@@ -5,6 +5,13 @@
 pub type SortedList<T: Ordered + Copy + Owned> { pub readonly items: List<T> }
   claim every i in 1..@items.size { @items[i - 1] < @items[i] }
 
+// Whether each item is less than all those after it.
+pub spec fn is_ascending<T: Ordered>(items: [T]) -> Bool {
+  every j in 0..items.size {
+    every i in 0..j { items[i] < items[j] }
+  }
+}
+
 // The item at this position, counting from 0, is the first that's out of order.
 pub data Unsorted { position: Int }
 

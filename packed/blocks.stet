@@ -2,7 +2,7 @@
 
 import ../gallop { count_below }
 import ../terms { Term, Terms, cost }
-import ./list { SortedList }
+import ./list { SortedList, after_keys }
 import ./scale { Scale }
 import ./sifter { Marked }
 
@@ -24,10 +24,6 @@ pub type Blocks {
   required_at: List<Int>,
   forbidden_at: List<Int>,
 }
-
-// These are before and after the key of any block.
-pub const before_keys = -(1 << 48)
-pub const after_keys = 1 << 48
 
 // Starts just before the blocks whose keys are from `start` up to `end`.
 pub fn Blocks.new(take lists: Lists, start: Int, end: Int) -> Blocks {

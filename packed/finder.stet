@@ -5,8 +5,9 @@ import ../clues { Weight }
 import ../podium { Podium }
 import ../quantiles { quantiles }
 import ../terms { weight_of }
-import ./blocks { Blocks, Lists, after_keys, before_keys }
+import ./blocks { Blocks, Lists }
 import ./identify { identify }
+import ./list { after_keys, before_keys }
 import ./matches { Batch, Groups, Matches, matches_of }
 import ./scale { Scale, most_exact_lists }
 import ./sifter { Sifter, tally_of }

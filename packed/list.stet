@@ -4,7 +4,7 @@
 // block with few items lists their offsets, and one with many has a bit for every offset.
 
 import ../gallop { count_below }
-import ../sorted_list { Unsorted }
+import ../sorted_list { Unsorted, is_ascending }
 
 pub const offset_bits = 15
 pub const block_size = 1 << offset_bits
@@ -19,14 +19,55 @@ const crowded = 512
 pub type SortedList {
   pub readonly size: Size = 0,
   // The blocks that have any items, in ascending order, and where each one is kept.
-  internal keys: List<Int> = [],
+  internal readonly keys: List<Int> = [],
   places: List<Place> = [],
   offsets: List<Offset> = [],
   words: List<u64> = [],
 }
+  claim @places.size == @keys.size and is_ascending(@keys)
+  claim every key in @keys { before_keys <= key < after_keys }
+  claim every place in @places { is_place(@offsets, @words, place) }
+
+// Every block's key is from the first of these up to the second.
+pub const before_keys = -(1 << 48)
+pub const after_keys = 1 << 48
+
+// Whether the item is in the list.
+pub spec fn SortedList.has(self, item: Int) -> Bool {
+  any index in 0..@keys.size {
+    place_has(@offsets, @words, @places[index], item - @keys[index] * block_size)
+  }
+}
 
 // A block's start in `offsets` or `words`, times `block_size`, plus its size less one.
 type Place = Int
+
+spec fn is_place(offsets: [Offset], words: [u64], place: Int) -> Bool {
+  (start, size) = (place / block_size, place % block_size + 1)
+  if size >= crowded { return place >= 0 and start + block_words <= words.size }
+  place >= 0 and start + size <= offsets.size and is_ascending(offsets[start..start + size])
+}
+
+spec fn place_has(offsets: [Offset], words: [u64], place: Int, offset: Int) -> Bool {
+  (start, size) = (place / block_size, place % block_size + 1)
+  if place < 0 { return false }
+  if size >= crowded {
+    return start + block_words <= words.size
+      and bitmap_has(words[start..start + block_words], offset)
+  }
+
+  start + size <= offsets.size and offsets_have(offsets[start..start + size], offset)
+}
+
+pub spec fn offsets_have(offsets: [Offset], offset: Int) -> Bool {
+  any other in offsets { other == offset }
+}
+
+pub spec fn bitmap_has(words: [u64], offset: Int) -> Bool {
+  0 <= offset < 64 * words.size and is_set(words[offset / 64], offset % 64)
+}
+
+pub spec fn is_set(word: u64, bit: Int) -> Bool { 0 <= bit < 64 and (word >> bit) & 1 == 1 }
 
 // What one list has in one block.
 pub data Piece { size: Size, form: Form }
@@ -34,17 +75,47 @@ pub type Form = offsets([Offset]) | bitmap([u64])
 
 pub fn Piece.is_bitmap(self) -> Bool { @form is :bitmap(_) }
 
+pub spec fn Piece.is_valid(self) -> Bool {
+  match @form {
+    :offsets(offsets) => 1 <= @size < crowded and offsets.size == @size and is_ascending(offsets)
+    :bitmap(words) => crowded <= @size <= block_size and words.size == block_words
+  }
+}
+
+pub spec fn Piece.has(self, offset: Int) -> Bool {
+  match @form {
+    :offsets(offsets) => offsets_have(offsets, offset)
+    :bitmap(words) => bitmap_has(words, offset)
+  }
+}
+
 // Checks that the items are in ascending order, and keeps one of each.
 pub simd fn SortedList.of(items: [Int]) -> SortedList fails Unsorted {
+  claim terminates
+  claim succeeds == items.is_sorted()
+  claim if succeeds {
+    every item: Int { result.has(item) == items.has(item) }
+  }
+
   for position in 1..items.size {
     if items[position - 1] > items[position] { fail Unsorted { position } }
   }
 
   var list = SortedList {}, rest = items
   while rest.first() is some(first) {
+    decreases rest.size
+    invariant rest.size <= items.size and rest == items[items.size - rest.size..]
+    invariant every item: Int { list.has(item) == items[..items.size - rest.size].has(item) }
+    invariant every key in list.keys {
+      every item in rest { (key + 1) * block_size <= item }
+    }
+
     key = first >> offset_bits
     is_last = key == rest[rest.size - 1] >> offset_bits
     size = if is_last { rest.size } else { count_below(rest, (key + 1) * block_size) }
+    prove key * block_size <= first < (key + 1) * block_size
+    prove rest.is_sorted()
+    prove every item in rest[size..] { (key + 1) * block_size <= item }
     list.add_block(key, rest[..size])
     rest = rest[size..]
   }
@@ -58,25 +129,62 @@ pub simd fn SortedList.of(items: [Int]) -> SortedList fails Unsorted {
 
 // Unpacks the items, in ascending order.
 pub fn SortedList.items(self) -> List<Int> {
+  claim is_ascending(result)
+  claim every item: Int { result.has(item) == @has(item) }
+
   var items = List<Int>()
   for index, key in @keys {
-    match @piece(index).form {
-      :offsets(offsets) => {
-        for offset in offsets { items.push(key * block_size + offset) }
-      }
-      :bitmap(words) => {
-        for offset in 0..block_size {
-          if has_bit(words, u16(offset)) { items.push(key * block_size + offset) }
-        }
-      }
-    }
+    spec end = (@keys.get(index) else after_keys) * block_size
+
+    invariant is_ascending(items)
+    invariant every item: Int { items.has(item) == (@has(item) and item < end) }
+
+    @piece(index).unpack(key, edit items)
   }
 
   items
 }
 
+fn Piece.unpack(self, key: Int, edit items: List<Int>) {
+  spec first = key * block_size
+  proved require @is_valid() and is_ascending(items) and every item in items { item < first }
+  claim is_ascending(items)
+  claim every item: Int {
+    items.has(item) == ((old items).has(item) or @has(item - first))
+  }
+
+  match @form {
+    :offsets(offsets) => {
+      for done, offset in offsets {
+        invariant is_ascending(items)
+        invariant every item: Int {
+          items.has(item) == ((old items).has(item) or offsets_have(offsets[..done], item - first))
+        }
+
+        items.push(key * block_size + offset)
+      }
+    }
+    :bitmap(words) => {
+      for offset in 0..block_size {
+        invariant is_ascending(items)
+        invariant every item: Int {
+          items.has(item)
+            == ((old items).has(item) or (item - first < offset and @has(item - first)))
+        }
+
+        if has_bit(words, u16(offset)) { items.push(key * block_size + offset) }
+      }
+    }
+  }
+}
+
 // The items of the block whose key is `keys[index]`.
 internal inline fn SortedList.piece(self, index: Int) -> Piece {
+  claim result.is_valid()
+  claim every offset in 0..block_size {
+    result.has(offset) == @has(@keys[index] * block_size + offset)
+  }
+
   start = @places[index] >> offset_bits
   size = (@places[index] & (block_size - 1)) + 1
   if size < crowded {
@@ -87,33 +195,94 @@ internal inline fn SortedList.piece(self, index: Int) -> Piece {
 }
 
 pub inline fn has_bit(words: [u64], offset: Offset) -> Bool {
+  claim result == bitmap_has(words, offset)
+
   (words[Int(offset) >> 6] >> (Int(offset) & 63)) & 1 == 1
 }
 
 simd fn SortedList.add_block(edit self, key: Int, items: [Int]) {
-  var offsets: List<Offset> = items.map(item => u16(item & (block_size - 1)))
+  proved require items.size > 0 and items.is_sorted()
+  proved require every item in items { key * block_size <= item < (key + 1) * block_size }
+  proved require every earlier in @keys { earlier < key }
+  claim @keys == old @keys + [key]
+  claim every item: Int { @has(item) == ((old self).has(item) or items.has(item)) }
 
-  // Vectors can look for repeats, but can't drop them.
-  var repeats: u32 = 0
-  for i in 1..offsets.size { repeats |= u32(offsets[i - 1] == offsets[i]) }
-  if repeats != 0 { offsets.dedup() }
-
+  offsets = distinct_offsets(items, proof_only(key))
   start = if offsets.size < crowded { @offsets.size } else { @words.size }
   @size += offsets.size
   @keys.push(key)
   @places.push(start * block_size + offsets.size - 1)
   if offsets.size < crowded {
     @offsets.extend(offsets)
-    return
+  } else {
+    @words.grow_by(block_words, 0)
+    set_bits(edit @words[start..start + block_words], offsets)
   }
 
+  spec place = @places[@places.size - 1]
+  prove place / block_size == start and place % block_size + 1 == offsets.size
+  prove @offsets[..old @offsets.size] == old @offsets and @words[..old @words.size] == old @words
+  prove every earlier in old @places {
+    is_place(@offsets, @words, earlier) and every offset: Int {
+      place_has(@offsets, @words, earlier, offset)
+        == place_has(old @offsets, old @words, earlier, offset)
+    }
+  }
+
+  prove every offset: Int {
+    place_has(@offsets, @words, place, offset) == offsets_have(offsets, offset)
+  }
+}
+
+inline fn distinct_offsets(items: [Int], key: ProofOnly<Int>) -> List<Offset> {
+  proved require items.size > 0 and items.is_sorted()
+  proved require every item in items { key * block_size <= item < (key + 1) * block_size }
+  claim 1 <= result.size <= block_size and is_ascending(result)
+  claim every item: Int {
+    offsets_have(result, item - key * block_size) == items.has(item)
+  }
+
+  var offsets: List<Offset> = items.map(item => u16(item & (block_size - 1)))
+  prove every i, item in items { offsets[i] == item - key * block_size }
+  prove offsets.is_sorted()
+
+  // Vectors can look for repeats, but can't drop them.
+  var repeats: u32 = 0
+  for i in 1..offsets.size {
+    invariant if repeats == 0 {
+      every j in 1..i { offsets[j - 1] != offsets[j] }
+    }
+
+    repeats |= u32(offsets[i - 1] == offsets[i])
+  }
+
+  if repeats != 0 { offsets.dedup() }
+  prove every i in 0..offsets.size { offsets[i] >= i }
+  offsets
+}
+
+inline fn set_bits(edit words: [u64], offsets: [Offset]) {
+  proved require words.size == block_words and every word in words { word == 0 }
+  proved require is_ascending(offsets)
+  claim every offset: Int { bitmap_has(words, offset) == offsets_have(offsets, offset) }
+
   // The word that's being filled stays in a register, so that no store waits for the last one.
-  @words.grow_by(block_words, 0)
-  edit words = @words[start..start + block_words]
   var word: u64 = 0, last_index = 0
-  for offset in offsets {
+  for done, offset in offsets {
+    invariant 0 <= last_index < block_words and word == words[last_index]
+    invariant last_index == if done == 0 { 0 } else { offsets[done - 1] / 64 }
+    invariant every i in last_index + 1..block_words { words[i] == 0 }
+    invariant every other: Int {
+      bitmap_has(words, other) == offsets_have(offsets[..done], other)
+    }
+
     index = Int(offset) >> 6
     word = (word & u64.wrap(-Int(index == last_index))) | (u64(1) << (Int(offset) & 63))
+    prove word == words[index] | (u64(1) << (offset % 64))
+    prove every bit in 0..64 {
+      is_set(word, bit) == (is_set(words[index], bit) or bit == offset % 64)
+    }
+
     words[index] = word
     last_index = index
   }
