@@ -1,6 +1,8 @@
 // What a caller asks about: each list, its role, and how much it counts.
 
-import ./sorted_list { SortedList }
+import ./counting { Support, Vote, count_votes }
+import ./sorted_list { SortedList, is_ascending }
+import ./support { are_grouped, grouping_keeps_support, support_of }
 import ./terms { Term, Terms }
 
 // The search gives up on an item once the lists that are left can't lift it to the threshold, which
@@ -11,9 +13,29 @@ internal type Role = optional | required | forbidden
 
 // A clue borrows its list, so it costs nothing to make one for each search.
 pub type Clue<T: Ordered + Copy + Owned> {
-  internal items: [T],
-  internal role: Role,
-  internal weight: Weight,
+  internal readonly items: [T],
+  internal readonly role: Role,
+  internal readonly weight: Weight,
+}
+  claim is_ascending(@items)
+
+// An item's weight and supporters, found by asking every clue about it.
+internal spec fn counted<T: Ordered + Copy + Owned>(clues: [Clue<T>], item: T) -> Support? {
+  count_votes(votes(clues, item))
+}
+
+spec fn votes<T: Ordered + Copy + Owned>(clues: [Clue<T>], item: T) -> [Vote] {
+  clues.map(clue => Vote { role: clue.role, weight: clue.weight, has_item: clue.items.has(item) })
+}
+
+internal spec fn support_in<T: Ordered + Copy + Owned>(terms: Terms<[T]>, item: T) -> Support? {
+  support_of(terms, list => list.has(item))
+}
+
+internal spec fn are_ascending<T: Ordered + Copy + Owned>(terms: Terms<[T]>) -> Bool {
+  (every term in terms.optional { is_ascending(term.list) })
+    and (every term in terms.required { is_ascending(term.list) })
+    and (every term in terms.forbidden { is_ascending(term.list) })
 }
 
 // The weights add up to more than an Int can hold.
@@ -39,11 +61,26 @@ pub fn Clue.forbidden(list: SortedList<T>) -> Clue<T> {
 }
 
 pub fn terms_of<T: Ordered + Copy + Owned>(clues: [Clue<T>]) -> Terms<[T]> fails WeightOverflow {
+  claim fails == (clues.sum(clue => clue.weight) > Int.max_value())
+  claim if succeeds { are_ascending(result) }
+  claim if succeeds {
+    every item: T { support_in(result, item) == counted(clues, item) }
+  }
+
   _ = total_weight(clues.map(clue => clue.weight))
 
   var terms = Terms<[T]> {}
   for position, clue in clues {
+    invariant are_ascending(terms)
+    invariant every item: T {
+      are_grouped(terms, list => list.has(item), votes(clues[..position], item))
+    }
+
     terms.add(clue.role, Term { list: clue.items, weight: clue.weight, position })
+  }
+
+  prove every item: T { support_in(terms, item) == counted(clues, item) } by {
+    grouping_keeps_support(terms, list => list.has(item), votes(clues, item))
   }
 
   terms

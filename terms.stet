@@ -38,9 +38,24 @@ pub type Lead = required(Size) | first_optional(Size)
 // Chooses the lead with the fewest items, or returns none if nothing can qualify. Any order of the
 // optional lists gives a correct lead, and the cheapest first gives a short one.
 pub fn Terms.lead(self, need: Weight, size_of: fn(L) -> Int) -> Lead? {
+  claim (result is none) == (@optional.sum(term => term.weight) < need)
+  claim if result is some(:required(index)) { index < @required.size }
+
+  // An item that's in none of the leaders is in no list at all, or can't have enough weight.
+  claim if result is some(:first_optional(count)) {
+    count <= @optional.size
+      and if need == 0 {
+        count == @optional.size and @required.is_empty()
+      } else {
+        @optional[count..].sum(term => term.weight) < need
+      }
+  }
+
   var rest = weight_of(@optional), count = 0, items = 0
   if rest < need { return none }
   while rest >= need and count < @optional.size {
+    invariant count <= @optional.size and rest == @optional[count..].sum(term => term.weight)
+
     rest -= @optional[count].weight
     items += size_of(@optional[count].list)
     count += 1

@@ -1,0 +1,24 @@
+// What counting every item would give. Both modules' claims are stated in these terms, which share
+// no code with either search, and are never built.
+
+import ./clues { Role }
+
+// What one clue says about one item.
+internal spec data Vote { role: Role, weight: Int, has_item: Bool }
+
+internal spec data Support { weight: Int, supporters: List<Int> }
+
+// An item's weight and supporters, or none if it can't qualify at any threshold.
+internal spec fn count_votes(votes: [Vote]) -> Support? {
+  if not votes.any(vote => vote.has_item) { return none }
+  if votes.any(vote => vote.role == :required and not vote.has_item) { return none }
+  if votes.any(vote => vote.role == :forbidden and vote.has_item) { return none }
+  Support {
+    weight: votes.sum(vote => if vote.has_item { vote.weight } else { 0 }),
+    supporters: range_list(0, votes.size).filter(position => votes[position].has_item),
+  }
+}
+
+internal spec fn reaches(support: Support?, threshold: Int) -> Bool {
+  support is some(found) and found.weight >= threshold
+}
