@@ -22,3 +22,7 @@ internal spec fn count_votes(votes: [Vote]) -> Support? {
 internal spec fn reaches(support: Support?, threshold: Int) -> Bool {
   support is some(found) and found.weight >= threshold
 }
+
+internal spec fn has_support(support: Support?, weight: Int, supporters: [Int]) -> Bool {
+  support is some(found) and found.weight == weight and found.supporters == supporters
+}

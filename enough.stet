@@ -2,13 +2,17 @@
 
 pub module
 
+part proofs/enough
+
 import parallel
-import ./clues { terms_of }
+import ./clues { counted, support_in, terms_of }
+import ./counting { has_support, reaches }
 import ./podium { Podium }
 import ./search
 import ./sorted_list
-import ./walk { Walk }
-import ./window
+import ./terms { Terms }
+import ./walk { Parts, Walk, is_split }
+import ./window { are_matches, are_some_matches }
 
 pub type SortedList<T: Ordered + Copy + Owned> = sorted_list.SortedList<T>
 pub type Unsorted = sorted_list.Unsorted
@@ -25,13 +29,75 @@ pub type Wanted = Int where it >= 1
 // whose weight is at least the threshold.
 pub fn find<T: Ordered + Copy + Owned>(clues: [Clue<T>], threshold: Int) -> List<Match<T>>
     fails WeightOverflow {
-  parts = Walk.new(terms_of(clues)).divide(threshold)
+  claim fails == (clues.sum(clue => clue.weight) > Int.max_value())
+
+  // The matches are in ascending order, and are exactly those that counting gives.
+  claim if succeeds {
+    every i in 1..result.size { result[i - 1].item < result[i].item }
+  }
+
+  claim if succeeds {
+    every found in result {
+      found.weight >= threshold
+        and has_support(counted(clues, found.item), found.weight, found.supporters)
+    }
+  }
+
+  claim if succeeds {
+    every item: T {
+      if reaches(counted(clues, item), threshold) {
+        any found in result { found.item == item }
+      }
+    }
+  }
+
+  // No match is in a forbidden list, or missing from a required one.
+  claim if succeeds {
+    every found in result {
+      every clue in clues {
+        if clue.items.has(found.item) { clue.role != :forbidden } else { clue.role != :required }
+      }
+    }
+  }
+
+  matches_in_parts(Walk.new(terms_of(clues)).divide(threshold), threshold)
+}
+
+fn matches_in_parts<T: Ordered + Copy + Owned>(parts: Parts<T>, threshold: Int) -> List<Match<T>> {
+  claim are_matches(result, parts.terms, threshold)
+
   if parts.count() == 1 { return all_matches(parts.walk(0), threshold) }
 
   found = parallel.filled_by(parts.count(), part => all_matches(parts.walk(part), threshold))
   var matches = List<Match<T>>()
   matches.reserve_exact(found.sum(part => part.size))
-  for part in take found { matches.append(part) }
+  spec all = found
+  prove every index, part in all {
+    are_some_matches(part, parts.terms, threshold)
+      and (every each in part {
+        parts.is_in_first(index + 1, each.item) and not parts.is_in_first(index, each.item)
+      })
+      and every item: T {
+        if parts.is_in_first(index + 1, item)
+            and not parts.is_in_first(index, item)
+            and reaches(support_in(parts.terms, item), threshold) {
+          any each in part { each.item == item }
+        }
+      }
+  }
+
+  for done, part in take found {
+    invariant are_some_matches(matches, parts.terms, threshold)
+    invariant every each in matches { parts.is_in_first(done, each.item) }
+    invariant every item: T {
+      if parts.is_in_first(done, item) and reaches(support_in(parts.terms, item), threshold) {
+        any each in matches { each.item == item }
+      }
+    }
+
+    matches.append(part)
+  }
+
   matches
 }
 
@@ -55,8 +121,30 @@ pub fn highest_threshold<T: Ordered + Copy + Owned>(clues: [Clue<T>], wanted: Wa
 }
 
 fn all_matches<T: Ordered + Copy + Owned>(take walk: Walk<T>, threshold: Int) -> List<Match<T>> {
+  claim terminates
+  claim are_matches(result, walk.unread, threshold)
+
+  spec whole = walk.unread
   var matches = List<Match<T>>()
-  while walk.next_window(threshold) is some(found) { found.add_matches(edit matches) }
+  loop {
+    decreases walk.size()
+    invariant are_matches_so_far(matches, whole, walk.unread, threshold)
+
+    spec (earlier, unread) = (matches, walk.unread)
+    found = walk.next_window(threshold) else break
+    found.add_matches(edit matches)
+    proof one_more_window(
+      earlier,
+      matches[earlier.size..],
+      whole,
+      unread,
+      found.terms,
+      walk.unread,
+      threshold,
+    )
+    prove matches == earlier + matches[earlier.size..]
+  }
+
   matches
 }
 

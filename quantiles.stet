@@ -4,6 +4,8 @@ const samples_per_part = 4
 
 // Returns items, in order, that cut these lists together into parts of about equal size.
 pub fn quantiles<T: Ordered + Copy + Owned>(lists: [[T]], parts: Int) -> List<T> {
+  claim result.sorted((a, b) => a < b)
+
   if parts < 2 { return [] }
 
   stride = lists.sum(list => list.size) / (parts * samples_per_part)
@@ -20,5 +22,11 @@ pub fn quantiles<T: Ordered + Copy + Owned>(lists: [[T]], parts: Int) -> List<T>
   }
 
   samples.sort()
+  prove every j in 0..parts {
+    every i in 0..j {
+      (i + 1) * samples.size / parts <= (j + 1) * samples.size / parts
+    }
+  }
+
   List.filled_by(parts - 1, part => samples[(part + 1) * samples.size / parts])
 }

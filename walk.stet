@@ -1,6 +1,11 @@
 // Walks through all the lists together, a window at a time, and leaps over what can't qualify.
 
-import ./clues { Weight }
+part proofs/walk
+
+import ./clues { Weight, are_ascending, support_in }
+import ./counting { reaches }
+import ./sorted_list { is_ascending }
+import ./support { alike_in_any_order, alike_one_by_one, meets, same_support, weight_held }
 import ./gallop { count_below }
 import ./quantiles { quantiles }
 import ./terms { Term, Terms, cost }
@@ -8,10 +13,41 @@ import ./window { Window }
 
 pub type Walk<T: Ordered + Copy + Owned> {
   // The part of each list that's after the last window.
-  unread: Terms<[T]>,
+  pub readonly unread: Terms<[T]>,
   // About how many items of a short list the next window takes. It starts small, for a caller who
   // only wants the first few matches.
   depth: Size,
+}
+  claim are_ascending(@unread) and @depth >= 1
+
+// How many items the optional and required lists have left.
+pub spec fn Walk.size(self) -> Int {
+  claim result >= 0
+
+  size_of(@unread.optional) + size_of(@unread.required)
+}
+
+// Whether `first` and then `rest` are parts of `whole` that have all of its matches between them.
+internal spec fn is_split<T: Ordered + Copy + Owned>(
+  whole: Terms<[T]>,
+  first: Terms<[T]>,
+  rest: Terms<[T]>,
+  threshold: Int,
+) -> Bool {
+  (every item: T {
+    (support, in_first, in_rest) =
+      (support_in(whole, item), support_in(first, item), support_in(rest, item))
+    (in_first is none or in_first == support)
+      and (in_rest is none or in_rest == support)
+      and if reaches(support, threshold) { in_first is not none or in_rest is not none }
+  })
+    and every earlier: T {
+      every later: T {
+        if support_in(first, earlier) is not none and support_in(rest, later) is not none {
+          earlier < later
+        }
+      }
+    }
 }
 
 const usual_depth = 512
@@ -23,28 +59,59 @@ const cut_cost = 8
 const most_merged = 1 << 17
 
 pub fn Walk.new(take terms: Terms<[T]>) -> Walk<T> {
+  proved require are_ascending(terms)
+
   Walk { depth: (256 / (terms.count() + 1)).clamp(1, 16), unread: terms }
 }
 
 // Searches the next window, or returns none if nothing that's left can qualify. The threshold
 // mustn't fall from one call to the next, since what was leapt over is gone.
 pub fn Walk.next_window(edit self, threshold: Int) -> Window<T>? {
+  claim terminates
+  claim if result is some(window) {
+    window.is_searched()
+      and window.threshold == threshold
+      and is_split(old @unread, window.terms, @unread, threshold)
+      and @size() < (old self).size()
+  } else {
+    identical(self, old self)
+      and every item: T { not reaches(support_in(@unread, item), threshold) }
+  }
+
   need = @unread.need(threshold)
+  prove every item: T {
+    reaches(support_in(@unread, item), threshold) == meets(@unread, list => list.has(item), need)
+  }
+
   start = try @earliest(0, need)
   var depth = @depth, end = @earliest(depth, need)
   while depth > 1 and @is_too_deep(depth, end) {
+    invariant depth >= 1
+      and if end is some(item) {
+        is_head(@unread.optional, depth, item) or is_head(@unread.required, depth, item)
+      }
+
     depth /= 2
     end = @earliest(depth, need)
   }
 
+  prove has_items_before(@unread.optional, end) or has_items_before(@unread.required, end)
   terms = Terms {
     optional: cut(edit @unread.optional, start, end),
     required: cut(edit @unread.required, start, end),
     forbidden: cut(edit @unread.forbidden, start, end),
   }
 
+  proof cutting_keeps_support(terms, old @unread, item => start <= item and is_before(item, end))
+  proof cutting_keeps_support(
+    @unread,
+    old @unread,
+    item => start <= item and not is_before(item, end),
+  )
+  prove is_split(old @unread, terms, @unread, threshold)
+
   // Among many lists, a window has to go deeper than usual to pay for cutting them all.
-  window = Window.search(terms, need, depth)
+  window = Window.search(terms, threshold, depth)
   cuts = cut_cost * @unread.count()
   is_shallow = max(depth, window.items_read()) < cuts
     or (depth < usual_depth and window.items_read() < most_merged / 4)
@@ -64,7 +131,15 @@ const most_parts = 32
 
 // Divides what's left into walks that follow one another, and that have about as much to read each.
 pub fn Walk.divide(take self, threshold: Int) -> Parts<T> {
+  claim every item: T { support_in(result.terms, item) == support_in(@unread, item) }
+
+  spec given = @unread
   @unread.optional.sort_by(term => cost(term.list.size, term.weight))
+  prove every item: T { support_in(@unread, item) == support_in(given, item) } by {
+    alike_in_any_order(@unread.optional, given.optional, list => list.has(item))
+    same_support(@unread, list => list.has(item), given, list => list.has(item))
+  }
+
   leaders = match @unread.lead(@unread.need(threshold), list => list.size) {
     some(:required(index)) => @unread.required[index..index + 1]
     some(:first_optional(count)) => @unread.optional[..count]
@@ -78,23 +153,60 @@ pub fn Walk.divide(take self, threshold: Int) -> Parts<T> {
 }
 
 // Each bound ends one part, and starts the next.
-pub type Parts<T: Ordered + Copy + Owned> { terms: Terms<[T]>, bounds: List<T> }
+pub type Parts<T: Ordered + Copy + Owned> { pub readonly terms: Terms<[T]>, bounds: List<T> }
+  claim are_ascending(@terms) and @bounds.sorted((a, b) => a < b)
+
+// Whether the item is in one of the first `count` parts.
+pub spec fn Parts.is_in_first(self, count: Int, item: T) -> Bool {
+  count > 0 and (count > @bounds.size or item < @bounds[count - 1])
+}
 
 pub fn Parts.count(self) -> Size { @bounds.size + 1 }
 
 pub fn Parts.walk(self, index: Int) -> Walk<T> {
+  proved require 0 <= index < @count()
+  claim every item: T {
+    support_in(result.unread, item)
+      == if @is_in_first(index + 1, item) and not @is_in_first(index, item) {
+        support_in(@terms, item)
+      } else {
+        none
+      }
+  }
+
   var terms = copy @terms
   if not @bounds.is_empty() {
     @narrow(edit terms.optional, index)
     @narrow(edit terms.required, index)
     @narrow(edit terms.forbidden, index)
+    proof cutting_keeps_support(
+      terms,
+      @terms,
+      item => @is_in_first(index + 1, item) and not @is_in_first(index, item),
+    )
   }
 
   Walk { unread: terms, depth: usual_depth / 4 }
 }
 
 fn Parts.narrow(self, edit terms: [Term<[T]>], index: Int) {
-  for edit term in terms {
+  proved require 0 <= index < @count() and every term in terms { is_ascending(term.list) }
+  claim are_cut(
+    terms,
+    old terms,
+    item => @is_in_first(index + 1, item) and not @is_in_first(index, item),
+  )
+
+  for done, edit term in terms {
+    invariant terms[done..] == (old terms)[done..]
+    invariant every i in 0..done {
+      is_cut(
+        terms[i],
+        (old terms)[i],
+        item => @is_in_first(index + 1, item) and not @is_in_first(index, item),
+      )
+    }
+
     if @bounds.get(index) is some(end) {
       term.list = term.list[..term.list.partition_point(item => item < end)]
     }
@@ -108,22 +220,32 @@ fn Parts.narrow(self, edit terms: [Term<[T]>], index: Int) {
 // Returns the least item that could qualify if every list lost this many of its first items. So
 // the lists that have more than that many items before it aren't enough by themselves.
 fn Walk.earliest(self, depth: Size, need: Weight) -> T? {
+  claim if result is some(item) {
+    is_head(@unread.optional, depth, item) or is_head(@unread.required, depth, item)
+  }
+
+  claim every item: T {
+    if depth == 0 and meets(@unread, list => list.has(item), need) { not is_before(item, result) }
+  }
+
   var bound: read T? = none
   if need > 0 or @unread.required.is_empty() {
-    var heads = @unread.optional.filter(term => term.list.size > depth), weight = 0
-    heads.sort_with((a, b) => a.list[depth] < b.list[depth])
-    for head in heads {
-      weight += head.weight
-      if weight >= need {
-        bound = head.list[depth]
-        break
+    bound = try earliest_optional(@unread.optional, depth, need)
+  }
+
+  for done, term in @unread.required {
+    invariant if bound is some(item) {
+      is_head(@unread.optional, depth, item) or is_head(@unread.required, depth, item)
+    } else {
+      done == 0 and @unread.required.size > 0
+    }
+
+    invariant every item: T {
+      if depth == 0 and meets(@unread, list => list.has(item), need) and bound is some(least) {
+        least <= item
       }
     }
 
-    if bound is none { return none }
-  }
-
-  for term in @unread.required {
     head = try term.list.get(depth)
     if not (bound is some(item) and item >= head) { bound = head }
   }
@@ -131,20 +253,105 @@ fn Walk.earliest(self, depth: Size, need: Weight) -> T? {
   copy try bound
 }
 
+inline fn earliest_optional<T: Ordered + Copy + Owned>(
+  terms: [Term<[T]>],
+  depth: Size,
+  need: Weight,
+) -> read T? {
+  proved require every term in terms { is_ascending(term.list) }
+  claim if result is some(item) { is_head(terms, depth, item) }
+  claim every item: T {
+    if depth == 0
+        and weight_held(terms, list => list.has(item)) >= need
+        and (need > 0 or any term in terms { term.list.has(item) }) {
+      result is some(least) and least <= item
+    }
+  }
+
+  var heads = terms.filter(term => term.list.size > depth), weight = 0
+  heads.sort_with((a, b) => a.list[depth] < b.list[depth])
+  prove every head in heads {
+    head.list.size > depth and is_ascending(head.list) and is_head(terms, depth, head.list[depth])
+  }
+
+  for at, head in heads {
+    invariant weight == heads[..at].sum(term => term.weight) and (at == 0 or weight < need)
+
+    weight += head.weight
+    if weight >= need {
+      prove every item: T {
+        if depth == 0 and item < head.list[0] {
+          weight_held(terms, list => list.has(item)) <= weight - head.weight
+            and (at > 0 or every term in terms { not term.list.has(item) })
+        }
+      } by {
+        earlier_items_are_too_light(terms, heads, at, item)
+      }
+
+      return head.list[depth]
+    }
+  }
+
+  prove every item: T {
+    if depth == 0 {
+      weight_held(terms, list => list.has(item)) <= weight
+        and (heads.size > 0 or every term in terms { not term.list.has(item) })
+    }
+  } by {
+    earlier_items_are_too_light(terms, heads, heads.size, item)
+  }
+
+  none
+}
+
 // Returns what each list has from `start` up to `end`, and leaves it with what comes after that.
-fn cut<T: Ordered>(edit unread: [Term<[T]>], start: T, end: T?) -> List<Term<[T]>> {
+fn cut<T: Ordered + Copy + Owned>(edit unread: [Term<[T]>], start: T, end: T?) -> List<Term<[T]>> {
   from unread
+  proved require every term in unread { is_ascending(term.list) }
+  claim are_cut(result, old unread, item => start <= item and is_before(item, end))
+  claim are_cut(unread, old unread, item => start <= item and not is_before(item, end))
+  claim size_of(unread) <= size_of(old unread) - Int(has_items_before(old unread, end))
 
   var parts = List<Term<[T]>>()
   parts.reserve(unread.size)
-  for edit term in unread {
-    rest = term.list[count_below(term.list, start)..]
-    size = count_before(rest, end)
-    parts.push(Term { ..term, list: rest[..size] })
-    term.list = rest[size..]
+  for done, edit term in unread {
+    invariant parts.size == done and unread[done..] == (old unread)[done..]
+    invariant every i in 0..done {
+      is_cut(parts[i], (old unread)[i], item => start <= item and is_before(item, end))
+    }
+
+    invariant every i in 0..done {
+      is_cut(unread[i], (old unread)[i], item => start <= item and not is_before(item, end))
+    }
+
+    invariant size_of(unread)
+      <= size_of(old unread) - Int(has_items_before((old unread)[..done], end))
+
+    (part, rest) = cut_list(term.list, start, end)
+    parts.push(Term { ..term, list: part })
+    term.list = rest
   }
 
   parts
+}
+
+inline fn cut_list<T: Ordered + Copy + Owned>(list: [T], start: T, end: T?) -> ([T], [T]) {
+  from list
+  proved require is_ascending(list)
+  claim is_ascending(result.0) and is_ascending(result.1)
+  claim every item: T {
+    result.0.has(item) == (list.has(item) and start <= item and is_before(item, end))
+  }
+
+  claim every item: T {
+    result.1.has(item) == (list.has(item) and start <= item and not is_before(item, end))
+  }
+
+  claim result.1.size <= list.size - Int(list.size > 0 and is_before(list[0], end))
+
+  rest = list[count_below(list, start)..]
+  size = count_before(rest, end)
+  (rest[..size], rest[size..])
 }
 
 fn count_before<T: Ordered>(items: [T], end: T?) -> Int {

@@ -4,13 +4,48 @@
 // to verify the candidates that still have a chance. Taking one list at a time, for many
 // candidates, leaves the processor few branches to guess.
 
-import ./clues { Weight }
+part proofs/window
+
+import ./clues { Weight, are_ascending, support_in }
+import ./counting { has_support, reaches }
 import ./gallop { count_below }
-import ./terms { Terms, cost, weight_of }
+import ./sorted_list { is_ascending }
+import ./support {
+  alike_in_any_order, are_alike, are_supporters, same_support, supporters_are_unique, count_held,
+  meets, mentions, weight_held,
+}
+import ./terms { Term, Terms, cost, weight_of }
 
 // An item that qualifies. Its supporters are the positions, in ascending order, of all the clues
 // that have it, and its weight is the sum of theirs.
 pub data Match<T: Owned> { item: T, weight: Weight, supporters: List<Int> }
+
+// Whether these are the items that reach the threshold, in ascending order, with their support.
+internal spec fn are_matches<T: Ordered + Copy + Owned>(
+  matches: [Match<T>],
+  terms: Terms<[T]>,
+  threshold: Int,
+) -> Bool {
+  are_some_matches(matches, terms, threshold) and every item: T {
+    if reaches(support_in(terms, item), threshold) {
+      any found in matches { found.item == item }
+    }
+  }
+}
+
+internal spec fn are_some_matches<T: Ordered + Copy + Owned>(
+  matches: [Match<T>],
+  terms: Terms<[T]>,
+  threshold: Int,
+) -> Bool {
+  (every j in 0..matches.size {
+    every i in 0..j { matches[i].item < matches[j].item }
+  })
+    and every found in matches {
+      found.weight >= threshold
+        and has_support(support_in(terms, found.item), found.weight, found.supporters)
+    }
+}
 
 // An item, and the index of the list that it came from.
 type Entry<T: Owned> { item: T, source: Int }
@@ -20,28 +55,50 @@ type Entry<T: Owned> { item: T, source: Int }
 type Candidate { entry: Int, weight: Int }
 
 pub type Window<T: Ordered + Copy + Owned> {
-  terms: Terms<[T]>,
+  pub readonly terms: Terms<[T]>,
+  pub readonly threshold: Int,
   // How many of the optional lists the entries came from. It's 0 if they're a required list's.
   leaders: Size = 0,
   entries: List<Entry<T>> = [],
   candidates: List<Candidate> = [],
 }
 
-// Finds the items that qualify, given how much weight they need from the optional lists. Lists
-// that are longer than `depth` are the last choice to lead, however much they weigh.
-pub fn Window.search(take terms: Terms<[T]>, need: Weight, depth: Size) -> Window<T> {
+// Finds the items that qualify. Lists that are longer than `depth` are the last choice to lead,
+// however much they weigh.
+pub fn Window.search(take terms: Terms<[T]>, threshold: Int, depth: Size) -> Window<T> {
+  proved require are_ascending(terms)
+  claim result.is_searched() and result.threshold == threshold
+  claim every item: T { support_in(result.terms, item) == support_in(terms, item) }
+
+  spec given = terms
   terms.optional.retain(term => not term.list.is_empty())
+  spec kept = terms.optional
   terms.optional.sort_by(term => (term.list.size > depth, cost(term.list.size, term.weight)))
 
-  var window = Window { terms }
-  lead = window.terms.lead(need, list => list.size) else return window
-  match lead {
-    :required(index) => window.propose_required(index)
-    :first_optional(count) => window.propose_optional(count, need)
+  need = terms.need(threshold)
+  var window = Window { terms, threshold }
+  if window.terms.lead(need, list => list.size) is some(lead) {
+    match lead {
+      :required(index) => window.propose_required(index)
+      :first_optional(count) => window.propose_optional(count, need)
+    }
+
+    window.verify(need)
   }
 
-  window.verify(need)
+  prove every item: T { support_in(window.terms, item) == support_in(given, item) } by {
+    empty_lists_give_nothing(given.optional, item)
+    alike_in_any_order(window.terms.optional, kept, list => list.has(item))
+    alike_in_any_order(window.terms.required, given.required, list => list.has(item))
+    same_support(window.terms, list => list.has(item), given, list => list.has(item))
+  }
+
   window
+}
+
+// Whether the candidates are exactly the items that reach the threshold.
+pub spec fn Window.is_searched(self) -> Bool {
+  @is_verified(max(@threshold - @terms.required.sum(term => term.weight), 0))
 }
 
 // How many items were read one by one, and not leapt over.
@@ -58,108 +115,415 @@ type Link { position: Int, previous: Int }
 const no_link = -1
 
 pub fn Window.add_matches(self, edit matches: List<Match<T>>) {
+  proved require @is_searched()
+  claim matches.size >= old matches.size and matches[..old matches.size] == old matches
+  claim are_matches(matches[old matches.size..], @terms, @threshold)
+
   if @candidates.is_empty() { return }
 
-  // Few candidates usually get this far, so asking again costs less than keeping every answer.
-  var links = List<Link>(), last_links = List.filled(@candidates.size, no_link)
-  for term in @terms.optional[@leaders..] {
-    for i in @held_by(term.list) {
-      links.push(Link { position: term.position, previous: last_links[i] })
-      last_links[i] = links.size - 1
-    }
-  }
-
+  (links, last_links) = @link_followers()
   given = @terms.required_weight()
   var positions = List.filled(@terms.optional.size + @terms.required.size, 0)
   for i, candidate in @candidates {
+    invariant matches.size == old matches.size + i and matches[..old matches.size] == old matches
+    invariant every k in 0..i { @is_match_for(matches[old matches.size + k], @candidates[k]) }
+
     item = @entries[candidate.entry].item
-    var count = 0
-    for entry in @entries[candidate.entry..].first_items(@leaders) {
-      if entry.item != item { break }
-      positions[count] = @terms.optional[entry.source].position
-      count += 1
+    count = @list_supporters(candidate, links, last_links[i], edit positions)
+    proof if support_in(@terms, item) is some(support) {
+      supporters_are_unique(positions[..count], support.supporters, @terms, list => list.has(item))
     }
 
-    var link = last_links[i]
-    while link != no_link {
-      positions[count] = links[link].position
-      count += 1
-      link = links[link].previous
-    }
-
-    for term in @terms.required {
-      positions[count] = term.position
-      count += 1
-    }
-
-    positions[..count].sort()
     weight = given + candidate.weight
     matches.push(Match { item, weight, supporters: positions[..count].list() })
+    prove @is_match_for(matches[old matches.size + i], candidate)
   }
+
+  proof candidates_give_matches(self, matches[old matches.size..])
+}
+
+// Chains together the followers that have each candidate, and returns each chain's last link too.
+// Few candidates usually get this far, so asking again costs less than keeping every answer.
+inline fn Window.link_followers(self) -> (List<Link>, List<Int>) {
+  proved require @is_sound()
+  claim are_linked(result.0, result.1) and result.1.size == @candidates.size
+  claim every i, candidate in @candidates {
+    is_chain_for(
+      chain(result.0, result.1[i]),
+      @terms.optional[@leaders..],
+      @entries[candidate.entry].item,
+    )
+  }
+
+  var links = List<Link>(), last_links = List.filled(@candidates.size, no_link)
+  followers = @terms.optional[@leaders..]
+  for done, term in followers {
+    invariant are_linked(links, last_links) and last_links.size == @candidates.size
+    invariant every i, candidate in @candidates {
+      is_chain_for(chain(links, last_links[i]), followers[..done], @entries[candidate.entry].item)
+    }
+
+    prove followers[..done + 1] == followers[..done] + [term]
+    add_links(edit links, edit last_links, @held_by(term.list), term.position)
+  }
+
+  (links, last_links)
+}
+
+inline fn add_links(edit links: List<Link>, edit last_links: [Int], indexes: [Int], position: Int) {
+  proved require are_linked(links, last_links) and is_ascending(indexes)
+  proved require every i in indexes { 0 <= i < last_links.size }
+  claim are_linked(links, last_links)
+  claim every i, last in last_links {
+    chain(links, last)
+      == (if indexes.has(i) { [position] } else { [] }) + chain(old links, (old last_links)[i])
+  }
+
+  for done, index in indexes {
+    invariant are_linked(links, last_links)
+    invariant every i, last in last_links {
+      chain(links, last)
+        == (if indexes[..done].has(i) { [position] } else { [] })
+          + chain(old links, (old last_links)[i])
+    }
+
+    spec link = Link { position, previous: last_links[index] }
+    prove not indexes[..done].has(index)
+    prove every last in last_links { chain(links + [link], last) == chain(links, last) } by {
+      chains_outlast_a_push(links, link, last)
+    }
+
+    links.push(Link { position, previous: last_links[index] })
+    prove chain(links, links.size - 1) == [position] + chain(links, link.previous)
+    last_links[index] = links.size - 1
+  }
+}
+
+// Puts a candidate's supporters at the front of `positions`, and returns how many there are.
+inline fn Window.list_supporters(
+  self,
+  candidate: Candidate,
+  links: [Link],
+  last_link: Int,
+  edit positions: [Int],
+) -> Size {
+  proved require @is_sound() and @candidates.has(candidate) and are_linked(links, [last_link])
+  spec own = @entries[candidate.entry].item
+  proved require is_chain_for(chain(links, last_link), @terms.optional[@leaders..], own)
+  proved require every term in @terms.required { term.list.has(own) }
+  claim result <= positions.size and are_supporters_in(positions[..result], @terms, own)
+
+  spec leaders = @terms.optional[..@leaders]
+  item = @entries[candidate.entry].item
+  run = @entries[candidate.entry..].first_items(@leaders)
+  var count = 0
+  while count < run.size and run[count].item == item {
+    invariant 0 <= count <= run.size and count <= positions.size
+    invariant every entry in run[..count] { entry.item == item }
+    invariant every position: Int {
+      positions[..count].count_of(position)
+        == run[..count].count(entry => is_from(leaders, entry, item, position))
+    }
+
+    positions[count] = @terms.optional[run[count].source].position
+    count += 1
+  }
+
+  proof if @leaders > 0 {
+    run_has_every_leader(@entries, leaders, candidate.entry, count)
+  }
+
+  spec led = positions[..count]
+  prove every position: Int {
+    led.count_of(position) == mentions_in(leaders, item, position)
+  }
+
+  var link = last_link
+  while link != no_link {
+    decreases link + 1
+    invariant no_link <= link < links.size and 0 <= count <= positions.size
+    invariant positions[..count] + chain(links, link) == led + chain(links, last_link)
+
+    positions[count] = links[link].position
+    count += 1
+    link = links[link].previous
+  }
+
+  prove every position: Int {
+    positions[..count].count_of(position) == mentions_in(@terms.optional, item, position)
+  } by {
+    prove @terms.optional == leaders + @terms.optional[@leaders..]
+  }
+
+  for done, term in @terms.required {
+    invariant 0 <= count <= positions.size and every position: Int {
+      positions[..count].count_of(position)
+        == mentions_in(@terms.optional, item, position)
+          + mentions_in(@terms.required[..done], item, position)
+    }
+
+    positions[count] = term.position
+    count += 1
+  }
+
+  positions[..count].sort()
+  count
 }
 
 fn Window.propose_required(edit self, index: Size) {
+  proved require are_ascending(@terms) and @leaders == 0 and index < @terms.required.size
+  claim @is_sound() and @is_weighed(0) and @covers(0) and @leaders == 0
+  claim is_permutation(@terms.required, old @terms.required)
+  claim @terms.optional == old @terms.optional and @terms.forbidden == old @terms.forbidden
+
   @terms.required.swap(0, index)
   @entries = @terms.required[0].list.map(item => Entry { item, source: 0 })
   @candidates = List.filled_by(@entries.size, entry => Candidate { entry, weight: 0 })
+  prove every at, item in @terms.required[0].list { @entries[@candidates[at].entry].item == item }
 }
 
 fn Window.propose_optional(edit self, count: Size, need: Weight) {
+  proved require are_ascending(@terms) and count <= @terms.optional.size
+  proved require @terms.optional[count..].sum(term => term.weight) < need
+    or (count == @terms.optional.size and @terms.required.is_empty())
+  claim @is_sound() and @is_weighed(count) and @covers(need) and @leaders == count
+
   leaders = @terms.optional[..count]
+  entries = merge(leaders)
+  least = need - weight_of(@terms.optional[count..])
+  candidates = weigh_runs(entries, leaders, least)
+  prove every item: T {
+    if meets_in(@terms, item, need) {
+      weight_in(leaders, item) >= least and entries.count(entry => entry.item == item) > 0
+    }
+  } by {
+    prove weight_in(@terms.optional, item)
+      == weight_in(leaders, item) + weight_in(@terms.optional[count..], item)
+    prove count_held(leaders, list => list.has(item)) > 0
+  }
+
+  (@leaders, @entries, @candidates) = (count, entries, candidates)
+}
+
+inline fn merge<T: Ordered + Copy + Owned>(leaders: [Term<[T]>]) -> List<Entry<T>> {
+  proved require every term in leaders { is_ascending(term.list) }
+  claim are_merged(result, leaders)
+
   var entries = List<Entry<T>>()
   entries.reserve(leaders.sum(term => term.list.size))
   for source, term in leaders {
-    for item in term.list { entries.push(Entry { item, source }) }
+    invariant are_collected(entries, leaders, source)
+    invariant if source <= 1 { entries.sorted((a, b) => a.item < b.item) }
+
+    spec before = entries
+    for done, item in term.list {
+      invariant entries == before + entries_for(term.list[..done], source)
+
+      entries.push(Entry { item, source })
+    }
+
+    proof collect_one_more(before, leaders, source)
   }
 
-  if count > 1 { entries.sort_with((a, b) => a.item < b.item) }
+  spec unsorted = entries
+  if leaders.size > 1 { entries.sort_with((a, b) => a.item < b.item) }
+  proof collected_in_any_order(entries, unsorted, leaders)
+  entries
+}
 
-  // Each run of equal items becomes one candidate, if the other lists could make up its weight.
-  least = need - weight_of(@terms.optional[count..])
+// Each run of equal items becomes one candidate, if it weighs at least `least`.
+inline fn weigh_runs<T: Ordered + Copy + Owned>(
+  entries: [Entry<T>],
+  leaders: [Term<[T]>],
+  least: Int,
+) -> List<Candidate> {
+  proved require entries.sorted((a, b) => a.item < b.item)
+  proved require every entry in entries { 0 <= entry.source < leaders.size }
+  claim are_runs(result, entries, leaders, least, entries.size)
+
   var candidates = List.filled(entries.size, Candidate { entry: 0, weight: 0 })
   var kept = 0, first = 0, weight = 0
   for i, entry in entries {
+    invariant 0 <= kept <= first <= i and candidates.size == entries.size
+    invariant are_runs(candidates[..kept], entries, leaders, least, first)
+    invariant if i == entries.size {
+      first == i
+    } else {
+      entries[first].item == entries[i].item
+        and (first == 0 or entries[first - 1].item < entries[first].item)
+        and weight == entries[..i].sum(other => entry_weight(leaders, other, entries[i].item))
+    }
+
     weight += leaders[entry.source].weight
+    spec before = candidates[..kept]
     candidates[kept] = Candidate { entry: first, weight }
     goes_on = i + 1 < entries.size and entries[i + 1].item == entry.item
+    prove candidates[..kept] == before and candidates[..kept + 1] == before + [candidates[kept]]
+    proof if not goes_on {
+      end_run(before, entries, leaders, least, Candidate { entry: first, weight }, i + 1)
+    }
+
     kept += Int((not goes_on) & (weight >= least))
     first += (i + 1 - first) & -Int(not goes_on)
     weight &= -Int(goes_on)
   }
 
   candidates.truncate(kept)
-  (@leaders, @entries, @candidates) = (count, entries, candidates)
+  candidates
 }
 
 fn Window.verify(edit self, need: Weight) {
+  proved require @is_sound() and @is_weighed(@leaders) and @covers(need)
+  claim @is_verified(need)
+
+  @ask_followers(need)
+  @ask_required(proof_only(need))
+  @ask_forbidden(need)
+}
+
+inline fn Window.ask_followers(edit self, need: Weight) {
+  proved require @is_sound() and @is_weighed(@leaders) and @covers(need)
+  claim @is_sound() and @is_weighed(@terms.optional.size) and @covers(need)
+
   followers = @terms.optional[@leaders..]
   var least = need - weight_of(followers)
-  for term in followers {
+  for done, term in followers {
+    invariant are_lined_up(@entries, @candidates) and @is_weighed(@leaders + done) and @covers(need)
+    invariant least == need - followers[done..].sum(other => other.weight)
+
     if @candidates.is_empty() { return }
-    for i in @held_by(term.list) { @candidates[i].weight += term.weight }
+    spec asked = @leaders + done + 1
+    add_weight(edit @candidates, @held_by(term.list), term.weight)
+    prove every item: T {
+      weight_in(@terms.optional[..asked], item)
+        == weight_in(@terms.optional[..asked - 1], item)
+          + if term.list.has(item) { term.weight } else { 0 }
+    }
+
+    prove are_lined_up(@entries, @candidates) and @is_weighed(asked) and @covers(need)
     least += term.weight
+    prove every item: T {
+      weight_in(@terms.optional, item) <= weight_in(@terms.optional[..asked], item) + need - least
+    } by {
+      prove weight_in(@terms.optional, item)
+        == weight_in(@terms.optional[..asked], item) + weight_in(followers[done + 1..], item)
+    }
+
     if not @dwarfs(term.list) { drop_lighter(edit @candidates, least) }
   }
+}
+
+inline fn add_weight(edit candidates: [Candidate], indexes: [Int], weight: Weight) {
+  proved require is_ascending(indexes) and every i in indexes { 0 <= i < candidates.size }
+  claim every i, candidate in candidates {
+    candidate.entry == (old candidates)[i].entry
+      and candidate.weight == (old candidates)[i].weight + if indexes.has(i) { weight } else { 0 }
+  }
+
+  for done, index in indexes {
+    invariant every i, candidate in candidates {
+      candidate.entry == (old candidates)[i].entry
+        and candidate.weight
+          == (old candidates)[i].weight + if indexes[..done].has(i) { weight } else { 0 }
+    }
+
+    candidates[index].weight += weight
+  }
+}
+
+inline fn Window.ask_required(edit self, need: ProofOnly<Weight>) {
+  proved require @is_sound() and @is_weighed(@terms.optional.size) and @covers(need)
+  claim @is_sound() and @is_weighed(@terms.optional.size) and @covers(need)
+  claim @are_in(@terms.required)
 
   // If a required list leads, it's the first.
   for i, term in @terms.required {
-    if i > 0 or @leaders > 0 {
-      @candidates = @held_by(term.list).map(held => @candidates[held])
+    invariant are_lined_up(@entries, @candidates)
+      and @is_weighed(@terms.optional.size)
+      and @covers(need)
+    invariant @are_in(@terms.required[..i])
+
+    if i > 0 or @leaders > 0 { @candidates = @candidates_in(term.list) }
+  }
+}
+
+inline fn Window.candidates_in(self, list: [T]) -> List<Candidate> {
+  proved require is_ascending(list) and are_lined_up(@entries, @candidates)
+  claim are_lined_up(@entries, result)
+  claim every candidate in result {
+    @candidates.has(candidate) and list.has(@entries[candidate.entry].item)
+  }
+
+  claim every candidate in @candidates {
+    if list.has(@entries[candidate.entry].item) { result.has(candidate) }
+  }
+
+  @held_by(list).map(index => @candidates[index])
+}
+
+inline fn Window.ask_forbidden(edit self, need: Weight) {
+  proved require @is_sound() and @is_weighed(@terms.optional.size) and @covers(need)
+  proved require @are_in(@terms.required)
+  claim @is_verified(need)
+
+  // No need is less than 0.
+  for done, term in @terms.forbidden {
+    invariant @candidates.size == old @candidates.size and every i, candidate in @candidates {
+      candidate.entry == (old @candidates)[i].entry
+        and candidate.weight
+          == if any other in @terms.forbidden[..done] {
+            other.list.has(@entries[candidate.entry].item)
+          } {
+            -1
+          } else {
+            (old @candidates)[i].weight
+          }
+    }
+
+    rule_out(edit @candidates, @held_by(term.list))
+  }
+
+  prove are_lined_up(@entries, @candidates)
+  prove every item: T {
+    if meets_in(@terms, item, need) {
+      any candidate in @candidates {
+        @entries[candidate.entry].item == item and candidate.weight >= need
+      }
     }
   }
 
-  // No need is less than 0.
-  for term in @terms.forbidden {
-    for i in @held_by(term.list) { @candidates[i].weight = -1 }
+  prove every entry in @entries {
+    @terms.required.size > 0 or any term in @terms.optional { term.list.has(entry.item) }
+  } by {
+    if @leaders > 0 {
+      prove @entries.count(other => other.item == entry.item) > 0
+      prove count_held(@terms.optional[..@leaders], list => list.has(entry.item)) > 0
+    }
   }
 
   drop_lighter(edit @candidates, need)
 }
 
+inline fn rule_out(edit candidates: [Candidate], indexes: [Int]) {
+  claim every i, candidate in candidates {
+    candidate.entry == (old candidates)[i].entry
+      and candidate.weight == if indexes.has(i) { -1 } else { (old candidates)[i].weight }
+  }
+
+  for index in indexes { candidates[index].weight = -1 }
+}
+
 // Unlike `retain`, this has no branch.
 fn drop_lighter(edit candidates: List<Candidate>, least: Int) {
+  claim candidates == (old candidates).filter(candidate => candidate.weight >= least)
+
   var kept = 0
   for i in 0..candidates.size {
+    invariant 0 <= kept <= i and candidates.size == old candidates.size
+    invariant candidates[i..] == (old candidates)[i..]
+    invariant candidates[..kept]
+      == (old candidates)[..i].filter(candidate => candidate.weight >= least)
+
     candidate = candidates[i]
     candidates[kept] = candidate
     kept += Int(candidate.weight >= least)
@@ -178,25 +542,61 @@ type Probe<T: Owned> { item: read T, place: Int }
 
 // Returns the indexes of the candidates that the list has, in order.
 fn Window.held_by(self, list: [T]) -> List<Int> {
+  proved require is_ascending(list) and are_lined_up(@entries, @candidates)
+  claim @are_held(result, list, @candidates.size)
+
   if @dwarfs(list) { @look_up_items(list) } else { @gallop_through(list) }
 }
 
 fn Window.look_up_items(self, list: [T]) -> List<Int> {
-  list.filter_map(item => {
+  proved require is_ascending(list) and are_lined_up(@entries, @candidates)
+  claim @are_held(result, list, @candidates.size)
+
+  var held = List<Int>()
+  for done, item in list {
+    invariant @are_held(held, list[..done], @candidates.size)
+    invariant every i in held {
+      done > 0 and @entries[@candidates[i].entry].item <= list[done - 1]
+    }
+
     index = @candidates.partition_point(candidate => @entries[candidate.entry].item < item)
-    if @entries[(try @candidates.get(index)).entry].item == item { index } else { none }
-  })
+    if index < @candidates.size and @entries[@candidates[index].entry].item == item {
+      prove every i in held { i < index }
+      prove every i, candidate in @candidates {
+        (@entries[candidate.entry].item == item) == (i == index)
+      }
+
+      held.push(index)
+    }
+  }
+
+  held
 }
 
 // Gallops to the last of each group of candidates, and bisects the stretch that it leapt for the
-// others. They go in step, so that their cache misses overlap.
+// others.
 fn Window.gallop_through(self, list: [T]) -> List<Int> {
+  proved require is_ascending(list) and are_lined_up(@entries, @candidates)
+  claim @are_held(result, list, @candidates.size)
+
   var held = List.filled(@candidates.size, 0), count = 0, probes = List<Probe<T>>(), rest = list
   probes.reserve(min(group_size, @candidates.size))
-  for start in 0..@candidates.size by group_size {
-    if rest.is_empty() { break }
+  var start = 0
+  while start < @candidates.size and not rest.is_empty() {
+    decreases @candidates.size - start
+    invariant 0 <= count <= start <= @candidates.size == held.size
+    invariant @are_held(held[..count], list, start)
+    invariant is_ascending(rest)
+    invariant every i in start..@candidates.size {
+      rest.has(@entries[@candidates[i].entry].item) == list.has(@entries[@candidates[i].entry].item)
+    }
+
     probes.clear()
-    for candidate in @candidates[start..].first_items(group_size) {
+    for done, candidate in @candidates[start..].first_items(group_size) {
+      invariant probes.size == done and every i, probe in probes {
+        probe.place == 0 and probe.item == @entries[@candidates[start + i].entry].item
+      }
+
       probes.push(Probe { item: @entries[candidate.entry].item, place: 0 })
     }
 
@@ -204,24 +604,52 @@ fn Window.gallop_through(self, list: [T]) -> List<Int> {
     is_last = start + probes.size == @candidates.size
     leap = if is_last { rest.size } else { count_below(rest, probes[probes.size - 1].item) }
     stretch = rest.first_items(leap + 1)
+    prove every probe in probes { stretch.has(probe.item) == rest.has(probe.item) }
     rest = rest[leap..]
 
-    var size = stretch.size
-    while size > 1 {
-      half = size / 2
-      for edit probe in probes {
-        probe.place += half & -Int(stretch[probe.place + half] <= probe.item)
-      }
-
-      size -= half
-    }
-
+    bisect(stretch, edit probes)
     for i, probe in probes {
+      invariant 0 <= count <= start + i and held.size == @candidates.size
+      invariant @are_held(held[..count], list, start + i)
+
       held[count] = start + i
       count += Int(stretch[probe.place] == probe.item)
     }
+
+    start += probes.size
   }
 
   held.truncate(count)
   held
+}
+
+// Moves each probe to its item, if the stretch has that. They go in step, so that their cache
+// misses overlap.
+inline fn bisect<T: Ordered + Owned>(stretch: [T], edit probes: [Probe<T>]) {
+  proved require stretch.size > 0 and is_ascending(stretch)
+  proved require every probe in probes { probe.place == 0 }
+  claim every i, probe in probes {
+    probe.item == (old probes)[i].item
+      and 0 <= probe.place < stretch.size
+      and (stretch[probe.place] == probe.item) == stretch.has(probe.item)
+  }
+
+  var size = stretch.size
+  while size > 1 {
+    invariant size >= 1 and every i, probe in probes {
+      probe.item == (old probes)[i].item and is_within(stretch, probe, size)
+    }
+
+    half = size / 2
+    for at, edit probe in probes {
+      invariant every i in 0..probes.size {
+        probes[i].item == (old probes)[i].item
+          and is_within(stretch, probes[i], if i < at { size - half } else { size })
+      }
+
+      probe.place += half & -Int(stretch[probe.place + half] <= probe.item)
+    }
+
+    size -= half
+  }
 }

@@ -12,7 +12,7 @@ test "a long list is asked about a few candidates without being read" {
     var terms = Terms<[Int]> {}
     terms.add(:optional, Term { list: short[..], weight: 2, position: 0 })
     terms.add(role, Term { list: long[..], weight: 1, position: 1 })
-    window = Window.search(terms, need: if role == :optional { 3 } else { 2 }, depth: 512)
+    window = Window.search(terms, threshold: if role == :forbidden { 2 } else { 3 }, depth: 512)
     expect window.candidates.size == if role == :forbidden { 1 } else { 2 }
   }
 }
