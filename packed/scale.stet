@@ -4,6 +4,8 @@
 // With up to eight lists each mark is one bit, so a tally says exactly which lists have the item.
 // With more, a mark is a weight that's been rounded up, so a tally can only rule an item out.
 
+part proofs/scale
+
 import ../clues { Weight }
 
 pub type Scale {
@@ -15,28 +17,91 @@ pub type Scale {
   pub readonly worth: [Int; 256],
   pub readonly sieve: Sieve,
 }
+  claim every tally: u8 { @sieve.passes(tally) == (@worth[tally] >= @need) }
+
+// Whether a list that has this weight can be tallied with this mark.
+pub spec fn Scale.suits(self, mark: u8, weight: Int) -> Bool {
+  mark > 0 and every tally: u8 {
+    (before, after) = (max(@worth[tally], 0), @worth[tally.saturating_add(mark)])
+    if @is_exact {
+      if tally < 1 << @marks.size and tally & mark == 0 { after == before + weight }
+    } else {
+      after >= min(before + weight, @need)
+    }
+  }
+}
+
+// Whether an exact tally includes the list at this index.
+pub spec fn has_mark(tally: Int, index: Int) -> Bool {
+  0 <= tally < 256 and 0 <= index < 8 and (tally >> index) & 1 == 1
+}
 
 pub const most_exact_lists = 8
 
 pub fn Scale.new(weights: [Weight], need: Weight, has_required: Bool) -> Scale {
+  claim result.need == need and result.is_exact == (weights.size <= most_exact_lists)
+  claim result.worth[0] == if has_required { 0 } else { -1 }
+  claim result.marks.size == weights.size
+    and every index, mark in result.marks { result.suits(mark, weights[index]) }
+  claim if result.is_exact {
+    every index, mark in result.marks { mark == 1 << index }
+  }
+
+  // The marks for a need of 0 suit every other need too.
+  claim every index, weight in weights {
+    spec finest = u8(min(max(weight, 1), 255))
+    result.is_exact
+      or (result.suits(finest, weight) and (need > 0 or result.marks[index] == finest))
+  }
+
   is_exact = weights.size <= most_exact_lists
   var worth = [0; 256], marks = List<u8>()
   if is_exact {
-    for index, weight in weights {
-      mark = 1 << index
-      marks.push(u8(mark))
-      for others in 0..mark { worth[mark + others] = worth[others] + weight }
-    }
+    marks = List.filled_by(weights.size, index => u8(1 << index))
+    add_up_subsets(weights, edit worth)
+    proof subsets_are_in_step(weights, worth)
+    proof subsets_add_up(weights, worth)
   } else {
     // No sum of weights is more than an Int holds, so a product that stops there is still a bound.
     unit = max(1, need.ceil_div(255))
     marks = weights.map(weight => u8(weight.ceil_div(unit).clamp(1, 255)))
-    for tally in 0..256 { worth[tally] = unit.saturating_mul(tally) }
+    for tally in 0..256 {
+      invariant every done in 0..tally { worth[done] == min(unit * done, Int.max_value()) }
+
+      worth[tally] = unit.saturating_mul(tally)
+    }
+
+    proof multiples_are_in_step(worth, unit)
+    prove every index, weight in weights {
+      rounds_up(worth, need, marks[index], weight)
+        and rounds_up(worth, need, u8(min(max(weight, 1), 255)), weight)
+    } by {
+      multiples_round_up(worth, unit, need, marks[index], weight)
+      multiples_round_up(worth, unit, need, u8(min(max(weight, 1), 255)), weight)
+    }
   }
 
   // An item that's in no list mustn't qualify, even when no weight is needed.
+  prove worth[0] == 0 and every tally in 0..256 { worth[tally] >= 0 }
   if not has_required { worth[0] = -1 }
   Scale { need, is_exact, marks, worth, sieve: Sieve.new(worth, need) }
+}
+
+inline fn add_up_subsets(weights: [Weight], edit worth: [Int; 256]) {
+  proved require weights.size <= most_exact_lists and every sum in worth { sum == 0 }
+  claim are_subsets(weights, worth, 1 << weights.size)
+
+  for index, weight in weights {
+    invariant are_subsets(weights, worth, 1 << index)
+
+    mark = 1 << index
+    for others in 0..mark {
+      invariant are_subsets(weights, worth, mark + others)
+
+      proof one_more_in_subset(weights, others, index)
+      worth[mark + others] = worth[others] + weight
+    }
+  }
 }
 
 // Tests a tally by two tables of 16, which a vector can look up for 64 tallies at once. `ranks`
@@ -44,10 +109,23 @@ pub fn Scale.new(weights: [Weight], need: Weight, has_required: Bool) -> Scale {
 pub data Sieve { ranks: [u8; 16], least_ranks: [u8; 16] }
 
 fn Sieve.new(worths: [Int; 256], need: Weight) -> Sieve {
+  proved require are_in_step(worths)
+  claim every tally: u8 { result.passes(tally) == (worths[tally] >= need) }
+
   var sieve = Sieve { ranks: [0; 16], least_ranks: [0; 16] }
   for half in 0..16 {
+    invariant every done in 0..half {
+      sieve.ranks[done] == count_below(worths[..16], worths[done])
+        and sieve.least_ranks[done] == count_below(worths[16 * done..16 * done + 16], need)
+    }
+
     sieve.ranks[half] = u8(worths[..16].count(worth => worth < worths[half]))
     sieve.least_ranks[half] = u8(worths.chunk(half, 16).count(worth => worth < need))
+  }
+
+  prove every tally: u8 { sieve.passes(tally) == (worths[tally] >= need) } by {
+    spec (high, low) = (Int(tally) / 16, Int(tally) % 16)
+    ranks_decide(worths, high, low, need, 16)
   }
 
   sieve
