@@ -1,12 +1,20 @@
 // Walks through the blocks of all the lists together, and leaps over those that can't have a match.
 
+part proofs/blocks
+
+import ../counting { Support }
 import ../gallop { count_below }
+import ../support { alike_one_by_one, are_alike, meets, mentions, same_support, support_of }
 import ../terms { Term, Terms, cost }
-import ./list { SortedList, after_keys }
-import ./scale { Scale }
-import ./sifter { Marked }
+import ./list { SortedList, after_keys, before_keys, block_size }
+import ./scale { Scale, has_mark, most_exact_lists }
+import ./sifter { Marked, are_valid, can_sift, support_at, tally_at, worth_bounds_weight }
 
 pub type Lists = Terms<read SortedList>
+
+internal spec fn support_in(lists: Lists, item: Int) -> Support? {
+  support_of(lists, list => list.has(item))
+}
 
 // One of the optional lists, by its index, and the index and the key of a block in it.
 type Cursor { list: Int, at: Int, key: Int }
@@ -16,7 +24,7 @@ pub type Blocks {
   pub readonly key: Int,
   pub readonly pieces: Terms<Marked> = Terms {},
   pub readonly lists: Lists,
-  end: Int,
+  pub readonly end: Int,
   // The optional lists that had the last block that was tried, and those that resume after it.
   present: List<Cursor>,
   absent: Heap<Cursor> = Heap(),
@@ -25,12 +33,27 @@ pub type Blocks {
   forbidden_at: List<Int>,
 }
 
+pub spec fn Blocks.is_valid(self) -> Bool {
+  before_keys - 1 <= @key <= @end <= after_keys and @can_try(@key + 1)
+}
+
 // Starts just before the blocks whose keys are from `start` up to `end`.
 pub fn Blocks.new(take lists: Lists, start: Int, end: Int) -> Blocks {
+  proved require before_keys <= start <= end <= after_keys
+  claim result.is_valid()
+    and result.key == start - 1
+    and result.end == end
+    and identical(result.lists, lists)
+
+  present = List.filled_by(lists.optional.size, list => Cursor { list, at: 0, key: start - 1 })
+  prove every done in 0..=present.size {
+    every list in 0..present.size { cursors_for(present[..done], list) == Int(list < done) }
+  }
+
   Blocks {
     key: start - 1,
     end,
-    present: List.filled_by(lists.optional.size, list => Cursor { list, at: 0, key: start - 1 }),
+    present,
     required_at: List.filled(lists.required.size, 0),
     forbidden_at: List.filled(lists.forbidden.size, 0),
     lists,
@@ -39,18 +62,38 @@ pub fn Blocks.new(take lists: Lists, start: Int, end: Int) -> Blocks {
 
 // Moves to the next block that enough of the lists have, or returns false if there's none.
 pub fn Blocks.advance(edit self, scale: Scale) -> Bool {
+  proved require @is_valid()
+  claim terminates
+  claim @is_valid() and has_no_match(@lists, scale.need, old @key + 1, @key)
+  claim if result { old @key < @key < @end and @is_gathered(scale.marks) } else { @key == @end }
+
   var key = @key + 1
   while key < @end {
+    decreases after_keys - key
+    invariant @key == old @key and @key < key <= after_keys + 1 and @can_try(key)
+    invariant has_no_match(@lists, scale.need, @key + 1, min(key, @end))
+
     required_key = @leap_required(key)
     if required_key > key {
       key = required_key
-    } else if @leap_optional(key, scale) {
+      continue
+    }
+
+    if @leap_optional(key, scale) {
+      proof others_are_absent(@present, @absent.items(), @lists.optional, key, key + 1, @end)
       @key = key
       @gather_pieces(scale)
       return true
-    } else {
-      key = @absent.peek()?.key else after_keys
     }
+
+    next = @absent.peek()?.key else after_keys
+    proof {
+      soonest_is_first(@absent.items())
+      others_are_absent(@present, @absent.items(), @lists.optional, key, min(next, @end), @end)
+      too_few_are_present(@present, @lists, scale.need, key, min(next, @end))
+    }
+
+    key = next
   }
 
   @key = @end
@@ -59,8 +102,25 @@ pub fn Blocks.advance(edit self, scale: Scale) -> Bool {
 
 // Returns this key if every required list has it, and otherwise the next one that they all might.
 fn Blocks.leap_required(edit self, key: Int) -> Int {
+  proved require key < after_keys and are_behind(@lists.required, @required_at, key)
+  claim key <= result <= after_keys and are_behind(@lists.required, @required_at, key)
+  claim if result == key {
+    every i, term in @lists.required { term.list.keys.get(@required_at[i]) == key }
+  } else {
+    any term in @lists.required { has_no_block(term.list, key, result) }
+  }
+
   var latest = key
   for i, term in @lists.required {
+    invariant key <= latest <= after_keys and are_behind(@lists.required, @required_at, key)
+    invariant if latest == key {
+      every done in 0..i {
+        @lists.required[done].list.keys.get(@required_at[done]) == key
+      }
+    } else {
+      any other in @lists.required { has_no_block(other.list, key, latest) }
+    }
+
     latest = max(latest, leap(term.list, edit @required_at[i], key))
   }
 
@@ -69,19 +129,66 @@ fn Blocks.leap_required(edit self, key: Int) -> Int {
 
 // Makes `present` the optional lists that have this key, and returns whether they're enough.
 fn Blocks.leap_optional(edit self, key: Int, scale: Scale) -> Bool {
+  proved require key < @end <= after_keys
+    and are_cursors(@present, @absent.items(), @lists.optional, key, @end)
+  claim terminates
+  claim are_cursors(@present, @absent.items(), @lists.optional, key, @end)
+  claim every cursor in @present { is_at_block(cursor, @lists.optional) and cursor.key == key }
+  claim every cursor in @absent.items() { cursor.key > key }
+  claim result
+    == (weight_present(@present, @lists.optional) >= scale.need
+      and (@present.size > 0 or not @lists.required.is_empty()))
+
   while @absent.peek() is some(first) and first.key <= key {
+    decreases @absent.size
+    invariant are_cursors(@present, @absent.items(), @lists.optional, key, @end)
+
     @present.push(first)
     @absent.pop(resumes_sooner)
   }
 
+  proof soonest_is_first(@absent.items())
+  spec waiting = @present
   var kept = 0, weight = 0
   for i in 0..@present.size {
+    invariant 0 <= kept <= i
+      and @present.size == waiting.size
+      and every k in i..waiting.size { @present[k] == waiting[k] }
+    invariant is_heap(@absent.items(), resumes_sooner)
+    invariant every cursor in @present[..kept] {
+      is_cursor(cursor, @lists.optional, key)
+        and is_at_block(cursor, @lists.optional)
+        and cursor.key == key
+    }
+
+    invariant every cursor in @absent.items() {
+      is_cursor(cursor, @lists.optional, key)
+        and is_at_block(cursor, @lists.optional)
+        and cursor.key > key
+    }
+
+    invariant every list, term in @lists.optional {
+      spec count = cursors_for(@present[..kept], list)
+        + cursors_for(waiting[i..], list)
+        + cursors_for(@absent.items(), list)
+      count == 1 or (count == 0 and has_no_block(term.list, key, @end))
+    }
+
+    invariant weight == weight_present(@present[..kept], @lists.optional)
+
     var cursor = @present[i]
+    prove every list in 0..@lists.optional.size {
+      cursors_for(waiting[i..], list)
+        == Int(cursor.list == list) + cursors_for(waiting[i + 1..], list)
+    }
+
     term = @lists.optional[cursor.list]
     cursor.key = leap(term.list, edit cursor.at, key)
     if cursor.key == key {
+      spec before = @present[..kept]
       @present[kept] = cursor
       kept += 1
+      prove @present[..kept] == before + [cursor]
       weight += term.weight
     } else if cursor.key < @end {
       @absent.push(cursor, resumes_sooner)
@@ -93,21 +200,47 @@ fn Blocks.leap_optional(edit self, key: Int, scale: Scale) -> Bool {
 }
 
 fn Blocks.gather_pieces(edit self, scale: Scale) {
+  proved require before_keys <= @key < @end <= after_keys and @can_try(@key)
+  proved require are_all_present(@present, @lists.optional, @key, @key + 1)
+  proved require every cursor in @present {
+    is_at_block(cursor, @lists.optional) and cursor.key == @key
+  }
+
+  proved require every i, term in @lists.required { term.list.keys.get(@required_at[i]) == @key }
+  claim @can_try(@key) and @is_gathered(scale.marks)
+
   optional = @lists.optional[..]
   @present.sort_by(cursor => {
     cost(optional[cursor.list].list.piece(cursor.at).size, optional[cursor.list].weight)
   })
 
+  prove every list in 0..optional.size {
+    cursors_for(@present, list) == cursors_for(old @present, list)
+  }
+
+  prove every cursor in @present {
+    is_cursor(cursor, optional, @key) and is_at_block(cursor, optional) and cursor.key == @key
+  }
+
   @pieces.optional.clear()
-  for cursor in @present {
+  for done, cursor in @present {
+    invariant are_optional_pieces(@pieces.optional, @present[..done], optional, @key, scale.marks)
+
     @pieces.optional.push(piece_of(optional[cursor.list], cursor.at, scale.marks[cursor.list]))
   }
 
   @pieces.required.clear()
-  for i, term in @lists.required { @pieces.required.push(piece_of(term, @required_at[i], 0)) }
+  for i, term in @lists.required {
+    invariant are_required_pieces(@pieces.required, @lists.required[..i], @key)
+
+    @pieces.required.push(piece_of(term, @required_at[i], 0))
+  }
 
   @pieces.forbidden.clear()
   for i, term in @lists.forbidden {
+    invariant are_behind(@lists.forbidden, @forbidden_at, @key)
+    invariant are_forbidden_pieces(@pieces.forbidden, @lists.forbidden[..i], @key)
+
     if leap(term.list, edit @forbidden_at[i], @key) == @key {
       @pieces.forbidden.push(piece_of(term, @forbidden_at[i], 0))
     }
@@ -115,14 +248,23 @@ fn Blocks.gather_pieces(edit self, scale: Scale) {
 }
 
 inline fn piece_of(term: Term<read SortedList>, at: Int, mark: u8) -> Term<Marked> {
+  proved require 0 <= at < term.list.keys.size
+  claim is_piece_of(result, term, term.list.keys[at]) and result.list.mark == mark
+
   list = Marked { piece: term.list.piece(at), mark }
   Term { list, weight: term.weight, position: term.position }
 }
 
 // Gallops to the list's first block that isn't before `key`, and returns that block's key.
 inline fn leap(list: SortedList, edit at: Int, key: Int) -> Int {
+  proved require key < after_keys and is_behind(list, at, key)
+  claim is_behind(list, at, key) and result == (list.keys.get(at) else after_keys)
+  claim key <= result <= after_keys and has_no_block(list, key, result)
+
   // It's nearly always this block or the next.
   for _ in 0..2 {
+    invariant is_behind(list, at, key)
+
     found = list.keys.get(at) else return after_keys
     if found >= key { return found }
     at += 1

@@ -34,6 +34,10 @@ pub const after_keys = 1 << 48
 
 // Whether the item is in the list.
 pub spec fn SortedList.has(self, item: Int) -> Bool {
+  claim if result {
+    any key in @keys { key * block_size <= item < (key + 1) * block_size }
+  }
+
   any index in 0..@keys.size {
     place_has(@offsets, @words, @places[index], item - @keys[index] * block_size)
   }

@@ -7,8 +7,9 @@
 part proofs/sifter
 
 import masks
+import ../counting { Support }
 import ../sorted_list { is_ascending }
-import ../support { is_allowed, meets, weight_held }
+import ../support { is_allowed, meets, support_of, weight_held }
 import ../terms { Term, Terms, weight_of }
 import ./list {
   Offset, Piece, block_size, block_words, bitmap_has, has_bit, is_set, offset_bits, offsets_have,

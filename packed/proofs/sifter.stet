@@ -69,6 +69,10 @@ pub spec fn weight_at(terms: [Term<Marked>], offset: Int) -> Int {
   weight_held(terms, marked => marked.piece.has(offset))
 }
 
+internal spec fn support_at(terms: Terms<Marked>, offset: Int) -> Support? {
+  support_of(terms, marked => marked.piece.has(offset))
+}
+
 pub spec fn meets_at(terms: Terms<Marked>, offset: Int, need: Int) -> Bool {
   meets(terms, marked => marked.piece.has(offset), need)
 }
