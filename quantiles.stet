@@ -5,6 +5,9 @@ const samples_per_part = 4
 // Returns items, in order, that cut these lists together into parts of about equal size.
 pub fn quantiles<T: Ordered + Copy + Owned>(lists: [[T]], parts: Int) -> List<T> {
   claim result.sorted((a, b) => a < b)
+  claim every item in result {
+    any list in lists { list.has(item) }
+  }
 
   if parts < 2 { return [] }
 
@@ -13,7 +16,15 @@ pub fn quantiles<T: Ordered + Copy + Owned>(lists: [[T]], parts: Int) -> List<T>
 
   var samples = List<T>(), at = stride / 2
   for list in lists {
+    invariant every item in samples {
+      any other in lists { other.has(item) }
+    }
+
     while at < list.size {
+      invariant every item in samples {
+        any other in lists { other.has(item) }
+      }
+
       samples.push(list[at])
       at += stride
     }

@@ -61,7 +61,7 @@ pub spec fn are_ints(numbers: [Int]) -> Bool {
   every number in numbers { Int.min_value() <= number <= Int.max_value() }
 }
 
-spec fn positions_held<L>(terms: [Term<L>], holds: fn(L) -> Bool) -> [Int] {
+pub spec fn positions_held<L>(terms: [Term<L>], holds: fn(L) -> Bool) -> [Int] {
   claim every position: Int {
     result.count_of(position) == mentions(terms, holds, position)
   }
@@ -157,6 +157,35 @@ pub proof fn same_support<L, M>(
     prove weight_held(b.required, in_b) == b.required.sum(term => term.weight)
     supporters_are_unique(of_a.supporters, of_b.supporters, a, in_a)
   }
+}
+
+// Whether these are the optional and required terms together, in the order of their positions.
+pub spec fn is_by_position<L>(all: [Term<L>], terms: Terms<L>) -> Bool {
+  is_permutation(all, terms.optional + terms.required)
+    and all.sorted((a, b) => a.position < b.position)
+}
+
+internal proof fn support_by_position<L>(all: [Term<L>], terms: Terms<L>, holds: fn(L) -> Bool) {
+  require is_by_position(all, terms), is_allowed(terms, holds)
+  claim support_of(terms, holds)
+    == Support { weight: weight_held(all, holds), supporters: positions_held(all, holds) }
+
+  alike_in_any_order(all, terms.optional + terms.required, holds)
+  positions_keep_their_order(all, holds)
+  prove weight_held(terms.required, holds) == terms.required.sum(term => term.weight)
+  if support_of(terms, holds) is some(support) {
+    supporters_are_unique(support.supporters, positions_held(all, holds), terms, holds)
+  }
+}
+
+proof fn positions_keep_their_order<L>(terms: [Term<L>], holds: fn(L) -> Bool) {
+  require terms.sorted((a, b) => a.position < b.position)
+  claim positions_held(terms, holds).sorted((x, y) => x < y)
+  claim every position in positions_held(terms, holds) {
+    terms.size > 0 and position <= terms[terms.size - 1].position
+  }
+
+  if terms.size > 0 { positions_keep_their_order(terms[..terms.size - 1], holds) }
 }
 
 // Whether the terms are these votes, grouped by their roles.

@@ -1,41 +1,50 @@
 // With more than eight optional lists, a tally doesn't say which of them have an item. So each list
 // is asked about the hits that were left.
 
+part proofs/identify
+
 import ../clues { Weight }
-import ../terms { Terms }
-import ./list { Piece, has_bit }
-import ./matches { Batch }
-import ./sifter { Hit, Marked, has_offset, hit_of, offset_of }
+import ../counting { Support }
+import ../sorted_list { is_ascending }
+import ../support { is_by_position, positions_held, support_by_position }
+import ../terms { Term, Terms }
+import ./list { Offset, Piece, has_bit, offsets_have }
+import ./matches { Batch, group_of }
+import ./sifter {
+  Hit, Marked, are_in_order, are_valid, has_offset, hit_of, is_allowed_at, meets_at, offset_of,
+  support_at, weight_at,
+}
 
 // Keeps the hits that really have enough weight, and gives each a group of its own.
 pub fn identify(key: Int, hits: [Hit], pieces: Terms<Marked>, need: Weight) -> Batch {
+  proved require are_valid(pieces.optional) and are_valid(pieces.required)
+  proved require are_in_order(hits) and every hit in hits { is_allowed_at(pieces, offset_of(hit)) }
+  claim result.key == key and is_identified(result, hits, pieces, need)
+
   terms = (pieces.optional + pieces.required).sorted_by(term => term.position)
+  prove is_by_position(terms, pieces) and are_valid(terms)
   held = terms.map(term => held_by(term.list.piece, hits))
 
   // The supporters of each hit are counted, and then put in a row after those of the one before.
-  var weights = List.filled(hits.size, 0), ends = List.filled(hits.size, 0), total = 0
-  for k, term in terms {
-    for index in held[k] {
-      weights[index] += term.weight
-      ends[index] += 1
-    }
-  }
-
-  for edit end in ends { total += replace(edit end, total) }
-
-  var positions = List.filled(total, 0)
-  for k, term in terms {
-    for index in held[k] {
-      positions[ends[index]] = term.position
-      ends[index] += 1
-    }
-  }
+  (weights, counts) = weigh(hits, terms, held)
+  (positions, ends) = line_up(counts, terms, held, proof_only(hits))
 
   threshold = need + pieces.required_weight()
   var batch = Batch { key, hits: [] }, start = 0
   for index, hit in hits {
+    invariant start == row_start(hits, terms, index)
+    invariant batch.key == key and is_identified(batch, hits[..index], pieces, need)
+    invariant every kept in batch.hits {
+      index > 0 and offset_of(kept) <= offset_of(hits[index - 1])
+    }
+
+    offset = offset_of(hit)
+    proof support_by_position(terms, pieces, marked => marked.piece.has(offset))
+    prove support_at(pieces, offset)
+      == Support { weight: weights[index], supporters: positions[start..ends[index]] }
+    prove meets_at(pieces, offset, need) == (weights[index] >= threshold)
     if weights[index] >= threshold {
-      batch.hits.push(hit_of(offset_of(hit), u16(batch.hits.size)))
+      batch.hits.push(hit_of(offset, u16(batch.hits.size)))
       batch.own.add(weights[index], positions[start..ends[index]])
     }
 
@@ -45,23 +54,141 @@ pub fn identify(key: Int, hits: [Hit], pieces: Terms<Marked>, need: Weight) -> B
   batch
 }
 
+// Returns each hit's weight, and how many supporters it has.
+inline fn weigh(hits: [Hit], terms: [Term<Marked>], held: [List<u16>]) -> (List<Int>, List<Int>) {
+  proved require are_all_held(held, terms, hits)
+  claim are_weighed(result.0, result.1, hits, terms)
+
+  var weights = List.filled(hits.size, 0), counts = List.filled(hits.size, 0)
+  for k, term in terms {
+    invariant are_weighed(weights, counts, hits, terms[..k])
+
+    spec (weighed, counted) = (weights, counts)
+    for done, index in held[k] {
+      invariant weights.size == hits.size == counts.size and every i in 0..hits.size {
+        spec is_done = is_among(held[k][..done], i)
+        weights[i] == weighed[i] + (if is_done { term.weight } else { 0 })
+          and counts[i] == counted[i] + Int(is_done)
+      }
+
+      prove not is_among(held[k][..done], index)
+      weights[index] += term.weight
+      counts[index] += 1
+    }
+
+    proof one_more_term(terms, k, hits)
+  }
+
+  (weights, counts)
+}
+
+// Returns all the hits' supporters in a row, and where each hit's end.
+inline fn line_up(
+  take counts: List<Int>,
+  terms: [Term<Marked>],
+  held: [List<u16>],
+  hits: ProofOnly<List<Hit>>,
+) -> (List<Int>, List<Int>) {
+  proved require are_all_held(held, terms, hits) and counts.size == hits.size
+  proved require every i, hit in hits { counts[i] == holders(terms, offset_of(hit)).size }
+  claim are_lined_up(result.0, result.1, hits, terms, terms.size)
+
+  spec sizes = counts
+  var ends = counts, total = 0
+  for done, edit end in ends {
+    invariant total == row_start(hits, terms, done)
+    invariant every i in 0..hits.size {
+      ends[i] == if i < done { row_start(hits, terms, i) } else { sizes[i] }
+    }
+
+    total += replace(edit end, total)
+  }
+
+  var positions = List.filled(total, 0)
+  proof rows_follow_one_another(hits, terms)
+  for k, term in terms {
+    invariant positions.size == total and are_lined_up(positions, ends, hits, terms, k)
+
+    proof one_more_term(terms, k, hits)
+    for done, index in held[k] {
+      invariant positions.size == total and ends.size == hits.size and every i, hit in hits {
+        is_row(
+          positions,
+          row_start(hits, terms, i),
+          ends[i],
+          holders(terms[..k + Int(is_among(held[k][..done], i))], offset_of(hit)),
+        )
+      }
+
+      prove not is_among(held[k][..done], index)
+      prove every i, hit in hits { ends[i] + Int(i == index) <= row_start(hits, terms, i + 1) } by {
+        holders_only_grow(terms, k, offset_of(hit))
+        holders_only_grow(terms, k + 1, offset_of(hit))
+      }
+
+      prove every i in 0..hits.size {
+        i == index or ends[i] <= ends[index] or ends[index] < row_start(hits, terms, i)
+      }
+
+      positions[ends[index]] = term.position
+      ends[index] += 1
+    }
+  }
+
+  (positions, ends)
+}
+
 // Returns the indexes of the hits that the piece has. It goes through whichever is shorter.
 fn held_by(piece: Piece, hits: [Hit]) -> List<u16> {
+  claim if piece.is_valid() and are_in_order(hits) { are_held(result, piece, hits) }
+
   match piece.form {
     :bitmap(words) => indexes_where(hits, hit => has_bit(words, offset_of(hit)))
     :offsets(offsets) if offsets.size > hits.size => {
       indexes_where(hits, hit => has_offset(offsets, offset_of(hit)))
     }
-    :offsets(offsets) => offsets.filter_map(offset => {
-      index = hits.partition_point(hit => offset_of(hit) < offset)
-      if offset_of(try hits.get(index)) == offset { u16(index) } else { none }
-    })
+    :offsets(offsets) => look_up(offsets, hits)
   }
 }
 
+inline fn look_up(offsets: [Offset], hits: [Hit]) -> List<u16> {
+  spec is_ordered = is_ascending(offsets) and are_in_order(hits)
+  claim if is_ordered {
+    are_indexes(result, hits.size)
+      and every i, hit in hits { is_among(result, i) == offsets_have(offsets, offset_of(hit)) }
+  }
+
+  var indexes = List<u16>()
+  for done, offset in offsets {
+    invariant if is_ordered {
+      are_indexes(indexes, hits.size)
+        and (every i in indexes { done > 0 and offset_of(hits[i]) <= offsets[done - 1] })
+        and every i, hit in hits {
+          is_among(indexes, i) == offsets_have(offsets[..done], offset_of(hit))
+        }
+    }
+
+    index = hits.partition_point(hit => offset_of(hit) < offset)
+    prove if is_ordered {
+      every i, hit in hits { (i < index) == (offset_of(hit) < offset) }
+    }
+
+    if index < hits.size and offset_of(hits[index]) == offset { indexes.push(u16(index)) }
+  }
+
+  indexes
+}
+
 fn indexes_where(hits: [Hit], test: fn(Hit) -> Bool) -> List<u16> {
+  claim are_indexes(result, hits.size) and every i, hit in hits { is_among(result, i) == test(hit) }
+
   var indexes = List.filled(hits.size, u16(0)), count = 0
   for index, hit in hits {
+    invariant 0 <= count <= index
+      and indexes.size == hits.size
+      and are_indexes(indexes[..count], index)
+    invariant every i in 0..index { is_among(indexes[..count], i) == test(hits[i]) }
+
     indexes[count] = u16(index)
     count += Int(test(hit))
   }

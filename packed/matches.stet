@@ -4,6 +4,7 @@
 // that have the same supporters share them, as a *group*, and lend them to the caller.
 
 import ../clues { Weight }
+import ../counting { Support, has_support }
 import ./list { block_size }
 import ./sifter { Hit, offset_of }
 
@@ -14,10 +15,29 @@ pub data Found { item: Int, weight: Weight, supporters: [Int] }
 type Group { weight: Weight, start: Size, end: Size }
 
 pub type Groups { groups: List<Group> = [], positions: List<Int> = [] }
+  claim every group in @groups { group.start <= group.end <= @positions.size }
+
+pub spec fn Groups.size(self) -> Int { @groups.size }
+
+internal spec fn Groups.get(self, index: Int) -> Support? { group_at(@groups, @positions, index) }
+
+spec fn group_at(groups: [Group], positions: [Int], index: Int) -> Support? {
+  group = groups.get(index) else return none
+  if not group.start <= group.end <= positions.size { return none }
+  Support { weight: group.weight, supporters: positions[group.start..group.end] }
+}
+
+pub spec fn group_of(hit: Hit) -> Int { hit % 0x1_0000 }
+
+// For proofs: a match as it would be unpacked.
+internal spec data Listed { item: Int, support: Support? }
 
 pub fn Groups.new() -> Groups { Groups {} }
 
 pub fn Groups.add(edit self, weight: Weight, supporters: [Int]) {
+  claim @size() == (old self).size() + 1 and @get(@size() - 1) == Support { weight, supporters }
+  claim every index in 0..@size() - 1 { @get(index) == (old self).get(index) }
+
   start = @positions.size
   @positions.extend(supporters)
   @groups.push(Group { weight, start, end: @positions.size })
@@ -29,6 +49,15 @@ pub fn Groups.weights(self) -> List<Weight> { @groups.map(group => group.weight)
 // batch's own if it has any, and otherwise one of those that the whole search shares.
 pub data Batch { key: Int, hits: List<Hit>, own: Groups = Groups.new() }
 
+internal spec fn Batch.listed(self, shared: Groups) -> [Listed] {
+  chosen = if @own.size() == 0 { shared } else { @own }
+  unpacked(@key * block_size, @hits, chosen.groups, chosen.positions)
+}
+
+internal spec fn listed_in(batches: [Batch], shared: Groups) -> [Listed] {
+  batches.flat_map(batch => batch.listed(shared))
+}
+
 // All that it takes to unpack a batch's matches, in a form that can stay in registers.
 pub type Reader {
   first_item: Int = 0,
@@ -37,7 +66,24 @@ pub type Reader {
   positions: [Int] = [],
 }
 
+internal spec fn Reader.listed(self) -> [Listed] {
+  unpacked(@first_item, @hits, @groups, @positions)
+}
+
+spec fn unpacked(first_item: Int, hits: [Hit], groups: [Group], positions: [Int]) -> [Listed] {
+  hits.map(hit => Listed {
+    item: first_item + offset_of(hit),
+    support: group_at(groups, positions, group_of(hit)),
+  })
+}
+
+internal spec fn Listed.is_unpacked_as(self, found: Found) -> Bool {
+  @item == found.item and has_support(@support, found.weight, found.supporters)
+}
+
 pub inline fn Batch.reader(self, shared: Groups) -> Reader {
+  claim result.listed() == @listed(shared)
+
   chosen = if @own.groups.is_empty() { shared } else { @own }
   Reader {
     first_item: @key * block_size,
@@ -48,6 +94,8 @@ pub inline fn Batch.reader(self, shared: Groups) -> Reader {
 }
 
 pub inline fn Reader.get(self, index: Int) -> Found {
+  claim 0 <= index < @listed().size and @listed()[index].is_unpacked_as(result)
+
   hit = @hits[index]
   group = @groups[hit & 0xffff]
   Found {
@@ -59,12 +107,25 @@ pub inline fn Reader.get(self, index: Int) -> Found {
 
 pub type Matches { pub readonly size: Size, batches: List<Batch>, shared: Groups }
 
+// Every match, in the order that `in_order` gives them.
+internal spec fn Matches.listed(self) -> [Listed] { listed_in(@batches, @shared) }
+
 pub fn matches_of(take batches: List<Batch>, take shared: Groups) -> Matches {
+  claim result.listed() == listed_in(batches, shared) and result.size == result.listed().size
+
+  prove every done in 0..=batches.size {
+    listed_in(batches[..done], shared).size == batches[..done].sum(batch => batch.hits.size)
+  }
+
   Matches { size: batches.sum(batch => batch.hits.size), batches, shared }
 }
 
 // Goes through the matches in ascending order.
-pub fn Matches.in_order(self) -> InOrder { InOrder { batches: @batches, shared: @shared } }
+pub fn Matches.in_order(self) -> InOrder {
+  claim result.rest() == @listed()
+
+  InOrder { batches: @batches, shared: @shared }
+}
 
 pub type InOrder {
   // The batches that haven't been started.
@@ -73,10 +134,33 @@ pub type InOrder {
   current: Reader = Reader {},
   index: Size = 0,
 }
+  claim @index <= @current.hits.size
+
+// The matches that haven't been given yet.
+internal spec fn InOrder.rest(self) -> [Listed] {
+  @current.listed()[@index..] + listed_in(@batches, @shared)
+}
 
 pub InOrder is Iterator {
   inline fn next(edit self) -> Found? {
+    claim terminates
+    claim if result is some(found) {
+      (old self).rest().size > 0
+        and (old self).rest()[0].is_unpacked_as(found)
+        and @rest() == (old self).rest()[1..]
+    } else {
+      (old self).rest().is_empty() and @rest().is_empty()
+    }
+
     while @index >= @current.hits.size {
+      decreases @batches.size
+      invariant @index <= @current.hits.size and @rest() == (old self).rest()
+
+      prove if @batches.size > 0 {
+        listed_in(@batches, @shared)
+          == @batches[0].listed(@shared) + listed_in(@batches[1..], @shared)
+      }
+
       @current = (try @batches.first()).reader(@shared)
       (@batches, @index) = (@batches[1..], 0)
     }

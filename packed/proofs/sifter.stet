@@ -469,3 +469,9 @@ proof fn lowest_bit(word: u64) {
     is_set(word & (word -% 1), k) == (k > lowest and is_set(word, k))
   } by bits
 }
+
+// No two hits have the same offset, so each has the tally that's found for its offset.
+pub proof fn each_hit_is_found(hits: [Hit]) {
+  require are_in_order(hits)
+  claim every hit in hits { tally_in(hits, offset_of(hit)) == low_half(hit) }
+}
