@@ -6,7 +6,7 @@ import ./clues { Role }
 // What one clue says about one item.
 internal spec data Vote { role: Role, weight: Int, has_item: Bool }
 
-internal spec data Support { weight: Int, supporters: List<Int> }
+pub spec data Support { weight: Int, supporters: List<Int> }
 
 // An item's weight and supporters, or none if it can't qualify at any threshold.
 internal spec fn count_votes(votes: [Vote]) -> Support? {
@@ -19,10 +19,15 @@ internal spec fn count_votes(votes: [Vote]) -> Support? {
   }
 }
 
-internal spec fn reaches(support: Support?, threshold: Int) -> Bool {
+pub spec fn reaches(support: Support?, threshold: Int) -> Bool {
   support is some(found) and found.weight >= threshold
 }
 
-internal spec fn has_support(support: Support?, weight: Int, supporters: [Int]) -> Bool {
+pub spec fn has_support(support: Support?, weight: Int, supporters: [Int]) -> Bool {
   support is some(found) and found.weight == weight and found.supporters == supporters
+}
+
+// Whether a search that gives its matches one at a time has yet to reach this item.
+pub spec fn is_after<T: Exact + Ordered>(item: T, last: T?) -> Bool {
+  if last is some(given) { given < item } else { true }
 }

@@ -1,7 +1,7 @@
 // Gives a walk's matches one at a time.
 
 import ./clues { Clue, WeightOverflow, counted, support_in, terms_of }
-import ./counting { has_support, reaches }
+import ./counting { has_support, is_after, reaches }
 import ./walk { Walk }
 import ./window { Match }
 
@@ -34,10 +34,6 @@ pub type Search<T: Ordered + Copy + Owned> {
       true
     }
   }
-
-spec fn is_after<T: Exact + Ordered>(item: T, last: T?) -> Bool {
-  if last is some(given) { given < item } else { true }
-}
 
 // Starts a search that gives the same matches as `find`, one at a time. It borrows the lists.
 pub fn Search.new(clues: [Clue<T>], threshold: Int) -> Search<T> fails WeightOverflow {

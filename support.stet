@@ -32,7 +32,7 @@ pub spec fn meets<L>(terms: Terms<L>, holds: fn(L) -> Bool, need: Int) -> Bool {
   is_allowed(terms, holds) and weight_held(terms.optional, holds) >= need
 }
 
-internal spec fn support_of<L>(terms: Terms<L>, holds: fn(L) -> Bool) -> Support? {
+pub spec fn support_of<L>(terms: Terms<L>, holds: fn(L) -> Bool) -> Support? {
   opaque
 
   claim (result is not none) == is_allowed(terms, holds)
@@ -165,7 +165,7 @@ pub spec fn is_by_position<L>(all: [Term<L>], terms: Terms<L>) -> Bool {
     and all.sorted((a, b) => a.position < b.position)
 }
 
-internal proof fn support_by_position<L>(all: [Term<L>], terms: Terms<L>, holds: fn(L) -> Bool) {
+pub proof fn support_by_position<L>(all: [Term<L>], terms: Terms<L>, holds: fn(L) -> Bool) {
   require is_by_position(all, terms), is_allowed(terms, holds)
   claim support_of(terms, holds)
     == Support { weight: weight_held(all, holds), supporters: positions_held(all, holds) }

@@ -12,7 +12,7 @@ import ./sifter { Marked, are_valid, can_sift, support_at, tally_at, worth_bound
 
 pub type Lists = Terms<read SortedList>
 
-internal spec fn support_in(lists: Lists, item: Int) -> Support? {
+pub spec fn support_in(lists: Lists, item: Int) -> Support? {
   support_of(lists, list => list.has(item))
 }
 

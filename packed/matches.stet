@@ -19,7 +19,7 @@ pub type Groups { groups: List<Group> = [], positions: List<Int> = [] }
 
 pub spec fn Groups.size(self) -> Int { @groups.size }
 
-internal spec fn Groups.get(self, index: Int) -> Support? { group_at(@groups, @positions, index) }
+pub spec fn Groups.get(self, index: Int) -> Support? { group_at(@groups, @positions, index) }
 
 spec fn group_at(groups: [Group], positions: [Int], index: Int) -> Support? {
   group = groups.get(index) else return none
@@ -30,7 +30,7 @@ spec fn group_at(groups: [Group], positions: [Int], index: Int) -> Support? {
 pub spec fn group_of(hit: Hit) -> Int { hit % 0x1_0000 }
 
 // For proofs: a match as it would be unpacked.
-internal spec data Listed { item: Int, support: Support? }
+pub spec data Listed { item: Int, support: Support? }
 
 pub fn Groups.new() -> Groups { Groups {} }
 
@@ -49,12 +49,12 @@ pub fn Groups.weights(self) -> List<Weight> { @groups.map(group => group.weight)
 // batch's own if it has any, and otherwise one of those that the whole search shares.
 pub data Batch { key: Int, hits: List<Hit>, own: Groups = Groups.new() }
 
-internal spec fn Batch.listed(self, shared: Groups) -> [Listed] {
+pub spec fn Batch.listed(self, shared: Groups) -> [Listed] {
   chosen = if @own.size() == 0 { shared } else { @own }
   unpacked(@key * block_size, @hits, chosen.groups, chosen.positions)
 }
 
-internal spec fn listed_in(batches: [Batch], shared: Groups) -> [Listed] {
+pub spec fn listed_in(batches: [Batch], shared: Groups) -> [Listed] {
   batches.flat_map(batch => batch.listed(shared))
 }
 
@@ -66,9 +66,7 @@ pub type Reader {
   positions: [Int] = [],
 }
 
-internal spec fn Reader.listed(self) -> [Listed] {
-  unpacked(@first_item, @hits, @groups, @positions)
-}
+pub spec fn Reader.listed(self) -> [Listed] { unpacked(@first_item, @hits, @groups, @positions) }
 
 spec fn unpacked(first_item: Int, hits: [Hit], groups: [Group], positions: [Int]) -> [Listed] {
   hits.map(hit => Listed {
@@ -77,7 +75,7 @@ spec fn unpacked(first_item: Int, hits: [Hit], groups: [Group], positions: [Int]
   })
 }
 
-internal spec fn Listed.is_unpacked_as(self, found: Found) -> Bool {
+pub spec fn Listed.is_unpacked_as(self, found: Found) -> Bool {
   @item == found.item and has_support(@support, found.weight, found.supporters)
 }
 
@@ -108,7 +106,7 @@ pub inline fn Reader.get(self, index: Int) -> Found {
 pub type Matches { pub readonly size: Size, batches: List<Batch>, shared: Groups }
 
 // Every match, in the order that `in_order` gives them.
-internal spec fn Matches.listed(self) -> [Listed] { listed_in(@batches, @shared) }
+pub spec fn Matches.listed(self) -> [Listed] { listed_in(@batches, @shared) }
 
 pub fn matches_of(take batches: List<Batch>, take shared: Groups) -> Matches {
   claim result.listed() == listed_in(batches, shared) and result.size == result.listed().size
@@ -137,7 +135,7 @@ pub type InOrder {
   claim @index <= @current.hits.size
 
 // The matches that haven't been given yet.
-internal spec fn InOrder.rest(self) -> [Listed] {
+pub spec fn InOrder.rest(self) -> [Listed] {
   @current.listed()[@index..] + listed_in(@batches, @shared)
 }
 

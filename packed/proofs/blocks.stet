@@ -253,7 +253,7 @@ pub spec fn Blocks.is_gathered(self, marks: [u8]) -> Bool {
 }
 
 // An offset has the same support in the pieces as its item has in the lists.
-internal proof fn pieces_keep_support(blocks: Blocks, marks: [u8], offset: Int) {
+pub proof fn pieces_keep_support(blocks: Blocks, marks: [u8], offset: Int) {
   require blocks.is_gathered(marks), 0 <= offset < block_size
 
   spec item = blocks.key * block_size + offset

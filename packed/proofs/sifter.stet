@@ -69,7 +69,7 @@ pub spec fn weight_at(terms: [Term<Marked>], offset: Int) -> Int {
   weight_held(terms, marked => marked.piece.has(offset))
 }
 
-internal spec fn support_at(terms: Terms<Marked>, offset: Int) -> Support? {
+pub spec fn support_at(terms: Terms<Marked>, offset: Int) -> Support? {
   support_of(terms, marked => marked.piece.has(offset))
 }
 
