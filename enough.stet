@@ -7,7 +7,8 @@ part proofs/enough
 import parallel
 import ./clues { counted, support_in, terms_of }
 import ./counting { has_support, reaches }
-import ./podium { Podium }
+import ./podium { Divided, Podium }
+import ./yields { grouping_keeps_yield, listed, match_count, yield_is_the_same_among, yield_of }
 import ./search
 import ./sorted_list
 import ./terms { Terms }
@@ -51,6 +52,8 @@ pub fn find<T: Ordered + Copy + Owned>(clues: [Clue<T>], threshold: Int) -> List
     }
   }
 
+  claim if succeeds { result.size == match_count(clues, threshold) }
+
   // No match is in a forbidden list, or missing from a required one.
   claim if succeeds {
     every found in result {
@@ -60,7 +63,11 @@ pub fn find<T: Ordered + Copy + Owned>(clues: [Clue<T>], threshold: Int) -> List
     }
   }
 
-  matches_in_parts(Walk.new(terms_of(clues)).divide(threshold), threshold)
+  parts = Walk.new(terms_of(clues)).divide(threshold)
+  matches = matches_in_parts(parts, threshold)
+  proof grouping_keeps_yield(parts.terms, clues, threshold)
+  proof yield_is_the_same_among(matches.map(found => found.item), parts.terms, threshold)
+  matches
 }
 
 fn matches_in_parts<T: Ordered + Copy + Owned>(parts: Parts<T>, threshold: Int) -> List<Match<T>> {
@@ -105,18 +112,44 @@ fn matches_in_parts<T: Ordered + Copy + Owned>(parts: Parts<T>, threshold: Int) 
 // if no threshold does. Items can tie, so `find` may give more than that number.
 pub fn highest_threshold<T: Ordered + Copy + Owned>(clues: [Clue<T>], wanted: Wanted) -> Weight?
     fails WeightOverflow {
-  // A few small windows lift the threshold enough to tell which lists will lead.
-  var walk = Walk.new(terms_of(clues)), podium = Podium.new(wanted)
-  for _ in 0..6 {
-    if not offer_window(edit walk, edit podium) { return podium.answer() }
+  claim fails == (clues.sum(clue => clue.weight) > Int.max_value())
+
+  // The thresholds that yield enough items are exactly those up to the result.
+  claim if succeeds {
+    every threshold: Weight {
+      (match_count(clues, threshold) >= wanted)
+        == (result is some(highest) and threshold <= highest)
+    }
   }
 
-  parts = walk.divide(podium.threshold())
-  podium.gather(parts.count(), (part, edit own) => {
-    var rest = parts.walk(part)
-    while offer_window(edit rest, edit own) {}
-  })
+  var walk = Walk.new(terms_of(clues)), podium = Podium.new(wanted)
+  prove every threshold: Weight {
+    yield_of(walk.unread, threshold) == match_count(clues, threshold)
+  } by {
+    grouping_keeps_yield(walk.unread, clues, threshold)
+  }
 
+  // A few small windows lift the threshold enough to tell which lists will lead.
+  for _ in 0..6 {
+    invariant podium.wanted == wanted and podium.floor == 0
+    invariant every threshold: Weight {
+      podium.count_after(threshold, yield_of(walk.unread, threshold))
+        == min(wanted, match_count(clues, threshold))
+    }
+
+    if not walk.offer_window(edit podium) { return podium.answer() }
+  }
+
+  spec unread = walk.unread
+  parts = walk.divide(podium.threshold())
+  prove every threshold: Weight {
+    parts.yield_before(parts.count(), threshold) - parts.yield_before(0, threshold)
+      == yield_of(unread, threshold)
+  } by {
+    yield_is_the_same_among(listed(parts.terms), unread, threshold)
+  }
+
+  podium.gather(parts)
   podium.answer()
 }
 
@@ -146,11 +179,4 @@ fn all_matches<T: Ordered + Copy + Owned>(take walk: Walk<T>, threshold: Int) ->
   }
 
   matches
-}
-
-// Returns false if the walk is over.
-fn offer_window<T: Ordered + Copy + Owned>(edit walk: Walk<T>, edit podium: Podium) -> Bool {
-  found = walk.next_window(podium.threshold()) else return false
-  found.each_weight(weight => podium.offer(weight))
-  true
 }

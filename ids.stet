@@ -8,9 +8,10 @@ import ./counting { Vote, count_votes, has_support, is_after, reaches }
 import ./enough { Wanted, Weight, WeightOverflow }
 import ./packed/blocks { Lists, support_in }
 import ./packed/finder {
-  Finder, are_shared, hits_have_support, is_batch, meets_in, need_of, shared_groups,
+  Finder, count_in_range, yield_in, are_shared, hits_have_support, is_batch, meets_in, need_of,
+  shared_groups,
 }
-import ./packed/list as packed_list { after_keys, block_size }
+import ./packed/list as packed_list { after_keys, before_keys, block_size }
 import ./packed/matches { Batch, Groups }
 import ./packed/sifter { offset_of }
 import ./support { are_grouped, grouping_keeps_support }
@@ -33,6 +34,12 @@ pub type Clue { list: read SortedList, role: Role, weight: Weight }
 // An item's weight and supporters, found by asking every clue about it.
 spec fn counted(clues: [Clue], item: Int) -> Support? { count_votes(votes(clues, item)) }
 
+// How many different items counting finds at this threshold.
+spec fn match_count(clues: [Clue], threshold: Int) -> Int {
+  range_list(Int.min_value(), Int.max_value() + 1)
+    .count(item => reaches(counted(clues, item), threshold))
+}
+
 spec fn votes(clues: [Clue], item: Int) -> [Vote] {
   clues.map(clue => Vote { role: clue.role, weight: clue.weight, has_item: clue.list.has(item) })
 }
@@ -54,7 +61,9 @@ pub fn Clue.forbidden(list: SortedList) -> Clue { Clue { list, role: :forbidden,
 // least the threshold.
 pub fn find(clues: [Clue], threshold: Int) -> Matches fails WeightOverflow {
   claim fails == (clues.sum(clue => clue.weight) > Int.max_value())
-  claim if succeeds { result.size == result.listed().size }
+  claim if succeeds {
+    result.size == result.listed().size and result.size == match_count(clues, threshold)
+  }
 
   // The matches are in ascending order, and are exactly those that counting gives.
   claim if succeeds {
@@ -86,13 +95,35 @@ pub fn find(clues: [Clue], threshold: Int) -> Matches fails WeightOverflow {
 
   lists = lists_of(clues)
   prove are_terms_for(lists, clues, threshold)
-  finder.find(lists, threshold)
+  found = finder.find(lists, threshold)
+  proof count_in_range(
+    found.listed().map(each => each.item),
+    Int.min_value(),
+    Int.max_value() + 1,
+    item => reaches(counted(clues, item), threshold),
+  )
+  found
 }
 
 // Returns the highest threshold at which `find` gives at least the wanted number of items, or none
 // if no threshold does. Items can tie, so `find` may give more than that number.
 pub fn highest_threshold(clues: [Clue], wanted: Wanted) -> Weight? fails WeightOverflow {
-  finder.highest_threshold(lists_of(clues), wanted)
+  claim fails == (clues.sum(clue => clue.weight) > Int.max_value())
+
+  // The thresholds that yield enough items are exactly those up to the result.
+  claim if succeeds {
+    every threshold: Weight {
+      (match_count(clues, threshold) >= wanted)
+        == (result is some(highest) and threshold <= highest)
+    }
+  }
+
+  lists = lists_of(clues)
+  prove every threshold: Weight {
+    yield_in(lists, threshold, before_keys, after_keys) == match_count(clues, threshold)
+  }
+
+  finder.highest_threshold(lists, wanted)
 }
 
 pub type Search {

@@ -4,11 +4,37 @@ import parallel
 import ./clues { Weight }
 
 // A podium for one part of a search starts from the threshold that earlier parts reached.
-pub type Podium { pub readonly wanted: Int, greatest: Heap<Weight> = Heap(), floor: Weight = 0 }
+pub type Podium {
+  pub readonly wanted: Int,
+  greatest: Heap<Weight> = Heap(),
+  pub readonly floor: Weight = 0,
+}
+  claim @wanted >= 1 and @greatest.size <= @wanted and is_heap(@greatest.items(), is_lighter)
 
-pub fn Podium.new(wanted: Int) -> Podium { Podium { wanted } }
+// How many of the weights that were offered reach the threshold, stopping at `wanted`.
+pub spec fn Podium.count(self, threshold: Int) -> Int {
+  claim 0 <= result <= @wanted
+
+  @greatest.items().count(weight => weight >= threshold)
+}
+
+// What `count` would be, after this many more weights that reach the threshold.
+pub spec fn Podium.count_after(self, threshold: Int, more: Int) -> Int {
+  min(@wanted, @count(threshold) + more)
+}
+
+pub fn Podium.new(wanted: Int) -> Podium {
+  proved require wanted >= 1
+
+  Podium { wanted }
+}
 
 pub fn Podium.offer(edit self, weight: Weight) {
+  claim every threshold: Int {
+    @count(threshold) == (old self).count_after(threshold, Int(weight >= threshold))
+  }
+
+  proof least_is_first(@greatest.items())
   if @greatest.size < @wanted {
     @greatest.push(weight, is_lighter)
   } else if @greatest.peek() is some(least) and least < weight {
@@ -16,35 +42,127 @@ pub fn Podium.offer(edit self, weight: Weight) {
   }
 }
 
+pub fn Podium.offer_all(edit self, weights: [Weight]) {
+  claim every threshold: Int {
+    @count(threshold)
+      == (old self).count_after(threshold, weights.count(weight => weight >= threshold))
+  }
+
+  for done, weight in weights {
+    invariant every threshold: Int {
+      @count(threshold)
+        == (old self).count_after(threshold, weights[..done].count(other => other >= threshold))
+    }
+
+    @offer(weight)
+  }
+}
+
 // The highest threshold that yields enough of the items that were offered.
 pub fn Podium.answer(self) -> Weight? {
+  claim every threshold: Weight {
+    (@count(threshold) == @wanted) == (result is some(highest) and threshold <= highest)
+  }
+
+  proof least_is_first(@greatest.items())
   if @greatest.size < @wanted { none } else { @greatest.peek() }
 }
 
 // An item that weighs less than this can't change the answer, so the leaps grow as it rises.
 pub fn Podium.threshold(self) -> Weight {
+  claim every lower in @floor..result { @count(lower) == @wanted }
+
+  // It's as high as it can be.
+  claim @count(result) < @wanted or result == Int.max_value()
+
   answer = @answer() else return @floor
   if answer == Int.max_value() { answer } else { answer + 1 }
 }
 
-// Has `search` offer the weights in each part, on several cores. The parts go in rounds, so that
-// each round leaps by what the earlier ones found.
-pub fn Podium.gather(edit self, parts: Size, search: pure fn(Int, edit Podium)) {
+// A search that has been divided into parts, which can run side by side.
+pub trait Divided {
+  count(self) -> Size
+
+  // How many items in the first so many parts reach the threshold.
+  spec yield_before(self, part: Int, threshold: Int) -> Int
+
+  pure offer_part(self, part: Int, edit podium: Podium)
+    proved require 0 <= part < @count()
+    claim podium.wanted == old podium.wanted and podium.floor == old podium.floor
+    claim every threshold: Weight {
+      spec gain = @yield_before(part + 1, threshold) - @yield_before(part, threshold)
+      gain >= 0
+        and if threshold >= podium.floor {
+          podium.count(threshold) == (old podium).count_after(threshold, gain)
+        }
+    }
+}
+
+// Offers the weights in each part, on several cores. The parts go in rounds, so that each round
+// leaps by what the earlier ones found.
+pub fn Podium.gather<S: Divided>(edit self, search: S) {
+  proved require @floor == 0
+  claim every threshold: Weight {
+    @count(threshold) == (old self).count_after(
+      threshold,
+      search.yield_before(search.count(), threshold) - search.yield_before(0, threshold),
+    )
+  }
+
+  parts = search.count()
   var done = 0
   while done < parts {
+    decreases parts - done
+    invariant 0 <= done <= parts and @wanted == old @wanted and @floor == 0
+    invariant every threshold: Weight {
+      search.yield_before(done, threshold) >= search.yield_before(0, threshold)
+        and @count(threshold) == (old self).count_after(
+          threshold,
+          search.yield_before(done, threshold) - search.yield_before(0, threshold),
+        )
+    }
+
     (wanted, floor) = (@wanted, @threshold())
     podiums = parallel.filled_by(min(max(done, 4), parts - done), part => {
-      var podium = Podium { wanted, floor }
-      search(done + part, edit podium)
-      podium
+      podium_for(search, done + part, Podium { wanted, floor })
     })
 
-    for podium in podiums {
-      for weight in podium.greatest.unordered() { @offer(weight) }
+    for part, podium in podiums {
+      invariant @wanted == old @wanted and @floor == 0
+      invariant every lower in 0..floor { @count(lower) == wanted }
+      invariant every threshold: Weight {
+        search.yield_before(done + part, threshold) >= search.yield_before(0, threshold)
+          and @count(threshold) == (old self).count_after(
+            threshold,
+            search.yield_before(done + part, threshold) - search.yield_before(0, threshold),
+          )
+      }
+
+      @offer_all(podium.greatest.unordered())
     }
 
     done += podiums.size
   }
 }
 
+fn podium_for<S: Divided>(search: S, part: Int, take podium: Podium) -> Podium {
+  proved require 0 <= part < search.count() and podium.greatest.size == 0
+  claim result.wanted == podium.wanted
+  claim every threshold: Weight {
+    spec gain = search.yield_before(part + 1, threshold) - search.yield_before(part, threshold)
+    gain >= 0
+      and if threshold >= podium.floor { result.count(threshold) == min(podium.wanted, gain) }
+  }
+
+  search.offer_part(part, edit podium)
+  podium
+}
+
 fn is_lighter(a: Weight, b: Weight) -> Bool { a < b }
+
+proof fn least_is_first(weights: [Weight]) {
+  require is_heap(weights, is_lighter)
+  claim every weight in weights { weights[0] <= weight }
+
+  prove every i in 0..weights.size { weights[0] <= weights[i] }
+}

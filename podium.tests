@@ -8,12 +8,29 @@ test "the threshold rises to just above the answer, once there are enough weight
   expect podium.answer() == 7 and podium.threshold() == 8
 }
 
+// Part n has one item, which weighs n + 11.
+type RisingParts {}
+
+RisingParts is Divided {
+  fn count(self) -> Size { 32 }
+
+  spec fn yield_before(self, part: Int, threshold: Int) -> Int {
+    range_list(0, part).count(earlier => earlier + 11 >= threshold)
+  }
+
+  fn offer_part(self, part: Int, edit podium: Podium) {
+    round_start = [16, 8, 4].first_where(start => start <= part) else 0
+    if podium.threshold() != round_start + 11 {
+      panic("part {part} starts at {podium.threshold()}")
+    }
+
+    podium.offer(part + 11)
+  }
+}
+
 test "each round of parts starts from the threshold that the earlier ones reached" {
   var podium = Podium.new(1)
   podium.offer(10)
-
-  // Each part offers the least weight that it's asked for, so each round adds one. There are four
-  // rounds, of 4, 4, 8 and 16 parts.
-  podium.gather(32, (_, edit own) => own.offer(own.threshold()))
-  expect podium.answer() == 14
+  podium.gather(RisingParts {})
+  expect podium.answer() == 42
 }

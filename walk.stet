@@ -7,6 +7,8 @@ import ./counting { reaches }
 import ./sorted_list { is_ascending }
 import ./support { alike_in_any_order, alike_one_by_one, meets, same_support, weight_held }
 import ./gallop { count_below }
+import ./podium { Divided, Podium }
+import ./yields { listed, yield_is_the_same_among, yield_of }
 import ./quantiles { quantiles }
 import ./terms { Term, Terms, cost }
 import ./window { Window }
@@ -119,6 +121,41 @@ pub fn Walk.next_window(edit self, threshold: Int) -> Window<T>? {
   window
 }
 
+// Offers the next window's weights that might change the answer. Returns false if the walk is over.
+pub fn Walk.offer_window(edit self, edit podium: Podium) -> Bool {
+  claim podium.wanted == old podium.wanted and podium.floor == old podium.floor
+  claim if result { @size() < (old self).size() }
+  claim every threshold: Weight {
+    if threshold >= podium.floor {
+      podium.count_after(threshold, if result { yield_of(@unread, threshold) } else { 0 })
+        == (old podium).count_after(threshold, yield_of(old @unread, threshold))
+    }
+  }
+
+  least = podium.threshold()
+  window = @next_window(least) else {
+    prove every threshold: Weight {
+      if threshold >= least { yield_of(@unread, threshold) == 0 }
+    } by {
+      yield_is_the_same_among([], @unread, threshold)
+    }
+
+    return false
+  }
+
+  prove every threshold: Weight {
+    if threshold >= least {
+      yield_of(old @unread, threshold)
+        == yield_of(window.terms, threshold) + yield_of(@unread, threshold)
+    }
+  } by {
+    splitting_keeps_yield(old @unread, window.terms, @unread, least, threshold)
+  }
+
+  window.offer_weights(edit podium)
+  true
+}
+
 fn Walk.is_too_deep(self, depth: Size, end: T?) -> Bool {
   if @unread.optional.size <= most_merged / depth { return false }
   merged = @unread.optional.sum(term => count_before(term.list.first_items(depth), end))
@@ -161,8 +198,6 @@ pub spec fn Parts.is_in_first(self, count: Int, item: T) -> Bool {
   count > 0 and (count > @bounds.size or item < @bounds[count - 1])
 }
 
-pub fn Parts.count(self) -> Size { @bounds.size + 1 }
-
 pub fn Parts.walk(self, index: Int) -> Walk<T> {
   proved require 0 <= index < @count()
   claim every item: T {
@@ -187,6 +222,39 @@ pub fn Parts.walk(self, index: Int) -> Walk<T> {
   }
 
   Walk { unread: terms, depth: usual_depth / 4 }
+}
+
+pub Parts<T: Ordered + Copy + Owned> is Divided {
+  spec fn yield_before(self, part: Int, threshold: Int) -> Int {
+    listed(@terms)
+      .count(item => @is_in_first(part, item) and reaches(support_in(@terms, item), threshold))
+  }
+
+  fn offer_part(self, part: Int, edit podium: Podium) {
+    var walk = @walk(part)
+    spec whole = walk.unread
+    prove every threshold: Weight {
+      yield_of(whole, threshold)
+        == @yield_before(part + 1, threshold) - @yield_before(part, threshold)
+    } by {
+      yield_is_the_same_among(listed(@terms), whole, threshold)
+    }
+
+    loop {
+      decreases walk.size()
+      invariant podium.wanted == old podium.wanted and podium.floor == old podium.floor
+      invariant every threshold: Weight {
+        if threshold >= podium.floor {
+          podium.count_after(threshold, yield_of(walk.unread, threshold))
+            == (old podium).count_after(threshold, yield_of(whole, threshold))
+        }
+      }
+
+      if not walk.offer_window(edit podium) { return }
+    }
+  }
+
+  fn count(self) -> Size { @bounds.size + 1 }
 }
 
 fn Parts.narrow(self, edit terms: [Term<[T]>], index: Int) {

@@ -9,6 +9,8 @@ part proofs/window
 import ./clues { Weight, are_ascending, support_in }
 import ./counting { has_support, reaches }
 import ./gallop { count_below }
+import ./podium { Podium }
+import ./yields { yield_is_the_same_among, yield_of }
 import ./sorted_list { is_ascending }
 import ./support {
   alike_in_any_order, are_alike, are_supporters, same_support, supporters_are_unique, count_held,
@@ -104,9 +106,36 @@ pub spec fn Window.is_searched(self) -> Bool {
 // How many items were read one by one, and not leapt over.
 pub fn Window.items_read(self) -> Size { @entries.size }
 
-pub fn Window.each_weight(self, visit: fn(Weight)) {
+pub fn Window.offer_weights(self, edit podium: Podium) {
+  proved require @is_searched()
+  claim podium.wanted == old podium.wanted and podium.floor == old podium.floor
+  claim every threshold: Weight { podium.count(threshold) >= (old podium).count(threshold) }
+  claim every threshold: Weight {
+    if threshold >= @threshold {
+      podium.count(threshold) == (old podium).count_after(threshold, yield_of(@terms, threshold))
+    }
+  }
+
   given = @terms.required_weight()
-  for candidate in @candidates { visit(given + candidate.weight) }
+  for done, candidate in @candidates {
+    invariant podium.wanted == old podium.wanted and podium.floor == old podium.floor
+    invariant every threshold: Weight {
+      podium.count(threshold) == (old podium).count_after(
+        threshold,
+        @candidates[..done].count(other => given + other.weight >= threshold),
+      )
+    }
+
+    podium.offer(given + candidate.weight)
+  }
+
+  prove every threshold: Weight {
+    if threshold >= @threshold {
+      yield_of(@terms, threshold) == @candidates.count(other => given + other.weight >= threshold)
+    }
+  } by {
+    candidates_give_yield(self, given, threshold)
+  }
 }
 
 // One in a chain of the lists that have a candidate.

@@ -4,8 +4,8 @@ part proofs/finder
 
 import parallel
 import ../clues { Weight }
-import ../counting { Support }
-import ../podium { Podium }
+import ../counting { Support, reaches }
+import ../podium { Divided, Podium }
 import ../quantiles { quantiles }
 import ../support {
   alike_one_by_one, is_by_position, meets, positions_held, same_support, support_by_position,
@@ -21,7 +21,8 @@ import ./list { SortedList, after_keys, before_keys, block_size }
 import ./matches { Batch, Groups, Listed, Matches, group_of, listed_in, matches_of }
 import ./scale { Scale, has_mark, most_exact_lists }
 import ./sifter {
-  Sifter, are_in_order, each_hit_is_found, meets_at, offset_of, support_at, tally_of,
+  Hit, Sifter, worth_bounds_weight, are_in_order, each_hit_is_found, meets_at, offset_of,
+  support_at, tally_of,
 }
 
 pub fn find(lists: Lists, threshold: Int) -> Matches {
@@ -71,20 +72,75 @@ fn batches_in(lists: Lists, threshold: Int, start: Int, end: Int) -> List<Batch>
 }
 
 pub fn highest_threshold(lists: Lists, wanted: Int) -> Weight? {
+  proved require wanted >= 1
+  claim every threshold: Weight {
+    (yield_in(lists, threshold, before_keys, after_keys) >= wanted)
+      == (result is some(highest) and threshold <= highest)
+  }
+
   // The first few blocks usually give the rest a threshold to start from.
   var first = Finder.new(lists, 0), podium = Podium.new(wanted)
   for _ in 0..4 {
+    invariant podium.wanted == wanted and podium.floor == 0 and identical(first.blocks.lists, lists)
+    invariant first.blocks.key < first.blocks.end and first.blocks.end == after_keys
+    invariant every threshold: Weight {
+      podium.count_after(threshold, first.yield_left(threshold))
+        == min(wanted, yield_in(lists, threshold, before_keys, after_keys))
+    }
+
     if not first.offer_block(edit podium) { return podium.answer() }
     if podium.answer() is not none { break }
   }
 
-  bounds = divide(lists, first.blocks.key + 1)
-  podium.gather(bounds.size - 1, (part, edit own) => {
-    var finder = Finder.new(lists, own.threshold(), bounds[part], bounds[part + 1])
-    while finder.offer_block(edit own) {}
-  })
+  start = first.blocks.key + 1
+  parts = Parts { lists, bounds: divide(lists, start) }
+  prove every threshold: Weight {
+    parts.yield_before(parts.count(), threshold) - parts.yield_before(0, threshold)
+      == first.yield_left(threshold)
+  } by {
+    yields_add_up(lists, threshold, before_keys, start, after_keys)
+  }
 
+  podium.gather(parts)
   podium.answer()
+}
+
+// Each bound but the last starts a part, which the next one ends.
+type Parts { lists: read Lists, bounds: List<Int> }
+  claim @bounds.size >= 1 and @bounds.sorted((a, b) => a < b)
+  claim every key in @bounds { before_keys <= key <= after_keys }
+
+Parts is Divided {
+  fn count(self) -> Size { @bounds.size - 1 }
+
+  spec fn yield_before(self, part: Int, threshold: Int) -> Int {
+    yield_in(@lists, threshold, before_keys, @bounds.get(part) else after_keys)
+  }
+
+  fn offer_part(self, part: Int, edit podium: Podium) {
+    (start, end) = (@bounds[part], @bounds[part + 1])
+    prove every threshold: Weight {
+      yield_in(@lists, threshold, start, end)
+        == @yield_before(part + 1, threshold) - @yield_before(part, threshold)
+    } by {
+      yields_add_up(@lists, threshold, before_keys, start, end)
+    }
+
+    var finder = Finder.new(@lists, podium.threshold(), start, end)
+    loop {
+      decreases end - finder.blocks.key
+      invariant podium.wanted == old podium.wanted and podium.floor == old podium.floor
+      invariant identical(finder.blocks.lists, @lists) and finder.blocks.end == end
+      invariant every threshold: Weight {
+        if threshold >= podium.floor {
+          podium.count_after(threshold, finder.yield_left(threshold))
+            == (old podium).count_after(threshold, yield_in(@lists, threshold, start, end))
+        }
+      }
+
+      if not finder.offer_block(edit podium) { return }
+    }
+  }
 }
 
 // A part isn't worth handing to another core unless it has this many blocks, and two for each list.
@@ -172,6 +228,7 @@ pub type Finder {
   sifter: Sifter = Sifter.new(),
 }
   claim @blocks.is_valid() and is_scale_for(@scale, @blocks.lists, @scale.marks)
+  claim @scale.need > 0 or @scale.marks == finest_marks(@blocks.lists)
 
 // Searches the blocks whose keys are from `start` up to `end`.
 pub fn Finder.new(
@@ -189,6 +246,8 @@ pub fn Finder.new(
 
 fn scale_for(lists: Lists, threshold: Int) -> Scale {
   claim result.need == need_of(lists, threshold) and is_scale_for(result, lists, result.marks)
+  claim is_scale_for(result, lists, finest_marks(lists))
+  claim result.need > 0 or result.marks == finest_marks(lists)
 
   weights = lists.optional.map(term => term.weight)
   Scale.new(weights, lists.need(threshold), has_required: not lists.required.is_empty())
@@ -226,41 +285,110 @@ pub fn Finder.next_batch(edit self) -> Batch? {
 
 // Offers the next block's weights that might change the answer. Returns false if there's no block.
 fn Finder.offer_block(edit self, edit podium: Podium) -> Bool {
-  threshold = podium.threshold()
-  if @blocks.lists.need(threshold) != @scale.need { @scale = scale_for(@blocks.lists, threshold) }
-  if not @blocks.advance(@scale) { return false }
-
-  weights = if threshold == 0 {
-    @best_weights(podium.wanted)
+  claim terminates
+  claim podium.wanted == old podium.wanted and podium.floor == old podium.floor
+  claim identical(@blocks.lists, old @blocks.lists) and @blocks.end == old @blocks.end
+  claim if result {
+    old @blocks.key < @blocks.key < @blocks.end
   } else {
-    weigh_block(edit @sifter, @blocks, @scale)
+    @blocks.key == @blocks.end
   }
 
-  for weight in weights { podium.offer(weight) }
+  claim every threshold: Weight {
+    if threshold >= podium.floor {
+      podium.count_after(threshold, @yield_left(threshold))
+        == (old podium).count_after(threshold, (old self).yield_left(threshold))
+    }
+  }
+
+  least = podium.threshold()
+  if @blocks.lists.need(least) != @scale.need { @scale = scale_for(@blocks.lists, least) }
+  spec next = @blocks.key + 1
+  has_block = @blocks.advance(@scale)
+  prove every threshold: Weight {
+    threshold < least or yield_in(@blocks.lists, threshold, next, @blocks.key) == 0
+  } by {
+    no_match_no_yield(@blocks.lists, @scale.need, threshold, next, @blocks.key)
+  }
+
+  if not has_block { return false }
+
+  prove every threshold: Weight {
+    threshold < least
+      or (old self).yield_left(threshold)
+        == block_yield(@blocks, threshold) + @yield_left(threshold)
+  } by {
+    yields_add_up(@blocks.lists, threshold, next, @blocks.key, @blocks.end)
+    yields_add_up(@blocks.lists, threshold, @blocks.key, @blocks.key + 1, @blocks.end)
+  }
+
+  weights = if least == 0 {
+    best_weights(edit @sifter, @blocks, @scale, podium.wanted)
+  } else {
+    weigh_block(edit @sifter, @blocks, @scale, proof_only(@scale.marks))
+  }
+
+  prove every threshold: Weight {
+    threshold < least
+      or min(podium.wanted, weights.count(weight => weight >= threshold))
+        == min(podium.wanted, block_yield(@blocks, threshold))
+  }
+
+  podium.offer_all(weights)
   true
 }
 
 // Returns at least the block's `wanted` greatest weights. Weighing all the items of a crowded block
 // takes far longer than trying a few thresholds, from the top down, until one yields enough.
-fn Finder.best_weights(edit self, wanted: Int) -> List<Weight> {
-  if @blocks.pieces.optional.sum(term => Int(term.list.piece.size)) / 16 > wanted {
-    var need = weight_of(@blocks.pieces.optional)
+fn best_weights(edit sifter: Sifter, blocks: Blocks, lowest: Scale, wanted: Int) -> List<Weight> {
+  spec marks = finest_marks(blocks.lists)
+  proved require blocks.is_gathered(marks)
+    and is_scale_for(lowest, blocks.lists, marks)
+    and lowest.need == 0
+  claim every threshold: Weight {
+    min(wanted, weights_reaching(result, threshold)) == min(wanted, block_yield(blocks, threshold))
+  }
+
+  if blocks.pieces.optional.sum(term => Int(term.list.piece.size)) / 16 > wanted {
+    var need = weight_of(blocks.pieces.optional)
     for _ in 0..10 {
+      invariant need >= 0
+
       need -= need.ceil_div(3)
-      scale = scale_for(@blocks.lists, @blocks.lists.required_weight() + need)
-      weights = weigh_block(edit @sifter, @blocks, scale)
+      scale = scale_for(blocks.lists, blocks.lists.required_weight() + need)
+      weights = weigh_block(edit sifter, blocks, scale, proof_only(marks))
       if weights.size >= wanted or need == 0 { return weights }
     }
   }
 
-  weigh_block(edit @sifter, @blocks, @scale)
+  weigh_block(edit sifter, blocks, lowest, proof_only(marks))
 }
 
-fn weigh_block(edit sifter: Sifter, blocks: Blocks, scale: Scale) -> List<Weight> {
-  batch = search_block(edit sifter, blocks, scale, proof_only(scale.marks))
-  if not scale.is_exact { return batch.own.weights() }
-  given = blocks.lists.required_weight()
-  batch.hits.map(hit => given + scale.worth[tally_of(hit)])
+// Returns the weights of the block's matches.
+fn weigh_block(
+  edit sifter: Sifter,
+  blocks: Blocks,
+  scale: Scale,
+  marks: ProofOnly<List<u8>>,
+) -> List<Weight> {
+  proved require blocks.is_gathered(marks) and is_scale_for(scale, blocks.lists, marks)
+  claim every threshold: Weight { counts_yield(result, blocks, scale.need, threshold) }
+
+  batch = search_block(edit sifter, blocks, scale, marks)
+  weights = if scale.is_exact {
+    given = blocks.lists.required_weight()
+    batch.hits.map(hit => Weight(given + scale.worth[tally_of(hit)]))
+  } else {
+    batch.own.weights()
+  }
+
+  prove weights.size == batch.hits.size
+    and every i, hit in batch.hits { weights[i] == weight_of_hit(blocks, hit) }
+  prove every threshold: Weight { counts_yield(weights, blocks, scale.need, threshold) } by {
+    hits_give_yield(weights, batch, blocks, scale.need, threshold)
+  }
+
+  weights
 }
 
 // `marks` are those that the block's pieces were gathered with.
@@ -273,6 +401,15 @@ fn search_block(
   proved require blocks.is_gathered(marks) and is_scale_for(scale, blocks.lists, marks)
   claim result.key == blocks.key and is_batch(result, blocks.lists, scale.need)
 
+  claim if scale.is_exact {
+    every hit in result.hits {
+      weight_of_hit(blocks, hit)
+        == blocks.lists.required.sum(term => term.weight) + scale.worth[tally_of(hit)]
+    }
+  } else {
+    result.own.size() == result.hits.size and every i, hit in result.hits { group_of(hit) == i }
+  }
+
   proof pieces_can_be_sifted(blocks, marks, scale)
   sifter.sift(blocks.pieces, scale)
   hits = sifter.found()
@@ -282,6 +419,14 @@ fn search_block(
       is_tally_of(group_of(hit), blocks.lists, blocks.key * block_size + offset_of(hit))
     } by {
       exact_tally_names_lists(blocks, marks, scale, offset_of(hit))
+    }
+
+    prove every hit in hits {
+      weight_of_hit(blocks, hit)
+        == blocks.lists.required.sum(term => term.weight) + scale.worth[tally_of(hit)]
+    } by {
+      pieces_keep_support(blocks, marks, offset_of(hit))
+      worth_bounds_weight(blocks.pieces.optional, scale, offset_of(hit))
     }
 
     batch = Batch { key: blocks.key, hits }

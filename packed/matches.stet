@@ -43,7 +43,11 @@ pub fn Groups.add(edit self, weight: Weight, supporters: [Int]) {
   @groups.push(Group { weight, start, end: @positions.size })
 }
 
-pub fn Groups.weights(self) -> List<Weight> { @groups.map(group => group.weight) }
+pub fn Groups.weights(self) -> List<Weight> {
+  claim result.size == @size() and every index, weight in result { @get(index)?.weight == weight }
+
+  @groups.map(group => group.weight)
+}
 
 // One block's matches. The low half of each hit is the number of a group, which is one of the
 // batch's own if it has any, and otherwise one of those that the whole search shares.

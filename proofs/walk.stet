@@ -103,3 +103,23 @@ proof fn earlier_items_are_too_light<T: Ordered + Copy + Owned>(
 spec fn has_items_before<T: Ordered + Copy + Owned>(terms: [Term<[T]>], end: T?) -> Bool {
   any term in terms { term.list.size > 0 and is_before(term.list[0], end) }
 }
+
+proof fn splitting_keeps_yield<T: Ordered + Copy + Owned>(
+  whole: Terms<[T]>,
+  first: Terms<[T]>,
+  rest: Terms<[T]>,
+  least: Int,
+  threshold: Int,
+) {
+  require is_split(whole, first, rest, least), threshold >= least
+  claim yield_of(whole, threshold) == yield_of(first, threshold) + yield_of(rest, threshold)
+
+  yield_is_the_same_among(listed(whole), whole, threshold)
+  yield_is_the_same_among(listed(whole), first, threshold)
+  yield_is_the_same_among(listed(whole), rest, threshold)
+  prove every item: T {
+    Int(reaches(support_in(whole, item), threshold))
+      == Int(reaches(support_in(first, item), threshold))
+        + Int(reaches(support_in(rest, item), threshold))
+  }
+}

@@ -372,3 +372,23 @@ proof fn candidates_give_matches<T: Ordered + Copy + Owned>(
     matches[i].item == window.entries[candidate.entry].item
   }
 }
+
+proof fn candidates_give_yield<T: Ordered + Copy + Owned>(
+  window: Window<T>,
+  given: Int,
+  threshold: Int,
+) {
+  require window.is_searched(), threshold >= window.threshold
+  require given == window.terms.required.sum(term => term.weight)
+  claim yield_of(window.terms, threshold)
+    == window.candidates.count(candidate => given + candidate.weight >= threshold)
+
+  spec items = window.candidates.map(candidate => window.entries[candidate.entry].item)
+  prove every i, candidate in window.candidates {
+    items[i] == window.entries[candidate.entry].item
+      and reaches(support_in(window.terms, items[i]), threshold)
+        == (given + candidate.weight >= threshold)
+  }
+
+  yield_is_the_same_among(items, window.terms, threshold)
+}

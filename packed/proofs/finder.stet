@@ -215,3 +215,136 @@ proof fn hits_make_batch(batch: Batch, blocks: Blocks, marks: [u8], need: Int) {
     prove meets_at(blocks.pieces, item - batch.key * block_size, need)
   }
 }
+
+// The marks that a scale has when no weight is needed.
+spec fn finest_marks(lists: Lists) -> [u8] {
+  range_list(0, lists.optional.size).map(index => {
+    if lists.optional.size <= most_exact_lists {
+      u8(1 << index)
+    } else {
+      u8(min(max(lists.optional[index].weight, 1), 255))
+    }
+  })
+}
+
+// How many items in the blocks from `start` up to `end` reach the threshold.
+pub spec fn yield_in(lists: Lists, threshold: Int, start: Int, end: Int) -> Int {
+  claim result >= 0 and (start < end or result == 0)
+
+  if start >= end { return 0 }
+  range_list(start * block_size, end * block_size)
+    .count(item => reaches(support_in(lists, item), threshold))
+}
+
+spec fn block_yield(blocks: Blocks, threshold: Int) -> Int {
+  yield_in(blocks.lists, threshold, blocks.key, blocks.key + 1)
+}
+
+spec fn Finder.yield_left(self, threshold: Int) -> Int {
+  yield_in(@blocks.lists, threshold, @blocks.key + 1, @blocks.end)
+}
+
+proof fn yields_add_up(lists: Lists, threshold: Int, start: Int, middle: Int, end: Int) {
+  require start <= middle <= end
+  claim yield_in(lists, threshold, start, end)
+    == yield_in(lists, threshold, start, middle) + yield_in(lists, threshold, middle, end)
+}
+
+proof fn no_match_no_yield(lists: Lists, need: Int, threshold: Int, start: Int, end: Int) {
+  require has_no_match(lists, need, start, end),
+    need <= need_of(lists, threshold),
+    before_keys <= start,
+    end <= after_keys
+  claim yield_in(lists, threshold, start, end) == 0
+
+  prove every item in start * block_size..end * block_size {
+    not reaches(support_in(lists, item), threshold)
+  } by {
+    prove not meets_in(lists, item, need)
+  }
+}
+
+// Counting the numbers in a range is counting a list that has every one that counts.
+pub proof fn count_in_range(items: [Int], low: Int, high: Int, counts: fn(Int) -> Bool) {
+  require low <= high,
+    every j in 0..items.size {
+      every i in 0..j { items[i] < items[j] }
+    }
+
+  require every item in items { low <= item < high }
+  require every item in low..high {
+    if counts(item) { items.has(item) }
+  }
+
+  decreases high - low
+  claim items.count(counts) == range_list(low, high).count(counts)
+
+  if low < high {
+    count_in_range(
+      if items.last() == high - 1 { items[..items.size - 1] } else { items },
+      low,
+      high - 1,
+      counts,
+    )
+  }
+}
+
+spec fn weight_of_hit(blocks: Blocks, hit: Hit) -> Int {
+  support_in(blocks.lists, blocks.key * block_size + offset_of(hit))?.weight else 0
+}
+
+spec fn weights_reaching(weights: [Weight], threshold: Int) -> Int {
+  weights.count(weight => weight >= threshold)
+}
+
+// The weights say how many of the block's items reach the threshold, unless that's lower than the
+// one that they were found for. Then they all reach it, and other items may too.
+spec fn counts_yield(weights: [Weight], blocks: Blocks, need: Int, threshold: Int) -> Bool {
+  if need <= need_of(blocks.lists, threshold) {
+    weights_reaching(weights, threshold) == block_yield(blocks, threshold)
+  } else {
+    weights_reaching(weights, threshold) == weights.size
+      and weights.size <= block_yield(blocks, threshold)
+  }
+}
+
+proof fn hits_give_yield(
+  weights: [Weight],
+  batch: Batch,
+  blocks: Blocks,
+  need: Int,
+  threshold: Int,
+) {
+  require is_batch(batch, blocks.lists, need),
+    batch.key == blocks.key,
+    weights.size == batch.hits.size,
+    need >= 0
+  require every i, hit in batch.hits { weights[i] == weight_of_hit(blocks, hit) }
+  claim counts_yield(weights, blocks, need, threshold)
+
+  spec (lists, first) = (blocks.lists, blocks.key * block_size)
+  spec items = batch.hits.map(hit => first + offset_of(hit))
+  spec least = if need == 0 {
+    threshold
+  } else {
+    max(threshold, need + lists.required.sum(term => term.weight))
+  }
+
+  prove every i, hit in batch.hits {
+    items[i] == first + offset_of(hit)
+      and reaches(support_in(lists, items[i]), least) == (weights[i] >= least)
+      and (weights[i] >= least) == (weights[i] >= threshold)
+      and (least == threshold or weights[i] >= least)
+  }
+
+  prove every item in first..first + block_size {
+    if reaches(support_in(lists, item), least) { items.has(item) }
+  } by {
+    prove meets_in(lists, item, need)
+  }
+
+  count_in_range(items, first, first + block_size, item => reaches(support_in(lists, item), least))
+  prove weights_reaching(weights, threshold)
+    == items.count(item => reaches(support_in(lists, item), least))
+  prove block_yield(blocks, least) <= block_yield(blocks, threshold)
+}
