@@ -6,7 +6,7 @@ set -eu
 folder=$(mktemp -d)
 trap 'rm -r "$folder"' EXIT
 
-stet build test/cores/main.stet -o "$folder/compare"
+stet build test/cores/compare.stet -o "$folder/compare"
 for cores in 1 2 3 8; do
   printf 'STET_CORES=%s: ' "$cores"
   STET_CORES=$cores "$folder/compare"
