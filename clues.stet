@@ -32,8 +32,10 @@ internal spec fn support_in<T: Ordered + Copy + Owned>(terms: Terms<[T]>, item: 
   support_of(terms, list => list.has(item))
 }
 
-internal spec fn are_ascending<T: Ordered + Copy + Owned>(terms: Terms<[T]>) -> Bool {
-  (every term in terms.optional { is_ascending(term.list) })
+// Every list is in ascending order, and the weights can be added up.
+internal spec fn is_searchable<T: Ordered + Copy + Owned>(terms: Terms<[T]>) -> Bool {
+  terms.weights_fit()
+    and (every term in terms.optional { is_ascending(term.list) })
     and (every term in terms.required { is_ascending(term.list) })
     and (every term in terms.forbidden { is_ascending(term.list) })
 }
@@ -62,7 +64,7 @@ pub fn Clue.forbidden(list: SortedList<T>) -> Clue<T> {
 
 pub fn terms_of<T: Ordered + Copy + Owned>(clues: [Clue<T>]) -> Terms<[T]> fails WeightOverflow {
   claim fails == (clues.sum(clue => clue.weight) > Int.max_value())
-  claim if succeeds { are_ascending(result) }
+  claim if succeeds { is_searchable(result) }
   claim if succeeds {
     every item: T { support_in(result, item) == counted(clues, item) }
   }
@@ -71,7 +73,9 @@ pub fn terms_of<T: Ordered + Copy + Owned>(clues: [Clue<T>]) -> Terms<[T]> fails
 
   var terms = Terms<[T]> {}
   for position, clue in clues {
-    invariant are_ascending(terms)
+    invariant is_searchable(terms)
+    invariant terms.optional.sum(term => term.weight) + terms.required.sum(term => term.weight)
+      <= clues[..position].sum(other => other.weight)
     invariant every item: T {
       are_grouped(terms, list => list.has(item), votes(clues[..position], item))
     }

@@ -2,6 +2,8 @@
 
 pub module
 
+must only panic explicitly
+
 part proofs/enough
 
 import parallel
@@ -10,6 +12,7 @@ import ./counting { has_support, reaches }
 import ./podium { Divided, Podium }
 import ./yields { grouping_keeps_yield, listed, match_count, yield_is_the_same_among, yield_of }
 import ./search
+import ./sizes { total_size }
 import ./sorted_list
 import ./terms { Terms }
 import ./walk { Parts, Walk, is_split }
@@ -77,7 +80,7 @@ fn matches_in_parts<T: Ordered + Copy + Owned>(parts: Parts<T>, threshold: Int) 
 
   found = parallel.filled_by(parts.count(), part => all_matches(parts.walk(part), threshold))
   var matches = List<Match<T>>()
-  matches.reserve_exact(found.sum(part => part.size))
+  matches.reserve_exact(total_size(found, part => part.size))
   spec all = found
   prove every index, part in all {
     are_some_matches(part, parts.terms, threshold)

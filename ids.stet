@@ -3,6 +3,8 @@
 
 pub module
 
+must only panic explicitly
+
 import ./clues { Role, total_weight }
 import ./counting { Vote, count_votes, has_support, is_after, reaches }
 import ./enough { Wanted, Weight, WeightOverflow }
@@ -227,6 +229,7 @@ spec fn are_terms_for(lists: Lists, clues: [Clue], threshold: Int) -> Bool {
 
 fn lists_of(clues: [Clue]) -> Lists fails WeightOverflow {
   claim fails == (clues.sum(clue => clue.weight) > Int.max_value())
+  claim if succeeds { result.weights_fit() }
   claim if succeeds {
     every item: Int { support_in(result, item) == counted(clues, item) }
   }
@@ -235,6 +238,8 @@ fn lists_of(clues: [Clue]) -> Lists fails WeightOverflow {
 
   var lists = Lists {}
   for position, clue in clues {
+    invariant lists.optional.sum(term => term.weight) + lists.required.sum(term => term.weight)
+      <= clues[..position].sum(other => other.weight)
     invariant every item: Int {
       are_grouped(lists, list => list.has(item), votes(clues[..position], item))
     }

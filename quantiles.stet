@@ -1,9 +1,14 @@
 // Chooses where to cut a search into parts, for several cores. It never affects the answer.
 
+import ./sizes { total_size }
+
 const samples_per_part = 4
 
 // Returns items, in order, that cut these lists together into parts of about equal size.
 pub fn quantiles<T: Ordered + Copy + Owned>(lists: [[T]], parts: Int) -> List<T> {
+  // That is more than any search has, and keeps the products in range.
+  proved require parts <= 100
+  claim terminates
   claim result.sorted((a, b) => a < b)
   claim every item in result {
     any list in lists { list.has(item) }
@@ -11,16 +16,20 @@ pub fn quantiles<T: Ordered + Copy + Owned>(lists: [[T]], parts: Int) -> List<T>
 
   if parts < 2 { return [] }
 
-  stride = lists.sum(list => list.size) / (parts * samples_per_part)
+  stride = total_size(lists, list => list.size) / (parts * samples_per_part)
   if stride == 0 { return [] }
 
   var samples = List<T>(), at = stride / 2
-  for list in lists {
+  for done, list in lists {
+    invariant at >= 0
+      and (samples.size > 0 or at == stride / 2 - lists[..done].sum(other => other.size))
     invariant every item in samples {
       any other in lists { other.has(item) }
     }
 
     while at < list.size {
+      invariant at >= 0
+        and (samples.size > 0 or at == stride / 2 - lists[..done].sum(other => other.size))
       invariant every item in samples {
         any other in lists { other.has(item) }
       }
@@ -32,12 +41,25 @@ pub fn quantiles<T: Ordered + Copy + Owned>(lists: [[T]], parts: Int) -> List<T>
     at -= list.size
   }
 
+  prove samples.size > 0
   samples.sort()
-  prove every j in 0..parts {
-    every i in 0..j {
-      (i + 1) * samples.size / parts <= (j + 1) * samples.size / parts
+  var bounds = List<T>()
+  for part in 1..parts {
+    invariant bounds.sorted((a, b) => a < b) and every item in bounds {
+      samples.has(item) and item <= samples[share(samples.size, part - 1, parts)]
     }
+
+    prove (part - 1) * samples.size / parts <= part * samples.size / parts
+    bounds.push(samples[share(samples.size, part, parts)])
   }
 
-  List.filled_by(parts - 1, part => samples[(part + 1) * samples.size / parts])
+  bounds
+}
+
+// Where this many of the parts end, among `size` samples.
+fn share(size: Size, count: Int, parts: Int) -> Size {
+  proved require size > 0 and 0 <= count < parts <= 100
+  claim result < size and result == count * size / parts
+
+  count * size / parts
 }

@@ -66,7 +66,7 @@ pub spec fn positions_held<L>(terms: [Term<L>], holds: fn(L) -> Bool) -> [Int] {
     result.count_of(position) == mentions(terms, holds, position)
   }
 
-  claim are_ints(result)
+  claim are_ints(result) and result.size <= terms.size
 
   last = terms.last() else return []
   positions_held(terms[..terms.size - 1], holds)

@@ -1,5 +1,6 @@
 // A caller's clues, grouped by their roles, and the choice of which lists a search walks through.
 
+import ./sizes { add_sizes }
 import ./clues { Role, Weight }
 
 // A list, or a part of one, and its clue's position among the caller's.
@@ -21,23 +22,48 @@ internal fn Terms.add(edit self, role: Role, take term: Term<L>) {
 
 pub fn Terms.count(self) -> Int { @optional.size + @required.size + @forbidden.size }
 
+// No item can weigh more than an Int holds.
+pub spec fn Terms.weights_fit(self) -> Bool {
+  @optional.sum(term => term.weight) + @required.sum(term => term.weight) <= Int.max_value()
+}
+
 // Every match has this much weight, before any optional list is counted.
-pub fn Terms.required_weight(self) -> Weight { weight_of(@required) }
+pub fn Terms.required_weight(self) -> Weight {
+  proved require @weights_fit()
+
+  weight_of(@required)
+}
 
 // How much weight the optional lists have to supply.
 pub fn Terms.need(self, threshold: Int) -> Weight {
+  proved require @weights_fit()
+
   given = @required_weight()
   if threshold > given { threshold - given } else { 0 }
 }
 
-pub fn weight_of<L>(terms: [Term<L>]) -> Weight { terms.sum(term => Int(term.weight)) }
+pub fn weight_of<L>(terms: [Term<L>]) -> Weight {
+  proved require terms.sum(term => term.weight) <= Int.max_value()
+  claim never panics
+  claim result == terms.sum(term => term.weight)
+
+  var total: Weight = 0
+  for done, term in terms {
+    invariant total == terms[..done].sum(other => other.weight)
+
+    total = total.checked_add(term.weight) else panic("a search checks its weights first")
+  }
+
+  total
+}
 
 // The lists that candidates come from. Every match is in at least one of them.
 pub type Lead = required(Size) | first_optional(Size)
 
 // Chooses the lead with the fewest items, or returns none if nothing can qualify. Any order of the
 // optional lists gives a correct lead, and the cheapest first gives a short one.
-pub fn Terms.lead(self, need: Weight, size_of: fn(L) -> Int) -> Lead? {
+pub fn Terms.lead(self, need: Weight, size_of: fn(L) -> Size) -> Lead? {
+  proved require @weights_fit()
   claim (result is none) == (@optional.sum(term => term.weight) < need)
   claim if result is some(:required(index)) { index < @required.size }
 
@@ -51,13 +77,13 @@ pub fn Terms.lead(self, need: Weight, size_of: fn(L) -> Int) -> Lead? {
       }
   }
 
-  var rest = weight_of(@optional), count = 0, items = 0
+  var rest = weight_of(@optional), count = 0, items: Size = 0
   if rest < need { return none }
   while rest >= need and count < @optional.size {
     invariant count <= @optional.size and rest == @optional[count..].sum(term => term.weight)
 
     rest -= @optional[count].weight
-    items += size_of(@optional[count].list)
+    items = add_sizes(items, size_of(@optional[count].list))
     count += 1
   }
 

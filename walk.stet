@@ -2,7 +2,8 @@
 
 part proofs/walk
 
-import ./clues { Weight, are_ascending, support_in }
+import ./sizes { total_size }
+import ./clues { Weight, is_searchable, support_in }
 import ./counting { reaches }
 import ./sorted_list { is_ascending }
 import ./support { alike_in_any_order, alike_one_by_one, meets, same_support, weight_held }
@@ -20,7 +21,7 @@ pub type Walk<T: Ordered + Copy + Owned> {
   // only wants the first few matches.
   depth: Size,
 }
-  claim are_ascending(@unread) and @depth >= 1
+  claim is_searchable(@unread) and @depth >= 1
 
 // How many items the optional and required lists have left.
 pub spec fn Walk.size(self) -> Int {
@@ -61,7 +62,7 @@ const cut_cost = 8
 const most_merged = 1 << 17
 
 pub fn Walk.new(take terms: Terms<[T]>) -> Walk<T> {
-  proved require are_ascending(terms)
+  proved require is_searchable(terms)
 
   Walk { depth: (256 / (terms.count() + 1)).clamp(1, 16), unread: terms }
 }
@@ -157,8 +158,10 @@ pub fn Walk.offer_window(edit self, edit podium: Podium) -> Bool {
 }
 
 fn Walk.is_too_deep(self, depth: Size, end: T?) -> Bool {
+  proved require depth >= 1
+
   if @unread.optional.size <= most_merged / depth { return false }
-  merged = @unread.optional.sum(term => count_before(term.list.first_items(depth), end))
+  merged = total_size(@unread.optional, term => count_before(term.list.first_items(depth), end))
   merged > max(most_merged, 4 * cut_cost * @unread.count())
 }
 
@@ -184,14 +187,14 @@ pub fn Walk.divide(take self, threshold: Int) -> Parts<T> {
   }
 
   part_size = max(least_part, cut_cost * @unread.count())
-  parts = min(leaders.sum(term => term.list.size) / part_size, most_parts)
+  parts = min(total_size(leaders, term => term.list.size) / part_size, most_parts)
   bounds = quantiles(leaders.map(term => term.list), parts)
   Parts { terms: @unread, bounds }
 }
 
 // Each bound ends one part, and starts the next.
 pub type Parts<T: Ordered + Copy + Owned> { pub readonly terms: Terms<[T]>, bounds: List<T> }
-  claim are_ascending(@terms) and @bounds.sorted((a, b) => a < b)
+  claim is_searchable(@terms) and @bounds.sorted((a, b) => a < b)
 
 // Whether the item is in one of the first `count` parts.
 pub spec fn Parts.is_in_first(self, count: Int, item: T) -> Bool {
@@ -231,6 +234,8 @@ pub Parts<T: Ordered + Copy + Owned> is Divided {
   }
 
   fn offer_part(self, part: Int, edit podium: Podium) {
+    claim terminates
+
     var walk = @walk(part)
     spec whole = walk.unread
     prove every threshold: Weight {
@@ -326,6 +331,7 @@ inline fn earliest_optional<T: Ordered + Copy + Owned>(
   depth: Size,
   need: Weight,
 ) -> read T? {
+  proved require terms.sum(term => term.weight) <= Int.max_value()
   proved require every term in terms { is_ascending(term.list) }
   claim if result is some(item) { is_head(terms, depth, item) }
   claim every item: T {
@@ -342,6 +348,7 @@ inline fn earliest_optional<T: Ordered + Copy + Owned>(
     head.list.size > depth and is_ascending(head.list) and is_head(terms, depth, head.list[depth])
   }
 
+  prove heads.sum(term => term.weight) <= terms.sum(term => term.weight)
   for at, head in heads {
     invariant weight == heads[..at].sum(term => term.weight) and (at == 0 or weight < need)
 
@@ -422,6 +429,6 @@ inline fn cut_list<T: Ordered + Copy + Owned>(list: [T], start: T, end: T?) -> (
   (rest[..size], rest[size..])
 }
 
-fn count_before<T: Ordered>(items: [T], end: T?) -> Int {
+fn count_before<T: Ordered>(items: [T], end: T?) -> Size {
   if end is some(item) { count_below(items, item) } else { items.size }
 }

@@ -6,7 +6,8 @@
 
 part proofs/window
 
-import ./clues { Weight, are_ascending, support_in }
+import ./sizes { total_size }
+import ./clues { Weight, is_searchable, support_in }
 import ./counting { has_support, reaches }
 import ./gallop { count_below }
 import ./podium { Podium }
@@ -68,7 +69,7 @@ pub type Window<T: Ordered + Copy + Owned> {
 // Finds the items that qualify. Lists that are longer than `depth` are the last choice to lead,
 // however much they weigh.
 pub fn Window.search(take terms: Terms<[T]>, threshold: Int, depth: Size) -> Window<T> {
-  proved require are_ascending(terms)
+  proved require is_searchable(terms)
   claim result.is_searched() and result.threshold == threshold
   claim every item: T { support_in(result.terms, item) == support_in(terms, item) }
 
@@ -154,6 +155,7 @@ pub fn Window.add_matches(self, edit matches: List<Match<T>>) {
   given = @terms.required_weight()
   var positions = List.filled(@terms.optional.size + @terms.required.size, 0)
   for i, candidate in @candidates {
+    invariant positions.size == @terms.optional.size + @terms.required.size
     invariant matches.size == old matches.size + i and matches[..old matches.size] == old matches
     invariant every k in 0..i { @is_match_for(matches[old matches.size + k], @candidates[k]) }
 
@@ -237,6 +239,7 @@ inline fn Window.list_supporters(
   edit positions: [Int],
 ) -> Size {
   proved require @is_sound() and @candidates.has(candidate) and are_linked(links, [last_link])
+  proved require positions.size == @terms.optional.size + @terms.required.size
   spec own = @entries[candidate.entry].item
   proved require is_chain_for(chain(links, last_link), @terms.optional[@leaders..], own)
   proved require every term in @terms.required { term.list.has(own) }
@@ -270,7 +273,9 @@ inline fn Window.list_supporters(
   var link = last_link
   while link != no_link {
     decreases link + 1
-    invariant no_link <= link < links.size and 0 <= count <= positions.size
+    invariant no_link <= link < links.size
+      and 0 <= count
+      and count + chain(links, link).size <= @terms.optional.size
     invariant positions[..count] + chain(links, link) == led + chain(links, last_link)
 
     positions[count] = links[link].position
@@ -285,7 +290,7 @@ inline fn Window.list_supporters(
   }
 
   for done, term in @terms.required {
-    invariant 0 <= count <= positions.size and every position: Int {
+    invariant 0 <= count <= @terms.optional.size + done and every position: Int {
       positions[..count].count_of(position)
         == mentions_in(@terms.optional, item, position)
           + mentions_in(@terms.required[..done], item, position)
@@ -300,7 +305,7 @@ inline fn Window.list_supporters(
 }
 
 fn Window.propose_required(edit self, index: Size) {
-  proved require are_ascending(@terms) and @leaders == 0 and index < @terms.required.size
+  proved require is_searchable(@terms) and @leaders == 0 and index < @terms.required.size
   claim @is_sound() and @is_weighed(0) and @covers(0) and @leaders == 0
   claim is_permutation(@terms.required, old @terms.required)
   claim @terms.optional == old @terms.optional and @terms.forbidden == old @terms.forbidden
@@ -312,7 +317,7 @@ fn Window.propose_required(edit self, index: Size) {
 }
 
 fn Window.propose_optional(edit self, count: Size, need: Weight) {
-  proved require are_ascending(@terms) and count <= @terms.optional.size
+  proved require is_searchable(@terms) and count <= @terms.optional.size
   proved require @terms.optional[count..].sum(term => term.weight) < need
     or (count == @terms.optional.size and @terms.required.is_empty())
   claim @is_sound() and @is_weighed(count) and @covers(need) and @leaders == count
@@ -339,7 +344,7 @@ inline fn merge<T: Ordered + Copy + Owned>(leaders: [Term<[T]>]) -> List<Entry<T
   claim are_merged(result, leaders)
 
   var entries = List<Entry<T>>()
-  entries.reserve(leaders.sum(term => term.list.size))
+  entries.reserve(total_size(leaders, term => term.list.size))
   for source, term in leaders {
     invariant are_collected(entries, leaders, source)
     invariant if source <= 1 { entries.sorted((a, b) => a.item < b.item) }
@@ -366,8 +371,8 @@ inline fn weigh_runs<T: Ordered + Copy + Owned>(
   leaders: [Term<[T]>],
   least: Int,
 ) -> List<Candidate> {
-  proved require entries.sorted((a, b) => a.item < b.item)
-  proved require every entry in entries { 0 <= entry.source < leaders.size }
+  proved require are_merged(entries, leaders)
+    and leaders.sum(term => term.weight) <= Int.max_value()
   claim are_runs(result, entries, leaders, least, entries.size)
 
   var candidates = List.filled(entries.size, Candidate { entry: 0, weight: 0 })
@@ -383,6 +388,8 @@ inline fn weigh_runs<T: Ordered + Copy + Owned>(
         and weight == entries[..i].sum(other => entry_weight(leaders, other, entries[i].item))
     }
 
+    prove entries[..i + 1].sum(other => entry_weight(leaders, other, entry.item))
+      <= entries.sum(other => entry_weight(leaders, other, entry.item))
     weight += leaders[entry.source].weight
     spec before = candidates[..kept]
     candidates[kept] = Candidate { entry: first, weight }
@@ -422,6 +429,8 @@ inline fn Window.ask_followers(edit self, need: Weight) {
 
     if @candidates.is_empty() { return }
     spec asked = @leaders + done + 1
+    prove @terms.optional[..asked - 1].sum(other => other.weight) + term.weight
+      <= @terms.optional.sum(other => other.weight)
     add_weight(edit @candidates, @held_by(term.list), term.weight)
     prove every item: T {
       weight_in(@terms.optional[..asked], item)
@@ -443,6 +452,7 @@ inline fn Window.ask_followers(edit self, need: Weight) {
 }
 
 inline fn add_weight(edit candidates: [Candidate], indexes: [Int], weight: Weight) {
+  proved require every candidate in candidates { candidate.weight + weight <= Int.max_value() }
   proved require is_ascending(indexes) and every i in indexes { 0 <= i < candidates.size }
   claim every i, candidate in candidates {
     candidate.entry == (old candidates)[i].entry
@@ -588,7 +598,7 @@ fn Window.look_up_items(self, list: [T]) -> List<Int> {
       done > 0 and @entries[@candidates[i].entry].item <= list[done - 1]
     }
 
-    index = @candidates.partition_point(candidate => @entries[candidate.entry].item < item)
+    index = @candidates_below(item)
     if index < @candidates.size and @entries[@candidates[index].entry].item == item {
       prove every i in held { i < index }
       prove every i, candidate in @candidates {
@@ -600,6 +610,27 @@ fn Window.look_up_items(self, list: [T]) -> List<Int> {
   }
 
   held
+}
+
+inline fn Window.candidates_below(self, item: T) -> Size {
+  proved require are_lined_up(@entries, @candidates)
+  claim result <= @candidates.size and every i, candidate in @candidates {
+    (i < result) == (@entries[candidate.entry].item < item)
+  }
+
+  var low: Size = 0, size = @candidates.size
+  while size > 0 {
+    decreases size
+    invariant size >= 0 and low + size <= @candidates.size and every i, candidate in @candidates {
+      low <= i < low + size or (i < low) == (@entries[candidate.entry].item < item)
+    }
+
+    half = size / 2
+    low += (size - half) & -Int(@entries[@candidates[low + half].entry].item < item)
+    size = half
+  }
+
+  low
 }
 
 // Gallops to the last of each group of candidates, and bisects the stretch that it leapt for the

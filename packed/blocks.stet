@@ -34,12 +34,12 @@ pub type Blocks {
 }
 
 pub spec fn Blocks.is_valid(self) -> Bool {
-  before_keys - 1 <= @key <= @end <= after_keys and @can_try(@key + 1)
+  before_keys - 1 <= @key <= @end <= after_keys and @can_try(@key + 1) and @lists.weights_fit()
 }
 
 // Starts just before the blocks whose keys are from `start` up to `end`.
 pub fn Blocks.new(take lists: Lists, start: Int, end: Int) -> Blocks {
-  proved require before_keys <= start <= end <= after_keys
+  proved require before_keys <= start <= end <= after_keys and lists.weights_fit()
   claim result.is_valid()
     and result.key == start - 1
     and result.end == end
@@ -62,7 +62,7 @@ pub fn Blocks.new(take lists: Lists, start: Int, end: Int) -> Blocks {
 
 // Moves to the next block that enough of the lists have, or returns false if there's none.
 pub fn Blocks.advance(edit self, scale: Scale) -> Bool {
-  proved require @is_valid()
+  proved require @is_valid() and scale.marks.size == @lists.optional.size
   claim terminates
   claim @is_valid() and has_no_match(@lists, scale.need, old @key + 1, @key)
   claim if result { old @key < @key < @end and @is_gathered(scale.marks) } else { @key == @end }
@@ -129,6 +129,7 @@ fn Blocks.leap_required(edit self, key: Int) -> Int {
 
 // Makes `present` the optional lists that have this key, and returns whether they're enough.
 fn Blocks.leap_optional(edit self, key: Int, scale: Scale) -> Bool {
+  proved require @lists.weights_fit()
   proved require key < @end <= after_keys
     and are_cursors(@present, @absent.items(), @lists.optional, key, @end)
   claim terminates
@@ -189,6 +190,7 @@ fn Blocks.leap_optional(edit self, key: Int, scale: Scale) -> Bool {
       @present[kept] = cursor
       kept += 1
       prove @present[..kept] == before + [cursor]
+      proof present_weigh_no_more(@present[..kept], @lists.optional)
       weight += term.weight
     } else if cursor.key < @end {
       @absent.push(cursor, resumes_sooner)
@@ -200,6 +202,7 @@ fn Blocks.leap_optional(edit self, key: Int, scale: Scale) -> Bool {
 }
 
 fn Blocks.gather_pieces(edit self, scale: Scale) {
+  proved require scale.marks.size == @lists.optional.size and @lists.weights_fit()
   proved require before_keys <= @key < @end <= after_keys and @can_try(@key)
   proved require are_all_present(@present, @lists.optional, @key, @key + 1)
   proved require every cursor in @present {

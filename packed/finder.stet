@@ -3,6 +3,7 @@
 part proofs/finder
 
 import parallel
+import ../sizes { total_size }
 import ../clues { Weight }
 import ../counting { Support, reaches }
 import ../podium { Divided, Podium }
@@ -21,11 +22,12 @@ import ./list { SortedList, after_keys, before_keys, block_size }
 import ./matches { Batch, Groups, Listed, Matches, group_of, listed_in, matches_of }
 import ./scale { Scale, has_mark, most_exact_lists }
 import ./sifter {
-  Hit, Sifter, worth_bounds_weight, are_in_order, each_hit_is_found, meets_at, offset_of,
+  Hit, Sifter, size_of, worth_bounds_weight, are_in_order, each_hit_is_found, meets_at, offset_of,
   support_at, tally_of,
 }
 
 pub fn find(lists: Lists, threshold: Int) -> Matches {
+  proved require lists.weights_fit()
   spec need = need_of(lists, threshold)
   claim are_listed(result.listed(), lists, need, after_keys) and result.size == result.listed().size
 
@@ -46,11 +48,17 @@ pub fn find(lists: Lists, threshold: Int) -> Matches {
 
   shared = if batches.is_empty() { Groups.new() } else { shared_groups(lists) }
   proof batches_are_listed(batches, shared, lists, need, after_keys)
+  prove every batch in batches {
+    every each in batch.listed(shared) { each.can_unpack() }
+  } by {
+    hits_have_support(batch, shared, lists, need)
+  }
+
   matches_of(batches, shared)
 }
 
 fn batches_in(lists: Lists, threshold: Int, start: Int, end: Int) -> List<Batch> {
-  proved require before_keys <= start <= end <= after_keys
+  proved require before_keys <= start <= end <= after_keys and lists.weights_fit()
   spec need = need_of(lists, threshold)
   claim terminates
   claim are_batches(result, lists, need, start, end)
@@ -72,7 +80,7 @@ fn batches_in(lists: Lists, threshold: Int, start: Int, end: Int) -> List<Batch>
 }
 
 pub fn highest_threshold(lists: Lists, wanted: Int) -> Weight? {
-  proved require wanted >= 1
+  proved require wanted >= 1 and lists.weights_fit()
   claim every threshold: Weight {
     (yield_in(lists, threshold, before_keys, after_keys) >= wanted)
       == (result is some(highest) and threshold <= highest)
@@ -107,7 +115,7 @@ pub fn highest_threshold(lists: Lists, wanted: Int) -> Weight? {
 
 // Each bound but the last starts a part, which the next one ends.
 type Parts { lists: read Lists, bounds: List<Int> }
-  claim @bounds.size >= 1 and @bounds.sorted((a, b) => a < b)
+  claim @lists.weights_fit() and @bounds.size >= 1 and @bounds.sorted((a, b) => a < b)
   claim every key in @bounds { before_keys <= key <= after_keys }
 
 Parts is Divided {
@@ -118,6 +126,8 @@ Parts is Divided {
   }
 
   fn offer_part(self, part: Int, edit podium: Podium) {
+    claim terminates
+
     (start, end) = (@bounds[part], @bounds[part + 1])
     prove every threshold: Weight {
       yield_in(@lists, threshold, start, end)
@@ -154,7 +164,7 @@ fn divide(lists: Lists, start: Int) -> List<Int> {
   claim result.sorted((a, b) => a < b)
 
   keys = (lists.optional + lists.required).map(term => term.list.keys[..])
-  parts = min(keys.sum(list => list.size) / max(least_part, 2 * lists.count()), most_parts)
+  parts = min(total_size(keys, list => list.size) / max(least_part, 2 * lists.count()), most_parts)
   prove every list in keys {
     every key in list { key < after_keys }
   }
@@ -167,6 +177,7 @@ fn divide(lists: Lists, start: Int) -> List<Int> {
 
 // Where tallies are exact, each is the number of a group that every batch can use.
 pub fn shared_groups(lists: Lists) -> Groups {
+  proved require lists.weights_fit()
   claim are_shared(result, lists)
 
   var groups = Groups.new()
@@ -193,6 +204,7 @@ pub fn shared_groups(lists: Lists) -> Groups {
   terms.sort_by(term => term.position)
   prove are_marks_for(marked, lists) and is_by_position(terms, marked)
   prove every term in terms { 0 <= term.list < 256 }
+  prove terms.sum(term => term.weight) <= Int.max_value()
 
   var supporters = List.filled(terms.size, 0)
   for tally in 0..1 << lists.optional.size {
@@ -205,10 +217,11 @@ pub fn shared_groups(lists: Lists) -> Groups {
       invariant supporters[..count] == positions_held(terms[..done], mark => includes(tally, mark))
       invariant sum == weight_held(terms[..done], mark => includes(tally, mark))
 
+      prove terms[..done].sum(other => other.weight) + term.weight <= Int.max_value()
       supports = Int(tally & term.list == term.list)
       supporters[count] = term.position
       count += supports
-      sum += supports * term.weight
+      sum += term.weight & -supports
     }
 
     proof marks_give_group(terms, marked, lists, tally)
@@ -237,7 +250,7 @@ pub fn Finder.new(
   start: Int = before_keys,
   end: Int = after_keys,
 ) -> Finder {
-  proved require before_keys <= start <= end <= after_keys
+  proved require before_keys <= start <= end <= after_keys and lists.weights_fit()
   claim identical(result.blocks.lists, lists) and result.scale.need == need_of(lists, threshold)
   claim result.blocks.key == start - 1 and result.blocks.end == end
 
@@ -245,6 +258,7 @@ pub fn Finder.new(
 }
 
 fn scale_for(lists: Lists, threshold: Int) -> Scale {
+  proved require lists.weights_fit()
   claim result.need == need_of(lists, threshold) and is_scale_for(result, lists, result.marks)
   claim is_scale_for(result, lists, finest_marks(lists))
   claim result.need > 0 or result.marks == finest_marks(lists)
@@ -349,10 +363,11 @@ fn best_weights(edit sifter: Sifter, blocks: Blocks, lowest: Scale, wanted: Int)
     min(wanted, weights_reaching(result, threshold)) == min(wanted, block_yield(blocks, threshold))
   }
 
-  if blocks.pieces.optional.sum(term => Int(term.list.piece.size)) / 16 > wanted {
+  proof pieces_can_be_sifted(blocks, marks, lowest)
+  if size_of(blocks.pieces.optional) / 16 > wanted {
     var need = weight_of(blocks.pieces.optional)
     for _ in 0..10 {
-      invariant need >= 0
+      invariant 0 <= need <= blocks.lists.optional.sum(term => term.weight)
 
       need -= need.ceil_div(3)
       scale = scale_for(blocks.lists, blocks.lists.required_weight() + need)
@@ -377,6 +392,7 @@ fn weigh_block(
   batch = search_block(edit sifter, blocks, scale, marks)
   weights = if scale.is_exact {
     given = blocks.lists.required_weight()
+    prove every hit in batch.hits { 0 <= weight_of_hit(blocks, hit) <= Int.max_value() }
     batch.hits.map(hit => Weight(given + scale.worth[tally_of(hit)]))
   } else {
     batch.own.weights()

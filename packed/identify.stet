@@ -3,21 +3,22 @@
 
 part proofs/identify
 
+import ../sizes { add_sizes }
 import ../clues { Weight }
 import ../counting { Support }
 import ../sorted_list { is_ascending }
 import ../support { is_by_position, positions_held, support_by_position }
 import ../terms { Term, Terms }
-import ./list { Offset, Piece, has_bit, offsets_have }
+import ./list { Offset, Piece, block_size, Bits, offsets_have }
 import ./matches { Batch, group_of }
 import ./sifter {
-  Hit, Marked, are_in_order, are_valid, has_offset, hit_of, is_allowed_at, meets_at, offset_of,
-  support_at, weight_at,
+  Hit, Marked, are_in_order, are_valid, has_offset, hit_of, hits_fit_in_block, is_allowed_at,
+  meets_at, offset_of, support_at, weight_at,
 }
 
 // Keeps the hits that really have enough weight, and gives each a group of its own.
 pub fn identify(key: Int, hits: [Hit], pieces: Terms<Marked>, need: Weight) -> Batch {
-  proved require are_valid(pieces.optional) and are_valid(pieces.required)
+  proved require pieces.weights_fit() and are_valid(pieces.optional) and are_valid(pieces.required)
   proved require are_in_order(hits) and every hit in hits { is_allowed_at(pieces, offset_of(hit)) }
   claim result.key == key and is_identified(result, hits, pieces, need)
 
@@ -29,10 +30,11 @@ pub fn identify(key: Int, hits: [Hit], pieces: Terms<Marked>, need: Weight) -> B
   (weights, counts) = weigh(hits, terms, held)
   (positions, ends) = line_up(counts, terms, held, proof_only(hits))
 
-  threshold = need + pieces.required_weight()
+  given = pieces.required_weight()
+  proof hits_fit_in_block(hits)
   var batch = Batch { key, hits: [] }, start = 0
   for index, hit in hits {
-    invariant start == row_start(hits, terms, index)
+    invariant start == row_start(hits, terms, index) and batch.hits.size <= index
     invariant batch.key == key and is_identified(batch, hits[..index], pieces, need)
     invariant every kept in batch.hits {
       index > 0 and offset_of(kept) <= offset_of(hits[index - 1])
@@ -42,8 +44,8 @@ pub fn identify(key: Int, hits: [Hit], pieces: Terms<Marked>, need: Weight) -> B
     proof support_by_position(terms, pieces, marked => marked.piece.has(offset))
     prove support_at(pieces, offset)
       == Support { weight: weights[index], supporters: positions[start..ends[index]] }
-    prove meets_at(pieces, offset, need) == (weights[index] >= threshold)
-    if weights[index] >= threshold {
+    prove meets_at(pieces, offset, need) == (weights[index] - given >= need)
+    if weights[index] - given >= need {
       batch.hits.push(hit_of(offset, u16(batch.hits.size)))
       batch.own.add(weights[index], positions[start..ends[index]])
     }
@@ -57,6 +59,7 @@ pub fn identify(key: Int, hits: [Hit], pieces: Terms<Marked>, need: Weight) -> B
 // Returns each hit's weight, and how many supporters it has.
 inline fn weigh(hits: [Hit], terms: [Term<Marked>], held: [List<u16>]) -> (List<Int>, List<Int>) {
   proved require are_all_held(held, terms, hits)
+    and terms.sum(term => term.weight) <= Int.max_value()
   claim are_weighed(result.0, result.1, hits, terms)
 
   var weights = List.filled(hits.size, 0), counts = List.filled(hits.size, 0)
@@ -64,6 +67,7 @@ inline fn weigh(hits: [Hit], terms: [Term<Marked>], held: [List<u16>]) -> (List<
     invariant are_weighed(weights, counts, hits, terms[..k])
 
     spec (weighed, counted) = (weights, counts)
+    prove terms[..k].sum(other => other.weight) + term.weight <= terms.sum(other => other.weight)
     for done, index in held[k] {
       invariant weights.size == hits.size == counts.size and every i in 0..hits.size {
         spec is_done = is_among(held[k][..done], i)
@@ -71,7 +75,7 @@ inline fn weigh(hits: [Hit], terms: [Term<Marked>], held: [List<u16>]) -> (List<
           and counts[i] == counted[i] + Int(is_done)
       }
 
-      prove not is_among(held[k][..done], index)
+      prove not is_among(held[k][..done], index) and counts[index] <= k
       weights[index] += term.weight
       counts[index] += 1
     }
@@ -94,14 +98,15 @@ inline fn line_up(
   claim are_lined_up(result.0, result.1, hits, terms, terms.size)
 
   spec sizes = counts
-  var ends = counts, total = 0
+  var ends = counts, total: Size = 0
   for done, edit end in ends {
     invariant total == row_start(hits, terms, done)
     invariant every i in 0..hits.size {
       ends[i] == if i < done { row_start(hits, terms, i) } else { sizes[i] }
     }
 
-    total += replace(edit end, total)
+    prove 0 <= end <= terms.size
+    total = add_sizes(total, replace(edit end, total))
   }
 
   var positions = List.filled(total, 0)
@@ -140,10 +145,15 @@ inline fn line_up(
 
 // Returns the indexes of the hits that the piece has. It goes through whichever is shorter.
 fn held_by(piece: Piece, hits: [Hit]) -> List<u16> {
-  claim if piece.is_valid() and are_in_order(hits) { are_held(result, piece, hits) }
+  proved require piece.is_valid() and are_in_order(hits)
+  claim are_held(result, piece, hits)
 
+  proof hits_fit_in_block(hits)
   match piece.form {
-    :bitmap(words) => indexes_where(hits, hit => has_bit(words, offset_of(hit)))
+    :bitmap(words) => {
+      bits = Bits { words }
+      indexes_where(hits, hit => bits.has(offset_of(hit)))
+    }
     :offsets(offsets) if offsets.size > hits.size => {
       indexes_where(hits, hit => has_offset(offsets, offset_of(hit)))
     }
@@ -152,6 +162,7 @@ fn held_by(piece: Piece, hits: [Hit]) -> List<u16> {
 }
 
 inline fn look_up(offsets: [Offset], hits: [Hit]) -> List<u16> {
+  proved require hits.size <= block_size
   spec is_ordered = is_ascending(offsets) and are_in_order(hits)
   claim if is_ordered {
     are_indexes(result, hits.size)
@@ -179,7 +190,8 @@ inline fn look_up(offsets: [Offset], hits: [Hit]) -> List<u16> {
   indexes
 }
 
-fn indexes_where(hits: [Hit], test: fn(Hit) -> Bool) -> List<u16> {
+inline fn indexes_where(hits: [Hit], test: fn(Hit) -> Bool) -> List<u16> {
+  proved require hits.size <= block_size
   claim are_indexes(result, hits.size) and every i, hit in hits { is_among(result, i) == test(hit) }
 
   var indexes = List.filled(hits.size, u16(0)), count = 0

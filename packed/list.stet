@@ -13,7 +13,7 @@ pub const block_words = block_size / 64
 pub type Offset = u16 where it < block_size
 
 // A block with this many items is a bitmap.
-const crowded = 512
+pub const crowded = 512
 
 // Distinct whole numbers in ascending order.
 pub type SortedList {
@@ -26,6 +26,7 @@ pub type SortedList {
 }
   claim @places.size == @keys.size and is_ascending(@keys)
   claim every key in @keys { before_keys <= key < after_keys }
+  claim @offsets.size + @words.size <= @size
   claim every place in @places { is_place(@offsets, @words, place) }
 
 // Every block's key is from the first of these up to the second.
@@ -108,6 +109,7 @@ pub simd fn SortedList.of(items: [Int]) -> SortedList fails Unsorted {
   var list = SortedList {}, rest = items
   while rest.first() is some(first) {
     decreases rest.size
+    invariant list.size <= items.size - rest.size
     invariant rest.size <= items.size and rest == items[items.size - rest.size..]
     invariant every item: Int { list.has(item) == items[..items.size - rest.size].has(item) }
     invariant every key in list.keys {
@@ -151,6 +153,7 @@ pub fn SortedList.items(self) -> List<Int> {
 
 fn Piece.unpack(self, key: Int, edit items: List<Int>) {
   spec first = key * block_size
+  proved require before_keys <= key < after_keys
   proved require @is_valid() and is_ascending(items) and every item in items { item < first }
   claim is_ascending(items)
   claim every item: Int {
@@ -176,7 +179,7 @@ fn Piece.unpack(self, key: Int, edit items: List<Int>) {
             == ((old items).has(item) or (item - first < offset and @has(item - first)))
         }
 
-        if has_bit(words, u16(offset)) { items.push(key * block_size + offset) }
+        if (Bits { words }).has(u16(offset)) { items.push(key * block_size + offset) }
       }
     }
   }
@@ -184,6 +187,7 @@ fn Piece.unpack(self, key: Int, edit items: List<Int>) {
 
 // The items of the block whose key is `keys[index]`.
 internal inline fn SortedList.piece(self, index: Int) -> Piece {
+  proved require 0 <= index < @keys.size
   claim result.is_valid()
   claim every offset in 0..block_size {
     result.has(offset) == @has(@keys[index] * block_size + offset)
@@ -198,17 +202,21 @@ internal inline fn SortedList.piece(self, index: Int) -> Piece {
   Piece { size, form: :bitmap(@words[start..start + block_words]) }
 }
 
-pub inline fn has_bit(words: [u64], offset: Offset) -> Bool {
-  claim result == bitmap_has(words, offset)
+// A whole bitmap, so that any offset can be looked up in it.
+pub data Bits { words: [u64] } where words.size == block_words
 
-  (words[Int(offset) >> 6] >> (Int(offset) & 63)) & 1 == 1
+pub inline fn Bits.has(self, offset: Offset) -> Bool {
+  claim result == bitmap_has(@words, offset)
+
+  (@words[Int(offset) >> 6] >> (Int(offset) & 63)) & 1 == 1
 }
 
 simd fn SortedList.add_block(edit self, key: Int, items: [Int]) {
   proved require items.size > 0 and items.is_sorted()
   proved require every item in items { key * block_size <= item < (key + 1) * block_size }
   proved require every earlier in @keys { earlier < key }
-  claim @keys == old @keys + [key]
+  proved require @size + items.size <= Size.max_items()
+  claim @keys == old @keys + [key] and @size <= old @size + items.size
   claim every item: Int { @has(item) == ((old self).has(item) or items.has(item)) }
 
   offsets = distinct_offsets(items, proof_only(key))
@@ -241,7 +249,7 @@ simd fn SortedList.add_block(edit self, key: Int, items: [Int]) {
 inline fn distinct_offsets(items: [Int], key: ProofOnly<Int>) -> List<Offset> {
   proved require items.size > 0 and items.is_sorted()
   proved require every item in items { key * block_size <= item < (key + 1) * block_size }
-  claim 1 <= result.size <= block_size and is_ascending(result)
+  claim 1 <= result.size <= min(block_size, items.size) and is_ascending(result)
   claim every item: Int {
     offsets_have(result, item - key * block_size) == items.has(item)
   }

@@ -3,9 +3,10 @@
 // Giving each match a List of its supporters would take far longer than finding it does. So matches
 // that have the same supporters share them, as a *group*, and lend them to the caller.
 
+import ../sizes { total_size }
 import ../clues { Weight }
 import ../counting { Support, has_support }
-import ./list { block_size }
+import ./list { after_keys, before_keys, block_size }
 import ./sifter { Hit, offset_of }
 
 // An item that qualifies. Its supporters are the positions, in ascending order, of all the clues
@@ -79,11 +80,21 @@ spec fn unpacked(first_item: Int, hits: [Hit], groups: [Group], positions: [Int]
   })
 }
 
+pub spec fn Listed.can_unpack(self) -> Bool { @item <= Int.max_value() and @support is not none }
+
+pub spec fn can_unpack(batches: [Batch], shared: Groups) -> Bool {
+  every batch in batches {
+    before_keys <= batch.key < after_keys
+      and every each in batch.listed(shared) { each.can_unpack() }
+  }
+}
+
 pub spec fn Listed.is_unpacked_as(self, found: Found) -> Bool {
   @item == found.item and has_support(@support, found.weight, found.supporters)
 }
 
 pub inline fn Batch.reader(self, shared: Groups) -> Reader {
+  proved require before_keys <= @key < after_keys
   claim result.listed() == @listed(shared)
 
   chosen = if @own.groups.is_empty() { shared } else { @own }
@@ -96,6 +107,7 @@ pub inline fn Batch.reader(self, shared: Groups) -> Reader {
 }
 
 pub inline fn Reader.get(self, index: Int) -> Found {
+  proved require 0 <= index < @listed().size and @listed()[index].can_unpack()
   claim 0 <= index < @listed().size and @listed()[index].is_unpacked_as(result)
 
   hit = @hits[index]
@@ -108,18 +120,20 @@ pub inline fn Reader.get(self, index: Int) -> Found {
 }
 
 pub type Matches { pub readonly size: Size, batches: List<Batch>, shared: Groups }
+  claim can_unpack(@batches, @shared)
 
 // Every match, in the order that `in_order` gives them.
 pub spec fn Matches.listed(self) -> [Listed] { listed_in(@batches, @shared) }
 
 pub fn matches_of(take batches: List<Batch>, take shared: Groups) -> Matches {
+  proved require can_unpack(batches, shared)
   claim result.listed() == listed_in(batches, shared) and result.size == result.listed().size
 
   prove every done in 0..=batches.size {
     listed_in(batches[..done], shared).size == batches[..done].sum(batch => batch.hits.size)
   }
 
-  Matches { size: batches.sum(batch => batch.hits.size), batches, shared }
+  Matches { size: total_size(batches, batch => batch.hits.size), batches, shared }
 }
 
 // Goes through the matches in ascending order.
@@ -137,6 +151,7 @@ pub type InOrder {
   index: Size = 0,
 }
   claim @index <= @current.hits.size
+  claim can_unpack(@batches, @shared) and every each in @current.listed() { each.can_unpack() }
 
 // The matches that haven't been given yet.
 pub spec fn InOrder.rest(self) -> [Listed] {
@@ -156,6 +171,8 @@ pub InOrder is Iterator {
 
     while @index >= @current.hits.size {
       decreases @batches.size
+      invariant can_unpack(@batches, @shared)
+        and every each in @current.listed() { each.can_unpack() }
       invariant @index <= @current.hits.size and @rest() == (old self).rest()
 
       prove if @batches.size > 0 {

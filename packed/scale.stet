@@ -17,6 +17,7 @@ pub type Scale {
   pub readonly worth: [Int; 256],
   pub readonly sieve: Sieve,
 }
+  claim every worth in @worth { worth >= -1 }
   claim every tally: u8 { @sieve.passes(tally) == (@worth[tally] >= @need) }
 
 // Whether a list that has this weight can be tallied with this mark.
@@ -39,6 +40,7 @@ pub spec fn has_mark(tally: Int, index: Int) -> Bool {
 pub const most_exact_lists = 8
 
 pub fn Scale.new(weights: [Weight], need: Weight, has_required: Bool) -> Scale {
+  proved require weights.sum(weight => weight) <= Int.max_value()
   claim result.need == need and result.is_exact == (weights.size <= most_exact_lists)
   claim result.worth[0] == if has_required { 0 } else { -1 }
   claim result.marks.size == weights.size
@@ -89,6 +91,7 @@ pub fn Scale.new(weights: [Weight], need: Weight, has_required: Bool) -> Scale {
 
 inline fn add_up_subsets(weights: [Weight], edit worth: [Int; 256]) {
   proved require weights.size <= most_exact_lists and every sum in worth { sum == 0 }
+  proved require weights.sum(weight => weight) <= Int.max_value()
   claim are_subsets(weights, worth, 1 << weights.size)
 
   for index, weight in weights {

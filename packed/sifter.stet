@@ -7,12 +7,14 @@
 part proofs/sifter
 
 import masks
+import ../sizes { total_size }
 import ../counting { Support }
 import ../sorted_list { is_ascending }
 import ../support { is_allowed, meets, support_of, weight_held }
 import ../terms { Term, Terms, weight_of }
 import ./list {
-  Offset, Piece, block_size, block_words, bitmap_has, has_bit, is_set, offset_bits, offsets_have,
+  Offset, Piece, block_size, block_words, crowded, bitmap_has, Bits, is_set, offset_bits,
+  offsets_have,
 }
 import ./scale { Scale, has_mark, one_more_mark }
 
@@ -87,9 +89,8 @@ pub simd fn Sifter.sift(edit self, terms: Terms<Marked>, scale: Scale) {
     return
   }
 
-  size = leaders.sum(term => Int(term.list.piece.size))
-  @items_read += size
-  @hits.grow_to(2 * size, 0)  // The first follower may note each offset once more.
+  size = size_of(leaders)
+  @items_read = @items_read.saturating_add(size)
   for term in leaders { prefetch(term.list.piece) }
   if size > 32 and followers is [first, ..] { prefetch(first.list.piece) }
   var asked = led
@@ -114,26 +115,33 @@ pub simd fn Sifter.sift(edit self, terms: Terms<Marked>, scale: Scale) {
 
 const no_leader = -1
 
+pub inline fn size_of(terms: [Term<Marked>]) -> Size {
+  claim result == items_in(terms)
+
+  total_size(terms, term => term.list.piece.size)
+}
+
 // Each follower costs a pass over the candidates, and one that's shorter than a usual leader only
 // follows because it weighs little, so it won't rule many out.
 fn is_sweep_quicker(leaders: [Term<Marked>], followers: [Term<Marked>]) -> Bool {
   claim result or every term in leaders { not term.list.piece.is_bitmap() }
 
   if leaders.any(term => term.list.piece.is_bitmap()) { return true }
-  size = leaders.sum(term => Int(term.list.piece.size))
+  size = i128(size_of(leaders))
   size * followers.size > block_size
-    and size * followers.count(term => term.list.piece.size * leaders.size < size) > block_size
+    and size * followers.count(term => i128(term.list.piece.size) * leaders.size < size)
+      > block_size
 }
 
 inline fn Sifter.propose_one(edit self, leader: Term<Marked>) {
   proved require leader.list.piece.is_valid() and not leader.list.piece.is_bitmap()
-  proved require leader.list.piece.size <= @hits.size
   claim are_tidy(@found()) and are_in_order(@found())
   claim every offset in 0..block_size {
     tally_in(@found(), offset)
       == if leader.list.piece.has(offset) { Int(leader.list.mark) } else { none }
   }
 
+  @hits.grow_to(leader.list.piece.size, 0)
   edit hits = @hits[..]
   (offsets, mark) = (offsets_of(leader), leader.list.mark)
   for i, offset in offsets {
@@ -155,8 +163,9 @@ inline fn Sifter.propose_many(
   terms: Terms<Marked>,
   scale: Scale,
   led: Int,
-  size: Int,
+  size: Size,
 ) -> Int {
+  proved require 0 <= led <= terms.optional.size and size == items_in(terms.optional[..led])
   proved require can_sift(terms, scale) and is_lead(terms, scale.need, led)
   proved require every term in terms.optional[..led] { not term.list.piece.is_bitmap() }
   claim are_candidates(@found(), terms, scale, result) and @count <= @hits.size
@@ -164,6 +173,7 @@ inline fn Sifter.propose_many(
 
   @tallies.grow_to(block_size, 0)
   edit tallies = @tallies[..block_size]
+  @hits.grow_to(size + crowded, 0)  // The first follower may note its items too.
   (count, asked) = note_chances(edit tallies, edit @hits[..], terms, scale, led, size)
   spec (noted, tallied) = (@hits[..count], tallies)
   @count = collect(edit tallies, edit @hits[..count])
@@ -188,8 +198,10 @@ inline fn note_chances(
   terms: Terms<Marked>,
   scale: Scale,
   led: Int,
-  size: Int,
+  size: Size,
 ) -> (Size, Int) {
+  proved require 0 <= led <= terms.optional.size
+    and items_in(terms.optional[..led]) + crowded <= noted.size
   proved require can_sift(terms, scale) and is_lead(terms, scale.need, led)
   proved require tallies.size == block_size and are_clear(tallies)
   proved require every term in terms.optional[..led] { not term.list.piece.is_bitmap() }
@@ -232,10 +244,10 @@ inline fn note_chances(
         == first.weight + terms.optional[led + 1..].sum(term => term.weight)
     }
 
-    if first.list.piece.form is :bitmap(all_words) {
-      (words, weight) = (all_words[..block_words], first.weight)
+    if first.list.piece.form is :bitmap(words) {
+      (bits, weight) = (Bits { words }, first.weight)
       count = tally_leaders(edit tallies, edit noted, leaders, (offset, tally) => {
-        scale.worth[tally] - (weight & -Int(not has_bit(words, offset))) >= least
+        scale.worth[tally] - (weight & -Int(not bits.has(offset))) >= least
       })
 
       prove are_noted(noted[..count], tallies, terms, scale, led, led)
@@ -297,7 +309,8 @@ inline fn tally_leaders(
 ) -> Size {
   proved require tallies.size == block_size and are_clear(tallies)
   proved require are_valid(leaders) and every term in leaders { not term.list.piece.is_bitmap() }
-  claim result <= noted.size
+  proved require items_in(leaders) <= noted.size
+  claim result <= items_in(leaders)
   claim every offset in 0..block_size { tallies[offset] == tally_at(leaders, offset) }
   claim every offset in 0..block_size {
     if tallies[offset] > 0 and has_chance(u16(offset), tallies[offset]) {
@@ -313,7 +326,7 @@ inline fn tally_leaders(
 
   var count = 0
   for k, term in leaders {
-    invariant 0 <= count <= noted.size
+    invariant 0 <= count <= items_in(leaders[..k]) <= noted.size
     invariant every offset in 0..block_size { tallies[offset] == tally_at(leaders[..k], offset) }
     invariant every offset in 0..block_size {
       if tallies[offset] > 0 and has_chance(u16(offset), tallies[offset]) {
@@ -333,8 +346,9 @@ inline fn tally_leaders(
         .saturating_add(if offsets_have(offsets, other) { mark } else { 0 })
     }
 
+    prove items_in(leaders[..k]) + offsets.size <= noted.size
     for done, offset in offsets {
-      invariant 0 <= count <= noted.size
+      invariant 0 <= count <= items_in(leaders[..k]) + done
       invariant every other in 0..block_size {
         tallies[other]
           == if offsets_have(offsets[..done], other) {
@@ -380,7 +394,7 @@ inline fn tally_follower(
   proved require tallies.size == block_size
     and piece.is_valid()
     and not piece.is_bitmap()
-    and count <= noted.size
+    and count + crowded <= noted.size
   claim result <= noted.size
   claim every offset in 0..block_size {
     tallies[offset]
@@ -400,7 +414,7 @@ inline fn tally_follower(
   var total = count
   offsets = offsets_of(follower)
   for done, offset in offsets {
-    invariant total <= noted.size
+    invariant total <= count + done
     invariant every other in 0..block_size {
       tallies[other]
         == if (old tallies)[other] > 0 and offsets_have(offsets[..done], other) {
@@ -429,6 +443,7 @@ inline fn tally_follower(
 
 // Adds a number after the first `count` if it's kept, with no branch, and returns the new count.
 inline fn note(edit numbers: [u32], count: Int, number: u32, is_kept: Bool) -> Size {
+  proved require 0 <= count < numbers.size
   claim result <= numbers.size and numbers[count + 1..] == (old numbers)[count + 1..]
   claim numbers[..result] == (old numbers)[..count] + if is_kept { [number] } else { [] }
 
@@ -622,9 +637,9 @@ inline fn Sifter.verify(edit self, piece: Piece, mark: u8, judge: fn(u8, Bool) -
 
   edit hits = @hits[..@count]
   @count = match piece.form {
-    :bitmap(all_words) => {
-      words = all_words[..block_words]
-      keep_where(edit hits, offset => has_bit(words, offset), mark, judge)
+    :bitmap(words) => {
+      bits = Bits { words }
+      keep_where(edit hits, offset => bits.has(offset), mark, judge)
     }
     :offsets(offsets) if offsets.size > hits.size * bisection_cost => {
       keep_where(edit hits, offset => has_offset(offsets, offset), mark, judge)
@@ -753,7 +768,7 @@ simd fn Sifter.sweep(edit self, terms: Terms<Marked>, scale: Scale) {
   proved require can_sift(terms, scale)
   claim are_swept(@found(), terms, scale, block_size)
 
-  @items_read += block_size
+  @items_read = @items_read.saturating_add(block_size)
   @tallies.grow_to(block_size, 0)
   edit tallies = @tallies[..block_size]
   has_offsets = terms.optional.any(term => not term.list.piece.is_bitmap())
@@ -825,7 +840,8 @@ simd fn Sifter.sweep(edit self, terms: Terms<Marked>, scale: Scale) {
     @hits.grow_to(count + line_size, 0)
     edit hits = @hits[..]
     for r in 0..line_words {
-      invariant 0 <= count <= hits.size and are_swept(hits[..count], terms, scale, start + 64 * r)
+      invariant 0 <= count <= hits.size - 64 * (line_words - r)
+        and are_swept(hits[..count], terms, scale, start + 64 * r)
 
       if passed[r] == 0 {
         proof nothing_passes(terms, scale, start + 64 * r)
@@ -967,9 +983,11 @@ inline fn allowed_bits(bits: u64, required: [Bitmap], forbidden: [Bitmap], index
 
 // Adds a hit for each of a word's bits, whose offsets begin at `first`. Returns the new count.
 inline fn add_hits(edit hits: [Hit], count: Int, bits: u64, first: Int, tallies: [u8]) -> Size {
-  proved require 0 <= count <= hits.size and 0 <= first <= block_size - 64 and tallies.size == 64
+  proved require 0 <= count <= hits.size - 64
+    and 0 <= first <= block_size - 64
+    and tallies.size == 64
   proved require are_tidy_below(hits[..count], first)
-  claim result <= hits.size and are_tidy_below(hits[..result], first + 64)
+  claim result <= count + 64 and are_tidy_below(hits[..result], first + 64)
   claim every offset in 0..block_size {
     tally_in(hits[..result], offset)
       == if is_set(bits, offset - first) {
@@ -984,7 +1002,7 @@ inline fn add_hits(edit hits: [Hit], count: Int, bits: u64, first: Int, tallies:
   while word != 0 {
     decreases 64 - next
     invariant 0 <= next <= 64
-      and 0 <= total <= hits.size
+      and 0 <= total <= count + next
       and are_tidy_below(hits[..total], first + next)
     invariant every k in 0..64 { is_set(word, k) == (k >= next and is_set(bits, k)) }
     invariant every offset in 0..block_size {

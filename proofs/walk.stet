@@ -36,7 +36,8 @@ proof fn cutting_keeps_support<T: Ordered + Copy + Owned>(
   require are_cut(part.optional, whole.optional, keeps)
   require are_cut(part.required, whole.required, keeps)
   require are_cut(part.forbidden, whole.forbidden, keeps)
-  claim are_ascending(part)
+  require whole.weights_fit()
+  claim is_searchable(part)
   claim every item: T {
     support_in(part, item) == if keeps(item) { support_in(whole, item) } else { none }
   }

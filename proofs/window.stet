@@ -88,7 +88,7 @@ spec fn are_lined_up<T: Ordered + Copy + Owned>(
 
 // Every candidate has been proposed by the lead.
 spec fn Window.is_sound(self) -> Bool {
-  are_ascending(@terms)
+  is_searchable(@terms)
     and @leaders <= @terms.optional.size
     and are_lined_up(@entries, @candidates)
     and if @leaders > 0 {
@@ -299,7 +299,7 @@ spec fn is_chain_for<T: Ordered + Copy + Owned>(
   terms: [Term<[T]>],
   item: T,
 ) -> Bool {
-  every position: Int {
+  positions.size <= terms.size and every position: Int {
     positions.count_of(position) == mentions_in(terms, item, position)
   }
 }

@@ -199,6 +199,21 @@ spec fn weight_present(present: [Cursor], terms: [Term<read SortedList>]) -> Int
   present.sum(cursor => terms.get(cursor.list)?.weight else 0)
 }
 
+proof fn present_weigh_no_more(present: [Cursor], terms: [Term<read SortedList>]) {
+  require every list in 0..terms.size { cursors_for(present, list) <= 1 }
+  claim weight_present(present, terms) <= terms.sum(term => term.weight)
+
+  if terms.last() is some(last) {
+    spec list = terms.size - 1
+    present_weigh_no_more(present, terms[..list])
+    prove every end in 0..=present.size {
+      weight_present(present[..end], terms)
+        == weight_present(present[..end], terms[..list])
+          + cursors_for(present[..end], list) * last.weight
+    }
+  }
+}
+
 // The piece has what the term's list has in the block.
 spec fn is_piece_of(piece: Term<Marked>, term: Term<read SortedList>, key: Int) -> Bool {
   piece.weight == term.weight
@@ -246,6 +261,7 @@ spec fn are_forbidden_pieces(
 // The pieces are what the lists have in the block that the walk is at, with these marks.
 pub spec fn Blocks.is_gathered(self, marks: [u8]) -> Bool {
   before_keys <= @key < after_keys
+    and @lists.weights_fit()
     and are_all_present(@present, @lists.optional, @key, @key + 1)
     and are_optional_pieces(@pieces.optional, @present, @lists.optional, @key, marks)
     and are_required_pieces(@pieces.required, @lists.required, @key)
@@ -291,8 +307,14 @@ pub spec fn is_scale_for(scale: Scale, lists: Lists, marks: [u8]) -> Bool {
 pub proof fn pieces_can_be_sifted(blocks: Blocks, marks: [u8], scale: Scale) {
   require blocks.is_gathered(marks), is_scale_for(scale, blocks.lists, marks)
   claim can_sift(blocks.pieces, scale)
+  claim blocks.pieces.optional.sum(term => term.weight)
+    <= blocks.lists.optional.sum(term => term.weight)
 
   spec present = blocks.present
+  present_weigh_no_more(present, blocks.lists.optional)
+  prove blocks.pieces.optional.sum(term => term.weight)
+    == weight_present(present, blocks.lists.optional)
+  pieces_keep_support(blocks, marks, 0)
   prove every j in 0..present.size {
     every i in 0..j { present[i].list != present[j].list }
   } by {

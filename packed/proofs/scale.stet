@@ -4,7 +4,7 @@ part of scale
 
 // The weights of the lists whose marks are in the tally.
 spec fn subset_weight(weights: [Weight], tally: Int) -> Int {
-  claim result >= 0
+  claim 0 <= result <= weights.sum(weight => weight)
 
   last = weights.last() else return 0
   subset_weight(weights[..weights.size - 1], tally)

@@ -27,6 +27,15 @@ spec fn are_tidy(hits: [Hit]) -> Bool {
   (every hit in hits { low_half(hit) < 256 }) and hits.all_distinct(hit => offset_of(hit))
 }
 
+spec fn items_in(terms: [Term<Marked>]) -> Int { terms.sum(term => term.list.piece.size) }
+
+pub proof fn hits_fit_in_block(hits: [Hit]) {
+  require are_in_order(hits)
+  claim hits.size <= block_size
+
+  prove every i in 0..hits.size { offset_of(hits[i]) >= i }
+}
+
 spec fn are_clear(tallies: [u8]) -> Bool {
   every tally in tallies { tally == 0 }
 }
@@ -98,7 +107,8 @@ pub spec fn are_marked(terms: [Term<Marked>], scale: Scale) -> Bool {
 }
 
 pub spec fn can_sift(terms: Terms<Marked>, scale: Scale) -> Bool {
-  are_valid(terms.optional)
+  terms.weights_fit()
+    and are_valid(terms.optional)
     and are_valid(terms.required)
     and are_valid(terms.forbidden)
     and are_marked(terms.optional, scale)
