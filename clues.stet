@@ -49,16 +49,22 @@ WeightOverflow is Shown {
 
 // A list that adds its weight to each item that it has.
 pub fn Clue.optional(list: SortedList<T>, weight: Weight = 1) -> Clue<T> {
+  claim result.items == list.items and result.role == :optional and result.weight == weight
+
   Clue { items: list.items, role: :optional, weight }
 }
 
 // A list that an item has to be in. Its weight counts too, so make that 0 for a plain filter.
 pub fn Clue.required(list: SortedList<T>, weight: Weight = 1) -> Clue<T> {
+  claim result.items == list.items and result.role == :required and result.weight == weight
+
   Clue { items: list.items, role: :required, weight }
 }
 
 // A list that an item mustn't be in, however much support it has elsewhere.
 pub fn Clue.forbidden(list: SortedList<T>) -> Clue<T> {
+  claim result.items == list.items and result.role == :forbidden and result.weight == 0
+
   Clue { items: list.items, role: :forbidden, weight: 0 }
 }
 

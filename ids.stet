@@ -48,16 +48,24 @@ spec fn votes(clues: [Clue], item: Int) -> [Vote] {
 
 // A list that adds its weight to each item that it has.
 pub fn Clue.optional(list: SortedList, weight: Weight = 1) -> Clue {
+  claim identical(result.list, list) and result.role == :optional and result.weight == weight
+
   Clue { list, role: :optional, weight }
 }
 
 // A list that an item has to be in. Its weight counts too, so make that 0 for a plain filter.
 pub fn Clue.required(list: SortedList, weight: Weight = 1) -> Clue {
+  claim identical(result.list, list) and result.role == :required and result.weight == weight
+
   Clue { list, role: :required, weight }
 }
 
 // A list that an item mustn't be in, however much support it has elsewhere.
-pub fn Clue.forbidden(list: SortedList) -> Clue { Clue { list, role: :forbidden, weight: 0 } }
+pub fn Clue.forbidden(list: SortedList) -> Clue {
+  claim identical(result.list, list) and result.role == :forbidden and result.weight == 0
+
+  Clue { list, role: :forbidden, weight: 0 }
+}
 
 // Returns the items that are in every required list and no forbidden one, and whose weight is at
 // least the threshold.
