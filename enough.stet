@@ -2,8 +2,6 @@
 
 pub module
 
-must only panic explicitly
-
 part proofs/enough
 
 import parallel
@@ -25,9 +23,7 @@ pub type Weight = clues.Weight
 pub type WeightOverflow = clues.WeightOverflow
 pub type Match<T: Owned> = window.Match<T>
 pub type Search<T: Ordered + Copy + Owned> = search.Search<T>
-
-// How many items are enough. Any threshold at all yields 0, so there would be no highest one.
-pub type Wanted = Int where it >= 1
+pub type Wanted = podium.Wanted
 
 // Returns, in ascending order, the items that are in every required list and no forbidden one, and
 // whose weight is at least the threshold.

@@ -3,13 +3,16 @@
 import parallel
 import ./clues { Weight }
 
+// How many items are enough. Any threshold at all yields 0, so there would be no highest one.
+pub type Wanted = Int where it >= 1
+
 // A podium for one part of a search starts from the threshold that earlier parts reached.
 pub type Podium {
-  pub readonly wanted: Int,
+  pub readonly wanted: Wanted,
   greatest: Heap<Weight> = Heap(),
   pub readonly floor: Weight = 0,
 }
-  claim @wanted >= 1 and @greatest.size <= @wanted and is_heap(@greatest.items(), is_lighter)
+  claim @greatest.size <= @wanted and is_heap(@greatest.items(), is_lighter)
 
 // How many of the weights that were offered reach the threshold, stopping at `wanted`.
 pub spec fn Podium.count(self, threshold: Int) -> Int {
@@ -23,11 +26,7 @@ pub spec fn Podium.count_after(self, threshold: Int, more: Int) -> Int {
   min(@wanted, @count(threshold) + more)
 }
 
-pub fn Podium.new(wanted: Int) -> Podium {
-  proved require wanted >= 1
-
-  Podium { wanted }
-}
+pub fn Podium.new(wanted: Wanted) -> Podium { Podium { wanted } }
 
 pub fn Podium.offer(edit self, weight: Weight) {
   claim every threshold: Int {
@@ -80,7 +79,7 @@ pub fn Podium.threshold(self) -> Weight {
 }
 
 // A search that has been divided into parts, which can run side by side.
-pub trait Divided {
+internal trait Divided {
   count(self) -> Size
 
   // How many items in the first so many parts reach the threshold.
@@ -100,7 +99,7 @@ pub trait Divided {
 
 // Offers the weights in each part, on several cores. The parts go in rounds, so that each round
 // leaps by what the earlier ones found.
-pub fn Podium.gather<S: Divided>(edit self, search: S) {
+internal fn Podium.gather<S: Divided>(edit self, search: S) {
   proved require @floor == 0
   claim every threshold: Weight {
     @count(threshold) == (old self).count_after(

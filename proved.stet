@@ -2,8 +2,6 @@
 // be just Int. Floats matter most, because a NaN isn't in order with anything. Users can't import
 // this file.
 
-import ./clues { Clue }
-import ./enough { Match, Search, Wanted, Weight }
 import ./gallop { count_below }
 import ./sorted_list { SortedList }
 
@@ -17,15 +15,3 @@ pub fn place_text(take items: List<Text>, target: Text) -> Size {
 
 // A pair can be in order with its neighbors and still hold a NaN.
 pub fn sort_pairs(take items: List<(Int, F64)>) -> SortedList<(Int, F64)> { SortedList.of(items) }
-
-pub fn find_texts(clues: [Clue<Text>], threshold: Int) -> List<Match<Text>> {
-  enough.find(clues, threshold)
-}
-
-pub fn first_text(clues: [Clue<Text>], threshold: Int) -> Match<Text>? {
-  Search.new(clues, threshold).first()
-}
-
-pub fn highest_for_texts(clues: [Clue<Text>], wanted: Wanted) -> Weight? {
-  enough.highest_threshold(clues, wanted)
-}

@@ -5,7 +5,7 @@ import ./sizes { total_size }
 const samples_per_part = 4
 
 // Returns items, in order, that cut these lists together into parts of about equal size.
-pub fn quantiles<T: Ordered + Copy + Owned>(lists: [[T]], parts: Int) -> List<T> {
+internal fn quantiles<T: Ordered + Copy + Owned>(lists: [[T]], parts: Int) -> List<T> {
   // That is more than any search has, and keeps the products in range.
   proved require parts <= 100
   claim terminates

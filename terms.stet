@@ -28,30 +28,29 @@ pub spec fn Terms.weights_fit(self) -> Bool {
 }
 
 // Every match has this much weight, before any optional list is counted.
-pub fn Terms.required_weight(self) -> Weight {
+internal fn Terms.required_weight(self) -> Weight {
   proved require @weights_fit()
 
   weight_of(@required)
 }
 
 // How much weight the optional lists have to supply.
-pub fn Terms.need(self, threshold: Int) -> Weight {
+internal fn Terms.need(self, threshold: Int) -> Weight {
   proved require @weights_fit()
 
   given = @required_weight()
   if threshold > given { threshold - given } else { 0 }
 }
 
-pub fn weight_of<L>(terms: [Term<L>]) -> Weight {
+internal fn weight_of<L>(terms: [Term<L>]) -> Weight {
   proved require terms.sum(term => term.weight) <= Int.max_value()
-  claim never panics
   claim result == terms.sum(term => term.weight)
 
   var total: Weight = 0
   for done, term in terms {
     invariant total == terms[..done].sum(other => other.weight)
 
-    total = total.checked_add(term.weight) else panic("a search checks its weights first")
+    total += term.weight
   }
 
   total
@@ -62,7 +61,7 @@ pub type Lead = required(Size) | first_optional(Size)
 
 // Chooses the lead with the fewest items, or returns none if nothing can qualify. Any order of the
 // optional lists gives a correct lead, and the cheapest first gives a short one.
-pub fn Terms.lead(self, need: Weight, size_of: fn(L) -> Size) -> Lead? {
+internal fn Terms.lead(self, need: Weight, size_of: fn(L) -> Size) -> Lead? {
   proved require @weights_fit()
   claim (result is none) == (@optional.sum(term => term.weight) < need)
   claim if result is some(:required(index)) { index < @required.size }

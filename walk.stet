@@ -61,7 +61,7 @@ const cut_cost = 8
 // A window that would merge more items than this is made shallower.
 const most_merged = 1 << 17
 
-pub fn Walk.new(take terms: Terms<[T]>) -> Walk<T> {
+internal fn Walk.new(take terms: Terms<[T]>) -> Walk<T> {
   proved require is_searchable(terms)
 
   Walk { depth: (256 / (terms.count() + 1)).clamp(1, 16), unread: terms }
@@ -201,7 +201,7 @@ pub spec fn Parts.is_in_first(self, count: Int, item: T) -> Bool {
   count > 0 and (count > @bounds.size or item < @bounds[count - 1])
 }
 
-pub fn Parts.walk(self, index: Int) -> Walk<T> {
+internal fn Parts.walk(self, index: Int) -> Walk<T> {
   proved require 0 <= index < @count()
   claim every item: T {
     support_in(result.unread, item)

@@ -68,7 +68,7 @@ pub type Window<T: Ordered + Copy + Owned> {
 
 // Finds the items that qualify. Lists that are longer than `depth` are the last choice to lead,
 // however much they weigh.
-pub fn Window.search(take terms: Terms<[T]>, threshold: Int, depth: Size) -> Window<T> {
+internal fn Window.search(take terms: Terms<[T]>, threshold: Int, depth: Size) -> Window<T> {
   proved require is_searchable(terms)
   claim result.is_searched() and result.threshold == threshold
   claim every item: T { support_in(result.terms, item) == support_in(terms, item) }
@@ -107,7 +107,7 @@ pub spec fn Window.is_searched(self) -> Bool {
 // How many items were read one by one, and not leapt over.
 pub fn Window.items_read(self) -> Size { @entries.size }
 
-pub fn Window.offer_weights(self, edit podium: Podium) {
+internal fn Window.offer_weights(self, edit podium: Podium) {
   proved require @is_searched()
   claim podium.wanted == old podium.wanted and podium.floor == old podium.floor
   claim every threshold: Weight { podium.count(threshold) >= (old podium).count(threshold) }
@@ -144,7 +144,7 @@ type Link { position: Int, previous: Int }
 
 const no_link = -1
 
-pub fn Window.add_matches(self, edit matches: List<Match<T>>) {
+internal fn Window.add_matches(self, edit matches: List<Match<T>>) {
   proved require @is_searched()
   claim matches.size >= old matches.size and matches[..old matches.size] == old matches
   claim are_matches(matches[old matches.size..], @terms, @threshold)

@@ -38,7 +38,7 @@ pub spec fn Blocks.is_valid(self) -> Bool {
 }
 
 // Starts just before the blocks whose keys are from `start` up to `end`.
-pub fn Blocks.new(take lists: Lists, start: Int, end: Int) -> Blocks {
+internal fn Blocks.new(take lists: Lists, start: Int, end: Int) -> Blocks {
   proved require before_keys <= start <= end <= after_keys and lists.weights_fit()
   claim result.is_valid()
     and result.key == start - 1
@@ -61,7 +61,7 @@ pub fn Blocks.new(take lists: Lists, start: Int, end: Int) -> Blocks {
 }
 
 // Moves to the next block that enough of the lists have, or returns false if there's none.
-pub fn Blocks.advance(edit self, scale: Scale) -> Bool {
+internal fn Blocks.advance(edit self, scale: Scale) -> Bool {
   proved require @is_valid() and scale.marks.size == @lists.optional.size
   claim terminates
   claim @is_valid() and has_no_match(@lists, scale.need, old @key + 1, @key)

@@ -6,7 +6,7 @@ import parallel
 import ../sizes { total_size }
 import ../clues { Weight }
 import ../counting { Support, reaches }
-import ../podium { Divided, Podium }
+import ../podium { Divided, Podium, Wanted }
 import ../quantiles { quantiles }
 import ../support {
   alike_one_by_one, is_by_position, meets, positions_held, same_support, support_by_position,
@@ -17,6 +17,7 @@ import ./blocks {
   Blocks, Lists, exact_tally_names_lists, has_no_match, is_in_blocks, is_scale_for, is_tally_of,
   pieces_can_be_sifted, pieces_keep_support, support_in,
 }
+import ./clues as packed_clues { Checked }
 import ./identify { identify }
 import ./list { SortedList, after_keys, before_keys, block_size }
 import ./matches { Batch, Groups, Listed, Matches, group_of, listed_in, matches_of }
@@ -26,11 +27,12 @@ import ./sifter {
   support_at, tally_of,
 }
 
-pub fn find(lists: Lists, threshold: Int) -> Matches {
-  proved require lists.weights_fit()
-  spec need = need_of(lists, threshold)
-  claim are_listed(result.listed(), lists, need, after_keys) and result.size == result.listed().size
+pub fn find(checked: Checked, threshold: Int) -> Matches {
+  spec need = need_of(checked.lists, threshold)
+  claim are_listed(result.listed(), checked.lists, need, after_keys)
+    and result.size == result.listed().size
 
+  lists = checked.lists
   bounds = divide(lists, before_keys)
   parts = parallel.filled_by(
     bounds.size - 1,
@@ -79,12 +81,13 @@ fn batches_in(lists: Lists, threshold: Int, start: Int, end: Int) -> List<Batch>
   }
 }
 
-pub fn highest_threshold(lists: Lists, wanted: Int) -> Weight? {
-  proved require wanted >= 1 and lists.weights_fit()
+pub fn highest_threshold(checked: Checked, wanted: Wanted) -> Weight? {
   claim every threshold: Weight {
-    (yield_in(lists, threshold, before_keys, after_keys) >= wanted)
+    (yield_in(checked.lists, threshold, before_keys, after_keys) >= wanted)
       == (result is some(highest) and threshold <= highest)
   }
+
+  lists = checked.lists
 
   // The first few blocks usually give the rest a threshold to start from.
   var first = Finder.new(lists, 0), podium = Podium.new(wanted)
@@ -176,7 +179,7 @@ fn divide(lists: Lists, start: Int) -> List<Int> {
 }
 
 // Where tallies are exact, each is the number of a group that every batch can use.
-pub fn shared_groups(lists: Lists) -> Groups {
+internal fn shared_groups(lists: Lists) -> Groups {
   proved require lists.weights_fit()
   claim are_shared(result, lists)
 
@@ -244,7 +247,7 @@ pub type Finder {
   claim @scale.need > 0 or @scale.marks == finest_marks(@blocks.lists)
 
 // Searches the blocks whose keys are from `start` up to `end`.
-pub fn Finder.new(
+internal fn Finder.new(
   take lists: Lists,
   threshold: Int,
   start: Int = before_keys,

@@ -17,7 +17,7 @@ import ./sifter {
 }
 
 // Keeps the hits that really have enough weight, and gives each a group of its own.
-pub fn identify(key: Int, hits: [Hit], pieces: Terms<Marked>, need: Weight) -> Batch {
+internal fn identify(key: Int, hits: [Hit], pieces: Terms<Marked>, need: Weight) -> Batch {
   proved require pieces.weights_fit() and are_valid(pieces.optional) and are_valid(pieces.required)
   proved require are_in_order(hits) and every hit in hits { is_allowed_at(pieces, offset_of(hit)) }
   claim result.key == key and is_identified(result, hits, pieces, need)

@@ -93,7 +93,7 @@ pub spec fn Listed.is_unpacked_as(self, found: Found) -> Bool {
   @item == found.item and has_support(@support, found.weight, found.supporters)
 }
 
-pub inline fn Batch.reader(self, shared: Groups) -> Reader {
+internal inline fn Batch.reader(self, shared: Groups) -> Reader {
   proved require before_keys <= @key < after_keys
   claim result.listed() == @listed(shared)
 
@@ -106,7 +106,7 @@ pub inline fn Batch.reader(self, shared: Groups) -> Reader {
   }
 }
 
-pub inline fn Reader.get(self, index: Int) -> Found {
+internal inline fn Reader.get(self, index: Int) -> Found {
   proved require 0 <= index < @listed().size and @listed()[index].can_unpack()
   claim 0 <= index < @listed().size and @listed()[index].is_unpacked_as(result)
 
@@ -125,7 +125,7 @@ pub type Matches { pub readonly size: Size, batches: List<Batch>, shared: Groups
 // Every match, in the order that `in_order` gives them.
 pub spec fn Matches.listed(self) -> [Listed] { listed_in(@batches, @shared) }
 
-pub fn matches_of(take batches: List<Batch>, take shared: Groups) -> Matches {
+internal fn matches_of(take batches: List<Batch>, take shared: Groups) -> Matches {
   proved require can_unpack(batches, shared)
   claim result.listed() == listed_in(batches, shared) and result.size == result.listed().size
 

@@ -39,7 +39,7 @@ pub spec fn has_mark(tally: Int, index: Int) -> Bool {
 
 pub const most_exact_lists = 8
 
-pub fn Scale.new(weights: [Weight], need: Weight, has_required: Bool) -> Scale {
+internal fn Scale.new(weights: [Weight], need: Weight, has_required: Bool) -> Scale {
   proved require weights.sum(weight => weight) <= Int.max_value()
   claim result.need == need and result.is_exact == (weights.size <= most_exact_lists)
   claim result.worth[0] == if has_required { 0 } else { -1 }

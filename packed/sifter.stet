@@ -53,7 +53,7 @@ pub fn Sifter.new() -> Sifter { Sifter {} }
 pub fn Sifter.found(self) -> [Hit] { @hits[..@count] }
 
 // It's quickest if the cheapest optional lists come first.
-pub simd fn Sifter.sift(edit self, terms: Terms<Marked>, scale: Scale) {
+internal simd fn Sifter.sift(edit self, terms: Terms<Marked>, scale: Scale) {
   proved require can_sift(terms, scale)
   claim are_hits(@found(), terms, scale)
 

@@ -1,0 +1,100 @@
+// Gives a finder's matches one at a time.
+
+import ../clues as weights { WeightOverflow }
+import ../counting { has_support, is_after, reaches }
+import ../window { Match }
+import ./clues { Checked, Clue, are_terms_for, counted, overflow }
+import ./finder { Finder, are_shared, hits_have_support, is_batch, need_of, shared_groups }
+import ./list { after_keys, block_size }
+import ./matches { Batch, Groups }
+import ./sifter { offset_of }
+
+pub type Search {
+  finder: Finder,
+  shared: Groups,
+  batch: Batch = Batch { key: 0, hits: [] },
+  given: Size = 0,
+  // For proofs: what was asked, and the item of the last match that was given.
+  clues: ProofOnly<List<Clue>>,
+  threshold: ProofOnly<Int>,
+  last: ProofOnly<Int?> = proof_only(none),
+}
+  claim are_terms_for(@finder.blocks.lists, @clues, @threshold)
+  claim @finder.scale.need == need_of(@finder.blocks.lists, @threshold)
+    and @finder.blocks.end == after_keys
+  claim are_shared(@shared, @finder.blocks.lists) and @given <= @batch.hits.size
+  claim @given == @batch.hits.size
+    or (@batch.key == @finder.blocks.key
+      and is_batch(@batch, @finder.blocks.lists, @finder.scale.need))
+  // The matches that have been given are those before the batch's next hit, or its block's end.
+  claim every item: Int {
+    spec next = if @given < @batch.hits.size {
+      @batch.key * block_size + offset_of(@batch.hits[@given])
+    } else {
+      (@finder.blocks.key + 1) * block_size
+    }
+
+    if reaches(counted(@clues, item), @threshold) { is_after(item, @last) == (item >= next) }
+  }
+
+// Starts a search that gives the same matches as `find`, one at a time. It borrows the lists.
+pub fn Search.new(clues: [Clue], threshold: Int) -> Search fails WeightOverflow {
+  claim fails == overflow(clues)
+  claim if succeeds {
+    identical(result.clues, clues) and result.threshold == threshold and result.last is none
+  }
+
+  checked = Checked.of(clues)
+  Search {
+    shared: shared_groups(checked.lists),
+    finder: Finder.new(checked.lists, threshold),
+    clues: proof_only(clues),
+    threshold: proof_only(threshold),
+  }
+}
+
+pub Search is Iterator {
+  fn next(edit self) -> Match<Int>? {
+    claim terminates
+    claim identical(@clues, old @clues) and @threshold == old @threshold
+
+    // It gives the least match that's after the last one, or none if there's no such match.
+    claim if result is some(found) {
+      is_after(found.item, old @last)
+        and @last == found.item
+        and found.weight >= @threshold
+        and has_support(counted(@clues, found.item), found.weight, found.supporters)
+    } else {
+      @last == old @last
+    }
+
+    claim every item: Int {
+      if is_after(item, old @last) and reaches(counted(@clues, item), @threshold) {
+        result is some(found) and found.item <= item
+      }
+    }
+
+    if @given == @batch.hits.size and not @refill() { return none }
+    proof hits_have_support(@batch, @shared, @finder.blocks.lists, @finder.scale.need)
+    found = @batch.reader(@shared).get(@given)
+    @given += 1
+    @last = proof_only(found.item)
+    Match { item: found.item, weight: found.weight, supporters: found.supporters }
+  }
+}
+
+// Moves on to the next batch. Returns false if there's none.
+fn Search.refill(edit self) -> Bool {
+  proved require @given == @batch.hits.size
+  claim if result {
+    @given < @batch.hits.size
+  } else {
+    every item: Int {
+      not (is_after(item, @last) and reaches(counted(@clues, item), @threshold))
+    }
+  }
+
+  @batch = @finder.next_batch() else return false
+  @given = 0
+  true
+}
