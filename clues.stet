@@ -79,7 +79,6 @@ pub fn terms_of<T: Ordered + Copy + Owned>(clues: [Clue<T>]) -> Terms<[T]> fails
 
   var terms = Terms<[T]> {}
   for position, clue in clues {
-    invariant is_searchable(terms)
     invariant terms.optional.sum(term => term.weight) + terms.required.sum(term => term.weight)
       <= clues[..position].sum(other => other.weight)
     invariant every item: T {

@@ -7,14 +7,14 @@ part proofs/enough
 import parallel
 import ./clues { counted, support_in, terms_of }
 import ./counting { has_support, reaches }
-import ./podium { Divided, Podium }
-import ./yields { grouping_keeps_yield, listed, match_count, yield_is_the_same_among, yield_of }
+import ./podium { Podium }
 import ./search
 import ./sizes { total_size }
 import ./sorted_list
 import ./terms { Terms }
 import ./walk { Parts, Walk, is_split }
 import ./window { are_matches, are_some_matches }
+import ./yields { grouping_keeps_yield, listed, match_count, yield_is_the_same_among, yield_of }
 
 pub type SortedList<T: Ordered + Copy + Owned> = sorted_list.SortedList<T>
 pub type Unsorted = sorted_list.Unsorted
@@ -160,6 +160,8 @@ fn all_matches<T: Ordered + Copy + Owned>(take walk: Walk<T>, threshold: Int) ->
   var matches = List<Match<T>>()
   loop {
     decreases walk.size()
+
+    // Nothing has been lost, and what's left comes after all that has been found.
     invariant are_matches_so_far(matches, whole, walk.unread, threshold)
 
     spec (earlier, unread) = (matches, walk.unread)
@@ -174,7 +176,6 @@ fn all_matches<T: Ordered + Copy + Owned>(take walk: Walk<T>, threshold: Int) ->
       walk.unread,
       threshold,
     )
-    prove matches == earlier + matches[earlier.size..]
   }
 
   matches

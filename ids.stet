@@ -5,9 +5,9 @@ pub module
 
 import ./counting { reaches }
 import ./enough { Wanted, Weight, WeightOverflow }
-import ./packed/clues as packed_clues { Checked, are_terms_for, counted, match_count, overflow }
-import ./packed/finder { count_in_range, yield_in }
-import ./packed/list as packed_list { after_keys, before_keys }
+import ./packed/clues as packed_clues { Checked, counted, match_count, overflow }
+import ./packed/finder { count_in_range }
+import ./packed/list as packed_list
 import ./packed/matches
 import ./packed/search
 import ./window
@@ -59,7 +59,6 @@ pub fn find(clues: [Clue], threshold: Int) -> Matches fails WeightOverflow {
   }
 
   checked = Checked.of(clues)
-  prove are_terms_for(checked.lists, clues, threshold)
   found = finder.find(checked, threshold)
   proof count_in_range(
     found.listed().map(each => each.item),
@@ -84,9 +83,6 @@ pub fn highest_threshold(clues: [Clue], wanted: Wanted) -> Weight? fails WeightO
   }
 
   checked = Checked.of(clues)
-  prove every threshold: Weight {
-    yield_in(checked.lists, threshold, before_keys, after_keys) == match_count(clues, threshold)
-  }
 
   finder.highest_threshold(checked, wanted)
 }

@@ -33,7 +33,6 @@ pub fn Podium.offer(edit self, weight: Weight) {
     @count(threshold) == (old self).count_after(threshold, Int(weight >= threshold))
   }
 
-  proof least_is_first(@greatest.items())
   if @greatest.size < @wanted {
     @greatest.push(weight, is_lighter)
   } else if @greatest.peek() is some(least) and least < weight {
@@ -47,14 +46,7 @@ pub fn Podium.offer_all(edit self, weights: [Weight]) {
       == (old self).count_after(threshold, weights.count(weight => weight >= threshold))
   }
 
-  for done, weight in weights {
-    invariant every threshold: Int {
-      @count(threshold)
-        == (old self).count_after(threshold, weights[..done].count(other => other >= threshold))
-    }
-
-    @offer(weight)
-  }
+  for weight in weights { @offer(weight) }
 }
 
 // The highest threshold that yields enough of the items that were offered.
@@ -63,7 +55,6 @@ pub fn Podium.answer(self) -> Weight? {
     (@count(threshold) == @wanted) == (result is some(highest) and threshold <= highest)
   }
 
-  proof least_is_first(@greatest.items())
   if @greatest.size < @wanted { none } else { @greatest.peek() }
 }
 
@@ -113,13 +104,6 @@ internal fn Podium.gather<S: Divided>(edit self, search: S) {
   while done < parts {
     decreases parts - done
     invariant 0 <= done <= parts and @wanted == old @wanted and @floor == 0
-    invariant every threshold: Weight {
-      search.yield_before(done, threshold) >= search.yield_before(0, threshold)
-        and @count(threshold) == (old self).count_after(
-          threshold,
-          search.yield_before(done, threshold) - search.yield_before(0, threshold),
-        )
-    }
 
     (wanted, floor) = (@wanted, @threshold())
     podiums = parallel.filled_by(min(max(done, 4), parts - done), part => {
@@ -127,7 +111,6 @@ internal fn Podium.gather<S: Divided>(edit self, search: S) {
     })
 
     for part, podium in podiums {
-      invariant @wanted == old @wanted and @floor == 0
       invariant every lower in 0..floor { @count(lower) == wanted }
       invariant every threshold: Weight {
         search.yield_before(done + part, threshold) >= search.yield_before(0, threshold)
@@ -158,10 +141,3 @@ fn podium_for<S: Divided>(search: S, part: Int, take podium: Podium) -> Podium {
 }
 
 fn is_lighter(a: Weight, b: Weight) -> Bool { a < b }
-
-proof fn least_is_first(weights: [Weight]) {
-  require is_heap(weights, is_lighter)
-  claim every weight in weights { weights[0] <= weight }
-
-  prove every i in 0..weights.size { weights[0] <= weights[i] }
-}

@@ -6,7 +6,7 @@ const samples_per_part = 4
 
 // Returns items, in order, that cut these lists together into parts of about equal size.
 internal fn quantiles<T: Ordered + Copy + Owned>(lists: [[T]], parts: Int) -> List<T> {
-  // That is more than any search has, and keeps the products in range.
+  // No search has this many parts, and the limit keeps the products in range.
   proved require parts <= 100
   claim terminates
   claim result.sorted((a, b) => a < b)
@@ -23,9 +23,6 @@ internal fn quantiles<T: Ordered + Copy + Owned>(lists: [[T]], parts: Int) -> Li
   for done, list in lists {
     invariant at >= 0
       and (samples.size > 0 or at == stride / 2 - lists[..done].sum(other => other.size))
-    invariant every item in samples {
-      any other in lists { other.has(item) }
-    }
 
     while at < list.size {
       invariant at >= 0
@@ -41,7 +38,6 @@ internal fn quantiles<T: Ordered + Copy + Owned>(lists: [[T]], parts: Int) -> Li
     at -= list.size
   }
 
-  prove samples.size > 0
   samples.sort()
   var bounds = List<T>()
   for part in 1..parts {
@@ -49,7 +45,6 @@ internal fn quantiles<T: Ordered + Copy + Owned>(lists: [[T]], parts: Int) -> Li
       samples.has(item) and item <= samples[share(samples.size, part - 1, parts)]
     }
 
-    prove (part - 1) * samples.size / parts <= part * samples.size / parts
     bounds.push(samples[share(samples.size, part, parts)])
   }
 

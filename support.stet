@@ -88,10 +88,6 @@ spec fn in_order(numbers: [Int]) -> [Int] {
 pub proof fn supporters_are_unique<L>(a: [Int], b: [Int], terms: Terms<L>, holds: fn(L) -> Bool) {
   require are_supporters(a, terms, holds), are_supporters(b, terms, holds)
   claim a == b
-
-  prove is_permutation(a, b)
-
-  permutation_sorted(a, b, (x, y) => x < y)
 }
 
 // Whether two groups of terms give an item the same, whatever their order.
@@ -212,13 +208,8 @@ internal proof fn grouping_keeps_support<L>(terms: Terms<L>, holds: fn(L) -> Boo
   require are_grouped(terms, holds, votes), votes.size <= Int.max_value()
   claim support_of(terms, holds) == count_votes(votes)
 
-  prove is_allowed(terms, holds) == (count_votes(votes) is not none)
-
   if support_of(terms, holds) is some(grouped) and count_votes(votes) is some(counted) {
-    prove weight_held(terms.required, holds) == terms.required.sum(term => term.weight)
-    prove grouped.weight == counted.weight
     holders_are_listed_once(votes, votes.size)
-    supporters_are_unique(grouped.supporters, counted.supporters, terms, holds)
   }
 }
 

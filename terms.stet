@@ -1,7 +1,7 @@
 // A caller's clues, grouped by their roles, and the choice of which lists a search walks through.
 
-import ./sizes { add_sizes }
 import ./clues { Role, Weight }
+import ./sizes { add_sizes }
 
 // A list, or a part of one, and its clue's position among the caller's.
 pub data Term<L> { list: L, weight: Weight, position: Int }
@@ -47,11 +47,7 @@ internal fn weight_of<L>(terms: [Term<L>]) -> Weight {
   claim result == terms.sum(term => term.weight)
 
   var total: Weight = 0
-  for done, term in terms {
-    invariant total == terms[..done].sum(other => other.weight)
-
-    total += term.weight
-  }
+  for term in terms { total += term.weight }
 
   total
 }
@@ -79,8 +75,6 @@ internal fn Terms.lead(self, need: Weight, size_of: fn(L) -> Size) -> Lead? {
   var rest = weight_of(@optional), count = 0, items: Size = 0
   if rest < need { return none }
   while rest >= need and count < @optional.size {
-    invariant count <= @optional.size and rest == @optional[count..].sum(term => term.weight)
-
     rest -= @optional[count].weight
     items = add_sizes(items, size_of(@optional[count].list))
     count += 1

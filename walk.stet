@@ -2,17 +2,17 @@
 
 part proofs/walk
 
-import ./sizes { total_size }
 import ./clues { Weight, is_searchable, support_in }
 import ./counting { reaches }
-import ./sorted_list { is_ascending }
-import ./support { alike_in_any_order, alike_one_by_one, meets, same_support, weight_held }
 import ./gallop { count_below }
 import ./podium { Divided, Podium }
-import ./yields { listed, yield_is_the_same_among, yield_of }
 import ./quantiles { quantiles }
+import ./sizes { total_size }
+import ./sorted_list { is_ascending }
+import ./support { alike_in_any_order, alike_one_by_one, meets, same_support, weight_held }
 import ./terms { Term, Terms, cost }
 import ./window { Window }
+import ./yields { listed, yield_is_the_same_among, yield_of }
 
 pub type Walk<T: Ordered + Copy + Owned> {
   // The part of each list that's after the last window.
@@ -82,18 +82,10 @@ pub fn Walk.next_window(edit self, threshold: Int) -> Window<T>? {
   }
 
   need = @unread.need(threshold)
-  prove every item: T {
-    reaches(support_in(@unread, item), threshold) == meets(@unread, list => list.has(item), need)
-  }
 
   start = try @earliest(0, need)
   var depth = @depth, end = @earliest(depth, need)
   while depth > 1 and @is_too_deep(depth, end) {
-    invariant depth >= 1
-      and if end is some(item) {
-        is_head(@unread.optional, depth, item) or is_head(@unread.required, depth, item)
-      }
-
     depth /= 2
     end = @earliest(depth, need)
   }
@@ -111,7 +103,6 @@ pub fn Walk.next_window(edit self, threshold: Int) -> Window<T>? {
     old @unread,
     item => start <= item and not is_before(item, end),
   )
-  prove is_split(old @unread, terms, @unread, threshold)
 
   // Among many lists, a window has to go deeper than usual to pay for cutting them all.
   window = Window.search(terms, threshold, depth)
@@ -134,15 +125,7 @@ pub fn Walk.offer_window(edit self, edit podium: Podium) -> Bool {
   }
 
   least = podium.threshold()
-  window = @next_window(least) else {
-    prove every threshold: Weight {
-      if threshold >= least { yield_of(@unread, threshold) == 0 }
-    } by {
-      yield_is_the_same_among([], @unread, threshold)
-    }
-
-    return false
-  }
+  window = @next_window(least) else return false
 
   prove every threshold: Weight {
     if threshold >= least {
@@ -177,7 +160,6 @@ pub fn Walk.divide(take self, threshold: Int) -> Parts<T> {
   @unread.optional.sort_by(term => cost(term.list.size, term.weight))
   prove every item: T { support_in(@unread, item) == support_in(given, item) } by {
     alike_in_any_order(@unread.optional, given.optional, list => list.has(item))
-    same_support(@unread, list => list.has(item), given, list => list.has(item))
   }
 
   leaders = match @unread.lead(@unread.need(threshold), list => list.size) {
@@ -247,7 +229,6 @@ pub Parts<T: Ordered + Copy + Owned> is Divided {
 
     loop {
       decreases walk.size()
-      invariant podium.wanted == old podium.wanted and podium.floor == old podium.floor
       invariant every threshold: Weight {
         if threshold >= podium.floor {
           podium.count_after(threshold, yield_of(walk.unread, threshold))
@@ -270,16 +251,7 @@ fn Parts.narrow(self, edit terms: [Term<[T]>], index: Int) {
     item => @is_in_first(index + 1, item) and not @is_in_first(index, item),
   )
 
-  for done, edit term in terms {
-    invariant terms[done..] == (old terms)[done..]
-    invariant every i in 0..done {
-      is_cut(
-        terms[i],
-        (old terms)[i],
-        item => @is_in_first(index + 1, item) and not @is_in_first(index, item),
-      )
-    }
-
+  for edit term in terms {
     if @bounds.get(index) is some(end) {
       term.list = term.list[..term.list.partition_point(item => item < end)]
     }
@@ -348,7 +320,6 @@ inline fn earliest_optional<T: Ordered + Copy + Owned>(
     head.list.size > depth and is_ascending(head.list) and is_head(terms, depth, head.list[depth])
   }
 
-  prove heads.sum(term => term.weight) <= terms.sum(term => term.weight)
   for at, head in heads {
     invariant weight == heads[..at].sum(term => term.weight) and (at == 0 or weight < need)
 
@@ -389,19 +360,7 @@ fn cut<T: Ordered + Copy + Owned>(edit unread: [Term<[T]>], start: T, end: T?) -
 
   var parts = List<Term<[T]>>()
   parts.reserve(unread.size)
-  for done, edit term in unread {
-    invariant parts.size == done and unread[done..] == (old unread)[done..]
-    invariant every i in 0..done {
-      is_cut(parts[i], (old unread)[i], item => start <= item and is_before(item, end))
-    }
-
-    invariant every i in 0..done {
-      is_cut(unread[i], (old unread)[i], item => start <= item and not is_before(item, end))
-    }
-
-    invariant size_of(unread)
-      <= size_of(old unread) - Int(has_items_before((old unread)[..done], end))
-
+  for edit term in unread {
     (part, rest) = cut_list(term.list, start, end)
     parts.push(Term { ..term, list: part })
     term.list = rest

@@ -6,18 +6,18 @@
 
 part proofs/window
 
-import ./sizes { total_size }
 import ./clues { Weight, is_searchable, support_in }
 import ./counting { has_support, reaches }
 import ./gallop { count_below }
 import ./podium { Podium }
-import ./yields { yield_is_the_same_among, yield_of }
+import ./sizes { total_size }
 import ./sorted_list { is_ascending }
 import ./support {
-  alike_in_any_order, are_alike, are_supporters, same_support, supporters_are_unique, count_held,
-  meets, mentions, weight_held,
+  alike_in_any_order, are_alike, are_supporters, count_held, meets, mentions, same_support,
+  weight_held,
 }
 import ./terms { Term, Terms, cost, weight_of }
+import ./yields { yield_is_the_same_among, yield_of }
 
 // An item that qualifies. Its supporters are the positions, in ascending order, of all the clues
 // that have it, and its weight is the sum of theirs.
@@ -92,7 +92,6 @@ internal fn Window.search(take terms: Terms<[T]>, threshold: Int, depth: Size) -
   prove every item: T { support_in(window.terms, item) == support_in(given, item) } by {
     empty_lists_give_nothing(given.optional, item)
     alike_in_any_order(window.terms.optional, kept, list => list.has(item))
-    alike_in_any_order(window.terms.required, given.required, list => list.has(item))
     same_support(window.terms, list => list.has(item), given, list => list.has(item))
   }
 
@@ -119,7 +118,6 @@ internal fn Window.offer_weights(self, edit podium: Podium) {
 
   given = @terms.required_weight()
   for done, candidate in @candidates {
-    invariant podium.wanted == old podium.wanted and podium.floor == old podium.floor
     invariant every threshold: Weight {
       podium.count(threshold) == (old podium).count_after(
         threshold,
@@ -155,19 +153,13 @@ internal fn Window.add_matches(self, edit matches: List<Match<T>>) {
   given = @terms.required_weight()
   var positions = List.filled(@terms.optional.size + @terms.required.size, 0)
   for i, candidate in @candidates {
-    invariant positions.size == @terms.optional.size + @terms.required.size
     invariant matches.size == old matches.size + i and matches[..old matches.size] == old matches
-    invariant every k in 0..i { @is_match_for(matches[old matches.size + k], @candidates[k]) }
 
     item = @entries[candidate.entry].item
     count = @list_supporters(candidate, links, last_links[i], edit positions)
-    proof if support_in(@terms, item) is some(support) {
-      supporters_are_unique(positions[..count], support.supporters, @terms, list => list.has(item))
-    }
 
     weight = given + candidate.weight
     matches.push(Match { item, weight, supporters: positions[..count].list() })
-    prove @is_match_for(matches[old matches.size + i], candidate)
   }
 
   proof candidates_give_matches(self, matches[old matches.size..])
@@ -194,7 +186,6 @@ inline fn Window.link_followers(self) -> (List<Link>, List<Int>) {
       is_chain_for(chain(links, last_links[i]), followers[..done], @entries[candidate.entry].item)
     }
 
-    prove followers[..done + 1] == followers[..done] + [term]
     add_links(edit links, edit last_links, @held_by(term.list), term.position)
   }
 
@@ -218,14 +209,7 @@ inline fn add_links(edit links: List<Link>, edit last_links: [Int], indexes: [In
           + chain(old links, (old last_links)[i])
     }
 
-    spec link = Link { position, previous: last_links[index] }
-    prove not indexes[..done].has(index)
-    prove every last in last_links { chain(links + [link], last) == chain(links, last) } by {
-      chains_outlast_a_push(links, link, last)
-    }
-
     links.push(Link { position, previous: last_links[index] })
-    prove chain(links, links.size - 1) == [position] + chain(links, link.previous)
     last_links[index] = links.size - 1
   }
 }
@@ -313,7 +297,6 @@ fn Window.propose_required(edit self, index: Size) {
   @terms.required.swap(0, index)
   @entries = @terms.required[0].list.map(item => Entry { item, source: 0 })
   @candidates = List.filled_by(@entries.size, entry => Candidate { entry, weight: 0 })
-  prove every at, item in @terms.required[0].list { @entries[@candidates[at].entry].item == item }
 }
 
 fn Window.propose_optional(edit self, count: Size, need: Weight) {
@@ -346,7 +329,6 @@ inline fn merge<T: Ordered + Copy + Owned>(leaders: [Term<[T]>]) -> List<Entry<T
   var entries = List<Entry<T>>()
   entries.reserve(total_size(leaders, term => term.list.size))
   for source, term in leaders {
-    invariant are_collected(entries, leaders, source)
     invariant if source <= 1 { entries.sorted((a, b) => a.item < b.item) }
 
     spec before = entries
@@ -459,15 +441,7 @@ inline fn add_weight(edit candidates: [Candidate], indexes: [Int], weight: Weigh
       and candidate.weight == (old candidates)[i].weight + if indexes.has(i) { weight } else { 0 }
   }
 
-  for done, index in indexes {
-    invariant every i, candidate in candidates {
-      candidate.entry == (old candidates)[i].entry
-        and candidate.weight
-          == (old candidates)[i].weight + if indexes[..done].has(i) { weight } else { 0 }
-    }
-
-    candidates[index].weight += weight
-  }
+  for index in indexes { candidates[index].weight += weight }
 }
 
 inline fn Window.ask_required(edit self, need: ProofOnly<Weight>) {
@@ -477,11 +451,6 @@ inline fn Window.ask_required(edit self, need: ProofOnly<Weight>) {
 
   // If a required list leads, it's the first.
   for i, term in @terms.required {
-    invariant are_lined_up(@entries, @candidates)
-      and @is_weighed(@terms.optional.size)
-      and @covers(need)
-    invariant @are_in(@terms.required[..i])
-
     if i > 0 or @leaders > 0 { @candidates = @candidates_in(term.list) }
   }
 }
@@ -535,7 +504,6 @@ inline fn Window.ask_forbidden(edit self, need: Weight) {
     @terms.required.size > 0 or any term in @terms.optional { term.list.has(entry.item) }
   } by {
     if @leaders > 0 {
-      prove @entries.count(other => other.item == entry.item) > 0
       prove count_held(@terms.optional[..@leaders], list => list.has(entry.item)) > 0
     }
   }
@@ -558,7 +526,6 @@ fn drop_lighter(edit candidates: List<Candidate>, least: Int) {
 
   var kept = 0
   for i in 0..candidates.size {
-    invariant 0 <= kept <= i and candidates.size == old candidates.size
     invariant candidates[i..] == (old candidates)[i..]
     invariant candidates[..kept]
       == (old candidates)[..i].filter(candidate => candidate.weight >= least)
@@ -593,18 +560,12 @@ fn Window.look_up_items(self, list: [T]) -> List<Int> {
 
   var held = List<Int>()
   for done, item in list {
-    invariant @are_held(held, list[..done], @candidates.size)
     invariant every i in held {
       done > 0 and @entries[@candidates[i].entry].item <= list[done - 1]
     }
 
     index = @candidates_below(item)
     if index < @candidates.size and @entries[@candidates[index].entry].item == item {
-      prove every i in held { i < index }
-      prove every i, candidate in @candidates {
-        (@entries[candidate.entry].item == item) == (i == index)
-      }
-
       held.push(index)
     }
   }
@@ -645,8 +606,6 @@ fn Window.gallop_through(self, list: [T]) -> List<Int> {
   while start < @candidates.size and not rest.is_empty() {
     decreases @candidates.size - start
     invariant 0 <= count <= start <= @candidates.size == held.size
-    invariant @are_held(held[..count], list, start)
-    invariant is_ascending(rest)
     invariant every i in start..@candidates.size {
       rest.has(@entries[@candidates[i].entry].item) == list.has(@entries[@candidates[i].entry].item)
     }
@@ -664,12 +623,10 @@ fn Window.gallop_through(self, list: [T]) -> List<Int> {
     is_last = start + probes.size == @candidates.size
     leap = if is_last { rest.size } else { count_below(rest, probes[probes.size - 1].item) }
     stretch = rest.first_items(leap + 1)
-    prove every probe in probes { stretch.has(probe.item) == rest.has(probe.item) }
     rest = rest[leap..]
 
     bisect(stretch, edit probes)
     for i, probe in probes {
-      invariant 0 <= count <= start + i and held.size == @candidates.size
       invariant @are_held(held[..count], list, start + i)
 
       held[count] = start + i
@@ -701,12 +658,7 @@ inline fn bisect<T: Ordered + Owned>(stretch: [T], edit probes: [Probe<T>]) {
     }
 
     half = size / 2
-    for at, edit probe in probes {
-      invariant every i in 0..probes.size {
-        probes[i].item == (old probes)[i].item
-          and is_within(stretch, probes[i], if i < at { size - half } else { size })
-      }
-
+    for edit probe in probes {
       probe.place += half & -Int(stretch[probe.place + half] <= probe.item)
     }
 

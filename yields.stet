@@ -62,7 +62,6 @@ internal proof fn yield_is_the_same_among<T: Ordered + Copy + Owned>(
 
   claim yield_of(terms, threshold) == yield_among(items, terms, threshold)
 
-  unfold yield_of(terms, threshold)
   spec these = items.filter(item => reaches(support_in(terms, item), threshold))
   spec those = listed(terms).filter(item => reaches(support_in(terms, item), threshold))
   pigeonhole(these, item => item, those)
@@ -78,16 +77,4 @@ internal proof fn grouping_keeps_yield<T: Ordered + Copy + Owned>(
   claim yield_of(terms, threshold) == match_count(clues, threshold)
 
   yield_is_the_same_among(distinct(clues.flat_map(clue => clue.items)), terms, threshold)
-}
-
-internal proof fn same_support_same_yield<T: Ordered + Copy + Owned>(
-  a: Terms<[T]>,
-  b: Terms<[T]>,
-  threshold: Int,
-) {
-  require every item: T { support_in(a, item) == support_in(b, item) }
-  claim yield_of(a, threshold) == yield_of(b, threshold)
-
-  yield_is_the_same_among(listed(b), a, threshold)
-  yield_is_the_same_among(listed(b), b, threshold)
 }

@@ -46,9 +46,6 @@ internal fn Blocks.new(take lists: Lists, start: Int, end: Int) -> Blocks {
     and identical(result.lists, lists)
 
   present = List.filled_by(lists.optional.size, list => Cursor { list, at: 0, key: start - 1 })
-  prove every done in 0..=present.size {
-    every list in 0..present.size { cursors_for(present[..done], list) == Int(list < done) }
-  }
 
   Blocks {
     key: start - 1,
@@ -70,8 +67,10 @@ internal fn Blocks.advance(edit self, scale: Scale) -> Bool {
   var key = @key + 1
   while key < @end {
     decreases after_keys - key
-    invariant @key == old @key and @key < key <= after_keys + 1 and @can_try(key)
+
+    // No leap has passed a match, and no cursor has passed a block that's still to be tried.
     invariant has_no_match(@lists, scale.need, @key + 1, min(key, @end))
+    invariant @key == old @key and @key < key <= after_keys + 1 and @can_try(key)
 
     required_key = @leap_required(key)
     if required_key > key {
@@ -88,7 +87,6 @@ internal fn Blocks.advance(edit self, scale: Scale) -> Bool {
 
     next = @absent.peek()?.key else after_keys
     proof {
-      soonest_is_first(@absent.items())
       others_are_absent(@present, @absent.items(), @lists.optional, key, min(next, @end), @end)
       too_few_are_present(@present, @lists, scale.need, key, min(next, @end))
     }
@@ -112,15 +110,6 @@ fn Blocks.leap_required(edit self, key: Int) -> Int {
 
   var latest = key
   for i, term in @lists.required {
-    invariant key <= latest <= after_keys and are_behind(@lists.required, @required_at, key)
-    invariant if latest == key {
-      every done in 0..i {
-        @lists.required[done].list.keys.get(@required_at[done]) == key
-      }
-    } else {
-      any other in @lists.required { has_no_block(other.list, key, latest) }
-    }
-
     latest = max(latest, leap(term.list, edit @required_at[i], key))
   }
 
@@ -217,10 +206,6 @@ fn Blocks.gather_pieces(edit self, scale: Scale) {
     cost(optional[cursor.list].list.piece(cursor.at).size, optional[cursor.list].weight)
   })
 
-  prove every list in 0..optional.size {
-    cursors_for(@present, list) == cursors_for(old @present, list)
-  }
-
   prove every cursor in @present {
     is_cursor(cursor, optional, @key) and is_at_block(cursor, optional) and cursor.key == @key
   }
@@ -242,7 +227,6 @@ fn Blocks.gather_pieces(edit self, scale: Scale) {
   @pieces.forbidden.clear()
   for i, term in @lists.forbidden {
     invariant are_behind(@lists.forbidden, @forbidden_at, @key)
-    invariant are_forbidden_pieces(@pieces.forbidden, @lists.forbidden[..i], @key)
 
     if leap(term.list, edit @forbidden_at[i], @key) == @key {
       @pieces.forbidden.push(piece_of(term, @forbidden_at[i], 0))
@@ -266,8 +250,6 @@ inline fn leap(list: SortedList, edit at: Int, key: Int) -> Int {
 
   // It's nearly always this block or the next.
   for _ in 0..2 {
-    invariant is_behind(list, at, key)
-
     found = list.keys.get(at) else return after_keys
     if found >= key { return found }
     at += 1

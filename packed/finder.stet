@@ -3,11 +3,11 @@
 part proofs/finder
 
 import parallel
-import ../sizes { total_size }
 import ../clues { Weight }
 import ../counting { Support, reaches }
 import ../podium { Divided, Podium, Wanted }
 import ../quantiles { quantiles }
+import ../sizes { total_size }
 import ../support {
   alike_one_by_one, is_by_position, meets, positions_held, same_support, support_by_position,
   weight_held,
@@ -21,10 +21,10 @@ import ./clues as packed_clues { Checked }
 import ./identify { identify }
 import ./list { SortedList, after_keys, before_keys, block_size }
 import ./matches { Batch, Groups, Listed, Matches, group_of, listed_in, matches_of }
-import ./scale { Scale, has_mark, most_exact_lists }
+import ./scale { Scale, most_exact_lists }
 import ./sifter {
-  Hit, Sifter, size_of, worth_bounds_weight, are_in_order, each_hit_is_found, meets_at, offset_of,
-  support_at, tally_of,
+  Hit, Sifter, are_in_order, meets_at, offset_of, size_of, support_at, tally_of,
+  worth_bounds_weight,
 }
 
 pub fn find(checked: Checked, threshold: Int) -> Matches {
@@ -38,13 +38,11 @@ pub fn find(checked: Checked, threshold: Int) -> Matches {
     bounds.size - 1,
     part => batches_in(lists, threshold, bounds[part], bounds[part + 1]),
   )
-  prove every i, part in parts { are_batches(part, lists, need, bounds[i], bounds[i + 1]) }
 
   var batches = List<Batch>()
   for done, part in take parts {
     invariant are_batches(batches, lists, need, before_keys, bounds[done])
 
-    proof batches_join(batches, part, lists, need, before_keys, bounds[done], bounds[done + 1])
     batches.append(part)
   }
 
@@ -68,15 +66,10 @@ fn batches_in(lists: Lists, threshold: Int, start: Int, end: Int) -> List<Batch>
   var finder = Finder.new(lists, threshold, start, end), found = List<Batch>()
   loop {
     decreases end - finder.blocks.key
-    invariant identical(finder.blocks.lists, lists)
-      and finder.scale.need == need
-      and finder.blocks.end == end
     invariant finder.blocks.key >= start - 1
       and are_batches(found, lists, need, start, min(finder.blocks.key + 1, end))
 
-    spec next = finder.blocks.key + 1
     batch = finder.next_batch() else return found
-    proof batches_join(found, [batch], lists, need, start, next, batch.key + 1)
     found.push(batch)
   }
 }
@@ -92,8 +85,6 @@ pub fn highest_threshold(checked: Checked, wanted: Wanted) -> Weight? {
   // The first few blocks usually give the rest a threshold to start from.
   var first = Finder.new(lists, 0), podium = Podium.new(wanted)
   for _ in 0..4 {
-    invariant podium.wanted == wanted and podium.floor == 0 and identical(first.blocks.lists, lists)
-    invariant first.blocks.key < first.blocks.end and first.blocks.end == after_keys
     invariant every threshold: Weight {
       podium.count_after(threshold, first.yield_left(threshold))
         == min(wanted, yield_in(lists, threshold, before_keys, after_keys))
@@ -135,21 +126,11 @@ Parts is Divided {
     prove every threshold: Weight {
       yield_in(@lists, threshold, start, end)
         == @yield_before(part + 1, threshold) - @yield_before(part, threshold)
-    } by {
-      yields_add_up(@lists, threshold, before_keys, start, end)
     }
 
     var finder = Finder.new(@lists, podium.threshold(), start, end)
     loop {
       decreases end - finder.blocks.key
-      invariant podium.wanted == old podium.wanted and podium.floor == old podium.floor
-      invariant identical(finder.blocks.lists, @lists) and finder.blocks.end == end
-      invariant every threshold: Weight {
-        if threshold >= podium.floor {
-          podium.count_after(threshold, finder.yield_left(threshold))
-            == (old podium).count_after(threshold, yield_in(@lists, threshold, start, end))
-        }
-      }
 
       if not finder.offer_block(edit podium) { return }
     }
@@ -288,9 +269,6 @@ pub fn Finder.next_batch(edit self) -> Batch? {
 
   loop {
     decreases @blocks.end - @blocks.key
-    invariant @blocks.is_valid()
-      and identical(@blocks.lists, old @blocks.lists)
-      and @blocks.end == old @blocks.end
     invariant @blocks.key >= old @blocks.key
       and has_no_match(@blocks.lists, @scale.need, old @blocks.key + 1, @blocks.key + 1)
 
@@ -345,12 +323,6 @@ fn Finder.offer_block(edit self, edit podium: Podium) -> Bool {
     weigh_block(edit @sifter, @blocks, @scale, proof_only(@scale.marks))
   }
 
-  prove every threshold: Weight {
-    threshold < least
-      or min(podium.wanted, weights.count(weight => weight >= threshold))
-        == min(podium.wanted, block_yield(@blocks, threshold))
-  }
-
   podium.offer_all(weights)
   true
 }
@@ -370,8 +342,6 @@ fn best_weights(edit sifter: Sifter, blocks: Blocks, lowest: Scale, wanted: Int)
   if size_of(blocks.pieces.optional) / 16 > wanted {
     var need = weight_of(blocks.pieces.optional)
     for _ in 0..10 {
-      invariant 0 <= need <= blocks.lists.optional.sum(term => term.weight)
-
       need -= need.ceil_div(3)
       scale = scale_for(blocks.lists, blocks.lists.required_weight() + need)
       weights = weigh_block(edit sifter, blocks, scale, proof_only(marks))
@@ -395,14 +365,11 @@ fn weigh_block(
   batch = search_block(edit sifter, blocks, scale, marks)
   weights = if scale.is_exact {
     given = blocks.lists.required_weight()
-    prove every hit in batch.hits { 0 <= weight_of_hit(blocks, hit) <= Int.max_value() }
     batch.hits.map(hit => Weight(given + scale.worth[tally_of(hit)]))
   } else {
     batch.own.weights()
   }
 
-  prove weights.size == batch.hits.size
-    and every i, hit in batch.hits { weights[i] == weight_of_hit(blocks, hit) }
   prove every threshold: Weight { counts_yield(weights, blocks, scale.need, threshold) } by {
     hits_give_yield(weights, batch, blocks, scale.need, threshold)
   }
@@ -432,7 +399,6 @@ fn search_block(
   proof pieces_can_be_sifted(blocks, marks, scale)
   sifter.sift(blocks.pieces, scale)
   hits = sifter.found()
-  proof each_hit_is_found(hits)
   if scale.is_exact or hits.is_empty() {
     prove every hit in hits {
       is_tally_of(group_of(hit), blocks.lists, blocks.key * block_size + offset_of(hit))

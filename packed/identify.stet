@@ -3,13 +3,13 @@
 
 part proofs/identify
 
-import ../sizes { add_sizes }
 import ../clues { Weight }
 import ../counting { Support }
+import ../sizes { add_sizes }
 import ../sorted_list { is_ascending }
 import ../support { is_by_position, positions_held, support_by_position }
 import ../terms { Term, Terms }
-import ./list { Offset, Piece, block_size, Bits, offsets_have }
+import ./list { Bits, Offset, Piece, block_size, offsets_have }
 import ./matches { Batch, group_of }
 import ./sifter {
   Hit, Marked, are_in_order, are_valid, has_offset, hit_of, hits_fit_in_block, is_allowed_at,
@@ -64,10 +64,7 @@ inline fn weigh(hits: [Hit], terms: [Term<Marked>], held: [List<u16>]) -> (List<
 
   var weights = List.filled(hits.size, 0), counts = List.filled(hits.size, 0)
   for k, term in terms {
-    invariant are_weighed(weights, counts, hits, terms[..k])
-
     spec (weighed, counted) = (weights, counts)
-    prove terms[..k].sum(other => other.weight) + term.weight <= terms.sum(other => other.weight)
     for done, index in held[k] {
       invariant weights.size == hits.size == counts.size and every i in 0..hits.size {
         spec is_done = is_among(held[k][..done], i)
@@ -75,12 +72,9 @@ inline fn weigh(hits: [Hit], terms: [Term<Marked>], held: [List<u16>]) -> (List<
           and counts[i] == counted[i] + Int(is_done)
       }
 
-      prove not is_among(held[k][..done], index) and counts[index] <= k
       weights[index] += term.weight
       counts[index] += 1
     }
-
-    proof one_more_term(terms, k, hits)
   }
 
   (weights, counts)
@@ -105,16 +99,12 @@ inline fn line_up(
       ends[i] == if i < done { row_start(hits, terms, i) } else { sizes[i] }
     }
 
-    prove 0 <= end <= terms.size
     total = add_sizes(total, replace(edit end, total))
   }
 
   var positions = List.filled(total, 0)
   proof rows_follow_one_another(hits, terms)
   for k, term in terms {
-    invariant positions.size == total and are_lined_up(positions, ends, hits, terms, k)
-
-    proof one_more_term(terms, k, hits)
     for done, index in held[k] {
       invariant positions.size == total and ends.size == hits.size and every i, hit in hits {
         is_row(
@@ -129,10 +119,6 @@ inline fn line_up(
       prove every i, hit in hits { ends[i] + Int(i == index) <= row_start(hits, terms, i + 1) } by {
         holders_only_grow(terms, k, offset_of(hit))
         holders_only_grow(terms, k + 1, offset_of(hit))
-      }
-
-      prove every i in 0..hits.size {
-        i == index or ends[i] <= ends[index] or ends[index] < row_start(hits, terms, i)
       }
 
       positions[ends[index]] = term.position
@@ -180,9 +166,6 @@ inline fn look_up(offsets: [Offset], hits: [Hit]) -> List<u16> {
     }
 
     index = hits.partition_point(hit => offset_of(hit) < offset)
-    prove if is_ordered {
-      every i, hit in hits { (i < index) == (offset_of(hit) < offset) }
-    }
 
     if index < hits.size and offset_of(hits[index]) == offset { indexes.push(u16(index)) }
   }
@@ -199,7 +182,6 @@ inline fn indexes_where(hits: [Hit], test: fn(Hit) -> Bool) -> List<u16> {
     invariant 0 <= count <= index
       and indexes.size == hits.size
       and are_indexes(indexes[..count], index)
-    invariant every i in 0..index { is_among(indexes[..count], i) == test(hits[i]) }
 
     indexes[count] = u16(index)
     count += Int(test(hit))

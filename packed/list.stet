@@ -121,7 +121,6 @@ pub simd fn SortedList.of(items: [Int]) -> SortedList fails Unsorted {
     size = if is_last { rest.size } else { count_below(rest, (key + 1) * block_size) }
     prove key * block_size <= first < (key + 1) * block_size
     prove rest.is_sorted()
-    prove every item in rest[size..] { (key + 1) * block_size <= item }
     list.add_block(key, rest[..size])
     rest = rest[size..]
   }
@@ -142,7 +141,6 @@ pub fn SortedList.items(self) -> List<Int> {
   for index, key in @keys {
     spec end = (@keys.get(index) else after_keys) * block_size
 
-    invariant is_ascending(items)
     invariant every item: Int { items.has(item) == (@has(item) and item < end) }
 
     @piece(index).unpack(key, edit items)
@@ -162,18 +160,10 @@ fn Piece.unpack(self, key: Int, edit items: List<Int>) {
 
   match @form {
     :offsets(offsets) => {
-      for done, offset in offsets {
-        invariant is_ascending(items)
-        invariant every item: Int {
-          items.has(item) == ((old items).has(item) or offsets_have(offsets[..done], item - first))
-        }
-
-        items.push(key * block_size + offset)
-      }
+      for offset in offsets { items.push(key * block_size + offset) }
     }
     :bitmap(words) => {
       for offset in 0..block_size {
-        invariant is_ascending(items)
         invariant every item: Int {
           items.has(item)
             == ((old items).has(item) or (item - first < offset and @has(item - first)))
@@ -233,17 +223,6 @@ simd fn SortedList.add_block(edit self, key: Int, items: [Int]) {
 
   spec place = @places[@places.size - 1]
   prove place / block_size == start and place % block_size + 1 == offsets.size
-  prove @offsets[..old @offsets.size] == old @offsets and @words[..old @words.size] == old @words
-  prove every earlier in old @places {
-    is_place(@offsets, @words, earlier) and every offset: Int {
-      place_has(@offsets, @words, earlier, offset)
-        == place_has(old @offsets, old @words, earlier, offset)
-    }
-  }
-
-  prove every offset: Int {
-    place_has(@offsets, @words, place, offset) == offsets_have(offsets, offset)
-  }
 }
 
 inline fn distinct_offsets(items: [Int], key: ProofOnly<Int>) -> List<Offset> {
@@ -283,18 +262,12 @@ inline fn set_bits(edit words: [u64], offsets: [Offset]) {
   for done, offset in offsets {
     invariant 0 <= last_index < block_words and word == words[last_index]
     invariant last_index == if done == 0 { 0 } else { offsets[done - 1] / 64 }
+
+    // The later words are still empty, so it's safe to store one whole.
     invariant every i in last_index + 1..block_words { words[i] == 0 }
-    invariant every other: Int {
-      bitmap_has(words, other) == offsets_have(offsets[..done], other)
-    }
 
     index = Int(offset) >> 6
     word = (word & u64.wrap(-Int(index == last_index))) | (u64(1) << (Int(offset) & 63))
-    prove word == words[index] | (u64(1) << (offset % 64))
-    prove every bit in 0..64 {
-      is_set(word, bit) == (is_set(words[index], bit) or bit == offset % 64)
-    }
-
     words[index] = word
     last_index = index
   }

@@ -3,9 +3,9 @@
 // Giving each match a List of its supporters would take far longer than finding it does. So matches
 // that have the same supporters share them, as a *group*, and lend them to the caller.
 
-import ../sizes { total_size }
 import ../clues { Weight }
 import ../counting { Support, has_support }
+import ../sizes { total_size }
 import ./list { after_keys, before_keys, block_size }
 import ./sifter { Hit, offset_of }
 
@@ -171,8 +171,6 @@ pub InOrder is Iterator {
 
     while @index >= @current.hits.size {
       decreases @batches.size
-      invariant can_unpack(@batches, @shared)
-        and every each in @current.listed() { each.can_unpack() }
       invariant @index <= @current.hits.size and @rest() == (old self).rest()
 
       prove if @batches.size > 0 {

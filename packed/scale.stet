@@ -67,19 +67,13 @@ internal fn Scale.new(weights: [Weight], need: Weight, has_required: Bool) -> Sc
     // No sum of weights is more than an Int holds, so a product that stops there is still a bound.
     unit = max(1, need.ceil_div(255))
     marks = weights.map(weight => u8(weight.ceil_div(unit).clamp(1, 255)))
-    for tally in 0..256 {
-      invariant every done in 0..tally { worth[done] == min(unit * done, Int.max_value()) }
+    for tally in 0..256 { worth[tally] = unit.saturating_mul(tally) }
 
-      worth[tally] = unit.saturating_mul(tally)
-    }
-
-    proof multiples_are_in_step(worth, unit)
     prove every index, weight in weights {
       rounds_up(worth, need, marks[index], weight)
         and rounds_up(worth, need, u8(min(max(weight, 1), 255)), weight)
     } by {
       multiples_round_up(worth, unit, need, marks[index], weight)
-      multiples_round_up(worth, unit, need, u8(min(max(weight, 1), 255)), weight)
     }
   }
 
@@ -95,8 +89,6 @@ inline fn add_up_subsets(weights: [Weight], edit worth: [Int; 256]) {
   claim are_subsets(weights, worth, 1 << weights.size)
 
   for index, weight in weights {
-    invariant are_subsets(weights, worth, 1 << index)
-
     mark = 1 << index
     for others in 0..mark {
       invariant are_subsets(weights, worth, mark + others)

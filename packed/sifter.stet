@@ -7,13 +7,13 @@
 part proofs/sifter
 
 import masks
-import ../sizes { total_size }
 import ../counting { Support }
+import ../sizes { total_size }
 import ../sorted_list { is_ascending }
 import ../support { is_allowed, meets, support_of, weight_held }
 import ../terms { Term, Terms, weight_of }
 import ./list {
-  Offset, Piece, block_size, block_words, crowded, bitmap_has, Bits, is_set, offset_bits,
+  Bits, Offset, Piece, bitmap_has, block_size, block_words, crowded, is_set, offset_bits,
   offsets_have,
 }
 import ./scale { Scale, has_mark, one_more_mark }
@@ -102,15 +102,12 @@ internal simd fn Sifter.sift(edit self, terms: Terms<Marked>, scale: Scale) {
   }
 
   @ask_followers(terms, scale, asked)
-  spec asked_hits = @found()
   @filter(terms, skips_bitmaps: false, required_leader)
   if leaders.size > 1 {
     spec unsorted = @found()
     @hits[..@count].sort()
     proof sorting_keeps_tallies(@found(), unsorted)
   }
-
-  proof filtering_leaves_hits(@found(), asked_hits, terms, scale)
 }
 
 const no_leader = -1
@@ -144,16 +141,9 @@ inline fn Sifter.propose_one(edit self, leader: Term<Marked>) {
   @hits.grow_to(leader.list.piece.size, 0)
   edit hits = @hits[..]
   (offsets, mark) = (offsets_of(leader), leader.list.mark)
-  for i, offset in offsets {
-    invariant every done in 0..i {
-      offset_of(hits[done]) == offsets[done] and low_half(hits[done]) == mark
-    }
-
-    hits[i] = hit_of(offset, mark)
-  }
+  for i, offset in offsets { hits[i] = hit_of(offset, mark) }
 
   @count = offsets.size
-  prove every i, offset in offsets { offset_of(@found()[i]) == offset }
 }
 
 // Makes candidates of the items of the first `led` optional lists, which have `size` between them.
@@ -182,7 +172,6 @@ inline fn Sifter.propose_many(
     (tallied[offset] > 0) == any term in terms.optional[..led] { term.list.piece.has(offset) }
   } by {
     asking_bounds_weight(terms, scale, led, offset)
-    asking_bounds_weight(terms, scale, asked, offset)
   }
 
   set_short(edit tallies, terms.optional[..led], block_size, 0)
@@ -238,10 +227,7 @@ inline fn note_chances(
         }
       }
     } by {
-      asking_bounds_weight(terms, scale, led, offset)
       asking_bounds_weight(terms, scale, led + 1, offset)
-      prove weight_of(followers)
-        == first.weight + terms.optional[led + 1..].sum(term => term.weight)
     }
 
     if first.list.piece.form is :bitmap(words) {
@@ -250,7 +236,6 @@ inline fn note_chances(
         scale.worth[tally] - (weight & -Int(not bits.has(offset))) >= least
       })
 
-      prove are_noted(noted[..count], tallies, terms, scale, led, led)
       return (count, led)
     }
 
@@ -270,33 +255,23 @@ inline fn note_chances(
               <= weight_at(terms.optional, offset)
           }
       } by {
-        asking_bounds_weight(terms, scale, led, offset)
         asking_bounds_weight(terms, scale, led + 1, offset)
       }
 
-      prove every offset in noted[..count] {
-        offset < block_size
-          and (led + 1 < terms.optional.size or is_enough_if_exact(terms, scale, offset))
-      }
-
-      spec earlier = noted[..count]
       total = tally_follower(edit tallies, edit noted, count, first, scale, least_after)
       prove every offset in noted[..total] {
         offset < block_size
           and (led + 1 < terms.optional.size or is_enough_if_exact(terms, scale, offset))
       } by {
         prove noted[..total].has(offset)
-        cases earlier.has(offset)
       }
 
-      prove are_noted(noted[..total], tallies, terms, scale, led, led + 1)
       return (total, led + 1)
     }
   }
 
   count =
     tally_leaders(edit tallies, edit noted, leaders, (_, tally) => scale.worth[tally] >= least)
-  prove are_noted(noted[..count], tallies, terms, scale, led, led)
   (count, led)
 }
 
@@ -415,14 +390,6 @@ inline fn tally_follower(
   offsets = offsets_of(follower)
   for done, offset in offsets {
     invariant total <= count + done
-    invariant every other in 0..block_size {
-      tallies[other]
-        == if (old tallies)[other] > 0 and offsets_have(offsets[..done], other) {
-          (old tallies)[other].saturating_add(follower.list.mark)
-        } else {
-          (old tallies)[other]
-        }
-    }
 
     invariant every other: u32 {
       noted[..total].has(other)
@@ -432,7 +399,6 @@ inline fn tally_follower(
             and scale.worth[tallies[other]] >= least))
     }
 
-    prove not offsets_have(offsets[..done], offset)
     if tallies[offset] == 0 { continue }
     tallies[offset] = tallies[offset].saturating_add(follower.list.mark)
     total = note(edit noted, total, offset, scale.worth[tallies[offset]] >= least)
@@ -477,7 +443,6 @@ inline fn collect(edit tallies: [u8], edit hits: [u32]) -> Size {
 
     offset = u16(hits[i])
     tally = replace(edit tallies[offset], 0)
-    proof one_more_hit(hits[..kept], hit_of(offset, tally))
     kept = note(edit hits, kept, hit_of(offset, tally), tally != 0)
   }
 
@@ -499,10 +464,6 @@ inline fn Sifter.ask_followers(edit self, terms: Terms<Marked>, scale: Scale, as
   for done, term in followers {
     invariant are_candidates(@found(), terms, scale, asked + done)
     invariant least == scale.need - followers[done..].sum(other => other.weight)
-    invariant are_in_order(@found()) or not are_in_order((old self).found())
-    invariant every offset in 0..block_size {
-      tally_in(@found(), offset) is none or tally_in((old self).found(), offset) is not none
-    }
 
     if @count == 0 { return }
     least += term.weight
@@ -599,12 +560,7 @@ inline fn set_short(edit tallies: [u8], terms: [Term<Marked>], most: Size, tally
     tallies[offset] == if is_in_short(terms, most, offset) { tally } else { (old tallies)[offset] }
   }
 
-  for done, term in terms {
-    invariant every offset in 0..block_size {
-      tallies[offset]
-        == if is_in_short(terms[..done], most, offset) { tally } else { (old tallies)[offset] }
-    }
-
+  for term in terms {
     if is_short(term, most) { set_each(edit tallies, offsets_of(term), tally) }
   }
 }
@@ -698,9 +654,6 @@ inline fn keep_where(
     is_there = has(offset)
     tally = tally_of(hits[i]).saturating_add(mark * u8(is_there))
     prove tally_in((old hits)[..i], offset) is none and tally_of(hits[i]) == low_half(hits[i])
-    proof one_more_hit((old hits)[..i], hits[i])
-    prove (old hits)[..i + 1] == (old hits)[..i] + [hits[i]]
-    proof one_more_hit(hits[..kept], hit_of(offset, tally))
     kept = note(edit hits, kept, hit_of(offset, tally), judge(tally, is_there))
   }
 
@@ -725,17 +678,7 @@ inline fn add_marks(edit tallies: [u8], term: Term<Marked>) {
   }
 
   (offsets, mark) = (offsets_of(term), term.list.mark)
-  for done, offset in offsets {
-    invariant every other in 0..block_size {
-      tallies[other] == min(
-        255,
-        (old tallies)[other] + if offsets_have(offsets[..done], other) { mark } else { 0 },
-      )
-    }
-
-    prove not offsets_have(offsets[..done], offset)
-    tallies[offset] = tallies[offset].saturating_add(mark)
-  }
+  for offset in offsets { tallies[offset] = tallies[offset].saturating_add(mark) }
 }
 
 type Bitmap { words: [u64], mark: u8 }
@@ -875,14 +818,6 @@ inline fn take_line(edit tallies: [u8], start: Int, edit rows: Rows) {
   }
 
   for r in 0..line_words {
-    invariant every done in 0..r {
-      every k in 0..64 { rows[done][k] == (old tallies)[start + 64 * done + k] }
-    }
-
-    invariant every offset, tally in tallies {
-      tally == if start <= offset < start + 64 * r { 0 } else { (old tallies)[offset] }
-    }
-
     for k in 0..64 { rows[r][k] = tallies[start + 64 * r + k] }
     for k in 0..64 { tallies[start + 64 * r + k] = 0 }
   }
@@ -909,11 +844,6 @@ inline fn add_bitmaps(edit rows: Rows, bitmaps: [Bitmap], line: Int) {
 
     bitmap.words.prefetch((line + 12) * line_words)
     words = bitmap.words.chunk(line, line_words)
-    prove every r in 0..line_words {
-      every k in 0..64 {
-        bitmap_has(bitmap.words, line * line_size + 64 * r + k) == is_set(words[r], k)
-      }
-    }
 
     add_words(edit rows, words, bitmap.mark)
   }
@@ -963,7 +893,6 @@ inline fn allowed_bits(bits: u64, required: [Bitmap], forbidden: [Bitmap], index
         == (is_set(bits, k) and bitmaps_having(required[..done], 64 * index + k) == done)
     }
 
-    proof masking(word, bitmap.words[index])
     word &= bitmap.words[index]
   }
 
@@ -974,7 +903,6 @@ inline fn allowed_bits(bits: u64, required: [Bitmap], forbidden: [Bitmap], index
         == (is_set(kept, k) and bitmaps_having(forbidden[..done], 64 * index + k) == 0)
     }
 
-    proof masking(word, bitmap.words[index])
     word &= ~bitmap.words[index]
   }
 

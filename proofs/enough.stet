@@ -33,6 +33,4 @@ proof fn one_more_window<T: Ordered + Copy + Owned>(
   require are_matches_so_far(earlier, whole, unread, threshold)
   require is_split(unread, first, rest, threshold), are_matches(added, first, threshold)
   claim are_matches_so_far(earlier + added, whole, rest, threshold)
-
-  prove are_some_matches(earlier + added, whole, threshold)
 }

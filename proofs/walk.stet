@@ -58,13 +58,8 @@ proof fn cutting_keeps_support<T: Ordered + Copy + Owned>(
         whole.required,
         list => list.has(item),
       )
-      prove every i in 0..part.forbidden.size {
-        part.forbidden[i].list.has(item) == whole.forbidden[i].list.has(item)
-      }
 
       same_support(part, list => list.has(item), whole, list => list.has(item))
-    } else {
-      prove if part.required.size > 0 { not part.required[0].list.has(item) }
     }
   }
 }
@@ -95,10 +90,7 @@ proof fn earlier_items_are_too_light<T: Ordered + Copy + Owned>(
   }
 
   alike_in_any_order(heads, terms.filter(term => term.list.size > 0), list => list.has(item))
-  prove weight_held(terms, list => list.has(item)) == weight_held(heads, list => list.has(item))
   prove weight_held(heads[at..], list => list.has(item)) == 0
-  prove weight_held(heads, list => list.has(item))
-    == weight_held(heads[..at], list => list.has(item))
 }
 
 spec fn has_items_before<T: Ordered + Copy + Owned>(terms: [Term<[T]>], end: T?) -> Bool {
@@ -115,12 +107,6 @@ proof fn splitting_keeps_yield<T: Ordered + Copy + Owned>(
   require is_split(whole, first, rest, least), threshold >= least
   claim yield_of(whole, threshold) == yield_of(first, threshold) + yield_of(rest, threshold)
 
-  yield_is_the_same_among(listed(whole), whole, threshold)
   yield_is_the_same_among(listed(whole), first, threshold)
   yield_is_the_same_among(listed(whole), rest, threshold)
-  prove every item: T {
-    Int(reaches(support_in(whole, item), threshold))
-      == Int(reaches(support_in(first, item), threshold))
-        + Int(reaches(support_in(rest, item), threshold))
-  }
 }

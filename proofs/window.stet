@@ -139,30 +139,6 @@ spec fn Window.are_held(self, indexes: [Int], list: [T], end: Int) -> Bool {
     }
 }
 
-proof fn is_entered_once<T: Ordered + Copy + Owned>(
-  list: [T],
-  leaders: [Term<[T]>],
-  source: Int,
-  item: T,
-) {
-  require is_ascending(list), 0 <= source < leaders.size
-
-  spec entries = entries_for(list, source)
-  claim entries.count(entry => entry.item == item) == Int(list.has(item))
-  claim entries.sum(entry => entry_weight(leaders, entry, item))
-    == if list.has(item) { leaders[source].weight } else { 0 }
-  claim every position: Int {
-    entries.count(entry => is_from(leaders, entry, item, position))
-      == Int(list.has(item) and leaders[source].position == position)
-  }
-
-  if list.size > 0 {
-    is_entered_once(list[..list.size - 1], leaders, source, item)
-    prove entries
-      == entries_for(list[..list.size - 1], source) + [Entry { item: list[list.size - 1], source }]
-  }
-}
-
 // If the stretch has the probe's item, it's among the `size` that start at the probe's place.
 spec fn is_within<T: Ordered + Owned>(stretch: [T], probe: Probe<T>, size: Int) -> Bool {
   0 <= probe.place <= stretch.size - size and every at, item in stretch {
@@ -202,8 +178,6 @@ proof fn collect_one_more<T: Ordered + Copy + Owned>(
         more.count(entry => is_from(leaders, entry, item, position))
           == Int(term.list.has(item) and term.position == position)
       }
-  } by {
-    is_entered_once(term.list, leaders, source, item)
   }
 }
 
@@ -266,8 +240,6 @@ proof fn end_run<T: Ordered + Copy + Owned>(
 
   spec item = entries[end - 1].item
   prove entries[end..].sum(entry => entry_weight(leaders, entry, item)) == 0
-  prove run.weight == entries.sum(entry => entry_weight(leaders, entry, item))
-  prove every at in run.entry..end { entries[at].item == item }
 }
 
 proof fn empty_lists_give_nothing<T: Ordered + Copy + Owned>(terms: [Term<[T]>], item: T) {
@@ -302,14 +274,6 @@ spec fn is_chain_for<T: Ordered + Copy + Owned>(
   positions.size <= terms.size and every position: Int {
     positions.count_of(position) == mentions_in(terms, item, position)
   }
-}
-
-proof fn chains_outlast_a_push(links: [Link], link: Link, at: Int) {
-  require at < links.size
-  decreases max(at + 1, 0)
-  claim chain(links + [link], at) == chain(links, at)
-
-  if at >= 0 and links[at].previous < at { chains_outlast_a_push(links, link, links[at].previous) }
 }
 
 // A run can't be longer than the number of leaders, so no more of it has to be read.
@@ -367,10 +331,6 @@ proof fn candidates_give_matches<T: Ordered + Copy + Owned>(
   require window.is_searched(), matches.size == window.candidates.size
   require every i, found in matches { window.is_match_for(found, window.candidates[i]) }
   claim are_matches(matches, window.terms, window.threshold)
-
-  prove every i, candidate in window.candidates {
-    matches[i].item == window.entries[candidate.entry].item
-  }
 }
 
 proof fn candidates_give_yield<T: Ordered + Copy + Owned>(
@@ -384,11 +344,6 @@ proof fn candidates_give_yield<T: Ordered + Copy + Owned>(
     == window.candidates.count(candidate => given + candidate.weight >= threshold)
 
   spec items = window.candidates.map(candidate => window.entries[candidate.entry].item)
-  prove every i, candidate in window.candidates {
-    items[i] == window.entries[candidate.entry].item
-      and reaches(support_in(window.terms, items[i]), threshold)
-        == (given + candidate.weight >= threshold)
-  }
 
   yield_is_the_same_among(items, window.terms, threshold)
 }

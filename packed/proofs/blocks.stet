@@ -81,8 +81,6 @@ spec fn are_all_present(
 proof fn soonest_is_first(cursors: [Cursor]) {
   require is_heap(cursors, resumes_sooner)
   claim every cursor in cursors { cursors[0].key <= cursor.key }
-
-  prove every i in 0..cursors.size { cursors[0].key <= cursors[i].key }
 }
 
 proof fn others_are_absent(
@@ -96,12 +94,6 @@ proof fn others_are_absent(
   require are_cursors(present, absent, terms, key, end), next <= end
   require every cursor in absent { next <= cursor.key }
   claim are_all_present(present, terms, key, next)
-
-  prove every list, term in terms {
-    cursors_for(absent, list) == 0 or has_no_block(term.list, key, next)
-  } by {
-    prove any cursor in absent { cursor.list == list }
-  }
 }
 
 spec fn picked(present: [Cursor], terms: [Term<read SortedList>]) -> [Term<read SortedList>] {
@@ -155,9 +147,6 @@ proof fn alike_when_picked(
   claim are_alike(picked(present, terms), list => list.has(item), terms, list => list.has(item))
 
   spec some_terms = picked(present, terms)
-  prove every term in terms {
-    not (term.list.has(item) and has_no_block(term.list, start, end))
-  }
 
   same_sum_when_picked(present, terms, start, end, term => if term.list.has(item) {
     term.weight
@@ -186,8 +175,6 @@ proof fn too_few_are_present(present: [Cursor], lists: Lists, need: Int, start: 
     or (present.size == 0 and lists.required.is_empty())
   claim has_no_match(lists, need, start, end)
 
-  prove picked(present, lists.optional).sum(term => term.weight)
-    == weight_present(present, lists.optional)
   prove every item: Int {
     not (is_in_blocks(item, start, end) and meets(lists, list => list.has(item), need))
   } by {
@@ -317,11 +304,6 @@ pub proof fn pieces_can_be_sifted(blocks: Blocks, marks: [u8], scale: Scale) {
   pieces_keep_support(blocks, marks, 0)
   prove every j in 0..present.size {
     every i in 0..j { present[i].list != present[j].list }
-  } by {
-    prove cursors_for(present[..j], present[i].list) >= 1
-      and cursors_for(present[j..], present[j].list) >= 1
-    prove cursors_for(present, present[j].list)
-      == cursors_for(present[..j], present[j].list) + cursors_for(present[j..], present[j].list)
   }
 
   prove every k, piece in blocks.pieces.optional {
@@ -352,16 +334,12 @@ pub proof fn exact_tally_names_lists(blocks: Blocks, marks: [u8], scale: Scale, 
   spec (pieces, item) = (blocks.pieces.optional, blocks.key * block_size + offset)
   pieces_can_be_sifted(blocks, marks, scale)
   worth_bounds_weight(pieces, scale, offset)
-  prove every k, piece in pieces { piece.list.mark == 1 << blocks.present[k].list }
   prove every index, term in blocks.lists.optional {
     term.list.has(item) == any piece in pieces {
       piece.list.mark == 1 << index and piece.list.piece.has(offset)
     }
   } by {
-    if blocks.present.find_where(cursor => cursor.list == index) is some(k) {
-      prove pieces[k].list.mark == 1 << index
-        and pieces[k].list.piece.has(offset) == term.list.has(item)
-    } else {
+    if blocks.present.find_where(cursor => cursor.list == index) is none {
       prove cursors_for(blocks.present, index) == 0
     }
   }

@@ -70,7 +70,6 @@ proof fn marks_give_group(in_order: [Term<Int>], marked: Terms<Int>, lists: List
 
   claim is_group_for(group, lists, tally)
 
-  prove every index in 0..8 { includes(tally, 1 << index) == has_mark(tally, index) } by bits
   prove every item: Int {
     if is_tally_of(tally, lists, item) and support_in(lists, item) is not none {
       support_in(lists, item) == group
@@ -104,21 +103,6 @@ spec fn are_batches(batches: [Batch], lists: Lists, need: Int, start: Int, end: 
         any batch in batches { is_in_blocks(item, batch.key, batch.key + 1) }
       }
     }
-}
-
-proof fn batches_join(
-  first: [Batch],
-  second: [Batch],
-  lists: Lists,
-  need: Int,
-  start: Int,
-  middle: Int,
-  end: Int,
-) {
-  require start <= middle <= end,
-    are_batches(first, lists, need, start, middle),
-    are_batches(second, lists, need, middle, end)
-  claim are_batches(first + second, lists, need, start, end)
 }
 
 // These are the matches in the blocks before `end`, in ascending order and with their support.
@@ -155,18 +139,8 @@ proof fn batches_are_listed(batches: [Batch], shared: Groups, lists: Lists, need
 
   if batches.last() is some(last) {
     spec earlier = batches[..batches.size - 1]
-    spec (before, added) = (listed_in(earlier, shared), last.listed(shared))
     batches_are_listed(earlier, shared, lists, need, last.key)
     hits_have_support(last, shared, lists, need)
-    prove listed_in(batches, shared) == before + added
-    prove every i, hit in last.hits { added[i].item == last.key * block_size + offset_of(hit) }
-    prove every item: Int {
-      if last.key * block_size <= item < end * block_size and meets_in(lists, item, need) {
-        any each in added { each.item == item }
-      }
-    }
-
-    prove are_listed(before + added, lists, need, end)
   }
 }
 
@@ -183,8 +157,6 @@ proof fn offsets_stand_for_items(blocks: Blocks, marks: [u8], need: Int) {
   } by {
     pieces_keep_support(blocks, marks, offset)
   }
-
-  pieces_keep_support(blocks, marks, 0)
 }
 
 proof fn hits_make_batch(batch: Batch, blocks: Blocks, marks: [u8], need: Int) {
@@ -207,13 +179,6 @@ proof fn hits_make_batch(batch: Batch, blocks: Blocks, marks: [u8], need: Int) {
   claim is_batch(batch, blocks.lists, need)
 
   offsets_stand_for_items(blocks, marks, need)
-  prove every item: Int {
-    if is_in_blocks(item, batch.key, batch.key + 1) and meets_in(blocks.lists, item, need) {
-      any hit in batch.hits { batch.key * block_size + offset_of(hit) == item }
-    }
-  } by {
-    prove meets_at(blocks.pieces, item - batch.key * block_size, need)
-  }
 }
 
 // The marks that a scale has when no weight is needed.
@@ -256,12 +221,6 @@ proof fn no_match_no_yield(lists: Lists, need: Int, threshold: Int, start: Int, 
     before_keys <= start,
     end <= after_keys
   claim yield_in(lists, threshold, start, end) == 0
-
-  prove every item in start * block_size..end * block_size {
-    not reaches(support_in(lists, item), threshold)
-  } by {
-    prove not meets_in(lists, item, need)
-  }
 }
 
 // Counting the numbers in a range is counting a list that has every one that counts.
@@ -337,14 +296,7 @@ proof fn hits_give_yield(
       and (least == threshold or weights[i] >= least)
   }
 
-  prove every item in first..first + block_size {
-    if reaches(support_in(lists, item), least) { items.has(item) }
-  } by {
-    prove meets_in(lists, item, need)
-  }
-
   count_in_range(items, first, first + block_size, item => reaches(support_in(lists, item), least))
   prove weights_reaching(weights, threshold)
     == items.count(item => reaches(support_in(lists, item), least))
-  prove block_yield(blocks, least) <= block_yield(blocks, threshold)
 }

@@ -46,18 +46,6 @@ spec fn are_weighed(weights: [Int], counts: [Int], hits: [Hit], terms: [Term<Mar
   }
 }
 
-proof fn one_more_term(terms: [Term<Marked>], k: Int, hits: [Hit]) {
-  require 0 <= k < terms.size
-  claim every hit in hits {
-    spec (offset, term) = (offset_of(hit), terms[k])
-    spec is_there = term.list.piece.has(offset)
-    weight_at(terms[..k + 1], offset)
-        == weight_at(terms[..k], offset) + (if is_there { term.weight } else { 0 })
-      and holders(terms[..k + 1], offset)
-        == holders(terms[..k], offset) + if is_there { [term.position] } else { [] }
-  }
-}
-
 proof fn holders_only_grow(terms: [Term<Marked>], k: Int, offset: Int) {
   require 0 <= k <= terms.size
   claim holders(terms[..k], offset).size <= holders(terms, offset).size

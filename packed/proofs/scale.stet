@@ -45,8 +45,6 @@ proof fn subsets_add_up(weights: [Weight], worth: [Int; 256]) {
       }
     }
   } by {
-    prove not has_mark(tally, index) by bits
-    one_more_mark(tally, index, weights.size)
     one_more_in_subset(weights, tally, index)
   }
 }
@@ -87,23 +85,11 @@ proof fn subsets_are_in_step(weights: [Weight], worth: [Int; 256]) {
     }
   } by {
     halves_add_up(weights, high, low)
-    prove high == 0 or (16 * high < 1 << weights.size) == (16 * high + low < 1 << weights.size) by {
-      cases weights.size
-    }
   }
 }
 
 spec fn are_multiples(worth: [Int; 256], unit: Int) -> Bool {
   unit >= 1 and every tally in 0..256 { worth[tally] == min(unit * tally, Int.max_value()) }
-}
-
-proof fn multiples_are_in_step(worth: [Int; 256], unit: Int) {
-  require are_multiples(worth, unit), unit <= Int.max_value() / 16
-  claim are_in_step(worth)
-
-  prove every a in 0..256 {
-    every b in 0..a { unit * b < unit * a }
-  }
 }
 
 spec fn rounds_up(worth: [Int; 256], need: Int, mark: u8, weight: Int) -> Bool {
@@ -116,8 +102,6 @@ proof fn multiples_round_up(worth: [Int; 256], unit: Int, need: Int, mark: u8, w
   require are_multiples(worth, unit), need <= min(unit * 255, Int.max_value())
   require mark == 255 or unit * mark >= weight
   claim rounds_up(worth, need, mark, weight)
-
-  prove every tally: u8 { unit * (tally + mark) == unit * tally + unit * mark }
 }
 
 spec fn count_below(worths: [Int], limit: Int) -> Int { worths.count(worth => worth < limit) }
@@ -136,7 +120,6 @@ proof fn ranks_decide(worths: [Int; 256], high: Int, low: Int, need: Int, end: I
   if end > 0 {
     ranks_decide(worths, high, low, need, end - 1)
     spec last = end - 1
-    prove if worths[last] <= worths[low] { worths[16 * high + last] <= worths[16 * high + low] }
     prove if worths[low] <= worths[last] { worths[16 * high + low] <= worths[16 * high + last] }
   }
 }

@@ -56,7 +56,6 @@ proof fn sorting_keeps_tallies(sorted: [Hit], hits: [Hit]) {
   claim are_in_order(sorted) and are_tidy(sorted)
   claim every offset in 0..block_size { tally_in(sorted, offset) == tally_in(hits, offset) }
 
-  permutation_distinct(sorted, hits, hit => offset_of(hit))
   permutation_has_same_items(sorted, hits)
 }
 
@@ -175,7 +174,6 @@ proof fn asking_bounds_weight(terms: Terms<Marked>, scale: Scale, asked: Int, of
   }
 
   worth_bounds_weight(terms.optional[..asked], scale, offset)
-  prove weight_at(terms.optional, offset) == weight + weight_at(terms.optional[asked..], offset)
 }
 
 // The hits are the offsets that still have a chance, after the first `asked` optional lists.
@@ -280,18 +278,6 @@ proof fn one_leader_gives_candidates(
   }
 
   claim are_candidates(hits, terms, scale, led)
-
-  prove every offset in 0..block_size {
-    if leader.list.piece.has(offset) {
-      leader.list.mark == tally_at(terms.optional[..led], offset)
-        and (led < terms.optional.size or weight_at(terms.optional, offset) >= scale.need)
-    } else {
-      not meets_at(terms, offset, scale.need)
-    }
-  } by {
-    asking_bounds_weight(terms, scale, 0, offset)
-    asking_bounds_weight(terms, scale, led, offset)
-  }
 }
 
 proof fn one_more_follower(
@@ -335,7 +321,6 @@ proof fn one_more_follower(
       not meets_at(terms, offset, scale.need)
     }
   } by {
-    asking_bounds_weight(terms, scale, asked, offset)
     asking_bounds_weight(terms, scale, asked + 1, offset)
   }
 }
@@ -368,13 +353,6 @@ proof fn filtering_leaves_hits(after: [Hit], before: [Hit], terms: Terms<Marked>
   }
 
   claim are_hits(after, terms, scale)
-
-  prove terms.optional[..terms.optional.size] == terms.optional
-  prove every offset in 0..block_size {
-    tally_in(after, offset) is none or is_allowed_at(terms, offset)
-  } by {
-    worth_bounds_weight(terms.optional, scale, offset)
-  }
 }
 
 spec fn bitmaps_allow(terms: Terms<Marked>, offset: Int) -> Bool {
@@ -454,20 +432,6 @@ spec fn is_passed(word: u64, terms: Terms<Marked>, scale: Scale, first: Int) -> 
 proof fn nothing_passes(terms: Terms<Marked>, scale: Scale, first: Int) {
   require is_passed(0, terms, scale, first)
   claim every offset in first..first + 64 { swept_tally(terms, scale, offset) is none }
-
-  prove every offset in first..first + 64 { swept_tally(terms, scale, offset) is none } by {
-    prove not is_set(0, offset - first)
-  }
-}
-
-proof fn masking(word: u64, mask: u64) {
-  claim every k in 0..64 {
-    is_set(word & mask, k) == (is_set(word, k) and is_set(mask, k))
-  } by bits
-
-  claim every k in 0..64 {
-    is_set(word & ~mask, k) == (is_set(word, k) and not is_set(mask, k))
-  } by bits
 }
 
 proof fn lowest_bit(word: u64) {
@@ -478,10 +442,4 @@ proof fn lowest_bit(word: u64) {
   claim every k in 0..64 {
     is_set(word & (word -% 1), k) == (k > lowest and is_set(word, k))
   } by bits
-}
-
-// No two hits have the same offset, so each has the tally that's found for its offset.
-pub proof fn each_hit_is_found(hits: [Hit]) {
-  require are_in_order(hits)
-  claim every hit in hits { tally_in(hits, offset_of(hit)) == low_half(hit) }
 }
