@@ -103,19 +103,40 @@ bench/unusual.stet times tiny lists, Texts and thousands of lists. A search of a
 about a microsecond, or up to 5 through `ids`.
 
 ## What's proved and what's tested
-Proved, for lists of Int, Text and F64:
-- The main module's `SortedList.of` accepts exactly the lists that are in order and have no NaN. It
-  keeps one of each item, in ascending order, and adds none.
-- A gallop through a sorted list stops at the first item that isn't below its target, always ends
-  and never panics.
+counting.stet says what counting every item would give, and shares no code with the searches. These
+are proved against it, for `ids`, and for the main module with items of Int or Text:
+- `find` gives exactly the items that counting gives, in ascending order and each once, with
+  counting's weights and supporters. None is in a forbidden list or missing from a required one.
+  For `ids`, that includes unpacking them by `in_order()`.
+- A `Search` gives the same matches in the same order, and then ends.
+- `highest_threshold` returns the highest threshold at which `find` gives enough items, and none
+  only if no threshold does.
+- All three fail with `WeightOverflow` exactly when the weights' sum doesn't fit in an Int.
+- `SortedList.of` accepts exactly the lists that are in order and have no NaN. It keeps one of each
+  item and adds none, and `items()` in `ids` gives them back in order. For the main module, this is
+  also proved for F64.
+- No index is out of range, no sum of weights overflows, and every loop ends.
 
-It's also proved that the check on the weights fails exactly when their sum doesn't fit. That each
-search makes this check is only tested.
+So the two modules give the same answers, however a search is divided among the cores.
 
-The lists of `ids` are only tested: their check of the order, and their packing.
+The proofs stop here:
+- They assume that Stet's standard library is right, and that its parallel loops give a plain loop's
+  result. They don't cover running out of memory.
+- Sums of the lists' sizes, and one count of an item's supporters, are checked at run time. They
+  would panic at 2^56 items or more.
+- They say nothing about speed.
+- They're checked in this package, and not again in a program that imports it. So `stet add` still
+  counts about 90 guards and 9 loops as unproved. With items of another type, they are.
 
-Both searches are only tested too: which items qualify, their order and supporters, required and
-forbidden lists, and the highest threshold. Each is compared with counting every item, on every three
-lists of up to three items in every role, and on generated lists, both short and long. Other tests
-count the items that they read, to show that they leap. test/full_size.sh runs the search feature's
-whole load through both, on several cores. Their indexes and sums are checked at run time.
+These are only tested:
+- **Searches of other types.** Floats and tuples are compared with Ints.
+- **Leaping.** test/leaps.sh counts the work of six kinds of search, in both modules, on lists of 4
+  million items. Other tests count candidates, and fail if a gallop reads the items on its way.
+- **Real threads and vector instructions.** test/cores.sh compares both modules with counting on 1,
+  2, 3 and 8 cores, with negative items, both ends of Int's range, and weights that nearly overflow.
+  test/full_size.sh runs the search feature's whole load.
+- **The position in `Unsorted`,** and the `size` of a list in `ids`.
+- **Releasing a program that imports the package,** in test/importer.sh.
+
+The tests in tests/ also compare both modules with a second, separate way of counting, on every
+three lists of up to three items in every role, and on generated lists, both short and long.
