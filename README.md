@@ -126,7 +126,7 @@ The proofs stop here:
   would panic at 2^56 items or more.
 - They say nothing about speed.
 - They're checked in this package, and not again in a program that imports it. So `stet add` still
-  counts about 90 guards and 9 loops as unproved. With items of another type, they are.
+  counts about 90 guards and 9 loops as unproved, which is only true for other types of item.
 
 These are only tested:
 - **Searches of other types.** Floats and tuples are compared with Ints.
