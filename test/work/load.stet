@@ -1,0 +1,59 @@
+// Puts a search, given as plain data, to either module. The scripts in test/ count its work.
+
+import enough
+import enough/ids
+
+pub type Role = optional | required | forbidden
+pub data PlainClue { items: List<Int>, role: Role = :optional, weight: Int = 1 }
+pub data Load { clues: List<PlainClue>, threshold: Int = 1, wanted: Int = 1 }
+
+pub type Module = any_type | whole_numbers
+
+// `nothing` only makes the lists, so that their cost can be told apart from the search's.
+pub type Call = nothing | find | first_match | each_match | highest
+
+pub fn spaced(first: Int, step: Int, size: Size) -> List<Int> {
+  List.filled_by(size, i => first + i * step)
+}
+
+// Returns the number of matches, or for `highest`, the threshold.
+pub fn Load.run(self, module: Module, call: Call) -> Int {
+  match module {
+    :any_type => @run_any_type(call)
+    :whole_numbers => @run_whole_numbers(call)
+  }
+}
+
+fn Load.run_any_type(self, call: Call) -> Int {
+  lists = @clues.map(clue => enough.SortedList.of(clue.items))
+  clues = List.filled_by(lists.size, i => match @clues[i].role {
+    :optional => enough.Clue.optional(lists[i], @clues[i].weight)
+    :required => enough.Clue.required(lists[i], @clues[i].weight)
+    :forbidden => enough.Clue.forbidden(lists[i])
+  })
+
+  match call {
+    :nothing => 0
+    :find => enough.find(clues, @threshold).size
+    :first_match => Int(enough.Search.new(clues, @threshold).first() is not none)
+    :each_match => enough.Search.new(clues, @threshold).count()
+    :highest => enough.highest_threshold(clues, @wanted) else 0
+  }
+}
+
+fn Load.run_whole_numbers(self, call: Call) -> Int {
+  lists = @clues.map(clue => ids.SortedList.of(clue.items))
+  clues = List.filled_by(lists.size, i => match @clues[i].role {
+    :optional => ids.Clue.optional(lists[i], @clues[i].weight)
+    :required => ids.Clue.required(lists[i], @clues[i].weight)
+    :forbidden => ids.Clue.forbidden(lists[i])
+  })
+
+  match call {
+    :nothing => 0
+    :find => ids.find(clues, @threshold).size
+    :first_match => Int(ids.Search.new(clues, @threshold).first() is not none)
+    :each_match => ids.Search.new(clues, @threshold).count()
+    :highest => ids.highest_threshold(clues, @wanted) else 0
+  }
+}
