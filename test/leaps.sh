@@ -1,6 +1,6 @@
 #!/bin/sh
-# Checks that whole searches leap, by counting the work that they do on lists of millions of items.
-# Reading just one such list would take over 30 million units.
+# Checks that whole searches leap, by counting the work that they do on long lists. Reading a list
+# takes at least 8 units for each item.
 set -eu
 
 file=test/work/leaps.stet
@@ -14,12 +14,18 @@ any_type       long_forbidden  find         20    35000
 any_type       apart           find          0    90000
 any_type       highest         highest       3    25000
 any_type       first_match     first_match   1    15000
+any_type       scattered       find          0    75000
+any_type       out_of_reach    find          0     2000
+any_type       two_required    find          0    15000
 whole_numbers  five_of_eight   find         20   850000
 whole_numbers  long_required   find         20   190000
 whole_numbers  long_forbidden  find         20    85000
 whole_numbers  apart           find          0   270000
 whole_numbers  highest         highest       3  7000000
 whole_numbers  first_match     first_match   1  4000000
+whole_numbers  scattered       find          0   600000
+whole_numbers  out_of_reach    find          0   350000
+whole_numbers  two_required    find          0   350000
 END
 
 exit $status

@@ -1,11 +1,25 @@
 // Searches in which most of the long lists can't matter. test/leaps.sh counts their work.
 
-import ./load { Load, PlainClue, spaced }
+import ./load { Load, PlainClue, Role, spaced }
 
-pub type Case = five_of_eight | long_required | long_forbidden | apart | highest | first_match
+pub type Case =
+  | five_of_eight
+  | long_required
+  | long_forbidden
+  | apart
+  | highest
+  | first_match
+  | scattered
+  | out_of_reach
+  | two_required
 
 const long = 4_000_000
 const short = 20
+
+// Each item has a block to itself, and the lists of different lanes never share one.
+fn scattered(lane: Int, size: Size, role: Role = :optional) -> PlainClue {
+  PlainClue { items: spaced(lane << 15, (8 * 200_000 / size) << 15, size), role }
+}
 
 pub fn named(case: Case) -> Load {
   few = PlainClue { items: spaced(0, 2 * long / short, short) }
@@ -17,7 +31,17 @@ pub fn named(case: Case) -> Load {
     :apart => [many, PlainClue { items: spaced(2 * long + 100_000, 2, long) }]
     :highest => [many, many, few, PlainClue { items: spaced(1, 2 * long / short, short) }]
     :first_match => [many, many]
+    :scattered => List.filled_by(8, lane => scattered(lane, if lane < 4 { 200_000 } else { short }))
+    :out_of_reach => List.filled_by(4, lane => scattered(lane, 200_000))
+    :two_required =>
+      List.filled_by(2, lane => scattered(lane, 200_000, :required)) + [scattered(2, short)]
   }
 
-  Load { clues, threshold: if case == :five_of_eight { 5 } else { 2 } }
+  threshold = match case {
+    :five_of_eight | :scattered | :out_of_reach => 5
+    :two_required => 3
+    else => 2
+  }
+
+  Load { clues, threshold }
 }
