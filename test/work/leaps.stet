@@ -1,5 +1,6 @@
 // Searches in which most of the long lists can't matter. test/leaps.sh counts their work.
 
+import random
 import ./load { Load, PlainClue, Role, spaced }
 
 pub type Case =
@@ -43,5 +44,30 @@ pub fn named(case: Case) -> Load {
     else => 2
   }
 
+  Load { clues, threshold }
+}
+
+// Draws long lists that have a million items between them, and a few lists of three, in any roles.
+// No item can qualify without one of the short lists, so hardly any of the million matter.
+pub fn drawn(seed: u64) -> Load {
+  var rng = random.new(seed)
+  (longs, shorts) = (1 + rng.below(11), 1 + rng.below(4))
+  span = 1_000_000 / longs * [4, 1000, 1 << 17, 1 << 30][rng.below(4)]
+  heaviest = [1, 10, 100_000][rng.below(3)]
+  long_odds = [3, 12][rng.below(2)]
+  var clues = List.filled_by(longs + shorts, i => {
+    (size, odds) = if i < longs { (1_000_000 / longs, long_odds) } else { (3, 8) }
+    step = span / size
+    PlainClue {
+      role: [Role.required, Role.forbidden].get(rng.below(odds)) else :optional,
+      items: List.filled_by(size, k => k * step + rng.below(step)),
+      weight: 1 + rng.below(heaviest),
+    }
+  })
+
+  most = clues[..longs].sum(clue => if clue.role == :forbidden { 0 } else { clue.weight })
+  needs_short = clues[longs..].any(clue => clue.role == :required)
+  threshold = if needs_short { rng.below(most + 2) } else { most + 1 }
+  rng.shuffle(edit clues)
   Load { clues, threshold }
 }

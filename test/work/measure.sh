@@ -21,6 +21,25 @@ check_named() {
   done
 }
 
+# check_drawn COUNT CALLS LIMIT puts that many drawn loads to both modules. LIMIT is an expression of
+# `load`, which gives the most work that any one call may do.
+check_drawn() {
+  calls=$(echo "$2" | tr ',' '\n' | wc -l)
+  for seed in $(seq "$1"); do
+    limit=$(stet eval "$file" --json "load = drawn($seed); $3" < /dev/null |
+      sed -n 's/.*"results":\["\([0-9]*\)"\].*/\1/p')
+    for module in any_type whole_numbers; do
+      works=$(measure "$module" "drawn($seed)" "$2" | cut -d ' ' -f 2)
+      test "$(echo "$works" | wc -w)" -eq "$calls" || failed "$module, drawn($seed): a call didn't end"
+      for work in $works; do
+        test "$work" -le "$limit" || failed "$module, drawn($seed): $work units, and not $limit at most"
+      done
+    done
+  done
+
+  echo "$1 drawn loads were tried"
+}
+
 failed() {
   echo "  FAILED: $1"
   status=1
