@@ -2,6 +2,7 @@
 
 part proofs/blocks
 
+import ../clues { Weight }
 import ../counting { Support }
 import ../gallop { count_below }
 import ../support { alike_one_by_one, are_alike, meets, mentions, same_support, support_of }
@@ -25,7 +26,7 @@ pub type Blocks {
   pub readonly pieces: Terms<Marked> = Terms {},
   pub readonly lists: Lists,
   pub readonly end: Int,
-  // The optional lists that had the last block that was tried, and those that resume after it.
+  // The optional lists that may have the next block to be tried, and those that resume later.
   present: List<Cursor>,
   absent: Heap<Cursor> = Heap(),
   // How many blocks of each of the other lists have been passed.
@@ -72,23 +73,12 @@ internal fn Blocks.advance(edit self, scale: Scale) -> Bool {
     invariant has_no_match(@lists, scale.need, @key + 1, min(key, @end))
     invariant @key == old @key and @key < key <= after_keys + 1 and @can_try(key)
 
-    required_key = @leap_required(key)
-    if required_key > key {
-      key = required_key
-      continue
-    }
-
-    if @leap_optional(key, scale) {
-      proof others_are_absent(@present, @absent.items(), @lists.optional, key, key + 1, @end)
+    // Both groups are asked every time, since either may have the short list that leaps furthest.
+    next = max(@leap_required(key), @leap_optional(key, scale.need))
+    if next == key {
       @key = key
       @gather_pieces(scale)
       return true
-    }
-
-    next = @absent.peek()?.key else after_keys
-    proof {
-      others_are_absent(@present, @absent.items(), @lists.optional, key, min(next, @end), @end)
-      too_few_are_present(@present, @lists, scale.need, key, min(next, @end))
     }
 
     key = next
@@ -116,8 +106,58 @@ fn Blocks.leap_required(edit self, key: Int) -> Int {
   latest
 }
 
-// Makes `present` the optional lists that have this key, and returns whether they're enough.
-fn Blocks.leap_optional(edit self, key: Int, scale: Scale) -> Bool {
+// Returns this key if enough of the optional lists have it, and otherwise the next one that enough
+// of them might.
+fn Blocks.leap_optional(edit self, key: Int, need: Weight) -> Int {
+  proved require @lists.weights_fit()
+  proved require key < @end <= after_keys
+    and are_cursors(@present, @absent.items(), @lists.optional, key, @end)
+  claim terminates
+  claim key <= result <= after_keys
+    and are_cursors(@present, @absent.items(), @lists.optional, key, @end)
+  claim has_no_match(@lists, need, key, min(result, @end))
+  claim if result == key {
+    are_all_present(@present, @lists.optional, key, key + 1)
+      and every cursor in @present { is_at_block(cursor, @lists.optional) and cursor.key == key }
+  }
+
+  var weight = @catch_up(key)
+  if weight >= need and not (@present.is_empty() and @lists.required.is_empty()) {
+    proof others_are_absent(@present, @absent.items(), @lists.optional, key, key + 1, @end)
+    return key
+  }
+
+  // Nothing can qualify until enough lists have resumed, so the earlier ones leap to the last.
+  var next = after_keys
+  while @absent.peek() is some(first) {
+    decreases @absent.size
+    invariant are_cursors(@present, @absent.items(), @lists.optional, key, @end)
+    invariant every cursor in @absent.items() { cursor.key > key }
+    invariant weight == weight_present(@present, @lists.optional)
+      and (weight < need or (@present.is_empty() and @lists.required.is_empty()))
+
+    proof present_weigh_no_more(@present + [first], @lists.optional)
+    weight += @lists.optional[first.list].weight
+    if weight >= need {
+      next = first.key
+      break
+    }
+
+    @present.push(first)
+    @absent.pop(resumes_sooner)
+  }
+
+  proof {
+    soonest_is_first(@absent.items())
+    others_are_absent(@present, @absent.items(), @lists.optional, key, min(next, @end), @end)
+    too_few_are_present(@present, @lists, need, key, min(next, @end))
+  }
+
+  next
+}
+
+// Makes `present` the optional lists that have this key, and returns their weight.
+fn Blocks.catch_up(edit self, key: Int) -> Int {
   proved require @lists.weights_fit()
   proved require key < @end <= after_keys
     and are_cursors(@present, @absent.items(), @lists.optional, key, @end)
@@ -125,9 +165,7 @@ fn Blocks.leap_optional(edit self, key: Int, scale: Scale) -> Bool {
   claim are_cursors(@present, @absent.items(), @lists.optional, key, @end)
   claim every cursor in @present { is_at_block(cursor, @lists.optional) and cursor.key == key }
   claim every cursor in @absent.items() { cursor.key > key }
-  claim result
-    == (weight_present(@present, @lists.optional) >= scale.need
-      and (@present.size > 0 or not @lists.required.is_empty()))
+  claim result == weight_present(@present, @lists.optional)
 
   while @absent.peek() is some(first) and first.key <= key {
     decreases @absent.size
@@ -187,7 +225,7 @@ fn Blocks.leap_optional(edit self, key: Int, scale: Scale) -> Bool {
   }
 
   @present.truncate(kept)
-  weight >= scale.need and (kept > 0 or not @lists.required.is_empty())
+  weight
 }
 
 fn Blocks.gather_pieces(edit self, scale: Scale) {
