@@ -1,6 +1,7 @@
 // Searches of thousands of short lists. test/crowds.sh counts their work.
 
-import ./load { Load, PlainClue, spaced }
+import random
+import ./load { Load, PlainClue, Role, spaced }
 
 pub type Case = many_forbidden
 
@@ -16,4 +17,35 @@ pub fn named(case: Case) -> Load {
   }
 
   Load { clues }
+}
+
+// Where a crowd's items lie. A shard is a run of its own, that follows the last list's.
+type Layout = shard | two_shards | anywhere | huddled
+
+// Draws a crowd of short lists, and up to two long ones that span it.
+pub fn drawn(seed: u64) -> Load {
+  var rng = random.new(seed)
+  (size, step) = ([1, 4, 50][rng.below(3)], [1, 100, block / 4, 2 * block][rng.below(4)])
+  (layout, weighting) = (Layout.all[rng.below(4)], rng.below(4))
+  forbidden_halves = [2, 1, 0, 0, 0, 0][rng.below(6)]
+  span = crowd * size * step
+  var clues = List.filled_by(crowd, i => {
+    shard = spaced(i * size * step, step, size)
+    items = match layout {
+      :shard => shard
+      :two_shards => shard + shard.map(item => item + span)
+      :anywhere => List.filled_by(size, _ => rng.below(span)).sorted()
+      :huddled => List.filled_by(size, _ => rng.below(20_000) * step).sorted()
+    }
+
+    role: Role = if i % 2 < forbidden_halves { :forbidden } else { :optional }
+    PlainClue { items, role, weight: [1, i + 1, i % 2, 1 + i % 2 * 1000][weighting] }
+  })
+
+  long = spaced(0, max(1, span / 50_000), 50_000)
+  for role in [Role.optional, Role.all[rng.below(3)]].first_items(rng.below(3)) {
+    clues.push(PlainClue { items: long, role })
+  }
+
+  Load { clues, threshold: [1, 1, 2, 1000][rng.below(4)], wanted: [1, 100, 1 << 40][rng.below(3)] }
 }
