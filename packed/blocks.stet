@@ -17,8 +17,12 @@ pub spec fn support_in(lists: Lists, item: Int) -> Support? {
   support_of(lists, list => list.has(item))
 }
 
-// One of the optional lists, by its index, and the index and the key of a block in it.
+// One of a group of lists, by its index, and the index and the key of a block in it.
 type Cursor { list: Int, at: Int, key: Int }
+
+// The lists that may have the next block to be tried, and those that resume later. A block costs
+// nothing for the lists that don't have it, however many there are.
+type Cursors { present: List<Cursor>, absent: Heap<Cursor> = Heap() }
 
 pub type Blocks {
   // The block that the walk is at, and what the lists have in it, with the cheapest first.
@@ -26,12 +30,10 @@ pub type Blocks {
   pub readonly pieces: Terms<Marked> = Terms {},
   pub readonly lists: Lists,
   pub readonly end: Int,
-  // The optional lists that may have the next block to be tried, and those that resume later.
-  present: List<Cursor>,
-  absent: Heap<Cursor> = Heap(),
-  // How many blocks of each of the other lists have been passed.
+  optional: Cursors,
+  forbidden: Cursors,
+  // How many blocks of each required list have been passed.
   required_at: List<Int>,
-  forbidden_at: List<Int>,
 }
 
 pub spec fn Blocks.is_valid(self) -> Bool {
@@ -46,14 +48,12 @@ internal fn Blocks.new(take lists: Lists, start: Int, end: Int) -> Blocks {
     and result.end == end
     and identical(result.lists, lists)
 
-  present = List.filled_by(lists.optional.size, list => Cursor { list, at: 0, key: start - 1 })
-
   Blocks {
     key: start - 1,
     end,
-    present,
+    optional: Cursors.new(lists.optional.size, start - 1),
+    forbidden: Cursors.new(lists.forbidden.size, start - 1),
     required_at: List.filled(lists.required.size, 0),
-    forbidden_at: List.filled(lists.forbidden.size, 0),
     lists,
   }
 }
@@ -110,129 +110,59 @@ fn Blocks.leap_required(edit self, key: Int) -> Int {
 // of them might.
 fn Blocks.leap_optional(edit self, key: Int, need: Weight) -> Int {
   proved require @lists.weights_fit()
-  proved require key < @end <= after_keys
-    and are_cursors(@present, @absent.items(), @lists.optional, key, @end)
+  proved require key < @end <= after_keys and are_cursors(@optional, @lists.optional, key, @end)
   claim terminates
-  claim key <= result <= after_keys
-    and are_cursors(@present, @absent.items(), @lists.optional, key, @end)
+  claim key <= result <= after_keys and are_cursors(@optional, @lists.optional, key, @end)
   claim has_no_match(@lists, need, key, min(result, @end))
   claim if result == key {
-    are_all_present(@present, @lists.optional, key, key + 1)
-      and every cursor in @present { is_at_block(cursor, @lists.optional) and cursor.key == key }
+    are_all_present(@optional.present, @lists.optional, key, key + 1)
+      and every cursor in @optional.present {
+        is_at_block(cursor, @lists.optional) and cursor.key == key
+      }
   }
 
-  var weight = @catch_up(key)
-  if weight >= need and not (@present.is_empty() and @lists.required.is_empty()) {
-    proof others_are_absent(@present, @absent.items(), @lists.optional, key, key + 1, @end)
+  @optional.catch_up(@lists.optional, key, @end)
+  proof present_weigh_no_more(@optional.present, @lists.optional)
+  var weight = @optional.weight(@lists.optional)
+  if weight >= need and not (@optional.present.is_empty() and @lists.required.is_empty()) {
+    proof others_are_absent(@optional, @lists.optional, key, key + 1, @end)
     return key
   }
 
   // Nothing can qualify until enough lists have resumed, so the earlier ones leap to the last.
   var next = after_keys
-  while @absent.peek() is some(first) {
-    decreases @absent.size
-    invariant are_cursors(@present, @absent.items(), @lists.optional, key, @end)
-    invariant every cursor in @absent.items() { cursor.key > key }
-    invariant weight == weight_present(@present, @lists.optional)
-      and (weight < need or (@present.is_empty() and @lists.required.is_empty()))
+  while @optional.absent.peek() is some(first) {
+    decreases @optional.absent.size
+    invariant are_cursors(@optional, @lists.optional, key, @end)
+    invariant every cursor in @optional.absent.items() { cursor.key > key }
+    invariant weight == weight_present(@optional.present, @lists.optional)
+      and (weight < need or (@optional.present.is_empty() and @lists.required.is_empty()))
 
-    proof present_weigh_no_more(@present + [first], @lists.optional)
+    proof present_weigh_no_more(@optional.present + [first], @lists.optional)
     weight += @lists.optional[first.list].weight
     if weight >= need {
       next = first.key
       break
     }
 
-    @present.push(first)
-    @absent.pop(resumes_sooner)
+    @optional.present.push(first)
+    @optional.absent.pop(resumes_sooner)
   }
 
   proof {
-    soonest_is_first(@absent.items())
-    others_are_absent(@present, @absent.items(), @lists.optional, key, min(next, @end), @end)
-    too_few_are_present(@present, @lists, need, key, min(next, @end))
+    soonest_is_first(@optional.absent.items())
+    others_are_absent(@optional, @lists.optional, key, min(next, @end), @end)
+    too_few_are_present(@optional.present, @lists, need, key, min(next, @end))
   }
 
   next
 }
 
-// Makes `present` the optional lists that have this key, and returns their weight.
-fn Blocks.catch_up(edit self, key: Int) -> Int {
-  proved require @lists.weights_fit()
-  proved require key < @end <= after_keys
-    and are_cursors(@present, @absent.items(), @lists.optional, key, @end)
-  claim terminates
-  claim are_cursors(@present, @absent.items(), @lists.optional, key, @end)
-  claim every cursor in @present { is_at_block(cursor, @lists.optional) and cursor.key == key }
-  claim every cursor in @absent.items() { cursor.key > key }
-  claim result == weight_present(@present, @lists.optional)
-
-  while @absent.peek() is some(first) and first.key <= key {
-    decreases @absent.size
-    invariant are_cursors(@present, @absent.items(), @lists.optional, key, @end)
-
-    @present.push(first)
-    @absent.pop(resumes_sooner)
-  }
-
-  proof soonest_is_first(@absent.items())
-  spec waiting = @present
-  var kept = 0, weight = 0
-  for i in 0..@present.size {
-    invariant 0 <= kept <= i
-      and @present.size == waiting.size
-      and every k in i..waiting.size { @present[k] == waiting[k] }
-    invariant is_heap(@absent.items(), resumes_sooner)
-    invariant every cursor in @present[..kept] {
-      is_cursor(cursor, @lists.optional, key)
-        and is_at_block(cursor, @lists.optional)
-        and cursor.key == key
-    }
-
-    invariant every cursor in @absent.items() {
-      is_cursor(cursor, @lists.optional, key)
-        and is_at_block(cursor, @lists.optional)
-        and cursor.key > key
-    }
-
-    invariant every list, term in @lists.optional {
-      spec count = cursors_for(@present[..kept], list)
-        + cursors_for(waiting[i..], list)
-        + cursors_for(@absent.items(), list)
-      count == 1 or (count == 0 and has_no_block(term.list, key, @end))
-    }
-
-    invariant weight == weight_present(@present[..kept], @lists.optional)
-
-    var cursor = @present[i]
-    prove every list in 0..@lists.optional.size {
-      cursors_for(waiting[i..], list)
-        == Int(cursor.list == list) + cursors_for(waiting[i + 1..], list)
-    }
-
-    term = @lists.optional[cursor.list]
-    cursor.key = leap(term.list, edit cursor.at, key)
-    if cursor.key == key {
-      spec before = @present[..kept]
-      @present[kept] = cursor
-      kept += 1
-      prove @present[..kept] == before + [cursor]
-      proof present_weigh_no_more(@present[..kept], @lists.optional)
-      weight += term.weight
-    } else if cursor.key < @end {
-      @absent.push(cursor, resumes_sooner)
-    }
-  }
-
-  @present.truncate(kept)
-  weight
-}
-
 fn Blocks.gather_pieces(edit self, scale: Scale) {
   proved require scale.marks.size == @lists.optional.size and @lists.weights_fit()
   proved require before_keys <= @key < @end <= after_keys and @can_try(@key)
-  proved require are_all_present(@present, @lists.optional, @key, @key + 1)
-  proved require every cursor in @present {
+  proved require are_all_present(@optional.present, @lists.optional, @key, @key + 1)
+  proved require every cursor in @optional.present {
     is_at_block(cursor, @lists.optional) and cursor.key == @key
   }
 
@@ -240,17 +170,23 @@ fn Blocks.gather_pieces(edit self, scale: Scale) {
   claim @can_try(@key) and @is_gathered(scale.marks)
 
   optional = @lists.optional[..]
-  @present.sort_by(cursor => {
+  @optional.present.sort_by(cursor => {
     cost(optional[cursor.list].list.piece(cursor.at).size, optional[cursor.list].weight)
   })
 
-  prove every cursor in @present {
+  prove every cursor in @optional.present {
     is_cursor(cursor, optional, @key) and is_at_block(cursor, optional) and cursor.key == @key
   }
 
   @pieces.optional.clear()
-  for done, cursor in @present {
-    invariant are_optional_pieces(@pieces.optional, @present[..done], optional, @key, scale.marks)
+  for done, cursor in @optional.present {
+    invariant are_optional_pieces(
+      @pieces.optional,
+      @optional.present[..done],
+      optional,
+      @key,
+      scale.marks,
+    )
 
     @pieces.optional.push(piece_of(optional[cursor.list], cursor.at, scale.marks[cursor.list]))
   }
@@ -262,14 +198,98 @@ fn Blocks.gather_pieces(edit self, scale: Scale) {
     @pieces.required.push(piece_of(term, @required_at[i], 0))
   }
 
+  @forbidden.catch_up(@lists.forbidden, @key, @end)
   @pieces.forbidden.clear()
-  for i, term in @lists.forbidden {
-    invariant are_behind(@lists.forbidden, @forbidden_at, @key)
+  for done, cursor in @forbidden.present {
+    invariant @pieces.forbidden.size == done and every k, piece in @pieces.forbidden {
+      is_piece_of(piece, @lists.forbidden[@forbidden.present[k].list], @key)
+    }
 
-    if leap(term.list, edit @forbidden_at[i], @key) == @key {
-      @pieces.forbidden.push(piece_of(term, @forbidden_at[i], 0))
+    @pieces.forbidden.push(piece_of(@lists.forbidden[cursor.list], cursor.at, 0))
+  }
+
+  proof {
+    others_are_absent(@forbidden, @lists.forbidden, @key, @key + 1, @end)
+    present_lists_forbid_all(@pieces.forbidden, @forbidden.present, @lists.forbidden, @key)
+  }
+}
+
+inline fn Cursors.new(count: Size, key: Int) -> Cursors {
+  Cursors { present: List.filled_by(count, list => Cursor { list, at: 0, key }) }
+}
+
+// Makes `present` the lists that have this key.
+fn Cursors.catch_up(edit self, terms: [Term<read SortedList>], key: Int, end: Int) {
+  proved require key < end <= after_keys and are_cursors(self, terms, key, end)
+  claim terminates
+  claim are_cursors(self, terms, key, end)
+  claim every cursor in @present { is_at_block(cursor, terms) and cursor.key == key }
+  claim every cursor in @absent.items() { cursor.key > key }
+
+  while @absent.peek() is some(first) and first.key <= key {
+    decreases @absent.size
+    invariant are_cursors(self, terms, key, end)
+
+    @present.push(first)
+    @absent.pop(resumes_sooner)
+  }
+
+  proof soonest_is_first(@absent.items())
+  spec waiting = @present
+  var kept = 0
+  for i in 0..@present.size {
+    invariant 0 <= kept <= i
+      and @present.size == waiting.size
+      and every k in i..waiting.size { @present[k] == waiting[k] }
+    invariant is_heap(@absent.items(), resumes_sooner)
+    invariant every cursor in @present[..kept] {
+      is_cursor(cursor, terms, key) and is_at_block(cursor, terms) and cursor.key == key
+    }
+
+    invariant every cursor in @absent.items() {
+      is_cursor(cursor, terms, key) and is_at_block(cursor, terms) and cursor.key > key
+    }
+
+    invariant every list, term in terms {
+      spec count = cursors_for(@present[..kept], list)
+        + cursors_for(waiting[i..], list)
+        + cursors_for(@absent.items(), list)
+      count == 1 or (count == 0 and has_no_block(term.list, key, end))
+    }
+
+    var cursor = @present[i]
+    prove every list in 0..terms.size {
+      cursors_for(waiting[i..], list)
+        == Int(cursor.list == list) + cursors_for(waiting[i + 1..], list)
+    }
+
+    cursor.key = leap(terms[cursor.list].list, edit cursor.at, key)
+    if cursor.key == key {
+      spec before = @present[..kept]
+      @present[kept] = cursor
+      kept += 1
+      prove @present[..kept] == before + [cursor]
+    } else if cursor.key < end {
+      @absent.push(cursor, resumes_sooner)
     }
   }
+
+  @present.truncate(kept)
+}
+
+inline fn Cursors.weight(self, terms: [Term<read SortedList>]) -> Weight {
+  proved require every cursor in @present { 0 <= cursor.list < terms.size }
+  proved require weight_present(@present, terms) <= Int.max_value()
+  claim result == weight_present(@present, terms)
+
+  var total: Weight = 0
+  for done, cursor in @present {
+    invariant total == weight_present(@present[..done], terms)
+
+    total += terms[cursor.list].weight
+  }
+
+  total
 }
 
 inline fn piece_of(term: Term<read SortedList>, at: Int, mark: u8) -> Term<Marked> {

@@ -40,13 +40,8 @@ spec fn cursors_for(cursors: [Cursor], list: Int) -> Int {
 }
 
 // Each list that has a block from `key` up to `end` has one cursor, which hasn't passed that block.
-spec fn are_cursors(
-  present: [Cursor],
-  absent: [Cursor],
-  terms: [Term<read SortedList>],
-  key: Int,
-  end: Int,
-) -> Bool {
+spec fn are_cursors(cursors: Cursors, terms: [Term<read SortedList>], key: Int, end: Int) -> Bool {
+  (present, absent) = (cursors.present, cursors.absent.items())
   is_heap(absent, resumes_sooner)
     and (every cursor in present { is_cursor(cursor, terms, min(key, end)) })
     and (every cursor in absent {
@@ -60,9 +55,9 @@ spec fn are_cursors(
 
 // The walk can go on from this key.
 spec fn Blocks.can_try(self, key: Int) -> Bool {
-  are_cursors(@present, @absent.items(), @lists.optional, key, @end)
+  are_cursors(@optional, @lists.optional, key, @end)
     and are_behind(@lists.required, @required_at, min(key, @end))
-    and are_behind(@lists.forbidden, @forbidden_at, min(key, @end))
+    and are_cursors(@forbidden, @lists.forbidden, key, @end)
 }
 
 // `present` has each list that has a block from `start` up to `end`, and none twice.
@@ -84,16 +79,15 @@ proof fn soonest_is_first(cursors: [Cursor]) {
 }
 
 proof fn others_are_absent(
-  present: [Cursor],
-  absent: [Cursor],
+  cursors: Cursors,
   terms: [Term<read SortedList>],
   key: Int,
   next: Int,
   end: Int,
 ) {
-  require are_cursors(present, absent, terms, key, end), next <= end
-  require every cursor in absent { next <= cursor.key }
-  claim are_all_present(present, terms, key, next)
+  require are_cursors(cursors, terms, key, end), next <= end
+  require every cursor in cursors.absent.items() { next <= cursor.key }
+  claim are_all_present(cursors.present, terms, key, next)
 }
 
 spec fn picked(present: [Cursor], terms: [Term<read SortedList>]) -> [Term<read SortedList>] {
@@ -245,12 +239,23 @@ spec fn are_forbidden_pieces(
   }
 }
 
+proof fn present_lists_forbid_all(
+  pieces: [Term<Marked>],
+  present: [Cursor],
+  terms: [Term<read SortedList>],
+  key: Int,
+) {
+  require are_all_present(present, terms, key, key + 1), pieces.size == present.size
+  require every k, piece in pieces { is_piece_of(piece, terms[present[k].list], key) }
+  claim are_forbidden_pieces(pieces, terms, key)
+}
+
 // The pieces are what the lists have in the block that the walk is at, with these marks.
 pub spec fn Blocks.is_gathered(self, marks: [u8]) -> Bool {
   before_keys <= @key < after_keys
     and @lists.weights_fit()
-    and are_all_present(@present, @lists.optional, @key, @key + 1)
-    and are_optional_pieces(@pieces.optional, @present, @lists.optional, @key, marks)
+    and are_all_present(@optional.present, @lists.optional, @key, @key + 1)
+    and are_optional_pieces(@pieces.optional, @optional.present, @lists.optional, @key, marks)
     and are_required_pieces(@pieces.required, @lists.required, @key)
     and are_forbidden_pieces(@pieces.forbidden, @lists.forbidden, @key)
 }
@@ -265,11 +270,11 @@ pub proof fn pieces_keep_support(blocks: Blocks, marks: [u8], offset: Int) {
     == blocks.lists.required.sum(term => term.weight)
 
   spec (pieces, lists) = (blocks.pieces, blocks.lists)
-  alike_when_picked(blocks.present, lists.optional, blocks.key, blocks.key + 1, item)
+  alike_when_picked(blocks.optional.present, lists.optional, blocks.key, blocks.key + 1, item)
   alike_one_by_one(
     pieces.optional,
     marked => marked.piece.has(offset),
-    picked(blocks.present, lists.optional),
+    picked(blocks.optional.present, lists.optional),
     list => list.has(item),
   )
   alike_one_by_one(
@@ -297,7 +302,7 @@ pub proof fn pieces_can_be_sifted(blocks: Blocks, marks: [u8], scale: Scale) {
   claim blocks.pieces.optional.sum(term => term.weight)
     <= blocks.lists.optional.sum(term => term.weight)
 
-  spec present = blocks.present
+  spec present = blocks.optional.present
   present_weigh_no_more(present, blocks.lists.optional)
   prove blocks.pieces.optional.sum(term => term.weight)
     == weight_present(present, blocks.lists.optional)
@@ -339,8 +344,8 @@ pub proof fn exact_tally_names_lists(blocks: Blocks, marks: [u8], scale: Scale, 
       piece.list.mark == 1 << index and piece.list.piece.has(offset)
     }
   } by {
-    if blocks.present.find_where(cursor => cursor.list == index) is none {
-      prove cursors_for(blocks.present, index) == 0
+    if blocks.optional.present.find_where(cursor => cursor.list == index) is none {
+      prove cursors_for(blocks.optional.present, index) == 0
     }
   }
 }
