@@ -8,7 +8,9 @@ file=test/work/crowds.stet
 # Each limit is about three times the work that was measured.
 check_named << 'END'
 any_type       many_forbidden  find          40000   45000000
+any_type       rising_weights  highest       10000    7500000
 whole_numbers  many_forbidden  find          40000   80000000
+whole_numbers  rising_weights  highest       10000  250000000
 END
 
 # Most searches take a few hundred units for each item and each list. One that goes through the whole

@@ -3,7 +3,7 @@
 import random
 import ./load { Load, PlainClue, Role, spaced }
 
-pub type Case = many_forbidden
+pub type Case = many_forbidden | rising_weights
 
 const crowd = 10_000
 
@@ -14,6 +14,7 @@ pub fn named(case: Case) -> Load {
   clues: List<PlainClue> = match case {
     :many_forbidden => [PlainClue { items: spaced(0, block, 50_000) }]
       + List.filled_by(crowd, i => PlainClue { items: [5 * i * block], role: :forbidden })
+    :rising_weights => List.filled_by(crowd, i => PlainClue { items: [i * block], weight: i + 1 })
   }
 
   Load { clues }
