@@ -60,10 +60,14 @@ internal fn Blocks.new(take lists: Lists, start: Int, end: Int) -> Blocks {
 
 // Moves to the next block that enough of the lists have, or returns false if there's none.
 internal fn Blocks.advance(edit self, scale: Scale) -> Bool {
-  proved require @is_valid() and scale.marks.size == @lists.optional.size
+  proved require @is_valid() and scale.list_count == @lists.optional.size
   claim terminates
   claim @is_valid() and has_no_match(@lists, scale.need, old @key + 1, @key)
-  claim if result { old @key < @key < @end and @is_gathered(scale.marks) } else { @key == @end }
+  claim if result {
+    old @key < @key < @end and @is_gathered(marks_of(scale, @lists))
+  } else {
+    @key == @end
+  }
 
   var key = @key + 1
   while key < @end {
@@ -159,7 +163,7 @@ fn Blocks.leap_optional(edit self, key: Int, need: Weight) -> Int {
 }
 
 fn Blocks.gather_pieces(edit self, scale: Scale) {
-  proved require scale.marks.size == @lists.optional.size and @lists.weights_fit()
+  proved require scale.list_count == @lists.optional.size and @lists.weights_fit()
   proved require before_keys <= @key < @end <= after_keys and @can_try(@key)
   proved require are_all_present(@optional.present, @lists.optional, @key, @key + 1)
   proved require every cursor in @optional.present {
@@ -167,7 +171,7 @@ fn Blocks.gather_pieces(edit self, scale: Scale) {
   }
 
   proved require every i, term in @lists.required { term.list.keys.get(@required_at[i]) == @key }
-  claim @can_try(@key) and @is_gathered(scale.marks)
+  claim @can_try(@key) and @is_gathered(marks_of(scale, @lists))
 
   optional = @lists.optional[..]
   @optional.present.sort_by(cursor => {
@@ -185,10 +189,11 @@ fn Blocks.gather_pieces(edit self, scale: Scale) {
       @optional.present[..done],
       optional,
       @key,
-      scale.marks,
+      marks_of(scale, @lists),
     )
 
-    @pieces.optional.push(piece_of(optional[cursor.list], cursor.at, scale.marks[cursor.list]))
+    term = optional[cursor.list]
+    @pieces.optional.push(piece_of(term, cursor.at, scale.mark(cursor.list, term.weight)))
   }
 
   @pieces.required.clear()

@@ -9,7 +9,7 @@ fn stops(clues: [(Role, List<Int>)], need: Weight, start: Int, end: Int) -> List
     lists.add(role, Term { list: made[position], weight: 1, position })
   }
 
-  scale = Scale.new(lists.optional.map(term => term.weight), need, not lists.required.is_empty())
+  scale = Scale.new(lists.optional, need, not lists.required.is_empty())
   var blocks = Blocks.new(lists, start, end)
   while blocks.advance(scale) {
     pieces = blocks.pieces.optional + blocks.pieces.required + blocks.pieces.forbidden

@@ -15,7 +15,7 @@ import ../support {
 import ../terms { Term, Terms, weight_of }
 import ./blocks {
   Blocks, Lists, exact_tally_names_lists, has_no_match, is_in_blocks, is_scale_for, is_tally_of,
-  pieces_can_be_sifted, pieces_keep_support, support_in,
+  marks_of, pieces_can_be_sifted, pieces_keep_support, support_in,
 }
 import ./clues as packed_clues { Checked }
 import ./identify { identify }
@@ -224,8 +224,8 @@ pub type Finder {
   pub readonly scale: Scale,
   sifter: Sifter = Sifter.new(),
 }
-  claim @blocks.is_valid() and is_scale_for(@scale, @blocks.lists, @scale.marks)
-  claim @scale.need > 0 or @scale.marks == finest_marks(@blocks.lists)
+  claim @blocks.is_valid() and is_scale_for(@scale, @blocks.lists, marks_of(@scale, @blocks.lists))
+  claim @scale.need > 0 or marks_of(@scale, @blocks.lists) == finest_marks(@blocks.lists)
 
 // Searches the blocks whose keys are from `start` up to `end`.
 internal fn Finder.new(
@@ -243,12 +243,12 @@ internal fn Finder.new(
 
 fn scale_for(lists: Lists, threshold: Int) -> Scale {
   proved require lists.weights_fit()
-  claim result.need == need_of(lists, threshold) and is_scale_for(result, lists, result.marks)
+  claim result.need == need_of(lists, threshold)
+    and is_scale_for(result, lists, marks_of(result, lists))
   claim is_scale_for(result, lists, finest_marks(lists))
-  claim result.need > 0 or result.marks == finest_marks(lists)
+  claim result.need > 0 or marks_of(result, lists) == finest_marks(lists)
 
-  weights = lists.optional.map(term => term.weight)
-  Scale.new(weights, lists.need(threshold), has_required: not lists.required.is_empty())
+  Scale.new(lists.optional, lists.need(threshold), has_required: not lists.required.is_empty())
 }
 
 // Returns the matches of the next block that has any.
@@ -273,7 +273,7 @@ pub fn Finder.next_batch(edit self) -> Batch? {
       and has_no_match(@blocks.lists, @scale.need, old @blocks.key + 1, @blocks.key + 1)
 
     if not @blocks.advance(@scale) { return none }
-    batch = search_block(edit @sifter, @blocks, @scale, proof_only(@scale.marks))
+    batch = search_block(edit @sifter, @blocks, @scale, proof_only(marks_of(@scale, @blocks.lists)))
     if not batch.hits.is_empty() { return batch }
   }
 }
@@ -320,7 +320,7 @@ fn Finder.offer_block(edit self, edit podium: Podium) -> Bool {
   weights = if least == 0 {
     best_weights(edit @sifter, @blocks, @scale, podium.wanted)
   } else {
-    weigh_block(edit @sifter, @blocks, @scale, proof_only(@scale.marks))
+    weigh_block(edit @sifter, @blocks, @scale, proof_only(marks_of(@scale, @blocks.lists)))
   }
 
   podium.offer_all(weights)

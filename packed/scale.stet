@@ -7,25 +7,38 @@
 part proofs/scale
 
 import ../clues { Weight }
+import ../terms { Term }
 
+// A search for the highest threshold may make a scale for every block, so making one mustn't take
+// longer among many lists.
 pub type Scale {
   // How much weight the optional lists have to supply.
   pub readonly need: Weight,
   pub readonly is_exact: Bool,
-  pub readonly marks: List<u8>,
+  pub readonly list_count: Size,
+  // How much weight each step of a tally stands for, if it isn't exact.
+  unit: Int,
   // The most that an item with each tally can weigh. One that stopped at 255 meets the need.
   pub readonly worth: [Int; 256],
   pub readonly sieve: Sieve,
 }
+  claim @is_exact == (@list_count <= most_exact_lists) and @unit >= 1
   claim every worth in @worth { worth >= -1 }
   claim every tally: u8 { @sieve.passes(tally) == (@worth[tally] >= @need) }
+
+// The mark of the optional list at this index, which has this weight.
+internal inline fn Scale.mark(self, index: Int, weight: Weight) -> u8 {
+  proved require 0 <= index < @list_count
+
+  if @is_exact { u8(1 << index) } else { u8(weight.ceil_div(@unit).clamp(1, 255)) }
+}
 
 // Whether a list that has this weight can be tallied with this mark.
 pub spec fn Scale.suits(self, mark: u8, weight: Int) -> Bool {
   mark > 0 and every tally: u8 {
     (before, after) = (max(@worth[tally], 0), @worth[tally.saturating_add(mark)])
     if @is_exact {
-      if tally < 1 << @marks.size and tally & mark == 0 { after == before + weight }
+      if tally < 1 << @list_count and tally & mark == 0 { after == before + weight }
     } else {
       after >= min(before + weight, @need)
     }
@@ -39,48 +52,44 @@ pub spec fn has_mark(tally: Int, index: Int) -> Bool {
 
 pub const most_exact_lists = 8
 
-internal fn Scale.new(weights: [Weight], need: Weight, has_required: Bool) -> Scale {
-  proved require weights.sum(weight => weight) <= Int.max_value()
-  claim result.need == need and result.is_exact == (weights.size <= most_exact_lists)
+internal fn Scale.new<L>(terms: [Term<L>], need: Weight, has_required: Bool) -> Scale {
+  proved require terms.sum(term => term.weight) <= Int.max_value()
+  claim result.need == need and result.list_count == terms.size
   claim result.worth[0] == if has_required { 0 } else { -1 }
-  claim result.marks.size == weights.size
-    and every index, mark in result.marks { result.suits(mark, weights[index]) }
-  claim if result.is_exact {
-    every index, mark in result.marks { mark == 1 << index }
-  }
+  claim every index, term in terms { result.suits(result.mark(index, term.weight), term.weight) }
 
   // The marks for a need of 0 suit every other need too.
-  claim every index, weight in weights {
-    spec finest = u8(min(max(weight, 1), 255))
+  claim every index, term in terms {
+    spec finest = u8(min(max(term.weight, 1), 255))
     result.is_exact
-      or (result.suits(finest, weight) and (need > 0 or result.marks[index] == finest))
+      or (result.suits(finest, term.weight)
+        and (need > 0 or result.mark(index, term.weight) == finest))
   }
 
-  is_exact = weights.size <= most_exact_lists
-  var worth = [0; 256], marks = List<u8>()
+  is_exact = terms.size <= most_exact_lists
+  unit = max(1, need.ceil_div(255))
+  var worth = [0; 256]
   if is_exact {
-    marks = List.filled_by(weights.size, index => u8(1 << index))
+    weights = terms.map(term => term.weight)
     add_up_subsets(weights, edit worth)
     proof subsets_are_in_step(weights, worth)
     proof subsets_add_up(weights, worth)
   } else {
     // No sum of weights is more than an Int holds, so a product that stops there is still a bound.
-    unit = max(1, need.ceil_div(255))
-    marks = weights.map(weight => u8(weight.ceil_div(unit).clamp(1, 255)))
     for tally in 0..256 { worth[tally] = unit.saturating_mul(tally) }
 
-    prove every index, weight in weights {
-      rounds_up(worth, need, marks[index], weight)
+    prove every weight: Weight {
+      rounds_up(worth, need, u8(weight.ceil_div(unit).clamp(1, 255)), weight)
         and rounds_up(worth, need, u8(min(max(weight, 1), 255)), weight)
     } by {
-      multiples_round_up(worth, unit, need, marks[index], weight)
+      multiples_round_up(worth, unit, need, u8(weight.ceil_div(unit).clamp(1, 255)), weight)
     }
   }
 
   // An item that's in no list mustn't qualify, even when no weight is needed.
   prove worth[0] == 0 and every tally in 0..256 { worth[tally] >= 0 }
   if not has_required { worth[0] = -1 }
-  Scale { need, is_exact, marks, worth, sieve: Sieve.new(worth, need) }
+  Scale { need, is_exact, list_count: terms.size, unit, worth, sieve: Sieve.new(worth, need) }
 }
 
 inline fn add_up_subsets(weights: [Weight], edit worth: [Int; 256]) {

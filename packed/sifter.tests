@@ -24,7 +24,7 @@ fn expect_multiples(edit sifter: Sifter, steps: [(Role, Int)], need: Weight) {
     }
   }
 
-  scale = Scale.new(terms.optional.map(term => term.weight), need, not terms.required.is_empty())
+  scale = Scale.new(terms.optional, need, not terms.required.is_empty())
   sifter.sift(terms, scale)
   expect sifter.found() == expected
   expect sifter.tallies.all(tally => tally == 0)

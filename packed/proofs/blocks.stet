@@ -286,9 +286,16 @@ pub proof fn pieces_keep_support(blocks: Blocks, marks: [u8], offset: Int) {
   same_support(pieces, marked => marked.piece.has(offset), lists, list => list.has(item))
 }
 
+// The marks that the scale gives the optional lists.
+pub spec fn marks_of(scale: Scale, lists: Lists) -> [u8] {
+  require scale.list_count == lists.optional.size
+
+  range_list(0, lists.optional.size).map(index => scale.mark(index, lists.optional[index].weight))
+}
+
 // The scale can tally these lists, if they're given these marks.
 pub spec fn is_scale_for(scale: Scale, lists: Lists, marks: [u8]) -> Bool {
-  marks.size == lists.optional.size == scale.marks.size
+  marks.size == lists.optional.size == scale.list_count
     and scale.is_exact == (marks.size <= most_exact_lists)
     and scale.worth[0] == (if lists.required.is_empty() { -1 } else { 0 })
     and every index, mark in marks {

@@ -97,9 +97,9 @@ pub spec fn are_valid(terms: [Term<Marked>]) -> Bool {
 pub spec fn are_marked(terms: [Term<Marked>], scale: Scale) -> Bool {
   (every term in terms { scale.suits(term.list.mark, term.weight) })
     and if scale.is_exact {
-      scale.marks.size <= 8
+      scale.list_count <= 8
         and (every term in terms {
-          any index in 0..scale.marks.size { term.list.mark == 1 << index }
+          any index in 0..scale.list_count { term.list.mark == 1 << index }
         })
         and terms.all_distinct(term => term.list.mark)
     }
@@ -124,7 +124,7 @@ pub proof fn worth_bounds_weight(terms: [Term<Marked>], scale: Scale, offset: In
   claim if tally == 0 { weight == 0 } else { scale.worth[tally] >= min(weight, scale.need) }
   claim if scale.is_exact {
     (tally == 0 or scale.worth[tally] == weight)
-      and tally < 1 << scale.marks.size
+      and tally < 1 << scale.list_count
       and every index in 0..8 {
         has_mark(tally, index)
           == any term in terms { term.list.mark == 1 << index and term.list.piece.has(offset) }
@@ -139,11 +139,11 @@ pub proof fn worth_bounds_weight(terms: [Term<Marked>], scale: Scale, offset: In
     prove weight
       == weight_at(earlier, offset) + if last.list.piece.has(offset) { last.weight } else { 0 }
     if scale.is_exact
-        and range_list(0, scale.marks.size).first_where(index => last.list.mark == 1 << index)
+        and range_list(0, scale.list_count).first_where(index => last.list.mark == 1 << index)
           is some(index) {
       prove not has_mark(before, index)
       prove before & last.list.mark == 0 by bits
-      one_more_mark(before, index, scale.marks.size)
+      one_more_mark(before, index, scale.list_count)
     }
   }
 }
