@@ -3,7 +3,7 @@
 import random
 import ./load { Load, PlainClue, Role, spaced }
 
-pub type Case = many_forbidden | rising_weights
+pub type Case = many_forbidden | rising_weights | weightless
 
 const crowd = 10_000
 
@@ -15,6 +15,7 @@ pub fn named(case: Case) -> Load {
     :many_forbidden => [PlainClue { items: spaced(0, block, 50_000) }]
       + List.filled_by(crowd, i => PlainClue { items: [5 * i * block], role: :forbidden })
     :rising_weights => List.filled_by(crowd, i => PlainClue { items: [i * block], weight: i + 1 })
+    :weightless => List.filled_by(crowd, i => PlainClue { items: [i], weight: i % 2 })
   }
 
   Load { clues }
