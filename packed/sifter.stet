@@ -118,16 +118,20 @@ pub inline fn size_of(terms: [Term<Marked>]) -> Size {
   total_size(terms, term => term.list.piece.size)
 }
 
-// Each follower costs a pass over the candidates, and one that's shorter than a usual leader only
-// follows because it weighs little, so it won't rule many out.
+// A pass is too dear for a follower if it's over more than this many candidates for each item.
+const most_per_item = 32
+
+// Each follower costs a pass over the candidates, which may rule none of them out. That's wasteful
+// if it's far shorter than they are, or shorter than a usual leader, since it then only follows
+// because it weighs little.
 fn is_sweep_quicker(leaders: [Term<Marked>], followers: [Term<Marked>]) -> Bool {
   claim result or every term in leaders { not term.list.piece.is_bitmap() }
 
   if leaders.any(term => term.list.piece.is_bitmap()) { return true }
   size = i128(size_of(leaders))
+  ratio = min(leaders.size, most_per_item)
   size * followers.size > block_size
-    and size * followers.count(term => i128(term.list.piece.size) * leaders.size < size)
-      > block_size
+    and size * followers.count(term => term.list.piece.size * ratio < size) > block_size
 }
 
 inline fn Sifter.propose_one(edit self, leader: Term<Marked>) {
