@@ -10,9 +10,11 @@ check_named << 'END'
 any_type       many_forbidden  find          40000   45000000
 any_type       rising_weights  highest       10000    7500000
 any_type       weightless      find           5000   18000000
+any_type       shards          each_match  1000000  600000000
 whole_numbers  many_forbidden  find          40000   80000000
 whole_numbers  rising_weights  highest       10000  250000000
 whole_numbers  weightless      find           5000   25000000
+whole_numbers  shards          each_match  1000000  850000000
 END
 
 # Most searches take a few hundred units for each item and each list. One that goes through the whole

@@ -3,7 +3,7 @@
 import random
 import ./load { Load, PlainClue, Role, spaced }
 
-pub type Case = many_forbidden | rising_weights | weightless
+pub type Case = many_forbidden | rising_weights | weightless | shards
 
 const crowd = 10_000
 
@@ -16,6 +16,7 @@ pub fn named(case: Case) -> Load {
       + List.filled_by(crowd, i => PlainClue { items: [5 * i * block], role: :forbidden })
     :rising_weights => List.filled_by(crowd, i => PlainClue { items: [i * block], weight: i + 1 })
     :weightless => List.filled_by(crowd, i => PlainClue { items: [i], weight: i % 2 })
+    :shards => List.filled_by(crowd, i => PlainClue { items: spaced(100 * i, 1, 100) })
   }
 
   Load { clues }
