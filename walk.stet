@@ -90,6 +90,12 @@ pub fn Walk.next_window(edit self, threshold: Int) -> Window<T>? {
     end = @earliest(depth, need)
   }
 
+  // Where lists follow one another, half the depth may leave next to nothing.
+  if depth < @depth and end is some(near) {
+    far = @end_of_full_window()
+    if not (far is some(item) and item <= near) { end = far }
+  }
+
   prove has_items_before(@unread.optional, end) or has_items_before(@unread.required, end)
   terms = Terms {
     optional: cut(edit @unread.optional, start, end),
@@ -145,8 +151,39 @@ fn Walk.is_too_deep(self, depth: Size, end: T?) -> Bool {
 
   if @unread.optional.size <= most_merged / depth { return false }
   merged = total_size(@unread.optional, term => count_before(term.list.first_items(depth), end))
-  merged > max(most_merged, 4 * cut_cost * @unread.count())
+  merged > @full_window()
 }
+
+// How many items a window may merge, which is enough to pay for cutting the lists several times.
+fn Walk.full_window(self) -> Int { max(most_merged, 4 * cut_cost * @unread.count()) }
+
+// Returns where to end a window that's at least half full, or none if one can hold all that's left.
+// It merges the lists a stride at a time. The strides that it takes fill half the window, and each
+// list has at most one more stride before the end.
+fn Walk.end_of_full_window(self) -> T? {
+  strides = max(1, @unread.count())
+  stride = @full_window() / strides / 2
+  var places = Heap<Place<T>>()
+  for term in @unread.optional + @unread.required {
+    if stride_through(term.list, stride) is some(place) { places.push(place, is_earlier) }
+  }
+
+  for _ in 0..strides {
+    first = try places.pop(is_earlier)
+    if stride_through(first.rest, stride) is some(place) { places.push(place, is_earlier) }
+  }
+
+  copy (try places.peek()).item
+}
+
+// An item, and what its list has from there on.
+type Place<T: Owned> { item: read T, rest: [T] }
+
+fn stride_through<T: Owned>(list: [T], stride: Size) -> Place<T>? {
+  Place { item: try list.get(stride), rest: list[stride..] }
+}
+
+fn is_earlier<T: Ordered + Owned>(a: Place<T>, b: Place<T>) -> Bool { a.item < b.item }
 
 // A part with fewer items to read isn't worth handing to another core.
 const least_part = 1024

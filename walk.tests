@@ -64,3 +64,18 @@ test "a threshold that's out of reach ends the search at once" {
   lists = List.filled_by(3, i => spaced(i, 3, long))
   expect count_candidates(lists.map(list => Clue.optional(list)), 4) <= 3
 }
+
+test "windows over lists that follow one another are few, and none is overfull" {
+  shards = List.filled_by(4000, i => spaced(100 * i, 1, 100))
+  dense = spaced(0, 1, 400_000)
+  var clues = shards.map(list => Clue.optional(list))
+  if each(false, true) { clues.push(Clue.required(dense)) }
+
+  var walk = Walk.new(terms_of(clues)), windows = 0
+  while walk.next_window(1) is some(window) {
+    expect window.items_read() <= most_merged
+    windows += 1
+  }
+
+  expect windows <= 50
+}

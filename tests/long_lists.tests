@@ -114,6 +114,19 @@ test "a list that's joined by hundreds of others agrees with counting" {
   expect_agreement(plain)
 }
 
+// A window over all of these is too deep, and one at half that depth ends inside the first.
+test "thousands of lists that follow one another agree with counting" {
+  set_time_limit(120s)
+  var plain = List.filled_by(2000, i => {
+    role: Role = if i % 50 == 0 { :forbidden } else { :optional }
+    PlainClue { items: List.filled_by(100, k => 70 * i + k), role, weight: i % 3 }
+  })
+
+  items = List.filled_by(70_000, k => 2 * k)
+  if each(false, true) { plain.push(PlainClue { items, role: :required, weight: 1 }) }
+  expect_agreement(plain)
+}
+
 test "full blocks at both ends of Int's range agree with counting" {
   set_time_limit(120s)
   var plain = List.filled_by(each(3, 9), i => {
