@@ -12,6 +12,11 @@ pub spec fn is_ascending<T: Ordered>(items: [T]) -> Bool {
   }
 }
 
+// Whether the items are in order, and none is or holds a NaN.
+spec fn is_listable<T: Ordered>(items: [T]) -> Bool {
+  items.is_sorted() and every item in items { item == item }
+}
+
 // The item at this position, counting from 0, is the first that's out of order.
 pub data Unsorted { position: Int }
 
@@ -21,13 +26,20 @@ Unsorted is Shown {
 
 // Checks that the items are in ascending order, and keeps one of each.
 pub fn SortedList.of(take items: List<T>) -> SortedList<T> fails Unsorted {
-  claim succeeds == ((old items).is_sorted() and every item in old items { item == item })
+  claim succeeds == is_listable(old items)
   claim if succeeds {
     every item in old items { result.items.has(item) }
   }
 
   claim if succeeds {
     every item in result.items { (old items).has(item) }
+  }
+
+  // A refusal names the first item that's out of place.
+  claim if fails Unsorted { position: first } {
+    0 <= first < (old items).size
+      and is_listable((old items)[..first])
+      and not is_listable((old items)[..first + 1])
   }
 
   for position, item in items {

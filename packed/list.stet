@@ -3,6 +3,8 @@
 // An item's high bits are its block's *key*, and its low 15 bits are its *offset* in that block. A
 // block with few items lists their offsets, and one with many has a bit for every offset.
 
+part proofs/list
+
 import ../gallop { count_below }
 import ../sorted_list { Unsorted, is_ascending }
 
@@ -102,6 +104,13 @@ pub simd fn SortedList.of(items: [Int]) -> SortedList fails Unsorted {
     every item: Int { result.has(item) == items.has(item) }
   }
 
+  claim if succeeds { result.size == count_distinct(items) }
+
+  // A refusal names the first item that's out of place.
+  claim if fails Unsorted { position: first } {
+    0 < first < items.size and items[..first].is_sorted() and items[first - 1] > items[first]
+  }
+
   for position in 1..items.size {
     if items[position - 1] > items[position] { fail Unsorted { position } }
   }
@@ -109,7 +118,7 @@ pub simd fn SortedList.of(items: [Int]) -> SortedList fails Unsorted {
   var list = SortedList {}, rest = items
   while rest.first() is some(first) {
     decreases rest.size
-    invariant list.size <= items.size - rest.size
+    invariant list.size == count_distinct(items[..items.size - rest.size])
     invariant rest.size <= items.size and rest == items[items.size - rest.size..]
     invariant every item: Int { list.has(item) == items[..items.size - rest.size].has(item) }
     invariant every key in list.keys {
@@ -122,6 +131,8 @@ pub simd fn SortedList.of(items: [Int]) -> SortedList fails Unsorted {
     prove key * block_size <= first < (key + 1) * block_size
     prove rest.is_sorted()
     list.add_block(key, rest[..size])
+    proof distinct_add_up(items[..items.size - rest.size], rest[..size])
+    prove items[..items.size - rest.size + size] == items[..items.size - rest.size] + rest[..size]
     rest = rest[size..]
   }
 
@@ -206,10 +217,11 @@ simd fn SortedList.add_block(edit self, key: Int, items: [Int]) {
   proved require every item in items { key * block_size <= item < (key + 1) * block_size }
   proved require every earlier in @keys { earlier < key }
   proved require @size + items.size <= Size.max_items()
-  claim @keys == old @keys + [key] and @size <= old @size + items.size
+  claim @keys == old @keys + [key] and @size == old @size + count_distinct(items)
   claim every item: Int { @has(item) == ((old self).has(item) or items.has(item)) }
 
   offsets = distinct_offsets(items, proof_only(key))
+  proof distinct_are_counted(items, offsets, key * block_size)
   start = if offsets.size < crowded { @offsets.size } else { @words.size }
   @size += offsets.size
   @keys.push(key)

@@ -1,8 +1,8 @@
 // Makes every call that the package has, so that `stet prove` proves all of their guards, and
 // that all of their loops end.
 //
-// The lines below can't go in enough.stet. Each importer would then have to prove the guards for its
-// own type of item, and the proofs don't hold for floats.
+// The lines below can't go in enough.stet. Each importer would then have to prove the guards for
+// its own type of item, and the proofs don't hold for floats.
 
 must only panic explicitly
 must terminate
