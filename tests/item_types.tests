@@ -51,6 +51,11 @@ test "tuples give the matches that their numbers do" (seed: u64) {
   expect_same_as_ints(seed, (number, _) => (number.floor_div(10), F64(number.floor_mod(10))))
 }
 
+// A sort that put every -0.0 before every 0.0 would disagree with `<` about these.
+test "tuples that begin with either zero give the matches that their numbers do" (seed: u64) {
+  expect_same_as_ints(seed, (number, list) => (as_float(0, list), number))
+}
+
 test "the two zeros are one item, and the infinities are items like any other" {
   a = SortedList.of([-F64.infinity(), -0.0, 0.0, F64.infinity()])
   b = SortedList.of([-F64.infinity(), 0.0, F64.infinity()])
