@@ -213,10 +213,7 @@ fn Blocks.gather_pieces(edit self, scale: Scale) {
     @pieces.forbidden.push(piece_of(@lists.forbidden[cursor.list], cursor.at, 0))
   }
 
-  proof {
-    others_are_absent(@forbidden, @lists.forbidden, @key, @key + 1, @end)
-    present_lists_forbid_all(@pieces.forbidden, @forbidden.present, @lists.forbidden, @key)
-  }
+  proof present_lists_forbid_all(@pieces.forbidden, @forbidden.present, @lists.forbidden, @key)
 }
 
 inline fn Cursors.new(count: Size, key: Int) -> Cursors {
@@ -239,21 +236,16 @@ fn Cursors.catch_up(edit self, terms: [Term<read SortedList>], key: Int, end: In
     @absent.pop(resumes_sooner)
   }
 
-  proof soonest_is_first(@absent.items())
   spec waiting = @present
   var kept = 0
   for i in 0..@present.size {
     invariant 0 <= kept <= i
       and @present.size == waiting.size
       and every k in i..waiting.size { @present[k] == waiting[k] }
-    invariant is_heap(@absent.items(), resumes_sooner)
-    invariant every cursor in @present[..kept] {
-      is_cursor(cursor, terms, key) and is_at_block(cursor, terms) and cursor.key == key
-    }
 
-    invariant every cursor in @absent.items() {
-      is_cursor(cursor, terms, key) and is_at_block(cursor, terms) and cursor.key > key
-    }
+    // The cursors that were kept are at this key, and those in the heap are after it.
+    invariant every cursor in @present[..kept] { is_at_block(cursor, terms) and cursor.key == key }
+    invariant every cursor in @absent.items() { is_at_block(cursor, terms) and cursor.key > key }
 
     invariant every list, term in terms {
       spec count = cursors_for(@present[..kept], list)
@@ -263,11 +255,6 @@ fn Cursors.catch_up(edit self, terms: [Term<read SortedList>], key: Int, end: In
     }
 
     var cursor = @present[i]
-    prove every list in 0..terms.size {
-      cursors_for(waiting[i..], list)
-        == Int(cursor.list == list) + cursors_for(waiting[i + 1..], list)
-    }
-
     cursor.key = leap(terms[cursor.list].list, edit cursor.at, key)
     if cursor.key == key {
       spec before = @present[..kept]
@@ -288,11 +275,7 @@ inline fn Cursors.weight(self, terms: [Term<read SortedList>]) -> Weight {
   claim result == weight_present(@present, terms)
 
   var total: Weight = 0
-  for done, cursor in @present {
-    invariant total == weight_present(@present[..done], terms)
-
-    total += terms[cursor.list].weight
-  }
+  for cursor in @present { total += terms[cursor.list].weight }
 
   total
 }

@@ -179,10 +179,6 @@ inline fn indexes_where(hits: [Hit], test: fn(Hit) -> Bool) -> List<u16> {
 
   var indexes = List.filled(hits.size, u16(0)), count = 0
   for index, hit in hits {
-    invariant 0 <= count <= index
-      and indexes.size == hits.size
-      and are_indexes(indexes[..count], index)
-
     indexes[count] = u16(index)
     count += Int(test(hit))
   }

@@ -118,9 +118,10 @@ pub simd fn SortedList.of(items: [Int]) -> SortedList fails Unsorted {
   var list = SortedList {}, rest = items
   while rest.first() is some(first) {
     decreases rest.size
-    invariant list.size == count_distinct(items[..items.size - rest.size])
-    invariant rest.size <= items.size and rest == items[items.size - rest.size..]
+
+    // The list has exactly the items that come before the rest.
     invariant every item: Int { list.has(item) == items[..items.size - rest.size].has(item) }
+    invariant list.size == count_distinct(items[..items.size - rest.size])
     invariant every key in list.keys {
       every item in rest { (key + 1) * block_size <= item }
     }

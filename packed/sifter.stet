@@ -83,9 +83,7 @@ internal simd fn Sifter.sift(edit self, terms: Terms<Marked>, scale: Scale) {
       }
     }
 
-    spec swept = @found()
     @filter(terms, skips_bitmaps: true, required_leader: no_leader)
-    proof filtering_leaves_hits(@found(), swept, terms, scale)
     return
   }
 
@@ -394,14 +392,6 @@ inline fn tally_follower(
   offsets = offsets_of(follower)
   for done, offset in offsets {
     invariant total <= count + done
-
-    invariant every other: u32 {
-      noted[..total].has(other)
-        == ((old noted)[..count].has(other)
-          or (offsets_have(offsets[..done], other)
-            and tallies[other] > 0
-            and scale.worth[tallies[other]] >= least))
-    }
 
     if tallies[offset] == 0 { continue }
     tallies[offset] = tallies[offset].saturating_add(follower.list.mark)

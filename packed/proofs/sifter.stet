@@ -131,7 +131,6 @@ pub proof fn worth_bounds_weight(terms: [Term<Marked>], scale: Scale, offset: In
       }
   }
 
-  unfold tally_at(terms, offset)
   if terms.last() is some(last) {
     spec earlier = terms[..terms.size - 1]
     spec before = tally_at(earlier, offset)
@@ -141,7 +140,6 @@ pub proof fn worth_bounds_weight(terms: [Term<Marked>], scale: Scale, offset: In
     if scale.is_exact
         and range_list(0, scale.list_count).first_where(index => last.list.mark == 1 << index)
           is some(index) {
-      prove not has_mark(before, index)
       prove before & last.list.mark == 0 by bits
       one_more_mark(before, index, scale.list_count)
     }
@@ -337,22 +335,6 @@ spec fn is_in_short(terms: [Term<Marked>], most: Int, offset: Int) -> Bool {
   any term in terms {
     term.list.piece.size <= most and not term.list.piece.is_bitmap() and term.list.piece.has(offset)
   }
-}
-
-proof fn filtering_leaves_hits(after: [Hit], before: [Hit], terms: Terms<Marked>, scale: Scale) {
-  require can_sift(terms, scale),
-    are_candidates(before, terms, scale, terms.optional.size),
-    are_in_order(after)
-  require every offset in 0..block_size {
-    tally_in(after, offset)
-      == if all_have(terms.required, offset) and none_have(terms.forbidden, offset) {
-        tally_in(before, offset)
-      } else {
-        none
-      }
-  }
-
-  claim are_hits(after, terms, scale)
 }
 
 spec fn bitmaps_allow(terms: Terms<Marked>, offset: Int) -> Bool {
