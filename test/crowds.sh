@@ -17,8 +17,8 @@ whole_numbers  weightless      find           5000   25000000
 whole_numbers  shards          each_match  1000000  850000000
 END
 
-# Most searches take a few hundred units for each item and each list. One that goes through the whole
-# crowd for each of them takes tens of thousands.
+# Most searches take a few hundred units for each item and each list. One that goes through the
+# whole crowd for each of them takes tens of thousands.
 check_drawn 50 ':find, :each_match, :highest' '4000 * load.clues.sum(clue => clue.items.size + 1)'
 
 exit $status

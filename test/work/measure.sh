@@ -3,7 +3,7 @@
 
 status=0
 
-# measure MODULE LOAD CALLS prints each call's answer and units of work, apart from making the lists.
+# measure MODULE LOAD CALLS prints each call's answer and work, apart from making the lists.
 measure() {
   stet eval "$file" --cost --json --for 10m "$2.run(:$1, each(:nothing, $3))" < /dev/null |
     tr '{' '\n' |
@@ -21,8 +21,8 @@ check_named() {
   done
 }
 
-# check_drawn COUNT CALLS LIMIT puts that many drawn loads to both modules. LIMIT is an expression of
-# `load`, which gives the most work that any one call may do.
+# check_drawn COUNT CALLS LIMIT puts that many drawn loads to both modules. LIMIT is an expression
+# of `load`, which gives the most work that any one call may do.
 check_drawn() {
   calls=$(echo "$2" | tr ',' '\n' | wc -l)
   for seed in $(seq "$1"); do
@@ -30,9 +30,10 @@ check_drawn() {
       sed -n 's/.*"results":\["\([0-9]*\)"\].*/\1/p')
     for module in any_type whole_numbers; do
       works=$(measure "$module" "drawn($seed)" "$2" | cut -d ' ' -f 2)
-      test "$(echo "$works" | wc -w)" -eq "$calls" || failed "$module, drawn($seed): a call didn't end"
+      name="$module, drawn($seed)"
+      test "$(echo "$works" | wc -w)" -eq "$calls" || failed "$name: a call didn't end"
       for work in $works; do
-        test "$work" -le "$limit" || failed "$module, drawn($seed): $work units, and not $limit at most"
+        test "$work" -le "$limit" || failed "$name: $work units, and the limit is $limit"
       done
     done
   done
