@@ -8,6 +8,10 @@
 - May the main module's interface change? Here it hasn't, so the fastest search of whole numbers is a
   second module, `ids`, which a caller has to choose. Giving every caller that speed would take a new
   trait on the item type, no `SortedList.items` field, and matches that don't each own a List.
+- Does even a short stretch have to be leapt over? Here the main module may read one of up to about 500
+  items, or 16 for each clue if that's more, since a leap has to move every list. `ids` leaps by
+  blocks of 32,768 numbers, and may scan one that enough lists have items in. Leaping over every
+  stretch would make searches of lists that overlap slower.
 
 ## Rules that must always hold
 1. I get exactly the items that counting every item would give, in ascending order, each once.
@@ -18,6 +22,7 @@
 6. A stretch that can't qualify is leapt over, and not read item by item.
 7. A list that isn't sorted is refused, and never gives me a wrong answer.
 8. I get the same answers from either module, and on any number of cores.
+9. A search's work keeps in step with its items and lists, however many lists there are.
 
 ## Other rules
 - With a threshold of 0 or less, every item of an optional or a required list has enough weight. An
@@ -27,4 +32,5 @@
 - An item that is or holds a NaN is refused as `Unsorted`.
 - Wanting fewer than one item is a caller's mistake, as is a negative weight, and each panics.
   `Wanted.of` and `Weight.of` check a number that comes from outside.
-- A `Search` works a little ahead of the matches that it has given, and only on one core.
+- A `Search` works a little ahead of the matches that it has given, and only on one core. In `ids`,
+  that's to the end of a block.

@@ -75,6 +75,11 @@ and two things differ:
 Identifiers that are scattered far apart, as hashes are, have nothing to pack. They work, but
 the main module is faster for them.
 
+With more than eight optional lists, every search through `ids` lists the supporters of a whole
+block's matches at once, in about 16 bytes each. So if 1,000 lists all have the same 32,768 numbers,
+even `highest_threshold` or a `Search`'s first match takes 500 MB. The main module's
+take under 1 MB.
+
 ## Speed
 A long `find` or `highest_threshold` uses several cores. These times are from four, with AVX-512.
 
@@ -113,8 +118,9 @@ are proved against it, for `ids`, and for the main module with items of Int or T
   only if no threshold does.
 - All three fail with `WeightOverflow` exactly when the weights' sum doesn't fit in an Int.
 - `SortedList.of` accepts exactly the lists that are in order and have no NaN. It keeps one of each
-  item and adds none, and `items()` in `ids` gives them back in order. For the main module, this is
-  also proved for F64.
+  item and adds none, or else `Unsorted` names the first item that's out of place. For the main
+  module, this is also proved for F64. In `ids`, a list's `size` counts its items, and `items()`
+  gives them back in order.
 - No index is out of range, no sum of weights overflows, and every loop ends.
 
 So the two modules give the same answers, however a search is divided among the cores.
@@ -130,12 +136,14 @@ The proofs stop here:
 
 These are only tested:
 - **Searches of other types.** Floats and tuples are compared with Ints.
-- **Leaping.** test/leaps.sh counts the work of six kinds of search, in both modules, on lists of 4
-  million items. Other tests count candidates, and fail if a gallop reads the items on its way.
+- **Leaping.** test/leaps.sh counts the work of nine kinds of search on long lists, in both modules,
+  and of 60 more whose roles, weights and spacing are drawn. Other tests count candidates, and fail
+  if a gallop reads the items on its way.
+- **Work among many lists.** test/crowds.sh limits the work for each item and each list, in searches
+  of 10,000 lists.
 - **Real threads and vector instructions.** test/cores.sh compares both modules with counting on 1,
   2, 3 and 8 cores, with negative items, both ends of Int's range, and weights that nearly overflow.
   test/full_size.sh runs the search feature's whole load.
-- **The position in `Unsorted`,** and the `size` of a list in `ids`.
 - **Releasing a program that imports the package,** in test/importer.sh.
 
 The tests in tests/ also compare both modules with a second, separate way of counting, on every
