@@ -8,10 +8,10 @@
 - May the main module's interface change? Here it hasn't, so the fastest search of whole numbers is a
   second module, `ids`, which a caller has to choose. Giving every caller that speed would take a new
   trait on the item type, no `SortedList.items` field, and matches that don't each own a List.
-- Does even a short stretch have to be leapt over? Here the main module may read one of up to about 500
-  items, or 16 for each clue if that's more, since a leap has to move every list. `ids` leaps by
-  blocks of 32,768 numbers, and may scan one that enough lists have items in. Leaping over every
-  stretch would make searches of lists that overlap slower.
+- Does even a short stretch have to be leapt over? Here the main module may read about 500 items of
+  a list before it leaps. Among hundreds of lists or more, that can grow to about 130,000, since a
+  leap has to move every list. `ids` leaps by blocks of 32,768 numbers, and may scan one that enough
+  lists have items in. Leaping over every stretch would slow down searches of lists that overlap.
 
 ## Rules that must always hold
 1. I get exactly the items that counting every item would give, in ascending order, each once.

@@ -77,8 +77,8 @@ the main module is faster for them.
 
 With more than eight optional lists, every search through `ids` lists the supporters of a whole
 block's matches at once, in about 16 bytes each. So if 1,000 lists all have the same 32,768 numbers,
-even `highest_threshold` or a `Search`'s first match takes 500 MB. The main module's
-take under 1 MB.
+even `highest_threshold` or a `Search`'s first match takes 500 MB. In the main module, they take
+under 1 MB.
 
 ## Speed
 A long `find` or `highest_threshold` uses several cores. These times are from four, with AVX-512.
