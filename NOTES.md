@@ -1,17 +1,9 @@
 # Notes
 
 ## Open questions about the spec
-- Does a required list count toward the threshold? Here it does, like any other list that has the
-  item. Give it a weight of 0 to make it only a filter.
-- May weights be negative or fractional? Here they're whole numbers from 0 up, so that a sum never
-  depends on rounding, and being in one more list never hurts an item.
-- May the main module's interface change? Here it hasn't, so the fastest search of whole numbers is a
-  second module, `ids`, which a caller has to choose. Giving every caller that speed would take a new
-  trait on the item type, no `SortedList.items` field, and matches that don't each own a List.
-- Does even a short stretch have to be leapt over? Here the main module may read about 500 items of
-  a list before it leaps. Among hundreds of lists or more, that can grow to about 130,000, since a
-  leap has to move every list. `ids` leaps by blocks of 32,768 numbers, and may scan one that enough
-  lists have items in. Leaping over every stretch would slow down searches of lists that overlap.
+- Does a page have to leap over the matches that are heavier than its bookmark? Here it leaps over
+  a list that's too heavy by itself. Where only several lists together make an item too heavy, it
+  reads them, since nothing else shows that none of their items is light enough.
 
 ## Rules that must always hold
 1. I get exactly the items that counting every item would give, in ascending order, each once.
@@ -19,10 +11,28 @@
 3. An item that's repeated within one list counts once.
 4. I never get an item that's in a forbidden list, or one that's missing from a required list.
 5. The highest threshold gives me enough items, and the next one up doesn't.
-6. A stretch that can't qualify is leapt over, and not read item by item.
+6. A stretch that can't qualify is leapt over, and not read item by item, unless it's short. The
+   main module may read about 500 items of a list before it leaps. Among hundreds of lists or more,
+   that can grow to about 130,000, since a leap has to move every list. `ids` leaps by blocks of
+   32,768 numbers, and may scan one that enough lists have items in.
 7. A list that isn't sorted is refused, and never gives me a wrong answer.
-8. I get the same answers from either module, and on any number of cores.
+8. I get the same answers from either module, and on any number of cores. Both modules stay, and
+   each gets every new feature.
 9. A search's work keeps in step with its items and lists, however many lists there are.
+10. A required list counts toward the threshold, like any other list that has the item.
+11. Weights are whole numbers from 0 up.
+12. A heavier match ranks before a lighter one. Of two that weigh the same, the smaller item does.
+13. A page has the first matches that rank strictly after my bookmark, which needn't name a match.
+    It has as many as its size, unless no more are left, and a bookmark only if more follow.
+14. If I follow the bookmarks from the first page to the last over the same clues, whatever the
+    pages' sizes, I get every qualifying item exactly once, in rank order, and as many as the count
+    says.
+15. A page never shows an item that a plain search wouldn't, or a different weight or supporters,
+    whatever bookmark I give.
+16. A page leaps over what can't get onto it, as in rule 6. That includes the rest of a tie once the
+    page is full, and what's before my bookmark in a tie that goes on past the page.
+17. Beyond a search's working space, a page's memory grows with its own matches and not with all
+    that qualify. A count holds none.
 
 ## Other rules
 - With a threshold of 0 or less, every item of an optional or a required list has enough weight. An
@@ -30,7 +40,9 @@
 - A list whose weight is 0 is still named among an item's supporters.
 - A list that's given in two clues counts twice.
 - An item that is or holds a NaN is refused as `Unsorted`.
-- Wanting fewer than one item is a caller's mistake, as is a negative weight, and each panics.
-  `Wanted.of` and `Weight.of` check a number that comes from outside.
+- A bookmark whose item is or holds a NaN is refused when it's made, as `NotANumber`.
+- Wanting fewer than one item, or a page of fewer, is a caller's mistake. So is a negative weight, in
+  a clue or a bookmark. Each panics. `Wanted.of` and `Weight.of` check a number that comes from
+  outside.
 - A `Search` works a little ahead of the matches that it has given, and only on one core. In `ids`,
   that's to the end of a block.
