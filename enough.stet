@@ -107,6 +107,17 @@ fn matches_in_parts<T: Ordered + Copy + Owned>(parts: Parts<T>, threshold: Int) 
   matches
 }
 
+// Returns how many matches `find` would give, without holding them.
+pub fn count<T: Ordered + Copy + Owned>(clues: [Clue<T>], threshold: Int) -> Size
+    fails WeightOverflow {
+  claim fails == (clues.sum(clue => clue.weight) > Int.max_value())
+  claim if succeeds { result == match_count(clues, threshold) }
+
+  parts = Walk.new(terms_of(clues)).divide(threshold)
+  counts = parallel.filled_by(parts.count(), part => parts.walk(part).count_matches(threshold))
+  total_size(counts, size => size)
+}
+
 // Returns the highest threshold at which `find` gives at least the wanted number of items, or none
 // if no threshold does. Items can tie, so `find` may give more than that number.
 pub fn highest_threshold<T: Ordered + Copy + Owned>(clues: [Clue<T>], wanted: Wanted) -> Weight?

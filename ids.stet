@@ -69,6 +69,14 @@ pub fn find(clues: [Clue], threshold: Int) -> Matches fails WeightOverflow {
   found
 }
 
+// Returns how many matches `find` would give, without holding them.
+pub fn count(clues: [Clue], threshold: Int) -> Size fails WeightOverflow {
+  claim fails == overflow(clues)
+  claim if succeeds { result == match_count(clues, threshold) }
+
+  finder.count(Checked.of(clues), threshold)
+}
+
 // Returns the highest threshold at which `find` gives at least the wanted number of items, or none
 // if no threshold does. Items can tie, so `find` may give more than that number.
 pub fn highest_threshold(clues: [Clue], wanted: Wanted) -> Weight? fails WeightOverflow {

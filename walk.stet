@@ -7,7 +7,7 @@ import ./counting { reaches }
 import ./gallop { count_below }
 import ./podium { Divided, Podium }
 import ./quantiles { quantiles }
-import ./sizes { total_size }
+import ./sizes { add_sizes, total_size }
 import ./sorted_list { is_ascending }
 import ./support { alike_in_any_order, alike_one_by_one, meets, same_support, weight_held }
 import ./terms { Term, Terms, cost }
@@ -144,6 +144,19 @@ pub fn Walk.offer_window(edit self, edit podium: Podium) -> Bool {
 
   window.offer_weights(edit podium)
   true
+}
+
+pub fn Walk.count_matches(take self, threshold: Int) -> Size {
+  claim terminates
+  claim result == yield_of(@unread, threshold)
+
+  var walk = self, count: Size = 0
+  loop {
+    decreases walk.size()
+
+    window = walk.next_window(threshold) else return count
+    count = add_sizes(count, window.match_count())
+  }
 }
 
 fn Walk.is_too_deep(self, depth: Size, end: T?) -> Bool {

@@ -106,6 +106,13 @@ pub spec fn Window.is_searched(self) -> Bool {
 // How many items were read one by one, and not leapt over.
 pub fn Window.items_read(self) -> Size { @entries.size }
 
+internal fn Window.match_count(self) -> Size {
+  proved require @is_searched()
+  claim result == yield_of(@terms, @threshold)
+
+  @candidates.size
+}
+
 internal fn Window.offer_weights(self, edit podium: Podium) {
   proved require @is_searched()
   claim podium.wanted == old podium.wanted and podium.floor == old podium.floor

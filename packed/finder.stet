@@ -7,7 +7,7 @@ import ../clues { Weight }
 import ../counting { Support, reaches }
 import ../podium { Divided, Podium, Wanted }
 import ../quantiles { quantiles }
-import ../sizes { total_size }
+import ../sizes { add_sizes, total_size }
 import ../support {
   alike_one_by_one, is_by_position, meets, positions_held, same_support, support_by_position,
   weight_held,
@@ -71,6 +71,33 @@ fn batches_in(lists: Lists, threshold: Int, start: Int, end: Int) -> List<Batch>
 
     batch = finder.next_batch() else return found
     found.push(batch)
+  }
+}
+
+pub fn count(checked: Checked, threshold: Int) -> Size {
+  claim result == yield_in(checked.lists, threshold, before_keys, after_keys)
+
+  lists = checked.lists
+  bounds = divide(lists, before_keys)
+  counts = parallel.filled_by(
+    bounds.size - 1,
+    part => count_in(lists, threshold, bounds[part], bounds[part + 1]),
+  )
+
+  total_size(counts, size => size)
+}
+
+fn count_in(lists: Lists, threshold: Int, start: Int, end: Int) -> Size {
+  proved require before_keys <= start <= end <= after_keys and lists.weights_fit()
+  claim terminates
+  claim result == yield_in(lists, threshold, start, end)
+
+  var finder = Finder.new(lists, threshold, start, end), total: Size = 0
+  loop {
+    decreases end - finder.blocks.key
+
+    batch = finder.next_batch() else return total
+    total = add_sizes(total, batch.hits.size)
   }
 }
 

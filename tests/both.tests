@@ -40,6 +40,8 @@ pub fn Clues.expect_matches(self, threshold: Int, expected: [Match<Int>]) {
   expect enough.find(@any_type, threshold) == expected
   expect enough.Search.new(@any_type, threshold).list() == expected
   expect ids.Search.new(@packed, threshold).list() == expected
+  expect enough.count(@any_type, threshold) == expected.size
+  expect ids.count(@packed, threshold) == expected.size
 
   matches = ids.find(@packed, threshold)
   expect matches.size == expected.size

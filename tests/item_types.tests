@@ -30,6 +30,7 @@ fn expect_same_as_ints<T: Ordered + Copy + Owned>(seed: u64, convert: fn(Int, In
 
     expect find(clues, threshold) == expected
     expect Search.new(clues, threshold).list() == expected
+    expect enough.count(clues, threshold) == expected.size
   }
 
   for wanted in [1, 30, 1000] {

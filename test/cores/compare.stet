@@ -101,6 +101,8 @@ fn compare(plain: [PlainClue], load: Str) -> Int {
     for (call, agrees) in [
       ("enough.find", enough.find(clues, threshold) == expected),
       ("ids.find", unpacked == expected),
+      ("enough.count", enough.count(clues, threshold) == expected.size),
+      ("ids.count", ids.count(packed_clues, threshold) == expected.size),
       ("enough.highest_threshold", enough.highest_threshold(clues, wanted) == highest),
       ("ids.highest_threshold", ids.highest_threshold(packed_clues, wanted) == highest),
     ] {

@@ -20,6 +20,7 @@ fn search_any<T: Ordered + Copy + Owned>(
   clues = [Clue.optional(list, weight), Clue.required(list, weight), Clue.forbidden(list)]
   _ = enough.find(clues, threshold)
   _ = Search.new(clues, threshold).first()
+  _ = enough.count(clues, threshold)
   _ = enough.highest_threshold(clues, wanted)
 }
 
@@ -33,6 +34,7 @@ fn search_ids(items: [Int], weight: Weight, threshold: Int, wanted: Wanted) {
   _ = list.items()
   _ = ids.find(clues, threshold).in_order().first()
   _ = ids.Search.new(clues, threshold).first()
+  _ = ids.count(clues, threshold)
   _ = ids.highest_threshold(clues, wanted)
 }
 
