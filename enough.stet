@@ -8,7 +8,9 @@ import parallel
 import ./clues { counted, support_in, terms_of }
 import ./counting { has_support, reaches }
 import ./podium { Podium }
+import ./ranking { Band, bands }
 import ./search
+import ./shortlist { Shortlist }
 import ./sizes { total_size }
 import ./sorted_list
 import ./terms { Terms }
@@ -24,6 +26,9 @@ pub type WeightOverflow = clues.WeightOverflow
 pub type Match<T: Owned> = window.Match<T>
 pub type Search<T: Ordered + Copy + Owned> = search.Search<T>
 pub type Wanted = podium.Wanted
+pub type Page<T: Ordered + Copy + Owned> = ranking.Page<T>
+pub type Bookmark<T: Ordered + Copy + Owned> = ranking.Bookmark<T>
+pub type NotANumber = ranking.NotANumber
 
 // Returns, in ascending order, the items that are in every required list and no forbidden one, and
 // whose weight is at least the threshold.
@@ -105,6 +110,31 @@ fn matches_in_parts<T: Ordered + Copy + Owned>(parts: Parts<T>, threshold: Int) 
   }
 
   matches
+}
+
+// Returns the first `size` of `find`'s matches in rank order, which puts the heavier first, and of
+// two that weigh the same, the smaller item. With a bookmark, it starts strictly after that.
+pub fn page<T: Ordered + Copy + Owned>(
+  clues: [Clue<T>],
+  threshold: Int,
+  size: Wanted,
+  after: Bookmark<T>? = none,
+) -> Page<T> fails WeightOverflow {
+  terms = terms_of(clues)
+  var best = Shortlist<T>.new(size)
+  for band in bands(threshold, after) { offer_band(terms, band, edit best) }
+
+  best.into_page()
+}
+
+fn offer_band<T: Ordered + Copy + Owned>(
+  terms: Terms<[T]>,
+  band: Band<T>,
+  edit best: Shortlist<T>,
+) {
+  var walk = Walk.new(terms)
+  if band.after is some(item) { walk.leap_to(item) }
+  while walk.offer_matches(band, edit best) {}
 }
 
 // Returns how many matches `find` would give, without holding them.

@@ -7,11 +7,13 @@ import ./counting { reaches }
 import ./gallop { count_below }
 import ./podium { Divided, Podium }
 import ./quantiles { quantiles }
+import ./ranking { Band }
+import ./shortlist { Shortlist }
 import ./sizes { add_sizes, total_size }
 import ./sorted_list { is_ascending }
 import ./support { alike_in_any_order, alike_one_by_one, meets, same_support, weight_held }
 import ./terms { Term, Terms, cost }
-import ./window { Window }
+import ./window { Match, Window }
 import ./yields { listed, yield_is_the_same_among, yield_of }
 
 pub type Walk<T: Ordered + Copy + Owned> {
@@ -144,6 +146,26 @@ pub fn Walk.offer_window(edit self, edit podium: Podium) -> Bool {
 
   window.offer_weights(edit podium)
   true
+}
+
+// Offers the next window's matches that might get onto the page. Returns false if the walk is over.
+internal fn Walk.offer_matches(edit self, band: Band<T>, edit best: Shortlist<T>) -> Bool {
+  least = best.threshold(band) else return false
+  window = @next_window(least) else return false
+  var matches = List<Match<T>>()
+  window.add_matches(edit matches)
+  for found in take matches {
+    if best.wants(band, found.weight, found.item) { best.offer(found) }
+  }
+
+  true
+}
+
+// Leaves out the items that are less than this one.
+pub fn Walk.leap_to(edit self, item: T) {
+  _ = cut(edit @unread.optional, item, item)
+  _ = cut(edit @unread.required, item, item)
+  _ = cut(edit @unread.forbidden, item, item)
 }
 
 pub fn Walk.count_matches(take self, threshold: Int) -> Size {

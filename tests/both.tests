@@ -1,6 +1,6 @@
 // Asks both modules the same questions, given clues as plain data.
 
-import enough { Match }
+import enough { Bookmark, Match, Page }
 import enough/ids
 
 pub type Role = optional | required | forbidden
@@ -53,4 +53,14 @@ pub fn Clues.expect_matches(self, threshold: Int, expected: [Match<Int>]) {
 pub fn Clues.expect_highest(self, wanted: Int, expected: Int?) {
   expect enough.highest_threshold(@any_type, wanted) == expected
   expect ids.highest_threshold(@packed, wanted) == expected
+}
+
+pub fn Clues.page(self, threshold: Int, size: Int, after: Bookmark<Int>? = none) -> Page<Int> {
+  enough.page(@any_type, threshold, size, after)
+}
+
+pub fn Clues.count(self, threshold: Int) -> Int {
+  count = enough.count(@any_type, threshold)
+  expect ids.count(@packed, threshold) == count
+  count
 }

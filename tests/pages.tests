@@ -1,0 +1,129 @@
+// Worked examples of pages and counts. Those of whole numbers are put to both modules.
+
+import enough { Bookmark, Clue, NotANumber, Page, SortedList, WeightOverflow }
+import ./both { Lists, PlainClue }
+
+const most = Int.max_value()
+
+fn optional(take items: List<Int>, weight: Int = 1) -> PlainClue {
+  PlainClue { items, role: :optional, weight }
+}
+
+fn forbidden(take items: List<Int>) -> PlainClue {
+  PlainClue { items, role: :forbidden, weight: 0 }
+}
+
+fn three_lists() -> List<PlainClue> {
+  [optional([1, 2, 3, 5, 8]), optional([2, 3, 3, 8, 9]), optional([3, 5, 8, 9], weight: 2)]
+}
+
+// Writes each match as its item, with its weight in brackets.
+fn shown<T: Ordered + Copy + Owned + Shown>(page: Page<T>) -> Text {
+  text = page.matches.map(found => "{found.item} ({found.weight})").join(", ")
+  if page.next is none { text } else { "{text}, and more" }
+}
+
+test "pages give the heavier matches first, and a bookmark leads from each to the next" {
+  plain = three_lists()
+  lists = Lists.of(plain)
+  clues = lists.clues(plain)
+  first = clues.page(1, size: 3)
+  expect shown(first) == "3 (4), 8 (4), 5 (3), and more"
+  expect first.matches.map(found => found.supporters) == [[0, 1, 2], [0, 1, 2], [0, 2]]
+  expect first.next?.weight == 3 and first.next?.item == 5
+  expect shown(clues.page(1, size: 3, after: first.next)) == "9 (3), 2 (2), 1 (1)"
+  expect clues.count(1) == 6
+}
+
+test "a page is short only when no more matches are left" {
+  plain = three_lists()
+  lists = Lists.of(plain)
+  clues = lists.clues(plain)
+  expect shown(clues.page(3, size: most)) == "3 (4), 8 (4), 5 (3), 9 (3)" and clues.count(3) == 4
+  expect shown(clues.page(5, size: most)) == "" and clues.count(5) == 0
+}
+
+test "with no clues, the page is empty" {
+  lists = Lists.of([])
+  clues = lists.clues([])
+  expect shown(clues.page(1, size: most)) == "" and clues.count(1) == 0
+}
+
+test "pages obey required and forbidden lists, and reach the matches that weigh nothing" {
+  var plain = three_lists() + [forbidden([8])]
+  plain[0] = PlainClue { ..plain[0], role: :required, weight: 0 }
+  lists = Lists.of(plain)
+  clues = lists.clues(plain)
+  first = clues.page(0, size: 2)
+  expect shown(first) == "3 (3), 5 (2), and more"
+  second = clues.page(0, size: 2, after: first.next)
+  expect shown(second) == "2 (1), 1 (0)" and second.matches[1].supporters == [0]
+  expect clues.count(0) == 4 and clues.count(1) == 3
+}
+
+test "a bookmark needn't name a match" {
+  plain = three_lists()
+  lists = Lists.of(plain)
+  clues = lists.clues(plain)
+  expect shown(clues.page(1, size: 2, after: Bookmark.of(3, 6))) == "9 (3), 2 (2), and more"
+  expect shown(clues.page(1, size: 2, after: Bookmark.of(100, 100))) == "3 (4), 8 (4), and more"
+  expect shown(clues.page(1, size: 2, after: Bookmark.of(4, most))) == "5 (3), 9 (3), and more"
+  expect shown(clues.page(1, size: 2, after: Bookmark.of(1, 1))) == ""
+}
+
+fn first_bookmark(plain: [PlainClue]) -> Bookmark<Int>? {
+  lists = Lists.of(plain)
+  lists.clues(plain).page(1, size: 3).next
+}
+
+test "a bookmark outlives its lists, and its page comes from the clues that are given now" {
+  var plain = three_lists()
+  bookmark = first_bookmark(plain)
+  plain[0].items = [1, 2, 3, 4, 5, 8]
+  plain.push(forbidden([5]))
+  lists = Lists.of(plain)
+  clues = lists.clues(plain)
+  second = clues.page(1, size: 3, after: bookmark)
+  expect shown(second) == "9 (3), 2 (2), 1 (1), and more"
+  expect shown(clues.page(1, size: 3, after: second.next)) == "4 (1)"
+}
+
+test "pages can be of text" {
+  a = SortedList<Text>.of(["fig", "pear", "plum"])
+  b = SortedList<Text>.of(["apple", "pear"])
+  clues = [Clue.optional(a), Clue.optional(b)]
+  first = enough.page(clues, 1, size: 2)
+  expect shown(first) == "pear (2), apple (1), and more"
+  expect shown(enough.page(clues, 1, size: 2, after: first.next)) == "fig (1), plum (1)"
+}
+
+test "a bookmark whose item is or holds a NaN is refused" {
+  nan = 0.0 / 0.0
+  list = SortedList.of([0.5, 1.5])
+  clues = [Clue.optional(list)]
+  expect shown(enough.page(clues, 1, size: 2, after: Bookmark.of(1, 0.5))) == "1.5 (1)"
+  expect Bookmark.of(1, nan) fails NotANumber {}
+  expect Bookmark.of(1, (7, nan)) fails NotANumber {}
+  expect Bookmark<List<F64>>.of(1, [0.5, nan]) fails NotANumber {}
+  expect "{NotANumber {}}" == "the bookmark's item is or holds a NaN"
+}
+
+test "pages reach both ends of Int's range, at the greatest weight" {
+  plain = [optional([Int.min_value(), 0, most], weight: most)]
+  lists = Lists.of(plain)
+  clues = lists.clues(plain)
+  first = clues.page(1, size: 1)
+  expect shown(first) == "{Int.min_value()} ({most}), and more"
+  second = clues.page(1, size: 1, after: first.next)
+  expect shown(second) == "0 ({most}), and more"
+  expect shown(clues.page(1, size: 1, after: second.next)) == "{most} ({most})"
+}
+
+test "a page and a count refuse weights that overflow" {
+  plain = [optional([Int.min_value(), 0, most], weight: most), optional([0])]
+  lists = Lists.of(plain)
+  clues = lists.clues(plain)
+  after = each(none, some(Bookmark.of(0, 0)))
+  expect enough.page(clues.any_type, 1, size: 1, after) fails WeightOverflow {}
+  expect enough.count(clues.any_type, 1) fails WeightOverflow {}
+}
