@@ -10,6 +10,8 @@ import ./packed/finder { count_in_range }
 import ./packed/list as packed_list
 import ./packed/matches
 import ./packed/search
+import ./ranking { bands }
+import ./shortlist { Shortlist }
 import ./window
 
 pub type SortedList = packed_list.SortedList
@@ -19,6 +21,8 @@ pub type Matches = matches.Matches
 pub type InOrder = matches.InOrder
 pub type Found = matches.Found
 pub type Match<T: Owned> = window.Match<T>
+pub type Page<T: Ordered + Copy + Owned> = ranking.Page<T>
+pub type Bookmark<T: Ordered + Copy + Owned> = ranking.Bookmark<T>
 
 // Only claims use these.
 pub type Listed = matches.Listed
@@ -67,6 +71,17 @@ pub fn find(clues: [Clue], threshold: Int) -> Matches fails WeightOverflow {
     item => reaches(counted(clues, item), threshold),
   )
   found
+}
+
+// Returns the first `size` of `find`'s matches in rank order, which puts the heavier first, and of
+// two that weigh the same, the smaller item. With a bookmark, it starts strictly after that.
+pub fn page(clues: [Clue], threshold: Int, size: Wanted, after: Bookmark<Int>? = none) -> Page<Int>
+    fails WeightOverflow {
+  checked = Checked.of(clues)
+  var best = Shortlist<Int>.new(size)
+  for band in bands(threshold, after) { finder.offer_band(checked, band, edit best) }
+
+  best.into_page()
 }
 
 // Returns how many matches `find` would give, without holding them.

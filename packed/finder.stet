@@ -7,19 +7,22 @@ import ../clues { Weight }
 import ../counting { Support, reaches }
 import ../podium { Divided, Podium, Wanted }
 import ../quantiles { quantiles }
+import ../ranking { Band }
+import ../shortlist { Shortlist }
 import ../sizes { add_sizes, total_size }
 import ../support {
   alike_one_by_one, is_by_position, meets, positions_held, same_support, support_by_position,
   weight_held,
 }
 import ../terms { Term, Terms, weight_of }
+import ../window { Match }
 import ./blocks {
   Blocks, Lists, exact_tally_names_lists, has_no_match, is_in_blocks, is_scale_for, is_tally_of,
   marks_of, pieces_can_be_sifted, pieces_keep_support, support_in,
 }
 import ./clues as packed_clues { Checked }
 import ./identify { identify }
-import ./list { SortedList, after_keys, before_keys, block_size }
+import ./list { SortedList, after_keys, before_keys, block_size, offset_bits }
 import ./matches { Batch, Groups, Listed, Matches, group_of, listed_in, matches_of }
 import ./scale { Scale, most_exact_lists }
 import ./sifter {
@@ -132,6 +135,14 @@ pub fn highest_threshold(checked: Checked, wanted: Wanted) -> Weight? {
 
   podium.gather(parts)
   podium.answer()
+}
+
+pub fn offer_band(checked: Checked, band: Band<Int>, edit best: Shortlist<Int>) {
+  lists = checked.lists
+  shared = shared_groups(lists)
+  start = if band.after is some(item) { item >> offset_bits } else { before_keys }
+  var finder = Finder.new(lists, band.least, start)
+  while finder.offer_matches(shared, band, edit best) {}
 }
 
 // Each bound but the last starts a part, which the next one ends.
@@ -351,6 +362,29 @@ fn Finder.offer_block(edit self, edit podium: Podium) -> Bool {
   }
 
   podium.offer_all(weights)
+  true
+}
+
+// Offers the next block's matches that might get onto the page. Returns false if none can any more.
+fn Finder.offer_matches(
+  edit self,
+  shared: Groups,
+  band: Band<Int>,
+  edit best: Shortlist<Int>,
+) -> Bool {
+  least = best.threshold(band) else return false
+  if @blocks.lists.need(least) != @scale.need { @scale = scale_for(@blocks.lists, least) }
+  if not @blocks.advance(@scale) { return false }
+
+  batch = search_block(edit @sifter, @blocks, @scale, proof_only(marks_of(@scale, @blocks.lists)))
+  reader = batch.reader(shared)
+  for index in 0..batch.hits.size {
+    found = reader.get(index)
+    if best.wants(band, found.weight, found.item) {
+      best.offer(Match { item: found.item, weight: found.weight, supporters: found.supporters })
+    }
+  }
+
   true
 }
 

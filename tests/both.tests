@@ -55,8 +55,11 @@ pub fn Clues.expect_highest(self, wanted: Int, expected: Int?) {
   expect ids.highest_threshold(@packed, wanted) == expected
 }
 
+// Returns the page that both modules give.
 pub fn Clues.page(self, threshold: Int, size: Int, after: Bookmark<Int>? = none) -> Page<Int> {
-  enough.page(@any_type, threshold, size, after)
+  page = enough.page(@any_type, threshold, size, after)
+  expect ids.page(@packed, threshold, size, after) == page
+  page
 }
 
 pub fn Clues.count(self, threshold: Int) -> Int {

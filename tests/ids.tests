@@ -23,6 +23,7 @@ test "every call refuses weights that overflow" {
   clues = [Clue.optional(a, Int.max_value()), Clue.required(a)]
   expect find(clues, 1) fails WeightOverflow {}
   expect Search.new(clues, 1) fails WeightOverflow {}
+  expect ids.page(clues, 1, size: 1) fails WeightOverflow {}
   expect ids.count(clues, 1) fails WeightOverflow {}
   expect highest_threshold(clues, 1) fails WeightOverflow {}
 }

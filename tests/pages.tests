@@ -1,6 +1,7 @@
 // Worked examples of pages and counts. Those of whole numbers are put to both modules.
 
 import enough { Bookmark, Clue, NotANumber, Page, SortedList, WeightOverflow }
+import enough/ids
 import ./both { Lists, PlainClue }
 
 const most = Int.max_value()
@@ -125,5 +126,7 @@ test "a page and a count refuse weights that overflow" {
   clues = lists.clues(plain)
   after = each(none, some(Bookmark.of(0, 0)))
   expect enough.page(clues.any_type, 1, size: 1, after) fails WeightOverflow {}
+  expect ids.page(clues.packed, 1, size: 1, after) fails WeightOverflow {}
   expect enough.count(clues.any_type, 1) fails WeightOverflow {}
+  expect ids.count(clues.packed, 1) fails WeightOverflow {}
 }
