@@ -67,3 +67,44 @@ pub fn Clues.count(self, threshold: Int) -> Int {
   expect ids.count(@packed, threshold) == count
   count
 }
+
+pub fn in_rank_order(matches: [Match<Int>]) -> List<Match<Int>> {
+  matches.sorted_by(found => (-found.weight, found.item))
+}
+
+// Compares a page with cutting it from all the matches, which have to be in rank order.
+pub fn Clues.expect_page(
+  self,
+  threshold: Int,
+  ranked: [Match<Int>],
+  size: Int,
+  after: Bookmark<Int>?,
+) {
+  rest = if after is some(mark) {
+    ranked[ranked.count(found => (-found.weight, found.item) <= (-mark.weight, mark.item))..]
+  } else {
+    ranked
+  }
+
+  page = @page(threshold, size, after)
+  expect page.matches == rest.first_items(size)
+  if rest.size > size {
+    expect page.next == Bookmark.of(rest[size - 1].weight, rest[size - 1].item)
+  } else {
+    expect page.next is none
+  }
+}
+
+// Follows the bookmarks from the first page to the last, taking the sizes in turn.
+pub fn Clues.expect_pages(self, threshold: Int, ranked: [Match<Int>], sizes: [Int]) {
+  var seen = 0, pages = 0, after: Bookmark<Int>? = none
+  loop {
+    size = sizes[pages % sizes.size]
+    page = @page(threshold, size, after)
+    expect page.matches == ranked[seen..].first_items(size)
+    seen += page.matches.size
+    expect (page.next is none) == (seen == ranked.size)
+    if page.next is none { return }
+    (pages, after) = (pages + 1, page.next)
+  }
+}

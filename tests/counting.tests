@@ -1,8 +1,8 @@
 // Compares the package with counting every item, which shares no code with it.
 
-import enough { Match }
+import enough { Bookmark, Match }
 import random
-import ./both { Lists, PlainClue, Role }
+import ./both { Lists, PlainClue, Role, in_rank_order }
 
 fn count_every_item(plain: [PlainClue], threshold: Int) -> List<Match<Int>> {
   var matches = List<Match<Int>>()
@@ -33,6 +33,7 @@ fn expect_agreement(plain: [PlainClue]) {
   for threshold in 0..=plain.sum(clue => clue.weight) + 1 {
     counted = count_every_item(plain, threshold)
     clues.expect_matches(threshold, counted)
+    clues.expect_pages(threshold, in_rank_order(counted), sizes: [1, 2, 7, 40])
     yields.push(counted.size)
   }
 
@@ -67,8 +68,8 @@ fn uneven_list(edit rng: random.Rng) -> List<Int> {
   items
 }
 
-test "uneven lists agree with counting" (seed: u64) {
-  var rng = random.new(seed), plain = List<PlainClue>()
+fn uneven_clues(edit rng: random.Rng) -> List<PlainClue> {
+  var plain = List<PlainClue>()
   for _ in 0..rng.below(12) {
     role: Role = match rng.below(8) {
       0 => :required
@@ -79,7 +80,27 @@ test "uneven lists agree with counting" (seed: u64) {
     plain.push(PlainClue { items: uneven_list(edit rng), role, weight: rng.below(5) })
   }
 
-  expect_agreement(plain)
+  plain
+}
+
+test "uneven lists agree with counting" (seed: u64) {
+  var rng = random.new(seed)
+  expect_agreement(uneven_clues(edit rng))
+}
+
+test "a page after any bookmark agrees with counting" (seed: u64) {
+  var rng = random.new(seed)
+  plain = uneven_clues(edit rng)
+  lists = Lists.of(plain)
+  clues = lists.clues(plain)
+  threshold = [Int.min_value(), 0, 1, 1, 3, 6][rng.below(6)]
+  ranked = in_rank_order(count_every_item(plain, threshold))
+  for weight in [0, 1, rng.below(5), rng.below(12), Int.max_value()] {
+    for item in [Int.min_value(), rng.below(30) - 10, rng.below(300), Int.max_value()] {
+      size = [1, 2, 1 + rng.below(50), Int.max_value()][rng.below(4)]
+      clues.expect_page(threshold, ranked, size, Bookmark.of(weight, item))
+    }
+  }
 }
 
 test "hundreds of lists agree with counting" {

@@ -1,6 +1,6 @@
 // The searches are only proved for Int and Text, so floats and tuples are compared with Ints.
 
-import enough { Clue, Match, Search, SortedList, find, highest_threshold }
+import enough { Bookmark, Clue, Match, Search, SortedList, find, highest_threshold }
 import random
 
 // `convert` has to keep the numbers in order.
@@ -35,6 +35,18 @@ fn expect_same_as_ints<T: Ordered + Copy + Owned>(seed: u64, convert: fn(Int, In
 
   for wanted in [1, 30, 1000] {
     expect highest_threshold(clues, wanted) == highest_threshold(int_clues, wanted)
+  }
+
+  // The bookmarks' zero is negative, which mustn't put it before the lists' other zero.
+  for number in [-2000, 0, rng.below(4001) - 2000] {
+    (size, weight) = (1 + rng.below(50), 1 + rng.below(3))
+    expected = enough.page(int_clues, 1, size, after: Bookmark.of(weight, number))
+    page = enough.page(clues, 1, size, after: Bookmark.of(weight, convert(number, 1)))
+    expect page.matches == expected.matches.map(found => {
+      Match { item: convert(found.item, 0), weight: found.weight, supporters: found.supporters }
+    })
+
+    expect page.next?.item == expected.next.map(next => convert(next.item, 0))
   }
 }
 

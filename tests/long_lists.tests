@@ -1,8 +1,8 @@
 // Compares the package with counting every item, on lists that are long enough to need many steps.
 
-import enough { Match }
+import enough { Bookmark, Match }
 import random
-import ./both { Lists, PlainClue, Role }
+import ./both { Lists, PlainClue, Role, in_rank_order }
 
 // Returns every item that qualifies at a threshold of 0. The lists mustn't have repeats.
 fn count_every_item(plain: [PlainClue]) -> List<Match<Int>> {
@@ -23,7 +23,8 @@ fn count_every_item(plain: [PlainClue]) -> List<Match<Int>> {
   matches
 }
 
-// Tries several numbers of wanted items, and the thresholds that are just enough for them.
+// Tries several numbers of wanted items, and the thresholds that are just enough for them. Then
+// it tries pages near the top, in the middle and at the end.
 fn expect_agreement(plain: [PlainClue]) {
   lists = Lists.of(plain)
   clues = lists.clues(plain)
@@ -36,6 +37,14 @@ fn expect_agreement(plain: [PlainClue]) {
     threshold = highest else 0
     clues.expect_highest(wanted, highest)
     clues.expect_matches(threshold, counted.filter(found => found.weight >= threshold))
+  }
+
+  ranked = in_rank_order(counted)
+  clues.expect_page(0, ranked, size: 20, after: none)
+  for (at, size) in [(19, ranked.size / 8 + 1), (ranked.size / 2, 20), (ranked.size - 21, 20)] {
+    if ranked.get(at) is some(last) {
+      clues.expect_page(0, ranked, size, Bookmark.of(last.weight, last.item))
+    }
   }
 }
 
