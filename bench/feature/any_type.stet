@@ -3,11 +3,15 @@
 import enough { Clue, Search, SortedList, find, highest_threshold }
 import ./load { Digest, Query }
 
-fn answer(lists: [SortedList<Int>], query: Query) -> Digest {
+fn clues_for(lists: [SortedList<Int>], query: Query) -> List<Clue<Int>> {
   var clues = query.optional.map(((rank, weight)) => Clue.optional(lists[rank], weight))
   for rank in query.required { clues.push(Clue.required(lists[rank], weight: 0)) }
   for rank in query.forbidden { clues.push(Clue.forbidden(lists[rank])) }
+  clues
+}
 
+fn answer(lists: [SortedList<Int>], query: Query) -> Digest {
+  clues = clues_for(lists, query)
   var digest = Digest {}, threshold = query.threshold
   if query.ask == :first_20 {
     for found in Search.new(clues, threshold) {
@@ -23,6 +27,12 @@ fn answer(lists: [SortedList<Int>], query: Query) -> Digest {
   digest
 }
 
+// What a feature has to fetch for its first page, if it doesn't ask for a page.
+fn fetch_best(lists: [SortedList<Int>], query: Query) -> Size {
+  clues = clues_for(lists, query)
+  find(clues, highest_threshold(clues, load.page_size) else 1).size
+}
+
 fn main() {
   var lists = List<SortedList<Int>>(), spent = 0s, size = 0
   for rank in 0..load.list_count {
@@ -34,5 +44,11 @@ fn main() {
   }
 
   Console.print("making lists of {size.with_commas()} items: {spent.ms()} ms")
+  load.time_pages(
+    query => fetch_best(lists, query),
+    (query, after) => enough.page(clues_for(lists, query), 1, load.page_size, after),
+    query => enough.count(clues_for(lists, query), query.threshold),
+  )
+
   load.time_queries(query => answer(lists, query))
 }

@@ -1,5 +1,6 @@
 // A search feature's lists and queries, as TICKET.md describes them. They're the same on every run.
 
+import enough { Bookmark, Page }
 import random
 
 const records = 20_000_000
@@ -148,4 +149,35 @@ pub fn time_queries<E>(answer: fn(Query) -> Digest fails E) fails E {
   }
 
   Console.print("{total.matches.with_commas()} matches, checksum {total.checksum}")
+}
+
+pub const page_size = 20
+
+// Times each query's first page, beside fetching its best matches by a threshold. Then it times the
+// second pages, and the counts.
+pub fn time_pages<E>(
+  fetch_best: fn(Query) -> Size fails E,
+  page: fn(Query, Bookmark<Int>?) -> Page<Int> fails E,
+  count: fn(Query) -> Size fails E,
+) fails E {
+  all = queries()
+  _ = timed("highest threshold, then its matches", () => all.map(asked => fetch_best(asked)))
+  first = timed("first pages", () => all.map(asked => page(asked, none)))
+  second = timed("second pages", () => List.filled_by(all.size, i => page(all[i], first[i].next)))
+  counts = timed("counts", () => all.map(asked => count(asked)))
+
+  var digest = Digest {}
+  for shown in first + second {
+    for found in shown.matches { digest.add(found.item, found.weight, found.supporters) }
+  }
+
+  Console.print("{digest.matches.with_commas()} on pages, checksum {digest.checksum}")
+  Console.print("{counts.sum(size => Int(size)).with_commas()} counted")
+}
+
+fn timed<R: Owned, E>(name: Str, work: fn() -> R fails E) -> R fails E {
+  start = Clock.monotonic()
+  answer = work()
+  Console.print("{name}: {(Clock.monotonic() - start).ms()} ms")
+  answer
 }
