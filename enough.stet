@@ -134,7 +134,13 @@ fn offer_band<T: Ordered + Copy + Owned>(
 ) {
   var walk = Walk.new(terms)
   if band.after is some(item) { walk.leap_to(item) }
-  while walk.offer_matches(band, edit best) {}
+
+  // A few small windows lift the threshold enough to tell which lists will lead.
+  for _ in 0..6 {
+    if not walk.offer_matches(band, edit best) { return }
+  }
+
+  if best.threshold(band) is some(least) { best.gather(walk.divide(least), band) }
 }
 
 // Returns how many matches `find` would give, without holding them.

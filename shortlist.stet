@@ -1,6 +1,7 @@
 // Keeps the best matches that a search has found, until they become a page.
 
-import ./podium { Wanted }
+import parallel
+import ./podium { Divided, Wanted }
 import ./ranking { Band, Page, page_of, ranks_before }
 import ./window { Match }
 
@@ -14,11 +15,13 @@ internal type Shortlist<T: Ordered + Copy + Owned> {
 
 internal fn Shortlist.new(size: Wanted) -> Shortlist<T> { Shortlist { size } }
 
+internal fn Shortlist.has_more(self) -> Bool { @left_out is not none }
+
 // The least that the band's next match has to weigh to change the page, or none if it can't. A band
 // is searched in ascending order, so a match that only ties with the last one kept ranks after it.
 internal fn Shortlist.threshold(self, band: Band<T>) -> Int? {
   if band.least > band.most { return none }
-  if @left_out is none { return band.least }
+  if not @has_more() { return band.least }
   last = try @kept.peek()
   if last.weight >= band.most { none } else { max(band.least, last.weight + 1) }
 }
@@ -33,8 +36,38 @@ internal fn Shortlist.offer(edit self, take found: Match<T>) {
   if @kept.size > @size { @left_out = @kept.pop(ranks_after) }
 }
 
+// A divided search whose parts can be ranked side by side. They're in ascending order.
+internal trait Ranked<T: Ordered + Copy + Owned>: Divided {
+  pure best_in_part(self, part: Int, band: Band<T>, size: Wanted) -> Shortlist<T>
+}
+
+// Offers the band's matches in each part, on several cores. The parts go in rounds, so that each
+// round leaps by what the earlier ones found.
+internal fn Shortlist.gather<T, S: Ranked<T>>(edit self, search: S, band: Band<T>) {
+  (parts, size) = (search.count(), @size)
+  var done = 0
+  while done < parts {
+    decreases parts - done
+
+    least = @threshold(band) else return
+    round = min(max(done, 4), parts - done)
+    found = parallel.filled_by(round, part => {
+      search.best_in_part(done + part, Band { ..band, least }, size)
+    })
+
+    for other in take found { @merge(other) }
+    done += round
+  }
+}
+
+fn Shortlist.merge(edit self, take other: Shortlist<T>) {
+  Shortlist { kept, left_out, .. } = take other
+  for found in take kept.into_list() { @offer(found) }
+  if take left_out is some(found) { @offer(found) }
+}
+
 internal fn Shortlist.into_page(take self) -> Page<T> {
-  has_more = @left_out is not none
+  has_more = @has_more()
   page_of((take @kept).into_list(), has_more)
 }
 

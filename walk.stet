@@ -5,10 +5,10 @@ part proofs/walk
 import ./clues { Weight, is_searchable, support_in }
 import ./counting { reaches }
 import ./gallop { count_below }
-import ./podium { Divided, Podium }
+import ./podium { Divided, Podium, Wanted }
 import ./quantiles { quantiles }
 import ./ranking { Band }
-import ./shortlist { Shortlist }
+import ./shortlist { Ranked, Shortlist }
 import ./sizes { add_sizes, total_size }
 import ./sorted_list { is_ascending }
 import ./support { alike_in_any_order, alike_one_by_one, meets, same_support, weight_held }
@@ -313,6 +313,17 @@ pub Parts<T: Ordered + Copy + Owned> is Divided {
   }
 
   fn count(self) -> Size { @bounds.size + 1 }
+}
+
+pub Parts<T: Ordered + Copy + Owned> is Ranked<T> {
+  fn best_in_part(self, part: Int, band: Band<T>, size: Wanted) -> Shortlist<T> {
+    var walk = @walk(part), best = Shortlist<T>.new(size)
+    loop {
+      decreases walk.size()
+
+      if not walk.offer_matches(band, edit best) { return best }
+    }
+  }
 }
 
 fn Parts.narrow(self, edit terms: [Term<[T]>], index: Int) {

@@ -8,7 +8,7 @@ import ../counting { Support, reaches }
 import ../podium { Divided, Podium, Wanted }
 import ../quantiles { quantiles }
 import ../ranking { Band }
-import ../shortlist { Shortlist }
+import ../shortlist { Ranked, Shortlist }
 import ../sizes { add_sizes, total_size }
 import ../support {
   alike_one_by_one, is_by_position, meets, positions_held, same_support, support_by_position,
@@ -141,8 +141,15 @@ pub fn offer_band(checked: Checked, band: Band<Int>, edit best: Shortlist<Int>) 
   lists = checked.lists
   shared = shared_groups(lists)
   start = if band.after is some(item) { item >> offset_bits } else { before_keys }
-  var finder = Finder.new(lists, band.least, start)
-  while finder.offer_matches(shared, band, edit best) {}
+
+  // The first few blocks usually give the rest a threshold to start from.
+  var first = Finder.new(lists, band.least, start)
+  for _ in 0..4 {
+    if not first.offer_matches(shared, band, edit best) { return }
+    if best.has_more() { break }
+  }
+
+  best.gather(Parts { lists, bounds: divide(lists, first.blocks.key + 1) }, band)
 }
 
 // Each bound but the last starts a part, which the next one ends.
@@ -171,6 +178,19 @@ Parts is Divided {
       decreases end - finder.blocks.key
 
       if not finder.offer_block(edit podium) { return }
+    }
+  }
+}
+
+Parts is Ranked<Int> {
+  fn best_in_part(self, part: Int, band: Band<Int>, size: Wanted) -> Shortlist<Int> {
+    (start, end) = (@bounds[part], @bounds[part + 1])
+    shared = shared_groups(@lists)
+    var finder = Finder.new(@lists, band.least, start, end), best = Shortlist<Int>.new(size)
+    loop {
+      decreases end - finder.blocks.key
+
+      if not finder.offer_matches(shared, band, edit best) { return best }
     }
   }
 }
