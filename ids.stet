@@ -10,8 +10,7 @@ import ./packed/finder { count_in_range }
 import ./packed/list as packed_list
 import ./packed/matches
 import ./packed/search
-import ./ranking { bands }
-import ./shortlist { Shortlist }
+import ./ranking
 import ./window
 
 pub type SortedList = packed_list.SortedList
@@ -77,11 +76,7 @@ pub fn find(clues: [Clue], threshold: Int) -> Matches fails WeightOverflow {
 // two that weigh the same, the smaller item. With a bookmark, it starts strictly after that.
 pub fn page(clues: [Clue], threshold: Int, size: Wanted, after: Bookmark<Int>? = none) -> Page<Int>
     fails WeightOverflow {
-  checked = Checked.of(clues)
-  var best = Shortlist<Int>.new(size)
-  for band in bands(threshold, after) { finder.offer_band(checked, band, edit best) }
-
-  best.into_page()
+  finder.page(Checked.of(clues), threshold, size, after)
 }
 
 // Returns how many matches `find` would give, without holding them.

@@ -7,7 +7,7 @@ import ../clues { Weight }
 import ../counting { Support, reaches }
 import ../podium { Divided, Podium, Wanted }
 import ../quantiles { quantiles }
-import ../ranking { Band }
+import ../ranking { Band, Bookmark, Page, bands }
 import ../shortlist { Ranked, Shortlist }
 import ../sizes { add_sizes, total_size }
 import ../support {
@@ -137,8 +137,31 @@ pub fn highest_threshold(checked: Checked, wanted: Wanted) -> Weight? {
   podium.answer()
 }
 
-pub fn offer_band(checked: Checked, band: Band<Int>, edit best: Shortlist<Int>) {
+pub fn page(checked: Checked, threshold: Int, size: Wanted, after: Bookmark<Int>?) -> Page<Int> {
   lists = checked.lists
+  var best = Shortlist<Int>.new(size)
+  for band in bands_for(lists, threshold, size, after) { offer_band(lists, band, edit best) }
+
+  best.into_page()
+}
+
+// Listing all the matches of a crowded first block takes a large share of a page's time. So a first
+// page starts with the weights that are enough to overfill it from that block alone.
+fn bands_for(lists: Lists, threshold: Int, size: Wanted, after: Bookmark<Int>?) -> List<Band<Int>> {
+  if after is not none or size >= block_size { return bands(threshold, after) }
+
+  var scout = Finder.new(lists, 0), podium = Podium.new(size + 1)
+  _ = scout.offer_block(edit podium)
+  floor = podium.answer() else return bands(threshold, after)
+  [
+    Band { least: max(threshold, floor), most: Int.max_value() },
+    Band { least: threshold, most: floor - 1 },
+  ]
+}
+
+fn offer_band(lists: Lists, band: Band<Int>, edit best: Shortlist<Int>) {
+  if best.threshold(band) is none { return }
+
   shared = shared_groups(lists)
   start = if band.after is some(item) { item >> offset_bits } else { before_keys }
 
