@@ -132,7 +132,9 @@ fn offer_band<T: Ordered + Copy + Owned>(
   band: Band<T>,
   edit best: Shortlist<T>,
 ) {
-  var walk = Walk.new(terms)
+  if best.threshold(band) is none { return }
+
+  var walk = Walk.new(terms.up_to(band.most) else return)
   if band.after is some(item) { walk.leap_to(item) }
 
   // A few small windows lift the threshold enough to tell which lists will lead.

@@ -42,6 +42,20 @@ internal fn Terms.need(self, threshold: Int) -> Weight {
   if threshold > given { threshold - given } else { 0 }
 }
 
+// Keeps every item that weighs at most `most`, or returns none if there can't be one. An optional
+// list that's too heavy by itself becomes a forbidden one, so that a search leaps over it.
+internal fn Terms.up_to<L: Copy>(self, most: Int) -> Terms<L>? {
+  proved require @weights_fit()
+
+  given = @required_weight()
+  if given > most { return none }
+  Terms {
+    optional: @optional.filter(term => term.weight <= most - given),
+    required: @required,
+    forbidden: @forbidden + @optional.filter(term => term.weight > most - given),
+  }
+}
+
 internal fn weight_of<L>(terms: [Term<L>]) -> Weight {
   proved require terms.sum(term => term.weight) <= Int.max_value()
   claim result == terms.sum(term => term.weight)

@@ -159,9 +159,10 @@ fn bands_for(lists: Lists, threshold: Int, size: Wanted, after: Bookmark<Int>?) 
   ]
 }
 
-fn offer_band(lists: Lists, band: Band<Int>, edit best: Shortlist<Int>) {
+fn offer_band(all: Lists, band: Band<Int>, edit best: Shortlist<Int>) {
   if best.threshold(band) is none { return }
 
+  lists = all.up_to(band.most) else return
   shared = shared_groups(lists)
   start = if band.after is some(item) { item >> offset_bits } else { before_keys }
 

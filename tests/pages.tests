@@ -130,3 +130,19 @@ test "a page and a count refuse weights that overflow" {
   expect enough.count(clues.any_type, 1) fails WeightOverflow {}
   expect ids.count(clues.packed, 1) fails WeightOverflow {}
 }
+
+// test/pages.sh limits the work of these two pages.
+test "a page can start anywhere in a tie of ten million" {
+  set_time_limit(120s)
+  plain = List.filled(2, optional(List.filled_by(10_000_000, i => i)))
+  lists = Lists.of(plain)
+  clues = lists.clues(plain)
+  for (first, after) in [(0, none), (5_000_000, some(Bookmark.of(2, 4_999_999)))] {
+    page = clues.page(1, size: 20, after)
+    expect page.matches.map(found => (found.item, Int(found.weight)))
+      == List.filled_by(20, i => (first + i, 2))
+    expect page.next == Bookmark.of(2, first + 19)
+  }
+
+  expect clues.count(1) == 10_000_000
+}

@@ -1,22 +1,29 @@
 // Puts a search, given as plain data, to either module. The scripts in test/ count its work.
 
-import enough
+import enough { Bookmark }
 import enough/ids
 
 pub type Role = optional | required | forbidden
 pub data PlainClue { items: List<Int>, role: Role = :optional, weight: Int = 1 }
-pub data Load { clues: List<PlainClue>, threshold: Int = 1, wanted: Int = 1 }
+
+// `wanted` is also a page's size.
+pub data Load {
+  clues: List<PlainClue>,
+  threshold: Int = 1,
+  wanted: Int = 1,
+  after: Bookmark<Int>? = none,
+}
 
 pub type Module = any_type | whole_numbers
 
 // `nothing` only makes the lists, so that their cost can be told apart from the search's.
-pub type Call = nothing | find | first_match | each_match | highest
+pub type Call = nothing | find | first_match | each_match | highest | page | count
 
 pub fn spaced(first: Int, step: Int, size: Size) -> List<Int> {
   List.filled_by(size, i => first + i * step)
 }
 
-// Returns the number of matches, or for `highest`, the threshold.
+// Returns the number of matches, for `highest` the threshold, and for `page` its last item, or 0.
 pub fn Load.run(self, module: Module, call: Call) -> Int {
   match module {
     :any_type => @run_any_type(call)
@@ -38,6 +45,8 @@ fn Load.run_any_type(self, call: Call) -> Int {
     :first_match => Int(enough.Search.new(clues, @threshold).first() is not none)
     :each_match => enough.Search.new(clues, @threshold).count()
     :highest => enough.highest_threshold(clues, @wanted) else 0
+    :page => enough.page(clues, @threshold, @wanted, @after).matches.last()?.item else 0
+    :count => enough.count(clues, @threshold)
   }
 }
 
@@ -55,5 +64,7 @@ fn Load.run_whole_numbers(self, call: Call) -> Int {
     :first_match => Int(ids.Search.new(clues, @threshold).first() is not none)
     :each_match => ids.Search.new(clues, @threshold).count()
     :highest => ids.highest_threshold(clues, @wanted) else 0
+    :page => ids.page(clues, @threshold, @wanted, @after).matches.last()?.item else 0
+    :count => ids.count(clues, @threshold)
   }
 }

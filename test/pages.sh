@@ -1,0 +1,36 @@
+#!/bin/sh
+# Checks that a page leaps over what can't get onto it, by counting its work on lists of 10 million
+# items. The answer is the page's last item.
+set -eu
+
+file=test/work/pages.stet
+. test/work/measure.sh
+
+# Each limit is about three times the work that was measured.
+check_named << 'END'
+any_type       first_of_tie       page        19     55000
+any_type       deep_in_tie        page   5000019     65000
+any_type       tie_after_heavier  page        11     75000
+any_type       heavy_at_the_end   page  10000019     65000
+any_type       heavy_then_tie     page        19     50000
+any_type       after_heavy_list   page  10000015     40000
+any_type       end_of_required    page   9999999      7000
+whole_numbers  first_of_tie       page        19  13000000
+whole_numbers  deep_in_tie        page   5000019   6500000
+whole_numbers  tie_after_heavier  page        11   7500000
+whole_numbers  heavy_at_the_end   page  10000019  11000000
+whole_numbers  heavy_then_tie     page        19  14000000
+whole_numbers  after_heavy_list   page  10000015   4000000
+whole_numbers  end_of_required    page   9999999   2300000
+END
+
+# Whatever those limits are, a page of a tie does under a tenth of the work of fetching it all.
+for module in any_type whole_numbers; do
+  for case in first_of_tie deep_in_tie; do
+    set -- $(measure "$module" "named(:$case)" ':page, :find')
+    echo "$module, $case: $2 units of work for a page, and $4 for every match"
+    test $((10 * $2)) -lt "$4" || failed "that isn't under a tenth"
+  done
+done
+
+exit $status

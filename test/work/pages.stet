@@ -1,0 +1,41 @@
+// Pages of 20, from lists that are mostly too light or too heavy for them, or tie with their last
+// match. test/pages.sh counts their work.
+
+import enough { Bookmark }
+import ./load { Load, PlainClue, spaced }
+
+pub type Case =
+  | first_of_tie
+  | deep_in_tie
+  | tie_after_heavier
+  | heavy_at_the_end
+  | heavy_then_tie
+  | after_heavy_list
+  | end_of_required
+
+const long = 10_000_000
+
+pub fn named(case: Case) -> Load {
+  many = PlainClue { items: spaced(0, 1, long) }
+  few = PlainClue { items: spaced(0, long / 20, 20) }
+  last = PlainClue { items: spaced(long, 1, 30) }
+  clues: List<PlainClue> = match case {
+    :first_of_tie | :deep_in_tie => [many, many]
+    :tie_after_heavier => [many, many, few]
+    :heavy_at_the_end => [many, PlainClue { ..last, weight: 2 }]
+    // The page is full of matches that nothing can beat, and all that follow are lighter.
+    :heavy_then_tie => [many, PlainClue { items: spaced(0, 1, 20) + spaced(long, 1, long) }]
+    :after_heavy_list => [PlainClue { ..many, weight: 2 }, last]
+    :end_of_required => [PlainClue { ..many, role: :required }]
+  }
+
+  after: Bookmark<Int>? = match case {
+    :first_of_tie | :heavy_at_the_end | :heavy_then_tie => none
+    :deep_in_tie => Bookmark.of(2, 4_999_999)
+    :tie_after_heavier => Bookmark.of(3, long / 2)
+    :after_heavy_list => Bookmark.of(2, long - 5)
+    :end_of_required => Bookmark.of(1, long - 5)
+  }
+
+  Load { clues, threshold: 0, wanted: 20, after }
+}
