@@ -148,15 +148,33 @@ pub fn page(checked: Checked, threshold: Int, size: Wanted, after: Bookmark<Int>
 // Listing all the matches of a crowded first block takes a large share of a page's time. So a first
 // page starts with the weights that are enough to overfill it from that block alone.
 fn bands_for(lists: Lists, threshold: Int, size: Wanted, after: Bookmark<Int>?) -> List<Band<Int>> {
-  if after is not none or size >= block_size { return bands(threshold, after) }
+  if after is not none { return bands(threshold, after) }
 
-  var scout = Finder.new(lists, 0), podium = Podium.new(size + 1)
-  _ = scout.offer_block(edit podium)
-  floor = podium.answer() else return bands(threshold, after)
+  floor = overfilling_threshold(lists, threshold, size) else return bands(threshold, after)
   [
     Band { least: max(threshold, floor), most: Int.max_value() },
     Band { least: threshold, most: floor - 1 },
   ]
+}
+
+// Tries a few thresholds above this one, from the top down, for one at which the first block has
+// more than `size` matches. It only affects speed, never the answer.
+fn overfilling_threshold(lists: Lists, threshold: Int, size: Wanted) -> Weight? {
+  var scout = Finder.new(lists, threshold)
+  if not scout.blocks.advance(scout.scale) { return none }
+
+  (key, pieces) = (scout.blocks.key, scout.blocks.pieces.optional)
+  if size_of(pieces) / 16 <= size { return none }
+
+  var need = weight_of(pieces)
+  for _ in 0..10 {
+    need -= need.ceil_div(3)
+    if need <= scout.scale.need { break }
+    higher = lists.required_weight() + need
+    if count_in(lists, higher, key, key + 1) > size { return higher }
+  }
+
+  none
 }
 
 fn offer_band(all: Lists, band: Band<Int>, edit best: Shortlist<Int>) {

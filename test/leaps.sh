@@ -29,6 +29,6 @@ whole_numbers  two_required    find          0   350000
 END
 
 # Whatever the roles, weights and spacing, a long list's item costs less than half a unit.
-check_drawn 60 ':find, :each_match' 500_000
+check_drawn 60 ':find, :each_match, :page, :count' 500_000
 
 exit $status

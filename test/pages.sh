@@ -15,11 +15,11 @@ any_type       heavy_at_the_end   page  10000019     65000
 any_type       heavy_then_tie     page        19     50000
 any_type       after_heavy_list   page  10000015     40000
 any_type       end_of_required    page   9999999      7000
-whole_numbers  first_of_tie       page        19  13000000
+whole_numbers  first_of_tie       page        19  10000000
 whole_numbers  deep_in_tie        page   5000019   6500000
 whole_numbers  tie_after_heavier  page        11   7500000
-whole_numbers  heavy_at_the_end   page  10000019  11000000
-whole_numbers  heavy_then_tie     page        19  14000000
+whole_numbers  heavy_at_the_end   page  10000019   5500000
+whole_numbers  heavy_then_tie     page        19  12000000
 whole_numbers  after_heavy_list   page  10000015   4000000
 whole_numbers  end_of_required    page   9999999   2300000
 END
