@@ -19,6 +19,7 @@ END
 
 # Most searches take a few hundred units for each item and each list. One that goes through the
 # whole crowd for each of them takes tens of thousands.
-check_drawn 50 ':find, :each_match, :highest' '4000 * load.clues.sum(clue => clue.items.size + 1)'
+check_drawn 50 ':find, :each_match, :highest, :page, :count' \
+  '4000 * load.clues.sum(clue => clue.items.size + 1)'
 
 exit $status

@@ -4,6 +4,8 @@
 set -eu
 
 expected='28,438,402 matches, checksum -654710475520176870'
+pages='39,957 on pages, checksum 3790748437416079129'
+counts='40,454,933 counted'
 folder=$(mktemp -d)
 trap 'rm -r "$folder"' EXIT
 
@@ -12,4 +14,6 @@ for name in whole_numbers any_type; do
   "$folder/$name" > "$folder/output"
   cat "$folder/output"
   test "$(tail -n 1 "$folder/output")" = "$expected"
+  grep -qxF "$pages" "$folder/output"
+  grep -qxF "$counts" "$folder/output"
 done

@@ -12,7 +12,7 @@ stet new "$folder/app" tool empty
 cd "$folder/app"
 rm -f src/main.tests
 cat > src/main.stet << 'END'
-import search/enough { Clue, Search, SortedList }
+import search/enough { Bookmark, Clue, Search, SortedList }
 import search/enough/ids
 
 data Version { major: Int, name: Text }
@@ -22,14 +22,19 @@ fn summary<T: Ordered + Copy + Owned>(take items: List<T>) -> List<Int> {
   list = SortedList.of(items)
   clues = [Clue.optional(list), Clue.required(list)]
   highest = enough.highest_threshold(clues, 1) else 0
-  [enough.find(clues, 2).size, Search.new(clues, 2).count(), highest]
+  first = enough.page(clues, 2, size: 1).matches[0]
+  rest = enough.page(clues, 2, size: 9, after: Bookmark.of(first.weight, first.item))
+  sizes = [enough.find(clues, 2).size, Search.new(clues, 2).count(), enough.count(clues, 2)]
+  sizes + [highest, rest.matches.size]
 }
 
 fn packed_summary(items: [Int]) -> List<Int> {
   list = ids.SortedList.of(items)
   clues = [ids.Clue.optional(list), ids.Clue.required(list)]
   highest = ids.highest_threshold(clues, 1) else 0
-  [ids.find(clues, 2).in_order().count(), ids.Search.new(clues, 2).count(), highest]
+  rest = ids.page(clues, 2, size: 9, after: ids.Bookmark.of(2, 1))
+  sizes = [ids.find(clues, 2).in_order().count(), ids.Search.new(clues, 2).count()]
+  sizes + [ids.count(clues, 2), highest, rest.matches.size]
 }
 
 fn main() {
@@ -42,4 +47,4 @@ END
 
 stet add "$package" search/enough
 stet release
-test "$(out/main)" = '[3, 3, 2] [1, 1, 2] [1, 1, 2] [4, 4, 2]'
+test "$(out/main)" = '[3, 3, 3, 2, 2] [1, 1, 1, 2, 0] [1, 1, 1, 2, 0] [4, 4, 4, 2, 3]'

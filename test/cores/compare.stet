@@ -1,7 +1,7 @@
 // Compares both modules with counting every item, on lists that are long enough to be divided among
 // the cores. test/cores.sh runs it on different numbers of them.
 
-import enough { Match }
+import enough { Bookmark, Match, Page }
 import random
 import enough/ids
 
@@ -71,6 +71,13 @@ fn count_every_item(plain: [PlainClue]) -> List<Match<Int>> {
   matches
 }
 
+// The bookmark of the page that ends just before this match, if there's such a page and such a
+// match.
+fn bookmark_before(ranked: [Match<Int>], index: Int) -> Bookmark<Int>? {
+  if not 0 < index < ranked.size { return none }
+  Bookmark.of(ranked[index - 1].weight, ranked[index - 1].item)
+}
+
 // Returns how many matches were compared.
 fn compare(plain: [PlainClue], load: Str) -> Int {
   sorted = plain.map(clue => enough.SortedList.of(clue.items))
@@ -110,6 +117,23 @@ fn compare(plain: [PlainClue], load: Str) -> Int {
     }
 
     compared += expected.size
+  }
+
+  ranked = counted.sorted_by(found => (-found.weight, found.item))
+  for (start, size) in [(0, 20), (0, 5000), (ranked.size / 2, 20), (ranked.size / 3, ranked.size)] {
+    after = bookmark_before(ranked, start)
+    matches = ranked[start..].first_items(size).list()
+    expected = Page { matches, next: bookmark_before(ranked, start + size) }
+    for (call, page) in [
+      ("enough.page", enough.page(clues, 0, size, after)),
+      ("ids.page", ids.page(packed_clues, 0, size, after)),
+    ] {
+      if page != expected {
+        fail Disagreement { call, load: "{load}, {size} from {start}" }
+      }
+    }
+
+    compared += matches.size
   }
 
   compared

@@ -1,5 +1,6 @@
 // Searches of thousands of short lists. test/crowds.sh counts their work.
 
+import enough { Bookmark }
 import random
 import ./load { Load, PlainClue, Role, spaced }
 
@@ -50,5 +51,7 @@ pub fn drawn(seed: u64) -> Load {
     clues.push(PlainClue { items: long, role })
   }
 
-  Load { clues, threshold: [1, 1, 2, 1000][rng.below(4)], wanted: [1, 100, 1 << 40][rng.below(3)] }
+  (threshold, wanted) = ([1, 1, 2, 1000][rng.below(4)], [1, 100, 1 << 40][rng.below(3)])
+  bookmark = Bookmark.of([1, 2, crowd / 2][rng.below(3)], rng.below(span))
+  Load { clues, threshold, wanted, after: if rng.below(2) == 0 { bookmark } else { none } }
 }
