@@ -39,8 +39,9 @@ fn main() {
   clues.push(Clue.required(in_this_area, weight: 0))
   clues.push(Clue.forbidden(red_face))
 
-  if enough.highest_threshold(clues, wanted: 3) is some(threshold) {
-    Console.print("The best three that live here and have no red face fit at least {threshold}:")
-    print_matches(enough.find(clues, threshold), features)
-  }
+  best = enough.page(clues, threshold: 1, size: 3)
+  Console.print(
+    "The best three of the {enough.count(clues, 1)} that live here and have no red face:"
+  )
+  print_matches(best.matches, features)
 }

@@ -1,6 +1,6 @@
 import system { FakeLog, FakeStdout }
 
-test "the demo finds birds by a threshold, and then by how many are wanted" {
+test "the demo finds birds by a threshold, and then the best three in rank order" {
   var stdout = FakeStdout.new()
   code = with Console = edit stdout, Log = FakeLog.new() { main() }
   expect code == 0
@@ -10,10 +10,10 @@ test "the demo finds birds by a threshold, and then by how many are wanted" {
       goldfinch (6): small, yellow, black cap, white cheeks, wing bar, at a feeder
       great tit (7): small, yellow, black cap, white cheeks, wing bar, at a feeder, on the ground
       siskin (6): small, yellow, black cap, wing bar, at a feeder, upside down
-    The best three that live here and have no red face fit at least 3:
+    The best three of the 5 that live here and have no red face:
+      great tit (7): small, yellow, black cap, white cheeks, wing bar, at a feeder, on the ground
       blue tit (6): small, yellow, white cheeks, wing bar, at a feeder, upside down
       chaffinch (3): small, wing bar, on the ground
-      great tit (7): small, yellow, black cap, white cheeks, wing bar, at a feeder, on the ground
 
     """
 }
