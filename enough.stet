@@ -152,7 +152,17 @@ pub fn count<T: Ordered + Copy + Owned>(clues: [Clue<T>], threshold: Int) -> Siz
   claim if succeeds { result == match_count(clues, threshold) }
 
   parts = Walk.new(terms_of(clues)).divide(threshold)
-  counts = parallel.filled_by(parts.count(), part => parts.walk(part).count_matches(threshold))
+  counts = parallel.filled_by(parts.count(), part => parts.count_in(part, threshold))
+  prove every done in 0..=counts.size {
+    counts[..done].sum(size => size) == parts.yield_before(done, threshold)
+  }
+
+  prove counts.sum(size => size) == parts.yield_before(parts.count(), threshold)
+  prove parts.yield_before(parts.count(), threshold) == yield_of(parts.terms, threshold) by {
+    yield_is_the_same_among(listed(parts.terms), parts.terms, threshold)
+  }
+
+  proof grouping_keeps_yield(parts.terms, clues, threshold)
   total_size(counts, size => size)
 }
 

@@ -168,15 +168,19 @@ pub fn Walk.leap_to(edit self, item: T) {
   _ = cut(edit @unread.forbidden, item, item)
 }
 
-pub fn Walk.count_matches(take self, threshold: Int) -> Size {
+fn Walk.count_matches(take self, threshold: Int) -> Size {
   claim terminates
   claim result == yield_of(@unread, threshold)
 
+  spec whole = @unread
   var walk = self, count: Size = 0
   loop {
     decreases walk.size()
+    invariant count + yield_of(walk.unread, threshold) == yield_of(whole, threshold)
 
+    spec unread = walk.unread
     window = walk.next_window(threshold) else return count
+    proof splitting_keeps_yield(unread, window.terms, walk.unread, threshold, threshold)
     count = add_sizes(count, window.match_count())
   }
 }
@@ -279,6 +283,15 @@ internal fn Parts.walk(self, index: Int) -> Walk<T> {
   }
 
   Walk { unread: terms, depth: usual_depth / 4 }
+}
+
+internal fn Parts.count_in(self, part: Int, threshold: Int) -> Size {
+  proved require 0 <= part < @count()
+  claim result == @yield_before(part + 1, threshold) - @yield_before(part, threshold)
+
+  walk = @walk(part)
+  proof yield_is_the_same_among(listed(@terms), walk.unread, threshold)
+  walk.count_matches(threshold)
 }
 
 pub Parts<T: Ordered + Copy + Owned> is Divided {

@@ -110,6 +110,7 @@ internal fn Window.match_count(self) -> Size {
   proved require @is_searched()
   claim result == yield_of(@terms, @threshold)
 
+  proof candidates_give_yield(self, @terms.required.sum(term => term.weight), @threshold)
   @candidates.size
 }
 

@@ -87,6 +87,10 @@ pub fn count(checked: Checked, threshold: Int) -> Size {
     part => count_in(lists, threshold, bounds[part], bounds[part + 1]),
   )
 
+  prove every done in 0..=counts.size {
+    counts[..done].sum(size => size) == yield_in(lists, threshold, before_keys, bounds[done])
+  }
+
   total_size(counts, size => size)
 }
 
@@ -98,8 +102,19 @@ fn count_in(lists: Lists, threshold: Int, start: Int, end: Int) -> Size {
   var finder = Finder.new(lists, threshold, start, end), total: Size = 0
   loop {
     decreases end - finder.blocks.key
+    invariant finder.blocks.key >= start - 1
+      and total + finder.yield_left(threshold) == yield_in(lists, threshold, start, end)
 
-    batch = finder.next_batch() else return total
+    spec next = finder.blocks.key + 1
+    found = finder.next_batch()
+    proof no_match_no_yield(lists, finder.scale.need, threshold, next, finder.blocks.key)
+    batch = found else return total
+    proof {
+      batch_gives_yield(batch, lists, threshold)
+      yields_add_up(lists, threshold, next, batch.key, end)
+      yields_add_up(lists, threshold, batch.key, batch.key + 1, end)
+    }
+
     total = add_sizes(total, batch.hits.size)
   }
 }

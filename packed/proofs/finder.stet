@@ -300,3 +300,21 @@ proof fn hits_give_yield(
   prove weights_reaching(weights, threshold)
     == items.count(item => reaches(support_in(lists, item), least))
 }
+
+proof fn batch_gives_yield(batch: Batch, lists: Lists, threshold: Int) {
+  require is_batch(batch, lists, need_of(lists, threshold))
+  claim batch.hits.size == yield_in(lists, threshold, batch.key, batch.key + 1)
+
+  spec first = batch.key * block_size
+  spec items = batch.hits.map(hit => first + offset_of(hit))
+  prove every i, hit in batch.hits {
+    items[i] == first + offset_of(hit) and reaches(support_in(lists, items[i]), threshold)
+  }
+
+  count_in_range(
+    items,
+    first,
+    first + block_size,
+    item => reaches(support_in(lists, item), threshold),
+  )
+}
