@@ -31,3 +31,13 @@ pub spec fn has_support(support: Support?, weight: Int, supporters: [Int]) -> Bo
 pub spec fn is_after<T: Exact + Ordered>(item: T, last: T?) -> Bool {
   if last is some(given) { given < item } else { true }
 }
+
+// Whether the first weight and item come strictly before the second, in rank order.
+pub spec fn outranks<T: Exact + Ordered>(
+  weight: Int,
+  item: T,
+  other_weight: Int,
+  other: T,
+) -> Bool {
+  if weight == other_weight { item < other } else { weight > other_weight }
+}

@@ -5,14 +5,15 @@ pub module
 part proofs/enough
 
 import parallel
-import ./clues { counted, support_in, terms_of }
+import ./clues { counted, is_searchable, support_in, terms_of }
 import ./counting { has_support, reaches }
 import ./podium { Podium }
 import ./ranking { Band, bands }
 import ./search
-import ./shortlist { Shortlist }
+import ./shortlist { Shortlist, bands_give_page }
 import ./sizes { total_size }
 import ./sorted_list
+import ./support { light_items_stay }
 import ./terms { Terms }
 import ./walk { Parts, Walk, is_split }
 import ./window { are_matches, are_some_matches }
@@ -120,11 +121,24 @@ pub fn page<T: Ordered + Copy + Owned>(
   size: Wanted,
   after: Bookmark<T>? = none,
 ) -> Page<T> fails WeightOverflow {
-  terms = terms_of(clues)
-  var best = Shortlist<T>.new(size)
-  for band in bands(threshold, after) { offer_band(terms, band, edit best) }
+  claim fails == (clues.sum(clue => clue.weight) > Int.max_value())
+  claim if succeeds {
+    result.is_right(item => counted(clues, item), threshold, size, after)
+  }
 
-  best.into_page()
+  (terms, all_bands) = (terms_of(clues), bands(threshold, after))
+  var best = Shortlist<T>.new(size)
+  for done, band in all_bands {
+    invariant best.size == size
+      and best.has_bands(all_bands[..done], item => support_in(terms, item))
+
+    offer_band(terms, band, edit best)
+  }
+
+  spec full = best
+  shown = best.into_page()
+  proof bands_give_page(full, all_bands, shown, item => support_in(terms, item), threshold, after)
+  shown
 }
 
 fn offer_band<T: Ordered + Copy + Owned>(
@@ -132,13 +146,33 @@ fn offer_band<T: Ordered + Copy + Owned>(
   band: Band<T>,
   edit best: Shortlist<T>,
 ) {
+  proved require is_searchable(terms) and every found in best.held() { found.weight > band.most }
+  claim best.has_searched(old best, band, item => support_in(terms, item), _ => none)
+
   if best.threshold(band) is none { return }
 
-  var walk = Walk.new(terms.up_to(band.most) else return)
+  light = terms.up_to(band.most) else return
+  prove every item: T {
+    support_in(light, item) == support_in(terms, item)
+      or (support_in(light, item) is none
+        and support_in(terms, item) is some(lost)
+        and lost.weight > band.most)
+  } by {
+    light_items_stay(light, terms, band.most, list => list.has(item))
+  }
+
+  var walk = Walk.new(light)
   if band.after is some(item) { walk.leap_to(item) }
 
   // A few small windows lift the threshold enough to tell which lists will lead.
   for _ in 0..6 {
+    invariant best.has_searched(
+      old best,
+      band,
+      item => support_in(terms, item),
+      item => support_in(walk.unread, item),
+    )
+
     if not walk.offer_matches(band, edit best) { return }
   }
 

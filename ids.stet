@@ -76,6 +76,11 @@ pub fn find(clues: [Clue], threshold: Int) -> Matches fails WeightOverflow {
 // two that weigh the same, the smaller item. With a bookmark, it starts strictly after that.
 pub fn page(clues: [Clue], threshold: Int, size: Wanted, after: Bookmark<Int>? = none) -> Page<Int>
     fails WeightOverflow {
+  claim fails == overflow(clues)
+  claim if succeeds {
+    result.is_right(item => counted(clues, item), threshold, size, after)
+  }
+
   finder.page(Checked.of(clues), threshold, size, after)
 }
 

@@ -1,6 +1,7 @@
 // The order that pages give matches in, and a caller's place in it.
 
 import ./clues { Weight }
+import ./counting { Support, has_support, is_after, outranks }
 import ./window { Match }
 
 // A place in rank order, which needn't be a match's. It borrows no list.
@@ -25,11 +26,113 @@ pub fn Bookmark.of(weight: Weight, take item: T) -> Bookmark<T> fails NotANumber
 // Matches in rank order. It has the bookmark for the next page only if more matches follow.
 pub data Page<T: Ordered + Copy + Owned> { matches: List<Match<T>>, next: Bookmark<T>? }
 
+// Whether a page that starts after this bookmark may have this weight and item.
+internal spec fn follows<T: Ordered + Copy + Owned>(
+  weight: Int,
+  item: T,
+  after: Bookmark<T>?,
+) -> Bool {
+  if after is some(mark) { outranks(mark.weight, mark.item, weight, item) } else { true }
+}
+
+internal spec fn are_ranked<T: Ordered + Copy + Owned>(matches: [Match<T>]) -> Bool {
+  every j in 0..matches.size {
+    every i in 0..j {
+      outranks(matches[i].weight, matches[i].item, matches[j].weight, matches[j].item)
+    }
+  }
+}
+
+// How many of the matches have this weight and item.
+internal spec fn count_at<T: Ordered + Copy + Owned>(
+  matches: [Match<T>],
+  weight: Int,
+  item: T,
+) -> Int {
+  claim result >= 0
+
+  matches.count(found => found.weight == weight and found.item == item)
+}
+
+internal spec fn have_no_repeat<T: Ordered + Copy + Owned>(matches: [Match<T>]) -> Bool {
+  every weight: Int {
+    every item: T { count_at(matches, weight, item) <= 1 }
+  }
+}
+
+proof fn sorting_ranks<T: Ordered + Copy + Owned>(sorted: [Match<T>], matches: [Match<T>]) {
+  require is_permutation(sorted, matches), have_no_repeat(matches)
+  require sorted.sorted((a, b) => ranks_before(a, b))
+  claim are_ranked(sorted)
+
+  prove every j in 0..sorted.size {
+    every i in 0..j {
+      sorted[i].weight != sorted[j].weight or sorted[i].item != sorted[j].item
+    }
+  } by {
+    prove count_at(sorted, sorted[j].weight, sorted[j].item)
+      == count_at(matches, sorted[j].weight, sorted[j].item)
+    prove count_at(sorted[..j], sorted[j].weight, sorted[j].item) == 0
+  }
+}
+
+// What both modules claim of a page. `counted` gives each item's support, as counting finds it.
+internal spec fn Page.is_right(
+  self,
+  counted: fn(T) -> Support?,
+  threshold: Int,
+  size: Int,
+  after: Bookmark<T>?,
+) -> Bool {
+  // It has only what counting gives, in rank order, from after the bookmark.
+  are_ranked(@matches)
+    and @matches.size <= size
+    and (every found in @matches {
+      found.weight >= threshold
+        and has_support(counted(found.item), found.weight, found.supporters)
+        and follows(found.weight, found.item, after)
+    })
+    // Each match after the bookmark is on this page, or is after this page's own bookmark.
+    and (every item: T {
+      if is_match_after(counted(item), item, threshold, after) {
+        (any found in @matches { found.item == item })
+          or (@next is not none and is_match_after(counted(item), item, threshold, @next))
+      }
+    })
+    // It only has a bookmark if it's full and some match follows, and that names its last match.
+    and if @next is some(mark) {
+      @matches.size == size
+        and (@matches.last() is some(last)
+          and last.weight == mark.weight
+          and last.item == mark.item)
+        and any item: T { is_match_after(counted(item), item, threshold, @next) }
+    } else {
+      true
+    }
+}
+
+internal spec fn is_match_after<T: Ordered + Copy + Owned>(
+  support: Support?,
+  item: T,
+  threshold: Int,
+  after: Bookmark<T>?,
+) -> Bool {
+  support is some(found) and found.weight >= threshold and follows(found.weight, item, after)
+}
+
 internal fn page_of<T: Ordered + Copy + Owned>(
   take matches: List<Match<T>>,
   has_more: Bool,
 ) -> Page<T> {
+  proved require have_no_repeat(matches)
+  claim is_permutation(result.matches, old matches) and are_ranked(result.matches)
+  claim (result.next is not none) == (has_more and result.matches.size > 0)
+  claim if result.next is some(mark) {
+    result.matches.last() is some(last) and last.weight == mark.weight and last.item == mark.item
+  }
+
   matches.sort_with((a, b) => ranks_before(a, b))
+  proof sorting_ranks(matches, old matches)
   var next: Bookmark<T>? = none
   if has_more and matches.last() is some(last) {
     next = Bookmark { weight: last.weight, item: last.item }
@@ -45,13 +148,32 @@ internal fn ranks_before<T: Ordered + Copy + Owned>(a: Match<T>, b: Match<T>) ->
 // The matches that weigh from `least` to `most`, and whose items are greater than `after`.
 internal data Band<T: Ordered + Copy + Owned> { least: Int, most: Int, after: T? = none }
 
-internal fn Band.has(self, weight: Int, item: T) -> Bool {
-  @least <= weight <= @most and if @after is some(start) { start < item } else { true }
+internal spec fn Band.has(self, weight: Int, item: T) -> Bool {
+  @least <= weight <= @most and is_after(item, @after)
+}
+
+// Whether the bands go from the heaviest down, and hold just what follows the bookmark.
+internal spec fn are_bands<T: Ordered + Copy + Owned>(
+  bands: [Band<T>],
+  threshold: Int,
+  after: Bookmark<T>?,
+) -> Bool {
+  (every j in 0..bands.size {
+    every i in 0..j { bands[i].least > bands[j].most }
+  })
+    and every weight: Int {
+      every item: T {
+        (any band in bands { band.has(weight, item) })
+          == (weight >= threshold and follows(weight, item, after))
+      }
+    }
 }
 
 // Divides what ranks after a bookmark into the rest of its tie, and all that's lighter. The tie can
 // be searched from the bookmark's item on, and if it fills the page, the rest needn't be searched.
 internal fn bands<T: Ordered + Copy + Owned>(threshold: Int, after: Bookmark<T>?) -> List<Band<T>> {
+  claim are_bands(result, threshold, after)
+
   mark = after else return [Band { least: threshold, most: Int.max_value() }]
   [
     Band { least: max(threshold, mark.weight), most: mark.weight, after: mark.item },

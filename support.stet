@@ -155,6 +155,36 @@ pub proof fn same_support<L, M>(
   }
 }
 
+// Forbidding the lists that are too heavy only loses the items that are.
+internal proof fn light_items_stay<L>(
+  light: Terms<L>,
+  all: Terms<L>,
+  most: Int,
+  holds: fn(L) -> Bool,
+) {
+  require light.is_up_to(all, most)
+  claim support_of(light, holds) == support_of(all, holds)
+    or (support_of(light, holds) is none
+      and support_of(all, holds) is some(lost)
+      and lost.weight > most)
+
+  spec room = most - all.required.sum(term => term.weight)
+  if any term in all.optional { term.weight > room and holds(term.list) } {
+    prove weight_held(all.optional, holds) > room
+    prove any term in light.forbidden { holds(term.list) }
+  } else {
+    alike_without_heavy(all.optional, room, holds)
+    same_support(light, holds, all, holds)
+  }
+}
+
+proof fn alike_without_heavy<L>(terms: [Term<L>], room: Int, holds: fn(L) -> Bool) {
+  require every term in terms { term.weight <= room or not holds(term.list) }
+  claim are_alike(terms.filter(term => term.weight <= room), holds, terms, holds)
+
+  if terms.size > 0 { alike_without_heavy(terms[..terms.size - 1], room, holds) }
+}
+
 // Whether these are the optional and required terms together, in the order of their positions.
 pub spec fn is_by_position<L>(all: [Term<L>], terms: Terms<L>) -> Bool {
   is_permutation(all, terms.optional + terms.required)

@@ -46,6 +46,11 @@ internal fn Terms.need(self, threshold: Int) -> Weight {
 // list that's too heavy by itself becomes a forbidden one, so that a search leaps over it.
 internal fn Terms.up_to<L: Copy>(self, most: Int) -> Terms<L>? {
   proved require @weights_fit()
+  claim if result is some(light) {
+    light.weights_fit() and light.is_up_to(self, most)
+  } else {
+    @required.sum(term => term.weight) > most
+  }
 
   given = @required_weight()
   if given > most { return none }
@@ -54,6 +59,13 @@ internal fn Terms.up_to<L: Copy>(self, most: Int) -> Terms<L>? {
     required: @required,
     forbidden: @forbidden + @optional.filter(term => term.weight > most - given),
   }
+}
+
+internal spec fn Terms.is_up_to(self, all: Terms<L>, most: Int) -> Bool {
+  room = most - all.required.sum(term => term.weight)
+  identical(@optional, all.optional.filter(term => term.weight <= room))
+    and identical(@required, all.required)
+    and identical(@forbidden, all.forbidden + all.optional.filter(term => term.weight > room))
 }
 
 internal fn weight_of<L>(terms: [Term<L>]) -> Weight {

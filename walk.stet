@@ -3,7 +3,7 @@
 part proofs/walk
 
 import ./clues { Weight, is_searchable, support_in }
-import ./counting { reaches }
+import ./counting { Support, has_support, reaches }
 import ./gallop { count_below }
 import ./podium { Divided, Podium, Wanted }
 import ./quantiles { quantiles }
@@ -150,11 +150,24 @@ pub fn Walk.offer_window(edit self, edit podium: Podium) -> Bool {
 
 // Offers the next window's matches that might get onto the page. Returns false if the walk is over.
 internal fn Walk.offer_matches(edit self, band: Band<T>, edit best: Shortlist<T>) -> Bool {
+  proved require best.is_ready(band, item => support_in(@unread, item))
+  claim if result { @size() < (old self).size() }
+  claim best.has_searched(
+    old best,
+    band,
+    item => support_in(old @unread, item),
+    item => if result { support_in(@unread, item) } else { none },
+  )
+
   least = best.threshold(band) else return false
   window = @next_window(least) else return false
   var matches = List<Match<T>>()
   window.add_matches(edit matches)
-  for found in take matches {
+  spec all = matches
+  for done, found in take matches {
+    invariant best.has_been_offered(old best, band, all[..done])
+
+    prove best.is_ready_for(band, found.item)
     if best.wants(band, found.weight, found.item) { best.offer(found) }
   }
 
@@ -162,10 +175,15 @@ internal fn Walk.offer_matches(edit self, band: Band<T>, edit best: Shortlist<T>
 }
 
 // Leaves out the items that are less than this one.
-pub fn Walk.leap_to(edit self, item: T) {
-  _ = cut(edit @unread.optional, item, item)
-  _ = cut(edit @unread.required, item, item)
-  _ = cut(edit @unread.forbidden, item, item)
+pub fn Walk.leap_to(edit self, start: T) {
+  claim every item: T {
+    support_in(@unread, item) == if start <= item { support_in(old @unread, item) } else { none }
+  }
+
+  _ = cut(edit @unread.optional, start, start)
+  _ = cut(edit @unread.required, start, start)
+  _ = cut(edit @unread.forbidden, start, start)
+  proof cutting_keeps_support(@unread, old @unread, item => start <= item)
 }
 
 fn Walk.count_matches(take self, threshold: Int) -> Size {
@@ -328,11 +346,24 @@ pub Parts<T: Ordered + Copy + Owned> is Divided {
   fn count(self) -> Size { @bounds.size + 1 }
 }
 
-pub Parts<T: Ordered + Copy + Owned> is Ranked<T> {
+pub Parts<T: Ordered + Copy + Owned> is Ranked {
+  spec fn support_from(self, part: Int, item: T) -> Support? {
+    if @is_in_first(part, item) { none } else { support_in(@terms, item) }
+  }
+
   fn best_in_part(self, part: Int, band: Band<T>, size: Wanted) -> Shortlist<T> {
+    claim terminates
+
     var walk = @walk(part), best = Shortlist<T>.new(size)
+    spec (empty, whole) = (best, walk.unread)
     loop {
       decreases walk.size()
+      invariant best.has_searched(
+        empty,
+        band,
+        item => support_in(whole, item),
+        item => support_in(walk.unread, item),
+      )
 
       if not walk.offer_matches(band, edit best) { return best }
     }

@@ -4,15 +4,15 @@ part proofs/finder
 
 import parallel
 import ../clues { Weight }
-import ../counting { Support, reaches }
+import ../counting { Support, has_support, reaches }
 import ../podium { Divided, Podium, Wanted }
 import ../quantiles { quantiles }
-import ../ranking { Band, Bookmark, Page, bands }
-import ../shortlist { Ranked, Shortlist }
+import ../ranking { Band, Bookmark, Page, are_bands, bands }
+import ../shortlist { Ranked, Shortlist, bands_give_page }
 import ../sizes { add_sizes, total_size }
 import ../support {
-  alike_one_by_one, is_by_position, meets, positions_held, same_support, support_by_position,
-  weight_held,
+  alike_one_by_one, is_by_position, light_items_stay, meets, positions_held, same_support,
+  support_by_position, weight_held,
 }
 import ../terms { Term, Terms, weight_of }
 import ../window { Match }
@@ -153,16 +153,30 @@ pub fn highest_threshold(checked: Checked, wanted: Wanted) -> Weight? {
 }
 
 pub fn page(checked: Checked, threshold: Int, size: Wanted, after: Bookmark<Int>?) -> Page<Int> {
-  lists = checked.lists
-  var best = Shortlist<Int>.new(size)
-  for band in bands_for(lists, threshold, size, after) { offer_band(lists, band, edit best) }
+  claim result.is_right(item => support_in(checked.lists, item), threshold, size, after)
 
-  best.into_page()
+  lists = checked.lists
+  all_bands = bands_for(lists, threshold, size, after)
+  var best = Shortlist<Int>.new(size)
+  for done, band in all_bands {
+    invariant best.size == size
+      and best.has_bands(all_bands[..done], item => support_in(lists, item))
+
+    offer_band(lists, band, edit best)
+  }
+
+  spec full = best
+  shown = best.into_page()
+  proof bands_give_page(full, all_bands, shown, item => support_in(lists, item), threshold, after)
+  shown
 }
 
 // Listing all the matches of a crowded first block takes a large share of a page's time. So a first
 // page starts with the weights that are enough to overfill it from that block alone.
 fn bands_for(lists: Lists, threshold: Int, size: Wanted, after: Bookmark<Int>?) -> List<Band<Int>> {
+  proved require lists.weights_fit()
+  claim are_bands(result, threshold, after)
+
   if after is not none { return bands(threshold, after) }
 
   floor = overfilling_threshold(lists, threshold, size) else return bands(threshold, after)
@@ -175,9 +189,12 @@ fn bands_for(lists: Lists, threshold: Int, size: Wanted, after: Bookmark<Int>?) 
 // Tries a few thresholds above this one, from the top down, for one at which the first block has
 // more than `size` matches. It only affects speed, never the answer.
 fn overfilling_threshold(lists: Lists, threshold: Int, size: Wanted) -> Weight? {
+  proved require lists.weights_fit()
+
   var scout = Finder.new(lists, threshold)
   if not scout.blocks.advance(scout.scale) { return none }
 
+  proof pieces_can_be_sifted(scout.blocks, marks_of(scout.scale, lists), scout.scale)
   (key, pieces) = (scout.blocks.key, scout.blocks.pieces.optional)
   if size_of(pieces) / 16 <= size { return none }
 
@@ -193,15 +210,37 @@ fn overfilling_threshold(lists: Lists, threshold: Int, size: Wanted) -> Weight? 
 }
 
 fn offer_band(all: Lists, band: Band<Int>, edit best: Shortlist<Int>) {
+  proved require all.weights_fit() and every found in best.held() { found.weight > band.most }
+  claim best.has_searched(old best, band, item => support_in(all, item), _ => none)
+
   if best.threshold(band) is none { return }
 
   lists = all.up_to(band.most) else return
+  prove every item: Int {
+    support_in(lists, item) == support_in(all, item)
+      or (support_in(lists, item) is none
+        and support_in(all, item) is some(lost)
+        and lost.weight > band.most)
+  } by {
+    light_items_stay(lists, all, band.most, list => list.has(item))
+  }
+
   shared = shared_groups(lists)
   start = if band.after is some(item) { item >> offset_bits } else { before_keys }
 
   // The first few blocks usually give the rest a threshold to start from.
   var first = Finder.new(lists, band.least, start)
   for _ in 0..4 {
+    invariant identical(first.blocks.lists, lists)
+      and first.blocks.end == after_keys
+      and first.blocks.key < after_keys
+    invariant best.has_searched(
+      old best,
+      band,
+      item => support_in(all, item),
+      item => first.support_left(item),
+    )
+
     if not first.offer_matches(shared, band, edit best) { return }
     if best.has_more() { break }
   }
@@ -239,13 +278,32 @@ Parts is Divided {
   }
 }
 
-Parts is Ranked<Int> {
+Parts is Ranked {
+  spec fn support_from(self, part: Int, item: Int) -> Support? {
+    start = @bounds.get(part) else return none
+    if is_in_blocks(item, start, @bounds[@bounds.size - 1]) {
+      support_in(@lists, item)
+    } else {
+      none
+    }
+  }
+
   fn best_in_part(self, part: Int, band: Band<Int>, size: Wanted) -> Shortlist<Int> {
+    claim terminates
+
     (start, end) = (@bounds[part], @bounds[part + 1])
     shared = shared_groups(@lists)
     var finder = Finder.new(@lists, band.least, start, end), best = Shortlist<Int>.new(size)
+    spec (empty, whole) = (best, finder)
     loop {
       decreases end - finder.blocks.key
+      invariant identical(finder.blocks.lists, @lists) and finder.blocks.end == end
+      invariant best.has_searched(
+        empty,
+        band,
+        item => whole.support_left(item),
+        item => finder.support_left(item),
+      )
 
       if not finder.offer_matches(shared, band, edit best) { return best }
     }
@@ -449,14 +507,35 @@ fn Finder.offer_matches(
   band: Band<Int>,
   edit best: Shortlist<Int>,
 ) -> Bool {
+  proved require are_shared(shared, @blocks.lists)
+    and best.is_ready(band, item => @support_left(item))
+  claim terminates
+  claim identical(@blocks.lists, old @blocks.lists) and @blocks.end == old @blocks.end
+  claim if result { old @blocks.key < @blocks.key < @blocks.end }
+  claim best.has_searched(
+    old best,
+    band,
+    item => (old self).support_left(item),
+    item => if result { @support_left(item) } else { none },
+  )
+
   least = best.threshold(band) else return false
   if @blocks.lists.need(least) != @scale.need { @scale = scale_for(@blocks.lists, least) }
   if not @blocks.advance(@scale) { return false }
 
   batch = search_block(edit @sifter, @blocks, @scale, proof_only(marks_of(@scale, @blocks.lists)))
+  proof hits_have_support(batch, shared, @blocks.lists, @scale.need)
   reader = batch.reader(shared)
+  spec var offered = List<Match<Int>>()
   for index in 0..batch.hits.size {
+    invariant offered.size == index and best.has_been_offered(old best, band, offered)
+    invariant every i, found in offered {
+      found.item == reader.listed()[i].item
+        and has_support(reader.listed()[i].support, found.weight, found.supporters)
+    }
+
     found = reader.get(index)
+    spec offered += [Match { item: found.item, weight: found.weight, supporters: found.supporters }]
     if best.wants(band, found.weight, found.item) {
       best.offer(Match { item: found.item, weight: found.weight, supporters: found.supporters })
     }

@@ -209,6 +209,15 @@ spec fn Finder.yield_left(self, threshold: Int) -> Int {
   yield_in(@blocks.lists, threshold, @blocks.key + 1, @blocks.end)
 }
 
+// The item's support, if it's in a block that the finder has yet to search.
+spec fn Finder.support_left(self, item: Int) -> Support? {
+  if is_in_blocks(item, @blocks.key + 1, @blocks.end) {
+    support_in(@blocks.lists, item)
+  } else {
+    none
+  }
+}
+
 proof fn yields_add_up(lists: Lists, threshold: Int, start: Int, middle: Int, end: Int) {
   require start <= middle <= end
   claim yield_in(lists, threshold, start, end)

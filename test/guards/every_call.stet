@@ -7,7 +7,7 @@
 must only panic explicitly
 must terminate
 
-import ../../enough { Clue, Search, SortedList, Wanted, Weight }
+import ../../enough { Bookmark, Clue, Search, SortedList, Wanted, Weight }
 import ../../ids
 
 fn search_any<T: Ordered + Copy + Owned>(
@@ -20,6 +20,12 @@ fn search_any<T: Ordered + Copy + Owned>(
   clues = [Clue.optional(list, weight), Clue.required(list, weight), Clue.forbidden(list)]
   _ = enough.find(clues, threshold)
   _ = Search.new(clues, threshold).first()
+  _ = enough.page(
+    clues,
+    threshold,
+    wanted,
+    after: Bookmark.of(weight, list.items.first() else return),
+  )
   _ = enough.count(clues, threshold)
   _ = enough.highest_threshold(clues, wanted)
 }
@@ -34,6 +40,7 @@ fn search_ids(items: [Int], weight: Weight, threshold: Int, wanted: Wanted) {
   _ = list.items()
   _ = ids.find(clues, threshold).in_order().first()
   _ = ids.Search.new(clues, threshold).first()
+  _ = ids.page(clues, threshold, wanted, after: Bookmark.of(weight, threshold))
   _ = ids.count(clues, threshold)
   _ = ids.highest_threshold(clues, wanted)
 }
