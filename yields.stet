@@ -41,7 +41,7 @@ internal spec fn are_distinct<T: Ordered + Copy + Owned>(items: [T]) -> Bool {
   }
 }
 
-spec fn distinct<T: Ordered + Copy + Owned>(items: [T]) -> [T] {
+internal spec fn distinct<T: Ordered + Copy + Owned>(items: [T]) -> [T] {
   claim are_distinct(result) and every item in items { result.has(item) }
 
   last = items.last() else return []
