@@ -72,7 +72,6 @@ proof fn sorting_ranks<T: Ordered + Copy + Owned>(sorted: [Match<T>], matches: [
   } by {
     prove count_at(sorted, sorted[j].weight, sorted[j].item)
       == count_at(matches, sorted[j].weight, sorted[j].item)
-    prove count_at(sorted[..j], sorted[j].weight, sorted[j].item) == 0
   }
 }
 

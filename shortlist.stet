@@ -38,7 +38,6 @@ internal fn Shortlist.threshold(self, band: Band<T>) -> Int? {
     }
   }
 
-  proof last_is_on_top(@kept.items())
   if band.least > band.most { return none }
   if not @has_more() { return band.least }
   last = try @kept.peek()

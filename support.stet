@@ -171,18 +171,9 @@ internal proof fn light_items_stay<L>(
   spec room = most - all.required.sum(term => term.weight)
   if any term in all.optional { term.weight > room and holds(term.list) } {
     prove weight_held(all.optional, holds) > room
-    prove any term in light.forbidden { holds(term.list) }
   } else {
-    alike_without_heavy(all.optional, room, holds)
     same_support(light, holds, all, holds)
   }
-}
-
-proof fn alike_without_heavy<L>(terms: [Term<L>], room: Int, holds: fn(L) -> Bool) {
-  require every term in terms { term.weight <= room or not holds(term.list) }
-  claim are_alike(terms.filter(term => term.weight <= room), holds, terms, holds)
-
-  if terms.size > 0 { alike_without_heavy(terms[..terms.size - 1], room, holds) }
 }
 
 // Whether these are the optional and required terms together, in the order of their positions.

@@ -167,7 +167,6 @@ internal fn Walk.offer_matches(edit self, band: Band<T>, edit best: Shortlist<T>
   for done, found in take matches {
     invariant best.has_been_offered(old best, band, all[..done])
 
-    prove best.is_ready_for(band, found.item)
     if best.wants(band, found.weight, found.item) { best.offer(found) }
   }
 

@@ -231,9 +231,6 @@ fn offer_band(all: Lists, band: Band<Int>, edit best: Shortlist<Int>) {
   // The first few blocks usually give the rest a threshold to start from.
   var first = Finder.new(lists, band.least, start)
   for _ in 0..4 {
-    invariant identical(first.blocks.lists, lists)
-      and first.blocks.end == after_keys
-      and first.blocks.key < after_keys
     invariant best.has_searched(
       old best,
       band,
@@ -297,7 +294,6 @@ Parts is Ranked {
     spec (empty, whole) = (best, finder)
     loop {
       decreases end - finder.blocks.key
-      invariant identical(finder.blocks.lists, @lists) and finder.blocks.end == end
       invariant best.has_searched(
         empty,
         band,

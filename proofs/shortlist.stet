@@ -157,11 +157,6 @@ internal spec fn Shortlist.has_bands(self, bands: [Band<T>], support: fn(T) -> S
     }
 }
 
-proof fn last_is_on_top<T: Ordered + Copy + Owned>(kept: [Match<T>]) {
-  require is_heap(kept, ranks_after)
-  claim every found in kept { not ranks_after(found, kept[0]) }
-}
-
 internal spec fn Shortlist.is_shown_by(self, page: Page<T>) -> Bool {
   is_permutation(page.matches, @kept.items())
     and are_ranked(page.matches)

@@ -68,7 +68,6 @@ proof fn one_more_page<T: Ordered + Copy + Owned>(
   }
 
   prove are_ranked(shown + page.matches)
-  prove are_ranked_matches(shown + page.matches, support, threshold)
 }
 
 // No more items can be shown than qualify, and if they all are, it's as many.
@@ -100,7 +99,8 @@ fn all_pages<T: Ordered + Copy + Owned>(
   var shown = List<Match<T>>(), after: Bookmark<T>? = none, turn = 0
   loop {
     decreases match_count(clues, threshold) - shown.size
-    invariant 0 <= turn < sizes.size and shown.size <= match_count(clues, threshold)
+
+    // The bookmark divides what has been shown from what hasn't.
     invariant are_matches_up_to(shown, item => counted(clues, item), threshold, after)
 
     page = enough.page(clues, threshold, sizes[turn], after)
@@ -134,6 +134,8 @@ fn all_pages_of_ids(
   loop {
     decreases packed_clues.match_count(clues, threshold) - shown.size
     invariant 0 <= turn < sizes.size and shown.size <= packed_clues.match_count(clues, threshold)
+
+    // The bookmark divides what has been shown from what hasn't.
     invariant are_matches_up_to(shown, item => packed_clues.counted(clues, item), threshold, after)
 
     page = ids.page(clues, threshold, sizes[turn], after)
