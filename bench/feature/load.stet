@@ -161,7 +161,7 @@ pub fn time_pages<E>(
   count: fn(Query) -> Size fails E,
 ) fails E {
   all = queries()
-  _ = timed("highest threshold, then its matches", () => all.map(asked => fetch_best(asked)))
+  fetched = timed("highest threshold, then its matches", () => all.map(asked => fetch_best(asked)))
   first = timed("first pages", () => all.map(asked => page(asked, none)))
   second = timed("second pages", () => List.filled_by(all.size, i => page(all[i], first[i].next)))
   counts = timed("counts", () => all.map(asked => count(asked)))
@@ -171,6 +171,7 @@ pub fn time_pages<E>(
     for found in shown.matches { digest.add(found.item, found.weight, found.supporters) }
   }
 
+  Console.print("{fetched.sum(size => Int(size)).with_commas()} fetched by a threshold")
   Console.print("{digest.matches.with_commas()} on pages, checksum {digest.checksum}")
   Console.print("{counts.sum(size => Int(size)).with_commas()} counted")
 }
