@@ -41,8 +41,8 @@
 - A list that's given in two clues counts twice.
 - An item that is or holds a NaN is refused as `Unsorted`.
 - A bookmark whose item is or holds a NaN is refused when it's made, as `NotANumber`.
-- Wanting fewer than one item, or a page of fewer, is a caller's mistake. So is a negative weight, in
-  a clue or a bookmark. Each panics. `Wanted.of` and `Weight.of` check a number that comes from
+- Wanting fewer than one item, or a page of fewer, is a caller's mistake. So is a negative weight,
+  in a clue or a bookmark. Each panics. `Wanted.of` and `Weight.of` check a number that comes from
   outside.
 - A `Search` works a little ahead of the matches that it has given, and only on one core. In `ids`,
   that's to the end of a block.

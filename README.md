@@ -1,7 +1,8 @@
 # enough
 A Stet package that finds the items that occur in at least a given number or weight of sorted lists,
 such as the records that match five of eight clues. It advances through the shorter lists, gallops
-through the longer ones, and leaps over stretches that can't qualify.
+through the longer ones, and leaps over stretches that can't qualify. It can also give the best
+matches first, [a page at a time](#pages).
 
 For whole-number identifiers there's a much faster module, [`ids`](#whole-number-identifiers).
 
@@ -48,8 +49,52 @@ demo/main.stet is a longer example.
 | `find(clues, threshold)` | Returns the items whose weight is at least the threshold, in ascending order. Each `Match` has its `item`, its `weight` and its `supporters`, which are the positions in `clues` of all the lists that have it. |
 | `Search.new(clues, threshold)` | An iterator over the same matches, for when you only need the first few or can't hold them all. |
 | `highest_threshold(clues, wanted)` | Returns the highest threshold that gives at least `wanted` items, or none if there aren't that many. With ties, `find` gives more than `wanted`. |
+| `page(clues, threshold, size, after = none)` | Returns a `Page` of the same matches, the best first. It has its `matches`, and `next`, a bookmark for the page after it. |
+| `count(clues, threshold)` | Returns how many matches there are, without holding them. |
+| `Bookmark.of(weight, item)` | Makes a bookmark from its parts, or fails with `NotANumber` if the item is or holds a NaN. |
 
-The last three fail with `WeightOverflow` if the weights add up to more than an Int can hold.
+The calls that take `clues` fail with `WeightOverflow` if the weights add up to more than an Int can
+hold.
+
+## Pages
+A heavier match ranks before a lighter one, and of two that weigh the same, the smaller item does.
+A page has exactly `size` matches, even if that cuts a tie, unless no more are left. If more follow,
+`next` is its last match's `weight` and `item`, and otherwise it's none.
+
+```stet
+import search/enough { Bookmark, Clue, SortedList }
+
+fn main() {
+  red = SortedList.of([1, 2, 3, 5, 8])
+  round = SortedList.of([2, 3, 3, 8, 9])
+  sweet = SortedList.of([3, 5, 8, 9])
+  clues = [Clue.optional(red), Clue.optional(round), Clue.optional(sweet, weight: 2)]
+
+  first = enough.page(clues, threshold: 1, size: 3)
+  Console.print("{first.matches.map(found => found.item)} of {enough.count(clues, threshold: 1)}")
+  if first.next is some(next) { Console.print("next: ?weight={next.weight}&item={next.item}") }
+
+  // Later, perhaps in another run, the link brings back a 3 and a 5.
+  weight = enough.Weight.of(3) else return
+  second = enough.page(clues, threshold: 1, size: 3, after: Bookmark.of(weight, 5))
+  Console.print("{second.matches.map(found => found.item)}, more: {second.next is not none}")
+}
+```
+```text
+[3, 8, 5] of 6
+next: ?weight=3&item=5
+[9, 2, 1], more: false
+```
+
+A bookmark borrows no list, and needn't name a match. The page has what ranks strictly after it
+under the clues that you give now, so the lists may change between pages. A size is at least 1, and
+can be as large as any Int. Check numbers from outside with `Wanted.of` for a size, and `Weight.of`
+for a bookmark's weight.
+
+A page leaps over what's too light for it, over the rest of a tie once it's full, and over what's
+before the bookmark in a tie that goes on past the page. It also leaps over a list that's too heavy
+for it. But where only several lists together make items too heavy, it may have to read those. Its
+memory grows with its own matches, and not with all that qualify.
 
 ## Whole-number identifiers
 If your items are record numbers, import the module `ids` instead. It gives the same answers, about
@@ -66,8 +111,8 @@ fn main() {
 }
 ```
 
-It has all the calls above, for lists of Int. Its lists and clues don't mix with the main module's,
-and two things differ:
+It has all the calls above, for lists of Int. Its pages and bookmarks are the main module's, but its
+lists and clues don't mix with those, and two things differ:
 - `find` returns `Matches` and not a List. That has a `size`, and `in_order()` goes through the
   matches. Each one's `supporters` is borrowed from the `Matches`.
 - A list has a `size`, and `items()` unpacks a copy of its items.
@@ -81,7 +126,8 @@ even `highest_threshold` or a `Search`'s first match takes 500 MB. In the main m
 under 1 MB.
 
 ## Speed
-A long `find` or `highest_threshold` uses several cores. These times are from four, with AVX-512.
+A long `find`, `highest_threshold`, `page` or `count` uses several cores. These times are from four,
+with AVX-512.
 
 bench/feature/ has a search feature's load: 1,000 searches of 2,000 lists, which hold 59 million
 items from 20 million records. The caller reads all 28 million matches.
@@ -92,6 +138,18 @@ items from 20 million records. The caller reads all 28 million matches.
 | `enough` | 0.1 s | 6.3 s | 15 s | 854 MB |
 
 With only AVX2, the searches through `ids` take 0.8 s.
+
+The same programs time a page of 20 for each of those searches, at a threshold of 1. They compare
+that with finding the highest threshold for 20 and then its matches, which fetches 725,954 in all.
+The counts are at each search's own threshold. These times are from a later run, in which the 1,000
+searches above took 0.85 s and 8 s.
+
+| Module | Cores | First pages | Highest threshold, then `find` | Second pages | Counts |
+|-|-:|-:|-:|-:|-:|
+| `enough/ids` | 4 | 0.68 s | 1.05 s | 0.59 s | 0.29 s |
+| `enough/ids` | 1 | 1.2 s | 2.0 s | 0.72 s | 0.77 s |
+| `enough` | 4 | 6.0 s | 11.2 s | 4.7 s | 2.8 s |
+| `enough` | 1 | 16 s | 31 s | 13 s | 9.5 s |
 
 bench/main.stet times single searches, beside counting in an array that has a slot for every
 identifier.
@@ -116,7 +174,15 @@ are proved against it, for `ids`, and for the main module with items of Int or T
 - A `Search` gives the same matches in the same order, and then ends.
 - `highest_threshold` returns the highest threshold at which `find` gives enough items, and none
   only if no threshold does.
-- All three fail with `WeightOverflow` exactly when the weights' sum doesn't fit in an Int.
+- Whatever bookmark it's given, a `page` has the first of `find`'s matches that rank after that, in
+  rank order and with counting's weights and supporters. It has as many as its size, unless no more
+  are left. It has a `next` exactly when more follow, and that names its last match.
+- `count` returns how many matches there are.
+- Following the bookmarks over the same clues, with any sizes, comes to an end. It gives every match
+  exactly once, in rank order, and as many as `count` says (test/guards/follow_bookmarks.stet).
+- All five calls fail with `WeightOverflow` exactly when the weights' sum doesn't fit in an Int.
+- `Bookmark.of` keeps the weight and the item that it's given. For F64, and for a pair of an Int and
+  an F64, it's proved to refuse exactly the items that are or hold a NaN.
 - `SortedList.of` accepts exactly the lists that are in order and have no NaN. It keeps one of each
   item and adds none, or else `Unsorted` names the first item that's out of place. For the main
   module, this is also proved for F64. In `ids`, a list's `size` counts its items, and `items()`
@@ -128,17 +194,18 @@ So the two modules give the same answers, however a search is divided among the 
 The proofs stop here:
 - They assume that Stet's standard library is right, and that its parallel loops give a plain loop's
   result. They don't cover running out of memory.
-- Sums of the lists' sizes, and one count of an item's supporters, are checked at run time. They
-  would panic at 2^56 items or more.
-- They say nothing about speed.
+- Sums of the lists' sizes, `count`'s total and one count of an item's supporters are checked at run
+  time. They would panic at 2^56 items or more.
+- They say nothing about speed, or how much memory a call takes.
 - They're checked in this package, and not again in a program that imports it. So `stet add` still
-  counts about 90 guards and 9 loops as unproved, which is only true for other types of item.
+  counts about 100 guards and 13 loops as unproved, which is only true for other types of item.
 
 These are only tested:
 - **Searches of other types.** Floats and tuples are compared with Ints.
 - **Leaping.** test/leaps.sh counts the work of nine kinds of search on long lists, in both modules,
   and of 60 more whose roles, weights and spacing are drawn. Other tests count candidates, and fail
-  if a gallop reads the items on its way.
+  if a gallop reads the items on its way. test/pages.sh counts the work of seven kinds of page on
+  lists of 10 million items.
 - **Work among many lists.** test/crowds.sh limits the work for each item and each list, in searches
   of 10,000 lists.
 - **Real threads and vector instructions.** test/cores.sh compares both modules with counting on 1,
@@ -148,3 +215,5 @@ These are only tested:
 
 The tests in tests/ also compare both modules with a second, separate way of counting, on every
 three lists of up to three items in every role, and on generated lists, both short and long.
+
+The memory that a page or a count takes was only measured by hand.
