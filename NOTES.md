@@ -1,9 +1,10 @@
 # Notes
 
 ## Open questions about the spec
-- Does a page have to leap over the matches that are heavier than its bookmark? Here it leaps over
-  a list that's too heavy by itself. Where only several lists together make an item too heavy, it
-  reads them, since nothing else shows that none of their items is light enough.
+- Should a pin be shown if it isn't a match? The ticket says that the results begin with the pinned
+  items, but rules 4 and 15 say that a page never shows what a plain search wouldn't. Those rules
+  are kept, so a pin is passed over if it's too light, in a forbidden list, missing from a required
+  one or in no list at all. Nothing tells the caller that it was.
 
 ## Rules that must always hold
 1. I get exactly the items that counting every item would give, in ascending order, each once.
@@ -22,17 +23,24 @@
 10. A required list counts toward the threshold, like any other list that has the item.
 11. Weights are whole numbers from 0 up.
 12. A heavier match ranks before a lighter one. Of two that weigh the same, the smaller item does.
-13. A page has the first matches that rank strictly after my bookmark, which needn't name a match.
-    It has as many as its size, unless no more are left, and a bookmark only if more follow.
-14. If I follow the bookmarks from the first page to the last over the same clues, whatever the
-    pages' sizes, I get every qualifying item exactly once, in rank order, and as many as the count
-    says.
+13. A page has the first matches that come strictly after my bookmark, which needn't name a match.
+    It has as many as its size, pinned or not, unless no more are left, and a bookmark only if more
+    follow. That's its last match's weight and item.
+14. If I follow the bookmarks from the first page to the last with the same clues and pins, whatever
+    the pages' sizes, I get every qualifying item exactly once, and as many as the count says. The
+    pinned ones come first, in the order that I gave, and the others follow in rank order.
 15. A page never shows an item that a plain search wouldn't, or a different weight or supporters,
-    whatever bookmark I give.
+    whatever bookmark and pins I give.
 16. A page leaps over what can't get onto it, as in rule 6. That includes the rest of a tie once the
-    page is full, and what's before my bookmark in a tie that goes on past the page.
+    page is full, and what's before my bookmark in a tie that goes on past the page. It also leaps
+    over a list that's too heavy by itself. Where only several lists together make items heavier
+    than my bookmark, it may read those items.
 17. Beyond a search's working space, a page's memory grows with its own matches and not with all
     that qualify. A count holds none.
+18. An item that's pinned twice takes its first place.
+19. If my bookmark's item is pinned, the page goes on from just after that pin, whatever the
+    bookmark's weight. Any other bookmark lies past all the pins.
+20. A few dozen pins add little to a page's time, and a page with no pins pays nothing for them.
 
 ## Other rules
 - With a threshold of 0 or less, every item of an optional or a required list has enough weight. An
@@ -41,6 +49,8 @@
 - A list that's given in two clues counts twice.
 - An item that is or holds a NaN is refused as `Unsorted`.
 - A bookmark whose item is or holds a NaN is refused when it's made, as `NotANumber`.
+- A pin that isn't a match takes no room on a page, but keeps its place for a bookmark that names it.
+- A pin that is or holds a NaN is in no list, so it's passed over, and isn't refused.
 - Wanting fewer than one item, or a page of fewer, is a caller's mistake. So is a negative weight,
   in a clue or a bookmark. Each panics. `Wanted.of` and `Weight.of` check a number that comes from
   outside.
