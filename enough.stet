@@ -7,6 +7,7 @@ part proofs/enough
 import parallel
 import ./clues { counted, is_searchable, support_in, terms_of }
 import ./counting { has_support, reaches }
+import ./pins { Pinnable, Pins, without_last_clue }
 import ./podium { Podium }
 import ./ranking { Band, bands }
 import ./search
@@ -115,11 +116,46 @@ fn matches_in_parts<T: Ordered + Copy + Owned>(parts: Parts<T>, threshold: Int) 
 
 // Returns the first `size` of `find`'s matches in rank order, which puts the heavier first, and of
 // two that weigh the same, the smaller item. With a bookmark, it starts strictly after that.
+//
+// Pinned items come before all the others, in the order given. A pin that isn't a match is passed
+// over. Give the same pins with each page.
 pub fn page<T: Ordered + Copy + Owned>(
   clues: [Clue<T>],
   threshold: Int,
   size: Wanted,
   after: Bookmark<T>? = none,
+  pins: [T] = [],
+) -> Page<T> fails WeightOverflow {
+  claim fails == (clues.sum(clue => clue.weight) > Int.max_value())
+  claim if succeeds and pins.is_empty() {
+    result.is_right(item => counted(clues, item), threshold, size, after)
+  }
+
+  if pins.is_empty() { return ranked_page(clues, threshold, size, after) }
+  Pins.of(pins).page(Query { clues, threshold }, size, after)
+}
+
+type Query<T: Ordered + Copy + Owned> { clues: [Clue<T>], threshold: Int }
+
+Query<T: Ordered + Copy + Owned> is Pinnable {
+  fn matches_among(self, items: SortedList<T>) -> List<Match<T>> {
+    without_last_clue(find(@clues + [Clue.required(items, weight: 0)], @threshold))
+  }
+
+  fn has_match_outside(self, items: SortedList<T>) -> Bool {
+    Search.new(@clues + [Clue.forbidden(items)], @threshold).first() is not none
+  }
+
+  fn page_outside(self, items: SortedList<T>, size: Wanted, after: Bookmark<T>?) -> Page<T> {
+    ranked_page(@clues + [Clue.forbidden(items)], @threshold, size, after)
+  }
+}
+
+fn ranked_page<T: Ordered + Copy + Owned>(
+  clues: [Clue<T>],
+  threshold: Int,
+  size: Wanted,
+  after: Bookmark<T>?,
 ) -> Page<T> fails WeightOverflow {
   claim fails == (clues.sum(clue => clue.weight) > Int.max_value())
   claim if succeeds {

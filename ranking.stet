@@ -23,7 +23,8 @@ pub fn Bookmark.of(weight: Weight, take item: T) -> Bookmark<T> fails NotANumber
   Bookmark { weight, item }
 }
 
-// Matches in rank order. It has the bookmark for the next page only if more matches follow.
+// Matches in rank order, after any pinned ones. It has the bookmark for the next page only if more
+// matches follow.
 pub data Page<T: Ordered + Copy + Owned> { matches: List<Match<T>>, next: Bookmark<T>? }
 
 // Whether a page that starts after this bookmark may have this weight and item.
@@ -132,6 +133,13 @@ internal fn page_of<T: Ordered + Copy + Owned>(
 
   matches.sort_with((a, b) => ranks_before(a, b))
   proof sorting_ranks(matches, old matches)
+  page_in_order(matches, has_more)
+}
+
+internal fn page_in_order<T: Ordered + Copy + Owned>(
+  take matches: List<Match<T>>,
+  has_more: Bool,
+) -> Page<T> {
   var next: Bookmark<T>? = none
   if has_more and matches.last() is some(last) {
     next = Bookmark { weight: last.weight, item: last.item }

@@ -51,3 +51,11 @@ pub fn SortedList.of(take items: List<T>) -> SortedList<T> fails Unsorted {
   items.dedup()
   SortedList { items }
 }
+
+// Sorts the items, and keeps one of each. It leaves out any that is or holds a NaN.
+internal fn SortedList.by_sorting(given: [T]) -> SortedList<T> {
+  var items = given.filter(item => item == item)
+  items.sort_with((a, b) => a < b)
+  items.dedup()
+  SortedList { items }
+}
