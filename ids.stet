@@ -10,7 +10,9 @@ import ./packed/finder { count_in_range }
 import ./packed/list as packed_list
 import ./packed/matches
 import ./packed/search
+import ./pins { Pinnable, Pins, without_last_clue }
 import ./ranking
+import ./sorted_list
 import ./window
 
 pub type SortedList = packed_list.SortedList
@@ -74,14 +76,54 @@ pub fn find(clues: [Clue], threshold: Int) -> Matches fails WeightOverflow {
 
 // Returns the first `size` of `find`'s matches in rank order, which puts the heavier first, and of
 // two that weigh the same, the smaller item. With a bookmark, it starts strictly after that.
-pub fn page(clues: [Clue], threshold: Int, size: Wanted, after: Bookmark<Int>? = none) -> Page<Int>
-    fails WeightOverflow {
+//
+// Pinned items come before all the others, in the order given. A pin that isn't a match is passed
+// over. Give the same pins with each page.
+pub fn page(
+  clues: [Clue],
+  threshold: Int,
+  size: Wanted,
+  after: Bookmark<Int>? = none,
+  pins: [Int] = [],
+) -> Page<Int> fails WeightOverflow {
   claim fails == overflow(clues)
-  claim if succeeds {
+  claim if succeeds and pins.is_empty() {
     result.is_right(item => counted(clues, item), threshold, size, after)
   }
 
-  finder.page(Checked.of(clues), threshold, size, after)
+  if pins.is_empty() {
+    return finder.page(Checked.of(clues), threshold, size, after)
+  }
+
+  Pins.of(pins).page(Query { clues, threshold }, size, after)
+}
+
+type Query { clues: [Clue], threshold: Int }
+
+Query is Pinnable {
+  fn matches_among(self, items: sorted_list.SortedList<Int>) -> List<Match<Int>> {
+    list = pack(items)
+    without_last_clue(Search.new(@clues + [Clue.required(list, weight: 0)], @threshold).list())
+  }
+
+  fn has_match_outside(self, items: sorted_list.SortedList<Int>) -> Bool {
+    list = pack(items)
+    Search.new(@clues + [Clue.forbidden(list)], @threshold).first() is not none
+  }
+
+  fn page_outside(
+    self,
+    items: sorted_list.SortedList<Int>,
+    size: Wanted,
+    after: Bookmark<Int>?,
+  ) -> Page<Int> {
+    list = pack(items)
+    finder.page(Checked.of(@clues + [Clue.forbidden(list)]), @threshold, size, after)
+  }
+}
+
+fn pack(list: sorted_list.SortedList<Int>) -> SortedList {
+  SortedList.of(list.items) catch _ { panic("a SortedList's items are in order") }
 }
 
 // Returns how many matches `find` would give, without holding them.

@@ -56,9 +56,15 @@ pub fn Clues.expect_highest(self, wanted: Int, expected: Int?) {
 }
 
 // Returns the page that both modules give.
-pub fn Clues.page(self, threshold: Int, size: Int, after: Bookmark<Int>? = none) -> Page<Int> {
-  page = enough.page(@any_type, threshold, size, after)
-  expect ids.page(@packed, threshold, size, after) == page
+pub fn Clues.page(
+  self,
+  threshold: Int,
+  size: Int,
+  after: Bookmark<Int>? = none,
+  pins: [Int] = [],
+) -> Page<Int> {
+  page = enough.page(@any_type, threshold, size, after, pins)
+  expect ids.page(@packed, threshold, size, after, pins) == page
   page
 }
 

@@ -1,28 +1,11 @@
 // Worked examples of pages and counts. Those of whole numbers are put to both modules.
 
-import enough { Bookmark, Clue, NotANumber, Page, SortedList, WeightOverflow }
+import enough { Bookmark, Clue, NotANumber, SortedList, WeightOverflow }
 import enough/ids
 import ./both { Lists, PlainClue }
+import ./worked { forbidden, optional, shown, three_lists }
 
 const most = Int.max_value()
-
-fn optional(take items: List<Int>, weight: Int = 1) -> PlainClue {
-  PlainClue { items, role: :optional, weight }
-}
-
-fn forbidden(take items: List<Int>) -> PlainClue {
-  PlainClue { items, role: :forbidden, weight: 0 }
-}
-
-fn three_lists() -> List<PlainClue> {
-  [optional([1, 2, 3, 5, 8]), optional([2, 3, 3, 8, 9]), optional([3, 5, 8, 9], weight: 2)]
-}
-
-// Writes each match as its item, with its weight in brackets.
-fn shown<T: Ordered + Copy + Owned + Shown>(page: Page<T>) -> Text {
-  text = page.matches.map(found => "{found.item} ({found.weight})").join(", ")
-  if page.next is none { text } else { "{text}, and more" }
-}
 
 test "pages give the heavier matches first, and a bookmark leads from each to the next" {
   plain = three_lists()

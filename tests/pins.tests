@@ -1,11 +1,121 @@
-// Worked examples of pins.
+// Worked examples of pins. Those of whole numbers are put to both modules.
 
-import enough { Bookmark, Clue, Match, Page, SortedList }
+import enough { Bookmark, Clue, SortedList, WeightOverflow }
+import enough/ids
+import ./both { Clues, Lists, PlainClue }
+import ./worked { forbidden, optional, shown, three_lists }
 
-// Writes each match as its item, with its weight in brackets.
-fn shown<T: Ordered + Copy + Owned + Shown>(page: Page<T>) -> Text {
-  text = page.matches.map(found => "{found.item} ({found.weight})").join(", ")
-  if page.next is none { text } else { "{text}, and more" }
+const most = Int.max_value()
+
+// Follows the bookmarks from the first page to the last.
+fn all_pages(clues: Clues, threshold: Int, size: Int, pins: [Int]) -> List<Text> {
+  var pages = List<Text>(), after: Bookmark<Int>? = none
+  loop {
+    page = clues.page(threshold, size, after, pins)
+    pages.push(shown(page))
+    after = page.next else return pages
+  }
+}
+
+test "pinned items come first, with their own weights and supporters, and don't come again" {
+  plain = three_lists()
+  lists = Lists.of(plain)
+  clues = lists.clues(plain)
+  first = clues.page(1, size: 3, pins: [2, 9])
+  expect shown(first) == "2 (2), 9 (3), 3 (4), and more"
+  expect first.matches.map(found => found.supporters) == [[0, 1], [1, 2], [0, 1, 2]]
+  expect first.next == Bookmark.of(4, 3)
+  expect shown(clues.page(1, size: 3, after: first.next, pins: [2, 9])) == "8 (4), 5 (3), 1 (1)"
+}
+
+test "pins that don't fit go on to the next page" {
+  plain = three_lists()
+  lists = Lists.of(plain)
+  clues = lists.clues(plain)
+  expect clues.page(1, size: 2, pins: [1, 8, 5]).next == Bookmark.of(4, 8)
+  expect all_pages(clues, 1, size: 2, pins: [1, 8, 5])
+    == ["1 (1), 8 (4), and more", "5 (3), 3 (4), and more", "9 (3), 2 (2)"]
+}
+
+test "an item that's pinned twice takes its first place" {
+  plain = three_lists()
+  lists = Lists.of(plain)
+  clues = lists.clues(plain)
+  expect clues.page(1, size: 2, pins: [9, 1, 9]).next == Bookmark.of(1, 1)
+  expect all_pages(clues, 1, size: 2, pins: [9, 1, 9])
+    == ["9 (3), 1 (1), and more", "3 (4), 8 (4), and more", "5 (3), 2 (2)"]
+  expect shown(clues.page(1, size: 1, after: Bookmark.of(3, 9), pins: [9, 1, 9]))
+    == "1 (1), and more"
+}
+
+test "a bookmark goes on from its pin whatever its weight, and any other lies past the pins" {
+  plain = three_lists()
+  lists = Lists.of(plain)
+  clues = lists.clues(plain)
+  pins = [2, 9]
+  expect shown(clues.page(1, 2, Bookmark.of(100, 2), pins)) == "9 (3), 3 (4), and more"
+  expect shown(clues.page(1, 2, Bookmark.of(0, 2), pins)) == "9 (3), 3 (4), and more"
+  expect shown(clues.page(1, 2, Bookmark.of(100, 100), pins)) == "3 (4), 8 (4), and more"
+  expect shown(clues.page(1, 2, Bookmark.of(3, 5), pins)) == "1 (1)"
+}
+
+test "every match can be pinned, or none" {
+  plain = three_lists()
+  lists = Lists.of(plain)
+  clues = lists.clues(plain)
+  pins = [1, 2, 3, 5, 8, 9]
+  expect all_pages(clues, 1, size: each(6, most), pins)
+    == ["1 (1), 2 (2), 3 (4), 5 (3), 8 (4), 9 (3)"]
+  expect clues.page(1, size: 5, pins: pins).next == Bookmark.of(4, 8)
+  expect shown(clues.page(1, size: 5, after: Bookmark.of(4, 8), pins)) == "9 (3)"
+  expect shown(clues.page(1, size: 6, pins: [])) == "3 (4), 8 (4), 5 (3), 9 (3), 2 (2), 1 (1)"
+}
+
+test "a pin that's too light, or in no list, is passed over" {
+  plain = three_lists()
+  lists = Lists.of(plain)
+  clues = lists.clues(plain)
+  expect all_pages(clues, 3, size: 2, pins: [1, 7, 9, 2])
+    == ["9 (3), 3 (4), and more", "8 (4), 5 (3)"]
+  expect all_pages(clues, each(0, Int.min_value()), size: 6, pins: [7, 1, most])
+    == ["1 (1), 3 (4), 8 (4), 5 (3), 9 (3), 2 (2)"]
+}
+
+test "a pin that's forbidden, or missing from a required list, is passed over" {
+  var plain = three_lists() + [forbidden([8])]
+  plain[0] = PlainClue { ..plain[0], role: :required, weight: 0 }
+  lists = Lists.of(plain)
+  clues = lists.clues(plain)
+  expect all_pages(clues, 0, size: 2, pins: [8, 1, 9]) == ["1 (0), 3 (3), and more", "5 (2), 2 (1)"]
+}
+
+test "a pin that's passed over promises no next page, but a bookmark can still name it" {
+  plain = three_lists()
+  lists = Lists.of(plain)
+  clues = lists.clues(plain)
+  expect all_pages(clues, 4, size: 2, pins: [8, 3, 1]) == ["8 (4), 3 (4)"]
+  expect shown(clues.page(3, size: 9, after: Bookmark.of(1, 1), pins: [5, 1, 9]))
+    == "9 (3), 3 (4), 8 (4)"
+}
+
+test "a page with pins refuses weights that overflow" {
+  plain = [optional([0, 1, 2], weight: most), optional([0])]
+  lists = Lists.of(plain)
+  clues = lists.clues(plain)
+  after = each(none, some(Bookmark.of(0, 2)), some(Bookmark.of(0, 7)))
+  expect enough.page(clues.any_type, 1, size: 1, after, pins: [1, 2]) fails WeightOverflow {}
+  expect ids.page(clues.packed, 1, size: 1, after, pins: [1, 2]) fails WeightOverflow {}
+}
+
+// test/pages.sh limits the work of this page.
+test "pins can be anywhere in a tie of ten million" {
+  set_time_limit(120s)
+  plain = List.filled(2, optional(List.filled_by(10_000_000, i => i)))
+  lists = Lists.of(plain)
+  page = lists.clues(plain).page(1, size: 20, pins: [9_999_999, 7])
+  expect page.matches.map(found => found.item)
+    == [9_999_999, 7, 0, 1, 2, 3, 4, 5, 6, 8, 9, 10, 11, 12, 13, 14, 15, 16, 17, 18]
+  expect page.matches.all(found => found.weight == 2) and page.next == Bookmark.of(2, 18)
 }
 
 test "pins can be of text" {
