@@ -78,6 +78,12 @@ pub fn in_rank_order(matches: [Match<Int>]) -> List<Match<Int>> {
   matches.sorted_by(found => (-found.weight, found.item))
 }
 
+// Moves the pins' matches to the front.
+fn with_pins_first(ranked: [Match<Int>], pins: [Int]) -> List<Match<Int>> {
+  Set.of(pins).keys().flat_map(pin => ranked.filter(found => found.item == pin))
+    + ranked.filter(found => not pins.has(found.item))
+}
+
 // Compares a page with cutting it from all the matches, which have to be in rank order.
 pub fn Clues.expect_page(
   self,
@@ -85,14 +91,19 @@ pub fn Clues.expect_page(
   ranked: [Match<Int>],
   size: Int,
   after: Bookmark<Int>?,
+  pins: [Int] = [],
 ) {
-  rest = if after is some(mark) {
-    ranked[ranked.count(found => (-found.weight, found.item) <= (-mark.weight, mark.item))..]
-  } else {
-    ranked
+  var rest = with_pins_first(ranked, pins)
+  if after is some(mark) {
+    if pins.find(mark.item) is some(place) {
+      rest.retain(found => not pins[..place + 1].has(found.item))
+    } else {
+      rest.retain(found => not pins.has(found.item))
+      rest.retain(found => (-found.weight, found.item) > (-mark.weight, mark.item))
+    }
   }
 
-  page = @page(threshold, size, after)
+  page = @page(threshold, size, after, pins)
   expect page.matches == rest.first_items(size)
   if rest.size > size {
     expect page.next == Bookmark.of(rest[size - 1].weight, rest[size - 1].item)
@@ -102,14 +113,21 @@ pub fn Clues.expect_page(
 }
 
 // Follows the bookmarks from the first page to the last, taking the sizes in turn.
-pub fn Clues.expect_pages(self, threshold: Int, ranked: [Match<Int>], sizes: [Int]) {
+pub fn Clues.expect_pages(
+  self,
+  threshold: Int,
+  ranked: [Match<Int>],
+  sizes: [Int],
+  pins: [Int] = [],
+) {
+  all = with_pins_first(ranked, pins)
   var seen = 0, pages = 0, after: Bookmark<Int>? = none
   loop {
     size = sizes[pages % sizes.size]
-    page = @page(threshold, size, after)
-    expect page.matches == ranked[seen..].first_items(size)
+    page = @page(threshold, size, after, pins)
+    expect page.matches == all[seen..].first_items(size)
     seen += page.matches.size
-    expect (page.next is none) == (seen == ranked.size)
+    expect (page.next is none) == (seen == all.size)
     if page.next is none { return }
     (pages, after) = (pages + 1, page.next)
   }

@@ -103,6 +103,29 @@ test "a page after any bookmark agrees with counting" (seed: u64) {
   }
 }
 
+// The pins have repeats and items that don't match, and may be too many to look up at once.
+test "pages with any pins agree with counting" (seed: u64) {
+  var rng = random.new(seed)
+  plain = uneven_clues(edit rng)
+  lists = Lists.of(plain)
+  clues = lists.clues(plain)
+  threshold = [Int.min_value(), 0, 1, 1, 3, 6][rng.below(6)]
+  ranked = in_rank_order(count_every_item(plain, threshold))
+  span = [10, 100, 1000][rng.below(3)]
+  var pins = List.filled_by(rng.below(1 << rng.below(10)), _ => rng.below(span) - 10)
+  if rng.below(4) == 0 { pins.extend(ranked.map(found => found.item)) }
+  if rng.below(4) == 0 { pins.extend([Int.min_value(), Int.max_value()]) }
+  rng.shuffle(edit pins)
+
+  clues.expect_pages(threshold, ranked, sizes: [1, 2, 7, 1 + rng.below(200)], pins)
+  for weight in [0, rng.below(12), Int.max_value()] {
+    for item in [rng.choice(pins) else 0, pins.last() else 0, rng.below(300)] {
+      size = [1, 2, 1 + rng.below(100), Int.max_value()][rng.below(4)]
+      clues.expect_page(threshold, ranked, size, Bookmark.of(weight, item), pins)
+    }
+  }
+}
+
 test "hundreds of lists agree with counting" {
   var rng = random.new(each(1, 2, 3)), plain = List<PlainClue>()
   for position in 0..300 {

@@ -37,16 +37,21 @@ fn expect_same_as_ints<T: Ordered + Copy + Owned>(seed: u64, convert: fn(Int, In
     expect highest_threshold(clues, wanted) == highest_threshold(int_clues, wanted)
   }
 
-  // The bookmarks' zero is negative, which mustn't put it before the lists' other zero.
+  // The bookmarks' zero is negative, which mustn't put it before the lists' other zero. The pins
+  // have both zeros.
+  int_pins = [0, 2000, 0] + List.filled_by(40, _ => rng.below(4001) - 2000)
+  pins = List.filled_by(int_pins.size, i => convert(int_pins[i], i / 2))
   for number in [-2000, 0, rng.below(4001) - 2000] {
     (size, weight) = (1 + rng.below(50), 1 + rng.below(3))
-    expected = enough.page(int_clues, 1, size, after: Bookmark.of(weight, number))
-    page = enough.page(clues, 1, size, after: Bookmark.of(weight, convert(number, 1)))
-    expect page.matches == expected.matches.map(found => {
-      Match { item: convert(found.item, 0), weight: found.weight, supporters: found.supporters }
-    })
+    for pinned in [0, pins.size] {
+      expected = enough.page(int_clues, 1, size, Bookmark.of(weight, number), int_pins[..pinned])
+      page = enough.page(clues, 1, size, Bookmark.of(weight, convert(number, 1)), pins[..pinned])
+      expect page.matches == expected.matches.map(found => {
+        Match { item: convert(found.item, 0), weight: found.weight, supporters: found.supporters }
+      })
 
-    expect page.next?.item == expected.next.map(next => convert(next.item, 0))
+      expect page.next?.item == expected.next.map(next => convert(next.item, 0))
+    }
   }
 }
 

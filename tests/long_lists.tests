@@ -24,7 +24,7 @@ fn count_every_item(plain: [PlainClue]) -> List<Match<Int>> {
 }
 
 // Tries several numbers of wanted items, and the thresholds that are just enough for them. Then
-// it tries pages near the top, in the middle and at the end.
+// it tries pages near the top, in the middle and at the end, and one with pins from all over.
 fn expect_agreement(plain: [PlainClue]) {
   lists = Lists.of(plain)
   clues = lists.clues(plain)
@@ -46,6 +46,9 @@ fn expect_agreement(plain: [PlainClue]) {
       clues.expect_page(0, ranked, size, Bookmark.of(last.weight, last.item))
     }
   }
+
+  pins = List.filled_by(6, i => ranked.get(ranked.size * (5 - i) / 6)?.item else i)
+  clues.expect_page(0, ranked, size: 20, after: none, pins)
 }
 
 // Makes a list of about this size, from -span up to span, that's either even or in stretches.
