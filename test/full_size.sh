@@ -5,6 +5,7 @@ set -eu
 
 expected='28,438,402 matches, checksum -654710475520176870'
 pages='39,957 on pages, checksum 3790748437416079129'
+pinned='55,895 on pages with pins, checksum -6031245844330946295'
 counts='40,454,933 counted'
 folder=$(mktemp -d)
 trap 'rm -r "$folder"' EXIT
@@ -15,5 +16,6 @@ for name in whole_numbers any_type; do
   cat "$folder/output"
   test "$(tail -n 1 "$folder/output")" = "$expected"
   grep -qxF "$pages" "$folder/output"
+  grep -qxF "$pinned" "$folder/output"
   grep -qxF "$counts" "$folder/output"
 done

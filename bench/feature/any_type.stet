@@ -34,10 +34,11 @@ fn fetch_best(lists: [SortedList<Int>], query: Query) -> Size {
 }
 
 fn main() {
-  var lists = List<SortedList<Int>>(), spent = 0s, size = 0
+  var lists = List<SortedList<Int>>(), picks = List<List<Int>>(), spent = 0s, size = 0
   for rank in 0..load.list_count {
     items = load.items_of(rank)
     size += items.size
+    picks.push(load.picks_from(items))
     start = Clock.monotonic()
     lists.push(SortedList.of(items))
     spent += Clock.monotonic() - start
@@ -50,5 +51,9 @@ fn main() {
     query => enough.count(clues_for(lists, query), query.threshold),
   )
 
+  load.time_pins(
+    picks,
+    (query, room, pins) => enough.page(clues_for(lists, query), 1, room, pins: pins),
+  )
   load.time_queries(query => answer(lists, query))
 }

@@ -1,6 +1,6 @@
 // A search feature's lists and queries, as TICKET.md describes them. They're the same on every run.
 
-import enough { Bookmark, Page }
+import enough { Bookmark, Page, Wanted }
 import random
 
 const records = 20_000_000
@@ -166,14 +166,40 @@ pub fn time_pages<E>(
   second = timed("second pages", () => List.filled_by(all.size, i => page(all[i], first[i].next)))
   counts = timed("counts", () => all.map(asked => count(asked)))
 
-  var digest = Digest {}
-  for shown in first + second {
-    for found in shown.matches { digest.add(found.item, found.weight, found.supporters) }
-  }
-
+  digest = digest_of(first + second)
   Console.print("{fetched.sum(size => Int(size)).with_commas()} fetched by a threshold")
   Console.print("{digest.matches.with_commas()} on pages, checksum {digest.checksum}")
   Console.print("{counts.sum(size => Int(size)).with_commas()} counted")
+}
+
+const pin_count = 36
+
+// Some items from all over a list, for its queries to pin.
+pub fn picks_from(items: [Int]) -> List<Int> {
+  List.filled_by(pin_count, i => items[items.size * i / pin_count])
+}
+
+// Times each query's first page again, with three dozen pins from its optional lists. The page has
+// room for those too, so that it still has to search for at least as many others.
+pub fn time_pins<E>(picks: [List<Int>], page: fn(Query, Wanted, [Int]) -> Page<Int> fails E)
+    fails E {
+  all = queries()
+  pages = timed("first pages with {pin_count} pins", () => all.map(asked => {
+    pins = List.filled_by(pin_count, i => picks[asked.optional[i % asked.optional.size].0][i])
+    page(asked, page_size + pin_count, pins.reversed())
+  }))
+
+  digest = digest_of(pages)
+  Console.print("{digest.matches.with_commas()} on pages with pins, checksum {digest.checksum}")
+}
+
+fn digest_of(pages: [Page<Int>]) -> Digest {
+  var digest = Digest {}
+  for shown in pages {
+    for found in shown.matches { digest.add(found.item, found.weight, found.supporters) }
+  }
+
+  digest
 }
 
 fn timed<R: Owned, E>(name: Str, work: fn() -> R fails E) -> R fails E {

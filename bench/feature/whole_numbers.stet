@@ -37,10 +37,11 @@ fn fetch_best(lists: [SortedList], query: Query) -> Size {
 }
 
 fn main() {
-  var lists = List<SortedList>(), spent = 0s, size = 0
+  var lists = List<SortedList>(), picks = List<List<Int>>(), spent = 0s, size = 0
   for rank in 0..load.list_count {
     items = load.items_of(rank)
     size += items.size
+    picks.push(load.picks_from(items))
     start = Clock.monotonic()
     lists.push(SortedList.of(items))
     spent += Clock.monotonic() - start
@@ -53,5 +54,9 @@ fn main() {
     query => ids.count(clues_for(lists, query), query.threshold),
   )
 
+  load.time_pins(
+    picks,
+    (query, room, pins) => ids.page(clues_for(lists, query), 1, room, pins: pins),
+  )
   load.time_queries(query => answer(lists, query))
 }
