@@ -24,8 +24,9 @@ fn summary<T: Ordered + Copy + Owned>(take items: List<T>) -> List<Int> {
   highest = enough.highest_threshold(clues, 1) else 0
   first = enough.page(clues, 2, size: 1).matches[0]
   rest = enough.page(clues, 2, size: 9, after: Bookmark.of(first.weight, first.item))
+  pinned = enough.page(clues, 2, size: 1, pins: list.items.reversed()).matches[0]
   sizes = [enough.find(clues, 2).size, Search.new(clues, 2).count(), enough.count(clues, 2)]
-  sizes + [highest, rest.matches.size]
+  sizes + [highest, rest.matches.size, list.items.find(pinned.item) else -1]
 }
 
 fn packed_summary(items: [Int]) -> List<Int> {
@@ -33,8 +34,9 @@ fn packed_summary(items: [Int]) -> List<Int> {
   clues = [ids.Clue.optional(list), ids.Clue.required(list)]
   highest = ids.highest_threshold(clues, 1) else 0
   rest = ids.page(clues, 2, size: 9, after: ids.Bookmark.of(2, 1))
+  pinned = ids.page(clues, 2, size: 1, pins: [3, 1]).matches[0]
   sizes = [ids.find(clues, 2).in_order().count(), ids.Search.new(clues, 2).count()]
-  sizes + [ids.count(clues, 2), highest, rest.matches.size]
+  sizes + [ids.count(clues, 2), highest, rest.matches.size, pinned.item]
 }
 
 fn main() {
@@ -47,4 +49,5 @@ END
 
 stet add "$package" search/enough
 stet release
-test "$(out/main)" = '[3, 3, 3, 2, 2] [1, 1, 1, 2, 0] [1, 1, 1, 2, 0] [4, 4, 4, 2, 3]'
+test "$(out/main)" = \
+  '[3, 3, 3, 2, 2, 2] [1, 1, 1, 2, 0, 0] [1, 1, 1, 2, 0, 0] [4, 4, 4, 2, 3, 3]'

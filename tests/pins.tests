@@ -107,7 +107,7 @@ test "a page with pins refuses weights that overflow" {
   expect ids.page(clues.packed, 1, size: 1, after, pins: [1, 2]) fails WeightOverflow {}
 }
 
-// test/pages.sh limits the work of this page.
+// test/pins.sh limits the work of this page.
 test "pins can be anywhere in a tie of ten million" {
   set_time_limit(120s)
   plain = List.filled(2, optional(List.filled_by(10_000_000, i => i)))

@@ -136,7 +136,19 @@ fn compare(plain: [PlainClue], load: Str) -> Int {
     compared += matches.size
   }
 
-  compared
+  // The pins are from all through the ranks, with the lightest first.
+  pinned = ranked.chunks(ranked.size / 100 + 1).map(chunk => chunk[0]).reversed()
+  pins = pinned.map(found => found.item)
+  all = pinned + ranked.filter(found => not pins.has(found.item))
+  expected = Page { matches: all.first_items(120).list(), next: bookmark_before(all, 120) }
+  for (call, page) in [
+    ("enough.page", enough.page(clues, 0, size: 120, pins: pins)),
+    ("ids.page", ids.page(packed_clues, 0, size: 120, pins: pins)),
+  ] {
+    if page != expected { fail Disagreement { call, load: "{load}, with pins" } }
+  }
+
+  compared + expected.matches.size
 }
 
 fn main() {

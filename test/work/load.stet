@@ -12,6 +12,7 @@ pub data Load {
   threshold: Int = 1,
   wanted: Int = 1,
   after: Bookmark<Int>? = none,
+  pins: List<Int> = [],
 }
 
 pub type Module = any_type | whole_numbers
@@ -45,7 +46,7 @@ fn Load.run_any_type(self, call: Call) -> Int {
     :first_match => Int(enough.Search.new(clues, @threshold).first() is not none)
     :each_match => enough.Search.new(clues, @threshold).count()
     :highest => enough.highest_threshold(clues, @wanted) else 0
-    :page => enough.page(clues, @threshold, @wanted, @after).matches.last()?.item else 0
+    :page => enough.page(clues, @threshold, @wanted, @after, @pins).matches.last()?.item else 0
     :count => enough.count(clues, @threshold)
   }
 }
@@ -64,7 +65,7 @@ fn Load.run_whole_numbers(self, call: Call) -> Int {
     :first_match => Int(ids.Search.new(clues, @threshold).first() is not none)
     :each_match => ids.Search.new(clues, @threshold).count()
     :highest => ids.highest_threshold(clues, @wanted) else 0
-    :page => ids.page(clues, @threshold, @wanted, @after).matches.last()?.item else 0
+    :page => ids.page(clues, @threshold, @wanted, @after, @pins).matches.last()?.item else 0
     :count => ids.count(clues, @threshold)
   }
 }

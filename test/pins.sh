@@ -1,0 +1,32 @@
+#!/bin/sh
+# Checks that pins add little to a page's work, and that thousands of them among thousands of lists
+# don't cost a lookup for each pair. The answer is the page's last item.
+set -eu
+
+file=test/work/pins.stet
+. test/work/measure.sh
+
+# Each limit is about three times the work that was measured.
+check_named << 'END'
+any_type       two_in_tie      page       18      70000
+any_type       pins_fill_page  page  9999867     200000
+any_type       crowd_pinned    page        0  120000000
+any_type       crowd_missed    page     9999  165000000
+whole_numbers  two_in_tie      page       18    7000000
+whole_numbers  pins_fill_page  page  9999867    4400000
+whole_numbers  crowd_pinned    page        0  230000000
+whole_numbers  crowd_missed    page     9999  220000000
+END
+
+for module in any_type whole_numbers; do
+  set -- $(measure "$module" 'named(:two_in_tie)' ':page, :find')
+  echo "$module, two_in_tie: $2 units of work for a page, and $4 for every match"
+  test $((10 * $2)) -lt "$4" || failed "that isn't under a tenth"
+
+  set -- $(measure "$module" 'named(:dozens)' ':page') \
+    $(measure "$module" 'named(:dozens_unpinned)' ':page')
+  echo "$module, dozens: $2 units of work with 48 pins, and $4 without"
+  test $((20 * ($2 - $4))) -lt "$4" || failed "the pins add a twentieth or more"
+done
+
+exit $status

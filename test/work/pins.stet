@@ -1,0 +1,34 @@
+// Pages with pins, among long lists or thousands of short ones. test/pins.sh counts their work.
+
+import ./load { Load, PlainClue, spaced }
+
+pub type Case = two_in_tie | pins_fill_page | dozens | dozens_unpinned | crowd_pinned | crowd_missed
+
+const long = 10_000_000
+const crowd = 10_000
+
+pub fn named(case: Case) -> Load {
+  match case {
+    :two_in_tie => Load {
+      clues: List.filled(2, PlainClue { items: spaced(0, 1, long) }),
+      wanted: 20,
+      pins: [long - 1, 7],
+    }
+    // Ranking the others would read both lists, but one of them is enough to show that more follow.
+    :pins_fill_page => Load { clues: evens_and_odds(long), wanted: 20, pins: spaced(long, -7, 20) }
+    :dozens => Load { clues: evens_and_odds(long / 10), wanted: 68, pins: spaced(9, 40_001, 48) }
+    :dozens_unpinned => Load { clues: evens_and_odds(long / 10), wanted: 20 }
+    :crowd_pinned => Load { clues: one_each(), wanted: crowd, pins: spaced(crowd - 1, -1, crowd) }
+    :crowd_missed => Load {
+      clues: one_each(),
+      wanted: 1,
+      pins: spaced(10 * crowd, -1, 9 * crowd + 2),
+    }
+  }
+}
+
+fn evens_and_odds(size: Size) -> List<PlainClue> {
+  [PlainClue { items: spaced(0, 2, size) }, PlainClue { items: spaced(1, 2, size) }]
+}
+
+fn one_each() -> List<PlainClue> { List.filled_by(crowd, i => PlainClue { items: [i] }) }
