@@ -41,3 +41,23 @@ pub spec fn outranks<T: Exact + Ordered>(
 ) -> Bool {
   if weight == other_weight { item < other } else { weight > other_weight }
 }
+
+// Where an item is first pinned. One that isn't pinned lies past all the pins.
+pub spec fn place_among<T: Exact + Ordered>(pins: [T], item: T) -> Int {
+  pins.find(item) else pins.size
+}
+
+// Whether the first weight and item come strictly before the second, in results with these pins.
+pub spec fn precedes<T: Exact + Ordered>(
+  weight: Int,
+  item: T,
+  other_weight: Int,
+  other: T,
+  pins: [T],
+) -> Bool {
+  if pins.has(item) or pins.has(other) {
+    place_among(pins, item) < place_among(pins, other)
+  } else {
+    outranks(weight, item, other_weight, other)
+  }
+}

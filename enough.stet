@@ -5,8 +5,8 @@ pub module
 part proofs/enough
 
 import parallel
-import ./clues { counted, is_searchable, support_in, terms_of }
-import ./counting { has_support, reaches }
+import ./clues { counted, is_searchable, one_more_clue, support_in, terms_of }
+import ./counting { Support, has_support, reaches }
 import ./pins { Pinnable, Pins, without_last_clue }
 import ./podium { Podium }
 import ./ranking { Band, bands }
@@ -127,8 +127,8 @@ pub fn page<T: Ordered + Copy + Owned>(
   pins: [T] = [],
 ) -> Page<T> fails WeightOverflow {
   claim fails == (clues.sum(clue => clue.weight) > Int.max_value())
-  claim if succeeds and pins.is_empty() {
-    result.is_right(item => counted(clues, item), threshold, size, after)
+  claim if succeeds {
+    result.is_right(item => counted(clues, item), threshold, size, after, pins)
   }
 
   if pins.is_empty() { return ranked_page(clues, threshold, size, after) }
@@ -138,16 +138,26 @@ pub fn page<T: Ordered + Copy + Owned>(
 type Query<T: Ordered + Copy + Owned> { clues: [Clue<T>], threshold: Int }
 
 Query<T: Ordered + Copy + Owned> is Pinnable {
+  spec fn support(self, item: T) -> Support? { counted(@clues, item) }
+  spec fn least(self) -> Int { @threshold }
+  spec fn overflows(self) -> Bool { @clues.sum(clue => clue.weight) > Int.max_value() }
+
   fn matches_among(self, items: SortedList<T>) -> List<Match<T>> {
-    without_last_clue(find(@clues + [Clue.required(items, weight: 0)], @threshold))
+    pinned = Clue.required(items, weight: 0)
+    proof one_more_clue(@clues, pinned)
+    without_last_clue(find(@clues + [pinned], @threshold))
   }
 
   fn has_match_outside(self, items: SortedList<T>) -> Bool {
-    Search.new(@clues + [Clue.forbidden(items)], @threshold).first() is not none
+    pinned = Clue.forbidden(items)
+    proof one_more_clue(@clues, pinned)
+    Search.new(@clues + [pinned], @threshold).first() is not none
   }
 
   fn page_outside(self, items: SortedList<T>, size: Wanted, after: Bookmark<T>?) -> Page<T> {
-    ranked_page(@clues + [Clue.forbidden(items)], @threshold, size, after)
+    pinned = Clue.forbidden(items)
+    proof one_more_clue(@clues, pinned)
+    ranked_page(@clues + [pinned], @threshold, size, after)
   }
 }
 
@@ -159,7 +169,7 @@ fn ranked_page<T: Ordered + Copy + Owned>(
 ) -> Page<T> fails WeightOverflow {
   claim fails == (clues.sum(clue => clue.weight) > Int.max_value())
   claim if succeeds {
-    result.is_right(item => counted(clues, item), threshold, size, after)
+    result.is_right(item => counted(clues, item), threshold, size, after, pins: [])
   }
 
   (terms, all_bands) = (terms_of(clues), bands(threshold, after))

@@ -9,10 +9,10 @@ import ./packed/clues as packed_clues { Checked, counted, match_count, overflow 
 import ./packed/finder { count_in_range }
 import ./packed/list as packed_list
 import ./packed/matches
+import ./packed/query { Query }
 import ./packed/search
-import ./pins { Pinnable, Pins, without_last_clue }
+import ./pins { Pins }
 import ./ranking
-import ./sorted_list
 import ./window
 
 pub type SortedList = packed_list.SortedList
@@ -87,8 +87,8 @@ pub fn page(
   pins: [Int] = [],
 ) -> Page<Int> fails WeightOverflow {
   claim fails == overflow(clues)
-  claim if succeeds and pins.is_empty() {
-    result.is_right(item => counted(clues, item), threshold, size, after)
+  claim if succeeds {
+    result.is_right(item => counted(clues, item), threshold, size, after, pins)
   }
 
   if pins.is_empty() {
@@ -96,34 +96,6 @@ pub fn page(
   }
 
   Pins.of(pins).page(Query { clues, threshold }, size, after)
-}
-
-type Query { clues: [Clue], threshold: Int }
-
-Query is Pinnable {
-  fn matches_among(self, items: sorted_list.SortedList<Int>) -> List<Match<Int>> {
-    list = pack(items)
-    without_last_clue(Search.new(@clues + [Clue.required(list, weight: 0)], @threshold).list())
-  }
-
-  fn has_match_outside(self, items: sorted_list.SortedList<Int>) -> Bool {
-    list = pack(items)
-    Search.new(@clues + [Clue.forbidden(list)], @threshold).first() is not none
-  }
-
-  fn page_outside(
-    self,
-    items: sorted_list.SortedList<Int>,
-    size: Wanted,
-    after: Bookmark<Int>?,
-  ) -> Page<Int> {
-    list = pack(items)
-    finder.page(Checked.of(@clues + [Clue.forbidden(list)]), @threshold, size, after)
-  }
-}
-
-fn pack(list: sorted_list.SortedList<Int>) -> SortedList {
-  SortedList.of(list.items) catch _ { panic("a SortedList's items are in order") }
 }
 
 // Returns how many matches `find` would give, without holding them.

@@ -3,7 +3,10 @@
 // The pins are sorted into one more list. Requiring that list finds their matches, and forbidding
 // it finds the others, so both searches leap as any other does.
 
+part proofs/pins
+
 import ./clues { WeightOverflow }
+import ./counting { Support, has_support, place_among, reaches }
 import ./gallop { count_below }
 import ./podium { Wanted }
 import ./ranking { Bookmark, Page, page_in_order }
@@ -14,10 +17,29 @@ import ./window { Match }
 internal trait Pinnable {
   type Item: Ordered + Copy + Owned
 
+  // What counting gives an item, the threshold, and whether the weights overflow.
+  spec support(self, item: Self.Item) -> Support?
+  spec least(self) -> Int
+  spec overflows(self) -> Bool
+
   // Returns the matches that are among these items.
   matches_among(self, items: SortedList<Self.Item>) -> List<Match<Self.Item>> fails WeightOverflow
+    claim fails == @overflows()
+    claim if succeeds {
+      are_matches_by(
+        result,
+        item => if items.items.has(item) { @support(item) } else { none },
+        @least(),
+      )
+    }
 
   has_match_outside(self, items: SortedList<Self.Item>) -> Bool fails WeightOverflow
+    claim fails == @overflows()
+    claim if succeeds {
+      result == any item: Self.Item {
+        not items.items.has(item) and reaches(@support(item), @least())
+      }
+    }
 
   // Returns a page, in rank order, of the matches that aren't among these items.
   page_outside(
@@ -26,19 +48,38 @@ internal trait Pinnable {
     size: Wanted,
     after: Bookmark<Self.Item>?,
   ) -> Page<Self.Item> fails WeightOverflow
+    claim fails == @overflows()
+    claim if succeeds {
+      result.is_right(
+        item => if items.items.has(item) { none } else { @support(item) },
+        @least(),
+        size,
+        after,
+        pins: [],
+      )
+    }
 }
 
 internal type Pins<T: Ordered + Copy + Owned> {
-  given: [T],
+  pub readonly given: [T],
   sorted: SortedList<T>,
   // Where each of the sorted items first comes among the given ones.
   places: List<Size>,
 }
+  claim every item: T { @sorted.items.has(item) == @given.has(item) }
+  claim @places.size == @sorted.items.size
+    and every index, item in @sorted.items { @places[index] == place_among(@given, item) }
 
 internal fn Pins.of(given: [T]) -> Pins<T> {
+  claim result.given == given
+
   sorted = SortedList.by_sorting(given)
   var places = List<Size>.filled(sorted.items.size, 0)
   for place, pin in reverse given {
+    invariant places.size == sorted.items.size and every index, item in sorted.items {
+      if given[place..].has(item) { places[index] == place + place_among(given[place..], item) }
+    }
+
     if index_in(sorted, pin) is some(index) { places[index] = place }
   }
 
@@ -47,10 +88,18 @@ internal fn Pins.of(given: [T]) -> Pins<T> {
 
 // Where the item is first pinned. One that isn't pinned lies past all the pins.
 fn Pins.place(self, item: T) -> Size {
+  claim result == place_among(@given, item)
+
   if index_in(@sorted, item) is some(index) { @places[index] } else { @given.size }
 }
 
 fn index_in<T: Ordered + Copy + Owned>(list: SortedList<T>, item: T) -> Size? {
+  claim if result is some(index) {
+    index < list.items.size and list.items[index] == item
+  } else {
+    not list.items.has(item)
+  }
+
   index = count_below(list.items, item)
   if index < list.items.size and list.items[index] == item { index } else { none }
 }
@@ -61,6 +110,11 @@ internal fn Pins.page<T, Q: Pinnable of T>(
   size: Wanted,
   after: Bookmark<T>?,
 ) -> Page<T> fails WeightOverflow {
+  claim fails == query.overflows()
+  claim if succeeds {
+    result.is_right(item => query.support(item), query.least(), size, after, @given)
+  }
+
   start = if after is some(mark) { @place(mark.item) + 1 } else { 0 }
   if start > @given.size { return query.page_outside(@sorted, size, after) }
 
@@ -88,12 +142,30 @@ fn Pins.matches_from<T, Q: Pinnable of T>(
   start: Size,
   size: Wanted,
 ) -> List<Match<T>> fails WeightOverflow {
+  proved require start <= @given.size
+  claim fails == (start < @given.size and query.overflows())
+  claim if succeeds {
+    spec end = if result.size > size {
+      place_among(@given, result[result.size - 1].item) + 1
+    } else {
+      @given.size
+    }
+
+    end <= @given.size
+      and are_pinned(result, @given, start, end, item => query.support(item), query.least())
+  }
+
   var matches = List<Match<T>>(), done = start
   while done < @given.size and matches.size <= size {
+    decreases @given.size - done
+    invariant start <= done <= @given.size and (done == start or not query.overflows())
+    invariant are_pinned(matches, @given, start, done, item => query.support(item), query.least())
+
     end = min(done + max(done - start, first_batch), @given.size)
     var batch = query.matches_among(SortedList.by_sorting(@given[done..end]))
     batch.retain(found => @place(found.item) >= done)
     batch.sort_by(found => @place(found.item))
+    prove are_pinned(batch, @given, done, end, item => query.support(item), query.least())
     matches.append(batch)
     done = end
   }
@@ -106,6 +178,25 @@ fn Pins.matches_from<T, Q: Pinnable of T>(
 internal fn without_last_clue<T: Ordered + Copy + Owned>(
   take matches: List<Match<T>>,
 ) -> List<Match<T>> {
+  claim if (old matches).all_distinct(found => found.item) {
+    result.all_distinct(found => found.item)
+  }
+
+  claim every found in result {
+    found.supporters.size > 0 and any given in old matches {
+      given.item == found.item
+        and given.weight == found.weight
+        and given.supporters.size == found.supporters.size + 1
+        and given.supporters[..found.supporters.size] == found.supporters
+    }
+  }
+
+  claim every given in old matches {
+    if given.supporters.size > 1 {
+      any found in result { found.item == given.item }
+    }
+  }
+
   for edit found in matches { _ = found.supporters.pop() }
 
   matches.retain(found => not found.supporters.is_empty())

@@ -1,7 +1,7 @@
 // The order that pages give matches in, and a caller's place in it.
 
 import ./clues { Weight }
-import ./counting { Support, has_support, is_after, outranks }
+import ./counting { Support, has_support, is_after, precedes }
 import ./window { Match }
 
 // A place in rank order, which needn't be a match's. It borrows no list.
@@ -32,14 +32,15 @@ internal spec fn follows<T: Ordered + Copy + Owned>(
   weight: Int,
   item: T,
   after: Bookmark<T>?,
+  pins: [T],
 ) -> Bool {
-  if after is some(mark) { outranks(mark.weight, mark.item, weight, item) } else { true }
+  if after is some(mark) { precedes(mark.weight, mark.item, weight, item, pins) } else { true }
 }
 
-internal spec fn are_ranked<T: Ordered + Copy + Owned>(matches: [Match<T>]) -> Bool {
+internal spec fn are_ranked<T: Ordered + Copy + Owned>(matches: [Match<T>], pins: [T]) -> Bool {
   every j in 0..matches.size {
     every i in 0..j {
-      outranks(matches[i].weight, matches[i].item, matches[j].weight, matches[j].item)
+      precedes(matches[i].weight, matches[i].item, matches[j].weight, matches[j].item, pins)
     }
   }
 }
@@ -64,7 +65,7 @@ internal spec fn have_no_repeat<T: Ordered + Copy + Owned>(matches: [Match<T>]) 
 proof fn sorting_ranks<T: Ordered + Copy + Owned>(sorted: [Match<T>], matches: [Match<T>]) {
   require is_permutation(sorted, matches), have_no_repeat(matches)
   require sorted.sorted((a, b) => ranks_before(a, b))
-  claim are_ranked(sorted)
+  claim are_ranked(sorted, pins: [])
 
   prove every j in 0..sorted.size {
     every i in 0..j {
@@ -83,20 +84,21 @@ internal spec fn Page.is_right(
   threshold: Int,
   size: Int,
   after: Bookmark<T>?,
+  pins: [T],
 ) -> Bool {
-  // It has only what counting gives, in rank order, from after the bookmark.
-  are_ranked(@matches)
+  // It has only what counting gives, in order, from after the bookmark.
+  are_ranked(@matches, pins)
     and @matches.size <= size
     and (every found in @matches {
       found.weight >= threshold
         and has_support(counted(found.item), found.weight, found.supporters)
-        and follows(found.weight, found.item, after)
+        and follows(found.weight, found.item, after, pins)
     })
     // Each match after the bookmark is on this page, or is after this page's own bookmark.
     and (every item: T {
-      if is_match_after(counted(item), item, threshold, after) {
+      if is_match_after(counted(item), item, threshold, after, pins) {
         (any found in @matches { found.item == item })
-          or (@next is not none and is_match_after(counted(item), item, threshold, @next))
+          or (@next is not none and is_match_after(counted(item), item, threshold, @next, pins))
       }
     })
     // It only has a bookmark if it's full and some match follows, and that names its last match.
@@ -105,7 +107,7 @@ internal spec fn Page.is_right(
         and (@matches.last() is some(last)
           and last.weight == mark.weight
           and last.item == mark.item)
-        and any item: T { is_match_after(counted(item), item, threshold, @next) }
+        and any item: T { is_match_after(counted(item), item, threshold, @next, pins) }
     } else {
       true
     }
@@ -116,8 +118,9 @@ internal spec fn is_match_after<T: Ordered + Copy + Owned>(
   item: T,
   threshold: Int,
   after: Bookmark<T>?,
+  pins: [T],
 ) -> Bool {
-  support is some(found) and found.weight >= threshold and follows(found.weight, item, after)
+  support is some(found) and found.weight >= threshold and follows(found.weight, item, after, pins)
 }
 
 internal fn page_of<T: Ordered + Copy + Owned>(
@@ -125,7 +128,7 @@ internal fn page_of<T: Ordered + Copy + Owned>(
   has_more: Bool,
 ) -> Page<T> {
   proved require have_no_repeat(matches)
-  claim is_permutation(result.matches, old matches) and are_ranked(result.matches)
+  claim is_permutation(result.matches, old matches) and are_ranked(result.matches, pins: [])
   claim (result.next is not none) == (has_more and result.matches.size > 0)
   claim if result.next is some(mark) {
     result.matches.last() is some(last) and last.weight == mark.weight and last.item == mark.item
@@ -140,6 +143,12 @@ internal fn page_in_order<T: Ordered + Copy + Owned>(
   take matches: List<Match<T>>,
   has_more: Bool,
 ) -> Page<T> {
+  claim identical(result.matches, old matches)
+  claim (result.next is not none) == (has_more and result.matches.size > 0)
+  claim if result.next is some(mark) {
+    result.matches.last() is some(last) and last.weight == mark.weight and last.item == mark.item
+  }
+
   var next: Bookmark<T>? = none
   if has_more and matches.last() is some(last) {
     next = Bookmark { weight: last.weight, item: last.item }
@@ -171,7 +180,7 @@ internal spec fn are_bands<T: Ordered + Copy + Owned>(
     and every weight: Int {
       every item: T {
         (any band in bands { band.has(weight, item) })
-          == (weight >= threshold and follows(weight, item, after))
+          == (weight >= threshold and follows(weight, item, after, pins: []))
       }
     }
 }

@@ -54,6 +54,8 @@ pub fn SortedList.of(take items: List<T>) -> SortedList<T> fails Unsorted {
 
 // Sorts the items, and keeps one of each. It leaves out any that is or holds a NaN.
 internal fn SortedList.by_sorting(given: [T]) -> SortedList<T> {
+  claim every item: T { result.items.has(item) == given.has(item) }
+
   var items = given.filter(item => item == item)
   items.sort_with((a, b) => a < b)
   items.dedup()

@@ -3,6 +3,7 @@
 //
 // `holds` says whether a list has the item, so the same words serve every kind of list.
 
+import ./clues { Role }
 import ./counting { Support, Vote, count_votes }
 import ./terms { Term, Terms }
 
@@ -244,4 +245,38 @@ proof fn holders_are_listed_once(votes: [Vote], end: Int) {
   }
 
   if end > 0 { holders_are_listed_once(votes, end - 1) }
+}
+
+// Whether `after` is what becomes of an item's support, with one more clue that has no weight.
+internal spec fn is_filtered(
+  after: Support?,
+  before: Support?,
+  role: Role,
+  has_item: Bool,
+) -> Bool {
+  match role {
+    :optional => true
+    :forbidden => after == if has_item { none } else { before }
+    :required => without_last(after) == if has_item { before } else { none }
+  }
+}
+
+// Leaves out the last supporter. If that was the only one, the item has no support.
+internal spec fn without_last(support: Support?) -> Support? {
+  found = try support
+  if found.supporters.size < 2 { return none }
+  Support { weight: found.weight, supporters: found.supporters[..found.supporters.size - 1] }
+}
+
+internal proof fn one_more_vote(votes: [Vote], last: Vote) {
+  require last.weight == 0
+  claim is_filtered(count_votes(votes + [last]), count_votes(votes), last.role, last.has_item)
+
+  spec all = votes + [last]
+  spec holders = range_list(0, votes.size).filter(position => votes[position].has_item)
+  prove range_list(0, votes.size).filter(position => all[position].has_item) == holders
+  prove range_list(0, all.size).filter(position => all[position].has_item)
+    == holders + if last.has_item { [votes.size] } else { [] }
+  holders_are_listed_once(votes, votes.size)
+  prove (holders.size > 0) == votes.any(vote => vote.has_item)
 }

@@ -2,7 +2,7 @@
 
 import ../clues { Role, Weight, WeightOverflow, total_weight }
 import ../counting { Support, Vote, count_votes, reaches }
-import ../support { are_grouped, grouping_keeps_support }
+import ../support { are_grouped, grouping_keeps_support, is_filtered, one_more_vote }
 import ../terms { Term }
 import ./blocks { Lists, support_in }
 import ./finder { meets_in, need_of }
@@ -50,6 +50,19 @@ pub fn Clue.forbidden(list: SortedList) -> Clue {
   claim identical(result.list, list) and result.role == :forbidden and result.weight == 0
 
   Clue { list, role: :forbidden, weight: 0 }
+}
+
+// What a last clue of no weight does to each item's support.
+pub proof fn one_more_clue(clues: [Clue], last: Clue) {
+  require last.weight == 0
+  claim overflow(clues + [last]) == overflow(clues)
+  claim every item: Int {
+    is_filtered(counted(clues + [last], item), counted(clues, item), last.role, last.list.has(item))
+  } by {
+    spec vote = Vote { role: last.role, weight: 0, has_item: last.list.has(item) }
+    prove votes(clues + [last], item) == votes(clues, item) + [vote]
+    one_more_vote(votes(clues, item), vote)
+  }
 }
 
 // The lists give each item the support that counting does.

@@ -153,7 +153,7 @@ pub fn highest_threshold(checked: Checked, wanted: Wanted) -> Weight? {
 }
 
 pub fn page(checked: Checked, threshold: Int, size: Wanted, after: Bookmark<Int>?) -> Page<Int> {
-  claim result.is_right(item => support_in(checked.lists, item), threshold, size, after)
+  claim result.is_right(item => support_in(checked.lists, item), threshold, size, after, pins: [])
 
   lists = checked.lists
   all_bands = bands_for(lists, threshold, size, after)

@@ -15,9 +15,9 @@ pub type Search {
   batch: Batch = Batch { key: 0, hits: [] },
   given: Size = 0,
   // For proofs: what was asked, and the item of the last match that was given.
-  clues: ProofOnly<List<Clue>>,
-  threshold: ProofOnly<Int>,
-  last: ProofOnly<Int?> = proof_only(none),
+  internal readonly clues: ProofOnly<List<Clue>>,
+  internal readonly threshold: ProofOnly<Int>,
+  internal readonly last: ProofOnly<Int?> = proof_only(none),
 }
   claim are_terms_for(@finder.blocks.lists, @clues, @threshold)
   claim @finder.scale.need == need_of(@finder.blocks.lists, @threshold)

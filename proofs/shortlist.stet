@@ -159,7 +159,7 @@ internal spec fn Shortlist.has_bands(self, bands: [Band<T>], support: fn(T) -> S
 
 internal spec fn Shortlist.is_shown_by(self, page: Page<T>) -> Bool {
   is_permutation(page.matches, @kept.items())
-    and are_ranked(page.matches)
+    and are_ranked(page.matches, pins: [])
     and (page.next is not none) == (@left_out is not none)
     and if page.next is some(mark) {
       page.matches.last() is some(last) and last.weight == mark.weight and last.item == mark.item
@@ -181,13 +181,13 @@ internal proof fn bands_give_page<T: Ordered + Copy + Owned>(
     if support(item) is some(own) { 0 <= own.weight <= Int.max_value() }
   }
 
-  claim page.is_right(support, threshold, best.size, after)
+  claim page.is_right(support, threshold, best.size, after, pins: [])
 
   spec kept = best.kept.items()
   prove every found in best.held() {
     found.weight >= threshold
       and has_support(support(found.item), found.weight, found.supporters)
-      and follows(found.weight, found.item, after)
+      and follows(found.weight, found.item, after, pins: [])
   }
 
   prove every found in page.matches { is_among(found, kept) }
@@ -204,21 +204,22 @@ internal proof fn bands_give_page<T: Ordered + Copy + Owned>(
 
   prove every weight: Int {
     every item: T {
-      if best.is_beaten(weight, item) { follows(weight, item, page.next) }
+      if best.is_beaten(weight, item) { follows(weight, item, page.next, pins: []) }
     }
   } by {
     prove count_ahead(page.matches, weight, item) == count_ahead(kept, weight, item)
   }
 
   prove every item: T {
-    if is_match_after(support(item), item, threshold, after) and support(item) is some(own) {
+    if is_match_after(support(item), item, threshold, after, pins: [])
+        and support(item) is some(own) {
       best.covers(own.weight, item)
     }
   }
 
   if best.left_out is some(found) {
     prove is_among(found, best.held()) and best.is_beaten(found.weight, found.item)
-    prove is_match_after(support(found.item), found.item, threshold, page.next)
+    prove is_match_after(support(found.item), found.item, threshold, page.next, pins: [])
   }
 }
 

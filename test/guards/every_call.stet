@@ -25,6 +25,7 @@ fn search_any<T: Ordered + Copy + Owned>(
     threshold,
     wanted,
     after: Bookmark.of(weight, list.items.first() else return),
+    pins: list.items,
   )
   _ = enough.count(clues, threshold)
   _ = enough.highest_threshold(clues, wanted)
@@ -40,7 +41,7 @@ fn search_ids(items: [Int], weight: Weight, threshold: Int, wanted: Wanted) {
   _ = list.items()
   _ = ids.find(clues, threshold).in_order().first()
   _ = ids.Search.new(clues, threshold).first()
-  _ = ids.page(clues, threshold, wanted, after: Bookmark.of(weight, threshold))
+  _ = ids.page(clues, threshold, wanted, after: Bookmark.of(weight, threshold), pins: items)
   _ = ids.count(clues, threshold)
   _ = ids.highest_threshold(clues, wanted)
 }

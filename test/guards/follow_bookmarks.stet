@@ -29,7 +29,7 @@ spec fn are_ranked_matches<T: Ordered + Copy + Owned>(
   support: fn(T) -> Support?,
   threshold: Int,
 ) -> Bool {
-  are_ranked(shown) and shown.all_distinct(found => found.item) and every found in shown {
+  are_ranked(shown, pins: []) and shown.all_distinct(found => found.item) and every found in shown {
     found.weight >= threshold and has_support(support(found.item), found.weight, found.supporters)
   }
 }
@@ -42,10 +42,10 @@ spec fn are_matches_up_to<T: Ordered + Copy + Owned>(
   after: Bookmark<T>?,
 ) -> Bool {
   are_ranked_matches(shown, support, threshold)
-    and (every found in shown { not follows(found.weight, found.item, after) })
+    and (every found in shown { not follows(found.weight, found.item, after, pins: []) })
     and every item: T {
       if reaches(support(item), threshold) {
-        is_match_after(support(item), item, threshold, after)
+        is_match_after(support(item), item, threshold, after, pins: [])
           or any found in shown { found.item == item }
       }
     }
@@ -60,14 +60,14 @@ proof fn one_more_page<T: Ordered + Copy + Owned>(
   after: Bookmark<T>?,
 ) {
   require are_matches_up_to(shown, support, threshold, after),
-    page.is_right(support, threshold, size, after)
+    page.is_right(support, threshold, size, after, pins: [])
   claim if page.next is none {
     are_all_matches(shown + page.matches, support, threshold)
   } else {
     are_matches_up_to(shown + page.matches, support, threshold, page.next)
   }
 
-  prove are_ranked(shown + page.matches)
+  prove are_ranked(shown + page.matches, pins: [])
 }
 
 // No more items can be shown than qualify, and if they all are, it's as many.

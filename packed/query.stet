@@ -1,0 +1,69 @@
+// Searches packed lists among a page's pins, or outside them.
+
+import ../counting { Support, has_support, is_after, reaches }
+import ../pins { Pinnable, are_matches_by, without_last_clue }
+import ../podium { Wanted }
+import ../ranking { Bookmark, Page }
+import ../sorted_list { SortedList }
+import ../window { Match }
+import ./clues { Checked, Clue, counted, one_more_clue, overflow }
+import ./finder
+import ./list as packed_list
+import ./search { Search }
+
+pub data Query { clues: [Clue], threshold: Int }
+
+pub Query is Pinnable {
+  spec fn support(self, item: Int) -> Support? { counted(@clues, item) }
+  spec fn least(self) -> Int { @threshold }
+  spec fn overflows(self) -> Bool { overflow(@clues) }
+
+  fn matches_among(self, items: SortedList<Int>) -> List<Match<Int>> {
+    list = pack(items)
+    pinned = Clue.required(list, weight: 0)
+    proof one_more_clue(@clues, pinned)
+    without_last_clue(all_matches(@clues + [pinned], @threshold))
+  }
+
+  fn has_match_outside(self, items: SortedList<Int>) -> Bool {
+    list = pack(items)
+    pinned = Clue.forbidden(list)
+    proof one_more_clue(@clues, pinned)
+    Search.new(@clues + [pinned], @threshold).first() is not none
+  }
+
+  fn page_outside(self, items: SortedList<Int>, size: Wanted, after: Bookmark<Int>?) -> Page<Int> {
+    list = pack(items)
+    pinned = Clue.forbidden(list)
+    proof one_more_clue(@clues, pinned)
+    finder.page(Checked.of(@clues + [pinned]), @threshold, size, after)
+  }
+}
+
+fn pack(list: SortedList<Int>) -> packed_list.SortedList {
+  claim every item: Int { result.has(item) == list.items.has(item) }
+
+  prove list.items.is_sorted()
+  packed_list.SortedList.of(list.items) catch _ { panic("a SortedList's items are in order") }
+}
+
+fn all_matches(clues: [Clue], threshold: Int) -> List<Match<Int>> {
+  claim fails == overflow(clues)
+  claim if succeeds {
+    are_matches_by(result, item => counted(clues, item), threshold)
+  }
+
+  var search = Search.new(clues, threshold), matches = List<Match<Int>>()
+  loop {
+    decreases Int.max_value() - (search.last else Int.min_value() - 1)
+    invariant identical(search.clues, clues) and search.threshold == threshold
+    invariant are_matches_by(
+      matches,
+      item => if is_after(item, search.last) { none } else { counted(clues, item) },
+      threshold,
+    )
+
+    found = search.next() else return matches
+    matches.push(found)
+  }
+}
