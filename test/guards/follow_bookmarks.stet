@@ -1,5 +1,5 @@
 // Follows the bookmarks from the first page to the last, so that `stet prove` proves what all the
-// pages add up to. The sizes are taken in turn, and can be any.
+// pages add up to. The sizes are taken in turn, and can be any. So can the pins.
 
 must terminate
 
@@ -11,15 +11,30 @@ import ../../packed/clues as packed_clues
 import ../../ranking { are_ranked, follows, is_match_after }
 import ../../yields { distinct, match_count }
 
-// Each item that reaches the threshold is there once, with counting's support, in rank order.
+// Each item that reaches the threshold is there once, with counting's support. The pinned ones come
+// first, in the order given, and the others follow in rank order.
 spec fn are_all_matches<T: Ordered + Copy + Owned>(
   shown: [Match<T>],
   support: fn(T) -> Support?,
   threshold: Int,
+  pins: [T],
 ) -> Bool {
-  are_ranked_matches(shown, support, threshold) and every item: T {
-    if reaches(support(item), threshold) {
-      any found in shown { found.item == item }
+  are_ranked_matches(shown, support, threshold, pins)
+    and are_pins_first(shown, pins)
+    and every item: T {
+      if reaches(support(item), threshold) {
+        any found in shown { found.item == item }
+      }
+    }
+}
+
+// Before a pinned item there are only pins, which were given before it ever was.
+spec fn are_pins_first<T: Ordered + Copy + Owned>(shown: [Match<T>], pins: [T]) -> Bool {
+  every j in 0..shown.size {
+    every place, pin in pins {
+      if pin == shown[j].item {
+        every i in 0..j { pins[..place].has(shown[i].item) }
+      }
     }
   }
 }
@@ -28,8 +43,9 @@ spec fn are_ranked_matches<T: Ordered + Copy + Owned>(
   shown: [Match<T>],
   support: fn(T) -> Support?,
   threshold: Int,
+  pins: [T],
 ) -> Bool {
-  are_ranked(shown, pins: []) and shown.all_distinct(found => found.item) and every found in shown {
+  are_ranked(shown, pins) and shown.all_distinct(found => found.item) and every found in shown {
     found.weight >= threshold and has_support(support(found.item), found.weight, found.supporters)
   }
 }
@@ -40,12 +56,13 @@ spec fn are_matches_up_to<T: Ordered + Copy + Owned>(
   support: fn(T) -> Support?,
   threshold: Int,
   after: Bookmark<T>?,
+  pins: [T],
 ) -> Bool {
-  are_ranked_matches(shown, support, threshold)
-    and (every found in shown { not follows(found.weight, found.item, after, pins: []) })
+  are_ranked_matches(shown, support, threshold, pins)
+    and (every found in shown { not follows(found.weight, found.item, after, pins) })
     and every item: T {
       if reaches(support(item), threshold) {
-        is_match_after(support(item), item, threshold, after, pins: [])
+        is_match_after(support(item), item, threshold, after, pins)
           or any found in shown { found.item == item }
       }
     }
@@ -58,16 +75,17 @@ proof fn one_more_page<T: Ordered + Copy + Owned>(
   threshold: Int,
   size: Wanted,
   after: Bookmark<T>?,
+  pins: [T],
 ) {
-  require are_matches_up_to(shown, support, threshold, after),
-    page.is_right(support, threshold, size, after, pins: [])
+  require are_matches_up_to(shown, support, threshold, after, pins),
+    page.is_right(support, threshold, size, after, pins)
   claim if page.next is none {
-    are_all_matches(shown + page.matches, support, threshold)
+    are_all_matches(shown + page.matches, support, threshold, pins)
   } else {
-    are_matches_up_to(shown + page.matches, support, threshold, page.next)
+    are_matches_up_to(shown + page.matches, support, threshold, page.next, pins)
   }
 
-  prove are_ranked(shown + page.matches, pins: [])
+  prove are_ranked(shown + page.matches, pins)
 }
 
 // No more items can be shown than qualify, and if they all are, it's as many.
@@ -89,10 +107,12 @@ fn all_pages<T: Ordered + Copy + Owned>(
   clues: [Clue<T>],
   threshold: Int,
   sizes: [Wanted],
+  pins: [T],
 ) -> (List<Match<T>>, Size) {
   require sizes.size > 0
   claim if succeeds {
-    are_all_matches(result.0, item => counted(clues, item), threshold) and result.0.size == result.1
+    are_all_matches(result.0, item => counted(clues, item), threshold, pins)
+      and result.0.size == result.1
   }
 
   spec items = distinct(clues.flat_map(clue => clue.items))
@@ -101,10 +121,18 @@ fn all_pages<T: Ordered + Copy + Owned>(
     decreases match_count(clues, threshold) - shown.size
 
     // The bookmark divides what has been shown from what hasn't.
-    invariant are_matches_up_to(shown, item => counted(clues, item), threshold, after)
+    invariant are_matches_up_to(shown, item => counted(clues, item), threshold, after, pins)
 
-    page = enough.page(clues, threshold, sizes[turn], after)
-    proof one_more_page(shown, page, item => counted(clues, item), threshold, sizes[turn], after)
+    page = enough.page(clues, threshold, sizes[turn], after, pins)
+    proof one_more_page(
+      shown,
+      page,
+      item => counted(clues, item),
+      threshold,
+      sizes[turn],
+      after,
+      pins,
+    )
     shown.extend(page.matches)
     proof shown_are_counted(
       shown.map(found => found.item),
@@ -120,10 +148,11 @@ fn all_pages_of_ids(
   clues: [ids.Clue],
   threshold: Int,
   sizes: [Wanted],
+  pins: [Int],
 ) -> (List<Match<Int>>, Size) {
   require sizes.size > 0
   claim if succeeds {
-    are_all_matches(result.0, item => packed_clues.counted(clues, item), threshold)
+    are_all_matches(result.0, item => packed_clues.counted(clues, item), threshold, pins)
       and result.0.size == result.1
   }
 
@@ -136,9 +165,15 @@ fn all_pages_of_ids(
     invariant 0 <= turn < sizes.size and shown.size <= packed_clues.match_count(clues, threshold)
 
     // The bookmark divides what has been shown from what hasn't.
-    invariant are_matches_up_to(shown, item => packed_clues.counted(clues, item), threshold, after)
+    invariant are_matches_up_to(
+      shown,
+      item => packed_clues.counted(clues, item),
+      threshold,
+      after,
+      pins,
+    )
 
-    page = ids.page(clues, threshold, sizes[turn], after)
+    page = ids.page(clues, threshold, sizes[turn], after, pins)
     proof one_more_page(
       shown,
       page,
@@ -146,6 +181,7 @@ fn all_pages_of_ids(
       threshold,
       sizes[turn],
       after,
+      pins,
     )
     shown.extend(page.matches)
     proof shown_are_counted(
@@ -161,7 +197,7 @@ fn all_pages_of_ids(
 fn main() {
   (numbers, texts) = (SortedList.of([1]), SortedList<Text>.of(["a"]))
   packed = ids.SortedList.of([1])
-  _ = all_pages([Clue.optional(numbers)], 1, [1])
-  _ = all_pages([Clue.optional(texts)], 1, [1])
-  _ = all_pages_of_ids([ids.Clue.optional(packed)], 1, [1])
+  _ = all_pages([Clue.optional(numbers)], 1, [1], pins: [1])
+  _ = all_pages([Clue.optional(texts)], 1, [1], pins: ["a"])
+  _ = all_pages_of_ids([ids.Clue.optional(packed)], 1, [1], pins: [1])
 }
