@@ -41,7 +41,6 @@ internal proof fn one_more_clue<T: Ordered + Copy + Owned>(clues: [Clue<T>], las
     )
   } by {
     spec vote = Vote { role: last.role, weight: 0, has_item: last.items.has(item) }
-    prove votes(clues + [last], item) == votes(clues, item) + [vote]
     one_more_vote(votes(clues, item), vote)
   }
 }

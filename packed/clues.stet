@@ -60,7 +60,6 @@ pub proof fn one_more_clue(clues: [Clue], last: Clue) {
     is_filtered(counted(clues + [last], item), counted(clues, item), last.role, last.list.has(item))
   } by {
     spec vote = Vote { role: last.role, weight: 0, has_item: last.list.has(item) }
-    prove votes(clues + [last], item) == votes(clues, item) + [vote]
     one_more_vote(votes(clues, item), vote)
   }
 }

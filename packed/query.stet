@@ -43,7 +43,9 @@ pub Query is Pinnable {
 fn pack(list: SortedList<Int>) -> packed_list.SortedList {
   claim every item: Int { result.has(item) == list.items.has(item) }
 
+  // So the panic is never reached.
   prove list.items.is_sorted()
+
   packed_list.SortedList.of(list.items) catch _ { panic("a SortedList's items are in order") }
 }
 
