@@ -2,7 +2,7 @@
 A Stet package that finds the items that occur in at least a given number or weight of sorted lists,
 such as the records that match five of eight clues. It advances through the shorter lists, gallops
 through the longer ones, and leaps over stretches that can't qualify. It can also give the best
-matches first, [a page at a time](#pages).
+matches first, [a page at a time](#pages), with a few [pinned](#pins) to the top.
 
 For whole-number identifiers there's a much faster module, [`ids`](#whole-number-identifiers).
 
@@ -49,7 +49,7 @@ demo/main.stet is a longer example.
 | `find(clues, threshold)` | Returns the items whose weight is at least the threshold, in ascending order. Each `Match` has its `item`, its `weight` and its `supporters`, which are the positions in `clues` of all the lists that have it. |
 | `Search.new(clues, threshold)` | An iterator over the same matches, for when you only need the first few or can't hold them all. |
 | `highest_threshold(clues, wanted)` | Returns the highest threshold that gives at least `wanted` items, or none if there aren't that many. With ties, `find` gives more than `wanted`. |
-| `page(clues, threshold, size, after = none)` | Returns a `Page` of the same matches, the best first. It has its `matches`, and `next`, a bookmark for the page after it. |
+| `page(clues, threshold, size, after = none, pins = [])` | Returns a `Page` of the same matches, the best first, after any that are pinned. It has its `matches`, and `next`, a bookmark for the page after it. |
 | `count(clues, threshold)` | Returns how many matches there are, without holding them. |
 | `Bookmark.of(weight, item)` | Makes a bookmark from its parts, or fails with `NotANumber` if the item is or holds a NaN. |
 
@@ -95,6 +95,45 @@ A page leaps over what's too light for it, over the rest of a tie once it's full
 before the bookmark in a tie that goes on past the page. It also leaps over a list that's too heavy
 for it. But where only several lists together make items too heavy, it may have to read those. Its
 memory grows with its own matches, and not with all that qualify.
+
+## Pins
+To show a few items first, such as an editor's picks, give them as `pins`, with every page. The
+results begin with those, in the order given, and the other matches follow in rank order.
+
+```stet
+import search/enough { Clue, SortedList }
+
+fn main() {
+  red = SortedList.of([1, 2, 3, 5, 8])
+  round = SortedList.of([2, 3, 3, 8, 9])
+  sweet = SortedList.of([3, 5, 8, 9])
+  clues = [Clue.optional(red), Clue.optional(round), Clue.optional(sweet, weight: 2)]
+  picks = [2, 9]
+
+  first = enough.page(clues, threshold: 1, size: 3, pins: picks)
+  for found in first.matches { Console.print("{found.item} weighs {found.weight}") }
+
+  second = enough.page(clues, threshold: 1, size: 3, after: first.next, pins: picks)
+  Console.print("then {second.matches.map(found => found.item)}")
+}
+```
+```text
+2 weighs 2
+9 weighs 3
+3 weighs 4
+then [8, 5, 1]
+```
+
+- A pinned item has its own weight and supporters, and doesn't come again at its usual rank. One
+  that's pinned twice takes its first place.
+- Pinned items count toward a page's size, and those that don't fit go on to the next page.
+- **A pin that isn't a match is passed over.** So pinning never shows an item that's too light, in a
+  forbidden list, missing from a required one or in no list, and `count` is still the total.
+- If a bookmark's item is pinned, the page goes on from just after that pin, whatever the bookmark's
+  weight. Any other bookmark lies past all the pins.
+
+A few dozen pins add little to a page's time. There can be any number, but each page sorts them all,
+which takes 7 s for 10 million.
 
 ## Whole-number identifiers
 If your items are record numbers, import the module `ids` instead. It gives the same answers, about
@@ -151,6 +190,16 @@ searches above took 0.85 s and 8 s.
 | `enough` | 4 | 6.0 s | 11.2 s | 4.7 s | 2.8 s |
 | `enough` | 1 | 16 s | 31 s | 13 s | 9.5 s |
 
+They also time the first pages with 36 pins, and room for those as well as the usual 20. These times
+are from a third run.
+
+| Module | Cores | Pages of 20 | Pages of 56, with 36 pins |
+|-|-:|-:|-:|
+| `enough/ids` | 4 | 0.36 s | 0.48 s |
+| `enough/ids` | 1 | 0.76 s | 0.91 s |
+| `enough` | 4 | 3.5 s | 3.8 s |
+| `enough` | 1 | 10.2 s | 10.8 s |
+
 bench/main.stet times single searches, beside counting in an array that has a slot for every
 identifier.
 
@@ -174,12 +223,14 @@ are proved against it, for `ids`, and for the main module with items of Int or T
 - A `Search` gives the same matches in the same order, and then ends.
 - `highest_threshold` returns the highest threshold at which `find` gives enough items, and none
   only if no threshold does.
-- Whatever bookmark it's given, a `page` has the first of `find`'s matches that rank after that, in
-  rank order and with counting's weights and supporters. It has as many as its size, unless no more
-  are left. It has a `next` exactly when more follow, and that names its last match.
+- Whatever bookmark and pins it's given, a `page` has the first of `find`'s matches that come after
+  that bookmark, with counting's weights and supporters. The pinned ones come first, in the order
+  given, and the others in rank order. It has as many as its size, unless no more are left. It has a
+  `next` exactly when more follow, and that names its last match.
 - `count` returns how many matches there are.
-- Following the bookmarks over the same clues, with any sizes, comes to an end. It gives every match
-  exactly once, in rank order, and as many as `count` says (test/guards/follow_bookmarks.stet).
+- Following the bookmarks with the same clues and pins, and any sizes, comes to an end. It gives
+  every match exactly once, in that order, and as many as `count` says
+  (test/guards/follow_bookmarks.stet).
 - All five calls fail with `WeightOverflow` exactly when the weights' sum doesn't fit in an Int.
 - `Bookmark.of` keeps the weight and the item that it's given. For F64, and for a pair of an Int and
   an F64, it's proved to refuse exactly the items that are or hold a NaN.
@@ -198,16 +249,17 @@ The proofs stop here:
   time. They would panic at 2^56 items or more.
 - They say nothing about speed, or how much memory a call takes.
 - They're checked in this package, and not again in a program that imports it. So `stet add` still
-  counts about 100 guards and 13 loops as unproved, which is only true for other types of item.
+  counts about 100 guards and 14 loops as unproved, which is only true for other types of item.
 
 These are only tested:
-- **Searches of other types.** Floats and tuples are compared with Ints.
+- **Searches of other types.** Floats and tuples are compared with Ints, and a pin that's a NaN is
+  passed over.
 - **Leaping.** test/leaps.sh counts the work of nine kinds of search on long lists, in both modules,
   and of 60 more whose roles, weights and spacing are drawn. Other tests count candidates, and fail
   if a gallop reads the items on its way. test/pages.sh counts the work of seven kinds of page on
-  lists of 10 million items.
+  lists of 10 million items, and test/pins.sh that of pages with pins.
 - **Work among many lists.** test/crowds.sh limits the work for each item and each list, in searches
-  of 10,000 lists.
+  of 10,000 lists. test/pins.sh limits it for thousands of pins among as many lists.
 - **Real threads and vector instructions.** test/cores.sh compares both modules with counting on 1,
   2, 3 and 8 cores, with negative items, both ends of Int's range, and weights that nearly overflow.
   test/full_size.sh runs the search feature's whole load.
