@@ -223,15 +223,16 @@ are proved against it, for `ids`, and for the main module with items of Int or T
 - A `Search` gives the same matches in the same order, and then ends.
 - `highest_threshold` returns the highest threshold at which `find` gives enough items, and none
   only if no threshold does.
-- Whatever bookmark and pins it's given, a `page` has the first of `find`'s matches that come after
-  that bookmark, with counting's weights and supporters. The pinned ones come first, in the order
-  given, and the others in rank order. It has as many as its size, unless no more are left. It has a
-  `next` exactly when more follow, and that names its last match.
+- A `page` shows `find`'s matches in another order: the pinned ones as given, and then the rest in
+  rank order. Whatever the bookmark and pins, it starts just after the bookmark and skips no match.
+  It's full unless no more are left. It has a `next` exactly when more follow, and that names its
+  last match.
 - `count` returns how many matches there are.
-- Following the bookmarks with the same clues and pins, and any sizes, comes to an end. It gives
-  every match exactly once, in that order, and as many as `count` says
-  (test/guards/follow_bookmarks.stet).
-- All five calls fail with `WeightOverflow` exactly when the weights' sum doesn't fit in an Int.
+- If the clues, threshold and pins stay the same, following the bookmarks reaches a last page,
+  whatever the pages' sizes. It gives every match exactly once, in that order, and as many as
+  `count` says (test/guards/follow_bookmarks.stet).
+- Each call that takes clues fails with `WeightOverflow` exactly when the weights' sum doesn't fit
+  in an Int.
 - `Bookmark.of` keeps the weight and the item that it's given. For F64, and for a pair of an Int and
   an F64, it's proved to refuse exactly the items that are or hold a NaN.
 - `SortedList.of` accepts exactly the lists that are in order and have no NaN. It keeps one of each
@@ -248,12 +249,13 @@ The proofs stop here:
 - Sums of the lists' sizes, `count`'s total and one count of an item's supporters are checked at run
   time. They would panic at 2^56 items or more.
 - They say nothing about speed, or how much memory a call takes.
-- They're checked in this package, and not again in a program that imports it. So `stet add` still
-  counts about 100 guards and 14 loops as unproved, which is only true for other types of item.
+- They're checked in this package, and not again in a program that imports it. So `stet add` reports
+  about 100 guards and 14 loops as unproved. They're proved for `ids`, Int and Text, but not for
+  other types of item.
 
 These are only tested:
-- **Searches of other types.** Floats and tuples are compared with Ints, and a pin that's a NaN is
-  passed over.
+- **Searches of other types.** Tests check that floats and tuples give the same answers as Ints, and
+  that a pin that's a NaN is passed over.
 - **Leaping.** test/leaps.sh counts the work of nine kinds of search on long lists, in both modules,
   and of 60 more whose roles, weights and spacing are drawn. Other tests count candidates, and fail
   if a gallop reads the items on its way. test/pages.sh counts the work of seven kinds of page on
