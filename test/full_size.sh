@@ -19,3 +19,23 @@ for name in whole_numbers any_type; do
   grep -qxF "$pinned" "$folder/output"
   grep -qxF "$counts" "$folder/output"
 done
+
+# These are the answers among 20,000 staggered lists, and among 1,000 that are alike.
+cat > "$folder/expected" << 'END'
+staggered, count at 1: 32768
+staggered, count at 313: 16384
+staggered, count at 314: 0
+staggered, find at 1000: 0
+staggered, highest: 313
+staggered, page: 20
+alike, count: 400000
+alike, highest: 1000
+alike, page: 20
+END
+
+stet build bench/crowded.stet -o "$folder/crowded"
+for name in whole_numbers any_type; do
+  "$folder/crowded" "$name" > "$folder/output"
+  cat "$folder/output"
+  sed 's/ in .*//' "$folder/output" | diff - "$folder/expected"
+done

@@ -3,26 +3,30 @@
 
 status=0
 
-# measure MODULE LOAD CALLS prints each call's answer and work, apart from making the lists.
+# With `cost=peak_bytes`, these count the most memory that a call holds, in place of its work.
+cost=work
+
+# measure MODULE LOAD CALLS prints each call's answer and cost, apart from making the lists.
 measure() {
   stet eval "$file" --cost --json --for 10m "$2.run(:$1, each(:nothing, $3))" < /dev/null |
     tr '{' '\n' |
-    sed -n 's/.*"results":\["\([0-9]*\)"\].*"ending":"finished","work":\([0-9]*\).*/\1 \2/p' |
+    sed -n 's/.*"results":\["\([0-9]*\)"\].*"ending":"finished".*"'$cost'":\([0-9]*\).*/\1 \2/p' |
     awk 'NR == 1 { lists = $2 } NR > 1 { printf "%s %.0f\n", $1, $2 - lists }'
 }
 
-# Checks a table whose rows have a module, a named load, a call, its answer and a limit on its work.
+# Checks a table whose rows have a module, a named load, a call, its answer and a limit on its cost.
 check_named() {
   while read -r module case call answer limit; do
     set -- $(measure "$module" "named(:$case)" ":$call")
-    echo "$module, $case: the answer is $1, after $2 units of work"
+    test $# -eq 2 || { failed "$module, $case: $call didn't end"; continue; }
+    echo "$module, $case: $call gives $1, and its $cost is $2"
     test "$1" -eq "$answer" || failed "the answer should be $answer"
     test "$2" -le "$limit" || failed "the limit is $limit"
   done
 }
 
 # check_drawn COUNT CALLS LIMIT puts that many drawn loads to both modules. LIMIT is an expression
-# of `load`, which gives the most work that any one call may do.
+# of `load`, which gives the most that any one call may cost.
 check_drawn() {
   calls=$(echo "$2" | tr ',' '\n' | wc -l)
   for seed in $(seq "$1"); do
@@ -33,7 +37,7 @@ check_drawn() {
       name="$module, drawn($seed)"
       test "$(echo "$works" | wc -w)" -eq "$calls" || failed "$name: a call didn't end"
       for work in $works; do
-        test "$work" -le "$limit" || failed "$name: $work units, and the limit is $limit"
+        test "$work" -le "$limit" || failed "$name: its $cost is $work, and the limit is $limit"
       done
     done
   done

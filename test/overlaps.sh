@@ -1,0 +1,28 @@
+#!/bin/sh
+# Checks that a call only pays for the supporters that it returns, among lists that overlap a lot.
+set -eu
+
+file=test/work/overlaps.stet
+. test/work/measure.sh
+
+# The staggered lists' matches have 82 MB of supporters, and those of the lists that are alike have
+# 264 MB. The memory that's counted here is one core's.
+cost=peak_bytes
+check_named << 'END'
+whole_numbers  staggered          find         32768  130000000
+whole_numbers  staggered_in_vain  find             0   20000000
+whole_numbers  staggered          count        32768   20000000
+whole_numbers  staggered          highest        313   20000000
+whole_numbers  staggered          page            19   20000000
+whole_numbers  alike              count        33000   10000000
+whole_numbers  alike              highest       1000   10000000
+whole_numbers  alike              page            19   10000000
+whole_numbers  alike              first_match      1   10000000
+END
+
+cost=work
+set -- $(measure whole_numbers 'named(:staggered)' ':find, :page, :highest')
+echo "staggered: $2 units of work for every match, $4 for a page, and $6 for the highest threshold"
+test "$4" -le "$2" && test "$6" -le "$2" || failed "fetching every match is quicker"
+
+exit $status
