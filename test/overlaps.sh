@@ -20,6 +20,9 @@ whole_numbers  alike              page            19   10000000
 whole_numbers  alike              first_match      1   10000000
 END
 
+# Beyond a search's working space, only a page's own matches may take room for their supporters.
+check_drawn 40 ':count, :highest, :page' '12_000_000 + (1000 + 16 * load.wanted) * load.clues.size'
+
 cost=work
 set -- $(measure whole_numbers 'named(:staggered)' ':find, :page, :highest')
 echo "staggered: $2 units of work for every match, $4 for a page, and $6 for the highest threshold"
