@@ -29,6 +29,7 @@ import ./sifter {
   Hit, Sifter, are_in_order, meets_at, offset_of, size_of, support_at, tally_of,
   worth_bounds_weight,
 }
+import ./weigh { Weighed, weigh }
 
 pub fn find(checked: Checked, threshold: Int) -> Matches {
   spec need = need_of(checked.lists, threshold)
@@ -54,7 +55,7 @@ pub fn find(checked: Checked, threshold: Int) -> Matches {
   prove every batch in batches {
     every each in batch.listed(shared) { each.can_unpack() }
   } by {
-    hits_have_support(batch, shared, lists, need)
+    hits_have_support(batch, shared, lists)
   }
 
   matches_of(batches, shared)
@@ -72,8 +73,8 @@ fn batches_in(lists: Lists, threshold: Int, start: Int, end: Int) -> List<Batch>
     invariant finder.blocks.key >= start - 1
       and are_batches(found, lists, need, start, min(finder.blocks.key + 1, end))
 
-    batch = finder.next_batch() else return found
-    found.push(batch)
+    hits = finder.next_hits() else return found
+    found.push(finder.batch_of(hits))
   }
 }
 
@@ -106,16 +107,17 @@ fn count_in(lists: Lists, threshold: Int, start: Int, end: Int) -> Size {
       and total + finder.yield_left(threshold) == yield_in(lists, threshold, start, end)
 
     spec next = finder.blocks.key + 1
-    found = finder.next_batch()
-    proof no_match_no_yield(lists, finder.scale.need, threshold, next, finder.blocks.key)
-    batch = found else return total
+    found = finder.next_hits()
+    spec key = finder.blocks.key
+    proof no_match_no_yield(lists, finder.scale.need, threshold, next, key)
+    hits = found else return total
     proof {
-      batch_gives_yield(batch, lists, threshold)
-      yields_add_up(lists, threshold, next, batch.key, end)
-      yields_add_up(lists, threshold, batch.key, batch.key + 1, end)
+      matches_give_yield(hits, key, lists, threshold)
+      yields_add_up(lists, threshold, next, key, end)
+      yields_add_up(lists, threshold, key, key + 1, end)
     }
 
-    total = add_sizes(total, batch.hits.size)
+    total = add_sizes(total, hits.size)
   }
 }
 
@@ -420,18 +422,15 @@ fn scale_for(lists: Lists, threshold: Int) -> Scale {
   Scale.new(lists.optional, lists.need(threshold), has_required: not lists.required.is_empty())
 }
 
-// Returns the matches of the next block that has any.
-pub fn Finder.next_batch(edit self) -> Batch? {
+// Returns the matches of the next block that has any, without their supporters.
+pub fn Finder.next_hits(edit self) -> List<Hit>? {
   claim terminates
   claim identical(@blocks.lists, old @blocks.lists)
     and @blocks.end == old @blocks.end
     and @scale.need == old @scale.need
   claim has_no_match(@blocks.lists, @scale.need, old @blocks.key + 1, @blocks.key)
-  claim if result is some(batch) {
-    batch.key == @blocks.key
-      and old @blocks.key < batch.key < @blocks.end
-      and batch.hits.size > 0
-      and is_batch(batch, @blocks.lists, @scale.need)
+  claim if result is some(hits) {
+    old @blocks.key < @blocks.key < @blocks.end and hits.size > 0 and @has_found(hits)
   } else {
     @blocks.key == @blocks.end
   }
@@ -442,9 +441,25 @@ pub fn Finder.next_batch(edit self) -> Batch? {
       and has_no_match(@blocks.lists, @scale.need, old @blocks.key + 1, @blocks.key + 1)
 
     if not @blocks.advance(@scale) { return none }
-    batch = search_block(edit @sifter, @blocks, @scale, proof_only(marks_of(@scale, @blocks.lists)))
-    if not batch.hits.is_empty() { return batch }
+    found = search_block(edit @sifter, @blocks, @scale, proof_only(marks_of(@scale, @blocks.lists)))
+    if not found.hits.is_empty() { return take found.hits }
   }
+}
+
+// Lists the supporters of some or all of the matches that were found last.
+internal fn Finder.batch_of(self, take hits: List<Hit>) -> Batch {
+  spec lists = @blocks.lists
+  proved require @blocks.is_gathered(marks_of(@scale, lists))
+    and are_some_matches(hits, @blocks.key, lists, @scale.need)
+  claim result.key == @blocks.key and names_supporters(result, lists)
+  claim result.hits.size == hits.size
+    and every i, hit in result.hits { offset_of(hit) == offset_of(hits[i]) }
+
+  if @scale.is_exact { return Batch { key: @blocks.key, hits } }
+
+  proof pieces_can_be_sifted(@blocks, marks_of(@scale, lists), @scale)
+  proof offsets_stand_for_items(@blocks, marks_of(@scale, lists), @scale.need)
+  identify(@blocks.key, hits, @blocks.pieces)
 }
 
 // Offers the next block's weights that might change the answer. Returns false if there's no block.
@@ -489,7 +504,7 @@ fn Finder.offer_block(edit self, edit podium: Podium) -> Bool {
   weights = if least == 0 {
     best_weights(edit @sifter, @blocks, @scale, podium.wanted)
   } else {
-    weigh_block(edit @sifter, @blocks, @scale, proof_only(marks_of(@scale, @blocks.lists)))
+    weigh_block(edit @sifter, @blocks, @scale, proof_only(marks_of(@scale, @blocks.lists))).weights
   }
 
   podium.offer_all(weights)
@@ -519,8 +534,9 @@ fn Finder.offer_matches(
   if @blocks.lists.need(least) != @scale.need { @scale = scale_for(@blocks.lists, least) }
   if not @blocks.advance(@scale) { return false }
 
-  batch = search_block(edit @sifter, @blocks, @scale, proof_only(marks_of(@scale, @blocks.lists)))
-  proof hits_have_support(batch, shared, @blocks.lists, @scale.need)
+  sifted = search_block(edit @sifter, @blocks, @scale, proof_only(marks_of(@scale, @blocks.lists)))
+  batch = @batch_of(sifted.hits)
+  proof hits_have_support(batch, shared, @blocks.lists)
   reader = batch.reader(shared)
   spec var offered = List<Match<Int>>()
   for index in 0..batch.hits.size {
@@ -557,48 +573,49 @@ fn best_weights(edit sifter: Sifter, blocks: Blocks, lowest: Scale, wanted: Int)
     for _ in 0..10 {
       need -= need.ceil_div(3)
       scale = scale_for(blocks.lists, blocks.lists.required_weight() + need)
-      weights = weigh_block(edit sifter, blocks, scale, proof_only(marks))
+      weights = weigh_block(edit sifter, blocks, scale, proof_only(marks)).weights
       if weights.size >= wanted or need == 0 { return weights }
     }
   }
 
-  weigh_block(edit sifter, blocks, lowest, proof_only(marks))
+  weigh_block(edit sifter, blocks, lowest, proof_only(marks)).weights
 }
 
-// Returns the weights of the block's matches.
+// Returns the block's matches, and their weights.
 fn weigh_block(
   edit sifter: Sifter,
   blocks: Blocks,
   scale: Scale,
   marks: ProofOnly<List<u8>>,
-) -> List<Weight> {
+) -> Weighed {
   proved require blocks.is_gathered(marks) and is_scale_for(scale, blocks.lists, marks)
-  claim every threshold: Weight { counts_yield(result, blocks, scale.need, threshold) }
+  claim are_matches(result.hits, blocks.key, blocks.lists, scale.need)
+    and has_weights(result, blocks)
+  claim every threshold: Weight { counts_yield(result.weights, blocks, scale.need, threshold) }
 
-  batch = search_block(edit sifter, blocks, scale, marks)
-  weights = if scale.is_exact {
+  var found = search_block(edit sifter, blocks, scale, marks)
+  if scale.is_exact {
     given = blocks.lists.required_weight()
-    batch.hits.map(hit => Weight(given + scale.worth[tally_of(hit)]))
-  } else {
-    batch.own.weights()
+    found.weights = found.hits.map(hit => Weight(given + scale.worth[tally_of(hit)]))
   }
 
-  prove every threshold: Weight { counts_yield(weights, blocks, scale.need, threshold) } by {
-    hits_give_yield(weights, batch, blocks, scale.need, threshold)
+  prove every threshold: Weight { counts_yield(found.weights, blocks, scale.need, threshold) } by {
+    hits_give_yield(found, blocks, scale.need, threshold)
   }
 
-  weights
+  found
 }
 
-// `marks` are those that the block's pieces were gathered with.
+// Returns the block's matches. It leaves out their weights if their tallies are exact, and so say
+// what those are. `marks` are those that the block's pieces were gathered with.
 fn search_block(
   edit sifter: Sifter,
   blocks: Blocks,
   scale: Scale,
   marks: ProofOnly<List<u8>>,
-) -> Batch {
+) -> Weighed {
   proved require blocks.is_gathered(marks) and is_scale_for(scale, blocks.lists, marks)
-  claim result.key == blocks.key and is_batch(result, blocks.lists, scale.need)
+  claim are_matches(result.hits, blocks.key, blocks.lists, scale.need)
 
   claim if scale.is_exact {
     every hit in result.hits {
@@ -606,7 +623,7 @@ fn search_block(
         == blocks.lists.required.sum(term => term.weight) + scale.worth[tally_of(hit)]
     }
   } else {
-    result.own.size() == result.hits.size and every i, hit in result.hits { group_of(hit) == i }
+    has_weights(result, blocks)
   }
 
   proof pieces_can_be_sifted(blocks, marks, scale)
@@ -627,12 +644,12 @@ fn search_block(
       worth_bounds_weight(blocks.pieces.optional, scale, offset_of(hit))
     }
 
-    batch = Batch { key: blocks.key, hits }
-    proof hits_make_batch(batch, blocks, marks, scale.need)
-    return batch
+    proof hits_are_matches(hits, blocks, marks, scale.need)
+    return Weighed { hits }
   }
 
-  batch = identify(blocks.key, hits, blocks.pieces, scale.need)
-  proof hits_make_batch(batch, blocks, marks, scale.need)
-  batch
+  found = weigh(hits, blocks.pieces, scale.need)
+  proof offsets_stand_for_items(blocks, marks, scale.need)
+  proof hits_are_matches(found.hits, blocks, marks, scale.need)
+  found
 }

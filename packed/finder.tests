@@ -17,7 +17,7 @@ fn items_read(clues: [(Role, SortedList)], threshold: Int) -> Int {
   }
 
   var finder = Finder.new(lists, threshold)
-  while finder.next_batch() is not none {}
+  while finder.next_hits() is not none {}
   finder.sifter.items_read
 }
 

@@ -1,5 +1,5 @@
 // With more than eight optional lists, a tally doesn't say which of them have an item. So each list
-// is asked about the hits that were left.
+// is asked about the matches whose supporters are wanted.
 
 part proofs/identify
 
@@ -10,17 +10,17 @@ import ../sorted_list { is_ascending }
 import ../support { is_by_position, positions_held, support_by_position }
 import ../terms { Term, Terms }
 import ./list { Bits, Offset, Piece, block_size, offsets_have }
-import ./matches { Batch, group_of }
+import ./matches { Batch, Groups, group_of }
 import ./sifter {
   Hit, Marked, are_in_order, are_valid, has_offset, hit_of, hits_fit_in_block, is_allowed_at,
   meets_at, offset_of, support_at, weight_at,
 }
 
-// Keeps the hits that really have enough weight, and gives each a group of its own.
-internal fn identify(key: Int, hits: [Hit], pieces: Terms<Marked>, need: Weight) -> Batch {
+// Gives each hit a group of its own.
+internal fn identify(key: Int, hits: [Hit], pieces: Terms<Marked>) -> Batch {
   proved require pieces.weights_fit() and are_valid(pieces.optional) and are_valid(pieces.required)
   proved require are_in_order(hits) and every hit in hits { is_allowed_at(pieces, offset_of(hit)) }
-  claim result.key == key and is_identified(result, hits, pieces, need)
+  claim result.key == key and is_identified(result, hits, pieces)
 
   terms = (pieces.optional + pieces.required).sorted_by(term => term.position)
   prove is_by_position(terms, pieces) and are_valid(terms)
@@ -30,30 +30,21 @@ internal fn identify(key: Int, hits: [Hit], pieces: Terms<Marked>, need: Weight)
   (weights, counts) = weigh(hits, terms, held)
   (positions, ends) = line_up(counts, terms, held, proof_only(hits))
 
-  given = pieces.required_weight()
   proof hits_fit_in_block(hits)
-  var batch = Batch { key, hits: [] }, start = 0
-  for index, hit in hits {
-    invariant start == row_start(hits, terms, index) and batch.hits.size <= index
-    invariant batch.key == key and is_identified(batch, hits[..index], pieces, need)
-    invariant every kept in batch.hits {
-      index > 0 and offset_of(kept) <= offset_of(hits[index - 1])
+  prove every index, hit in hits {
+    support_at(pieces, offset_of(hit)) == Support {
+      weight: weights[index],
+      supporters: positions[row_start(hits, terms, index)..ends[index]],
     }
-
-    offset = offset_of(hit)
-    proof support_by_position(terms, pieces, marked => marked.piece.has(offset))
-    prove support_at(pieces, offset)
-      == Support { weight: weights[index], supporters: positions[start..ends[index]] }
-    prove meets_at(pieces, offset, need) == (weights[index] - given >= need)
-    if weights[index] - given >= need {
-      batch.hits.push(hit_of(offset, u16(batch.hits.size)))
-      batch.own.add(weights[index], positions[start..ends[index]])
-    }
-
-    start = ends[index]
+  } by {
+    support_by_position(terms, pieces, marked => marked.piece.has(offset_of(hit)))
   }
 
-  batch
+  Batch {
+    key,
+    hits: List.filled_by(hits.size, index => hit_of(offset_of(hits[index]), u16(index))),
+    own: Groups.in_rows(weights, positions, ends),
+  }
 }
 
 // Returns each hit's weight, and how many supporters it has.
@@ -130,7 +121,7 @@ inline fn line_up(
 }
 
 // Returns the indexes of the hits that the piece has. It goes through whichever is shorter.
-fn held_by(piece: Piece, hits: [Hit]) -> List<u16> {
+internal fn held_by(piece: Piece, hits: [Hit]) -> List<u16> {
   proved require piece.is_valid() and are_in_order(hits)
   claim are_held(result, piece, hits)
 
@@ -183,6 +174,8 @@ inline fn indexes_where(hits: [Hit], test: fn(Hit) -> Bool) -> List<u16> {
     count += Int(test(hit))
   }
 
+  // Thousands of these may be held at once.
   indexes.truncate(count)
+  indexes.shrink_to_fit()
   indexes
 }

@@ -44,10 +44,23 @@ pub fn Groups.add(edit self, weight: Weight, supporters: [Int]) {
   @groups.push(Group { weight, start, end: @positions.size })
 }
 
-pub fn Groups.weights(self) -> List<Weight> {
-  claim result.size == @size() and every index, weight in result { @get(index)?.weight == weight }
+// Makes a group of each row of `positions`, without copying them. A row starts where the last
+// ended.
+internal fn Groups.in_rows(weights: [Int], take positions: List<Int>, ends: [Int]) -> Groups {
+  proved require weights.size == ends.size and every i, end in ends {
+    weights[i] >= 0 and 0 <= (ends.get(i - 1) else 0) <= end <= positions.size
+  }
 
-  @groups.map(group => group.weight)
+  claim result.size() == ends.size and every i, end in ends {
+    result.get(i)
+      == Support { weight: weights[i], supporters: positions[(ends.get(i - 1) else 0)..end] }
+  }
+
+  groups = List.filled_by(ends.size, i => {
+    Group { weight: weights[i], start: ends.get(i - 1) else 0, end: ends[i] }
+  })
+
+  Groups { groups, positions }
 }
 
 // One block's matches. The low half of each hit is the number of a group, which is one of the

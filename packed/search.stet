@@ -75,7 +75,7 @@ pub Search is Iterator {
     }
 
     if @given == @batch.hits.size and not @refill() { return none }
-    proof hits_have_support(@batch, @shared, @finder.blocks.lists, @finder.scale.need)
+    proof hits_have_support(@batch, @shared, @finder.blocks.lists)
     found = @batch.reader(@shared).get(@given)
     @given += 1
     @last = proof_only(found.item)
@@ -94,7 +94,8 @@ fn Search.refill(edit self) -> Bool {
     }
   }
 
-  @batch = @finder.next_batch() else return false
+  hits = @finder.next_hits() else return false
+  @batch = @finder.batch_of(hits)
   @given = 0
   true
 }

@@ -10,24 +10,44 @@ pub spec fn need_of(lists: Lists, threshold: Int) -> Int {
   max(threshold - lists.required.sum(term => term.weight), 0)
 }
 
-// The batch has exactly its block's matches, in order, and each hit leads to its item's support.
-pub spec fn is_batch(batch: Batch, lists: Lists, need: Int) -> Bool {
-  before_keys <= batch.key < after_keys
-    and are_in_order(batch.hits)
-    and (every hit in batch.hits {
-      spec item = batch.key * block_size + offset_of(hit)
-      meets_in(lists, item, need)
-        and if batch.own.size() == 0 {
-          is_tally_of(group_of(hit), lists, item)
-        } else {
-          batch.own.get(group_of(hit)) == support_in(lists, item)
-        }
-    })
-    and every item: Int {
-      if is_in_blocks(item, batch.key, batch.key + 1) and meets_in(lists, item, need) {
-        any hit in batch.hits { batch.key * block_size + offset_of(hit) == item }
-      }
+// The hits are some of the block's matches, in order. With few lists, each has its exact tally.
+pub spec fn are_some_matches(hits: [Hit], key: Int, lists: Lists, need: Int) -> Bool {
+  before_keys <= key < after_keys and are_in_order(hits) and every hit in hits {
+    spec item = key * block_size + offset_of(hit)
+    meets_in(lists, item, need)
+      and (lists.optional.size > most_exact_lists or is_tally_of(group_of(hit), lists, item))
+  }
+}
+
+pub spec fn are_matches(hits: [Hit], key: Int, lists: Lists, need: Int) -> Bool {
+  are_some_matches(hits, key, lists, need) and every item: Int {
+    if is_in_blocks(item, key, key + 1) and meets_in(lists, item, need) {
+      any hit in hits { key * block_size + offset_of(hit) == item }
     }
+  }
+}
+
+// The finder is at a block, and these are its matches.
+pub spec fn Finder.has_found(self, hits: [Hit]) -> Bool {
+  @blocks.is_gathered(marks_of(@scale, @blocks.lists))
+    and are_matches(hits, @blocks.key, @blocks.lists, @scale.need)
+}
+
+// Each of the batch's hits leads to its item's support.
+pub spec fn names_supporters(batch: Batch, lists: Lists) -> Bool {
+  every hit in batch.hits {
+    spec item = batch.key * block_size + offset_of(hit)
+    support_in(lists, item) is not none
+      and if batch.own.size() == 0 {
+        is_tally_of(group_of(hit), lists, item)
+      } else {
+        batch.own.get(group_of(hit)) == support_in(lists, item)
+      }
+  }
+}
+
+pub spec fn is_batch(batch: Batch, lists: Lists, need: Int) -> Bool {
+  are_matches(batch.hits, batch.key, lists, need) and names_supporters(batch, lists)
 }
 
 // Each exact tally is the number of the group that has its items' support.
@@ -122,11 +142,11 @@ pub spec fn are_listed(listed: [Listed], lists: Lists, need: Int, end: Int) -> B
     }
 }
 
-pub proof fn hits_have_support(batch: Batch, shared: Groups, lists: Lists, need: Int) {
-  require is_batch(batch, lists, need), are_shared(shared, lists)
+pub proof fn hits_have_support(batch: Batch, shared: Groups, lists: Lists) {
+  require names_supporters(batch, lists), are_shared(shared, lists)
   claim batch.listed(shared).size == batch.hits.size and every i, each in batch.listed(shared) {
     each.item == batch.key * block_size + offset_of(batch.hits[i])
-      and meets_in(lists, each.item, need)
+      and each.support is not none
       and each.support == support_in(lists, each.item)
   }
 }
@@ -140,7 +160,7 @@ proof fn batches_are_listed(batches: [Batch], shared: Groups, lists: Lists, need
   if batches.last() is some(last) {
     spec earlier = batches[..batches.size - 1]
     batches_are_listed(earlier, shared, lists, need, last.key)
-    hits_have_support(last, shared, lists, need)
+    hits_have_support(last, shared, lists)
   }
 }
 
@@ -159,24 +179,21 @@ proof fn offsets_stand_for_items(blocks: Blocks, marks: [u8], need: Int) {
   }
 }
 
-proof fn hits_make_batch(batch: Batch, blocks: Blocks, marks: [u8], need: Int) {
-  require blocks.is_gathered(marks), batch.key == blocks.key, are_in_order(batch.hits)
-  require every hit in batch.hits {
+proof fn hits_are_matches(hits: [Hit], blocks: Blocks, marks: [u8], need: Int) {
+  require blocks.is_gathered(marks), are_in_order(hits)
+  require every hit in hits {
     meets_at(blocks.pieces, offset_of(hit), need)
-      and if batch.own.size() == 0 {
-        is_tally_of(group_of(hit), blocks.lists, batch.key * block_size + offset_of(hit))
-      } else {
-        batch.own.get(group_of(hit)) == support_at(blocks.pieces, offset_of(hit))
-      }
+      and (blocks.lists.optional.size > most_exact_lists
+        or is_tally_of(group_of(hit), blocks.lists, blocks.key * block_size + offset_of(hit)))
   }
 
   require every offset in 0..block_size {
     if meets_at(blocks.pieces, offset, need) {
-      any hit in batch.hits { offset_of(hit) == offset }
+      any hit in hits { offset_of(hit) == offset }
     }
   }
 
-  claim is_batch(batch, blocks.lists, need)
+  claim are_matches(hits, blocks.key, blocks.lists, need)
 
   offsets_stand_for_items(blocks, marks, need)
 }
@@ -261,6 +278,11 @@ spec fn weight_of_hit(blocks: Blocks, hit: Hit) -> Int {
   support_in(blocks.lists, blocks.key * block_size + offset_of(hit))?.weight else 0
 }
 
+spec fn has_weights(found: Weighed, blocks: Blocks) -> Bool {
+  found.weights.size == found.hits.size
+    and every i, hit in found.hits { found.weights[i] == weight_of_hit(blocks, hit) }
+}
+
 spec fn weights_reaching(weights: [Weight], threshold: Int) -> Int {
   weights.count(weight => weight >= threshold)
 }
@@ -276,29 +298,22 @@ spec fn counts_yield(weights: [Weight], blocks: Blocks, need: Int, threshold: In
   }
 }
 
-proof fn hits_give_yield(
-  weights: [Weight],
-  batch: Batch,
-  blocks: Blocks,
-  need: Int,
-  threshold: Int,
-) {
-  require is_batch(batch, blocks.lists, need),
-    batch.key == blocks.key,
-    weights.size == batch.hits.size,
-    need >= 0
-  require every i, hit in batch.hits { weights[i] == weight_of_hit(blocks, hit) }
+proof fn hits_give_yield(found: Weighed, blocks: Blocks, need: Int, threshold: Int) {
+  spec (hits, weights) = (found.hits, found.weights)
+
+  require are_matches(hits, blocks.key, blocks.lists, need), has_weights(found, blocks), need >= 0
+
   claim counts_yield(weights, blocks, need, threshold)
 
   spec (lists, first) = (blocks.lists, blocks.key * block_size)
-  spec items = batch.hits.map(hit => first + offset_of(hit))
+  spec items = hits.map(hit => first + offset_of(hit))
   spec least = if need == 0 {
     threshold
   } else {
     max(threshold, need + lists.required.sum(term => term.weight))
   }
 
-  prove every i, hit in batch.hits {
+  prove every i, hit in hits {
     items[i] == first + offset_of(hit)
       and reaches(support_in(lists, items[i]), least) == (weights[i] >= least)
       and (weights[i] >= least) == (weights[i] >= threshold)
@@ -310,13 +325,13 @@ proof fn hits_give_yield(
     == items.count(item => reaches(support_in(lists, item), least))
 }
 
-proof fn batch_gives_yield(batch: Batch, lists: Lists, threshold: Int) {
-  require is_batch(batch, lists, need_of(lists, threshold))
-  claim batch.hits.size == yield_in(lists, threshold, batch.key, batch.key + 1)
+proof fn matches_give_yield(hits: [Hit], key: Int, lists: Lists, threshold: Int) {
+  require are_matches(hits, key, lists, need_of(lists, threshold))
+  claim hits.size == yield_in(lists, threshold, key, key + 1)
 
-  spec first = batch.key * block_size
-  spec items = batch.hits.map(hit => first + offset_of(hit))
-  prove every i, hit in batch.hits {
+  spec first = key * block_size
+  spec items = hits.map(hit => first + offset_of(hit))
+  prove every i, hit in hits {
     items[i] == first + offset_of(hit) and reaches(support_in(lists, items[i]), threshold)
   }
 

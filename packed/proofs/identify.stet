@@ -2,23 +2,16 @@
 
 part of identify
 
-// The batch has those of the hits that qualify, in order, and a group for each.
-pub spec fn is_identified(batch: Batch, hits: [Hit], pieces: Terms<Marked>, need: Int) -> Bool {
-  are_in_order(batch.hits)
-    and batch.own.size() == batch.hits.size
-    and (every i, hit in batch.hits {
-      group_of(hit) == i
-        and meets_at(pieces, offset_of(hit), need)
-        and batch.own.get(i) == support_at(pieces, offset_of(hit))
-    })
-    and every hit in hits {
-      if meets_at(pieces, offset_of(hit), need) {
-        any kept in batch.hits { offset_of(kept) == offset_of(hit) }
-      }
-    }
+// The batch has these hits' offsets, and a group for each.
+pub spec fn is_identified(batch: Batch, hits: [Hit], pieces: Terms<Marked>) -> Bool {
+  batch.own.size() == batch.hits.size == hits.size and every i, hit in batch.hits {
+    offset_of(hit) == offset_of(hits[i])
+      and group_of(hit) == i
+      and batch.own.get(i) == support_at(pieces, offset_of(hit))
+  }
 }
 
-spec fn is_among(indexes: [u16], index: Int) -> Bool {
+pub spec fn is_among(indexes: [u16], index: Int) -> Bool {
   any other in indexes { other == index }
 }
 
