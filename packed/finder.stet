@@ -205,11 +205,17 @@ fn overfilling_threshold(lists: Lists, threshold: Int, size: Wanted) -> Weight? 
     need -= need.ceil_div(3)
     if need <= scout.scale.need { break }
     higher = lists.required_weight() + need
-    if count_in(lists, higher, key, key + 1) > size { return higher }
+    var trial = Finder.new(lists, higher, key, key + 1)
+    if trial.next_hits() is some(hits) and hits.size > size { return higher }
+    if was_misled(trial.sifter, size) { break }
   }
 
   none
 }
+
+// Whether a threshold that gave too few matches still left plenty of hits to weigh. The tallies are
+// then too coarse for this block, and each lower threshold would weigh those hits again.
+fn was_misled(sifter: Sifter, wanted: Int) -> Bool { sifter.found().size / 2 > wanted }
 
 fn offer_band(all: Lists, band: Band<Int>, edit best: Shortlist<Int>) {
   proved require all.weights_fit() and every found in best.held() { found.weight > band.most }
@@ -575,6 +581,7 @@ fn best_weights(edit sifter: Sifter, blocks: Blocks, lowest: Scale, wanted: Int)
       scale = scale_for(blocks.lists, blocks.lists.required_weight() + need)
       weights = weigh_block(edit sifter, blocks, scale, proof_only(marks)).weights
       if weights.size >= wanted or need == 0 { return weights }
+      if was_misled(sifter, wanted) { break }
     }
   }
 
