@@ -2,18 +2,23 @@
 
 import ../clues as weights { WeightOverflow }
 import ../counting { has_support, is_after, reaches }
+import ../terms { Terms }
 import ../window { Match }
 import ./clues { Checked, Clue, are_terms_for, counted, overflow }
-import ./finder { Finder, are_shared, hits_have_support, is_batch, need_of, shared_groups }
-import ./list { after_keys, block_size }
+import ./finder { Finder, are_shared, hits_have_support, names_supporters, need_of, shared_groups }
+import ./list { after_keys, block_size, crowded }
 import ./matches { Batch, Groups }
-import ./sifter { offset_of }
+import ./sifter { Hit, Marked, offset_of, size_of }
 
 pub type Search {
   finder: Finder,
   shared: Groups,
-  batch: Batch = Batch { key: 0, hits: [] },
+  // The matches of the finder's block, and how many of them have been given.
+  hits: List<Hit> = [],
   given: Size = 0,
+  // The supporters of some of those, from the one at `first` on.
+  batch: Batch = Batch { key: 0, hits: [] },
+  first: Size = 0,
   // For proofs: what was asked, and the item of the last match that was given.
   internal readonly clues: ProofOnly<List<Clue>>,
   internal readonly threshold: ProofOnly<Int>,
@@ -22,14 +27,17 @@ pub type Search {
   claim are_terms_for(@finder.blocks.lists, @clues, @threshold)
   claim @finder.scale.need == need_of(@finder.blocks.lists, @threshold)
     and @finder.blocks.end == after_keys
-  claim are_shared(@shared, @finder.blocks.lists) and @given <= @batch.hits.size
-  claim @given == @batch.hits.size
-    or (@batch.key == @finder.blocks.key
-      and is_batch(@batch, @finder.blocks.lists, @finder.scale.need))
-  // The matches that have been given are those before the batch's next hit, or its block's end.
+  claim are_shared(@shared, @finder.blocks.lists)
+  claim @first <= @given <= @first + @batch.hits.size <= @hits.size
+  claim @given == @hits.size
+    or (@finder.has_found(@hits)
+      and @batch.key == @finder.blocks.key
+      and names_supporters(@batch, @finder.blocks.lists)
+      and every i, hit in @batch.hits { offset_of(hit) == offset_of(@hits[@first + i]) })
+  // The matches that have been given are those before the next hit, or the block's end.
   claim every item: Int {
-    spec next = if @given < @batch.hits.size {
-      @batch.key * block_size + offset_of(@batch.hits[@given])
+    spec next = if @given < @hits.size {
+      @finder.blocks.key * block_size + offset_of(@hits[@given])
     } else {
       (@finder.blocks.key + 1) * block_size
     }
@@ -74,9 +82,9 @@ pub Search is Iterator {
       }
     }
 
-    if @given == @batch.hits.size and not @refill() { return none }
+    if @given == @first + @batch.hits.size and not @refill() { return none }
     proof hits_have_support(@batch, @shared, @finder.blocks.lists)
-    found = @batch.reader(@shared).get(@given)
+    found = @batch.reader(@shared).get(@given - @first)
     @given += 1
     @last = proof_only(found.item)
     Match { item: found.item, weight: found.weight, supporters: found.supporters }
@@ -85,17 +93,34 @@ pub Search is Iterator {
 
 // Moves on to the next batch. Returns false if there's none.
 fn Search.refill(edit self) -> Bool {
-  proved require @given == @batch.hits.size
+  proved require @given == @first + @batch.hits.size
   claim if result {
-    @given < @batch.hits.size
+    @given < @first + @batch.hits.size
   } else {
     every item: Int {
       not (is_after(item, @last) and reaches(counted(@clues, item), @threshold))
     }
   }
 
-  hits = @finder.next_hits() else return false
-  @batch = @finder.batch_of(hits)
-  @given = 0
+  if @given == @hits.size {
+    @hits = @finder.next_hits() else return false
+    @given = 0
+  }
+
+  size = batch_size(@hits.size, @finder.blocks.pieces)
+  @batch = @finder.batch_of(@hits[@given..].first_items(size))
+  @first = @given
   true
+}
+
+// How many of a block's matches to list the supporters of at once. Each batch has to ask every
+// list, so a block is only divided as far as leaves a usual list hundreds of items in each. That
+// keeps a batch within about 4,096 supporters for each list.
+fn batch_size(matches: Size, pieces: Terms<Marked>) -> Size {
+  claim result >= 1
+
+  items = size_of(pieces.optional) + size_of(pieces.required)
+  lists = pieces.optional.size + pieces.required.size
+  batches = 1 + items / max(1, lists) / crowded
+  max(crowded, matches.ceil_div(batches))
 }

@@ -46,7 +46,7 @@ pub spec fn names_supporters(batch: Batch, lists: Lists) -> Bool {
   }
 }
 
-pub spec fn is_batch(batch: Batch, lists: Lists, need: Int) -> Bool {
+spec fn is_batch(batch: Batch, lists: Lists, need: Int) -> Bool {
   are_matches(batch.hits, batch.key, lists, need) and names_supporters(batch, lists)
 }
 
