@@ -23,6 +23,10 @@ pub spec fn reaches(support: Support?, threshold: Int) -> Bool {
   support is some(found) and found.weight >= threshold
 }
 
+pub spec fn has_weight(support: Support?, weight: Int) -> Bool {
+  support is some(found) and found.weight == weight
+}
+
 pub spec fn has_support(support: Support?, weight: Int, supporters: [Int]) -> Bool {
   support is some(found) and found.weight == weight and found.supporters == supporters
 }

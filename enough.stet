@@ -11,7 +11,7 @@ import ./pins { Pinnable, Pins, without_last_clue }
 import ./podium { Podium }
 import ./ranking { Band, bands }
 import ./search
-import ./shortlist { Shortlist, bands_give_page }
+import ./shortlist { Shortlist, bands_give_best, best_gives_page }
 import ./sizes { total_size }
 import ./sorted_list
 import ./support { light_items_stay }
@@ -161,6 +161,7 @@ Query<T: Ordered + Copy + Owned> is Pinnable {
   }
 }
 
+// Ranks the matches by their weights alone, and then finds the supporters of those on the page.
 fn ranked_page<T: Ordered + Copy + Owned>(
   clues: [Clue<T>],
   threshold: Int,
@@ -172,7 +173,24 @@ fn ranked_page<T: Ordered + Copy + Owned>(
     result.is_right(item => counted(clues, item), threshold, size, after, pins: [])
   }
 
-  (terms, all_bands) = (terms_of(clues), bands(threshold, after))
+  best = shortlist_for(terms_of(clues), threshold, size, after)
+  matches = Query { clues, threshold }.matches_among(best.items())
+  spec found = matches
+  shown = best.page_of(matches)
+  proof best_gives_page(best, found, shown, item => counted(clues, item), threshold, after)
+  shown
+}
+
+fn shortlist_for<T: Ordered + Copy + Owned>(
+  terms: Terms<[T]>,
+  threshold: Int,
+  size: Wanted,
+  after: Bookmark<T>?,
+) -> Shortlist<T> {
+  proved require is_searchable(terms)
+  claim result.size == size and result.has_best(item => support_in(terms, item), threshold, after)
+
+  all_bands = bands(threshold, after)
   var best = Shortlist<T>.new(size)
   for done, band in all_bands {
     invariant best.size == size
@@ -181,10 +199,8 @@ fn ranked_page<T: Ordered + Copy + Owned>(
     offer_band(terms, band, edit best)
   }
 
-  spec full = best
-  shown = best.into_page()
-  proof bands_give_page(full, all_bands, shown, item => support_in(terms, item), threshold, after)
-  shown
+  proof bands_give_best(best, all_bands, item => support_in(terms, item), threshold, after)
+  best
 }
 
 fn offer_band<T: Ordered + Copy + Owned>(

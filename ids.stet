@@ -9,7 +9,7 @@ import ./packed/clues as packed_clues { Checked, counted, match_count, overflow 
 import ./packed/finder { count_in_range }
 import ./packed/list as packed_list
 import ./packed/matches
-import ./packed/query { Query }
+import ./packed/query { Query, ranked_page }
 import ./packed/search
 import ./pins { Pins }
 import ./ranking
@@ -91,10 +91,7 @@ pub fn page(
     result.is_right(item => counted(clues, item), threshold, size, after, pins)
   }
 
-  if pins.is_empty() {
-    return finder.page(Checked.of(clues), threshold, size, after)
-  }
-
+  if pins.is_empty() { return ranked_page(clues, threshold, size, after) }
   Pins.of(pins).page(Query { clues, threshold }, size, after)
 }
 

@@ -1,7 +1,7 @@
 // The order that pages give matches in, and a caller's place in it.
 
 import ./clues { Weight }
-import ./counting { Support, has_support, is_after, precedes }
+import ./counting { Support, has_support, has_weight, is_after, precedes, reaches }
 import ./window { Match }
 
 // A place in rank order, which needn't be a match's. It borrows no list.
@@ -45,37 +45,8 @@ internal spec fn are_ranked<T: Ordered + Copy + Owned>(matches: [Match<T>], pins
   }
 }
 
-// How many of the matches have this weight and item.
-internal spec fn count_at<T: Ordered + Copy + Owned>(
-  matches: [Match<T>],
-  weight: Int,
-  item: T,
-) -> Int {
-  claim result >= 0
-
-  matches.count(found => found.weight == weight and found.item == item)
-}
-
-internal spec fn have_no_repeat<T: Ordered + Copy + Owned>(matches: [Match<T>]) -> Bool {
-  every weight: Int {
-    every item: T { count_at(matches, weight, item) <= 1 }
-  }
-}
-
-proof fn sorting_ranks<T: Ordered + Copy + Owned>(sorted: [Match<T>], matches: [Match<T>]) {
-  require is_permutation(sorted, matches), have_no_repeat(matches)
-  require sorted.sorted((a, b) => ranks_before(a, b))
-  claim are_ranked(sorted, pins: [])
-
-  prove every j in 0..sorted.size {
-    every i in 0..j {
-      sorted[i].weight != sorted[j].weight or sorted[i].item != sorted[j].item
-    }
-  } by {
-    prove count_at(sorted, sorted[j].weight, sorted[j].item)
-      == count_at(matches, sorted[j].weight, sorted[j].item)
-  }
-}
+// All that ranking needs of a match. Its supporters are only listed if it gets onto the page.
+internal data Rank<T: Ordered + Copy + Owned> { item: T, weight: Weight }
 
 // What both modules claim of a page. `counted` gives each item's support, as counting finds it.
 internal spec fn Page.is_right(
@@ -123,22 +94,6 @@ internal spec fn is_match_after<T: Ordered + Copy + Owned>(
   support is some(found) and found.weight >= threshold and follows(found.weight, item, after, pins)
 }
 
-internal fn page_of<T: Ordered + Copy + Owned>(
-  take matches: List<Match<T>>,
-  has_more: Bool,
-) -> Page<T> {
-  proved require have_no_repeat(matches)
-  claim is_permutation(result.matches, old matches) and are_ranked(result.matches, pins: [])
-  claim (result.next is not none) == (has_more and result.matches.size > 0)
-  claim if result.next is some(mark) {
-    result.matches.last() is some(last) and last.weight == mark.weight and last.item == mark.item
-  }
-
-  matches.sort_with((a, b) => ranks_before(a, b))
-  proof sorting_ranks(matches, old matches)
-  page_in_order(matches, has_more)
-}
-
 internal fn page_in_order<T: Ordered + Copy + Owned>(
   take matches: List<Match<T>>,
   has_more: Bool,
@@ -157,8 +112,23 @@ internal fn page_in_order<T: Ordered + Copy + Owned>(
   Page { matches, next }
 }
 
-internal fn ranks_before<T: Ordered + Copy + Owned>(a: Match<T>, b: Match<T>) -> Bool {
-  a.weight > b.weight or (a.weight == b.weight and a.item < b.item)
+// Whether these are the items that reach the threshold, in ascending order, with their weights.
+internal spec fn are_ranks<T: Ordered + Copy + Owned>(
+  ranks: [Rank<T>],
+  support: fn(T) -> Support?,
+  threshold: Int,
+) -> Bool {
+  (every j in 0..ranks.size {
+    every i in 0..j { ranks[i].item < ranks[j].item }
+  })
+    and (every rank in ranks {
+      rank.weight >= threshold and has_weight(support(rank.item), rank.weight)
+    })
+    and every item: T {
+      if reaches(support(item), threshold) {
+        any rank in ranks { rank.item == item }
+      }
+    }
 }
 
 // The matches that weigh from `least` to `most`, and whose items are greater than `after`.

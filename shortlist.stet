@@ -1,22 +1,23 @@
-// Keeps the best matches that a search has found, until they become a page.
+// Keeps the ranks of the best matches that a search has found, until they become a page.
 
 part proofs/shortlist
 
 import parallel
-import ./counting { Support, has_support, outranks }
+import ./counting { Support, has_support, has_weight, outranks }
+import ./pins { are_matches_by }
 import ./podium { Divided, Wanted }
 import ./ranking {
-  Band, Bookmark, Page, are_bands, are_ranked, count_at, follows, have_no_repeat, is_match_after,
-  page_of, ranks_before,
+  Band, Bookmark, Page, Rank, are_bands, are_ranked, follows, is_match_after, page_in_order,
 }
+import ./sorted_list { SortedList }
 import ./window { Match }
 
 internal type Shortlist<T: Ordered + Copy + Owned> {
   pub readonly size: Wanted,
   // The one that ranks last is on top.
-  kept: Heap<Match<T>> = Heap(),
+  kept: Heap<Rank<T>> = Heap(),
   // A match that there was no room for, which shows that another page follows.
-  left_out: Match<T>? = none,
+  left_out: Rank<T>? = none,
 }
   claim @kept.size <= @size and is_heap(@kept.items(), ranks_after)
   claim have_no_repeat(@kept.items())
@@ -45,7 +46,7 @@ internal fn Shortlist.threshold(self, band: Band<T>) -> Int? {
 }
 
 // Whether the band's next match could change the page.
-internal inline fn Shortlist.wants(self, band: Band<T>, weight: Int, item: T) -> Bool {
+inline fn Shortlist.wants(self, band: Band<T>, weight: Int, item: T) -> Bool {
   claim if result { band.has(weight, item) }
   claim if band.has(weight, item) and @is_ready_for(band, item) {
     result or @is_beaten(weight, item)
@@ -55,7 +56,7 @@ internal inline fn Shortlist.wants(self, band: Band<T>, weight: Int, item: T) ->
   least <= weight <= band.most and if band.after is some(start) { start < item } else { true }
 }
 
-internal fn Shortlist.offer(edit self, take found: Match<T>) {
+internal fn Shortlist.offer(edit self, take found: Rank<T>) {
   proved require every own in @held() { own.weight != found.weight or own.item != found.item }
   spec offered = old found
   claim @size == old @size and @covers(offered.weight, offered.item)
@@ -84,6 +85,22 @@ internal fn Shortlist.offer(edit self, take found: Match<T>) {
     @left_out = @kept.pop(ranks_after)
     proof one_more_match(all, @kept.items(), all[0])
     proof others_are_ahead(@kept.items(), all[0])
+  }
+}
+
+// Offers the band's next matches, which are in ascending order.
+internal fn Shortlist.offer_all(edit self, band: Band<T>, take ranks: List<Rank<T>>) {
+  proved require every rank in ranks { @is_ready_for(band, rank.item) }
+  proved require every j in 0..ranks.size {
+    every i in 0..j { ranks[i].item < ranks[j].item }
+  }
+
+  claim @has_been_offered(old self, band, old ranks)
+
+  for done, rank in take ranks {
+    invariant @has_been_offered(old self, band, (old ranks)[..done])
+
+    if @wants(band, rank.weight, rank.item) { @offer(rank) }
   }
 }
 
@@ -205,7 +222,7 @@ fn Shortlist.merge(edit self, take other: Shortlist<T>) {
   }
 }
 
-fn Shortlist.into_held(take self) -> List<Match<T>> {
+fn Shortlist.into_held(take self) -> List<Rank<T>> {
   claim identical(result, (old self).held()) and have_no_repeat(result)
 
   Shortlist { kept, left_out, .. } = take self
@@ -214,11 +231,21 @@ fn Shortlist.into_held(take self) -> List<Match<T>> {
   held
 }
 
-internal fn Shortlist.into_page(take self) -> Page<T> {
-  claim (old self).is_shown_by(result)
+// The items that are on the page.
+internal fn Shortlist.items(self) -> SortedList<T> {
+  claim every item: T { result.items.has(item) == @has_item(item) }
 
-  has_more = @has_more()
-  page_of((take @kept).into_list(), has_more)
+  SortedList.by_sorting(@kept.unordered().map(rank => rank.item))
 }
 
-fn ranks_after<T: Ordered + Copy + Owned>(a: Match<T>, b: Match<T>) -> Bool { ranks_before(b, a) }
+// Makes the page, given the matches of its items.
+internal fn Shortlist.page_of(self, take matches: List<Match<T>>) -> Page<T> {
+  claim @is_shown_by(result, old matches)
+
+  matches.sort_with((a, b) => a.weight > b.weight or (a.weight == b.weight and a.item < b.item))
+  page_in_order(matches, @has_more())
+}
+
+fn ranks_after<T: Ordered + Copy + Owned>(a: Rank<T>, b: Rank<T>) -> Bool {
+  a.weight < b.weight or (a.weight == b.weight and b.item < a.item)
+}

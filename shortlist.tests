@@ -1,13 +1,20 @@
 import ./ranking { Bookmark }
 
 fn offer_each(edit shortlist: Shortlist<Int>, offers: [(Int, Int)]) {
-  for (item, weight) in offers { shortlist.offer(Match { item, weight, supporters: [] }) }
+  for (item, weight) in offers { shortlist.offer(Rank { item, weight }) }
+}
+
+fn page_for(shortlist: Shortlist<Int>) -> Page<Int> {
+  shortlist.page_of(shortlist.kept.unordered().map(rank => {
+    Match { item: rank.item, weight: rank.weight, supporters: [] }
+  }))
 }
 
 test "a shortlist keeps the heaviest matches, and of a tie the smallest items" {
   var shortlist = Shortlist<Int>.new(3)
   offer_each(edit shortlist, [(4, 1), (9, 2), (3, 1), (7, 2), (5, 1)])
-  page = shortlist.into_page()
+  expect shortlist.items().items == [3, 7, 9]
+  page = page_for(shortlist)
   expect page.matches.map(found => found.item) == [7, 9, 3]
   expect page.next == Bookmark.of(1, 3)
 }
@@ -15,7 +22,7 @@ test "a shortlist keeps the heaviest matches, and of a tie the smallest items" {
 test "a page that's full has no bookmark unless a match was left out" {
   var shortlist = Shortlist<Int>.new(2)
   offer_each(edit shortlist, [(1, 5), (2, 7)])
-  expect shortlist.into_page().next is none
+  expect page_for(shortlist).next is none
 }
 
 test "the threshold rises above the last match kept, once one has been left out" {

@@ -161,15 +161,7 @@ internal fn Walk.offer_matches(edit self, band: Band<T>, edit best: Shortlist<T>
 
   least = best.threshold(band) else return false
   window = @next_window(least) else return false
-  var matches = List<Match<T>>()
-  window.add_matches(edit matches)
-  spec all = matches
-  for done, found in take matches {
-    invariant best.has_been_offered(old best, band, all[..done])
-
-    if best.wants(band, found.weight, found.item) { best.offer(found) }
-  }
-
+  best.offer_all(band, window.ranks())
   true
 }
 

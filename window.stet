@@ -10,6 +10,7 @@ import ./clues { Weight, is_searchable, support_in }
 import ./counting { has_support, reaches }
 import ./gallop { count_below }
 import ./podium { Podium }
+import ./ranking { Rank, are_ranks }
 import ./sizes { total_size }
 import ./sorted_list { is_ascending }
 import ./support {
@@ -143,6 +144,16 @@ internal fn Window.offer_weights(self, edit podium: Podium) {
   } by {
     candidates_give_yield(self, given, threshold)
   }
+}
+
+internal fn Window.ranks(self) -> List<Rank<T>> {
+  proved require @is_searched()
+  claim are_ranks(result, item => support_in(@terms, item), @threshold)
+
+  given = @terms.required_weight()
+  @candidates.map(candidate => {
+    Rank { item: @entries[candidate.entry].item, weight: given + candidate.weight }
+  })
 }
 
 // One in a chain of the lists that have a candidate.

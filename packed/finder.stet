@@ -4,18 +4,17 @@ part proofs/finder
 
 import parallel
 import ../clues { Weight }
-import ../counting { Support, has_support, reaches }
+import ../counting { Support, reaches }
 import ../podium { Divided, Podium, Wanted }
 import ../quantiles { quantiles }
-import ../ranking { Band, Bookmark, Page, are_bands, bands }
-import ../shortlist { Ranked, Shortlist, bands_give_page }
+import ../ranking { Band, Bookmark, Rank, are_bands, are_ranks, bands }
+import ../shortlist { Ranked, Shortlist, bands_give_best }
 import ../sizes { add_sizes, total_size }
 import ../support {
   alike_one_by_one, is_by_position, light_items_stay, meets, positions_held, same_support,
   support_by_position, weight_held,
 }
 import ../terms { Term, Terms, weight_of }
-import ../window { Match }
 import ./blocks {
   Blocks, Lists, exact_tally_names_lists, has_no_match, is_in_blocks, is_scale_for, is_tally_of,
   marks_of, pieces_can_be_sifted, pieces_keep_support, support_in,
@@ -154,8 +153,14 @@ pub fn highest_threshold(checked: Checked, wanted: Wanted) -> Weight? {
   podium.answer()
 }
 
-pub fn page(checked: Checked, threshold: Int, size: Wanted, after: Bookmark<Int>?) -> Page<Int> {
-  claim result.is_right(item => support_in(checked.lists, item), threshold, size, after, pins: [])
+internal fn shortlist_for(
+  checked: Checked,
+  threshold: Int,
+  size: Wanted,
+  after: Bookmark<Int>?,
+) -> Shortlist<Int> {
+  claim result.size == size
+    and result.has_best(item => support_in(checked.lists, item), threshold, after)
 
   lists = checked.lists
   all_bands = bands_for(lists, threshold, size, after)
@@ -167,14 +172,12 @@ pub fn page(checked: Checked, threshold: Int, size: Wanted, after: Bookmark<Int>
     offer_band(lists, band, edit best)
   }
 
-  spec full = best
-  shown = best.into_page()
-  proof bands_give_page(full, all_bands, shown, item => support_in(lists, item), threshold, after)
-  shown
+  proof bands_give_best(best, all_bands, item => support_in(lists, item), threshold, after)
+  best
 }
 
-// Listing all the matches of a crowded first block takes a large share of a page's time. So a first
-// page starts with the weights that are enough to overfill it from that block alone.
+// Weighing all the matches of a crowded first block takes a large share of a page's time. So a
+// first page starts with the weights that are enough to overfill it from that block alone.
 fn bands_for(lists: Lists, threshold: Int, size: Wanted, after: Bookmark<Int>?) -> List<Band<Int>> {
   proved require lists.weights_fit()
   claim are_bands(result, threshold, after)
@@ -233,7 +236,6 @@ fn offer_band(all: Lists, band: Band<Int>, edit best: Shortlist<Int>) {
     light_items_stay(lists, all, band.most, list => list.has(item))
   }
 
-  shared = shared_groups(lists)
   start = if band.after is some(item) { item >> offset_bits } else { before_keys }
 
   // The first few blocks usually give the rest a threshold to start from.
@@ -246,7 +248,7 @@ fn offer_band(all: Lists, band: Band<Int>, edit best: Shortlist<Int>) {
       item => first.support_left(item),
     )
 
-    if not first.offer_matches(shared, band, edit best) { return }
+    if not first.offer_matches(band, edit best) { return }
     if best.has_more() { break }
   }
 
@@ -297,7 +299,6 @@ Parts is Ranked {
     claim terminates
 
     (start, end) = (@bounds[part], @bounds[part + 1])
-    shared = shared_groups(@lists)
     var finder = Finder.new(@lists, band.least, start, end), best = Shortlist<Int>.new(size)
     spec (empty, whole) = (best, finder)
     loop {
@@ -309,7 +310,7 @@ Parts is Ranked {
         item => finder.support_left(item),
       )
 
-      if not finder.offer_matches(shared, band, edit best) { return best }
+      if not finder.offer_matches(band, edit best) { return best }
     }
   }
 }
@@ -518,14 +519,8 @@ fn Finder.offer_block(edit self, edit podium: Podium) -> Bool {
 }
 
 // Offers the next block's matches that might get onto the page. Returns false if none can any more.
-fn Finder.offer_matches(
-  edit self,
-  shared: Groups,
-  band: Band<Int>,
-  edit best: Shortlist<Int>,
-) -> Bool {
-  proved require are_shared(shared, @blocks.lists)
-    and best.is_ready(band, item => @support_left(item))
+fn Finder.offer_matches(edit self, band: Band<Int>, edit best: Shortlist<Int>) -> Bool {
+  proved require best.is_ready(band, item => @support_left(item))
   claim terminates
   claim identical(@blocks.lists, old @blocks.lists) and @blocks.end == old @blocks.end
   claim if result { old @blocks.key < @blocks.key < @blocks.end }
@@ -540,25 +535,22 @@ fn Finder.offer_matches(
   if @blocks.lists.need(least) != @scale.need { @scale = scale_for(@blocks.lists, least) }
   if not @blocks.advance(@scale) { return false }
 
-  sifted = search_block(edit @sifter, @blocks, @scale, proof_only(marks_of(@scale, @blocks.lists)))
-  batch = @batch_of(sifted.hits)
-  proof hits_have_support(batch, shared, @blocks.lists)
-  reader = batch.reader(shared)
-  spec var offered = List<Match<Int>>()
-  for index in 0..batch.hits.size {
-    invariant offered.size == index and best.has_been_offered(old best, band, offered)
-    invariant every i, found in offered {
-      found.item == reader.listed()[i].item
-        and has_support(reader.listed()[i].support, found.weight, found.supporters)
-    }
+  found = weigh_block(edit @sifter, @blocks, @scale, proof_only(marks_of(@scale, @blocks.lists)))
+  first = @blocks.key * block_size
+  ranks = List.filled_by(found.hits.size, i => {
+    Rank { item: first + offset_of(found.hits[i]), weight: found.weights[i] }
+  })
 
-    found = reader.get(index)
-    spec offered += [Match { item: found.item, weight: found.weight, supporters: found.supporters }]
-    if best.wants(band, found.weight, found.item) {
-      best.offer(Match { item: found.item, weight: found.weight, supporters: found.supporters })
-    }
-  }
-
+  prove are_ranks(
+    ranks,
+    item => if is_in_blocks(item, @blocks.key, @blocks.key + 1) {
+      support_in(@blocks.lists, item)
+    } else {
+      none
+    },
+    least,
+  )
+  best.offer_all(band, ranks)
   true
 }
 

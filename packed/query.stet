@@ -1,9 +1,11 @@
-// Searches packed lists among a page's pins, or outside them.
+// Makes a page from packed lists, and searches them among its pins or outside them.
 
+import ../clues as weights { WeightOverflow }
 import ../counting { Support, has_support, is_after, reaches }
 import ../pins { Pinnable, are_matches_by, without_last_clue }
 import ../podium { Wanted }
 import ../ranking { Bookmark, Page }
+import ../shortlist { best_gives_page }
 import ../sorted_list { SortedList }
 import ../window { Match }
 import ./clues { Checked, Clue, counted, one_more_clue, overflow }
@@ -36,8 +38,24 @@ pub Query is Pinnable {
     list = pack(items)
     pinned = Clue.forbidden(list)
     proof one_more_clue(@clues, pinned)
-    finder.page(Checked.of(@clues + [pinned]), @threshold, size, after)
+    ranked_page(@clues + [pinned], @threshold, size, after)
   }
+}
+
+// Ranks the matches by their weights alone, and then finds the supporters of those on the page.
+pub fn ranked_page(clues: [Clue], threshold: Int, size: Wanted, after: Bookmark<Int>?) -> Page<Int>
+    fails WeightOverflow {
+  claim fails == overflow(clues)
+  claim if succeeds {
+    result.is_right(item => counted(clues, item), threshold, size, after, pins: [])
+  }
+
+  best = finder.shortlist_for(Checked.of(clues), threshold, size, after)
+  matches = Query { clues, threshold }.matches_among(best.items())
+  spec found = matches
+  shown = best.page_of(matches)
+  proof best_gives_page(best, found, shown, item => counted(clues, item), threshold, after)
+  shown
 }
 
 fn pack(list: SortedList<Int>) -> packed_list.SortedList {

@@ -2,19 +2,36 @@
 
 part of shortlist
 
-internal spec fn Shortlist.held(self) -> [Match<T>] {
+internal spec fn Shortlist.held(self) -> [Rank<T>] {
   @kept.items() + if @left_out is some(found) { [found] } else { [] }
 }
 
-internal spec fn is_among<T: Ordered + Copy + Owned>(found: Match<T>, matches: [Match<T>]) -> Bool {
-  any other in matches { identical(other, found) }
+internal spec fn is_among<T: Ordered + Copy + Owned>(found: Rank<T>, ranks: [Rank<T>]) -> Bool {
+  any other in ranks { identical(other, found) }
+}
+
+// How many of the ranks have this weight and item.
+spec fn count_at<T: Ordered + Copy + Owned>(ranks: [Rank<T>], weight: Int, item: T) -> Int {
+  claim result >= 0
+
+  ranks.count(found => found.weight == weight and found.item == item)
+}
+
+spec fn have_no_repeat<T: Ordered + Copy + Owned>(ranks: [Rank<T>]) -> Bool {
+  every weight: Int {
+    every item: T { count_at(ranks, weight, item) <= 1 }
+  }
+}
+
+internal spec fn Shortlist.has_item(self, item: T) -> Bool {
+  any rank in @kept.items() { rank.item == item }
 }
 
 // How many of the matches rank before this weight and item.
-spec fn count_ahead<T: Ordered + Copy + Owned>(matches: [Match<T>], weight: Int, item: T) -> Int {
-  claim 0 <= result <= matches.size
+spec fn count_ahead<T: Ordered + Copy + Owned>(ranks: [Rank<T>], weight: Int, item: T) -> Int {
+  claim 0 <= result <= ranks.size
 
-  matches.count(found => outranks(found.weight, found.item, weight, item))
+  ranks.count(found => outranks(found.weight, found.item, weight, item))
 }
 
 spec fn Shortlist.ahead_of(self, weight: Int, item: T) -> Int {
@@ -57,8 +74,7 @@ internal spec fn Shortlist.has_searched(
   @size == before.size
     and (every found in @held() {
       is_among(found, before.held())
-        or (band.has(found.weight, found.item)
-          and has_support(whole(found.item), found.weight, found.supporters))
+        or (band.has(found.weight, found.item) and has_weight(whole(found.item), found.weight))
     })
     and (every weight: Int {
       every item: T {
@@ -79,19 +95,19 @@ internal spec fn Shortlist.has_been_offered(
   self,
   before: Shortlist<T>,
   band: Band<T>,
-  matches: [Match<T>],
+  ranks: [Rank<T>],
 ) -> Bool {
   @size == before.size
     and (every found in @held() {
       is_among(found, before.held())
-        or (band.has(found.weight, found.item) and is_among(found, matches))
+        or (band.has(found.weight, found.item) and is_among(found, ranks))
     })
     and (every weight: Int {
       every item: T {
         if before.covers(weight, item) { @covers(weight, item) }
       }
     })
-    and every found in matches {
+    and every found in ranks {
       if band.has(found.weight, found.item) { @covers(found.weight, found.item) }
     }
 }
@@ -147,7 +163,7 @@ internal proof fn searches_add_up<T: Ordered + Copy + Owned>(
 // It has been given all the matches in these bands, and nothing else.
 internal spec fn Shortlist.has_bands(self, bands: [Band<T>], support: fn(T) -> Support?) -> Bool {
   (every found in @held() {
-    has_support(support(found.item), found.weight, found.supporters)
+    has_weight(support(found.item), found.weight)
       and any band in bands { band.has(found.weight, found.item) }
   })
     and every item: T {
@@ -157,10 +173,49 @@ internal spec fn Shortlist.has_bands(self, bands: [Band<T>], support: fn(T) -> S
     }
 }
 
-internal spec fn Shortlist.is_shown_by(self, page: Page<T>) -> Bool {
-  is_permutation(page.matches, @kept.items())
-    and are_ranked(page.matches, pins: [])
-    and (page.next is not none) == (@left_out is not none)
+// It has been given all the matches that follow the bookmark, and nothing else.
+internal spec fn Shortlist.has_best(
+  self,
+  support: fn(T) -> Support?,
+  threshold: Int,
+  after: Bookmark<T>?,
+) -> Bool {
+  (every found in @held() {
+    has_weight(support(found.item), found.weight)
+      and is_match_after(support(found.item), found.item, threshold, after, pins: [])
+  })
+    and every item: T {
+      if is_match_after(support(item), item, threshold, after, pins: [])
+          and support(item) is some(own) {
+        @covers(own.weight, item)
+      }
+    }
+}
+
+internal proof fn bands_give_best<T: Ordered + Copy + Owned>(
+  best: Shortlist<T>,
+  bands: [Band<T>],
+  support: fn(T) -> Support?,
+  threshold: Int,
+  after: Bookmark<T>?,
+) {
+  require are_bands(bands, threshold, after), best.has_bands(bands, support)
+  require every item: T {
+    if support(item) is some(own) { 0 <= own.weight <= Int.max_value() }
+  }
+
+  claim best.has_best(support, threshold, after)
+}
+
+internal spec fn Shortlist.is_shown_by(self, page: Page<T>, matches: [Match<T>]) -> Bool {
+  is_permutation(page.matches, matches)
+    and (every j in 0..page.matches.size {
+      every i in 0..j {
+        spec (a, b) = (page.matches[i], page.matches[j])
+        not outranks(b.weight, b.item, a.weight, a.item)
+      }
+    })
+    and (page.next is not none) == (@left_out is not none and matches.size > 0)
     and if page.next is some(mark) {
       page.matches.last() is some(last) and last.weight == mark.weight and last.item == mark.item
     } else {
@@ -168,15 +223,20 @@ internal spec fn Shortlist.is_shown_by(self, page: Page<T>) -> Bool {
     }
 }
 
-internal proof fn bands_give_page<T: Ordered + Copy + Owned>(
+internal proof fn best_gives_page<T: Ordered + Copy + Owned>(
   best: Shortlist<T>,
-  bands: [Band<T>],
+  matches: [Match<T>],
   page: Page<T>,
   support: fn(T) -> Support?,
   threshold: Int,
   after: Bookmark<T>?,
 ) {
-  require are_bands(bands, threshold, after), best.has_bands(bands, support), best.is_shown_by(page)
+  require best.has_best(support, threshold, after), best.is_shown_by(page, matches)
+  require are_matches_by(
+    matches,
+    item => if best.has_item(item) { support(item) } else { none },
+    threshold,
+  )
   require every item: T {
     if support(item) is some(own) { 0 <= own.weight <= Int.max_value() }
   }
@@ -184,36 +244,32 @@ internal proof fn bands_give_page<T: Ordered + Copy + Owned>(
   claim page.is_right(support, threshold, best.size, after, pins: [])
 
   spec kept = best.kept.items()
-  prove every found in best.held() {
-    found.weight >= threshold
-      and has_support(support(found.item), found.weight, found.supporters)
-      and follows(found.weight, found.item, after, pins: [])
+  prove every rank in kept { is_among(rank, best.held()) }
+  prove kept.all_distinct(rank => rank.item)
+  prove page.matches.all_distinct(found => found.item)
+  prove every found in page.matches {
+    has_support(support(found.item), found.weight, found.supporters)
+      and any rank in kept { rank.item == found.item and rank.weight == found.weight }
   }
 
-  prove every found in page.matches { is_among(found, kept) }
-  prove every found in page.matches { is_among(found, best.held()) }
+  prove every rank in kept {
+    any found in page.matches { found.item == rank.item }
+  }
+
+  pigeonhole(kept, rank => rank.item, page.matches.map(found => found.item))
+  pigeonhole(page.matches, found => found.item, kept.map(rank => rank.item))
+  prove page.matches.size == kept.size and are_ranked(page.matches, pins: [])
   prove every weight: Int {
     every item: T {
       if best.keeps(weight, item) {
         any found in page.matches { found.item == item }
       }
     }
-  } by {
-    prove count_at(page.matches, weight, item) == count_at(kept, weight, item)
   }
 
   prove every weight: Int {
     every item: T {
       if best.is_beaten(weight, item) { follows(weight, item, page.next, pins: []) }
-    }
-  } by {
-    prove count_ahead(page.matches, weight, item) == count_ahead(kept, weight, item)
-  }
-
-  prove every item: T {
-    if is_match_after(support(item), item, threshold, after, pins: [])
-        and support(item) is some(own) {
-      best.covers(own.weight, item)
     }
   }
 
@@ -224,9 +280,9 @@ internal proof fn bands_give_page<T: Ordered + Copy + Owned>(
 }
 
 proof fn one_more_match<T: Ordered + Copy + Owned>(
-  more: [Match<T>],
-  fewer: [Match<T>],
-  found: Match<T>,
+  more: [Rank<T>],
+  fewer: [Rank<T>],
+  found: Rank<T>,
 ) {
   require is_permutation(more, fewer + [found])
   claim every weight: Int {
@@ -240,7 +296,7 @@ proof fn one_more_match<T: Ordered + Copy + Owned>(
   }
 }
 
-proof fn others_are_ahead<T: Ordered + Copy + Owned>(others: [Match<T>], last: Match<T>) {
+proof fn others_are_ahead<T: Ordered + Copy + Owned>(others: [Rank<T>], last: Rank<T>) {
   require count_at(others, last.weight, last.item) == 0
   require every found in others { not ranks_after(found, last) }
   claim every weight: Int {
