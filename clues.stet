@@ -85,6 +85,9 @@ pub fn Clue.forbidden(list: SortedList<T>) -> Clue<T> {
   Clue { items: list.items, role: :forbidden, weight: 0 }
 }
 
+// With each clue counted once, a threshold of 1 gives the same items as one of 0 does.
+internal fn Clue.counted_once(self) -> Clue<T> { Clue { ..self, weight: 1 } }
+
 pub fn terms_of<T: Ordered + Copy + Owned>(clues: [Clue<T>]) -> Terms<[T]> fails WeightOverflow {
   claim fails == (clues.sum(clue => clue.weight) > Int.max_value())
   claim if succeeds { is_searchable(result) }

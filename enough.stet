@@ -148,6 +148,14 @@ Query<T: Ordered + Copy + Owned> is Pinnable {
     without_last_clue(find(@clues + [pinned], @threshold))
   }
 
+  fn count_among(self, items: SortedList<T>) -> Size {
+    pinned = Clue.required(items, weight: 0)
+    if @threshold > 0 { return count(@clues + [pinned], @threshold) }
+
+    // A pin that's in no other list mustn't count.
+    count(@clues.map(clue => clue.counted_once()) + [pinned], 1)
+  }
+
   fn has_match_outside(self, items: SortedList<T>) -> Bool {
     pinned = Clue.forbidden(items)
     proof one_more_clue(@clues, pinned)

@@ -33,6 +33,10 @@ internal trait Pinnable {
       )
     }
 
+  // Returns how many those are, without their supporters. It only affects memory, never the answer.
+  count_among(self, items: SortedList<Self.Item>) -> Size fails WeightOverflow
+    claim if fails { @overflows() }
+
   has_match_outside(self, items: SortedList<Self.Item>) -> Bool fails WeightOverflow
     claim fails == @overflows()
     claim if succeeds {
@@ -161,7 +165,8 @@ fn Pins.matches_from<T, Q: Pinnable of T>(
     invariant start <= done <= @given.size and (done == start or not query.overflows())
     invariant are_pinned(matches, @given, start, done, item => query.support(item), query.least())
 
-    end = min(done + max(done - start, first_batch), @given.size)
+    longest = min(done + max(done - start, first_batch), @given.size)
+    end = done + fitting(query, @given[done..longest], max(size - matches.size, first_batch))
     var batch = query.matches_among(SortedList.by_sorting(@given[done..end]))
     batch.retain(found => @place(found.item) >= done)
     batch.sort_by(found => @place(found.item))
@@ -171,6 +176,23 @@ fn Pins.matches_from<T, Q: Pinnable of T>(
   }
 
   matches
+}
+
+// Halves the pins until at most `room` of them are matches, and returns how many are left. After a
+// long run of pins that aren't, a batch could otherwise list the supporters of thousands that are.
+fn fitting<T: Ordered + Copy + Owned, Q: Pinnable of T>(query: Q, pins: [T], room: Int) -> Size
+    fails WeightOverflow {
+  proved require pins.size >= 1 and room >= 1
+  claim if succeeds { 1 <= result <= pins.size } else { query.overflows() }
+
+  var size = pins.size
+  while size > room and query.count_among(SortedList.by_sorting(pins[..size])) > room {
+    decreases size
+
+    size /= 2
+  }
+
+  size
 }
 
 // Takes the pins' own list, which was the last clue, out of each match's supporters. An item that

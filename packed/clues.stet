@@ -52,6 +52,9 @@ pub fn Clue.forbidden(list: SortedList) -> Clue {
   Clue { list, role: :forbidden, weight: 0 }
 }
 
+// With each clue counted once, a threshold of 1 gives the same items as one of 0 does.
+internal fn Clue.counted_once(self) -> Clue { Clue { ..self, weight: 1 } }
+
 // What a last clue of no weight does to each item's support.
 pub proof fn one_more_clue(clues: [Clue], last: Clue) {
   require last.weight == 0

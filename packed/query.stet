@@ -27,6 +27,17 @@ pub Query is Pinnable {
     without_last_clue(all_matches(@clues + [pinned], @threshold))
   }
 
+  fn count_among(self, items: SortedList<Int>) -> Size {
+    list = pack(items)
+    pinned = Clue.required(list, weight: 0)
+    if @threshold > 0 {
+      return finder.count(Checked.of(@clues + [pinned]), @threshold)
+    }
+
+    // A pin that's in no other list mustn't count.
+    finder.count(Checked.of(@clues.map(clue => clue.counted_once()) + [pinned]), 1)
+  }
+
   fn has_match_outside(self, items: SortedList<Int>) -> Bool {
     list = pack(items)
     pinned = Clue.forbidden(list)

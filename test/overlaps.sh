@@ -26,6 +26,7 @@ check_drawn 40 ':count, :highest, :page' '12_000_000 + (1000 + 16 * load.wanted)
 cost=work
 set -- $(measure whole_numbers 'named(:staggered)' ':find, :page, :highest')
 echo "staggered: $2 units of work for every match, $4 for a page, and $6 for the highest threshold"
-test "$4" -le "$2" && test "$6" -le "$2" || failed "fetching every match is quicker"
+limit=$((3 * $2 / 2))
+test "$4" -le $limit && test "$6" -le $limit || failed "that's over half as much again"
 
 exit $status

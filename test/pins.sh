@@ -8,14 +8,16 @@ file=test/work/pins.stet
 
 # Each limit is about three times the work that was measured.
 check_named << 'END'
-any_type       two_in_tie      page       18      70000
-any_type       pins_fill_page  page  9999867     200000
-any_type       crowd_pinned    page        0  120000000
-any_type       crowd_missed    page     9999  165000000
-whole_numbers  two_in_tie      page       18    7000000
-whole_numbers  pins_fill_page  page  9999867    4400000
-whole_numbers  crowd_pinned    page        0  230000000
-whole_numbers  crowd_missed    page     9999  220000000
+any_type       two_in_tie         page       18      70000
+any_type       pins_fill_page     page  9999867     200000
+any_type       crowd_pinned       page        0  120000000
+any_type       crowd_missed       page     9999  165000000
+any_type       crowd_missed_at_0  page     9999  165000000
+whole_numbers  two_in_tie         page       18    7000000
+whole_numbers  pins_fill_page     page  9999867    4400000
+whole_numbers  crowd_pinned       page        0  230000000
+whole_numbers  crowd_missed       page     9999  220000000
+whole_numbers  crowd_missed_at_0  page     9999  220000000
 END
 
 for module in any_type whole_numbers; do

@@ -118,6 +118,14 @@ test "pins can be anywhere in a tie of ten million" {
   expect page.matches.all(found => found.weight == 2) and page.next == Bookmark.of(2, 18)
 }
 
+test "a page of pins is the same after a long run of pins that aren't matches" {
+  plain = [optional(List.filled_by(1000, i => i), weight: each(0, 2)), forbidden([1])]
+  lists = Lists.of(plain)
+  pins = List.filled_by(2200, i => i - 1200)
+  page = lists.clues(plain).page(plain[0].weight, size: 3, pins: pins)
+  expect page.matches.map(found => found.item) == [0, 2, 3] and page.next?.item == 3
+}
+
 test "pins can be of text" {
   a = SortedList<Text>.of(["fig", "pear", "plum"])
   b = SortedList<Text>.of(["apple", "pear"])

@@ -2,7 +2,14 @@
 
 import ./load { Load, PlainClue, spaced }
 
-pub type Case = two_in_tie | pins_fill_page | dozens | dozens_unpinned | crowd_pinned | crowd_missed
+pub type Case =
+  | two_in_tie
+  | pins_fill_page
+  | dozens
+  | dozens_unpinned
+  | crowd_pinned
+  | crowd_missed
+  | crowd_missed_at_0
 
 const long = 10_000_000
 const crowd = 10_000
@@ -19,8 +26,9 @@ pub fn named(case: Case) -> Load {
     :dozens => Load { clues: evens_and_odds(long / 10), wanted: 68, pins: spaced(9, 40_001, 48) }
     :dozens_unpinned => Load { clues: evens_and_odds(long / 10), wanted: 20 }
     :crowd_pinned => Load { clues: one_each(), wanted: crowd, pins: spaced(crowd - 1, -1, crowd) }
-    :crowd_missed => Load {
+    :crowd_missed | :crowd_missed_at_0 => Load {
       clues: one_each(),
+      threshold: Int(case == :crowd_missed),
       wanted: 1,
       pins: spaced(10 * crowd, -1, 9 * crowd + 2),
     }
