@@ -33,4 +33,17 @@ for module in any_type whole_numbers; do
   done
 done
 
+for module in any_type whole_numbers; do
+  for first in 0 10_000_000 20_000_000; do
+    set -- $(measure "$module" "heavy_at($first)" ':page, :count')
+    echo "$module, heavy_at($first): $2 units of work for a page, and $4 for a count"
+    test $((100 * $2)) -lt "$4" || failed "that isn't under a hundredth"
+  done
+
+  set -- $(measure "$module" 'unbeatable(20_000, 20_000_000)' ':page') \
+    $(measure "$module" 'unbeatable(20_000, 200_000)' ':page')
+  echo "$module, unbeatable: $2 units of work with long lists, and $4 with short ones"
+  test "$2" -lt $((3 * $4)) || failed "that isn't under three times"
+done
+
 exit $status

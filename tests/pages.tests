@@ -3,7 +3,7 @@
 import enough { Bookmark, Clue, NotANumber, SortedList, WeightOverflow }
 import enough/ids
 import ./both { Lists, PlainClue }
-import ./worked { forbidden, optional, shown, three_lists }
+import ./worked { each_of, evens_and_odds, forbidden, optional, shown, spaced, three_lists }
 
 const most = Int.max_value()
 
@@ -128,4 +128,36 @@ test "a page can start anywhere in a tie of ten million" {
   }
 
   expect clues.count(1) == 10_000_000
+}
+
+// test/pages.sh limits the work of these pages, and of the first in the last test below.
+test "a page has a heavy list's items, wherever it lies among light ones" {
+  set_time_limit(120s)
+  (first, weight) = each((20_000_000, 100), (10_000_000, 101))
+  plain = evens_and_odds() + [optional(spaced(first, 1, 30), weight: 100)]
+  lists = Lists.of(plain)
+  expect shown(lists.clues(plain).page(1, size: 20))
+    == "{each_of(spaced(first, 1, 20), weight)}, and more"
+}
+
+test "light items fill what a heavy list leaves of a page" {
+  set_time_limit(120s)
+  heavy = optional(spaced(20_000_000, 1, 30), weight: 100)
+  plain = evens_and_odds() + [heavy, forbidden(spaced(20_000_000, 1, 15))]
+  lists = Lists.of(plain)
+  page = lists.clues(plain).page(1, size: 20)
+  expect shown(page)
+    == "{each_of(spaced(20_000_015, 1, 15), 100)}, {each_of(spaced(0, 1, 5), 1)}, and more"
+  expect page.next == Bookmark.of(1, 4)
+}
+
+test "a page that nothing can beat leaves the rest of its tie for the next" {
+  set_time_limit(120s)
+  plain = evens_and_odds(also_odd: spaced(20_000, 2, 21))
+  lists = Lists.of(plain)
+  clues = lists.clues(plain)
+  first = clues.page(2, size: 20)
+  expect shown(first) == "{each_of(spaced(20_000, 2, 20), 2)}, and more"
+  expect first.next == Bookmark.of(2, 20_038)
+  expect shown(clues.page(2, size: 20, after: first.next)) == "20040 (2)"
 }

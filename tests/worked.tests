@@ -15,6 +15,22 @@ pub fn three_lists() -> List<PlainClue> {
   [optional([1, 2, 3, 5, 8]), optional([2, 3, 3, 8, 9]), optional([3, 5, 8, 9], weight: 2)]
 }
 
+pub fn spaced(first: Int, step: Int, size: Size) -> List<Int> {
+  List.filled_by(size, i => first + i * step)
+}
+
+// The even and the odd numbers below 20 million. The odd list has these too.
+pub fn evens_and_odds(also_odd: [Int] = []) -> List<PlainClue> {
+  var odds = spaced(1, 2, 10_000_000)
+  for item in also_odd { odds.insert(odds.partition_point(odd => odd < item), item) }
+  [optional(spaced(0, 2, 10_000_000)), optional(odds)]
+}
+
+// What `shown` writes for these items, if they all have this weight.
+pub fn each_of(items: [Int], weight: Int) -> Text {
+  items.map(item => "{item} ({weight})").join(", ")
+}
+
 // Writes each match as its item, with its weight in brackets.
 pub fn shown<T: Ordered + Copy + Owned + Shown>(page: Page<T>) -> Text {
   text = page.matches.map(found => "{found.item} ({found.weight})").join(", ")

@@ -39,3 +39,20 @@ pub fn named(case: Case) -> Load {
 
   Load { clues, threshold: 0, wanted: 20, after }
 }
+
+fn evens_and_odds(size: Size) -> List<PlainClue> {
+  [PlainClue { items: spaced(0, 2, size) }, PlainClue { items: spaced(1, 2, size) }]
+}
+
+// Two light lists, which could add up to 2 anywhere, and a short and heavy one that starts here.
+pub fn heavy_at(first: Int) -> Load {
+  heavy = PlainClue { items: spaced(first, 1, 30), weight: 100 }
+  Load { clues: evens_and_odds(long) + [heavy], wanted: 20 }
+}
+
+// Only 21 items are in both lists. They start at `first`, and nothing can beat them.
+pub fn unbeatable(first: Int, end: Int) -> Load {
+  var clues = evens_and_odds(end / 2)
+  clues[1].items = (clues[1].items + spaced(first, 2, 21)).sorted()
+  Load { clues, threshold: 2, wanted: 20 }
+}
