@@ -2,6 +2,7 @@
 // match. test/pages.sh counts their work.
 
 import enough { Bookmark }
+import random
 import ./load { Load, PlainClue, spaced }
 
 pub type Case =
@@ -53,6 +54,43 @@ pub fn heavy_at(first: Int) -> Load {
 // Only 21 items are in both lists. They start at `first`, and nothing can beat them.
 pub fn unbeatable(first: Int, end: Int) -> Load {
   var clues = evens_and_odds(end / 2)
-  clues[1].items = (clues[1].items + spaced(first, 2, 21)).sorted()
+  clues[1].items.extend(spaced(first, 2, 21))
+  clues[1].items.sort()
   Load { clues, threshold: 2, wanted: 20 }
+}
+
+// What fills a page, and outweighs all the light lists together.
+type Heavy = one_short | one_long | several_short
+
+// Draws light lists that have two million items between them, and heavy ones that lie anywhere.
+pub fn drawn(seed: u64) -> Load {
+  var rng = random.new(seed)
+  (lights, span) = (2 + rng.below(11), 20_000_000)
+  step = 10 * lights
+  var clues = List.filled_by(lights, i => {
+    PlainClue { items: spaced(10 * i, step, span / step), weight: 1 + rng.below(10) }
+  })
+
+  light = clues.sum(clue => clue.weight)
+  (first, size) = (span / 4 * (1 + rng.below(4)), [20, 30, 500][rng.below(3)])
+  clues.append(match Heavy.all[rng.below(3)] {
+    :one_short => [PlainClue { items: spaced(first, 1, size), weight: light + 1 }]
+    :one_long => [PlainClue { items: spaced(span, 1, 5_000_000), weight: light + 1 }]
+    :several_short =>
+      List.filled(3, PlainClue { items: spaced(first, 1, size), weight: (light + 1) / 2 })
+  })
+
+  if rng.below(3) == 0 {
+    clues.push(PlainClue { items: spaced(0, 1, 1000), role: :forbidden })
+  }
+
+  // The page before had a still heavier list's items.
+  var after: Bookmark<Int>? = none
+  if rng.below(3) == 0 {
+    clues.push(PlainClue { items: spaced(-20, 1, 20), weight: 1000 })
+    after = Bookmark.of(1000, -1)
+  }
+
+  rng.shuffle(edit clues)
+  Load { clues, threshold: rng.below(3), wanted: 20, after }
 }
