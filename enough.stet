@@ -7,6 +7,7 @@ part proofs/enough
 import parallel
 import ./clues { counted, is_searchable, one_more_clue, support_in, terms_of }
 import ./counting { Support, has_support, reaches }
+import ./floors { floors }
 import ./pins { Pinnable, Pins, without_last_clue }
 import ./podium { Podium }
 import ./ranking { Band, bands }
@@ -198,7 +199,11 @@ fn shortlist_for<T: Ordered + Copy + Owned>(
   proved require is_searchable(terms)
   claim result.size == size and result.has_best(item => support_in(terms, item), threshold, after)
 
-  all_bands = bands(threshold, after)
+  all_bands = bands(
+    threshold,
+    after,
+    floors(terms, after?.weight else Int.max_value(), size, list => list.size),
+  )
   var best = Shortlist<T>.new(size)
   for done, band in all_bands {
     invariant best.size == size

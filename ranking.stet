@@ -155,14 +155,30 @@ internal spec fn are_bands<T: Ordered + Copy + Owned>(
     }
 }
 
-// Divides what ranks after a bookmark into the rest of its tie, and all that's lighter. The tie can
-// be searched from the bookmark's item on, and if it fills the page, the rest needn't be searched.
-internal fn bands<T: Ordered + Copy + Owned>(threshold: Int, after: Bookmark<T>?) -> List<Band<T>> {
+// Divides what ranks after a bookmark into the rest of its tie, and all that's lighter, which is
+// divided again at each floor. The tie can be searched from the bookmark's item on, and once a band
+// fills the page, the rest needn't be searched.
+internal fn bands<T: Ordered + Copy + Owned>(
+  threshold: Int,
+  after: Bookmark<T>?,
+  take floors: List<Int>,
+) -> List<Band<T>> {
   claim are_bands(result, threshold, after)
 
-  mark = after else return [Band { least: threshold, most: Int.max_value() }]
-  [
-    Band { least: max(threshold, mark.weight), most: mark.weight, after: mark.item },
-    Band { least: threshold, most: mark.weight - 1 },
-  ]
+  var all = List<Band<T>>(), most = Int.max_value()
+  if after is some(mark) {
+    all.push(Band { least: max(threshold, mark.weight), most: mark.weight, after: mark.item })
+    most = mark.weight - 1
+  }
+
+  floors.sort()
+  for floor in reverse floors {
+    if threshold < floor <= most {
+      all.push(Band { least: floor, most })
+      most = floor - 1
+    }
+  }
+
+  all.push(Band { least: threshold, most })
+  all
 }

@@ -5,6 +5,7 @@ part proofs/finder
 import parallel
 import ../clues { Weight }
 import ../counting { Support, reaches }
+import ../floors { floors }
 import ../podium { Divided, Podium, Wanted }
 import ../quantiles { quantiles }
 import ../ranking { Band, Bookmark, Rank, are_bands, are_ranks, bands }
@@ -182,13 +183,12 @@ fn bands_for(lists: Lists, threshold: Int, size: Wanted, after: Bookmark<Int>?) 
   proved require lists.weights_fit()
   claim are_bands(result, threshold, after)
 
-  if after is not none { return bands(threshold, after) }
+  var all = floors(lists, after?.weight else Int.max_value(), size, list => list.size)
+  if after is none and overfilling_threshold(lists, threshold, size) is some(floor) {
+    all.push(floor)
+  }
 
-  floor = overfilling_threshold(lists, threshold, size) else return bands(threshold, after)
-  [
-    Band { least: max(threshold, floor), most: Int.max_value() },
-    Band { least: threshold, most: floor - 1 },
-  ]
+  bands(threshold, after, all)
 }
 
 // Tries a few thresholds above this one, from the top down, for one at which the first block has
