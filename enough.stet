@@ -251,7 +251,7 @@ fn offer_band<T: Ordered + Copy + Owned>(
     if not walk.offer_matches(band, edit best) { return }
   }
 
-  if best.threshold(band) is some(least) { best.gather(walk.divide(least), band) }
+  if best.threshold(band) is some(least) { best.gather(walk.divide(least, in_rounds: true), band) }
 }
 
 // Returns how many matches `find` would give, without holding them.
@@ -308,7 +308,7 @@ pub fn highest_threshold<T: Ordered + Copy + Owned>(clues: [Clue<T>], wanted: Wa
   }
 
   spec unread = walk.unread
-  parts = walk.divide(podium.threshold())
+  parts = walk.divide(podium.threshold(), in_rounds: true)
   prove every threshold: Weight {
     parts.yield_before(parts.count(), threshold) - parts.yield_before(0, threshold)
       == yield_of(unread, threshold)

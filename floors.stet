@@ -10,7 +10,7 @@ import ./terms { Term, Terms, cost, weight_of }
 
 // A search above a floor is wasted if it doesn't fill the page. So its lists have to be this many
 // times shorter than the next one that a lower search would read.
-const least_ratio = 8
+const least_ratio = 64
 
 // Returns the floors for a page that wants this many matches, none heavier than `most`.
 internal fn floors<L>(

@@ -2,6 +2,7 @@
 
 import parallel
 import ./clues { Weight }
+import ./quantiles { first_round }
 
 // How many items are enough. Any threshold at all yields 0, so there would be no highest one.
 pub type Wanted = Int where it >= 1
@@ -73,6 +74,9 @@ pub fn Podium.threshold(self) -> Weight {
 internal trait Divided {
   count(self) -> Size
 
+  // How many of the first parts are small ones, which `start_small` added.
+  small_parts(self) -> Size
+
   // How many items in the first so many parts reach the threshold.
   spec yield_before(self, part: Int, threshold: Int) -> Int
 
@@ -86,6 +90,14 @@ internal trait Divided {
           podium.count(threshold) == (old podium).count_after(threshold, gain)
         }
     }
+}
+
+// How many parts to search next. Each round reads about as much as all the earlier ones.
+internal fn next_round<S: Divided>(search: S, done: Size) -> Size {
+  proved require done < search.count()
+  claim 1 <= result <= search.count() - done
+
+  min(max(done - search.small_parts(), first_round), search.count() - done)
 }
 
 // Offers the weights in each part, on several cores. The parts go in rounds, so that each round
@@ -106,7 +118,7 @@ internal fn Podium.gather<S: Divided>(edit self, search: S) {
     invariant 0 <= done <= parts and @wanted == old @wanted and @floor == 0
 
     (wanted, floor) = (@wanted, @threshold())
-    podiums = parallel.filled_by(min(max(done, 4), parts - done), part => {
+    podiums = parallel.filled_by(next_round(search, done), part => {
       podium_for(search, done + part, Podium { wanted, floor })
     })
 

@@ -12,14 +12,15 @@ test "the threshold rises to just above the answer, once there are enough weight
 type RisingParts {}
 
 RisingParts is Divided {
-  fn count(self) -> Size { 32 }
+  fn count(self) -> Size { 40 }
+  fn small_parts(self) -> Size { 8 }
 
   spec fn yield_before(self, part: Int, threshold: Int) -> Int {
     range_list(0, part).count(earlier => earlier + 11 >= threshold)
   }
 
   fn offer_part(self, part: Int, edit podium: Podium) {
-    round_start = [16, 8, 4].first_where(start => start <= part) else 0
+    round_start = [24, 16, 12, 8, 4].first_where(start => start <= part) else 0
     if podium.threshold() != round_start + 11 {
       panic("part {part} starts at {podium.threshold()}")
     }
@@ -32,5 +33,5 @@ test "each round of parts starts from the threshold that the earlier ones reache
   var podium = Podium.new(1)
   podium.offer(10)
   podium.gather(RisingParts {})
-  expect podium.answer() == 42
+  expect podium.answer() == 50
 }

@@ -5,7 +5,7 @@ part proofs/shortlist
 import parallel
 import ./counting { Support, has_support, has_weight, outranks }
 import ./pins { are_matches_by }
-import ./podium { Divided, Wanted }
+import ./podium { Divided, Wanted, next_round }
 import ./ranking {
   Band, Bookmark, Page, Rank, are_bands, are_ranked, follows, is_match_after, page_in_order,
 }
@@ -141,7 +141,7 @@ internal fn Shortlist.gather<T, S: Ranked of T>(edit self, search: S, band: Band
       )
 
     least = @threshold(band) else return
-    round = min(max(done, 4), parts - done)
+    round = next_round(search, done)
     found = parallel.filled_by(round, part => {
       search.best_in_part(done + part, Band { ..band, least }, size)
     })

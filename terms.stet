@@ -115,6 +115,17 @@ internal fn Terms.lead(self, need: Weight, size_of: fn(L) -> Size) -> Lead? {
   :first_optional(count)
 }
 
+// The lists of the lead that `lead` chooses.
+internal fn Terms.leaders(self, threshold: Int, size_of: fn(L) -> Size) -> [Term<L>] {
+  proved require @weights_fit()
+
+  match @lead(@need(threshold), size_of) {
+    some(:required(index)) => @required[index..index + 1]
+    some(:first_optional(count)) => @optional[..count]
+    none => []
+  }
+}
+
 // How many items it takes to walk through a list, for each unit of weight that this accounts for.
 // It only affects speed, never the answer.
 pub fn cost(size: Int, weight: Weight) -> F64 {

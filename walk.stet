@@ -6,7 +6,7 @@ import ./clues { Weight, is_searchable, support_in }
 import ./counting { Support, has_support, reaches }
 import ./gallop { count_below }
 import ./podium { Divided, Podium, Wanted }
-import ./quantiles { quantiles }
+import ./quantiles { quantiles, start_small }
 import ./ranking { Band }
 import ./shortlist { Ranked, Shortlist }
 import ./sizes { add_sizes, total_size }
@@ -238,7 +238,8 @@ const least_part = 1024
 const most_parts = 32
 
 // Divides what's left into walks that follow one another, and that have about as much to read each.
-pub fn Walk.divide(take self, threshold: Int) -> Parts<T> {
+// For a search that goes in rounds, the first ones are smaller.
+pub fn Walk.divide(take self, threshold: Int, in_rounds: Bool = false) -> Parts<T> {
   claim every item: T { support_in(result.terms, item) == support_in(@unread, item) }
 
   spec given = @unread
@@ -247,20 +248,21 @@ pub fn Walk.divide(take self, threshold: Int) -> Parts<T> {
     alike_in_any_order(@unread.optional, given.optional, list => list.has(item))
   }
 
-  leaders = match @unread.lead(@unread.need(threshold), list => list.size) {
-    some(:required(index)) => @unread.required[index..index + 1]
-    some(:first_optional(count)) => @unread.optional[..count]
-    none => []
-  }
-
+  leaders = @unread.leaders(threshold, list => list.size)
   part_size = max(least_part, cut_cost * @unread.count())
   parts = min(total_size(leaders, term => term.list.size) / part_size, most_parts)
-  bounds = quantiles(leaders.map(term => term.list), parts)
-  Parts { terms: @unread, bounds }
+  lists = leaders.map(term => term.list)
+  var bounds = quantiles(lists, parts)
+  small = if in_rounds { start_small(edit bounds, lists, part_size) } else { 0 }
+  Parts { terms: @unread, bounds, small }
 }
 
 // Each bound ends one part, and starts the next.
-pub type Parts<T: Ordered + Copy + Owned> { pub readonly terms: Terms<[T]>, bounds: List<T> }
+pub type Parts<T: Ordered + Copy + Owned> {
+  pub readonly terms: Terms<[T]>,
+  bounds: List<T>,
+  small: Size,
+}
   claim is_searchable(@terms) and @bounds.sorted((a, b) => a < b)
 
 // Whether the item is in one of the first `count` parts.
@@ -335,6 +337,7 @@ pub Parts<T: Ordered + Copy + Owned> is Divided {
   }
 
   fn count(self) -> Size { @bounds.size + 1 }
+  fn small_parts(self) -> Size { @small }
 }
 
 pub Parts<T: Ordered + Copy + Owned> is Ranked {
@@ -370,13 +373,21 @@ fn Parts.narrow(self, edit terms: [Term<[T]>], index: Int) {
   )
 
   for edit term in terms {
-    if @bounds.get(index) is some(end) {
-      term.list = term.list[..term.list.partition_point(item => item < end)]
+    // Both ends bisect the whole list, so their first steps are the same, and stay in the cache.
+    list = term.list
+    start = if @bounds.get(index - 1) is some(first) {
+      list.partition_point(item => item < first)
+    } else {
+      0
     }
 
-    if @bounds.get(index - 1) is some(start) {
-      term.list = term.list[term.list.partition_point(item => item < start)..]
+    end = if @bounds.get(index) is some(next) {
+      list.partition_point(item => item < next)
+    } else {
+      list.size
     }
+
+    term.list = list[start..end]
   }
 }
 

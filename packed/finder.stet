@@ -6,8 +6,9 @@ import parallel
 import ../clues { Weight }
 import ../counting { Support, reaches }
 import ../floors { floors }
+import ../gallop { count_below }
 import ../podium { Divided, Podium, Wanted }
-import ../quantiles { quantiles }
+import ../quantiles { quantiles, start_small }
 import ../ranking { Band, Bookmark, Rank, are_bands, are_ranks, bands }
 import ../shortlist { Ranked, Shortlist, bands_give_best }
 import ../sizes { add_sizes, total_size }
@@ -15,7 +16,7 @@ import ../support {
   alike_one_by_one, is_by_position, light_items_stay, meets, positions_held, same_support,
   support_by_position, weight_held,
 }
-import ../terms { Term, Terms, weight_of }
+import ../terms { Term, Terms, cost, weight_of }
 import ./blocks {
   Blocks, Lists, exact_tally_names_lists, has_no_match, is_in_blocks, is_scale_for, is_tally_of,
   marks_of, pieces_can_be_sifted, pieces_keep_support, support_in,
@@ -37,7 +38,7 @@ pub fn find(checked: Checked, threshold: Int) -> Matches {
     and result.size == result.listed().size
 
   lists = checked.lists
-  bounds = divide(lists, before_keys)
+  bounds = divide(lists, threshold, before_keys).bounds
   parts = parallel.filled_by(
     bounds.size - 1,
     part => batches_in(lists, threshold, bounds[part], bounds[part + 1]),
@@ -82,7 +83,7 @@ pub fn count(checked: Checked, threshold: Int) -> Size {
   claim result == yield_in(checked.lists, threshold, before_keys, after_keys)
 
   lists = checked.lists
-  bounds = divide(lists, before_keys)
+  bounds = divide(lists, threshold, before_keys).bounds
   counts = parallel.filled_by(
     bounds.size - 1,
     part => count_in(lists, threshold, bounds[part], bounds[part + 1]),
@@ -142,7 +143,7 @@ pub fn highest_threshold(checked: Checked, wanted: Wanted) -> Weight? {
   }
 
   start = first.blocks.key + 1
-  parts = Parts { lists, bounds: divide(lists, start) }
+  parts = divide(lists, podium.threshold(), start, in_rounds: true)
   prove every threshold: Weight {
     parts.yield_before(parts.count(), threshold) - parts.yield_before(0, threshold)
       == first.yield_left(threshold)
@@ -252,16 +253,19 @@ fn offer_band(all: Lists, band: Band<Int>, edit best: Shortlist<Int>) {
     if best.has_more() { break }
   }
 
-  best.gather(Parts { lists, bounds: divide(lists, first.blocks.key + 1) }, band)
+  if best.threshold(band) is some(least) {
+    best.gather(divide(lists, least, first.blocks.key + 1, in_rounds: true), band)
+  }
 }
 
 // Each bound but the last starts a part, which the next one ends.
-type Parts { lists: read Lists, bounds: List<Int> }
+type Parts { lists: read Lists, bounds: List<Int>, small: Size }
   claim @lists.weights_fit() and @bounds.size >= 1 and @bounds.sorted((a, b) => a < b)
   claim every key in @bounds { before_keys <= key <= after_keys }
 
 Parts is Divided {
   fn count(self) -> Size { @bounds.size - 1 }
+  fn small_parts(self) -> Size { @small }
 
   spec fn yield_before(self, part: Int, threshold: Int) -> Int {
     yield_in(@lists, threshold, before_keys, @bounds.get(part) else after_keys)
@@ -319,22 +323,46 @@ Parts is Ranked {
 const least_part = 32
 const most_parts = 16
 
-// Returns the keys between parts that have about as many blocks each, and those at the two ends.
-fn divide(lists: Lists, start: Int) -> List<Int> {
-  proved require start <= after_keys
-  claim result.size >= 2 and result[0] == start and result[result.size - 1] == after_keys
-  claim result.sorted((a, b) => a < b)
+// Each round waits for its slowest part, so a search that goes in rounds has more.
+const most_parts_in_rounds = 32
 
-  keys = (lists.optional + lists.required).map(term => term.list.keys[..])
-  parts = min(total_size(keys, list => list.size) / max(least_part, 2 * lists.count()), most_parts)
+// Divides the blocks from `start` on into parts that have about as many each. For a search that
+// goes in rounds, the first ones are smaller.
+fn divide(lists: Lists, threshold: Int, start: Int, in_rounds: Bool = false) -> Parts {
+  proved require before_keys <= start <= after_keys and lists.weights_fit()
+  claim identical(result.lists, lists) and result.bounds.size >= 2
+  claim result.bounds[0] == start and result.bounds[result.bounds.size - 1] == after_keys
+
+  keys = (lists.optional + lists.required).map(
+    term => term.list.keys[count_below(term.list.keys, start)..]
+  )
+
+  // A part isn't worth having if it's likely to be leapt over whole.
+  total = total_size(keys, list => list.size)
+  usual_leap = total / max(1, leading_blocks(lists, threshold))
+  part_size = max(max(least_part, 2 * lists.count()), usual_leap)
+  most = if in_rounds { most_parts_in_rounds } else { most_parts }
+  parts = min(total / part_size, most)
   prove every list in keys {
     every key in list { key < after_keys }
   }
 
-  var bounds = quantiles(keys, parts).filter(key => key > start)
+  var bounds = quantiles(keys, parts)
+
+  // Blocks are so quick to search that one more round only pays with larger parts.
+  small = if in_rounds { start_small(edit bounds, keys, 4 * part_size) } else { 0 }
+  bounds.retain(key => key > start)
   bounds.dedup()
   prove bounds.sorted((a, b) => a < b) and every key in bounds { start < key < after_keys }
-  [start] + bounds + [after_keys]
+  Parts { lists, bounds: [start] + bounds + [after_keys], small }
+}
+
+// How many blocks the lists that lead have, which is the most that a search could stop at.
+fn leading_blocks(take lists: Lists, threshold: Int) -> Size {
+  proved require lists.weights_fit()
+
+  lists.optional.sort_by(term => cost(term.list.keys.size, term.weight))
+  total_size(lists.leaders(threshold, list => list.keys.size), term => term.list.keys.size)
 }
 
 // Where tallies are exact, each is the number of a group that every batch can use.

@@ -52,8 +52,8 @@ check_drawn 24 ':page' 10_000_000
 # Wherever a page is settled, it costs little more than if the lists ended there.
 for module in any_type whole_numbers; do
   for first in 200_000 700_000 3_000_000; do
-    set -- $(measure "$module" "unbeatable($first, 20_000_000)" ':page') \
-      $(measure "$module" "unbeatable($first, $first + 100)" ':page')
+    set -- $(measure "$module" "spread(unbeatable($first, 20_000_000))" ':page') \
+      $(measure "$module" "spread(unbeatable($first, $first + 100))" ':page')
     echo "$module, unbeatable at $first: $2 units of work, and $4 if the lists end there"
     test "$2" -lt $((3 * $4)) || failed "that isn't under three times"
   done

@@ -59,6 +59,15 @@ pub fn unbeatable(first: Int, end: Int) -> Load {
   Load { clues, threshold: 2, wanted: 20 }
 }
 
+// The same search, with each item multiplied. In `ids`, it then spans many more blocks.
+pub fn spread(take load: Load) -> Load {
+  for edit clue in load.clues {
+    for edit item in clue.items { item *= 128 }
+  }
+
+  load
+}
+
 // What fills a page, and outweighs all the light lists together.
 type Heavy = one_short | one_long | several_short
 
