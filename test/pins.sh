@@ -31,4 +31,21 @@ for module in any_type whole_numbers; do
   test $((20 * ($2 - $4))) -lt "$4" || failed "the pins add a twentieth or more"
 done
 
+# Checks that pinning all of a page's 20 items costs little more than pinning 19 of them.
+check_filled() {
+  for module in any_type whole_numbers; do
+    set -- "$1" $(measure "$module" "$1.pin_first(19)" ':page') \
+      $(measure "$module" "$1.pin_first(20)" ':page')
+    echo "$module, $1: the $cost is $3 with 19 pins, and $5 with 20"
+    test "$4" -eq "$2" || failed "the pages differ"
+    test $((2 * $5)) -le $((3 * $3)) || failed "that's over half as much again"
+  done
+}
+
+check_filled 'heavy_at_the_end()'
+
+# Counted work hides what vectors save, but weighing a whole block shows in the memory.
+cost=peak_bytes
+check_filled 'crowded_start()'
+
 exit $status

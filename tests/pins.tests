@@ -3,7 +3,7 @@
 import enough { Bookmark, Clue, SortedList, WeightOverflow }
 import enough/ids
 import ./both { Clues, Lists, PlainClue }
-import ./worked { forbidden, optional, shown, three_lists }
+import ./worked { each_of, evens_and_odds, forbidden, optional, shown, spaced, three_lists }
 
 const most = Int.max_value()
 
@@ -124,6 +124,26 @@ test "a page of pins is the same after a long run of pins that aren't matches" {
   pins = List.filled_by(2200, i => i - 1200)
   page = lists.clues(plain).page(plain[0].weight, size: 3, pins: pins)
   expect page.matches.map(found => found.item) == [0, 2, 3] and page.next?.item == 3
+}
+
+test "pins that exactly fill a page leave a bookmark if more matches follow" {
+  set_time_limit(120s)
+  plain = List.filled_by(50, i => {
+    optional(spaced(0, 1, 30_000).filter(item => item < 100 or (item + i) % 3 == 0))
+  })
+
+  lists = Lists.of(plain)
+  pins = spaced(0, 1, 20)
+  page = lists.clues(plain).page(1, size: 20, pins: pins)
+  expect shown(page) == "{each_of(pins, 50)}, and more" and page.next == Bookmark.of(50, 19)
+}
+
+test "pins that exactly fill a page leave no bookmark if they're the only matches" {
+  set_time_limit(120s)
+  pins = spaced(0, 1_000_000, 20)
+  plain = evens_and_odds(also_odd: pins)
+  lists = Lists.of(plain)
+  expect shown(lists.clues(plain).page(2, size: 20, pins: pins)) == each_of(pins, 2)
 }
 
 test "pins can be of text" {

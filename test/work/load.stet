@@ -32,14 +32,24 @@ pub fn Load.run(self, module: Module, call: Call) -> Int {
   }
 }
 
-fn Load.run_any_type(self, call: Call) -> Int {
+// Pins this many of the first matches, which leaves the page as it was.
+pub fn Load.pin_first(take self, count: Int) -> Load {
   lists = @clues.map(clue => enough.SortedList.of(clue.items))
-  clues = List.filled_by(lists.size, i => match @clues[i].role {
+  pins = enough.page(@any_type_clues(lists), @threshold, count).matches.map(found => found.item)
+  Load { ..self, pins }
+}
+
+fn Load.any_type_clues(self, lists: [enough.SortedList<Int>]) -> List<enough.Clue<Int>> {
+  List.filled_by(lists.size, i => match @clues[i].role {
     :optional => enough.Clue.optional(lists[i], @clues[i].weight)
     :required => enough.Clue.required(lists[i], @clues[i].weight)
     :forbidden => enough.Clue.forbidden(lists[i])
   })
+}
 
+fn Load.run_any_type(self, call: Call) -> Int {
+  lists = @clues.map(clue => enough.SortedList.of(clue.items))
+  clues = @any_type_clues(lists)
   match call {
     :nothing => 0
     :find => enough.find(clues, @threshold).size

@@ -1,6 +1,7 @@
 // Pages with pins, among long lists or thousands of short ones. test/pins.sh counts their work.
 
 import ./load { Load, PlainClue, spaced }
+import ./pages
 
 pub type Case =
   | two_in_tie
@@ -34,6 +35,18 @@ pub fn named(case: Case) -> Load {
     }
   }
 }
+
+// Every list has the first hundred items, and a third of the others.
+pub fn crowded_start() -> Load {
+  clues = List.filled_by(50, i => {
+    PlainClue { items: spaced(0, 1, 30_000).filter(item => item < 100 or (item + i) % 3 == 0) }
+  })
+
+  Load { clues, wanted: 20 }
+}
+
+// Only the heavy list has matches.
+pub fn heavy_at_the_end() -> Load { Load { ..pages.heavy_at(2 * long), threshold: 2 } }
 
 fn evens_and_odds(size: Size) -> List<PlainClue> {
   [PlainClue { items: spaced(0, 2, size) }, PlainClue { items: spaced(1, 2, size) }]
