@@ -31,21 +31,23 @@ for module in any_type whole_numbers; do
   test $((20 * ($2 - $4))) -lt "$4" || failed "the pins add a twentieth or more"
 done
 
-# Checks that pinning all of a page's 20 items costs little more than pinning 19 of them.
+# check_filled LOAD_WITH_19 LOAD_WITH_20 checks that pinning all of a page's 20 items costs little
+# more than pinning 19 of them.
 check_filled() {
   for module in any_type whole_numbers; do
-    set -- "$1" $(measure "$module" "$1.pin_first(19)" ':page') \
-      $(measure "$module" "$1.pin_first(20)" ':page')
-    echo "$module, $1: the $cost is $3 with 19 pins, and $5 with 20"
-    test "$4" -eq "$2" || failed "the pages differ"
-    test $((2 * $5)) -le $((3 * $3)) || failed "that's over half as much again"
+    set -- "$1" "$2" $(measure "$module" "$1" ':page') $(measure "$module" "$2" ':page')
+    echo "$module, $2: the $cost is $6, and $4 with a pin less"
+    test "$5" -eq "$3" || failed "the pages differ"
+    test $((2 * $6)) -le $((3 * $4)) || failed "that's over half as much again"
   done
 }
 
-check_filled 'heavy_at_the_end()'
+for load in 'heavy_at_the_end()' $(seq -f 'drawn(%g)' 8); do
+  check_filled "$load.pin_first(19)" "$load.pin_first(20)"
+done
 
 # Counted work hides what vectors save, but weighing a whole block shows in the memory.
 cost=peak_bytes
-check_filled 'crowded_start()'
+check_filled 'crowded_start(19)' 'crowded_start(20)'
 
 exit $status

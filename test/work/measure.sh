@@ -10,7 +10,7 @@ cost=work
 measure() {
   stet eval "$file" --cost --json --for 10m "$2.run(:$1, each(:nothing, $3))" < /dev/null |
     tr '{' '\n' |
-    sed -n 's/.*"results":\["\([0-9]*\)"\].*"ending":"finished".*"'$cost'":\([0-9]*\).*/\1 \2/p' |
+    sed -n 's/.*"results":\["\([-0-9]*\)"\].*"ending":"finished".*"'$cost'":\([0-9]*\).*/\1 \2/p' |
     awk 'NR == 1 { lists = $2 } NR > 1 { printf "%s %.0f\n", $1, $2 - lists }'
 }
 

@@ -37,16 +37,24 @@ pub fn named(case: Case) -> Load {
 }
 
 // Every list has the first hundred items, and a third of the others.
-pub fn crowded_start() -> Load {
+pub fn crowded_start(pins: Size) -> Load {
   clues = List.filled_by(50, i => {
     PlainClue { items: spaced(0, 1, 30_000).filter(item => item < 100 or (item + i) % 3 == 0) }
   })
 
-  Load { clues, wanted: 20 }
+  Load { clues, wanted: 20, pins: spaced(0, 1, pins) }
 }
 
 // Only the heavy list has matches.
 pub fn heavy_at_the_end() -> Load { Load { ..pages.heavy_at(2 * long), threshold: 2 } }
+
+// Draws light and heavy lists. The threshold is usually too high for any one light list, whose
+// items can then only be ruled out by reading them.
+pub fn drawn(seed: u64) -> Load {
+  load = pages.drawn(seed)
+  threshold = if seed % 4 == 0 { 1 } else { min(11, load.run(:any_type, :highest)) }
+  Load { ..load, threshold, after: none }
+}
 
 fn evens_and_odds(size: Size) -> List<PlainClue> {
   [PlainClue { items: spaced(0, 2, size) }, PlainClue { items: spaced(1, 2, size) }]
