@@ -12,7 +12,7 @@ import ./pins { Pinnable, Pins, without_last_clue }
 import ./podium { Podium }
 import ./ranking { Band, bands }
 import ./search
-import ./shortlist { Shortlist, bands_give_best, best_gives_page }
+import ./shortlist { Room, Shortlist, bands_give_best, best_gives_page }
 import ./sizes { total_size }
 import ./sorted_list
 import ./support { light_items_stay }
@@ -160,7 +160,7 @@ Query<T: Ordered + Copy + Owned> is Pinnable {
   fn has_match_outside(self, items: SortedList<T>) -> Bool {
     pinned = Clue.forbidden(items)
     proof one_more_clue(@clues, pinned)
-    Search.new(@clues + [pinned], @threshold).first() is not none
+    shortlist_for(terms_of(@clues + [pinned]), @threshold, size: 0, after: none).has_more()
   }
 
   fn page_outside(self, items: SortedList<T>, size: Wanted, after: Bookmark<T>?) -> Page<T> {
@@ -193,11 +193,14 @@ fn ranked_page<T: Ordered + Copy + Owned>(
 fn shortlist_for<T: Ordered + Copy + Owned>(
   terms: Terms<[T]>,
   threshold: Int,
-  size: Wanted,
+  size: Room,
   after: Bookmark<T>?,
 ) -> Shortlist<T> {
   proved require is_searchable(terms)
   claim result.size == size and result.has_best(item => support_in(terms, item), threshold, after)
+  claim if size == 0 and after is none {
+    result.has_more() == any item: T { reaches(support_in(terms, item), threshold) }
+  }
 
   all_bands = bands(
     threshold,

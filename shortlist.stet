@@ -5,15 +5,18 @@ part proofs/shortlist
 import parallel
 import ./counting { Support, has_support, has_weight, outranks }
 import ./pins { are_matches_by }
-import ./podium { Divided, Wanted, next_round }
+import ./podium { Divided, next_round }
 import ./ranking {
   Band, Bookmark, Page, Rank, are_bands, are_ranked, follows, is_match_after, page_in_order,
 }
 import ./sorted_list { SortedList }
 import ./window { Match }
 
+// A shortlist that has no room only finds out whether there's any match, and then stops its search.
+internal type Room = Int where it >= 0
+
 internal type Shortlist<T: Ordered + Copy + Owned> {
-  pub readonly size: Wanted,
+  pub readonly size: Room,
   // The one that ranks last is on top.
   kept: Heap<Rank<T>> = Heap(),
   // A match that there was no room for, which shows that another page follows.
@@ -23,7 +26,7 @@ internal type Shortlist<T: Ordered + Copy + Owned> {
   claim have_no_repeat(@kept.items())
   claim if @left_out is some(found) { @ahead_of(found.weight, found.item) == @size }
 
-internal fn Shortlist.new(size: Wanted) -> Shortlist<T> { Shortlist { size } }
+internal fn Shortlist.new(size: Room) -> Shortlist<T> { Shortlist { size } }
 
 internal fn Shortlist.has_more(self) -> Bool { @left_out is not none }
 
@@ -111,7 +114,7 @@ internal trait Ranked: Divided {
   // The item's support, if it's in this part or a later one.
   spec support_from(self, part: Int, item: Self.Item) -> Support?
 
-  pure best_in_part(self, part: Int, band: Band<Self.Item>, size: Wanted) -> Shortlist<Self.Item>
+  pure best_in_part(self, part: Int, band: Band<Self.Item>, size: Room) -> Shortlist<Self.Item>
     proved require 0 <= part < @count()
     claim result.has_searched(
       Shortlist.new(size),

@@ -35,3 +35,11 @@ test "the threshold rises above the last match kept, once one has been left out"
   offer_each(edit shortlist, [(4, 7)])
   expect shortlist.threshold(band) is none
 }
+
+test "a shortlist that has no room stops at the first match" {
+  var shortlist = Shortlist<Int>.new(0)
+  band = Band<Int> { least: 1, most: 7 }
+  expect shortlist.threshold(band) == 1 and not shortlist.has_more()
+  offer_each(edit shortlist, [(1, 5)])
+  expect shortlist.threshold(band) is none and shortlist.has_more()
+}

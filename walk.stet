@@ -5,10 +5,10 @@ part proofs/walk
 import ./clues { Weight, is_searchable, support_in }
 import ./counting { Support, has_support, reaches }
 import ./gallop { count_below }
-import ./podium { Divided, Podium, Wanted }
+import ./podium { Divided, Podium }
 import ./quantiles { quantiles, start_small }
 import ./ranking { Band }
-import ./shortlist { Ranked, Shortlist }
+import ./shortlist { Ranked, Room, Shortlist }
 import ./sizes { add_sizes, total_size }
 import ./sorted_list { is_ascending }
 import ./support { alike_in_any_order, alike_one_by_one, meets, same_support, weight_held }
@@ -345,7 +345,7 @@ pub Parts<T: Ordered + Copy + Owned> is Ranked {
     if @is_in_first(part, item) { none } else { support_in(@terms, item) }
   }
 
-  fn best_in_part(self, part: Int, band: Band<T>, size: Wanted) -> Shortlist<T> {
+  fn best_in_part(self, part: Int, band: Band<T>, size: Room) -> Shortlist<T> {
     claim terminates
 
     var walk = @walk(part), best = Shortlist<T>.new(size)

@@ -10,7 +10,7 @@ import ../gallop { count_below }
 import ../podium { Divided, Podium, Wanted }
 import ../quantiles { quantiles, start_small }
 import ../ranking { Band, Bookmark, Rank, are_bands, are_ranks, bands }
-import ../shortlist { Ranked, Shortlist, bands_give_best }
+import ../shortlist { Ranked, Room, Shortlist, bands_give_best }
 import ../sizes { add_sizes, total_size }
 import ../support {
   alike_one_by_one, is_by_position, light_items_stay, meets, positions_held, same_support,
@@ -158,11 +158,14 @@ pub fn highest_threshold(checked: Checked, wanted: Wanted) -> Weight? {
 internal fn shortlist_for(
   checked: Checked,
   threshold: Int,
-  size: Wanted,
+  size: Room,
   after: Bookmark<Int>?,
 ) -> Shortlist<Int> {
   claim result.size == size
     and result.has_best(item => support_in(checked.lists, item), threshold, after)
+  claim if size == 0 and after is none {
+    result.has_more() == any item: Int { reaches(support_in(checked.lists, item), threshold) }
+  }
 
   lists = checked.lists
   all_bands = bands_for(lists, threshold, size, after)
@@ -180,7 +183,7 @@ internal fn shortlist_for(
 
 // Weighing all the matches of a crowded first block takes a large share of a page's time. So a
 // first page starts with the weights that are enough to overfill it from that block alone.
-fn bands_for(lists: Lists, threshold: Int, size: Wanted, after: Bookmark<Int>?) -> List<Band<Int>> {
+fn bands_for(lists: Lists, threshold: Int, size: Room, after: Bookmark<Int>?) -> List<Band<Int>> {
   proved require lists.weights_fit()
   claim are_bands(result, threshold, after)
 
@@ -194,7 +197,7 @@ fn bands_for(lists: Lists, threshold: Int, size: Wanted, after: Bookmark<Int>?) 
 
 // Tries a few thresholds above this one, from the top down, for one at which the first block has
 // more than `size` matches. It only affects speed, never the answer.
-fn overfilling_threshold(lists: Lists, threshold: Int, size: Wanted) -> Weight? {
+fn overfilling_threshold(lists: Lists, threshold: Int, size: Room) -> Weight? {
   proved require lists.weights_fit()
 
   var scout = Finder.new(lists, threshold)
@@ -299,7 +302,7 @@ Parts is Ranked {
     }
   }
 
-  fn best_in_part(self, part: Int, band: Band<Int>, size: Wanted) -> Shortlist<Int> {
+  fn best_in_part(self, part: Int, band: Band<Int>, size: Room) -> Shortlist<Int> {
     claim terminates
 
     (start, end) = (@bounds[part], @bounds[part + 1])

@@ -42,7 +42,7 @@ pub Query is Pinnable {
     list = pack(items)
     pinned = Clue.forbidden(list)
     proof one_more_clue(@clues, pinned)
-    Search.new(@clues + [pinned], @threshold).first() is not none
+    finder.shortlist_for(Checked.of(@clues + [pinned]), @threshold, size: 0, after: none).has_more()
   }
 
   fn page_outside(self, items: SortedList<Int>, size: Wanted, after: Bookmark<Int>?) -> Page<Int> {

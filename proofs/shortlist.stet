@@ -205,6 +205,11 @@ internal proof fn bands_give_best<T: Ordered + Copy + Owned>(
   }
 
   claim best.has_best(support, threshold, after)
+  claim if best.size == 0 {
+    best.has_more() == any item: T {
+      is_match_after(support(item), item, threshold, after, pins: [])
+    }
+  }
 }
 
 internal spec fn Shortlist.is_shown_by(self, page: Page<T>, matches: [Match<T>]) -> Bool {
@@ -231,7 +236,7 @@ internal proof fn best_gives_page<T: Ordered + Copy + Owned>(
   threshold: Int,
   after: Bookmark<T>?,
 ) {
-  require best.has_best(support, threshold, after), best.is_shown_by(page, matches)
+  require best.size >= 1, best.has_best(support, threshold, after), best.is_shown_by(page, matches)
   require are_matches_by(
     matches,
     item => if best.has_item(item) { support(item) } else { none },
