@@ -1,10 +1,7 @@
 # Notes
 
 ## Open questions about the spec
-- Should a pin be shown if it isn't a match? The ticket says that the results begin with the pinned
-  items, but rules 4 and 15 say that a page never shows what a plain search wouldn't. Those rules
-  are kept, so a pin is passed over if it's too light, in a forbidden list, missing from a required
-  one or in no list at all. Nothing tells the caller that it was.
+None.
 
 ## Rules that must always hold
 1. I get exactly the items that counting every item would give, in ascending order, each once.
@@ -39,8 +36,10 @@
     that qualify. A count holds none.
 18. An item that's pinned twice takes its first place.
 19. If my bookmark's item is pinned, the page goes on from just after that pin, whatever the
-    bookmark's weight. Any other bookmark lies past all the pins.
+    bookmark's weight. Any other bookmark lies past all the pins. So once the pins have changed, an
+    old bookmark may skip or repeat matches.
 20. A few dozen pins add little to a page's time, and a page with no pins pays nothing for them.
+21. A pin that isn't a match is passed over, and I'm not told.
 
 ## Other rules
 - With a threshold of 0 or less, every item of an optional or a required list has enough weight. An

@@ -127,10 +127,14 @@ then [8, 5, 1]
 - A pinned item has its own weight and supporters, and doesn't come again at its usual rank. One
   that's pinned twice takes its first place.
 - Pinned items count toward a page's size, and those that don't fit go on to the next page.
-- **A pin that isn't a match is passed over.** So pinning never shows an item that's too light, in a
-  forbidden list, missing from a required one or in no list, and `count` is still the total.
+- **A pin that isn't a match is passed over, and you aren't told.** So pinning never shows an item
+  that's too light, in a forbidden list, missing from a required one or in no list, and `count` is
+  still the total.
 - If a bookmark's item is pinned, the page goes on from just after that pin, whatever the bookmark's
   weight. Any other bookmark lies past all the pins.
+- **When the pins change, start again from the first page.** A bookmark can't tell what the pins used
+  to be, so an old one may skip or repeat matches. If its item has been unpinned, it can even give an
+  empty last page while matches are still unseen.
 
 A few dozen pins add little to a page's time. There can be any number, but each page sorts them all,
 which takes 7 s for 10 million.

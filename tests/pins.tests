@@ -59,6 +59,24 @@ test "a bookmark goes on from its pin whatever its weight, and any other lies pa
   expect shown(clues.page(1, 2, Bookmark.of(3, 5), pins)) == "1 (1)"
 }
 
+test "a bookmark can't tell what the pins used to be, so changing them means starting again" {
+  plain = three_lists()
+  lists = Lists.of(plain)
+  clues = lists.clues(plain)
+  first = clues.page(1, size: 2, pins: [9, 1])
+  expect shown(first) == "9 (3), 1 (1), and more"
+  expect shown(clues.page(1, size: 2, after: first.next, pins: [9])) == ""
+  expect shown(clues.page(1, size: 2, pins: [9])) == "9 (3), 3 (4), and more"
+}
+
+test "nothing tells the caller that a pin was passed over" {
+  plain = three_lists()
+  lists = Lists.of(plain)
+  clues = lists.clues(plain)
+  expect shown(clues.page(3, size: 9, pins: [1, 77, 9])) == "9 (3), 3 (4), 8 (4), 5 (3)"
+  expect clues.count(3) == 4
+}
+
 test "every match can be pinned, or none" {
   plain = three_lists()
   lists = Lists.of(plain)
