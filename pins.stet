@@ -170,6 +170,9 @@ fn Pins.matches_from<T, Q: Pinnable of T>(
     var batch = query.matches_among(SortedList.by_sorting(@given[done..end]))
     batch.retain(found => @place(found.item) >= done)
     batch.sort_by(found => @place(found.item))
+    prove batch.all_distinct(found => found.item)
+    prove every found in batch { @given.has(found.item) }
+    prove batch.all_distinct(found => place_among(@given, found.item))
     prove are_pinned(batch, @given, done, end, item => query.support(item), query.least())
     matches.append(batch)
     done = end
@@ -188,6 +191,7 @@ fn fitting<T: Ordered + Copy + Owned, Q: Pinnable of T>(query: Q, pins: [T], roo
   var size = pins.size
   while size > room and query.count_among(SortedList.by_sorting(pins[..size])) > room {
     decreases size
+    invariant 1 <= size <= pins.size
 
     size /= 2
   }

@@ -118,6 +118,10 @@ internal fn Terms.lead(self, need: Weight, size_of: fn(L) -> Size) -> Lead? {
 // The lists of the lead that `lead` chooses.
 internal fn Terms.leaders(self, threshold: Int, size_of: fn(L) -> Size) -> [Term<L>] {
   proved require @weights_fit()
+  claim every term in result {
+    (any other in @optional { identical(term, other) })
+      or any other in @required { identical(term, other) }
+  }
 
   match @lead(@need(threshold), size_of) {
     some(:required(index)) => @required[index..index + 1]

@@ -252,6 +252,7 @@ pub fn Walk.divide(take self, threshold: Int, in_rounds: Bool = false) -> Parts<
   part_size = max(least_part, cut_cost * @unread.count())
   parts = min(total_size(leaders, term => term.list.size) / part_size, most_parts)
   lists = leaders.map(term => term.list)
+  prove every term in leaders { is_ascending(term.list) }
   var bounds = quantiles(lists, parts)
   small = if in_rounds { start_small(edit bounds, lists, part_size) } else { 0 }
   Parts { terms: @unread, bounds, small }
