@@ -202,11 +202,7 @@ fn shortlist_for<T: Ordered + Copy + Owned>(
     result.has_more() == any item: T { reaches(support_in(terms, item), threshold) }
   }
 
-  all_bands = bands(
-    threshold,
-    after,
-    floors(terms, after?.weight else Int.max_value(), size, list => list.size),
-  )
+  all_bands = bands(threshold, after, floors(terms, after?.weight, size, list => list.size))
   var best = Shortlist<T>.new(size)
   for done, band in all_bands {
     invariant best.size == size

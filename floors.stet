@@ -12,10 +12,10 @@ import ./terms { Term, Terms, cost, weight_of }
 // times shorter than the next one that a lower search would read.
 const least_ratio = 64
 
-// Returns the floors for a page that wants this many matches, none heavier than `most`.
+// Returns the floors for a page that wants this many matches, all lighter than any `limit`.
 internal fn floors<L>(
   terms: Terms<L>,
-  most: Int,
+  limit: Weight?,
   wanted: Int,
   size_of: fn(L) -> Size,
 ) -> List<Int> {
@@ -27,7 +27,7 @@ internal fn floors<L>(
     Term { list: size_of(term.list), weight: term.weight, position: term.position }
   })
 
-  sizes.retain(term => given + term.weight <= most)
+  if limit is some(weight) { sizes.retain(term => given + term.weight < weight) }
 
   // Lists that each outweigh all the rest are forbidden below their floor, so none is read twice.
   sizes.sort_by(term => -term.weight)

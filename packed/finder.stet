@@ -187,7 +187,7 @@ fn bands_for(lists: Lists, threshold: Int, size: Room, after: Bookmark<Int>?) ->
   proved require lists.weights_fit()
   claim are_bands(result, threshold, after)
 
-  var all = floors(lists, after?.weight else Int.max_value(), size, list => list.size)
+  var all = floors(lists, after?.weight, size, list => list.size)
   if after is none and overfilling_threshold(lists, threshold, size) is some(floor) {
     all.push(floor)
   }
