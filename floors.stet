@@ -27,7 +27,9 @@ internal fn floors<L>(
     Term { list: size_of(term.list), weight: term.weight, position: term.position }
   })
 
-  if limit is some(weight) { sizes.retain(term => given + term.weight < weight) }
+  prove sizes.sum(term => term.weight) == terms.optional.sum(term => term.weight)
+  if limit is some(weight) { sizes.retain(term => term.weight < weight - given) }
+  prove given + sizes.sum(term => term.weight) <= Int.max_value()
 
   // Lists that each outweigh all the rest are forbidden below their floor, so none is read twice.
   sizes.sort_by(term => -term.weight)

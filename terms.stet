@@ -30,6 +30,7 @@ pub spec fn Terms.weights_fit(self) -> Bool {
 // Every match has this much weight, before any optional list is counted.
 internal fn Terms.required_weight(self) -> Weight {
   proved require @weights_fit()
+  claim result == @required.sum(term => term.weight)
 
   weight_of(@required)
 }

@@ -27,10 +27,10 @@ import ./list { SortedList, after_keys, before_keys, block_size, offset_bits }
 import ./matches { Batch, Groups, Listed, Matches, group_of, listed_in, matches_of }
 import ./scale { Scale, most_exact_lists }
 import ./sifter {
-  Hit, Sifter, are_in_order, meets_at, offset_of, size_of, support_at, tally_of,
+  Hit, Marked, Sifter, are_in_order, meets_at, offset_of, size_of, support_at, tally_of,
   worth_bounds_weight,
 }
-import ./weigh { Weighed, weigh }
+import ./weigh { Weighed, are_heavy_enough, weigh }
 
 pub fn find(checked: Checked, threshold: Int) -> Matches {
   spec need = need_of(checked.lists, threshold)
@@ -205,7 +205,7 @@ fn overfilling_threshold(lists: Lists, threshold: Int, size: Room) -> Weight? {
 
   proof pieces_can_be_sifted(scout.blocks, marks_of(scout.scale, lists), scout.scale)
   (key, pieces) = (scout.blocks.key, scout.blocks.pieces.optional)
-  if size_of(pieces) / 16 <= size { return none }
+  if not is_worth_scouting(pieces, size) { return none }
 
   var need = weight_of(pieces)
   for _ in 0..10 {
@@ -218,6 +218,13 @@ fn overfilling_threshold(lists: Lists, threshold: Int, size: Room) -> Weight? {
   }
 
   none
+}
+
+// Whether a higher threshold might save much of the weighing. It can't if the block has few items,
+// or so many that a usual offset's tally stops at 255.
+fn is_worth_scouting(pieces: [Term<Marked>], wanted: Int) -> Bool {
+  items = size_of(pieces)
+  items / 16 > wanted and items < 255 * block_size
 }
 
 // Whether a threshold that gave too few matches still left plenty of hits to weigh. The tallies are
@@ -597,7 +604,7 @@ fn best_weights(edit sifter: Sifter, blocks: Blocks, lowest: Scale, wanted: Int)
   }
 
   proof pieces_can_be_sifted(blocks, marks, lowest)
-  if size_of(blocks.pieces.optional) / 16 > wanted {
+  if is_worth_scouting(blocks.pieces.optional, wanted) {
     var need = weight_of(blocks.pieces.optional)
     for _ in 0..10 {
       need -= need.ceil_div(3)
@@ -623,7 +630,7 @@ fn weigh_block(
     and has_weights(result, blocks)
   claim every threshold: Weight { counts_yield(result.weights, blocks, scale.need, threshold) }
 
-  var found = search_block(edit sifter, blocks, scale, marks)
+  var found = search_block(edit sifter, blocks, scale, marks, needs_weights: true)
   if scale.is_exact {
     given = blocks.lists.required_weight()
     found.weights = found.hits.map(hit => Weight(given + scale.worth[tally_of(hit)]))
@@ -636,13 +643,14 @@ fn weigh_block(
   found
 }
 
-// Returns the block's matches. It leaves out their weights if their tallies are exact, and so say
-// what those are. `marks` are those that the block's pieces were gathered with.
+// Returns the block's matches. It may leave out their weights if they aren't needed, and does if
+// exact tallies say what they are. `marks` are those that the block's pieces were gathered with.
 fn search_block(
   edit sifter: Sifter,
   blocks: Blocks,
   scale: Scale,
   marks: ProofOnly<List<u8>>,
+  needs_weights: Bool = false,
 ) -> Weighed {
   proved require blocks.is_gathered(marks) and is_scale_for(scale, blocks.lists, marks)
   claim are_matches(result.hits, blocks.key, blocks.lists, scale.need)
@@ -653,7 +661,7 @@ fn search_block(
         == blocks.lists.required.sum(term => term.weight) + scale.worth[tally_of(hit)]
     }
   } else {
-    has_weights(result, blocks)
+    not needs_weights or has_weights(result, blocks)
   }
 
   proof pieces_can_be_sifted(blocks, marks, scale)
@@ -674,6 +682,11 @@ fn search_block(
       worth_bounds_weight(blocks.pieces.optional, scale, offset_of(hit))
     }
 
+    proof hits_are_matches(hits, blocks, marks, scale.need)
+    return Weighed { hits }
+  }
+
+  if not needs_weights and are_heavy_enough(hits, blocks.pieces.optional, scale.need) {
     proof hits_are_matches(hits, blocks, marks, scale.need)
     return Weighed { hits }
   }

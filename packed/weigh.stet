@@ -1,13 +1,23 @@
-// With more than eight optional lists, a tally can only rule an item out. So the hits that were
+// With more than eight optional lists, a tally may only rule an item out. So the hits that were
 // left are weighed, in memory that doesn't grow with their supporters.
 
 import ../clues { Weight }
 import ../terms { Term, Terms }
 import ./identify { held_by, is_among }
 import ./list { Piece, bitmap_has, block_size, block_words, is_set, offsets_have }
-import ./sifter { Hit, Marked, are_in_order, are_valid, offset_of, weight_at }
+import ./sifter { Hit, Marked, are_in_order, are_valid, offset_of, tally_at, tally_of, weight_at }
 
 pub data Weighed { hits: List<Hit> = [], weights: List<Weight> = [] }
+
+// Whether the hits needn't be weighed. If no mark was rounded up, a tally is at most its weight.
+internal fn are_heavy_enough(hits: [Hit], terms: [Term<Marked>], need: Weight) -> Bool {
+  proved require every hit in hits { tally_of(hit) == tally_at(terms, offset_of(hit)) }
+  claim if result {
+    every hit in hits { weight_at(terms, offset_of(hit)) >= need }
+  }
+
+  terms.all(term => term.list.mark <= term.weight) and hits.all(hit => tally_of(hit) >= need)
+}
 
 // Keeps the hits that really get enough weight from the optional lists.
 internal fn weigh(hits: [Hit], pieces: Terms<Marked>, need: Weight) -> Weighed {
