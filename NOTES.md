@@ -29,17 +29,21 @@ None.
 15. A page never shows an item that a plain search wouldn't, or a different weight or supporters,
     whatever bookmark and pins I give.
 16. A page leaps over what can't get onto it, as in rule 6. That includes the rest of a tie once the
-    page is full, and what's before my bookmark in a tie that goes on past the page. It also leaps
-    over a list that's too heavy by itself. Where only several lists together make items heavier
-    than my bookmark, it may read those items.
-17. Beyond a search's working space, a page's memory grows with its own matches and not with all
-    that qualify. A count holds none.
+    page is full, what's before my bookmark in a tie that goes on past the page, and a list that's
+    too heavy by itself. It leaps over light lists wherever a heavy one that fills it lies, and once
+    nothing can beat it, its work doesn't grow with the lists' length. The README says which pages
+    may still read items that are too light or too heavy.
+17. Beyond a search's working space, a page's memory grows only with its own matches and their
+    supporters. That of a count or the highest threshold doesn't grow with any supporters.
 18. An item that's pinned twice takes its first place.
 19. If my bookmark's item is pinned, the page goes on from just after that pin, whatever the
     bookmark's weight. Any other bookmark lies past all the pins. So once the pins have changed, an
     old bookmark may skip or repeat matches.
-20. A few dozen pins add little to a page's time, and a page with no pins pays nothing for them.
+20. A few dozen pins add little to a page's time, even if they fill it, and a page with no pins pays
+    nothing for them.
 21. A pin that isn't a match is passed over, and I'm not told.
+22. Where matches have hundreds of supporters each, neither a page nor the highest threshold takes
+    much longer than fetching every match.
 
 ## Other rules
 - With a threshold of 0 or less, every item of an optional or a required list has enough weight. An
@@ -54,4 +58,4 @@ None.
   in a clue or a bookmark. Each panics. `Wanted.of` and `Weight.of` check a number that comes from
   outside.
 - A `Search` works a little ahead of the matches that it has given, and only on one core. In `ids`,
-  that's to the end of a block.
+  that's at most to the end of a block.

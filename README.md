@@ -93,8 +93,24 @@ for a bookmark's weight.
 
 A page leaps over what's too light for it, over the rest of a tie once it's full, and over what's
 before the bookmark in a tie that goes on past the page. It also leaps over a list that's too heavy
-for it. But where only several lists together make items too heavy, it may have to read those. Its
-memory grows with its own matches, and not with all that qualify.
+for it. Once nothing can beat it, it stops within about twice as far as it had read, however long
+the lists are. Near their start, it may read on for some thousands of items, or in `ids` for
+hundreds of blocks.
+
+A page may still have to read items that it doesn't show:
+- **Light lists that could add up.** If some lists together could outweigh the page's last match, it
+  searches them at that weight, as `find` would. So if heavy lists don't fill a page, it may read
+  all of two light ones, only to learn that they share no item.
+- **Light items before the heavy ones.** It looks at heavy lists first, wherever they lie, if each
+  outweighs all the lighter lists together. It does the same for short lists, if together they're 64
+  times shorter than each of the others, and their matches outweigh all of those together.
+  Otherwise its threshold only rises with the matches that it finds, in ascending order, so it may
+  read the light items that come first. `highest_threshold` always works that way.
+- **Items that are too heavy,** where only several lists together make them so.
+
+A page ranks its matches by weight alone, and then searches again for the supporters of its own.
+That takes microseconds among a few lists, and about 7 ms among 20,000. So a page's memory grows
+with its own supporters, and not with those of all that qualify, and a count's grows with neither.
 
 ## Pins
 To show a few items first, such as an editor's picks, give them as `pins`, with every page. The
@@ -132,16 +148,18 @@ then [8, 5, 1]
   still the total.
 - If a bookmark's item is pinned, the page goes on from just after that pin, whatever the bookmark's
   weight. Any other bookmark lies past all the pins.
-- **When the pins change, start again from the first page.** A bookmark can't tell what the pins used
-  to be, so an old one may skip or repeat matches. If its item has been unpinned, it can even give an
-  empty last page while matches are still unseen.
+- **When the pins change, start again from the first page.** A bookmark can't tell what the pins
+  used to be, so an old one may skip or repeat matches. If its item has been unpinned, it can even
+  give an empty last page while matches are still unseen.
 
-A few dozen pins add little to a page's time. There can be any number, but each page sorts them all,
-which takes 7 s for 10 million.
+A few dozen pins add little to a page's time, even if they fill it. There can be any number, but
+each page sorts them all, which takes up to 7 s for 10 million. Besides its own matches, a page may
+hold the supporters of as many more pinned ones, or of 64 if it's smaller.
 
 ## Whole-number identifiers
-If your items are record numbers, import the module `ids` instead. It gives the same answers, about
-ten times as fast and in a seventh of the memory, because it can pack its lists into blocks of bits.
+If your items are record numbers, import the module `ids` instead. It gives the same answers, and on
+a search feature's load it's about ten times as fast, in a seventh of the memory, because it can
+pack its lists into blocks of bits.
 
 ```stet
 import search/enough/ids { Clue, SortedList }
@@ -163,10 +181,9 @@ lists and clues don't mix with those, and two things differ:
 Identifiers that are scattered far apart, as hashes are, have nothing to pack. They work, but
 the main module is faster for them.
 
-With more than eight optional lists, every search through `ids` lists the supporters of a whole
-block's matches at once, in about 16 bytes each. So if 1,000 lists all have the same 32,768 numbers,
-even `highest_threshold` or a `Search`'s first match takes 500 MB. In the main module, they take
-under 1 MB.
+With up to eight optional lists, `find`'s result takes 4 bytes for each match. With more, it takes
+28 bytes for each match and 8 for each supporter, so a ninth list can take 17 million matches from
+100 MB to 950 MB. A `Search` holds at most about 40 KB of supporters for each list.
 
 ## Speed
 A long `find`, `highest_threshold`, `page` or `count` uses several cores. These times are from four,
@@ -177,32 +194,32 @@ items from 20 million records. The caller reads all 28 million matches.
 
 | Module | Making the lists | 1,000 searches | On one core | Peak memory |
 |-|-:|-:|-:|-:|
-| `enough/ids` | 0.17 s | 0.55 s | 1.1 s | 112 MB |
-| `enough` | 0.1 s | 6.3 s | 15 s | 854 MB |
+| `enough/ids` | 0.12 s | 0.38 s | 0.88 s | 110 MB |
+| `enough` | 0.04 s | 3.5 s | 14 s | 830 MB |
 
-With only AVX2, the searches through `ids` take 0.8 s.
+With only AVX2, the searches through `ids` take about half as long again.
 
 The same programs time a page of 20 for each of those searches, at a threshold of 1. They compare
 that with finding the highest threshold for 20 and then its matches, which fetches 725,954 in all.
-The counts are at each search's own threshold. These times are from a later run, in which the 1,000
-searches above took 0.85 s and 8 s.
+The pages with 36 pins have room for those as well as the usual 20. The counts are at each search's
+own threshold.
 
-| Module | Cores | First pages | Highest threshold, then `find` | Second pages | Counts |
-|-|-:|-:|-:|-:|-:|
-| `enough/ids` | 4 | 0.68 s | 1.05 s | 0.59 s | 0.29 s |
-| `enough/ids` | 1 | 1.2 s | 2.0 s | 0.72 s | 0.77 s |
-| `enough` | 4 | 6.0 s | 11.2 s | 4.7 s | 2.8 s |
-| `enough` | 1 | 16 s | 31 s | 13 s | 9.5 s |
+| Module | Cores | First pages | Highest threshold, then `find` | Second pages | With 36 pins | Counts |
+|-|-:|-:|-:|-:|-:|-:|
+| `enough/ids` | 4 | 0.37 s | 0.52 s | 0.28 s | 0.45 s | 0.15 s |
+| `enough/ids` | 1 | 0.69 s | 1.2 s | 0.55 s | 0.96 s | 0.51 s |
+| `enough` | 4 | 3.2 s | 5.7 s | 2.3 s | 3.3 s | 1.5 s |
+| `enough` | 1 | 10 s | 20 s | 6.9 s | 9.7 s | 6.1 s |
 
-They also time the first pages with 36 pins, and room for those as well as the usual 20. These times
-are from a third run.
+bench/crowded.stet has lists whose matches have hundreds of supporters each. The memory is what a
+call adds to the lists, at a threshold of 1.
 
-| Module | Cores | Pages of 20 | Pages of 56, with 36 pins |
-|-|-:|-:|-:|
-| `enough/ids` | 4 | 0.36 s | 0.48 s |
-| `enough/ids` | 1 | 0.76 s | 0.91 s |
-| `enough` | 4 | 3.5 s | 3.8 s |
-| `enough` | 1 | 10.2 s | 10.8 s |
+| Lists | Module | `count` | `highest_threshold` | A page of 20 | `find` |
+|-|-|-:|-:|-:|-:|
+| 20,000 staggered, of 512 items | `enough/ids` | 0.02 s, 5 MB | 0.09 s, 5 MB | 0.09 s, 10 MB | 0.4 s, 105 MB |
+| | `enough` | 0.2 s, 80 MB | 0.2 s, 70 MB | 0.3 s, 75 MB | 0.2 s, 150 MB |
+| 1,000 alike, of 400,000 items | `enough/ids` | 2 ms, 3 MB | 3 ms, 1 MB | 3 ms, 2 MB | |
+| | `enough` | 2 s, 20 MB | 0.3 ms, 1 MB | 1 ms, 1 MB | |
 
 bench/main.stet times single searches, beside counting in an array that has a slot for every
 identifier.
@@ -254,7 +271,7 @@ The proofs stop here:
   time. They would panic at 2^56 items or more.
 - They say nothing about speed, or how much memory a call takes.
 - They're checked in this package, and not again in a program that imports it. So `stet add` reports
-  about 100 guards and 14 loops as unproved. They're proved for `ids`, Int and Text, but not for
+  about 120 guards and 17 loops as unproved. They're proved for `ids`, Int and Text, but not for
   other types of item.
 
 These are only tested:
@@ -262,16 +279,19 @@ These are only tested:
   that a pin that's a NaN is passed over.
 - **Leaping.** test/leaps.sh counts the work of nine kinds of search on long lists, in both modules,
   and of 60 more whose roles, weights and spacing are drawn. Other tests count candidates, and fail
-  if a gallop reads the items on its way. test/pages.sh counts the work of seven kinds of page on
-  lists of 10 million items, and test/pins.sh that of pages with pins.
+  if a gallop reads the items on its way. test/pages.sh counts the work of pages on lists of 10
+  million items, wherever their heavy lists lie and wherever they're settled, and test/pins.sh that
+  of pages with pins.
 - **Work among many lists.** test/crowds.sh limits the work for each item and each list, in searches
   of 10,000 lists. test/pins.sh limits it for thousands of pins among as many lists.
+- **Memory.** test/overlaps.sh limits what a call holds on one core, among thousands of lists that
+  overlap, on two kinds of load and 40 more that are drawn.
 - **Real threads and vector instructions.** test/cores.sh compares both modules with counting on 1,
   2, 3 and 8 cores, with negative items, both ends of Int's range, and weights that nearly overflow.
-  test/full_size.sh runs the search feature's whole load.
+  test/full_size.sh runs the search feature's whole load, and bench/crowded.stet's.
 - **Releasing a program that imports the package,** in test/importer.sh.
 
 The tests in tests/ also compare both modules with a second, separate way of counting, on every
 three lists of up to three items in every role, and on generated lists, both short and long.
 
-The memory that a page or a count takes was only measured by hand.
+Times, and memory on several cores, were only measured by hand.
