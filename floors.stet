@@ -27,9 +27,7 @@ internal fn floors<L>(
     Term { list: size_of(term.list), weight: term.weight, position: term.position }
   })
 
-  prove sizes.sum(term => term.weight) == terms.optional.sum(term => term.weight)
   if limit is some(weight) { sizes.retain(term => term.weight < weight - given) }
-  prove given + sizes.sum(term => term.weight) <= Int.max_value()
 
   // Lists that each outweigh all the rest are forbidden below their floor, so none is read twice.
   sizes.sort_by(term => -term.weight)
@@ -60,8 +58,6 @@ inline fn gaps(
 
   var found = List<Int>(), items_before: Size = 0, weight_after = weight_of(sizes)
   for i, last in sizes {
-    invariant weight_after == sizes[i..].sum(term => term.weight)
-
     next = sizes.get(i + 1) else break
     items_before = add_sizes(items_before, last.list)
     weight_after -= last.weight

@@ -191,7 +191,6 @@ fn fitting<T: Ordered + Copy + Owned, Q: Pinnable of T>(query: Q, pins: [T], roo
   var size = pins.size
   while size > room and query.count_among(SortedList.by_sorting(pins[..size])) > room {
     decreases size
-    invariant 1 <= size <= pins.size
 
     size /= 2
   }

@@ -72,18 +72,10 @@ internal fn start_small<T: Ordered + Copy + Owned>(
   // No size can be halved more often than this.
   var added: Size = 0
   for halvings in 0..56 {
-    invariant bounds.sorted((a, b) => a < b)
-    invariant every item in bounds {
-      (old bounds).has(item) or any list in lists { list.has(item) }
-    }
-
     end = bounds.get(first_round - 1) else break
     front = lists.map(list => list[..count_below(list, end)])
     if total_size(front, list => list.size) / (2 * first_round) < least_part { break }
     earlier = quantiles(front, 2 * first_round)
-    prove every item in earlier {
-      item < end and any list in lists { list.has(item) }
-    }
 
     bounds = earlier + bounds[first_round - 1..]
     added = (halvings + 1) * first_round

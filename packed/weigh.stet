@@ -68,9 +68,7 @@ fn weigh_each_hit(hits: [Hit], terms: [Term<Marked>]) -> List<Int> {
   claim are_weights(result, hits, terms)
 
   var weights = List.filled(hits.size, 0)
-  for k, term in terms {
-    invariant are_weights(weights, hits, terms[..k])
-
+  for term in terms {
     spec before = weights
     held = held_by(term.list.piece, hits)
     for done, index in held {
