@@ -1,4 +1,7 @@
 import enough { Clue, Match, Search, SortedList, WeightOverflow, find, highest_threshold }
+import enough/ids
+import ./both { Lists }
+import ./worked { three_lists }
 
 fn items_of(matches: [Match<Int>]) -> List<Int> { matches.map(found => found.item) }
 
@@ -90,6 +93,26 @@ test "a search gives its matches one at a time" {
   expect search.next() == Match { item: 2, weight: 2, supporters: [0, 1] }
   expect search.next()?.item == 3
   expect search.next() is none and search.next() is none
+}
+
+fn expect_copy_goes_on<S: Copy + Iterator of Match<Int>>(take search: S) fails S.Failure {
+  expect search.next()?.item == 2 and search.next()?.item == 3
+  var other = copy search
+  for (item, weight) in [(5, 3), (8, 4), (9, 3)] {
+    for found in [search.next(), other.next()] {
+      expect found?.item == item and found?.weight == weight
+    }
+  }
+
+  expect search.next() is none and other.next() is none
+}
+
+test "a search that's copied partway goes on as the original does, in either module" {
+  plain = three_lists()
+  lists = Lists.of(plain)
+  clues = lists.clues(plain)
+  expect_copy_goes_on(Search.new(clues.any_type, 2))
+  expect_copy_goes_on(ids.Search.new(clues.packed, 2))
 }
 
 test "weights may add up to the greatest Int, and no more" {

@@ -1,6 +1,6 @@
 // Worked examples of pages and counts. Those of whole numbers are put to both modules.
 
-import enough { Bookmark, Clue, NotANumber, SortedList, WeightOverflow }
+import enough { Bookmark, Clue, NotANumber, SortedList, Unsorted, WeightOverflow }
 import enough/ids
 import ./both { Lists, PlainClue }
 import ./worked { each_of, evens_and_odds, forbidden, optional, shown, spaced, three_lists }
@@ -81,6 +81,16 @@ test "pages can be of text" {
   expect shown(enough.page(clues, 1, size: 2, after: first.next)) == "fig (1), plum (1)"
 }
 
+test "text ranks by its bytes, and a bookmark can name the empty text" {
+  a = SortedList<Text>.of(["", "Zoo", "ant", "éa"])
+  b = SortedList<Text>.of(["", "ant"])
+  clues = [Clue.optional(a), Clue.optional(b)]
+  first = enough.page(clues, 1, size: 1)
+  expect shown(first) == " (2), and more" and first.next == Bookmark<Text>.of(2, "")
+  expect shown(enough.page(clues, 1, size: 9, after: first.next)) == "ant (2), Zoo (1), éa (1)"
+  expect SortedList<Text>.of(["ant", "Zoo"]) fails Unsorted { position: 1 }
+}
+
 test "a bookmark whose item is or holds a NaN is refused" {
   nan = 0.0 / 0.0
   list = SortedList.of([0.5, 1.5])
@@ -101,6 +111,16 @@ test "pages reach both ends of Int's range, at the greatest weight" {
   second = clues.page(1, size: 1, after: first.next)
   expect shown(second) == "0 ({most}), and more"
   expect shown(clues.page(1, size: 1, after: second.next)) == "{most} ({most})"
+}
+
+test "pages cross the edges of blocks, on both sides of 0" {
+  plain = [optional([-32_769, -32_768, -1, 0, 32_767, 32_768]), optional([-32_768, 32_768])]
+  lists = Lists.of(plain)
+  clues = lists.clues(plain)
+  first = clues.page(1, size: 3)
+  expect shown(first) == "-32768 (2), 32768 (2), -32769 (1), and more"
+  expect first.next == Bookmark.of(1, -32_769)
+  expect shown(clues.page(1, size: 3, after: first.next)) == "-1 (1), 0 (1), 32767 (1)"
 }
 
 test "a page and a count refuse weights that overflow" {

@@ -3,7 +3,9 @@
 import enough { Bookmark, Clue, SortedList, WeightOverflow }
 import enough/ids
 import ./both { Clues, Lists, PlainClue }
-import ./worked { each_of, evens_and_odds, forbidden, optional, shown, spaced, three_lists }
+import ./worked {
+  each_of, evens_and_odds, forbidden, optional, required, shown, spaced, three_lists,
+}
 
 const most = Int.max_value()
 
@@ -114,6 +116,50 @@ test "a pin that's passed over promises no next page, but a bookmark can still n
   expect all_pages(clues, 4, size: 2, pins: [8, 3, 1]) == ["8 (4), 3 (4)"]
   expect shown(clues.page(3, size: 9, after: Bookmark.of(1, 1), pins: [5, 1, 9]))
     == "9 (3), 3 (4), 8 (4)"
+}
+
+test "a bookmark that's past every match leaves an empty page, unless its item is pinned" {
+  plain = three_lists()
+  lists = Lists.of(plain)
+  clues = lists.clues(plain)
+  after = Bookmark.of(2, 0)
+  expect shown(clues.page(3, size: 5, after)) == ""
+  expect shown(clues.page(3, size: 5, after, pins: [0, 9])) == "9 (3), 3 (4), 8 (4), 5 (3)"
+}
+
+test "pins among more than eight lists have their own supporters" {
+  plain = List.filled_by(9, i => optional(spaced(i + 1, i + 1, 20 / (i + 1))))
+  lists = Lists.of(plain)
+  clues = lists.clues(plain)
+  pins = [20, 7, 6]
+  expect clues.count(3) == 11
+  first = clues.page(3, size: 4, pins: pins)
+  expect shown(first) == "20 (4), 6 (4), 12 (5), 18 (5), and more"
+  expect first.next == Bookmark.of(5, 18)
+  expect first.matches[0].supporters == [0, 1, 3, 4]
+  expect first.matches[3].supporters == [0, 1, 2, 5, 8]
+  expect shown(clues.page(3, size: 9, after: first.next, pins))
+    == "8 (4), 16 (4), 4 (3), 9 (3), 10 (3), 14 (3), 15 (3)"
+}
+
+test "a forbidden list by itself gives nothing, whatever is pinned" {
+  plain = [forbidden([1, 2, 3])]
+  lists = Lists.of(plain)
+  clues = lists.clues(plain)
+  expect clues.count(0) == 0
+  expect shown(clues.page(0, size: 5, pins: [2, 7])) == ""
+  clues.expect_highest(1, none)
+}
+
+test "required lists that weigh nothing give their common items, at a threshold of 0" {
+  plain = [required([1, 2, 3, 4], weight: 0), required([2, 4, 6], weight: 0)]
+  lists = Lists.of(plain)
+  clues = lists.clues(plain)
+  page = clues.page(0, size: 5, pins: [6, 4])
+  expect shown(page) == "4 (0), 2 (0)" and page.matches.all(found => found.supporters == [0, 1])
+  expect shown(clues.page(1, size: 5, pins: [6, 4])) == ""
+  clues.expect_highest(2, 0)
+  clues.expect_highest(3, none)
 }
 
 test "a page with pins refuses weights that overflow" {

@@ -7,6 +7,10 @@ pub fn optional(take items: List<Int>, weight: Int = 1) -> PlainClue {
   PlainClue { items, role: :optional, weight }
 }
 
+pub fn required(take items: List<Int>, weight: Int = 1) -> PlainClue {
+  PlainClue { items, role: :required, weight }
+}
+
 pub fn forbidden(take items: List<Int>) -> PlainClue {
   PlainClue { items, role: :forbidden, weight: 0 }
 }
