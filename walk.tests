@@ -2,12 +2,9 @@
 
 import ./clues { Clue, terms_of }
 import ./sorted_list { SortedList }
+import ./test/helpers/numbers { spaced }
 
 const long = 100_000
-
-fn spaced(first: Int, step: Int, size: Size) -> SortedList<Int> {
-  SortedList.of(List.filled_by(size, i => first + i * step))
-}
 
 fn count_candidates(clues: [Clue<Int>], threshold: Int) -> Int {
   var walk = Walk.new(terms_of(clues)), count = 0
@@ -16,14 +13,14 @@ fn count_candidates(clues: [Clue<Int>], threshold: Int) -> Int {
 }
 
 test "five of eight takes its candidates from the four short lists" {
-  longs = List.filled_by(4, i => spaced(i, 2, long))
-  shorts = List.filled_by(4, i => spaced(i, long / 10, 10))
+  longs = List.filled_by(4, i => SortedList.of(spaced(i, 2, long)))
+  shorts = List.filled_by(4, i => SortedList.of(spaced(i, long / 10, 10)))
   lists = each(longs + shorts, shorts + longs)
   expect count_candidates(lists.map(list => Clue.optional(list)), 5) <= 2 * 40
 }
 
 test "long lists that don't overlap are leapt over" {
-  lists = List.filled_by(4, i => spaced(i * long, 1, long))
+  lists = List.filled_by(4, i => SortedList.of(spaced(i * long, 1, long)))
   expect count_candidates(lists.map(list => Clue.optional(list)), 2) <= 4
 }
 
@@ -36,38 +33,38 @@ test "a list leaps over the stretch where the other has nothing, whichever is sh
 }
 
 test "a short required list leads, whatever its weight" {
-  short = spaced(0, long / 10, 10)
-  dense = spaced(0, 1, long)
+  short = SortedList.of(spaced(0, long / 10, 10))
+  dense = SortedList.of(spaced(0, 1, long))
   clues = [Clue.optional(dense), Clue.required(short, each(0, 1, 50)), Clue.optional(dense)]
   expect count_candidates(clues, each(0, 1, 2)) <= 10
 }
 
 test "a long required list follows the short lists that the threshold needs" {
-  short = spaced(0, long / 10, 10)
-  dense = spaced(0, 1, long)
+  short = SortedList.of(spaced(0, long / 10, 10))
+  dense = SortedList.of(spaced(0, 1, long))
   expect count_candidates([Clue.required(dense), Clue.optional(short)], 2) <= 2 * 10
 }
 
 test "a long heavy list follows a short light one that the threshold needs" {
-  short = spaced(0, long / 10, 10)
-  dense = spaced(0, 1, long)
+  short = SortedList.of(spaced(0, long / 10, 10))
+  dense = SortedList.of(spaced(0, 1, long))
   expect count_candidates([Clue.optional(dense, 1_000_000), Clue.optional(short)], 1_000_001) <= 20
 }
 
 test "a forbidden list offers no candidates" {
-  short = spaced(0, long / 10, 10)
-  dense = spaced(0, 1, long)
+  short = SortedList.of(spaced(0, long / 10, 10))
+  dense = SortedList.of(spaced(0, 1, long))
   expect count_candidates([Clue.forbidden(dense), Clue.optional(short)], 1) == 10
 }
 
 test "a threshold that's out of reach ends the search at once" {
-  lists = List.filled_by(3, i => spaced(i, 3, long))
+  lists = List.filled_by(3, i => SortedList.of(spaced(i, 3, long)))
   expect count_candidates(lists.map(list => Clue.optional(list)), 4) <= 3
 }
 
 test "windows over lists that follow one another are few, and none is overfull" {
-  shards = List.filled_by(4000, i => spaced(100 * i, 1, 100))
-  dense = spaced(0, 1, 400_000)
+  shards = List.filled_by(4000, i => SortedList.of(spaced(100 * i, 1, 100)))
+  dense = SortedList.of(spaced(0, 1, 400_000))
   var clues = shards.map(list => Clue.optional(list))
   if each(false, true) { clues.push(Clue.required(dense)) }
 

@@ -2,18 +2,16 @@
 
 import ../clues { Role }
 import ../terms { Term }
+import ../test/helpers/numbers { spaced }
 import ./list { SortedList, block_size }
 
 const long = 10 * block_size
 
-fn spaced(first: Int, step: Int, size: Size) -> SortedList {
-  SortedList.of(List.filled_by(size, i => first + i * step))
-}
-
-fn items_read(clues: [(Role, SortedList)], threshold: Int) -> Int {
+fn items_read(clues: [(Role, List<Int>)], threshold: Int) -> Int {
+  made = clues.map(((_, items)) => SortedList.of(items))
   var lists = Lists {}
-  for position, clue in clues {
-    lists.add(clue.0, Term { list: clue.1, weight: 1, position })
+  for position, (role, _) in clues {
+    lists.add(role, Term { list: made[position], weight: 1, position })
   }
 
   var finder = Finder.new(lists, threshold)

@@ -2,38 +2,20 @@
 
 import enough { Bookmark, Match, Page }
 import enough/ids
-
-pub type Role = optional | required | forbidden
-pub data PlainClue { items: List<Int>, role: Role, weight: Int }
+import ../test/helpers/plain {
+  PlainClue, any_type_clues, any_type_lists, packed_clues, packed_lists,
+}
 
 pub data Lists { any_type: List<enough.SortedList<Int>>, packed: List<ids.SortedList> }
 
 pub fn Lists.of(plain: [PlainClue]) -> Lists {
-  Lists {
-    any_type: plain.map(clue => enough.SortedList.of(clue.items)),
-    packed: plain.map(clue => ids.SortedList.of(clue.items)),
-  }
+  Lists { any_type: any_type_lists(plain), packed: packed_lists(plain) }
 }
 
-pub data Clues { any_type: List<enough.Clue<Int>> = [], packed: List<ids.Clue> = [] }
+pub data Clues { any_type: List<enough.Clue<Int>>, packed: List<ids.Clue> }
 
 pub fn Lists.clues(self, plain: [PlainClue]) -> Clues {
-  var clues = Clues {}
-  for position, clue in plain {
-    clues.any_type.push(match clue.role {
-      :optional => enough.Clue.optional(@any_type[position], clue.weight)
-      :required => enough.Clue.required(@any_type[position], clue.weight)
-      :forbidden => enough.Clue.forbidden(@any_type[position])
-    })
-
-    clues.packed.push(match clue.role {
-      :optional => ids.Clue.optional(@packed[position], clue.weight)
-      :required => ids.Clue.required(@packed[position], clue.weight)
-      :forbidden => ids.Clue.forbidden(@packed[position])
-    })
-  }
-
-  clues
+  Clues { any_type: any_type_clues(plain, @any_type), packed: packed_clues(plain, @packed) }
 }
 
 pub fn Clues.expect_matches(self, threshold: Int, expected: [Match<Int>]) {

@@ -2,7 +2,8 @@
 
 import enough { Bookmark, Match }
 import random
-import ./both { Lists, PlainClue, Role, in_rank_order }
+import ../test/helpers/plain { PlainClue, Role }
+import ./both { Lists, in_rank_order }
 
 fn count_every_item(plain: [PlainClue], threshold: Int) -> List<Match<Int>> {
   var matches = List<Match<Int>>()

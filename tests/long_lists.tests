@@ -2,7 +2,8 @@
 
 import enough { Bookmark, Match }
 import random
-import ./both { Lists, PlainClue, Role, in_rank_order }
+import ../test/helpers/plain { PlainClue, Role }
+import ./both { Lists, in_rank_order }
 
 // Returns every item that qualifies at a threshold of 0. The lists mustn't have repeats.
 fn count_every_item(plain: [PlainClue]) -> List<Match<Int>> {

@@ -2,8 +2,10 @@
 
 import enough { Bookmark, Clue, NotANumber, SortedList, Unsorted, WeightOverflow }
 import enough/ids
-import ./both { Lists, PlainClue }
-import ./worked { each_of, evens_and_odds, forbidden, optional, shown, spaced, three_lists }
+import ../test/helpers/numbers { spaced }
+import ../test/helpers/plain { PlainClue, evens_and_odds }
+import ./both { Lists }
+import ./worked { each_of, forbidden, optional, shown, three_lists }
 
 const most = Int.max_value()
 
@@ -154,7 +156,7 @@ test "a page can start anywhere in a tie of ten million" {
 test "a page has a heavy list's items, wherever it lies among light ones" {
   set_time_limit(120s)
   (first, weight) = each((20_000_000, 100), (10_000_000, 101))
-  plain = evens_and_odds() + [optional(spaced(first, 1, 30), weight: 100)]
+  plain = evens_and_odds(20_000_000) + [optional(spaced(first, 1, 30), weight: 100)]
   lists = Lists.of(plain)
   expect shown(lists.clues(plain).page(1, size: 20))
     == "{each_of(spaced(first, 1, 20), weight)}, and more"
@@ -163,7 +165,7 @@ test "a page has a heavy list's items, wherever it lies among light ones" {
 test "light items fill what a heavy list leaves of a page" {
   set_time_limit(120s)
   heavy = optional(spaced(20_000_000, 1, 30), weight: 100)
-  plain = evens_and_odds() + [heavy, forbidden(spaced(20_000_000, 1, 15))]
+  plain = evens_and_odds(20_000_000) + [heavy, forbidden(spaced(20_000_000, 1, 15))]
   lists = Lists.of(plain)
   page = lists.clues(plain).page(1, size: 20)
   expect shown(page)
@@ -173,7 +175,7 @@ test "light items fill what a heavy list leaves of a page" {
 
 test "a page that nothing can beat leaves the rest of its tie for the next" {
   set_time_limit(120s)
-  plain = evens_and_odds(also_odd: spaced(20_000, 2, 21))
+  plain = evens_and_odds(20_000_000, also_odd: spaced(20_000, 2, 21))
   lists = Lists.of(plain)
   clues = lists.clues(plain)
   first = clues.page(2, size: 20)

@@ -2,10 +2,10 @@
 
 import enough { Bookmark, Clue, SortedList, WeightOverflow }
 import enough/ids
-import ./both { Clues, Lists, PlainClue }
-import ./worked {
-  each_of, evens_and_odds, forbidden, optional, required, shown, spaced, three_lists,
-}
+import ../test/helpers/numbers { spaced }
+import ../test/helpers/plain { PlainClue, evens_and_odds }
+import ./both { Clues, Lists }
+import ./worked { each_of, forbidden, optional, required, shown, three_lists }
 
 const most = Int.max_value()
 
@@ -205,7 +205,7 @@ test "pins that exactly fill a page leave a bookmark if more matches follow" {
 test "pins that exactly fill a page leave no bookmark if they're the only matches" {
   set_time_limit(120s)
   pins = spaced(0, 1_000_000, 20)
-  plain = evens_and_odds(also_odd: pins)
+  plain = evens_and_odds(20_000_000, also_odd: pins)
   lists = Lists.of(plain)
   expect shown(lists.clues(plain).page(2, size: 20, pins: pins)) == each_of(pins, 2)
 }

@@ -1,7 +1,7 @@
 // What the worked examples of pages and pins share.
 
 import enough { Page }
-import ./both { PlainClue }
+import ../test/helpers/plain { PlainClue }
 
 pub fn optional(take items: List<Int>, weight: Int = 1) -> PlainClue {
   PlainClue { items, role: :optional, weight }
@@ -17,17 +17,6 @@ pub fn forbidden(take items: List<Int>) -> PlainClue {
 
 pub fn three_lists() -> List<PlainClue> {
   [optional([1, 2, 3, 5, 8]), optional([2, 3, 3, 8, 9]), optional([3, 5, 8, 9], weight: 2)]
-}
-
-pub fn spaced(first: Int, step: Int, size: Size) -> List<Int> {
-  List.filled_by(size, i => first + i * step)
-}
-
-// The even and the odd numbers below 20 million. The odd list has these too.
-pub fn evens_and_odds(also_odd: [Int] = []) -> List<PlainClue> {
-  var odds = spaced(1, 2, 10_000_000)
-  for item in also_odd { odds.insert(odds.partition_point(odd => odd < item), item) }
-  [optional(spaced(0, 2, 10_000_000)), optional(odds)]
 }
 
 // What `shown` writes for these items, if they all have this weight.

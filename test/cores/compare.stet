@@ -4,9 +4,9 @@
 import enough { Bookmark, Match, Page }
 import random
 import enough/ids
-
-type Role = optional | required | forbidden
-data PlainClue { items: List<Int>, role: Role, weight: Int }
+import ../helpers/plain {
+  PlainClue, Role, any_type_clues, any_type_lists, packed_clues, packed_lists,
+}
 
 // Where the items lie, and how many numbers they're spread over.
 table Range   | first: Int                  | span: Int {
@@ -80,19 +80,8 @@ fn bookmark_before(ranked: [Match<Int>], index: Int) -> Bookmark<Int>? {
 
 // Returns how many matches were compared.
 fn compare(plain: [PlainClue], load: Str) -> Int {
-  sorted = plain.map(clue => enough.SortedList.of(clue.items))
-  clues = List.filled_by(plain.size, i => match plain[i].role {
-    :optional => enough.Clue.optional(sorted[i], plain[i].weight)
-    :required => enough.Clue.required(sorted[i], plain[i].weight)
-    :forbidden => enough.Clue.forbidden(sorted[i])
-  })
-
-  packed = plain.map(clue => ids.SortedList.of(clue.items))
-  packed_clues = List.filled_by(plain.size, i => match plain[i].role {
-    :optional => ids.Clue.optional(packed[i], plain[i].weight)
-    :required => ids.Clue.required(packed[i], plain[i].weight)
-    :forbidden => ids.Clue.forbidden(packed[i])
-  })
+  (sorted, packed) = (any_type_lists(plain), packed_lists(plain))
+  (clues, ids_clues) = (any_type_clues(plain, sorted), packed_clues(plain, packed))
 
   counted = count_every_item(plain)
   weights = counted.map(found => Int(found.weight)).sorted().reversed()
@@ -101,7 +90,7 @@ fn compare(plain: [PlainClue], load: Str) -> Int {
     highest: Int? = weights.get(wanted - 1)
     threshold = highest else 0
     expected = counted.filter(found => found.weight >= threshold)
-    unpacked = ids.find(packed_clues, threshold).in_order().map(found => {
+    unpacked = ids.find(ids_clues, threshold).in_order().map(found => {
       Match { item: found.item, weight: found.weight, supporters: found.supporters }
     })
 
@@ -109,9 +98,9 @@ fn compare(plain: [PlainClue], load: Str) -> Int {
       ("enough.find", enough.find(clues, threshold) == expected),
       ("ids.find", unpacked == expected),
       ("enough.count", enough.count(clues, threshold) == expected.size),
-      ("ids.count", ids.count(packed_clues, threshold) == expected.size),
+      ("ids.count", ids.count(ids_clues, threshold) == expected.size),
       ("enough.highest_threshold", enough.highest_threshold(clues, wanted) == highest),
-      ("ids.highest_threshold", ids.highest_threshold(packed_clues, wanted) == highest),
+      ("ids.highest_threshold", ids.highest_threshold(ids_clues, wanted) == highest),
     ] {
       if not agrees { fail Disagreement { call, load: "{load}, {wanted} wanted" } }
     }
@@ -126,7 +115,7 @@ fn compare(plain: [PlainClue], load: Str) -> Int {
     expected = Page { matches, next: bookmark_before(ranked, start + size) }
     for (call, page) in [
       ("enough.page", enough.page(clues, 0, size, after)),
-      ("ids.page", ids.page(packed_clues, 0, size, after)),
+      ("ids.page", ids.page(ids_clues, 0, size, after)),
     ] {
       if page != expected {
         fail Disagreement { call, load: "{load}, {size} from {start}" }
@@ -143,7 +132,7 @@ fn compare(plain: [PlainClue], load: Str) -> Int {
   expected = Page { matches: all.first_items(120).list(), next: bookmark_before(all, 120) }
   for (call, page) in [
     ("enough.page", enough.page(clues, 0, size: 120, pins: pins)),
-    ("ids.page", ids.page(packed_clues, 0, size: 120, pins: pins)),
+    ("ids.page", ids.page(ids_clues, 0, size: 120, pins: pins)),
   ] {
     if page != expected { fail Disagreement { call, load: "{load}, with pins" } }
   }

@@ -2,7 +2,9 @@
 
 import enough { Bookmark }
 import random
-import ./load { Load, PlainClue, Role, spaced }
+import ../helpers/numbers { spaced }
+import ../helpers/plain { PlainClue, Role }
+import ./load { Load }
 
 pub type Case = many_forbidden | rising_weights | weightless | shards
 

@@ -1,7 +1,9 @@
 // Searches in which most of the long lists can't matter. test/leaps.sh counts their work.
 
 import random
-import ./load { Load, PlainClue, Role, spaced }
+import ../helpers/numbers { spaced }
+import ../helpers/plain { PlainClue, Role }
+import ./load { Load }
 
 pub type Case =
   | five_of_eight

@@ -2,9 +2,7 @@
 
 import enough { Bookmark }
 import enough/ids
-
-pub type Role = optional | required | forbidden
-pub data PlainClue { items: List<Int>, role: Role = :optional, weight: Int = 1 }
+import ../helpers/plain { PlainClue, any_type_clues, any_type_lists, packed_clues, packed_lists }
 
 // `wanted` is also a page's size.
 pub data Load {
@@ -20,10 +18,6 @@ pub type Module = any_type | whole_numbers
 // `nothing` only makes the lists, so that their cost can be told apart from the search's.
 pub type Call = nothing | find | first_match | each_match | highest | page | count
 
-pub fn spaced(first: Int, step: Int, size: Size) -> List<Int> {
-  List.filled_by(size, i => first + i * step)
-}
-
 // Returns the number of matches, for `highest` the threshold, and for `page` its last item, or 0.
 pub fn Load.run(self, module: Module, call: Call) -> Int {
   match module {
@@ -34,22 +28,15 @@ pub fn Load.run(self, module: Module, call: Call) -> Int {
 
 // Pins this many of the first matches, which leaves the page as it was.
 pub fn Load.pin_first(take self, count: Int) -> Load {
-  lists = @clues.map(clue => enough.SortedList.of(clue.items))
-  pins = enough.page(@any_type_clues(lists), @threshold, count).matches.map(found => found.item)
+  lists = any_type_lists(@clues)
+  pins =
+    enough.page(any_type_clues(@clues, lists), @threshold, count).matches.map(found => found.item)
   Load { ..self, pins }
 }
 
-fn Load.any_type_clues(self, lists: [enough.SortedList<Int>]) -> List<enough.Clue<Int>> {
-  List.filled_by(lists.size, i => match @clues[i].role {
-    :optional => enough.Clue.optional(lists[i], @clues[i].weight)
-    :required => enough.Clue.required(lists[i], @clues[i].weight)
-    :forbidden => enough.Clue.forbidden(lists[i])
-  })
-}
-
 fn Load.run_any_type(self, call: Call) -> Int {
-  lists = @clues.map(clue => enough.SortedList.of(clue.items))
-  clues = @any_type_clues(lists)
+  lists = any_type_lists(@clues)
+  clues = any_type_clues(@clues, lists)
   match call {
     :nothing => 0
     :find => enough.find(clues, @threshold).size
@@ -62,13 +49,8 @@ fn Load.run_any_type(self, call: Call) -> Int {
 }
 
 fn Load.run_whole_numbers(self, call: Call) -> Int {
-  lists = @clues.map(clue => ids.SortedList.of(clue.items))
-  clues = List.filled_by(lists.size, i => match @clues[i].role {
-    :optional => ids.Clue.optional(lists[i], @clues[i].weight)
-    :required => ids.Clue.required(lists[i], @clues[i].weight)
-    :forbidden => ids.Clue.forbidden(lists[i])
-  })
-
+  lists = packed_lists(@clues)
+  clues = packed_clues(@clues, lists)
   match call {
     :nothing => 0
     :find => ids.find(clues, @threshold).size

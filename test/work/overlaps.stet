@@ -3,7 +3,9 @@
 
 import enough { Bookmark }
 import random
-import ./load { Load, PlainClue, Role, spaced }
+import ../helpers/numbers { spaced }
+import ../helpers/plain { PlainClue, Role }
+import ./load { Load }
 
 pub type Case = staggered | staggered_in_vain | alike
 

@@ -3,7 +3,9 @@
 
 import enough { Bookmark }
 import random
-import ./load { Load, PlainClue, spaced }
+import ../helpers/numbers { spaced }
+import ../helpers/plain { PlainClue, evens_and_odds }
+import ./load { Load }
 
 pub type Case =
   | first_of_tie
@@ -41,22 +43,15 @@ pub fn named(case: Case) -> Load {
   Load { clues, threshold: 0, wanted: 20, after }
 }
 
-fn evens_and_odds(size: Size) -> List<PlainClue> {
-  [PlainClue { items: spaced(0, 2, size) }, PlainClue { items: spaced(1, 2, size) }]
-}
-
 // Two light lists, which could add up to 2 anywhere, and a short and heavy one that starts here.
 pub fn heavy_at(first: Int) -> Load {
   heavy = PlainClue { items: spaced(first, 1, 30), weight: 100 }
-  Load { clues: evens_and_odds(long) + [heavy], wanted: 20 }
+  Load { clues: evens_and_odds(2 * long) + [heavy], wanted: 20 }
 }
 
 // Only 21 items are in both lists. They start at `first`, and nothing can beat them.
 pub fn unbeatable(first: Int, end: Int) -> Load {
-  var clues = evens_and_odds(end / 2)
-  clues[1].items.extend(spaced(first, 2, 21))
-  clues[1].items.sort()
-  Load { clues, threshold: 2, wanted: 20 }
+  Load { clues: evens_and_odds(end, also_odd: spaced(first, 2, 21)), threshold: 2, wanted: 20 }
 }
 
 // The same search, with each item multiplied. In `ids`, it then spans many more blocks.

@@ -1,6 +1,8 @@
 // Pages with pins, among long lists or thousands of short ones. test/pins.sh counts their work.
 
-import ./load { Load, PlainClue, spaced }
+import ../helpers/numbers { spaced }
+import ../helpers/plain { PlainClue, evens_and_odds }
+import ./load { Load }
 import ./pages
 
 pub type Case =
@@ -23,9 +25,13 @@ pub fn named(case: Case) -> Load {
       pins: [long - 1, 7],
     }
     // Ranking the others would read both lists, but one of them is enough to show that more follow.
-    :pins_fill_page => Load { clues: evens_and_odds(long), wanted: 20, pins: spaced(long, -7, 20) }
-    :dozens => Load { clues: evens_and_odds(long / 10), wanted: 68, pins: spaced(9, 40_001, 48) }
-    :dozens_unpinned => Load { clues: evens_and_odds(long / 10), wanted: 20 }
+    :pins_fill_page => Load {
+      clues: evens_and_odds(2 * long),
+      wanted: 20,
+      pins: spaced(long, -7, 20),
+    }
+    :dozens => Load { clues: evens_and_odds(long / 5), wanted: 68, pins: spaced(9, 40_001, 48) }
+    :dozens_unpinned => Load { clues: evens_and_odds(long / 5), wanted: 20 }
     :crowd_pinned => Load { clues: one_each(), wanted: crowd, pins: spaced(crowd - 1, -1, crowd) }
     :crowd_missed | :crowd_missed_at_0 => Load {
       clues: one_each(),
@@ -54,10 +60,6 @@ pub fn drawn(seed: u64) -> Load {
   load = pages.drawn(seed)
   threshold = if seed % 4 == 0 { 1 } else { min(11, load.run(:any_type, :highest)) }
   Load { ..load, threshold, after: none }
-}
-
-fn evens_and_odds(size: Size) -> List<PlainClue> {
-  [PlainClue { items: spaced(0, 2, size) }, PlainClue { items: spaced(1, 2, size) }]
 }
 
 fn one_each() -> List<PlainClue> { List.filled_by(crowd, i => PlainClue { items: [i] }) }
