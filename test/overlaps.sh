@@ -24,9 +24,12 @@ END
 check_drawn 40 ':count, :highest, :page' '12_000_000 + (1000 + 16 * load.wanted) * load.clues.size'
 
 cost=work
-set -- $(measure whole_numbers 'named(:staggered)' ':find, :page, :highest')
-echo "staggered: $2 units of work for every match, $4 for a page, and $6 for the highest threshold"
-limit=$((3 * $2 / 2))
-test "$4" -le $limit && test "$6" -le $limit || failed "that's over half as much again"
+find=$(cost_of whole_numbers 'named(:staggered)' :find)
+page=$(cost_of whole_numbers 'named(:staggered)' :page)
+highest=$(cost_of whole_numbers 'named(:staggered)' :highest)
+echo "staggered: $find units of work for every match, $page for a page," \
+  "and $highest for the highest threshold"
+limit=$((3 * find / 2))
+test "$page" -le $limit && test "$highest" -le $limit || failed "that's over half as much again"
 
 exit $status

@@ -27,23 +27,25 @@ END
 # Whatever those limits are, a page of a tie does under a tenth of the work of fetching it all.
 for module in any_type whole_numbers; do
   for case in first_of_tie deep_in_tie; do
-    set -- $(measure "$module" "named(:$case)" ':page, :find')
-    echo "$module, $case: $2 units of work for a page, and $4 for every match"
-    test $((10 * $2)) -lt "$4" || failed "that isn't under a tenth"
+    page=$(cost_of "$module" "named(:$case)" :page)
+    find=$(cost_of "$module" "named(:$case)" :find)
+    echo "$module, $case: $page units of work for a page, and $find for every match"
+    test $((10 * page)) -lt "$find" || failed "that isn't under a tenth"
   done
 done
 
 for module in any_type whole_numbers; do
   for first in 0 10_000_000 20_000_000; do
-    set -- $(measure "$module" "heavy_at($first)" ':page, :count')
-    echo "$module, heavy_at($first): $2 units of work for a page, and $4 for a count"
-    test $((100 * $2)) -lt "$4" || failed "that isn't under a hundredth"
+    page=$(cost_of "$module" "heavy_at($first)" :page)
+    count=$(cost_of "$module" "heavy_at($first)" :count)
+    echo "$module, heavy_at($first): $page units of work for a page, and $count for a count"
+    test $((100 * page)) -lt "$count" || failed "that isn't under a hundredth"
   done
 
-  set -- $(measure "$module" 'unbeatable(20_000, 20_000_000)' ':page') \
-    $(measure "$module" 'unbeatable(20_000, 200_000)' ':page')
-  echo "$module, unbeatable: $2 units of work with long lists, and $4 with short ones"
-  test "$2" -lt $((3 * $4)) || failed "that isn't under three times"
+  long=$(cost_of "$module" 'unbeatable(20_000, 20_000_000)' :page)
+  short=$(cost_of "$module" 'unbeatable(20_000, 200_000)' :page)
+  echo "$module, unbeatable: $long units of work with long lists, and $short with short ones"
+  test "$long" -lt $((3 * short)) || failed "that isn't under three times"
 done
 
 # Wherever the heavy lists lie, the light ones cost next to nothing.
@@ -52,10 +54,10 @@ check_drawn 24 ':page' 10_000_000
 # Wherever a page is settled, it costs little more than if the lists ended there.
 for module in any_type whole_numbers; do
   for first in 200_000 700_000 3_000_000; do
-    set -- $(measure "$module" "spread(unbeatable($first, 20_000_000))" ':page') \
-      $(measure "$module" "spread(unbeatable($first, $first + 100))" ':page')
-    echo "$module, unbeatable at $first: $2 units of work, and $4 if the lists end there"
-    test "$2" -lt $((3 * $4)) || failed "that isn't under three times"
+    long=$(cost_of "$module" "spread(unbeatable($first, 20_000_000))" :page)
+    short=$(cost_of "$module" "spread(unbeatable($first, $first + 100))" :page)
+    echo "$module, unbeatable at $first: $long units of work, and $short if the lists end there"
+    test "$long" -lt $((3 * short)) || failed "that isn't under three times"
   done
 done
 

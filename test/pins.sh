@@ -21,24 +21,29 @@ whole_numbers  crowd_missed_at_0  page     9999  220000000
 END
 
 for module in any_type whole_numbers; do
-  set -- $(measure "$module" 'named(:two_in_tie)' ':page, :find')
-  echo "$module, two_in_tie: $2 units of work for a page, and $4 for every match"
-  test $((10 * $2)) -lt "$4" || failed "that isn't under a tenth"
+  page=$(cost_of "$module" 'named(:two_in_tie)' :page)
+  find=$(cost_of "$module" 'named(:two_in_tie)' :find)
+  echo "$module, two_in_tie: $page units of work for a page, and $find for every match"
+  test $((10 * page)) -lt "$find" || failed "that isn't under a tenth"
 
-  set -- $(measure "$module" 'named(:dozens)' ':page') \
-    $(measure "$module" 'named(:dozens_unpinned)' ':page')
-  echo "$module, dozens: $2 units of work with 48 pins, and $4 without"
-  test $((20 * ($2 - $4))) -lt "$4" || failed "the pins add a twentieth or more"
+  pinned=$(cost_of "$module" 'named(:dozens)' :page)
+  unpinned=$(cost_of "$module" 'named(:dozens_unpinned)' :page)
+  echo "$module, dozens: $pinned units of work with 48 pins, and $unpinned without"
+  test $((20 * (pinned - unpinned))) -lt "$unpinned" || failed "the pins add a twentieth or more"
 done
 
 # check_filled LOAD_WITH_19 LOAD_WITH_20 checks that pinning all of a page's 20 items costs little
 # more than pinning 19 of them.
 check_filled() {
+  load_with_19=$1 load_with_20=$2
   for module in any_type whole_numbers; do
-    set -- "$1" "$2" $(measure "$module" "$1" ':page') $(measure "$module" "$2" ':page')
-    echo "$module, $2: the $cost is $6, and $4 with a pin less"
-    test "$5" -eq "$3" || failed "the pages differ"
-    test $((2 * $6)) -le $((3 * $4)) || failed "that's over half as much again"
+    measure_one "$module" "$load_with_19" :page
+    last_with_19=$given cost_with_19=$spent
+    measure_one "$module" "$load_with_20" :page
+    last_with_20=$given cost_with_20=$spent
+    echo "$module, $load_with_20: the $cost is $cost_with_20, and $cost_with_19 with a pin less"
+    test "$last_with_20" -eq "$last_with_19" || failed "the pages differ"
+    test $((2 * cost_with_20)) -le $((3 * cost_with_19)) || failed "that's over half as much again"
   done
 }
 

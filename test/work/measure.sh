@@ -14,14 +14,26 @@ measure() {
     awk 'NR == 1 { lists = $2 } NR > 1 { printf "%s %.0f\n", $1, $2 - lists }'
 }
 
+# measure_one MODULE LOAD CALL sets `given` to the call's answer, and `spent` to its cost.
+measure_one() {
+  measured=$(measure "$@")
+  test -n "$measured" || { echo "  FAILED: $*: the call didn't end" >&2; return 1; }
+  given=${measured% *}
+  spent=${measured#* }
+}
+
+# cost_of MODULE LOAD CALL prints the call's cost.
+cost_of() {
+  measure_one "$@" && echo "$spent"
+}
+
 # Checks a table whose rows have a module, a named load, a call, its answer and a limit on its cost.
 check_named() {
   while read -r module case call answer limit; do
-    set -- $(measure "$module" "named(:$case)" ":$call")
-    test $# -eq 2 || { failed "$module, $case: $call didn't end"; continue; }
-    echo "$module, $case: $call gives $1, and its $cost is $2"
-    test "$1" -eq "$answer" || failed "the answer should be $answer"
-    test "$2" -le "$limit" || failed "the limit is $limit"
+    measure_one "$module" "named(:$case)" ":$call" || { status=1; continue; }
+    echo "$module, $case: $call gives $given, and its $cost is $spent"
+    test "$given" -eq "$answer" || failed "the answer should be $answer"
+    test "$spent" -le "$limit" || failed "the limit is $limit"
   done
 }
 
