@@ -1,4 +1,4 @@
-// What a caller asks about: each list, its role, and how much it counts.
+// What a caller asks about: each list, its role and its weight, and how many items are wanted.
 
 import ./counting { Support, Vote, count_votes }
 import ./sorted_list { SortedList, is_ascending }
@@ -8,6 +8,10 @@ import ./terms { Term, Terms }
 // The search gives up on an item once the lists that are left can't lift it to the threshold, which
 // would be wrong if a list could also pull it down.
 pub type Weight = Int where it >= 0
+
+// How many items are enough for the highest threshold, or fill a page. Any threshold at all yields
+// 0 items, so there would be no highest one.
+pub type Wanted = Int where it >= 1
 
 internal type Role = optional | required | forbidden
 

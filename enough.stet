@@ -11,6 +11,7 @@ import ./floors { floors }
 import ./pins { Pinnable, Pins, without_last_clue }
 import ./podium { Podium }
 import ./ranking { Band, bands }
+import ./results
 import ./search
 import ./shortlist { Room, Shortlist, bands_give_best, best_gives_page }
 import ./sizes { total_size }
@@ -26,9 +27,9 @@ pub type Unsorted = sorted_list.Unsorted
 pub type Clue<T: Ordered + Copy + Owned> = clues.Clue<T>
 pub type Weight = clues.Weight
 pub type WeightOverflow = clues.WeightOverflow
-pub type Match<T: Owned> = window.Match<T>
+pub type Match<T: Owned> = results.Match<T>
 pub type Search<T: Ordered + Copy + Owned> = search.Search<T>
-pub type Wanted = podium.Wanted
+pub type Wanted = clues.Wanted
 pub type Page<T: Ordered + Copy + Owned> = ranking.Page<T>
 pub type Bookmark<T: Ordered + Copy + Owned> = ranking.Bookmark<T>
 pub type NotANumber = ranking.NotANumber

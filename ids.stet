@@ -13,7 +13,7 @@ import ./packed/query { Query, ranked_page }
 import ./packed/search
 import ./pins { Pins }
 import ./ranking
-import ./window
+import ./results
 
 pub type SortedList = packed_list.SortedList
 pub type Clue = packed_clues.Clue
@@ -21,7 +21,7 @@ pub type Search = search.Search
 pub type Matches = matches.Matches
 pub type InOrder = matches.InOrder
 pub type Found = matches.Found
-pub type Match<T: Owned> = window.Match<T>
+pub type Match<T: Owned> = results.Match<T>
 pub type Page<T: Ordered + Copy + Owned> = ranking.Page<T>
 pub type Bookmark<T: Ordered + Copy + Owned> = ranking.Bookmark<T>
 

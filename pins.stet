@@ -5,13 +5,12 @@
 
 part proofs/pins
 
-import ./clues { WeightOverflow }
+import ./clues { Wanted, WeightOverflow }
 import ./counting { Support, has_support, place_among, reaches }
 import ./gallop { count_below }
-import ./podium { Wanted }
 import ./ranking { Bookmark, Page, page_in_order }
+import ./results { Match, are_matches_by }
 import ./sorted_list { SortedList }
-import ./window { Match }
 
 // Either module's clues and threshold.
 internal trait Pinnable {

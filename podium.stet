@@ -1,11 +1,8 @@
 // Collects the greatest weights that a search finds. The least of them is the highest threshold.
 
 import parallel
-import ./clues { Weight }
-import ./quantiles { first_round }
-
-// How many items are enough. Any threshold at all yields 0, so there would be no highest one.
-pub type Wanted = Int where it >= 1
+import ./clues { Wanted, Weight }
+import ./rounds { Divided, next_round }
 
 // A podium for one part of a search starts from the threshold that earlier parts reached.
 pub type Podium {
@@ -70,13 +67,8 @@ pub fn Podium.threshold(self) -> Weight {
   if answer == Int.max_value() { answer } else { answer + 1 }
 }
 
-// A search that has been divided into parts, which can run side by side.
-internal trait Divided {
-  count(self) -> Size
-
-  // How many of the first parts are small ones, which `start_small` added.
-  small_parts(self) -> Size
-
+// A divided search whose parts can offer their weights side by side.
+internal trait Weighable: Divided {
   // How many items in the first so many parts reach the threshold.
   spec yield_before(self, part: Int, threshold: Int) -> Int
 
@@ -92,17 +84,9 @@ internal trait Divided {
     }
 }
 
-// How many parts to search next. Each round reads about as much as all the earlier ones.
-internal fn next_round<S: Divided>(search: S, done: Size) -> Size {
-  proved require done < search.count()
-  claim 1 <= result <= search.count() - done
-
-  min(max(done - search.small_parts(), first_round), search.count() - done)
-}
-
 // Offers the weights in each part, on several cores. The parts go in rounds, so that each round
 // leaps by what the earlier ones found.
-internal fn Podium.gather<S: Divided>(edit self, search: S) {
+internal fn Podium.gather<S: Weighable>(edit self, search: S) {
   proved require @floor == 0
   claim every threshold: Weight {
     @count(threshold) == (old self).count_after(
@@ -139,7 +123,7 @@ internal fn Podium.gather<S: Divided>(edit self, search: S) {
   }
 }
 
-fn podium_for<S: Divided>(search: S, part: Int, take podium: Podium) -> Podium {
+fn podium_for<S: Weighable>(search: S, part: Int, take podium: Podium) -> Podium {
   proved require 0 <= part < search.count() and podium.greatest.size == 0
   claim result.wanted == podium.wanted
   claim every threshold: Weight {

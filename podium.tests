@@ -14,7 +14,9 @@ type RisingParts {}
 RisingParts is Divided {
   fn count(self) -> Size { 40 }
   fn small_parts(self) -> Size { 8 }
+}
 
+RisingParts is Weighable {
   spec fn yield_before(self, part: Int, threshold: Int) -> Int {
     range_list(0, part).count(earlier => earlier + 11 >= threshold)
   }

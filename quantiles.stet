@@ -1,6 +1,5 @@
 // Chooses where to cut a search into parts, for several cores. It never affects the answer.
 
-import ./gallop { count_below }
 import ./sizes { total_size }
 
 const samples_per_part = 4
@@ -50,38 +49,6 @@ internal fn quantiles<T: Ordered + Copy + Owned>(lists: [[T]], parts: Int) -> Li
   }
 
   bounds
-}
-
-// How many parts the first round of a search has, if it goes in rounds.
-internal const first_round = 4
-
-// A search that goes in rounds may be settled by any one of them, and the rest of that round is
-// then wasted. So this divides the first round in two, again and again, until its parts would be
-// smaller than `least_part`. Returns how many parts it added.
-internal fn start_small<T: Ordered + Copy + Owned>(
-  edit bounds: List<T>,
-  lists: [[T]],
-  least_part: Int,
-) -> Size {
-  proved require bounds.sorted((a, b) => a < b) and every list in lists { list.is_sorted() }
-  claim bounds.sorted((a, b) => a < b)
-  claim every item in bounds {
-    (old bounds).has(item) or any list in lists { list.has(item) }
-  }
-
-  // No size can be halved more often than this.
-  var added: Size = 0
-  for halvings in 0..56 {
-    end = bounds.get(first_round - 1) else break
-    front = lists.map(list => list[..count_below(list, end)])
-    if total_size(front, list => list.size) / (2 * first_round) < least_part { break }
-    earlier = quantiles(front, 2 * first_round)
-
-    bounds = earlier + bounds[first_round - 1..]
-    added = (halvings + 1) * first_round
-  }
-
-  added
 }
 
 // Where this many of the parts end, among `size` samples.

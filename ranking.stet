@@ -2,7 +2,7 @@
 
 import ./clues { Weight }
 import ./counting { Support, has_support, has_weight, is_after, precedes, reaches }
-import ./window { Match }
+import ./results { Match }
 
 // A place in rank order, which needn't be a match's. It borrows no list.
 pub type Bookmark<T: Ordered + Copy + Owned> { pub readonly weight: Weight, pub readonly item: T }

@@ -2,8 +2,8 @@
 
 import ./clues { Clue, WeightOverflow, counted, support_in, terms_of }
 import ./counting { has_support, is_after, reaches }
+import ./results { Match }
 import ./walk { Walk }
-import ./window { Match }
 
 pub type Search<T: Ordered + Copy + Owned> {
   walk: Walk<T>,

@@ -4,13 +4,12 @@ part proofs/shortlist
 
 import parallel
 import ./counting { Support, has_support, has_weight, outranks }
-import ./pins { are_matches_by }
-import ./podium { Divided, next_round }
 import ./ranking {
   Band, Bookmark, Page, Rank, are_bands, are_ranked, follows, is_match_after, page_in_order,
 }
+import ./results { Match, are_matches_by }
+import ./rounds { Divided, next_round }
 import ./sorted_list { SortedList }
-import ./window { Match }
 
 // A shortlist that has no room only finds out whether there's any match, and then stops its search.
 internal type Room = Int where it >= 0

@@ -5,15 +5,17 @@ part proofs/walk
 import ./clues { Weight, is_searchable, support_in }
 import ./counting { Support, has_support, reaches }
 import ./gallop { count_below }
-import ./podium { Divided, Podium }
-import ./quantiles { quantiles, start_small }
+import ./podium { Podium, Weighable }
+import ./quantiles { quantiles }
 import ./ranking { Band }
+import ./results { Match }
+import ./rounds { Divided, start_small }
 import ./shortlist { Ranked, Room, Shortlist }
 import ./sizes { add_sizes, total_size }
 import ./sorted_list { is_ascending }
 import ./support { alike_in_any_order, alike_one_by_one, meets, same_support, weight_held }
 import ./terms { Term, Terms, cost }
-import ./window { Match, Window }
+import ./window { Window }
 import ./yields { listed, yield_is_the_same_among, yield_of }
 
 pub type Walk<T: Ordered + Copy + Owned> {
@@ -307,6 +309,11 @@ internal fn Parts.count_in(self, part: Int, threshold: Int) -> Size {
 }
 
 pub Parts<T: Ordered + Copy + Owned> is Divided {
+  fn count(self) -> Size { @bounds.size + 1 }
+  fn small_parts(self) -> Size { @small }
+}
+
+pub Parts<T: Ordered + Copy + Owned> is Weighable {
   spec fn yield_before(self, part: Int, threshold: Int) -> Int {
     listed(@terms)
       .count(item => @is_in_first(part, item) and reaches(support_in(@terms, item), threshold))
@@ -336,9 +343,6 @@ pub Parts<T: Ordered + Copy + Owned> is Divided {
       if not walk.offer_window(edit podium) { return }
     }
   }
-
-  fn count(self) -> Size { @bounds.size + 1 }
-  fn small_parts(self) -> Size { @small }
 }
 
 pub Parts<T: Ordered + Copy + Owned> is Ranked {

@@ -11,6 +11,7 @@ import ./counting { has_support, reaches }
 import ./gallop { count_below }
 import ./podium { Podium }
 import ./ranking { Rank, are_ranks }
+import ./results { Match }
 import ./sizes { total_size }
 import ./sorted_list { is_ascending }
 import ./support {
@@ -19,10 +20,6 @@ import ./support {
 }
 import ./terms { Term, Terms, cost, weight_of }
 import ./yields { yield_is_the_same_among, yield_of }
-
-// An item that qualifies. Its supporters are the positions, in ascending order, of all the clues
-// that have it, and its weight is the sum of theirs.
-pub data Match<T: Owned> { item: T, weight: Weight, supporters: List<Int> }
 
 // Whether these are the items that reach the threshold, in ascending order, with their support.
 internal spec fn are_matches<T: Ordered + Copy + Owned>(

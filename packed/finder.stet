@@ -3,13 +3,14 @@
 part proofs/finder
 
 import parallel
-import ../clues { Weight }
+import ../clues { Wanted, Weight }
 import ../counting { Support, reaches }
 import ../floors { floors }
 import ../gallop { count_below }
-import ../podium { Divided, Podium, Wanted }
-import ../quantiles { quantiles, start_small }
+import ../podium { Podium, Weighable }
+import ../quantiles { quantiles }
 import ../ranking { Band, Bookmark, Rank, are_bands, are_ranks, bands }
+import ../rounds { Divided, start_small }
 import ../shortlist { Ranked, Room, Shortlist, bands_give_best }
 import ../sizes { add_sizes, total_size }
 import ../support {
@@ -276,7 +277,9 @@ type Parts { lists: read Lists, bounds: List<Int>, small: Size }
 Parts is Divided {
   fn count(self) -> Size { @bounds.size - 1 }
   fn small_parts(self) -> Size { @small }
+}
 
+Parts is Weighable {
   spec fn yield_before(self, part: Int, threshold: Int) -> Int {
     yield_in(@lists, threshold, before_keys, @bounds.get(part) else after_keys)
   }

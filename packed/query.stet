@@ -1,13 +1,12 @@
 // Makes a page from packed lists, and searches them among its pins or outside them.
 
-import ../clues as weights { WeightOverflow }
+import ../clues as weights { Wanted, WeightOverflow }
 import ../counting { Support, has_support, is_after, reaches }
-import ../pins { Pinnable, are_matches_by, without_last_clue }
-import ../podium { Wanted }
+import ../pins { Pinnable, without_last_clue }
 import ../ranking { Bookmark, Page }
+import ../results { Match, are_matches_by }
 import ../shortlist { best_gives_page }
 import ../sorted_list { SortedList }
-import ../window { Match }
 import ./clues { Checked, Clue, counted, one_more_clue, overflow }
 import ./finder
 import ./list as packed_list

@@ -2,23 +2,6 @@
 
 part of pins
 
-// Each item that reaches the threshold is there once, with its support, in any order.
-internal spec fn are_matches_by<T: Ordered + Copy + Owned>(
-  matches: [Match<T>],
-  support: fn(T) -> Support?,
-  threshold: Int,
-) -> Bool {
-  matches.all_distinct(found => found.item)
-    and (every found in matches {
-      found.weight >= threshold and has_support(support(found.item), found.weight, found.supporters)
-    })
-    and every item: T {
-      if reaches(support(item), threshold) {
-        any found in matches { found.item == item }
-      }
-    }
-}
-
 // These are the matches whose places are from `start` up to `end`, in the order of those.
 spec fn are_pinned<T: Ordered + Copy + Owned>(
   matches: [Match<T>],
