@@ -248,7 +248,7 @@ fn offer_band<T: Ordered + Copy + Owned>(
       item => support_in(walk.unread, item),
     )
 
-    if not walk.offer_matches(band, edit best) { return }
+    if not walk.offer_for_page(band, edit best) { return }
   }
 
   if best.threshold(band) is some(least) { best.gather(walk.divide(least, in_rounds: true), band) }
@@ -304,7 +304,7 @@ pub fn highest_threshold<T: Ordered + Copy + Owned>(clues: [Clue<T>], wanted: Wa
         == min(wanted, match_count(clues, threshold))
     }
 
-    if not walk.offer_window(edit podium) { return podium.answer() }
+    if not walk.offer_for_highest(edit podium) { return podium.answer() }
   }
 
   spec unread = walk.unread

@@ -124,7 +124,7 @@ pub fn Walk.next_window(edit self, threshold: Int) -> Window<T>? {
 }
 
 // Offers the next window's weights that might change the answer. Returns false if the walk is over.
-pub fn Walk.offer_window(edit self, edit podium: Podium) -> Bool {
+pub fn Walk.offer_for_highest(edit self, edit podium: Podium) -> Bool {
   claim podium.wanted == old podium.wanted and podium.floor == old podium.floor
   claim if result { @size() < (old self).size() }
   claim every threshold: Weight {
@@ -151,7 +151,7 @@ pub fn Walk.offer_window(edit self, edit podium: Podium) -> Bool {
 }
 
 // Offers the next window's matches that might get onto the page. Returns false if the walk is over.
-internal fn Walk.offer_matches(edit self, band: Band<T>, edit best: Shortlist<T>) -> Bool {
+internal fn Walk.offer_for_page(edit self, band: Band<T>, edit best: Shortlist<T>) -> Bool {
   proved require best.is_ready(band, item => support_in(@unread, item))
   claim if result { @size() < (old self).size() }
   claim best.has_searched(
@@ -340,7 +340,7 @@ pub Parts<T: Ordered + Copy + Owned> is Weighable {
         }
       }
 
-      if not walk.offer_window(edit podium) { return }
+      if not walk.offer_for_highest(edit podium) { return }
     }
   }
 }
@@ -364,7 +364,7 @@ pub Parts<T: Ordered + Copy + Owned> is Ranked {
         item => support_in(walk.unread, item),
       )
 
-      if not walk.offer_matches(band, edit best) { return best }
+      if not walk.offer_for_page(band, edit best) { return best }
     }
   }
 }

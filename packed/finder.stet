@@ -31,7 +31,7 @@ import ./sifter {
   Hit, Marked, Sifter, are_in_order, meets_at, offset_of, size_of, support_at, tally_of,
   worth_bounds_weight,
 }
-import ./weigh { Weighed, are_heavy_enough, weigh }
+import ./weigh { Weighed, are_heavy_enough, keep_heavy_enough }
 
 pub fn find(checked: Checked, threshold: Int) -> Matches {
   spec need = need_of(checked.lists, threshold)
@@ -139,7 +139,7 @@ pub fn highest_threshold(checked: Checked, wanted: Wanted) -> Weight? {
         == min(wanted, yield_in(lists, threshold, before_keys, after_keys))
     }
 
-    if not first.offer_block(edit podium) { return podium.answer() }
+    if not first.offer_for_highest(edit podium) { return podium.answer() }
     if podium.answer() is not none { break }
   }
 
@@ -260,7 +260,7 @@ fn offer_band(all: Lists, band: Band<Int>, edit best: Shortlist<Int>) {
       item => first.support_left(item),
     )
 
-    if not first.offer_matches(band, edit best) { return }
+    if not first.offer_for_page(band, edit best) { return }
     if best.has_more() { break }
   }
 
@@ -297,7 +297,7 @@ Parts is Weighable {
     loop {
       decreases end - finder.blocks.key
 
-      if not finder.offer_block(edit podium) { return }
+      if not finder.offer_for_highest(edit podium) { return }
     }
   }
 }
@@ -327,7 +327,7 @@ Parts is Ranked {
         item => finder.support_left(item),
       )
 
-      if not finder.offer_matches(band, edit best) { return best }
+      if not finder.offer_for_page(band, edit best) { return best }
     }
   }
 }
@@ -511,7 +511,7 @@ internal fn Finder.batch_of(self, take hits: List<Hit>) -> Batch {
 }
 
 // Offers the next block's weights that might change the answer. Returns false if there's no block.
-fn Finder.offer_block(edit self, edit podium: Podium) -> Bool {
+fn Finder.offer_for_highest(edit self, edit podium: Podium) -> Bool {
   claim terminates
   claim podium.wanted == old podium.wanted and podium.floor == old podium.floor
   claim identical(@blocks.lists, old @blocks.lists) and @blocks.end == old @blocks.end
@@ -560,7 +560,7 @@ fn Finder.offer_block(edit self, edit podium: Podium) -> Bool {
 }
 
 // Offers the next block's matches that might get onto the page. Returns false if none can any more.
-fn Finder.offer_matches(edit self, band: Band<Int>, edit best: Shortlist<Int>) -> Bool {
+fn Finder.offer_for_page(edit self, band: Band<Int>, edit best: Shortlist<Int>) -> Bool {
   proved require best.is_ready(band, item => @support_left(item))
   claim terminates
   claim identical(@blocks.lists, old @blocks.lists) and @blocks.end == old @blocks.end
@@ -694,7 +694,7 @@ fn search_block(
     return Weighed { hits }
   }
 
-  found = weigh(hits, blocks.pieces, scale.need)
+  found = keep_heavy_enough(hits, blocks.pieces, scale.need)
   proof offsets_stand_for_items(blocks, marks, scale.need)
   proof hits_are_matches(found.hits, blocks, marks, scale.need)
   found

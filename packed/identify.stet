@@ -27,7 +27,7 @@ internal fn identify(key: Int, hits: [Hit], pieces: Terms<Marked>) -> Batch {
   held = terms.map(term => held_by(term.list.piece, hits))
 
   // The supporters of each hit are counted, and then put in a row after those of the one before.
-  (weights, counts) = weigh(hits, terms, held)
+  (weights, counts) = sum_up_supporters(hits, terms, held)
   (positions, ends) = line_up(counts, terms, held, proof_only(hits))
 
   proof hits_fit_in_block(hits)
@@ -48,7 +48,11 @@ internal fn identify(key: Int, hits: [Hit], pieces: Terms<Marked>) -> Batch {
 }
 
 // Returns each hit's weight, and how many supporters it has.
-inline fn weigh(hits: [Hit], terms: [Term<Marked>], held: [List<u16>]) -> (List<Int>, List<Int>) {
+inline fn sum_up_supporters(
+  hits: [Hit],
+  terms: [Term<Marked>],
+  held: [List<u16>],
+) -> (List<Int>, List<Int>) {
   proved require are_all_held(held, terms, hits)
     and terms.sum(term => term.weight) <= Int.max_value()
   claim are_weighed(result.0, result.1, hits, terms)

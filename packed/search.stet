@@ -6,7 +6,7 @@ import ../results { Match }
 import ../terms { Terms }
 import ./clues { Checked, Clue, are_terms_for, counted, overflow }
 import ./finder { Finder, are_shared, hits_have_support, names_supporters, need_of, shared_groups }
-import ./list { after_keys, block_size, crowded }
+import ./list { after_keys, block_size }
 import ./matches { Batch, Groups }
 import ./sifter { Hit, Marked, offset_of, size_of }
 
@@ -113,14 +113,17 @@ fn Search.refill(edit self) -> Bool {
   true
 }
 
-// How many of a block's matches to list the supporters of at once. Each batch has to ask every
-// list, so a block is only divided as far as leaves a usual list hundreds of items in each. That
-// keeps a batch within about 4,096 supporters for each list.
+// Each batch has to ask every list, so it isn't worth making one for fewer matches than this, or
+// for fewer of a usual list's items.
+const least_batch = 512
+
+// How many of a block's matches to list the supporters of at once. Dividing a block as far as
+// `least_batch` allows keeps a batch within about 4,096 supporters for each list.
 fn batch_size(matches: Size, pieces: Terms<Marked>) -> Size {
   claim result >= 1
 
   items = size_of(pieces.optional) + size_of(pieces.required)
   lists = pieces.optional.size + pieces.required.size
-  batches = 1 + items / max(1, lists) / crowded
-  max(crowded, matches.ceil_div(batches))
+  batches = 1 + items / max(1, lists) / least_batch
+  max(least_batch, matches.ceil_div(batches))
 }

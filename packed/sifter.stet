@@ -18,18 +18,21 @@ import ./list {
 }
 import ./scale { Scale, has_mark, one_more_mark }
 
-// An offset in the highest bits, and its tally in the lowest, so that hits sort by their offsets.
+// An offset in the highest bits, so that hits sort by their offsets, and a number in the low half.
+// From a sifter, that's the offset's tally. In a `Batch`, it's the number of the match's group.
 pub type Hit = u32
 
 const offset_shift = 32 - offset_bits
 
-pub inline fn hit_of(offset: Offset, tally: u16) -> Hit {
-  claim offset_of(result) == offset and low_half(result) == tally
+pub inline fn hit_of(offset: Offset, low: u16) -> Hit {
+  claim offset_of(result) == offset and low_half(result) == low
 
-  (u32(offset) << offset_shift) | u32(tally)
+  (u32(offset) << offset_shift) | u32(low)
 }
 
 pub inline fn offset_of(hit: Hit) -> Offset { u16(hit >> offset_shift) }
+
+// This is only a tally if the hit came from a sifter.
 pub inline fn tally_of(hit: Hit) -> u8 { u8(hit & 255) }
 
 // The mark of a required or a forbidden list is 0.

@@ -19,8 +19,8 @@ internal fn are_heavy_enough(hits: [Hit], terms: [Term<Marked>], need: Weight) -
   terms.all(term => term.list.mark <= term.weight) and hits.all(hit => tally_of(hit) >= need)
 }
 
-// Keeps the hits that really get enough weight from the optional lists.
-internal fn weigh(hits: [Hit], pieces: Terms<Marked>, need: Weight) -> Weighed {
+// Weighs the hits, and keeps those that really get enough weight from the optional lists.
+internal fn keep_heavy_enough(hits: [Hit], pieces: Terms<Marked>, need: Weight) -> Weighed {
   spec required = pieces.required.sum(term => term.weight)
   proved require pieces.weights_fit() and are_valid(pieces.optional) and are_in_order(hits)
   claim are_in_order(result.hits) and result.weights.size == result.hits.size

@@ -152,7 +152,7 @@ test "a page can start anywhere in a tie of ten million" {
   expect clues.count(1) == 10_000_000
 }
 
-// test/pages.sh limits the work of these pages, and of the first in the last test below.
+// test/pages.sh limits the work of these pages, which it calls `heavy_at`.
 test "a page has a heavy list's items, wherever it lies among light ones" {
   set_time_limit(120s)
   (first, weight) = each((20_000_000, 100), (10_000_000, 101))
@@ -173,6 +173,7 @@ test "light items fill what a heavy list leaves of a page" {
   expect page.next == Bookmark.of(1, 4)
 }
 
+// test/pages.sh limits the work of this first page, which it calls `unbeatable`.
 test "a page that nothing can beat leaves the rest of its tie for the next" {
   set_time_limit(120s)
   plain = evens_and_odds(20_000_000, also_odd: spaced(20_000, 2, 21))

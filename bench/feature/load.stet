@@ -1,4 +1,6 @@
-// A search feature's lists and queries, as TICKET.md describes them. They're the same on every run.
+// A search feature's load, which is the same on every run. It has 2,000 lists of 20 million
+// records, half of them even and half bunched, and 1,000 queries. Most ask for five eighths of the
+// weight of eight lists, a tenth have only long lists, and a twentieth have 30 to 300.
 
 import enough { Bookmark, Page, Wanted }
 import random
