@@ -6,11 +6,12 @@ pub module
 import ./counting { reaches }
 import ./enough { Wanted, Weight, WeightOverflow }
 import ./packed/clues as packed_clues { Checked, counted, match_count, overflow }
-import ./packed/finder { count_in_range }
+import ./packed/finder
 import ./packed/list as packed_list
 import ./packed/matches
 import ./packed/query { Query, ranked_page }
 import ./packed/search
+import ./packed/yields { count_in_range }
 import ./pins { Pins }
 import ./ranking
 import ./results

@@ -17,6 +17,15 @@ pub spec fn support_in(lists: Lists, item: Int) -> Support? {
   support_of(lists, list => list.has(item))
 }
 
+pub spec fn meets_in(lists: Lists, item: Int, need: Int) -> Bool {
+  meets(lists, list => list.has(item), need)
+}
+
+// How much weight the optional lists have to supply.
+pub spec fn need_of(lists: Lists, threshold: Int) -> Int {
+  max(threshold - lists.required.sum(term => term.weight), 0)
+}
+
 // One of a group of lists, by its index, and the index and the key of a block in it.
 type Cursor { list: Int, at: Int, key: Int }
 

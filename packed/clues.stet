@@ -4,8 +4,7 @@ import ../clues { Role, Weight, WeightOverflow, total_weight }
 import ../counting { Support, Vote, count_votes, reaches }
 import ../support { are_grouped, grouping_keeps_support, is_filtered, one_more_vote }
 import ../terms { Term }
-import ./blocks { Lists, support_in }
-import ./finder { meets_in, need_of }
+import ./blocks { Lists, meets_in, need_of, support_in }
 import ./list { SortedList }
 
 // A clue borrows its list, so it costs nothing to make one for each search.

@@ -19,19 +19,20 @@ import ../support {
 }
 import ../terms { Term, Terms, cost, weight_of }
 import ./blocks {
-  Blocks, Lists, exact_tally_names_lists, has_no_match, is_in_blocks, is_scale_for, is_tally_of,
-  marks_of, pieces_can_be_sifted, pieces_keep_support, support_in,
+  Blocks, Lists, has_no_match, is_in_blocks, is_scale_for, is_tally_of, marks_of, meets_in, need_of,
+  pieces_can_be_sifted, support_in,
 }
 import ./clues as packed_clues { Checked }
 import ./identify { identify }
 import ./list { SortedList, after_keys, before_keys, block_size, offset_bits }
 import ./matches { Batch, Groups, Listed, Matches, group_of, listed_in, matches_of }
-import ./scale { Scale, most_exact_lists }
-import ./sifter {
-  Hit, Marked, Sifter, are_in_order, meets_at, offset_of, size_of, support_at, tally_of,
-  worth_bounds_weight,
+import ./one_block {
+  are_matches, are_some_matches, match_block, matches_give_yield, offsets_stand_for_items,
+  weigh_block, weights_reaching,
 }
-import ./weigh { Weighed, are_heavy_enough, keep_heavy_enough }
+import ./scale { Scale, most_exact_lists }
+import ./sifter { Hit, Marked, Sifter, offset_of, size_of }
+import ./yields { block_yield, no_match_no_yield, yield_in, yields_add_up }
 
 pub fn find(checked: Checked, threshold: Int) -> Matches {
   spec need = need_of(checked.lists, threshold)
@@ -489,8 +490,8 @@ pub fn Finder.next_hits(edit self) -> List<Hit>? {
       and has_no_match(@blocks.lists, @scale.need, old @blocks.key + 1, @blocks.key + 1)
 
     if not @blocks.advance(@scale) { return none }
-    found = search_block(edit @sifter, @blocks, @scale, proof_only(marks_of(@scale, @blocks.lists)))
-    if not found.hits.is_empty() { return take found.hits }
+    hits = match_block(edit @sifter, @blocks, @scale, proof_only(marks_of(@scale, @blocks.lists)))
+    if not hits.is_empty() { return hits }
   }
 }
 
@@ -619,83 +620,4 @@ fn best_weights(edit sifter: Sifter, blocks: Blocks, lowest: Scale, wanted: Int)
   }
 
   weigh_block(edit sifter, blocks, lowest, proof_only(marks)).weights
-}
-
-// Returns the block's matches, and their weights.
-fn weigh_block(
-  edit sifter: Sifter,
-  blocks: Blocks,
-  scale: Scale,
-  marks: ProofOnly<List<u8>>,
-) -> Weighed {
-  proved require blocks.is_gathered(marks) and is_scale_for(scale, blocks.lists, marks)
-  claim are_matches(result.hits, blocks.key, blocks.lists, scale.need)
-    and has_weights(result, blocks)
-  claim every threshold: Weight { counts_yield(result.weights, blocks, scale.need, threshold) }
-
-  var found = search_block(edit sifter, blocks, scale, marks, needs_weights: true)
-  if scale.is_exact {
-    given = blocks.lists.required_weight()
-    found.weights = found.hits.map(hit => Weight(given + scale.worth[tally_of(hit)]))
-  }
-
-  prove every threshold: Weight { counts_yield(found.weights, blocks, scale.need, threshold) } by {
-    hits_give_yield(found, blocks, scale.need, threshold)
-  }
-
-  found
-}
-
-// Returns the block's matches. It may leave out their weights if they aren't needed, and does if
-// exact tallies say what they are. `marks` are those that the block's pieces were gathered with.
-fn search_block(
-  edit sifter: Sifter,
-  blocks: Blocks,
-  scale: Scale,
-  marks: ProofOnly<List<u8>>,
-  needs_weights: Bool = false,
-) -> Weighed {
-  proved require blocks.is_gathered(marks) and is_scale_for(scale, blocks.lists, marks)
-  claim are_matches(result.hits, blocks.key, blocks.lists, scale.need)
-
-  claim if scale.is_exact {
-    every hit in result.hits {
-      weight_of_hit(blocks, hit)
-        == blocks.lists.required.sum(term => term.weight) + scale.worth[tally_of(hit)]
-    }
-  } else {
-    not needs_weights or has_weights(result, blocks)
-  }
-
-  proof pieces_can_be_sifted(blocks, marks, scale)
-  sifter.sift(blocks.pieces, scale)
-  hits = sifter.found()
-  if scale.is_exact or hits.is_empty() {
-    prove every hit in hits {
-      is_tally_of(group_of(hit), blocks.lists, blocks.key * block_size + offset_of(hit))
-    } by {
-      exact_tally_names_lists(blocks, marks, scale, offset_of(hit))
-    }
-
-    prove every hit in hits {
-      weight_of_hit(blocks, hit)
-        == blocks.lists.required.sum(term => term.weight) + scale.worth[tally_of(hit)]
-    } by {
-      pieces_keep_support(blocks, marks, offset_of(hit))
-      worth_bounds_weight(blocks.pieces.optional, scale, offset_of(hit))
-    }
-
-    proof hits_are_matches(hits, blocks, marks, scale.need)
-    return Weighed { hits }
-  }
-
-  if not needs_weights and are_heavy_enough(hits, blocks.pieces.optional, scale.need) {
-    proof hits_are_matches(hits, blocks, marks, scale.need)
-    return Weighed { hits }
-  }
-
-  found = keep_heavy_enough(hits, blocks.pieces, scale.need)
-  proof offsets_stand_for_items(blocks, marks, scale.need)
-  proof hits_are_matches(found.hits, blocks, marks, scale.need)
-  found
 }

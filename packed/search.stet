@@ -4,8 +4,9 @@ import ../clues as weights { WeightOverflow }
 import ../counting { has_support, is_after, reaches }
 import ../results { Match }
 import ../terms { Terms }
+import ./blocks { need_of }
 import ./clues { Checked, Clue, are_terms_for, counted, overflow }
-import ./finder { Finder, are_shared, hits_have_support, names_supporters, need_of, shared_groups }
+import ./finder { Finder, are_shared, hits_have_support, names_supporters, shared_groups }
 import ./list { after_keys, block_size }
 import ./matches { Batch, Groups }
 import ./sifter { Hit, Marked, offset_of, size_of }

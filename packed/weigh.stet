@@ -7,6 +7,7 @@ import ./identify { held_by, is_among }
 import ./list { Piece, bitmap_has, block_size, block_words, is_set, offsets_have }
 import ./sifter { Hit, Marked, are_in_order, are_valid, offset_of, tally_at, tally_of, weight_at }
 
+// Some hits, and the whole weight of each.
 pub data Weighed { hits: List<Hit> = [], weights: List<Weight> = [] }
 
 // Whether the hits needn't be weighed. If no mark was rounded up, a tally is at most its weight.
