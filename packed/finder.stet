@@ -17,7 +17,7 @@ import ../support {
   alike_one_by_one, is_by_position, light_items_stay, meets, positions_held, same_support,
   support_by_position, weight_held,
 }
-import ../terms { Term, Terms, cost, weight_of }
+import ../terms { Term, Terms, cost }
 import ./blocks {
   Blocks, Lists, has_no_match, is_in_blocks, is_scale_for, is_tally_of, marks_of, meets_in, need_of,
   pieces_can_be_sifted, support_in,
@@ -28,10 +28,11 @@ import ./list { SortedList, after_keys, before_keys, block_size, offset_bits }
 import ./matches { Batch, Groups, Listed, Matches, group_of, listed_in, matches_of }
 import ./one_block {
   are_matches, are_some_matches, match_block, matches_give_yield, offsets_stand_for_items,
-  weigh_block, weights_reaching,
+  weigh_block,
 }
 import ./scale { Scale, most_exact_lists }
-import ./sifter { Hit, Marked, Sifter, offset_of, size_of }
+import ./scout { best_weights, overfilling_threshold }
+import ./sifter { Hit, Sifter, offset_of }
 import ./yields { block_yield, no_match_no_yield, yield_in, yields_add_up }
 
 pub fn find(checked: Checked, threshold: Int) -> Matches {
@@ -196,42 +197,6 @@ fn bands_for(lists: Lists, threshold: Int, size: Room, after: Bookmark<Int>?) ->
 
   bands(threshold, after, all)
 }
-
-// Tries a few thresholds above this one, from the top down, for one at which the first block has
-// more than `size` matches. It only affects speed, never the answer.
-fn overfilling_threshold(lists: Lists, threshold: Int, size: Room) -> Weight? {
-  proved require lists.weights_fit()
-
-  var scout = Finder.new(lists, threshold)
-  if not scout.blocks.advance(scout.scale) { return none }
-
-  proof pieces_can_be_sifted(scout.blocks, marks_of(scout.scale, lists), scout.scale)
-  (key, pieces) = (scout.blocks.key, scout.blocks.pieces.optional)
-  if not is_worth_scouting(pieces, size) { return none }
-
-  var need = weight_of(pieces)
-  for _ in 0..10 {
-    need -= need.ceil_div(3)
-    if need <= scout.scale.need { break }
-    higher = lists.required_weight() + need
-    var trial = Finder.new(lists, higher, key, key + 1)
-    if trial.next_hits() is some(hits) and hits.size > size { return higher }
-    if was_misled(trial.sifter, size) { break }
-  }
-
-  none
-}
-
-// Whether a higher threshold might save much of the weighing. It can't if the block has few items,
-// or so many that a usual offset's tally stops at 255.
-fn is_worth_scouting(pieces: [Term<Marked>], wanted: Int) -> Bool {
-  items = size_of(pieces)
-  items / 16 > wanted and items < 255 * block_size
-}
-
-// Whether a threshold that gave too few matches still left plenty of hits to weigh. The tallies are
-// then too coarse for this block, and each lower threshold would weigh those hits again.
-fn was_misled(sifter: Sifter, wanted: Int) -> Bool { sifter.found().size / 2 > wanted }
 
 fn offer_band(all: Lists, band: Band<Int>, edit best: Shortlist<Int>) {
   proved require all.weights_fit() and every found in best.held() { found.weight > band.most }
@@ -442,7 +407,7 @@ inline fn with_mark(term: Term<read SortedList>, mark: Int) -> Term<Int> {
 pub type Finder {
   pub readonly blocks: Blocks,
   pub readonly scale: Scale,
-  sifter: Sifter = Sifter.new(),
+  internal readonly sifter: Sifter = Sifter.new(),
 }
   claim @blocks.is_valid() and is_scale_for(@scale, @blocks.lists, marks_of(@scale, @blocks.lists))
   claim @scale.need > 0 or marks_of(@scale, @blocks.lists) == finest_marks(@blocks.lists)
@@ -461,7 +426,7 @@ internal fn Finder.new(
   Finder { scale: scale_for(lists, threshold), blocks: Blocks.new(lists, start, end) }
 }
 
-fn scale_for(lists: Lists, threshold: Int) -> Scale {
+internal fn scale_for(lists: Lists, threshold: Int) -> Scale {
   proved require lists.weights_fit()
   claim result.need == need_of(lists, threshold)
     and is_scale_for(result, lists, marks_of(result, lists))
@@ -594,30 +559,4 @@ fn Finder.offer_for_page(edit self, band: Band<Int>, edit best: Shortlist<Int>) 
   )
   best.offer_all(band, ranks)
   true
-}
-
-// Returns at least the block's `wanted` greatest weights. Weighing all the items of a crowded block
-// takes far longer than trying a few thresholds, from the top down, until one yields enough.
-fn best_weights(edit sifter: Sifter, blocks: Blocks, lowest: Scale, wanted: Int) -> List<Weight> {
-  spec marks = finest_marks(blocks.lists)
-  proved require blocks.is_gathered(marks)
-    and is_scale_for(lowest, blocks.lists, marks)
-    and lowest.need == 0
-  claim every threshold: Weight {
-    min(wanted, weights_reaching(result, threshold)) == min(wanted, block_yield(blocks, threshold))
-  }
-
-  proof pieces_can_be_sifted(blocks, marks, lowest)
-  if is_worth_scouting(blocks.pieces.optional, wanted) {
-    var need = weight_of(blocks.pieces.optional)
-    for _ in 0..10 {
-      need -= need.ceil_div(3)
-      scale = scale_for(blocks.lists, blocks.lists.required_weight() + need)
-      weights = weigh_block(edit sifter, blocks, scale, proof_only(marks)).weights
-      if weights.size >= wanted or need == 0 { return weights }
-      if was_misled(sifter, wanted) { break }
-    }
-  }
-
-  weigh_block(edit sifter, blocks, lowest, proof_only(marks)).weights
 }

@@ -140,7 +140,7 @@ proof fn batches_are_listed(batches: [Batch], shared: Groups, lists: Lists, need
 }
 
 // The marks that a scale has when no weight is needed.
-spec fn finest_marks(lists: Lists) -> [u8] {
+internal spec fn finest_marks(lists: Lists) -> [u8] {
   range_list(0, lists.optional.size).map(index => {
     if lists.optional.size <= most_exact_lists {
       u8(1 << index)
