@@ -6,32 +6,27 @@ import parallel
 import ../clues { Wanted, Weight }
 import ../counting { Support, reaches }
 import ../floors { floors }
-import ../gallop { count_below }
-import ../podium { Podium, Weighable }
-import ../quantiles { quantiles }
+import ../podium { Podium }
 import ../ranking { Band, Bookmark, Rank, are_bands, are_ranks, bands }
-import ../rounds { Divided, start_small }
-import ../shortlist { Ranked, Room, Shortlist, bands_give_best }
+import ../shortlist { Room, Shortlist, bands_give_best }
 import ../sizes { add_sizes, total_size }
-import ../support {
-  alike_one_by_one, is_by_position, light_items_stay, meets, positions_held, same_support,
-  support_by_position, weight_held,
-}
-import ../terms { Term, Terms, cost }
+import ../support { light_items_stay }
 import ./blocks {
   Blocks, Lists, has_no_match, is_in_blocks, is_scale_for, is_tally_of, marks_of, meets_in, need_of,
   pieces_can_be_sifted, support_in,
 }
 import ./clues as packed_clues { Checked }
 import ./identify { identify }
-import ./list { SortedList, after_keys, before_keys, block_size, offset_bits }
+import ./list { after_keys, before_keys, block_size, offset_bits }
 import ./matches { Batch, Groups, Listed, Matches, group_of, listed_in, matches_of }
 import ./one_block {
   are_matches, are_some_matches, match_block, matches_give_yield, offsets_stand_for_items,
   weigh_block,
 }
+import ./parts { divide }
 import ./scale { Scale, most_exact_lists }
 import ./scout { best_weights, overfilling_threshold }
+import ./shared_groups { are_shared, shared_groups }
 import ./sifter { Hit, Sifter, offset_of }
 import ./yields { block_yield, no_match_no_yield, yield_in, yields_add_up }
 
@@ -235,175 +230,6 @@ fn offer_band(all: Lists, band: Band<Int>, edit best: Shortlist<Int>) {
   }
 }
 
-// Each bound but the last starts a part, which the next one ends.
-type Parts { lists: read Lists, bounds: List<Int>, small: Size }
-  claim @lists.weights_fit() and @bounds.size >= 1 and @bounds.sorted((a, b) => a < b)
-  claim every key in @bounds { before_keys <= key <= after_keys }
-
-Parts is Divided {
-  fn count(self) -> Size { @bounds.size - 1 }
-  fn small_parts(self) -> Size { @small }
-}
-
-Parts is Weighable {
-  spec fn yield_before(self, part: Int, threshold: Int) -> Int {
-    yield_in(@lists, threshold, before_keys, @bounds.get(part) else after_keys)
-  }
-
-  fn offer_part(self, part: Int, edit podium: Podium) {
-    claim terminates
-
-    (start, end) = (@bounds[part], @bounds[part + 1])
-    prove every threshold: Weight {
-      yield_in(@lists, threshold, start, end)
-        == @yield_before(part + 1, threshold) - @yield_before(part, threshold)
-    }
-
-    var finder = Finder.new(@lists, podium.threshold(), start, end)
-    loop {
-      decreases end - finder.blocks.key
-
-      if not finder.offer_for_highest(edit podium) { return }
-    }
-  }
-}
-
-Parts is Ranked {
-  spec fn support_from(self, part: Int, item: Int) -> Support? {
-    start = @bounds.get(part) else return none
-    if is_in_blocks(item, start, @bounds[@bounds.size - 1]) {
-      support_in(@lists, item)
-    } else {
-      none
-    }
-  }
-
-  fn best_in_part(self, part: Int, band: Band<Int>, size: Room) -> Shortlist<Int> {
-    claim terminates
-
-    (start, end) = (@bounds[part], @bounds[part + 1])
-    var finder = Finder.new(@lists, band.least, start, end), best = Shortlist<Int>.new(size)
-    spec (empty, whole) = (best, finder)
-    loop {
-      decreases end - finder.blocks.key
-      invariant best.has_searched(
-        empty,
-        band,
-        item => whole.support_left(item),
-        item => finder.support_left(item),
-      )
-
-      if not finder.offer_for_page(band, edit best) { return best }
-    }
-  }
-}
-
-// A part isn't worth handing to another core unless it has this many blocks, and two for each list.
-const least_part = 32
-const most_parts = 16
-
-// Each round waits for its slowest part, so a search that goes in rounds has more.
-const most_parts_in_rounds = 32
-
-// Divides the blocks from `start` on into parts that have about as many each. For a search that
-// goes in rounds, the first ones are smaller.
-fn divide(lists: Lists, threshold: Int, start: Int, in_rounds: Bool = false) -> Parts {
-  proved require before_keys <= start <= after_keys and lists.weights_fit()
-  claim identical(result.lists, lists) and result.bounds.size >= 2
-  claim result.bounds[0] == start and result.bounds[result.bounds.size - 1] == after_keys
-
-  keys = (lists.optional + lists.required).map(
-    term => term.list.keys[count_below(term.list.keys, start)..]
-  )
-
-  // A part isn't worth having if it's likely to be leapt over whole.
-  total = total_size(keys, list => list.size)
-  usual_leap = total / max(1, leading_blocks(lists, threshold))
-  part_size = max(max(least_part, 2 * lists.count()), usual_leap)
-  most = if in_rounds { most_parts_in_rounds } else { most_parts }
-  parts = min(total / part_size, most)
-  prove every list in keys {
-    every key in list { key < after_keys }
-  }
-
-  var bounds = quantiles(keys, parts)
-
-  // Blocks are so quick to search that one more round only pays with larger parts.
-  small = if in_rounds { start_small(edit bounds, keys, 4 * part_size) } else { 0 }
-  bounds.retain(key => key > start)
-  bounds.dedup()
-  prove bounds.sorted((a, b) => a < b) and every key in bounds { start < key < after_keys }
-  Parts { lists, bounds: [start] + bounds + [after_keys], small }
-}
-
-// How many blocks the lists that lead have, which is the most that a search could stop at.
-fn leading_blocks(take lists: Lists, threshold: Int) -> Size {
-  proved require lists.weights_fit()
-
-  lists.optional.sort_by(term => cost(term.list.keys.size, term.weight))
-  total_size(lists.leaders(threshold, list => list.keys.size), term => term.list.keys.size)
-}
-
-// Where tallies are exact, each is the number of a group that every batch can use.
-internal fn shared_groups(lists: Lists) -> Groups {
-  proved require lists.weights_fit()
-  claim are_shared(result, lists)
-
-  var groups = Groups.new()
-  if lists.optional.size > most_exact_lists { return groups }
-
-  // Each list is replaced by its mark. A required one's is 0, so that every tally has it.
-  var terms = List<Term<Int>>()
-  terms.reserve(lists.count())
-  for index, term in lists.optional {
-    invariant terms.size == index
-      and every i in 0..index { terms[i] == with_mark(lists.optional[i], 1 << i) }
-
-    terms.push(with_mark(term, 1 << index))
-  }
-
-  spec optional = terms
-  for index, term in lists.required {
-    invariant terms == optional + lists.required[..index].map(other => with_mark(other, 0))
-
-    terms.push(with_mark(term, 0))
-  }
-
-  spec marked = Terms<Int> { optional, required: lists.required.map(other => with_mark(other, 0)) }
-  terms.sort_by(term => term.position)
-  prove are_marks_for(marked, lists) and is_by_position(terms, marked)
-  prove every term in terms { 0 <= term.list < 256 }
-  prove terms.sum(term => term.weight) <= Int.max_value()
-
-  var supporters = List.filled(terms.size, 0)
-  for tally in 0..1 << lists.optional.size {
-    invariant groups.size() == tally and supporters.size == terms.size
-    invariant every done in 0..tally { is_group_for(groups.get(done), lists, done) }
-
-    var count = 0, sum = 0
-    for done, term in terms {
-      invariant 0 <= count <= done and supporters.size == terms.size
-      invariant supporters[..count] == positions_held(terms[..done], mark => includes(tally, mark))
-      invariant sum == weight_held(terms[..done], mark => includes(tally, mark))
-
-      prove terms[..done].sum(other => other.weight) + term.weight <= Int.max_value()
-      supports = Int(tally & term.list == term.list)
-      supporters[count] = term.position
-      count += supports
-      sum += term.weight & -supports
-    }
-
-    proof marks_give_group(terms, marked, lists, tally)
-    groups.add(sum, supporters[..count])
-  }
-
-  groups
-}
-
-inline fn with_mark(term: Term<read SortedList>, mark: Int) -> Term<Int> {
-  Term { list: mark, weight: term.weight, position: term.position }
-}
-
 pub type Finder {
   pub readonly blocks: Blocks,
   pub readonly scale: Scale,
@@ -477,7 +303,7 @@ internal fn Finder.batch_of(self, take hits: List<Hit>) -> Batch {
 }
 
 // Offers the next block's weights that might change the answer. Returns false if there's no block.
-fn Finder.offer_for_highest(edit self, edit podium: Podium) -> Bool {
+internal fn Finder.offer_for_highest(edit self, edit podium: Podium) -> Bool {
   claim terminates
   claim podium.wanted == old podium.wanted and podium.floor == old podium.floor
   claim identical(@blocks.lists, old @blocks.lists) and @blocks.end == old @blocks.end
@@ -526,7 +352,7 @@ fn Finder.offer_for_highest(edit self, edit podium: Podium) -> Bool {
 }
 
 // Offers the next block's matches that might get onto the page. Returns false if none can any more.
-fn Finder.offer_for_page(edit self, band: Band<Int>, edit best: Shortlist<Int>) -> Bool {
+internal fn Finder.offer_for_page(edit self, band: Band<Int>, edit best: Shortlist<Int>) -> Bool {
   proved require best.is_ready(band, item => @support_left(item))
   claim terminates
   claim identical(@blocks.lists, old @blocks.lists) and @blocks.end == old @blocks.end

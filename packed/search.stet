@@ -6,9 +6,10 @@ import ../results { Match }
 import ../terms { Terms }
 import ./blocks { need_of }
 import ./clues { Checked, Clue, are_terms_for, counted, overflow }
-import ./finder { Finder, are_shared, hits_have_support, names_supporters, shared_groups }
+import ./finder { Finder, hits_have_support, names_supporters }
 import ./list { after_keys, block_size }
 import ./matches { Batch, Groups }
+import ./shared_groups { are_shared, shared_groups }
 import ./sifter { Hit, Marked, offset_of, size_of }
 
 pub type Search {
