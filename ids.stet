@@ -6,11 +6,13 @@ pub module
 import ./counting { reaches }
 import ./enough { Wanted, Weight, WeightOverflow }
 import ./packed/clues as packed_clues { Checked, counted, match_count, overflow }
-import ./packed/finder
 import ./packed/list as packed_list
+import ./packed/listing
 import ./packed/matches
 import ./packed/query { Query, ranked_page }
 import ./packed/search
+import ./packed/thresholds
+import ./packed/totals
 import ./packed/yields { count_in_range }
 import ./pins { Pins }
 import ./ranking
@@ -65,7 +67,7 @@ pub fn find(clues: [Clue], threshold: Int) -> Matches fails WeightOverflow {
   }
 
   checked = Checked.of(clues)
-  found = finder.find(checked, threshold)
+  found = listing.find(checked, threshold)
   proof count_in_range(
     found.listed().map(each => each.item),
     Int.min_value(),
@@ -101,7 +103,7 @@ pub fn count(clues: [Clue], threshold: Int) -> Size fails WeightOverflow {
   claim fails == overflow(clues)
   claim if succeeds { result == match_count(clues, threshold) }
 
-  finder.count(Checked.of(clues), threshold)
+  totals.count(Checked.of(clues), threshold)
 }
 
 // Returns the highest threshold at which `find` gives at least the wanted number of items, or none
@@ -117,7 +119,5 @@ pub fn highest_threshold(clues: [Clue], wanted: Wanted) -> Weight? fails WeightO
     }
   }
 
-  checked = Checked.of(clues)
-
-  finder.highest_threshold(checked, wanted)
+  thresholds.highest(Checked.of(clues), wanted)
 }
