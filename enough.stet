@@ -2,25 +2,22 @@
 
 pub module
 
-part proofs/enough
-
-import parallel
 import ./clues { counted, is_searchable, one_more_clue, support_in, terms_of }
 import ./counting { Support, has_support, reaches }
 import ./floors { floors }
+import ./listing
 import ./pins { Pinnable, Pins, without_last_clue }
-import ./podium { Podium }
 import ./ranking { Band, bands }
 import ./results
 import ./search
 import ./shortlist { Room, Shortlist, bands_give_best, best_gives_page }
-import ./sizes { total_size }
 import ./sorted_list
 import ./support { light_items_stay }
 import ./terms { Terms }
-import ./walk { Parts, Walk, is_split }
-import ./window { are_matches, are_some_matches }
-import ./yields { grouping_keeps_yield, listed, match_count, yield_is_the_same_among, yield_of }
+import ./thresholds
+import ./totals
+import ./walk { Walk }
+import ./yields { grouping_keeps_yield, match_count, yield_of }
 
 pub type SortedList<T: Ordered + Copy + Owned> = sorted_list.SortedList<T>
 pub type Unsorted = sorted_list.Unsorted
@@ -71,49 +68,9 @@ pub fn find<T: Ordered + Copy + Owned>(clues: [Clue<T>], threshold: Int) -> List
     }
   }
 
-  parts = Walk.new(terms_of(clues)).divide(threshold)
-  matches = matches_in_parts(parts, threshold)
-  proof grouping_keeps_yield(parts.terms, clues, threshold)
-  proof yield_is_the_same_among(matches.map(found => found.item), parts.terms, threshold)
-  matches
-}
-
-fn matches_in_parts<T: Ordered + Copy + Owned>(parts: Parts<T>, threshold: Int) -> List<Match<T>> {
-  claim are_matches(result, parts.terms, threshold)
-
-  if parts.count() == 1 { return all_matches(parts.walk(0), threshold) }
-
-  found = parallel.filled_by(parts.count(), part => all_matches(parts.walk(part), threshold))
-  var matches = List<Match<T>>()
-  matches.reserve_exact(total_size(found, part => part.size))
-  spec all = found
-  prove every index, part in all {
-    are_some_matches(part, parts.terms, threshold)
-      and (every each in part {
-        parts.is_in_first(index + 1, each.item) and not parts.is_in_first(index, each.item)
-      })
-      and every item: T {
-        if parts.is_in_first(index + 1, item)
-            and not parts.is_in_first(index, item)
-            and reaches(support_in(parts.terms, item), threshold) {
-          any each in part { each.item == item }
-        }
-      }
-  }
-
-  for done, part in take found {
-    invariant are_some_matches(matches, parts.terms, threshold)
-    invariant every each in matches { parts.is_in_first(done, each.item) }
-    invariant every item: T {
-      if parts.is_in_first(done, item) and reaches(support_in(parts.terms, item), threshold) {
-        any each in matches { each.item == item }
-      }
-    }
-
-    matches.append(part)
-  }
-
-  matches
+  terms = terms_of(clues)
+  proof grouping_keeps_yield(terms, clues, threshold)
+  listing.find(terms, threshold)
 }
 
 // Returns the first `size` of `find`'s matches in rank order, which puts the heavier first, and of
@@ -260,19 +217,9 @@ pub fn count<T: Ordered + Copy + Owned>(clues: [Clue<T>], threshold: Int) -> Siz
   claim fails == (clues.sum(clue => clue.weight) > Int.max_value())
   claim if succeeds { result == match_count(clues, threshold) }
 
-  parts = Walk.new(terms_of(clues)).divide(threshold)
-  counts = parallel.filled_by(parts.count(), part => parts.count_in(part, threshold))
-  prove every done in 0..=counts.size {
-    counts[..done].sum(size => size) == parts.yield_before(done, threshold)
-  }
-
-  prove counts.sum(size => size) == parts.yield_before(parts.count(), threshold)
-  prove parts.yield_before(parts.count(), threshold) == yield_of(parts.terms, threshold) by {
-    yield_is_the_same_among(listed(parts.terms), parts.terms, threshold)
-  }
-
-  proof grouping_keeps_yield(parts.terms, clues, threshold)
-  total_size(counts, size => size)
+  terms = terms_of(clues)
+  proof grouping_keeps_yield(terms, clues, threshold)
+  totals.count(terms, threshold)
 }
 
 // Returns the highest threshold at which `find` gives at least the wanted number of items, or none
@@ -289,62 +236,10 @@ pub fn highest_threshold<T: Ordered + Copy + Owned>(clues: [Clue<T>], wanted: Wa
     }
   }
 
-  var walk = Walk.new(terms_of(clues)), podium = Podium.new(wanted)
-  prove every threshold: Weight {
-    yield_of(walk.unread, threshold) == match_count(clues, threshold)
-  } by {
-    grouping_keeps_yield(walk.unread, clues, threshold)
+  terms = terms_of(clues)
+  prove every threshold: Weight { yield_of(terms, threshold) == match_count(clues, threshold) } by {
+    grouping_keeps_yield(terms, clues, threshold)
   }
 
-  // A few small windows lift the threshold enough to tell which lists will lead.
-  for _ in 0..6 {
-    invariant podium.wanted == wanted and podium.floor == 0
-    invariant every threshold: Weight {
-      podium.count_after(threshold, yield_of(walk.unread, threshold))
-        == min(wanted, match_count(clues, threshold))
-    }
-
-    if not walk.offer_for_highest(edit podium) { return podium.answer() }
-  }
-
-  spec unread = walk.unread
-  parts = walk.divide(podium.threshold(), in_rounds: true)
-  prove every threshold: Weight {
-    parts.yield_before(parts.count(), threshold) - parts.yield_before(0, threshold)
-      == yield_of(unread, threshold)
-  } by {
-    yield_is_the_same_among(listed(parts.terms), unread, threshold)
-  }
-
-  podium.gather(parts)
-  podium.answer()
-}
-
-fn all_matches<T: Ordered + Copy + Owned>(take walk: Walk<T>, threshold: Int) -> List<Match<T>> {
-  claim terminates
-  claim are_matches(result, walk.unread, threshold)
-
-  spec whole = walk.unread
-  var matches = List<Match<T>>()
-  loop {
-    decreases walk.size()
-
-    // Nothing has been lost, and what's left comes after all that has been found.
-    invariant are_matches_so_far(matches, whole, walk.unread, threshold)
-
-    spec (earlier, unread) = (matches, walk.unread)
-    found = walk.next_window(threshold) else break
-    found.add_matches(edit matches)
-    proof one_more_window(
-      earlier,
-      matches[earlier.size..],
-      whole,
-      unread,
-      found.terms,
-      walk.unread,
-      threshold,
-    )
-  }
-
-  matches
+  thresholds.highest(terms, wanted)
 }

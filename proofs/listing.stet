@@ -1,6 +1,6 @@
 // Why the matches of one window after another are all the matches.
 
-part of enough
+part of listing
 
 // The matches of `whole` are these, followed by those of `unread`.
 spec fn are_matches_so_far<T: Ordered + Copy + Owned>(
