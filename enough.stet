@@ -2,21 +2,19 @@
 
 pub module
 
-import ./clues { counted, is_searchable, one_more_clue, support_in, terms_of }
+import ./clues { counted, one_more_clue, terms_of }
 import ./counting { Support, has_support, reaches }
-import ./floors { floors }
 import ./listing
+import ./pages { AnyType }
 import ./pins { Pinnable, Pins, without_last_clue }
-import ./ranking { Band, bands }
+import ./ranking
 import ./results
+import ./scan { shortlist_for }
 import ./search
-import ./shortlist { Room, Shortlist, bands_give_best, best_gives_page }
+import ./shortlist { best_gives_page }
 import ./sorted_list
-import ./support { light_items_stay }
-import ./terms { Terms }
 import ./thresholds
 import ./totals
-import ./walk { Walk }
 import ./yields { grouping_keeps_yield, match_count, yield_of }
 
 pub type SortedList<T: Ordered + Copy + Owned> = sorted_list.SortedList<T>
@@ -118,7 +116,8 @@ Query<T: Ordered + Copy + Owned> is Pinnable {
   fn has_match_outside(self, items: SortedList<T>) -> Bool {
     pinned = Clue.forbidden(items)
     proof one_more_clue(@clues, pinned)
-    shortlist_for(terms_of(@clues + [pinned]), @threshold, size: 0, after: none).has_more()
+    shortlist_for<AnyType<T>>(terms_of(@clues + [pinned]), @threshold, size: 0, after: none)
+      .has_more()
   }
 
   fn page_outside(self, items: SortedList<T>, size: Wanted, after: Bookmark<T>?) -> Page<T> {
@@ -140,75 +139,12 @@ fn ranked_page<T: Ordered + Copy + Owned>(
     result.is_right(item => counted(clues, item), threshold, size, after, pins: [])
   }
 
-  best = shortlist_for(terms_of(clues), threshold, size, after)
+  best = shortlist_for<AnyType<T>>(terms_of(clues), threshold, size, after)
   matches = Query { clues, threshold }.matches_among(best.items())
   spec found = matches
   shown = best.page_of(matches)
   proof best_gives_page(best, found, shown, item => counted(clues, item), threshold, after)
   shown
-}
-
-fn shortlist_for<T: Ordered + Copy + Owned>(
-  terms: Terms<[T]>,
-  threshold: Int,
-  size: Room,
-  after: Bookmark<T>?,
-) -> Shortlist<T> {
-  proved require is_searchable(terms)
-  claim result.size == size and result.has_best(item => support_in(terms, item), threshold, after)
-  claim if size == 0 and after is none {
-    result.has_more() == any item: T { reaches(support_in(terms, item), threshold) }
-  }
-
-  all_bands = bands(threshold, after, floors(terms, after?.weight, size, list => list.size))
-  var best = Shortlist<T>.new(size)
-  for done, band in all_bands {
-    invariant best.size == size
-      and best.has_bands(all_bands[..done], item => support_in(terms, item))
-
-    offer_band(terms, band, edit best)
-  }
-
-  proof bands_give_best(best, all_bands, item => support_in(terms, item), threshold, after)
-  best
-}
-
-fn offer_band<T: Ordered + Copy + Owned>(
-  terms: Terms<[T]>,
-  band: Band<T>,
-  edit best: Shortlist<T>,
-) {
-  proved require is_searchable(terms) and every found in best.held() { found.weight > band.most }
-  claim best.has_searched(old best, band, item => support_in(terms, item), _ => none)
-
-  if best.threshold(band) is none { return }
-
-  light = terms.up_to(band.most) else return
-  prove every item: T {
-    support_in(light, item) == support_in(terms, item)
-      or (support_in(light, item) is none
-        and support_in(terms, item) is some(lost)
-        and lost.weight > band.most)
-  } by {
-    light_items_stay(light, terms, band.most, list => list.has(item))
-  }
-
-  var walk = Walk.new(light)
-  if band.after is some(item) { walk.leap_to(item) }
-
-  // A few small windows lift the threshold enough to tell which lists will lead.
-  for _ in 0..6 {
-    invariant best.has_searched(
-      old best,
-      band,
-      item => support_in(terms, item),
-      item => support_in(walk.unread, item),
-    )
-
-    if not walk.offer_for_page(band, edit best) { return }
-  }
-
-  if best.threshold(band) is some(least) { best.gather(walk.divide(least, in_rounds: true), band) }
 }
 
 // Returns how many matches `find` would give, without holding them.

@@ -1,20 +1,16 @@
 // Makes a page from packed lists, and searches them among its pins or outside them.
 
 import ../clues as weights { Wanted, WeightOverflow }
-import ../counting { Support, has_support, is_after, reaches }
-import ../floors { floors }
+import ../counting { Support, is_after }
 import ../pins { Pinnable, without_last_clue }
-import ../ranking { Band, Bookmark, Page, are_bands, bands }
+import ../ranking { Bookmark, Page }
 import ../results { Match, are_matches_by }
-import ../shortlist { Room, Shortlist, bands_give_best, best_gives_page }
+import ../scan { shortlist_for }
+import ../shortlist { best_gives_page }
 import ../sorted_list { SortedList }
-import ../support { light_items_stay }
-import ./blocks { Lists, support_in }
 import ./clues { Checked, Clue, counted, one_more_clue, overflow }
-import ./finder { Finder }
-import ./list as packed_list { before_keys, offset_bits }
-import ./parts { divide }
-import ./scout { overfilling_threshold }
+import ./list as packed_list
+import ./pages { Packed }
 import ./search { Search }
 import ./totals
 
@@ -47,7 +43,8 @@ pub Query is Pinnable {
     list = pack(items)
     pinned = Clue.forbidden(list)
     proof one_more_clue(@clues, pinned)
-    shortlist_for(Checked.of(@clues + [pinned]), @threshold, size: 0, after: none).has_more()
+    shortlist_for<Packed>(Checked.of(@clues + [pinned]).lists, @threshold, size: 0, after: none)
+      .has_more()
   }
 
   fn page_outside(self, items: SortedList<Int>, size: Wanted, after: Bookmark<Int>?) -> Page<Int> {
@@ -66,89 +63,12 @@ pub fn ranked_page(clues: [Clue], threshold: Int, size: Wanted, after: Bookmark<
     result.is_right(item => counted(clues, item), threshold, size, after, pins: [])
   }
 
-  best = shortlist_for(Checked.of(clues), threshold, size, after)
+  best = shortlist_for<Packed>(Checked.of(clues).lists, threshold, size, after)
   matches = Query { clues, threshold }.matches_among(best.items())
   spec found = matches
   shown = best.page_of(matches)
   proof best_gives_page(best, found, shown, item => counted(clues, item), threshold, after)
   shown
-}
-
-fn shortlist_for(
-  checked: Checked,
-  threshold: Int,
-  size: Room,
-  after: Bookmark<Int>?,
-) -> Shortlist<Int> {
-  claim result.size == size
-    and result.has_best(item => support_in(checked.lists, item), threshold, after)
-  claim if size == 0 and after is none {
-    result.has_more() == any item: Int { reaches(support_in(checked.lists, item), threshold) }
-  }
-
-  lists = checked.lists
-  all_bands = bands_for(lists, threshold, size, after)
-  var best = Shortlist<Int>.new(size)
-  for done, band in all_bands {
-    invariant best.size == size
-      and best.has_bands(all_bands[..done], item => support_in(lists, item))
-
-    offer_band(lists, band, edit best)
-  }
-
-  proof bands_give_best(best, all_bands, item => support_in(lists, item), threshold, after)
-  best
-}
-
-// Weighing all the matches of a crowded first block takes a large share of a page's time. So a
-// first page starts with the weights that are enough to overfill it from that block alone.
-fn bands_for(lists: Lists, threshold: Int, size: Room, after: Bookmark<Int>?) -> List<Band<Int>> {
-  proved require lists.weights_fit()
-  claim are_bands(result, threshold, after)
-
-  var all = floors(lists, after?.weight, size, list => list.size)
-  if after is none and overfilling_threshold(lists, threshold, size) is some(floor) {
-    all.push(floor)
-  }
-
-  bands(threshold, after, all)
-}
-
-fn offer_band(all: Lists, band: Band<Int>, edit best: Shortlist<Int>) {
-  proved require all.weights_fit() and every found in best.held() { found.weight > band.most }
-  claim best.has_searched(old best, band, item => support_in(all, item), _ => none)
-
-  if best.threshold(band) is none { return }
-
-  lists = all.up_to(band.most) else return
-  prove every item: Int {
-    support_in(lists, item) == support_in(all, item)
-      or (support_in(lists, item) is none
-        and support_in(all, item) is some(lost)
-        and lost.weight > band.most)
-  } by {
-    light_items_stay(lists, all, band.most, list => list.has(item))
-  }
-
-  start = if band.after is some(item) { item >> offset_bits } else { before_keys }
-
-  // The first few blocks usually give the rest a threshold to start from.
-  var first = Finder.new(lists, band.least, start)
-  for _ in 0..4 {
-    invariant best.has_searched(
-      old best,
-      band,
-      item => support_in(all, item),
-      item => first.support_left(item),
-    )
-
-    if not first.offer_for_page(band, edit best) { return }
-    if best.has_more() { break }
-  }
-
-  if best.threshold(band) is some(least) {
-    best.gather(divide(lists, least, first.blocks.key + 1, in_rounds: true), band)
-  }
 }
 
 fn pack(list: SortedList<Int>) -> packed_list.SortedList {
