@@ -2,7 +2,7 @@
 
 import ./counting { Support, Vote, count_votes }
 import ./sorted_list { SortedList, is_ascending }
-import ./support { are_grouped, grouping_keeps_support, is_filtered, one_more_vote, support_of }
+import ./support { are_grouped, grouping_keeps_support, support_of }
 import ./terms { Term, Terms }
 
 // The search gives up on an item once the lists that are left can't lift it to the threshold, which
@@ -29,24 +29,11 @@ internal spec fn counted<T: Ordered + Copy + Owned>(clues: [Clue<T>], item: T) -
 }
 
 spec fn votes<T: Ordered + Copy + Owned>(clues: [Clue<T>], item: T) -> [Vote] {
-  clues.map(clue => Vote { role: clue.role, weight: clue.weight, has_item: clue.items.has(item) })
+  clues.map(clue => clue.vote(item))
 }
 
-// What a last clue of no weight does to each item's support.
-internal proof fn one_more_clue<T: Ordered + Copy + Owned>(clues: [Clue<T>], last: Clue<T>) {
-  require last.weight == 0
-  claim (clues + [last]).sum(clue => clue.weight) == clues.sum(clue => clue.weight)
-  claim every item: T {
-    is_filtered(
-      counted(clues + [last], item),
-      counted(clues, item),
-      last.role,
-      last.items.has(item),
-    )
-  } by {
-    spec vote = Vote { role: last.role, weight: 0, has_item: last.items.has(item) }
-    one_more_vote(votes(clues, item), vote)
-  }
+internal spec fn Clue.vote(self, item: T) -> Vote {
+  Vote { role: @role, weight: @weight, has_item: @items.has(item) }
 }
 
 internal spec fn support_in<T: Ordered + Copy + Owned>(terms: Terms<[T]>, item: T) -> Support? {
@@ -89,7 +76,12 @@ pub fn Clue.forbidden(list: SortedList<T>) -> Clue<T> {
   Clue { items: list.items, role: :forbidden, weight: 0 }
 }
 
-// With each clue counted once, a threshold of 1 gives the same items as one of 0 does.
+// A filter, which only requires or forbids its items.
+internal fn Clue.weightless(list: SortedList<T>, role: Role) -> Clue<T> {
+  Clue { items: list.items, role, weight: 0 }
+}
+
+// The same clue, with a weight of 1.
 internal fn Clue.counted_once(self) -> Clue<T> { Clue { ..self, weight: 1 } }
 
 pub fn terms_of<T: Ordered + Copy + Owned>(clues: [Clue<T>]) -> Terms<[T]> fails WeightOverflow {

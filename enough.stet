@@ -2,16 +2,14 @@
 
 pub module
 
-import ./clues { counted, one_more_clue, terms_of }
-import ./counting { Support, has_support, reaches }
+import ./clues { counted, terms_of }
+import ./counting { has_support, reaches }
 import ./listing
 import ./pages { AnyType }
-import ./pins { Pinnable, Pins, without_last_clue }
+import ./query { Query }
 import ./ranking
 import ./results
-import ./scan { shortlist_for }
 import ./search
-import ./shortlist { best_gives_page }
 import ./sorted_list
 import ./thresholds
 import ./totals
@@ -88,63 +86,7 @@ pub fn page<T: Ordered + Copy + Owned>(
     result.is_right(item => counted(clues, item), threshold, size, after, pins)
   }
 
-  if pins.is_empty() { return ranked_page(clues, threshold, size, after) }
-  Pins.of(pins).page(Query { clues, threshold }, size, after)
-}
-
-type Query<T: Ordered + Copy + Owned> { clues: [Clue<T>], threshold: Int }
-
-Query<T: Ordered + Copy + Owned> is Pinnable {
-  spec fn support(self, item: T) -> Support? { counted(@clues, item) }
-  spec fn least(self) -> Int { @threshold }
-  spec fn overflows(self) -> Bool { @clues.sum(clue => clue.weight) > Int.max_value() }
-
-  fn matches_among(self, items: SortedList<T>) -> List<Match<T>> {
-    pinned = Clue.required(items, weight: 0)
-    proof one_more_clue(@clues, pinned)
-    without_last_clue(find(@clues + [pinned], @threshold))
-  }
-
-  fn count_among(self, items: SortedList<T>) -> Size {
-    pinned = Clue.required(items, weight: 0)
-    if @threshold > 0 { return count(@clues + [pinned], @threshold) }
-
-    // A pin that's in no other list mustn't count.
-    count(@clues.map(clue => clue.counted_once()) + [pinned], 1)
-  }
-
-  fn has_match_outside(self, items: SortedList<T>) -> Bool {
-    pinned = Clue.forbidden(items)
-    proof one_more_clue(@clues, pinned)
-    shortlist_for<AnyType<T>>(terms_of(@clues + [pinned]), @threshold, size: 0, after: none)
-      .has_more()
-  }
-
-  fn page_outside(self, items: SortedList<T>, size: Wanted, after: Bookmark<T>?) -> Page<T> {
-    pinned = Clue.forbidden(items)
-    proof one_more_clue(@clues, pinned)
-    ranked_page(@clues + [pinned], @threshold, size, after)
-  }
-}
-
-// Ranks the matches by their weights alone, and then finds the supporters of those on the page.
-fn ranked_page<T: Ordered + Copy + Owned>(
-  clues: [Clue<T>],
-  threshold: Int,
-  size: Wanted,
-  after: Bookmark<T>?,
-) -> Page<T> fails WeightOverflow {
-  claim fails == (clues.sum(clue => clue.weight) > Int.max_value())
-  claim if succeeds {
-    result.is_right(item => counted(clues, item), threshold, size, after, pins: [])
-  }
-
-  best = shortlist_for<AnyType<T>>(terms_of(clues), threshold, size, after)
-  matches = Query { clues, threshold }.matches_among(best.items())
-  spec found = matches
-  shown = best.page_of(matches)
-  proof best_gives_page(best, found, shown, item => counted(clues, item), threshold, after)
-  shown
+  Query<AnyType<T>> { clues, threshold }.page(size, after, pins)
 }
 
 // Returns how many matches `find` would give, without holding them.

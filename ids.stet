@@ -9,12 +9,12 @@ import ./packed/clues as packed_clues { Checked, counted, match_count, overflow 
 import ./packed/list as packed_list
 import ./packed/listing
 import ./packed/matches
-import ./packed/query { Query, ranked_page }
+import ./packed/pages { Packed }
 import ./packed/search
 import ./packed/thresholds
 import ./packed/totals
 import ./packed/yields { count_in_range }
-import ./pins { Pins }
+import ./query { Query }
 import ./ranking
 import ./results
 
@@ -94,8 +94,7 @@ pub fn page(
     result.is_right(item => counted(clues, item), threshold, size, after, pins)
   }
 
-  if pins.is_empty() { return ranked_page(clues, threshold, size, after) }
-  Pins.of(pins).page(Query { clues, threshold }, size, after)
+  Query<Packed> { clues, threshold }.page(size, after, pins)
 }
 
 // Returns how many matches `find` would give, without holding them.

@@ -1,12 +1,16 @@
 // The main module's part in making a page. query.stet and scan.stet have the steps that it shares.
 
-import ./clues { Weight, support_in }
-import ./counting { Support }
+import ./clues { Clue, Role, Weight, support_in, terms_of }
+import ./counting { Support, Vote }
+import ./listing
+import ./query { Engine }
 import ./ranking { Band }
+import ./results { Match }
 import ./scan { Scanner }
 import ./shortlist { Room, Shortlist }
-import ./sorted_list { is_ascending }
+import ./sorted_list { SortedList, is_ascending }
 import ./terms { Terms }
+import ./totals
 import ./walk { Walk }
 
 internal type AnyType<T: Ordered + Copy + Owned> {}
@@ -41,4 +45,24 @@ pub AnyType<T: Ordered + Copy + Owned> is Scanner {
   fn finish(take walk: Walk<T>, least: Int, band: Band<T>, edit best: Shortlist<T>) {
     best.gather(walk.divide(least, in_rounds: true), band)
   }
+}
+
+pub AnyType<T: Ordered + Copy + Owned> is Engine {
+  Clue = Clue<T>
+  Filter = read SortedList<T>
+
+  spec fn weight(clue: Clue<T>) -> Int { clue.weight }
+  spec fn vote(clue: Clue<T>, item: T) -> Vote { clue.vote(item) }
+  spec fn filter_has(filter: read SortedList<T>, item: T) -> Bool { filter.items.has(item) }
+
+  fn filter_of(items: SortedList<T>) -> read SortedList<T> { items }
+  fn clue_for(filter: read SortedList<T>, role: Role) -> Clue<T> { Clue.weightless(filter, role) }
+  fn counted_once(clue: Clue<T>) -> Clue<T> { clue.counted_once() }
+  fn terms_of(clues: [Clue<T>]) -> Terms<[T]> { terms_of(clues) }
+
+  fn find(clues: [Clue<T>], threshold: Int) -> List<Match<T>> {
+    listing.find(terms_of(clues), threshold)
+  }
+
+  fn count(clues: [Clue<T>], threshold: Int) -> Size { totals.count(terms_of(clues), threshold) }
 }

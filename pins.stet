@@ -8,72 +8,22 @@ part proofs/pins
 import ./clues { Wanted, WeightOverflow }
 import ./counting { Support, has_support, place_among, reaches }
 import ./gallop { count_below }
+import ./query { Engine, Query }
 import ./ranking { Bookmark, Page, page_in_order }
-import ./results { Match, are_matches_by }
+import ./results { Match }
 import ./sorted_list { SortedList }
 
-// Either module's clues and threshold.
-internal trait Pinnable {
-  type Item: Ordered + Copy + Owned
-
-  // What counting gives an item, the threshold, and whether the weights overflow.
-  spec support(self, item: Self.Item) -> Support?
-  spec least(self) -> Int
-  spec overflows(self) -> Bool
-
-  // Returns the matches that are among these items.
-  matches_among(self, items: SortedList<Self.Item>) -> List<Match<Self.Item>> fails WeightOverflow
-    claim fails == @overflows()
-    claim if succeeds {
-      are_matches_by(
-        result,
-        item => if items.items.has(item) { @support(item) } else { none },
-        @least(),
-      )
-    }
-
-  // Returns how many those are, without their supporters. It only affects memory, never the answer.
-  count_among(self, items: SortedList<Self.Item>) -> Size fails WeightOverflow
-    claim if fails { @overflows() }
-
-  has_match_outside(self, items: SortedList<Self.Item>) -> Bool fails WeightOverflow
-    claim fails == @overflows()
-    claim if succeeds {
-      result == any item: Self.Item {
-        not items.items.has(item) and reaches(@support(item), @least())
-      }
-    }
-
-  // Returns a page, in rank order, of the matches that aren't among these items.
-  page_outside(
-    self,
-    items: SortedList<Self.Item>,
-    size: Wanted,
-    after: Bookmark<Self.Item>?,
-  ) -> Page<Self.Item> fails WeightOverflow
-    claim fails == @overflows()
-    claim if succeeds {
-      result.is_right(
-        item => if items.items.has(item) { none } else { @support(item) },
-        @least(),
-        size,
-        after,
-        pins: [],
-      )
-    }
-}
-
-internal type Pins<T: Ordered + Copy + Owned> {
-  pub readonly given: [T],
-  sorted: SortedList<T>,
+internal type Pins<E: Engine> {
+  pub readonly given: [E.Item],
+  sorted: SortedList<E.Item>,
   // Where each of the sorted items first comes among the given ones.
   places: List<Size>,
 }
-  claim every item: T { @sorted.items.has(item) == @given.has(item) }
+  claim every item: E.Item { @sorted.items.has(item) == @given.has(item) }
   claim @places.size == @sorted.items.size
     and every index, item in @sorted.items { @places[index] == place_among(@given, item) }
 
-internal fn Pins.of(given: [T]) -> Pins<T> {
+internal fn Pins.of(given: [E.Item]) -> Pins<E> {
   claim result.given == given
 
   sorted = SortedList.by_sorting(given)
@@ -90,7 +40,7 @@ internal fn Pins.of(given: [T]) -> Pins<T> {
 }
 
 // Where the item is first pinned. One that isn't pinned lies past all the pins.
-fn Pins.place(self, item: T) -> Size {
+fn Pins.place(self, item: E.Item) -> Size {
   claim result == place_among(@given, item)
 
   if index_in(@sorted, item) is some(index) { @places[index] } else { @given.size }
@@ -107,15 +57,11 @@ fn index_in<T: Ordered + Copy + Owned>(list: SortedList<T>, item: T) -> Size? {
   if index < list.items.size and list.items[index] == item { index } else { none }
 }
 
-internal fn Pins.page<T, Q: Pinnable of T>(
-  self,
-  query: Q,
-  size: Wanted,
-  after: Bookmark<T>?,
-) -> Page<T> fails WeightOverflow {
+internal fn Pins.page(self, query: Query<E>, size: Wanted, after: Bookmark<E.Item>?) -> Page<E.Item>
+    fails WeightOverflow {
   claim fails == query.overflows()
   claim if succeeds {
-    result.is_right(item => query.support(item), query.least(), size, after, @given)
+    result.is_right(item => query.support(item), query.threshold, size, after, @given)
   }
 
   start = if after is some(mark) { @place(mark.item) + 1 } else { 0 }
@@ -139,12 +85,8 @@ const first_batch = 64
 // Returns the pins' matches in order from this place on, until it has more than `size` or has them
 // all. Its batches double, so that a page of very many pins needs neither all their matches nor
 // many searches.
-fn Pins.matches_from<T, Q: Pinnable of T>(
-  self,
-  query: Q,
-  start: Size,
-  size: Wanted,
-) -> List<Match<T>> fails WeightOverflow {
+fn Pins.matches_from(self, query: Query<E>, start: Size, size: Wanted) -> List<Match<E.Item>>
+    fails WeightOverflow {
   proved require start <= @given.size
   claim fails == (start < @given.size and query.overflows())
   claim if succeeds {
@@ -155,14 +97,14 @@ fn Pins.matches_from<T, Q: Pinnable of T>(
     }
 
     end <= @given.size
-      and are_pinned(result, @given, start, end, item => query.support(item), query.least())
+      and are_pinned(result, @given, start, end, item => query.support(item), query.threshold)
   }
 
-  var matches = List<Match<T>>(), done = start
+  var matches = List<Match<E.Item>>(), done = start
   while done < @given.size and matches.size <= size {
     decreases @given.size - done
     invariant start <= done <= @given.size and (done == start or not query.overflows())
-    invariant are_pinned(matches, @given, start, done, item => query.support(item), query.least())
+    invariant are_pinned(matches, @given, start, done, item => query.support(item), query.threshold)
 
     longest = min(done + max(done - start, first_batch), @given.size)
     end = done + fitting(query, @given[done..longest], max(size - matches.size, first_batch))
@@ -172,7 +114,7 @@ fn Pins.matches_from<T, Q: Pinnable of T>(
     prove batch.all_distinct(found => found.item)
     prove every found in batch { @given.has(found.item) }
     prove batch.all_distinct(found => place_among(@given, found.item))
-    prove are_pinned(batch, @given, done, end, item => query.support(item), query.least())
+    prove are_pinned(batch, @given, done, end, item => query.support(item), query.threshold)
     matches.append(batch)
     done = end
   }
@@ -182,8 +124,7 @@ fn Pins.matches_from<T, Q: Pinnable of T>(
 
 // Halves the pins until at most `room` of them are matches, and returns how many are left. After a
 // long run of pins that aren't, a batch could otherwise list the supporters of thousands that are.
-fn fitting<T: Ordered + Copy + Owned, Q: Pinnable of T>(query: Q, pins: [T], room: Int) -> Size
-    fails WeightOverflow {
+fn fitting<E: Engine>(query: Query<E>, pins: [E.Item], room: Int) -> Size fails WeightOverflow {
   proved require pins.size >= 1 and room >= 1
   claim if succeeds { 1 <= result <= pins.size } else { query.overflows() }
 
@@ -195,34 +136,4 @@ fn fitting<T: Ordered + Copy + Owned, Q: Pinnable of T>(query: Q, pins: [T], roo
   }
 
   size
-}
-
-// Takes the pins' own list, which was the last clue, out of each match's supporters. An item that
-// has no others is in none of the caller's lists, so it isn't a match even at a threshold of 0.
-internal fn without_last_clue<T: Ordered + Copy + Owned>(
-  take matches: List<Match<T>>,
-) -> List<Match<T>> {
-  claim if (old matches).all_distinct(found => found.item) {
-    result.all_distinct(found => found.item)
-  }
-
-  claim every found in result {
-    found.supporters.size > 0 and any given in old matches {
-      given.item == found.item
-        and given.weight == found.weight
-        and given.supporters.size == found.supporters.size + 1
-        and given.supporters[..found.supporters.size] == found.supporters
-    }
-  }
-
-  claim every given in old matches {
-    if given.supporters.size > 1 {
-      any found in result { found.item == given.item }
-    }
-  }
-
-  for edit found in matches { _ = found.supporters.pop() }
-
-  matches.retain(found => not found.supporters.is_empty())
-  matches
 }

@@ -2,13 +2,13 @@
 
 import ../clues { Role, Weight, WeightOverflow, total_weight }
 import ../counting { Support, Vote, count_votes, reaches }
-import ../support { are_grouped, grouping_keeps_support, is_filtered, one_more_vote }
+import ../support { are_grouped, grouping_keeps_support }
 import ../terms { Term }
 import ./blocks { Lists, meets_in, need_of, support_in }
 import ./list { SortedList }
 
 // A clue borrows its list, so it costs nothing to make one for each search.
-pub type Clue { list: read SortedList, role: Role, weight: Weight }
+pub type Clue { list: read SortedList, role: Role, internal readonly weight: Weight }
 
 // Whether the clue lets the item qualify.
 pub spec fn Clue.allows(self, item: Int) -> Bool {
@@ -26,8 +26,10 @@ pub spec fn match_count(clues: [Clue], threshold: Int) -> Int {
     .count(item => reaches(counted(clues, item), threshold))
 }
 
-spec fn votes(clues: [Clue], item: Int) -> [Vote] {
-  clues.map(clue => Vote { role: clue.role, weight: clue.weight, has_item: clue.list.has(item) })
+spec fn votes(clues: [Clue], item: Int) -> [Vote] { clues.map(clue => clue.vote(item)) }
+
+internal spec fn Clue.vote(self, item: Int) -> Vote {
+  Vote { role: @role, weight: @weight, has_item: @list.has(item) }
 }
 
 // A list that adds its weight to each item that it has.
@@ -51,20 +53,11 @@ pub fn Clue.forbidden(list: SortedList) -> Clue {
   Clue { list, role: :forbidden, weight: 0 }
 }
 
-// With each clue counted once, a threshold of 1 gives the same items as one of 0 does.
-internal fn Clue.counted_once(self) -> Clue { Clue { ..self, weight: 1 } }
+// A filter, which only requires or forbids its items.
+internal fn Clue.weightless(list: SortedList, role: Role) -> Clue { Clue { list, role, weight: 0 } }
 
-// What a last clue of no weight does to each item's support.
-pub proof fn one_more_clue(clues: [Clue], last: Clue) {
-  require last.weight == 0
-  claim overflow(clues + [last]) == overflow(clues)
-  claim every item: Int {
-    is_filtered(counted(clues + [last], item), counted(clues, item), last.role, last.list.has(item))
-  } by {
-    spec vote = Vote { role: last.role, weight: 0, has_item: last.list.has(item) }
-    one_more_vote(votes(clues, item), vote)
-  }
-}
+// The same clue, with a weight of 1.
+internal fn Clue.counted_once(self) -> Clue { Clue { ..self, weight: 1 } }
 
 // The lists give each item the support that counting does.
 pub spec fn are_terms_for(lists: Lists, clues: [Clue], threshold: Int) -> Bool {

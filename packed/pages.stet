@@ -1,16 +1,22 @@
 // The packed lists' part in making a page. ../query.stet and ../scan.stet have the steps that they
 // share with the main module.
 
-import ../clues { Weight }
-import ../counting { Support }
+import ../clues as weights { Role, Weight }
+import ../counting { Support, Vote, is_after }
+import ../query { Engine }
 import ../ranking { Band }
+import ../results { Match, are_matches_by }
 import ../scan { Scanner }
 import ../shortlist { Room, Shortlist }
+import ../sorted_list
 import ./blocks { Lists }
+import ./clues { Checked, Clue, counted, overflow }
 import ./finder { Finder }
 import ./list { SortedList, after_keys, before_keys, offset_bits }
 import ./parts { divide }
 import ./scout { overfilling_threshold }
+import ./search { Search }
+import ./totals
 
 pub type Packed {}
 
@@ -47,5 +53,48 @@ pub Packed is Scanner {
 
   fn finish(take finder: Finder, least: Int, band: Band<Int>, edit best: Shortlist<Int>) {
     best.gather(divide(finder.blocks.lists, least, finder.blocks.key + 1, in_rounds: true), band)
+  }
+}
+
+pub Packed is Engine {
+  Clue = Clue
+  Filter = SortedList
+
+  spec fn weight(clue: Clue) -> Int { clue.weight }
+  spec fn vote(clue: Clue, item: Int) -> Vote { clue.vote(item) }
+  spec fn filter_has(filter: SortedList, item: Int) -> Bool { filter.has(item) }
+
+  fn filter_of(list: sorted_list.SortedList<Int>) -> SortedList {
+    // So the panic is never reached.
+    prove list.items.is_sorted()
+
+    SortedList.of(list.items) catch _ { panic("a SortedList's items are in order") }
+  }
+
+  fn clue_for(filter: SortedList, role: Role) -> Clue { Clue.weightless(filter, role) }
+  fn counted_once(clue: Clue) -> Clue { clue.counted_once() }
+  fn terms_of(clues: [Clue]) -> Lists { Checked.of(clues).lists }
+  fn find(clues: [Clue], threshold: Int) -> List<Match<Int>> { all_matches(clues, threshold) }
+  fn count(clues: [Clue], threshold: Int) -> Size { totals.count(Checked.of(clues), threshold) }
+}
+
+fn all_matches(clues: [Clue], threshold: Int) -> List<Match<Int>> {
+  claim fails == overflow(clues)
+  claim if succeeds {
+    are_matches_by(result, item => counted(clues, item), threshold)
+  }
+
+  var search = Search.new(clues, threshold), matches = List<Match<Int>>()
+  loop {
+    decreases Int.max_value() - (search.last else Int.min_value() - 1)
+    invariant identical(search.clues, clues) and search.threshold == threshold
+    invariant are_matches_by(
+      matches,
+      item => if is_after(item, search.last) { none } else { counted(clues, item) },
+      threshold,
+    )
+
+    found = search.next() else return matches
+    matches.push(found)
   }
 }
