@@ -86,7 +86,9 @@ pub fn page<T: Ordered + Copy + Owned>(
     result.is_right(item => counted(clues, item), threshold, size, after, pins)
   }
 
-  Query<AnyType<T>> { clues, threshold }.page(size, after, pins)
+  query = Query<AnyType<T>> { clues, threshold }
+  prove every item: T { query.support(item) == counted(clues, item) }
+  query.page(size, after, pins)
 }
 
 // Returns how many matches `find` would give, without holding them.

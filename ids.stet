@@ -94,7 +94,9 @@ pub fn page(
     result.is_right(item => counted(clues, item), threshold, size, after, pins)
   }
 
-  Query<Packed> { clues, threshold }.page(size, after, pins)
+  query = Query<Packed> { clues, threshold }
+  prove every item: Int { query.support(item) == counted(clues, item) }
+  query.page(size, after, pins)
 }
 
 // Returns how many matches `find` would give, without holding them.

@@ -1,6 +1,6 @@
 // The main module's part in making a page. query.stet and scan.stet have the steps that it shares.
 
-import ./clues { Clue, Role, Weight, support_in, terms_of }
+import ./clues { Clue, Role, Weight, counted, support_in, terms_of }
 import ./counting { Support, Vote }
 import ./listing
 import ./query { Engine }
@@ -33,6 +33,7 @@ pub AnyType<T: Ordered + Copy + Owned> is Scanner {
   fn first_floor(_terms: Terms<[T]>, _threshold: Int, _size: Room) -> Weight? { none }
 
   fn start(take terms: Terms<[T]>, band: Band<T>) -> Walk<T> {
+    proof same_support_in(terms)
     var walk = Walk.new(terms)
     if band.after is some(item) { walk.leap_to(item) }
     walk
@@ -58,11 +59,28 @@ pub AnyType<T: Ordered + Copy + Owned> is Engine {
   fn filter_of(items: SortedList<T>) -> read SortedList<T> { items }
   fn clue_for(filter: read SortedList<T>, role: Role) -> Clue<T> { Clue.weightless(filter, role) }
   fn counted_once(clue: Clue<T>) -> Clue<T> { clue.counted_once() }
-  fn terms_of(clues: [Clue<T>]) -> Terms<[T]> { terms_of(clues) }
+
+  fn terms_of(clues: [Clue<T>]) -> Terms<[T]> {
+    terms = terms_of(clues)
+    prove every item: T {
+      query.counted<AnyType<T>>(clues, item) == counted(clues, item)
+    }
+
+    proof same_support_in(terms)
+    terms
+  }
 
   fn find(clues: [Clue<T>], threshold: Int) -> List<Match<T>> {
     listing.find(terms_of(clues), threshold)
   }
 
   fn count(clues: [Clue<T>], threshold: Int) -> Size { totals.count(terms_of(clues), threshold) }
+}
+
+proof fn same_support_in<T: Ordered + Copy + Owned>(terms: Terms<[T]>) {
+  claim every item: T {
+    scan.support_in<AnyType<T>>(terms, item) == support_in(terms, item)
+  } by {
+    scan.asked_alike<AnyType<T>>(terms, item, list => list.has(item))
+  }
 }

@@ -5,7 +5,7 @@ import ./counting { Support, is_after, reaches }
 import ./floors { floors }
 import ./ranking { Band, Bookmark, bands }
 import ./shortlist { Room, Shortlist, bands_give_best }
-import ./support { light_items_stay, support_of }
+import ./support { alike_one_by_one, light_items_stay, same_support, support_of }
 import ./terms { Terms }
 
 // How a module goes through its lists for a page. A *scan* takes them in ascending order, and each
@@ -60,6 +60,22 @@ internal trait Scanner {
 
 internal spec fn support_in<S: Scanner>(terms: Terms<S.List>, item: S.Item) -> Support? {
   support_of(terms, list => S.has(list, item))
+}
+
+// A module's own way of asking a list about an item gives the same support as its `has` does.
+internal proof fn asked_alike<S: Scanner>(
+  terms: Terms<S.List>,
+  item: S.Item,
+  holds: fn(S.List) -> Bool,
+) {
+  require every term in terms.optional { holds(term.list) == S.has(term.list, item) }
+  require every term in terms.required { holds(term.list) == S.has(term.list, item) }
+  require every term in terms.forbidden { holds(term.list) == S.has(term.list, item) }
+  claim support_in<S>(terms, item) == support_of(terms, holds)
+
+  alike_one_by_one(terms.optional, list => S.has(list, item), terms.optional, holds)
+  alike_one_by_one(terms.required, list => S.has(list, item), terms.required, holds)
+  same_support(terms, list => S.has(list, item), terms, holds)
 }
 
 internal spec fn can_scan<S: Scanner>(terms: Terms<S.List>) -> Bool {

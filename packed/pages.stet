@@ -9,7 +9,7 @@ import ../results { Match, are_matches_by }
 import ../scan { Scanner }
 import ../shortlist { Room, Shortlist }
 import ../sorted_list
-import ./blocks { Lists }
+import ./blocks { Lists, support_in }
 import ./clues { Checked, Clue, counted, overflow }
 import ./finder { Finder }
 import ./list { SortedList, after_keys, before_keys, offset_bits }
@@ -43,6 +43,7 @@ pub Packed is Scanner {
   }
 
   fn start(take lists: Lists, band: Band<Int>) -> Finder {
+    proof same_support_in(lists)
     key = if band.after is some(item) { item >> offset_bits } else { before_keys }
     Finder.new(lists, band.least, key)
   }
@@ -73,7 +74,14 @@ pub Packed is Engine {
 
   fn clue_for(filter: SortedList, role: Role) -> Clue { Clue.weightless(filter, role) }
   fn counted_once(clue: Clue) -> Clue { clue.counted_once() }
-  fn terms_of(clues: [Clue]) -> Lists { Checked.of(clues).lists }
+
+  fn terms_of(clues: [Clue]) -> Lists {
+    checked = Checked.of(clues)
+    prove every item: Int { query.counted<Packed>(clues, item) == counted(clues, item) }
+    proof same_support_in(checked.lists)
+    checked.lists
+  }
+
   fn find(clues: [Clue], threshold: Int) -> List<Match<Int>> { all_matches(clues, threshold) }
   fn count(clues: [Clue], threshold: Int) -> Size { totals.count(Checked.of(clues), threshold) }
 }
@@ -96,5 +104,13 @@ fn all_matches(clues: [Clue], threshold: Int) -> List<Match<Int>> {
 
     found = search.next() else return matches
     matches.push(found)
+  }
+}
+
+proof fn same_support_in(lists: Lists) {
+  claim every item: Int {
+    scan.support_in<Packed>(lists, item) == support_in(lists, item)
+  } by {
+    scan.asked_alike<Packed>(lists, item, list => list.has(item))
   }
 }
