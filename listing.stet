@@ -49,6 +49,7 @@ fn matches_in_parts<T: Ordered + Copy + Owned>(parts: Parts<T>, threshold: Int) 
   }
 
   for done, part in take found {
+    // These are the matches of the parts that are done, in order.
     invariant are_some_matches(matches, parts.terms, threshold)
     invariant every each in matches { parts.is_in_first(done, each.item) }
     invariant every item: T {

@@ -104,6 +104,8 @@ fn Pins.matches_from(self, query: Query<E>, start: Size, size: Wanted) -> List<M
   while done < @given.size and matches.size <= size {
     decreases @given.size - done
     invariant start <= done <= @given.size and (done == start or not query.overflows())
+
+    // These are the matches of the pins that are done, in their order.
     invariant are_pinned(matches, @given, start, done, item => query.support(item), query.threshold)
 
     longest = min(done + max(done - start, first_batch), @given.size)

@@ -99,7 +99,6 @@ internal fn Podium.gather<S: Weighable>(edit self, search: S) {
   var done = 0
   while done < parts {
     decreases parts - done
-    invariant 0 <= done <= parts and @wanted == old @wanted and @floor == 0
 
     (wanted, floor) = (@wanted, @threshold())
     podiums = parallel.filled_by(next_round(search, done), part => {

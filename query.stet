@@ -9,7 +9,7 @@ import ./pins { Pins }
 import ./ranking { Bookmark, Page }
 import ./results { Match, are_matches_by }
 import ./scan { Scanner, can_scan, shortlist_for, support_in }
-import ./shortlist { Room, Shortlist, best_gives_page }
+import ./shortlist { best_gives_page }
 import ./sorted_list { SortedList }
 import ./support { is_filtered, one_more_vote }
 import ./terms { Terms }

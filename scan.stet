@@ -5,7 +5,7 @@ import ./counting { Support, is_after, reaches }
 import ./floors { floors }
 import ./ranking { Band, Bookmark, bands }
 import ./shortlist { Room, Shortlist, bands_give_best }
-import ./support { alike_one_by_one, light_items_stay, same_support, support_of }
+import ./support { light_items_stay, same_support, support_of }
 import ./terms { Terms }
 
 // How a module goes through its lists for a page. A *scan* takes them in ascending order, and each
@@ -73,8 +73,6 @@ internal proof fn asked_alike<S: Scanner>(
   require every term in terms.forbidden { holds(term.list) == S.has(term.list, item) }
   claim support_in<S>(terms, item) == support_of(terms, holds)
 
-  alike_one_by_one(terms.optional, list => S.has(list, item), terms.optional, holds)
-  alike_one_by_one(terms.required, list => S.has(list, item), terms.required, holds)
   same_support(terms, list => S.has(list, item), terms, holds)
 }
 

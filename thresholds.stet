@@ -17,7 +17,6 @@ internal fn highest<T: Ordered + Copy + Owned>(take terms: Terms<[T]>, wanted: W
 
   // A few small windows lift the threshold enough to tell which lists will lead.
   for _ in 0..6 {
-    invariant podium.wanted == wanted and podium.floor == 0
     invariant every threshold: Weight {
       podium.count_after(threshold, yield_of(walk.unread, threshold))
         == min(wanted, yield_of(given, threshold))

@@ -3,12 +3,11 @@
 part proofs/walk
 
 import ./clues { Weight, is_searchable, support_in }
-import ./counting { Support, has_support, reaches }
+import ./counting { Support, reaches }
 import ./gallop { count_below }
 import ./podium { Podium, Weighable }
 import ./quantiles { quantiles }
 import ./ranking { Band }
-import ./results { Match }
 import ./rounds { Divided, start_small }
 import ./shortlist { Ranked, Room, Shortlist }
 import ./sizes { add_sizes, total_size }

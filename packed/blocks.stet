@@ -252,8 +252,10 @@ fn Cursors.catch_up(edit self, terms: [Term<read SortedList>], key: Int, end: In
       and @present.size == waiting.size
       and every k in i..waiting.size { @present[k] == waiting[k] }
 
-    // The cursors that were kept are at this key, and those in the heap are after it.
+    // The cursors that were kept are at this key.
     invariant every cursor in @present[..kept] { is_at_block(cursor, terms) and cursor.key == key }
+
+    // Those in the heap are after it.
     invariant every cursor in @absent.items() { is_at_block(cursor, terms) and cursor.key > key }
 
     invariant every list, term in terms {

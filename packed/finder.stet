@@ -21,7 +21,7 @@ import ./scale { Scale, most_exact_lists }
 import ./scout { best_weights }
 import ./shared_groups { are_shared }
 import ./sifter { Hit, Sifter, offset_of }
-import ./yields { block_yield, no_match_no_yield, yield_in, yields_add_up }
+import ./yields { block_yield, no_match_no_yield, yield_in }
 
 pub type Finder {
   pub readonly blocks: Blocks,
@@ -129,9 +129,6 @@ internal fn Finder.offer_for_highest(edit self, edit podium: Podium) -> Bool {
     threshold < least
       or (old self).yield_left(threshold)
         == block_yield(@blocks, threshold) + @yield_left(threshold)
-  } by {
-    yields_add_up(@blocks.lists, threshold, next, @blocks.key, @blocks.end)
-    yields_add_up(@blocks.lists, threshold, @blocks.key, @blocks.key + 1, @blocks.end)
   }
 
   weights = if least == 0 {

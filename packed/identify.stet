@@ -3,7 +3,6 @@
 
 part proofs/identify
 
-import ../clues { Weight }
 import ../counting { Support }
 import ../sizes { add_sizes }
 import ../sorted_list { is_ascending }
@@ -13,7 +12,7 @@ import ./list { Bits, Offset, Piece, block_size, offsets_have }
 import ./matches { Batch, Groups, group_of }
 import ./sifter {
   Hit, Marked, are_in_order, are_valid, has_offset, hit_of, hits_fit_in_block, is_allowed_at,
-  meets_at, offset_of, support_at, weight_at,
+  offset_of, support_at, weight_at,
 }
 
 // Gives each hit a group of its own.

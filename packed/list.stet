@@ -122,14 +122,10 @@ pub simd fn SortedList.of(items: [Int]) -> SortedList fails Unsorted {
     // The list has exactly the items that come before the rest.
     invariant every item: Int { list.has(item) == items[..items.size - rest.size].has(item) }
     invariant list.size == count_distinct(items[..items.size - rest.size])
-    invariant every key in list.keys {
-      every item in rest { (key + 1) * block_size <= item }
-    }
 
     key = first >> offset_bits
     is_last = key == rest[rest.size - 1] >> offset_bits
     size = if is_last { rest.size } else { count_below(rest, (key + 1) * block_size) }
-    prove key * block_size <= first < (key + 1) * block_size
     prove rest.is_sorted()
     list.add_block(key, rest[..size])
     proof distinct_add_up(items[..items.size - rest.size], rest[..size])

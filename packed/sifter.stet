@@ -393,9 +393,7 @@ inline fn tally_follower(
 
   var total = count
   offsets = offsets_of(follower)
-  for done, offset in offsets {
-    invariant total <= count + done
-
+  for offset in offsets {
     if tallies[offset] == 0 { continue }
     tallies[offset] = tallies[offset].saturating_add(follower.list.mark)
     total = note(edit noted, total, offset, scale.worth[tallies[offset]] >= least)

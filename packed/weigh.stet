@@ -4,7 +4,7 @@
 import ../clues { Weight }
 import ../terms { Term, Terms }
 import ./identify { held_by, is_among }
-import ./list { Piece, bitmap_has, block_size, block_words, is_set, offsets_have }
+import ./list { Piece, block_size }
 import ./sifter { Hit, Marked, are_in_order, are_valid, offset_of, tally_at, tally_of, weight_at }
 
 // Some hits, and the whole weight of each.

@@ -162,7 +162,6 @@ fn all_pages_of_ids(
   var shown = List<Match<Int>>(), after: Bookmark<Int>? = none, turn = 0
   loop {
     decreases packed_clues.match_count(clues, threshold) - shown.size
-    invariant 0 <= turn < sizes.size and shown.size <= packed_clues.match_count(clues, threshold)
 
     // The bookmark divides what has been shown from what hasn't.
     invariant are_matches_up_to(
