@@ -1,15 +1,24 @@
 # enough
-A Stet package that finds the items that occur in at least a given number or weight of sorted lists,
+This Stet package finds the items that occur in at least a given number or weight of sorted lists,
 such as the records that match five of eight clues. It advances through the shorter lists, gallops
 through the longer ones, and leaps over stretches that can't qualify. It can also give the best
 matches first, [a page at a time](#pages), with a few [pinned](#pins) to the top.
 
-For whole-number identifiers there's a much faster module, [`ids`](#whole-number-identifiers).
+## Choosing a module
+The package has two modules, which have the same calls and give the same answers.
+- **Use `enough/ids` if your items are record numbers,** or other Ints that lie close together. It
+  packs its lists into blocks of bits. On a search feature's load, that makes it about ten times as
+  fast, in a seventh of the memory.
+- **Use the main module, `enough`, for items of any other ordered type,** such as Text, floats or
+  tuples. It's also the faster one for Ints that are scattered far apart, as hashes are. Those work
+  in `ids`, but have nothing to pack.
 
-Add this folder to your project with `stet add DIR search/enough`, and then:
+## Searching
+Add this folder to your project with `stet add DIR search/enough`. Then put this in src/main.stet,
+and run it with `stet run`.
 
 ```stet
-import search/enough { Clue, SortedList }
+import search/enough/ids { Clue, SortedList }
 
 fn main() {
   red = SortedList.of([1, 2, 3, 5, 8])
@@ -24,11 +33,11 @@ fn main() {
     Clue.forbidden(sold_out),
   ]
 
-  for found in enough.find(clues, threshold: 3) {
+  for found in ids.find(clues, threshold: 3).in_order() {
     Console.print("{found.item} weighs {found.weight}, from lists {found.supporters}")
   }
 
-  if enough.highest_threshold(clues, wanted: 3) is some(threshold) {
+  if ids.highest_threshold(clues, wanted: 3) is some(threshold) {
     Console.print("for three items, ask for {threshold}")
   }
 }
@@ -38,23 +47,52 @@ fn main() {
 5 weighs 3, from lists [0, 2]
 for three items, ask for 2
 ```
-demo/main.stet is a longer example.
+
+The main module is used in the same way, except that its `find` returns a List.
+
+```stet
+import search/enough { Clue, SortedList }
+
+fn main() {
+  ripe = SortedList<Text>.of(["fig", "pear", "plum"])
+  local = SortedList<Text>.of(["apple", "pear", "plum"])
+  for found in enough.find([Clue.optional(ripe), Clue.optional(local)], threshold: 2) {
+    Console.print("{found.item} is in lists {found.supporters}")
+  }
+}
+```
+```text
+pear is in lists [0, 1]
+plum is in lists [0, 1]
+```
+For a longer example, run `stet run demo/main.stet` in this folder.
+
+Both modules have these calls.
 
 | Call | What it does |
 |-|-|
-| `SortedList.of(items)` | Checks the order and drops repeats, or fails with `Unsorted { position }`. It reads the whole list, so keep the result for many searches. Items can be of any ordered type, such as numbers, Text or tuples. |
-| `Clue.optional(list, weight = 1)` | A list that adds its weight, a whole number from 0 up, to the items that it has. A clue borrows its list. |
-| `Clue.required(list, weight = 1)` | The same, and an item has to be in it. With a weight of 0, it's only a filter. |
-| `Clue.forbidden(list)` | A list whose items never qualify. |
-| `find(clues, threshold)` | Returns the items whose weight is at least the threshold, in ascending order. Each `Match` has its `item`, its `weight` and its `supporters`, which are the positions in `clues` of all the lists that have it. |
-| `Search.new(clues, threshold)` | An iterator over the same matches, for when you only need the first few or can't hold them all. |
-| `highest_threshold(clues, wanted)` | Returns the highest threshold that gives at least `wanted` items, or none if there aren't that many. With ties, `find` gives more than `wanted`. |
-| `page(clues, threshold, size, after = none, pins = [])` | Returns a `Page` of the same matches, the best first, after any that are pinned. It has its `matches`, and `next`, a bookmark for the page after it. |
-| `count(clues, threshold)` | Returns how many matches there are, without holding them. |
-| `Bookmark.of(weight, item)` | Makes a bookmark from its parts, or fails with `NotANumber` if the item is or holds a NaN. |
+| `SortedList.of(items)` | It checks the order and drops repeats. It fails with `Unsorted { position }` if an item is out of order, or is or holds a NaN. It reads the whole list, so keep the result for many searches. |
+| `Clue.optional(list, weight = 1)` | The list adds its weight, a whole number from 0 up, to the items that it has. A clue borrows its list. |
+| `Clue.required(list, weight = 1)` | The list adds its weight, and an item has to be in it. With a weight of 0, it's only a filter. |
+| `Clue.forbidden(list)` | The list's items never qualify. |
+| `find(clues, threshold)` | It returns the items whose weight is at least the threshold, in ascending order. Each match has its `item`, its `weight` and its `supporters`, which are the positions in `clues` of all the lists that have it. |
+| `Search.new(clues, threshold)` | It makes an iterator over the same matches, for when you only need the first few or can't hold them all. |
+| `highest_threshold(clues, wanted)` | It returns the highest threshold that gives at least `wanted` items, or none if there aren't that many. With ties, `find` gives more than `wanted`. |
+| `page(clues, threshold, size, after = none, pins = [])` | It returns a `Page` of the same matches, the best first, after any that are pinned. That has its `matches`, and `next`, a bookmark for the page after it. |
+| `count(clues, threshold)` | It returns how many matches there are, without holding them. |
+| `Bookmark.of(weight, item)` | It makes a bookmark from its parts, or fails with `NotANumber` if the item is or holds a NaN. |
 
 The calls that take `clues` fail with `WeightOverflow` if the weights add up to more than an Int can
 hold.
+
+### What differs in `ids`
+- **Import `Weight`, `Wanted`, `WeightOverflow`, `Unsorted` and `NotANumber` from the main module,**
+  if you need to name them, as the example of pages does. `ids` doesn't have those names.
+- Its `Match`, `Page` and `Bookmark` are the main module's, and can be imported from either. Its
+  lists and clues don't mix with the main module's.
+- `find` returns `Matches` and not a List. That has a `size`, and `in_order()` goes through the
+  matches. Each is a `Found`, whose `supporters` is borrowed from the `Matches`.
+- A list has a `size`, and `items()` unpacks a copy of its items.
 
 ## Pages
 A heavier match ranks before a lighter one, and of two that weigh the same, the smaller item does.
@@ -62,7 +100,8 @@ A page has exactly `size` matches, even if that cuts a tie, unless no more are l
 `next` is its last match's `weight` and `item`, and otherwise it's none.
 
 ```stet
-import search/enough { Bookmark, Clue, SortedList }
+import search/enough { Weight }
+import search/enough/ids { Bookmark, Clue, SortedList }
 
 fn main() {
   red = SortedList.of([1, 2, 3, 5, 8])
@@ -70,13 +109,13 @@ fn main() {
   sweet = SortedList.of([3, 5, 8, 9])
   clues = [Clue.optional(red), Clue.optional(round), Clue.optional(sweet, weight: 2)]
 
-  first = enough.page(clues, threshold: 1, size: 3)
-  Console.print("{first.matches.map(found => found.item)} of {enough.count(clues, threshold: 1)}")
+  first = ids.page(clues, threshold: 1, size: 3)
+  Console.print("{first.matches.map(found => found.item)} of {ids.count(clues, threshold: 1)}")
   if first.next is some(next) { Console.print("next: ?weight={next.weight}&item={next.item}") }
 
   // Later, perhaps in another run, the link brings back a 3 and a 5.
-  weight = enough.Weight.of(3) else return
-  second = enough.page(clues, threshold: 1, size: 3, after: Bookmark.of(weight, 5))
+  weight = Weight.of(3) else return
+  second = ids.page(clues, threshold: 1, size: 3, after: Bookmark.of(weight, 5))
   Console.print("{second.matches.map(found => found.item)}, more: {second.next is not none}")
 }
 ```
@@ -91,6 +130,48 @@ under the clues that you give now, so the lists may change between pages. A size
 can be as large as any Int. Check numbers from outside with `Wanted.of` for a size, and `Weight.of`
 for a bookmark's weight.
 
+## Pins
+To show a few items first, such as an editor's picks, give them as `pins`, with every page. The
+results begin with those, in the order given, and the other matches follow in rank order.
+
+```stet
+import search/enough/ids { Clue, SortedList }
+
+fn main() {
+  red = SortedList.of([1, 2, 3, 5, 8])
+  round = SortedList.of([2, 3, 3, 8, 9])
+  sweet = SortedList.of([3, 5, 8, 9])
+  clues = [Clue.optional(red), Clue.optional(round), Clue.optional(sweet, weight: 2)]
+  picks = [2, 9]
+
+  first = ids.page(clues, threshold: 1, size: 3, pins: picks)
+  for found in first.matches { Console.print("{found.item} weighs {found.weight}") }
+
+  second = ids.page(clues, threshold: 1, size: 3, after: first.next, pins: picks)
+  Console.print("then {second.matches.map(found => found.item)}")
+}
+```
+```text
+2 weighs 2
+9 weighs 3
+3 weighs 4
+then [8, 5, 1]
+```
+
+- A pinned item has its own weight and supporters, and doesn't come again at its usual rank. One
+  that's pinned twice takes its first place.
+- Pinned items count toward a page's size, and those that don't fit go on to the next page.
+- **A pin that isn't a match is passed over, and you aren't told.** So pinning never shows an item
+  that's too light, in a forbidden list, missing from a required one or in no list, and `count` is
+  still the total. A pin that is or holds a NaN is in no list, so it's passed over too.
+- If a bookmark's item is pinned, the page goes on from just after that pin, whatever the bookmark's
+  weight. Any other bookmark lies past all the pins.
+- **When the pins change, start again from the first page.** A bookmark can't tell what the pins
+  used to be, so an old one may skip or repeat matches. If its item has been unpinned, it can even
+  give an empty last page while matches are still unseen.
+
+## Limits and times
+### What a page has to read
 A page leaps over what's too light for it, over the rest of a tie once it's full, and over what's
 before the bookmark in a tie that goes on past the page. It also leaps over a list that's too heavy
 for it. Once nothing can beat it, it stops within about twice as far as it had read, however long
@@ -112,80 +193,17 @@ A page ranks its matches by weight alone, and then searches again for the suppor
 That takes microseconds among a few lists, and about 7 ms among 20,000. So a page's memory grows
 with its own supporters, and not with those of all that qualify, and a count's grows with neither.
 
-## Pins
-To show a few items first, such as an editor's picks, give them as `pins`, with every page. The
-results begin with those, in the order given, and the other matches follow in rank order.
-
-```stet
-import search/enough { Clue, SortedList }
-
-fn main() {
-  red = SortedList.of([1, 2, 3, 5, 8])
-  round = SortedList.of([2, 3, 3, 8, 9])
-  sweet = SortedList.of([3, 5, 8, 9])
-  clues = [Clue.optional(red), Clue.optional(round), Clue.optional(sweet, weight: 2)]
-  picks = [2, 9]
-
-  first = enough.page(clues, threshold: 1, size: 3, pins: picks)
-  for found in first.matches { Console.print("{found.item} weighs {found.weight}") }
-
-  second = enough.page(clues, threshold: 1, size: 3, after: first.next, pins: picks)
-  Console.print("then {second.matches.map(found => found.item)}")
-}
-```
-```text
-2 weighs 2
-9 weighs 3
-3 weighs 4
-then [8, 5, 1]
-```
-
-- A pinned item has its own weight and supporters, and doesn't come again at its usual rank. One
-  that's pinned twice takes its first place.
-- Pinned items count toward a page's size, and those that don't fit go on to the next page.
-- **A pin that isn't a match is passed over, and you aren't told.** So pinning never shows an item
-  that's too light, in a forbidden list, missing from a required one or in no list, and `count` is
-  still the total.
-- If a bookmark's item is pinned, the page goes on from just after that pin, whatever the bookmark's
-  weight. Any other bookmark lies past all the pins.
-- **When the pins change, start again from the first page.** A bookmark can't tell what the pins
-  used to be, so an old one may skip or repeat matches. If its item has been unpinned, it can even
-  give an empty last page while matches are still unseen.
-
+### Many pins
 A few dozen pins add little to a page's time, even if they fill it. There can be any number, but
 each page sorts them all, which takes up to 7 s for 10 million. Besides its own matches, a page may
 hold the supporters of as many more pinned ones, or of 64 if it's smaller.
 
-## Whole-number identifiers
-If your items are record numbers, import the module `ids` instead. It gives the same answers, and on
-a search feature's load it's about ten times as fast, in a seventh of the memory, because it can
-pack its lists into blocks of bits.
-
-```stet
-import search/enough/ids { Clue, SortedList }
-
-fn main() {
-  red = SortedList.of([1, 2, 3, 5, 8])
-  round = SortedList.of([2, 3, 3, 8, 9])
-  matches = ids.find([Clue.optional(red), Clue.optional(round)], threshold: 2)
-  for found in matches.in_order() { Console.print("{found.item} is in lists {found.supporters}") }
-}
-```
-
-It has all the calls above, for lists of Int. Its pages and bookmarks are the main module's, but its
-lists and clues don't mix with those, and two things differ:
-- `find` returns `Matches` and not a List. That has a `size`, and `in_order()` goes through the
-  matches. Each one's `supporters` is borrowed from the `Matches`.
-- A list has a `size`, and `items()` unpacks a copy of its items.
-
-Identifiers that are scattered far apart, as hashes are, have nothing to pack. They work, but
-the main module is faster for them.
-
+### Memory in `ids`
 With up to eight optional lists, `find`'s result takes 4 bytes for each match. With more, it takes
 28 bytes for each match and 8 for each supporter, so a ninth list can take 17 million matches from
 100 MB to 950 MB. A `Search` holds at most about 40 KB of supporters for each list.
 
-## Speed
+### Times
 A long `find`, `highest_threshold`, `page` or `count` uses several cores. These times are from four,
 with AVX-512.
 
@@ -295,3 +313,6 @@ The tests in tests/ also compare both modules with a second, separate way of cou
 three lists of up to three items in every role, and on generated lists, both short and long.
 
 Times, and memory on several cores, were only measured by hand.
+
+To check all of this, run `stet prove --thorough` and then `stet test --thorough --scripts`.
+AGENTS.md says where things are in the code.
