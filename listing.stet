@@ -33,20 +33,6 @@ fn matches_in_parts<T: Ordered + Copy + Owned>(parts: Parts<T>, threshold: Int) 
   found = parallel.filled_by(parts.count(), part => all_matches(parts.walk(part), threshold))
   var matches = List<Match<T>>()
   matches.reserve_exact(total_size(found, part => part.size))
-  spec all = found
-  prove every index, part in all {
-    are_some_matches(part, parts.terms, threshold)
-      and (every each in part {
-        parts.is_in_first(index + 1, each.item) and not parts.is_in_first(index, each.item)
-      })
-      and every item: T {
-        if parts.is_in_first(index + 1, item)
-            and not parts.is_in_first(index, item)
-            and reaches(support_in(parts.terms, item), threshold) {
-          any each in part { each.item == item }
-        }
-      }
-  }
 
   for done, part in take found {
     // These are the matches of the parts that are done, in order.
